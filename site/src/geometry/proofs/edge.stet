@@ -1,0 +1,69 @@
+// Shows that two edges whose shadows are far apart are far apart themselves.
+part of edge
+
+proof fn clear_shadows_mean_clear_edges(axis: Axis, a: Edge, b: Edge, lead: Int, gap: Int) {
+  require gap >= 0 and lead > 0 and (lead == axis.lead(a, b) or lead == axis.lead(b, a))
+  require lead * lead > gap * gap * (axis.x * axis.x + axis.y * axis.y)
+  claim are_edges_clear(a, b, gap)
+
+  prove every whole: Int, i: Int, j: Int {
+    if whole > 0 and 0 <= i <= whole and 0 <= j <= whole {
+      are_points_clear(a, b, i, j, whole, gap)
+    }
+  } by {
+    spec across = between(b.from.x, b.to.x, j, whole) - between(a.from.x, a.to.x, i, whole)
+    spec down = between(b.from.y, b.to.y, j, whole) - between(a.from.y, a.to.y, i, whole)
+    shadow_lies_between_ends(axis, a, i, whole)
+    shadow_lies_between_ends(axis, b, j, whole)
+    no_shorter_than_shadow(axis.x, axis.y, across, down, lead, whole, gap)
+  }
+}
+
+proof fn shadow_lies_between_ends(axis: Axis, edge: Edge, part: Int, whole: Int) {
+  require 0 <= part <= whole
+
+  spec first = axis.shadow(edge.from)
+  spec last = axis.shadow(edge.to)
+  spec x = between(edge.from.x, edge.to.x, part, whole)
+  spec y = between(edge.from.y, edge.to.y, part, whole)
+  claim whole * min(first, last) <= axis.x * x + axis.y * y <= whole * max(first, last)
+
+  prove axis.x * x + axis.y * y == between(first, last, part, whole)
+}
+
+// This is the Cauchy-Schwarz inequality, for the axis (x, y) and the step (across, down).
+proof fn no_shorter_than_shadow(
+  x: Int,
+  y: Int,
+  across: Int,
+  down: Int,
+  lead: Int,
+  whole: Int,
+  gap: Int,
+) {
+  spec shadow = x * across + y * down
+
+  require whole > 0 and lead > 0 and (shadow >= whole * lead or -shadow >= whole * lead)
+  require lead * lead > gap * gap * (x * x + y * y)
+
+  claim across * across + down * down > (gap * whole) * (gap * whole)
+
+  spec sideways = x * down - y * across
+  prove (x * x + y * y) * (across * across + down * down) == shadow * shadow + sideways * sideways
+  squares_keep_order(whole * lead, shadow)
+  squares_keep_order(0, sideways)
+  axis_cancels(x * x + y * y, across * across + down * down, lead, whole, gap)
+}
+
+proof fn squares_keep_order(small: Int, large: Int) {
+  require small >= 0 and (large >= small or -large >= small)
+  claim large * large >= small * small
+}
+
+proof fn axis_cancels(axis_squared: Int, step_squared: Int, lead: Int, whole: Int, gap: Int) {
+  require axis_squared >= 0 and whole > 0 and lead * lead > gap * gap * axis_squared
+  require axis_squared * step_squared >= (whole * lead) * (whole * lead)
+  claim step_squared > (gap * whole) * (gap * whole)
+
+  prove (whole * lead) * (whole * lead) > axis_squared * ((gap * whole) * (gap * whole))
+}
