@@ -1,6 +1,22 @@
 // Shows that two edges whose shadows are far apart are far apart themselves.
 part of edge
 
+pub proof fn edges_side_by_side_are_clear(a: Edge, b: Edge, gap: Length) {
+  spec across = min(b.from.x, b.to.x) - max(a.from.x, a.to.x)
+  spec back = min(a.from.x, a.to.x) - max(b.from.x, b.to.x)
+  spec down = min(b.from.y, b.to.y) - max(a.from.y, a.to.y)
+  spec up = min(a.from.y, a.to.y) - max(b.from.y, b.to.y)
+  spec lead = max(max(across, back), max(down, up))
+
+  require lead > gap
+
+  claim are_edges_clear(a, b, gap)
+
+  spec axis = if lead == across or lead == back { Axis { x: 1, y: 0 } } else { Axis { x: 0, y: 1 } }
+  squares_keep_order(gap + 1, lead)
+  clear_shadows_mean_clear_edges(axis, a, b, lead, gap)
+}
+
 proof fn clear_shadows_mean_clear_edges(axis: Axis, a: Edge, b: Edge, lead: Int, gap: Int) {
   require gap >= 0 and lead > 0 and (lead == axis.lead(a, b) or lead == axis.lead(b, a))
   require lead * lead > gap * gap * (axis.x * axis.x + axis.y * axis.y)

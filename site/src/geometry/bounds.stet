@@ -1,0 +1,72 @@
+import ./edge { Edge }
+import ./point { Length, Point, Vector, longest }
+
+// An upright box round some points.
+pub data Bounds { left: Length, top: Length, right: Length, bottom: Length }
+
+pub fn Bounds.around(points: [Point]) -> Bounds {
+  claim every point in points { result.holds(point) }
+
+  var bounds = Bounds { left: longest, top: longest, right: 0, bottom: 0 }
+  for at, point in points {
+    invariant every done in points[..at] { bounds.holds(done) }
+
+    bounds = bounds.joined(Bounds { left: point.x, top: point.y, right: point.x, bottom: point.y })
+  }
+
+  bounds
+}
+
+pub fn Bounds.of_edge(edge: Edge) -> Bounds {
+  Bounds {
+    left: min(edge.from.x, edge.to.x),
+    top: min(edge.from.y, edge.to.y),
+    right: max(edge.from.x, edge.to.x),
+    bottom: max(edge.from.y, edge.to.y),
+  }
+}
+
+pub fn Bounds.joined(self, other: Bounds) -> Bounds {
+  Bounds {
+    left: min(@left, other.left),
+    top: min(@top, other.top),
+    right: max(@right, other.right),
+    bottom: max(@bottom, other.bottom),
+  }
+}
+
+pub fn Bounds.holds(self, point: Point) -> Bool {
+  @left <= point.x <= @right and @top <= point.y <= @bottom
+}
+
+// Whether one box is to the side of the other, or above it, by more than `gap`.
+pub fn Bounds.is_beyond(self, other: Bounds, gap: Length) -> Bool {
+  other.left - @right > gap
+    or @left - other.right > gap
+    or other.top - @bottom > gap
+    or @top - other.bottom > gap
+}
+
+pub fn Bounds.width(self) -> Int { @right - @left }
+pub fn Bounds.height(self) -> Int { @bottom - @top }
+
+pub fn Bounds.middle(self) -> Vector {
+  Vector { x: F64(@left + @right) / 2.0, y: F64(@top + @bottom) / 2.0 }
+}
+
+// Returns the positions of each two edges that may be within `gap` of each other, the lower first.
+// Sweeping from left to right saves comparing every pair.
+pub fn nearby_pairs(edges: [Edge], gap: Length) -> List<(Int, Int)> {
+  var sweep = List.filled_by(edges.size, i => (Int(i), Bounds.of_edge(edges[i])))
+  sweep.sort_by(((_, bounds)) => bounds.left)
+
+  var pairs = List<(Int, Int)>()
+  for at, (i, one) in sweep {
+    for (j, other) in sweep[at + 1..] {
+      if other.left - one.right > gap { break }
+      if not one.is_beyond(other, gap) { pairs.push((min(i, j), max(i, j))) }
+    }
+  }
+
+  pairs
+}

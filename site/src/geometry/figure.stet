@@ -1,0 +1,136 @@
+// A figure is an area of the paper: the opening that's cut for one shape.
+import json { Json }
+import ./bounds { Bounds, nearby_pairs }
+import ./edge { Edge }
+import ./point { Length, Point, Vector }
+import ./ring { Ring, are_rings_clear, are_rings_farther_than, edges_of, encloses, twice_area }
+
+// A ring that runs clockwise goes round part of the opening. One that runs the other way goes round
+// a center, which is a piece of sheet with the opening on every side of it.
+pub type Figure { pub readonly rings: List<Ring> }
+  where can_be_cut(rings), "must be closed lines that don't cross"
+
+pub Figure is Json
+
+// Returns none if the lines cross or touch, or if one of them goes round nothing.
+pub fn Figure.of(lines: [Ring]) -> Figure? {
+  var rings = lines.map(line => ring.without_repeats(line))
+  if rings.any(line => line.size < 3) { return none }
+  for i in 0..rings.size {
+    if not runs_right_way(rings, i) { rings[i].reverse() }
+  }
+
+  if can_be_cut(rings) { Figure { rings } } else { none }
+}
+
+fn can_be_cut(rings: [Ring]) -> Bool {
+  if rings.is_empty() or rings.any(line => line.size < 3) { return false }
+  for i in 0..rings.size {
+    if not runs_right_way(rings, i) { return false }
+  }
+
+  not has_crossing(rings)
+}
+
+fn runs_right_way(rings: [Ring], i: Int) -> Bool {
+  depth = rings.count(other => other != rings[i] and encloses(other, rings[i][0]))
+  if depth % 2 == 0 { twice_area(rings[i]) > 0 } else { twice_area(rings[i]) < 0 }
+}
+
+fn has_crossing(rings: [Ring]) -> Bool {
+  edges = rings.flat_map(line => edges_of(line))
+  if Set.of(edges.map(edge => edge.from)).size < edges.size { return true }
+
+  // No two corners are in one place, so edges that share an end are neighbors, and have to touch.
+  // Neighbors that fold back on each other are caught too, since one then touches a third edge.
+  nearby_pairs(edges, 0).any(((i, j)) => {
+    edges[i].to != edges[j].from and edges[j].to != edges[i].from and edges[i].touches(edges[j])
+  })
+}
+
+pub fn Figure.edges(self) -> List<Edge> { @rings.flat_map(line => edges_of(line)) }
+pub fn Figure.bounds(self) -> Bounds { Bounds.around(@rings.flatten()) }
+pub fn Figure.centers(self) -> List<Ring> { @rings.filter(line => twice_area(line) < 0) }
+
+pub fn Figure.covers(self, point: Point) -> Bool {
+  @rings.count(line => encloses(line, point)) % 2 == 1
+}
+
+// Every point of one outline is farther than `gap` from every point of the other.
+pub spec fn are_outlines_clear(a: Figure, b: Figure, gap: Int) -> Bool {
+  every one in a.rings {
+    every other in b.rings { are_rings_clear(one, other, gap) }
+  }
+}
+
+pub fn Figure.is_outline_farther_than(self, other: Figure, gap: Length) -> Bool {
+  claim if result { are_outlines_clear(self, other, gap) }
+
+  @rings.all(one => other.rings.all(line => are_rings_farther_than(one, line, gap)))
+}
+
+// Figures that only touch count as overlapping, since no sheet would be left between them.
+pub fn Figure.overlaps(self, other: Figure) -> Bool {
+  claim result or are_outlines_clear(self, other, 0)
+
+  not @is_outline_farther_than(other, 0) or @holds_part_of(other) or other.holds_part_of(self)
+}
+
+// Where the outlines don't meet, each ring is all in or all out, so one of its points decides.
+fn Figure.holds_part_of(self, other: Figure) -> Bool {
+  other.rings.any(line => line.first() is some(point) and @covers(point))
+}
+
+// The shortest way from one outline to another, or across part of one.
+pub data Gap { from: Vector, to: Vector }
+
+pub fn Gap.width(self) -> F64 { @from.distance_to(@to) }
+pub fn Gap.middle(self) -> Vector { (@from + @to) / 2.0 }
+
+// The edges mustn't cross.
+pub fn gap_between(a: Edge, b: Edge) -> Gap {
+  ways = [
+    Gap { from: a.from.vector(), to: b.nearest(a.from.vector()) },
+    Gap { from: a.to.vector(), to: b.nearest(a.to.vector()) },
+    Gap { from: a.nearest(b.from.vector()), to: b.from.vector() },
+    Gap { from: a.nearest(b.to.vector()), to: b.to.vector() },
+  ]
+
+  ways.min_by(way => way.width()) else panic("there are four ways")
+}
+
+// Measures the gap to a figure that this one doesn't overlap, unless it's wider than `reach`.
+pub fn Figure.gap_to(self, other: Figure, reach: Length) -> Gap? {
+  (around_self, around_other) = (@bounds(), other.bounds())
+  own = @edges().filter(edge => not Bounds.of_edge(edge).is_beyond(around_other, reach))
+  others = other.edges().filter(edge => not Bounds.of_edge(edge).is_beyond(around_self, reach))
+
+  var narrowest: Gap? = none
+  for a in own {
+    for b in others {
+      if a.is_farther_than(b, reach) { continue }
+      gap = gap_between(a, b)
+      if narrowest is none or gap.width() < (narrowest?.width() else 0.0) { narrowest = gap }
+    }
+  }
+
+  narrowest
+}
+
+// One figure is the other, slid across the paper with no other change.
+pub spec fn is_slid(before: Figure, after: Figure, across: Int, down: Int) -> Bool {
+  after.rings.size == before.rings.size and every i, line in before.rings {
+    after.rings[i].size == line.size and every j, point in line {
+      after.rings[i][j].x == point.x + across and after.rings[i][j].y == point.y + down
+    }
+  }
+}
+
+// The caller keeps the figure on the paper.
+pub fn Figure.slid(self, across: Int, down: Int) -> Figure {
+  claim is_slid(self, result, across, down)
+
+  Figure {
+    rings: @rings.map(line => line.map(point => Point { x: point.x + across, y: point.y + down })),
+  }
+}

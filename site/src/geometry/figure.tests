@@ -1,0 +1,51 @@
+import ../helpers { at, block, figure_of, frame, line, square }
+
+test "lines that cross, touch, fold back or go round nothing aren't a figure" {
+  expect Figure.of([]) is none
+  expect Figure.of([line([(0, 0), (10, 10)])]) is none
+  expect Figure.of([line([(0, 0), (5, 5), (10, 10)])]) is none
+  expect Figure.of([line([(0, 0), (20, 10), (20, 0), (0, 30)])]) is none
+  expect Figure.of([line([(0, 0), (20, 0), (10, 0), (10, 10)])]) is none
+  expect Figure.of([square(0, 0, 10, 10), square(10, 10, 10, 10)]) is none
+  expect Figure.of([square(0, 0, 10, 10), square(0, 0, 10, 10)]) is none
+  expect Figure.of([square(0, 0, 10, 10), square(5, 5, 10, 10)]) is none
+}
+
+test "a ring inside another is a center, whichever way they were drawn" {
+  figure = figure_of([square(20, 20, 20, 20), square(0, 0, 60, 60).reversed()])
+  expect figure.centers().map(center => Bounds.around(center)) == [block(20, 20, 20, 20).bounds()]
+  expect figure.covers(at(10, 30))
+    and not figure.covers(at(30, 30))
+    and not figure.covers(at(70, 20))
+}
+
+test "a figure overlaps one that it hides, but not one in its center" {
+  expect block(0, 0, 60, 60).overlaps(block(25, 25, 10, 10))
+  expect block(25, 25, 10, 10).overlaps(block(0, 0, 60, 60))
+  expect not frame(0, 0).overlaps(block(25, 25, 10, 10))
+  expect frame(0, 0).gap_to(block(23, 25, 10, 10), 100)?.width() == 30.0
+}
+
+type Place = Int where 0 <= it <= 9
+type Side = Int where 1 <= it <= 6
+
+test "rectangles overlap and keep their distance as arithmetic says" (
+  places: [Place; 4],
+  sides: [Side; 4],
+) {
+  a = block(places[0], places[1], sides[0], sides[1])
+  b = block(places[2], places[3], sides[2], sides[3])
+  across = max(0, max(places[2] - places[0] - sides[0], places[0] - places[2] - sides[2]))
+  down = max(0, max(places[3] - places[1] - sides[1], places[1] - places[3] - sides[3]))
+  expect a.overlaps(b) == (across == 0 and down == 0)
+  if a.overlaps(b) { return }
+
+  expect a.is_outline_farther_than(b, 50) == (across * across + down * down > 25)
+  expect (a.gap_to(b, 200)?.width() else 0.0).is_near(F64(across).hypot(F64(down)) * 10.0, 0.001)
+}
+
+test "a saved figure that crosses itself isn't read" {
+  expect json.try_decode<Figure>(json.encode(frame(0, 0))) == frame(0, 0)
+  crossed = json.encode(line([(0, 0), (20, 10), (20, 0), (0, 30)]))
+  expect json.try_decode<Figure>("\{\"rings\":[{crossed}]}") is none
+}

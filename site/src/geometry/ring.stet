@@ -1,0 +1,77 @@
+// A ring is a closed line. Its last point is joined to its first.
+import ./bounds { Bounds }
+import ./edge { Edge, are_edges_clear, edges_side_by_side_are_clear }
+import ./point { Length, Point }
+
+pub type Ring = List<Point>
+
+pub fn edge_at(ring: [Point], i: Int) -> Edge {
+  require 0 <= i < ring.size
+
+  Edge { from: ring[i], to: ring[if i + 1 == ring.size { 0 } else { i + 1 }] }
+}
+
+pub fn edges_of(ring: [Point]) -> List<Edge> { List.filled_by(ring.size, i => edge_at(ring, i)) }
+
+// This is positive for a ring that runs clockwise on the screen.
+pub fn twice_area(ring: [Point]) -> Int {
+  edges_of(ring).sum(edge => edge.from.x * edge.to.y - edge.to.x * edge.from.y)
+}
+
+pub fn perimeter(ring: [Point]) -> F64 { edges_of(ring).sum(edge => edge.length()) }
+
+// Counts the edges that cross a line going right from `point`. A point that's on the ring itself
+// may get either answer.
+pub fn encloses(ring: [Point], point: Point) -> Bool {
+  var is_inside = false
+  for i in 0..ring.size {
+    Edge { from, to } = edge_at(ring, i)
+    if (from.y > point.y) == (to.y > point.y) { continue }
+    side = (to.x - from.x) * (point.y - from.y) - (to.y - from.y) * (point.x - from.x)
+    if (side > 0) == (to.y > from.y) { is_inside = not is_inside }
+  }
+
+  is_inside
+}
+
+pub fn without_repeats(ring: [Point]) -> Ring {
+  edges_of(ring).filter(edge => edge.from != edge.to).map(edge => edge.from)
+}
+
+pub spec fn are_rings_clear(a: [Point], b: [Point], gap: Int) -> Bool {
+  every i in 0..a.size {
+    every j in 0..b.size { are_edges_clear(edge_at(a, i), edge_at(b, j), gap) }
+  }
+}
+
+pub fn are_rings_farther_than(a: [Point], b: [Point], gap: Length) -> Bool {
+  claim if result { are_rings_clear(a, b, gap) }
+
+  around_b = Bounds.around(b)
+  for i in 0..a.size {
+    if not is_edge_farther_than(edge_at(a, i), b, around_b, gap) { return false }
+  }
+
+  true
+}
+
+fn is_edge_farther_than(edge: Edge, ring: [Point], around: Bounds, gap: Length) -> Bool {
+  proved require every point in ring { around.holds(point) }
+  claim if result {
+    every j in 0..ring.size { are_edges_clear(edge, edge_at(ring, j), gap) }
+  }
+
+  if Bounds.of_edge(edge).is_beyond(around, gap) {
+    prove every j in 0..ring.size { are_edges_clear(edge, edge_at(ring, j), gap) } by {
+      edges_side_by_side_are_clear(edge, edge_at(ring, j), gap)
+    }
+
+    return true
+  }
+
+  for j in 0..ring.size {
+    if not edge.is_farther_than(edge_at(ring, j), gap) { return false }
+  }
+
+  true
+}
