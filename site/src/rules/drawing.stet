@@ -1,0 +1,151 @@
+// The drawing is all that the printer has decided. The stencils are worked out from it.
+import json { Json }
+import ../geometry/figure { Figure }
+import ../geometry/point { Length, Point }
+import ./ink { Ink }
+import ./shape { Paper, Proposal, Revision, Shape, is_same_outline }
+
+pub type Strip = Length where 10 <= it <= 100
+pub type BrushMargin = Length where it <= 600
+
+// A strip of sheet has to be wider than `strip`, and two colors farther apart than `brush`.
+pub data Limits { strip: Strip = 30, brush: BrushMargin = 150, has_one_ink_each: Bool = false }
+pub Limits is Json
+
+pub type Drawing {
+  pub title: Text = "",
+  pub limits: Limits = Limits {},
+  pub readonly paper: Paper = Paper {},
+  // These run from the bottom of the stack to the top.
+  pub readonly shapes: List<Shape> = [],
+  next_id: Int = 1,
+}
+  claim every shape in @shapes { @paper.holds(shape.figure) }
+  claim every shape in @shapes { shape.id < @next_id }
+  // allow(slow-guard): Separating the shapes compares every pair of them anyway.
+  claim every j in 0..@shapes.size {
+    every i in 0..j { @shapes[i].id != @shapes[j].id }
+  }
+
+pub Drawing is Json
+
+pub fn Drawing.new() -> Drawing { Drawing {} }
+
+// All that can be done to a drawing without asking the artist.
+pub type Change =
+  | add(name: Text, ink: Ink, figure: Figure)
+  | remove(id: Int)
+  | move(id: Int, across: Int, down: Int)
+  | restack(id: Int, layer: Int)
+  | rename(id: Int, name: Text)
+  | set_ink(id: Int, ink: Ink)
+  | set_paper(Paper)
+  | set_limits(Limits)
+  | set_title(Text)
+
+// Each shape that's in both lists has the same outline in both, though it may have been moved.
+pub spec fn keeps_outlines(before: [Shape], after: [Shape]) -> Bool {
+  every was in before {
+    every now in after {
+      if now.id == was.id {
+        now.figure == was.figure or is_same_outline(was.figure, now.figure)
+      }
+    }
+  }
+}
+
+// A change does nothing if its shape has gone, or if it would leave a shape off the paper.
+pub fn Drawing.apply(edit self, take change: Change) {
+  claim keeps_outlines(old @shapes, @shapes)
+
+  match change {
+    :add(name, ink, figure) => @add(Shape { id: @next_id, name, ink, figure })
+    :remove(id) => if @layer_of(id) is some(layer) { _ = @shapes.remove(layer) }
+    :move(id, across, down) => @move(id, across, down)
+    :restack(id, layer) => @restack(id, layer)
+    :rename(id, name) => if @layer_of(id) is some(layer) { @shapes[layer].name = name }
+    :set_ink(id, ink) => if @layer_of(id) is some(layer) { @shapes[layer].ink = ink }
+    :set_paper(paper) => if @shapes.all(shape => paper.holds(shape.figure)) { @paper = paper }
+    :set_limits(limits) => @limits = limits
+    :set_title(title) => @title = title
+  }
+}
+
+fn Drawing.add(edit self, take shape: Shape) {
+  proved require shape.id == @next_id
+
+  if not @paper.holds(shape.figure) { return }
+  @next_id += 1
+  @shapes.push(shape)
+}
+
+fn Drawing.move(edit self, id: Int, across: Int, down: Int) {
+  claim keeps_outlines(old @shapes, @shapes)
+
+  layer = @layer_of(id) else return
+  (allowed_across, allowed_down) = @paper.allowed_move(@shapes[layer].figure, across, down)
+  @shapes[layer].figure = @shapes[layer].figure.slid(allowed_across, allowed_down)
+}
+
+fn Drawing.restack(edit self, id: Int, layer: Int) {
+  claim keeps_outlines(old @shapes, @shapes)
+
+  from = @layer_of(id) else return
+  shape = @shapes.remove(from)
+  @shapes.insert(layer.clamp(0, @shapes.size), shape)
+}
+
+// This is the only way to change an outline. It returns false, and changes nothing, unless the
+// shape is still just as the artist was shown it.
+pub fn Drawing.approve(edit self, proposal: Proposal) -> Bool {
+  claim result
+    == (@paper.holds(proposal.after) and any shape in old @shapes {
+      shape.id == proposal.shape_id and shape.figure == proposal.before
+    })
+
+  claim @shapes.size == old @shapes.size
+  claim every layer, was in old @shapes {
+    if result and was.id == proposal.shape_id {
+      @shapes[layer].figure == proposal.after
+    } else {
+      @shapes[layer] == was
+    }
+  }
+
+  layer = @layer_of(proposal.shape_id) else return false
+  if @shapes[layer].figure != proposal.before or not @paper.holds(proposal.after) { return false }
+  record(edit @shapes[layer].revisions, proposal)
+  @shapes[layer].figure = proposal.after
+  true
+}
+
+fn record(edit revisions: List<Revision>, proposal: Proposal) {
+  if proposal.alteration == :taken_back {
+    _ = revisions.pop()
+    return
+  }
+
+  bounds = proposal.after.bounds()
+  corner = Point { x: bounds.left, y: bounds.top }
+  revisions.push(Revision { alteration: proposal.alteration, before: proposal.before, corner })
+}
+
+pub fn Drawing.layer_of(self, id: Int) -> Int? { @shapes.find_where(shape => shape.id == id) }
+pub fn Drawing.shape(self, id: Int) -> read Shape? { @shapes.first_where(shape => shape.id == id) }
+
+// The inks of the house, and then any others that the drawing uses.
+pub fn Drawing.inks(self) -> List<Ink> {
+  var inks = ink.house_inks
+  for shape in @shapes {
+    if not inks.has(shape.ink) { inks.push(shape.ink) }
+  }
+
+  inks
+}
+
+// The first of "Stem 1", "Stem 2" and so on that no shape is called.
+pub fn Drawing.unused_name(self, stem: Str) -> Text {
+  var number = 1
+  while @shapes.any(shape => shape.name == "{stem} {number}") { number += 1 }
+  "{stem} {number}"
+}

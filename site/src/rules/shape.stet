@@ -1,0 +1,63 @@
+import json { Json }
+import ../geometry/figure { Figure, is_slid }
+import ../geometry/point { Length, Point }
+import ./ink { Ink }
+
+pub type PaperSide = Length where it >= 500, "must be from 50 to 1200 mm"
+
+pub data Paper { width: PaperSide = 4200, height: PaperSide = 3000 }
+pub Paper is Json
+
+pub fn Paper.holds(self, figure: Figure) -> Bool {
+  figure.rings.all(ring => ring.all(point => point.x <= @width and point.y <= @height))
+}
+
+// As much of a move as leaves the figure on the paper. The figure mustn't be larger than that.
+pub fn Paper.allowed_move(self, figure: Figure, across: Int, down: Int) -> (Int, Int) {
+  bounds = figure.bounds()
+  (
+    min(max(across, -bounds.left), @width - bounds.right),
+    min(max(down, -bounds.top), @height - bounds.bottom),
+  )
+}
+
+// The ways in which an outline can change, each of which needs the artist's approval.
+pub table Alteration | question: Str                    | outcome: Str {
+  center_traced      | "Leave a center in"              | "Center traced"
+  bridged            | "Add bridges to"                 | "Bridges added"
+  filled             | "Fill in a center of"            | "Center filled in"
+  widened            | "Widen a strip in"               | "Strip widened"
+  reshaped           | "Change the outline of"          | "Reshaped by hand"
+  taken_back         | "Go back to the last outline of" | "Change taken back"
+}
+
+pub Alteration is Json
+
+// An approved change. `corner` is the top left of the outline that replaced `before`, which shows
+// how far the shape has been moved since.
+pub data Revision { alteration: Alteration, before: Figure, corner: Point }
+pub Revision is Json
+
+pub data Shape { key id: Int, name: Text, ink: Ink, figure: Figure, revisions: List<Revision> = [] }
+pub Shape is Json
+
+pub spec fn is_same_outline(before: Figure, after: Figure) -> Bool {
+  any across: Int, down: Int { is_slid(before, after, across, down) }
+}
+
+// The outline as it was before the last approved change, at the place where the shape is now.
+// Returns none if it has never changed, or if the paper has since become too small for it.
+pub fn Shape.earlier_figure(self, paper: Paper) -> Figure? {
+  Revision { before, corner, .. } = try @revisions.last()
+  (then, now) = (before.bounds(), @figure.bounds())
+  if then.width() > paper.width or then.height() > paper.height { return none }
+  (across, down) = paper.allowed_move(before, now.left - corner.x, now.top - corner.y)
+  before.slid(across, down)
+}
+
+// A change to an outline that's waiting for the artist's answer.
+pub data Proposal { shape_id: Int, alteration: Alteration, before: Figure, after: Figure }
+
+pub fn Shape.propose(self, alteration: Alteration, after: Figure) -> Proposal {
+  Proposal { shape_id: @id, alteration, before: @figure, after }
+}
