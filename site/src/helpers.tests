@@ -21,3 +21,9 @@ pub fn block(x: Int, y: Int, width: Int, height: Int) -> Figure {
 pub fn frame(x: Int, y: Int) -> Figure {
   figure_of([square(x, y, 60, 60), square(x + 20, y + 20, 20, 20)])
 }
+
+// A square of 60 mm, into whose top a tongue of sheet reaches.
+pub fn slotted(width: Int, depth: Int) -> Figure {
+  tongue = line([(30, 10), (30, 10 + depth), (30 + width, 10 + depth), (30 + width, 10)])
+  figure_of([line([(10, 10)]) + tongue + line([(70, 10), (70, 70), (10, 70)])])
+}

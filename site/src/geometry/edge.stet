@@ -81,3 +81,6 @@ pub fn Edge.fraction_nearest(self, target: Vector) -> F64 {
 }
 
 pub fn Edge.nearest(self, target: Vector) -> Vector { @at(@fraction_nearest(target)) }
+
+// A step of 1 toward the edge's right, which is where a figure has its opening.
+pub fn Edge.inward(self) -> Vector { (@to.vector() - @from.vector()).unit().quarter_turned() }

@@ -1,0 +1,117 @@
+// Finds where one shape's own outline leaves its stencil weak. The strips between different shapes
+// are kept strong by the way that they're sorted.
+import ../geometry/bounds { nearby_pairs }
+import ../geometry/edge { Edge }
+import ../geometry/figure { Figure, Gap }
+import ../geometry/point { Vector }
+import ../geometry/ring { Ring, edges_of, perimeter }
+import ./drawing { Strip }
+
+// Every notch narrows to nothing at its tip. So a narrow place only counts if the way round from
+// one side of it to the other is this many times the narrowest strip.
+const shortest_fragile_rim = 4.0
+
+pub type Weakness = loose_center(Ring) | fragile_strip(List<Narrow>)
+
+// A place on a figure's outline: which ring it's on, and how far round that.
+pub data Place { ring: Int, along: F64 }
+
+// One measurement across a strip of sheet that's too narrow.
+pub data Narrow { gap: Gap, from: Place, to: Place }
+
+data Side { edge: Edge, start: Place, ring_length: F64 }
+
+pub fn weaknesses(figure: Figure, strip: Strip) -> List<Weakness> {
+  centers = figure.centers().map(center => Weakness.loose_center(center))
+  centers + fragile_strips(figure, strip).map(narrows => Weakness.fragile_strip(narrows))
+}
+
+pub fn fragile_strips(figure: Figure, strip: Strip) -> List<List<Narrow>> {
+  group_neighbors(narrows_of(figure, strip), F64(strip))
+}
+
+pub fn narrowest(narrows: [Narrow]) -> Gap {
+  narrows.min_by(narrow => narrow.gap.width())?.gap else panic("a strip has a measurement")
+}
+
+pub fn narrows_of(figure: Figure, strip: Strip) -> List<Narrow> {
+  sides = sides_of(figure)
+  var narrows = List<Narrow>()
+  for (i, j) in nearby_pairs(sides.map(side => side.edge), strip) {
+    if sides[i].edge.is_farther_than(sides[j].edge, strip) { continue }
+    measure_across(sides[i], sides[j], F64(strip), edit narrows)
+    measure_across(sides[j], sides[i], F64(strip), edit narrows)
+  }
+
+  narrows
+}
+
+fn sides_of(figure: Figure) -> List<Side> {
+  var sides = List<Side>()
+  for number, line in figure.rings {
+    ring_length = perimeter(line)
+    var along = 0.0
+    for edge in edges_of(line) {
+      sides.push(Side { edge, start: Place { ring: number, along }, ring_length })
+      along += edge.length()
+    }
+  }
+
+  sides
+}
+
+// Measures from points all along one side to the nearest point of another.
+fn measure_across(side: Side, other: Side, strip: F64, edit narrows: List<Narrow>) {
+  steps = (side.edge.length() * 2.0 / strip).ceil().to_int_clamped(1)
+  for step in 0..=steps {
+    fraction = F64(step) / F64(steps)
+    start = side.edge.at(fraction)
+    other_fraction = other.edge.fraction_nearest(start)
+    gap = Gap { from: start, to: other.edge.at(other_fraction) }
+    if gap.width() > strip + rounding { continue }
+    if not (side.faces(gap.to - gap.from) and other.faces(gap.from - gap.to)) { continue }
+
+    (from, to) = (side.place(fraction), other.place(other_fraction))
+    if from.ring != to.ring
+        or way_round(from.along, to.along, side.ring_length) > shortest_fragile_rim * strip {
+      narrows.push(Narrow { gap, from, to })
+    }
+  }
+}
+
+// Allows for the error in floating point, and is far below the grid's step.
+const rounding = 0.000001
+
+// Whether going this way from the side leads onto the sheet, and not into the opening.
+fn Side.faces(self, direction: Vector) -> Bool { direction.dot(@edge.inward()) < -rounding }
+
+fn Side.place(self, fraction: F64) -> Place {
+  Place { ..@start, along: @start.along + fraction * @edge.length() }
+}
+
+// The shorter way between two places on one ring.
+pub fn way_round(from: F64, to: F64, ring_length: F64) -> F64 {
+  min((to - from).abs(), ring_length - (to - from).abs())
+}
+
+// Measurements belong to one strip if they're in a run of touching squares of a grid.
+fn group_neighbors(narrows: [Narrow], square: F64) -> List<List<Narrow>> {
+  var squares = narrows.group_by(narrow => square_of(narrow.gap.middle(), square))
+  var groups = List<List<Narrow>>()
+  for first in squares.keys() {
+    var group = List<Narrow>()
+    var waiting: List<(Int, Int)> = [first]
+    while waiting.pop() is some((column, row)) {
+      group.append(squares.swap_remove((column, row)) else continue)
+      for i in 0..9 { waiting.push((column + i % 3 - 1, row + i / 3 - 1)) }
+    }
+
+    if not group.is_empty() { groups.push(group) }
+  }
+
+  groups
+}
+
+fn square_of(place: Vector, square: F64) -> (Int, Int) {
+  ((place.x / square).to_int_clamped(), (place.y / square).to_int_clamped())
+}
