@@ -1,3 +1,4 @@
+import colors { Color }
 import json { Json }
 
 // Two inks are one color only if both their names and their mixes agree.
@@ -13,6 +14,8 @@ pub const ice = Ink { name: "Ice", red: 150, green: 196, blue: 212 }
 pub const brown = Ink { name: "Brown", red: 124, green: 82, blue: 54 }
 
 pub const house_inks: List<Ink> = [black, red, ochre, green, blue, ice, brown]
+
+pub fn Ink.color(self) -> Color { colors.rgb(@red, @green, @blue) }
 
 // As in "#c43a2a".
 pub fn Ink.hex(self) -> Text { "#{Int(@red).hex(2)}{Int(@green).hex(2)}{Int(@blue).hex(2)}" }

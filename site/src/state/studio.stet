@@ -1,0 +1,39 @@
+// The drawing that's open, and what's worked out from it.
+import storage
+import extra/undo
+import ../rules/drawing { Change, Drawing }
+import ../rules/separation { separate }
+import ../sample
+
+var history = undo.History<Drawing>.new(max_steps: 200)
+
+// Undoing past another tab's change would erase its work.
+live saved = storage.slot("drawing", sample.loon_at_sunrise(), on.outside_change: @history.clear())
+
+pub live drawing = @saved.value
+pub live separation = separate(@drawing)
+pub live can_undo = @history.can_undo()
+pub live can_redo = @history.can_redo()
+
+pub fn change(take wanted: Change) {
+  var changed = copy @drawing
+  changed.apply(wanted)
+  replace(changed)
+}
+
+// Makes a step that Undo can take back, unless nothing is different.
+pub fn replace(take changed: Drawing) {
+  if changed == @drawing { return }
+  @history.record(@drawing)
+  @saved.set(changed)
+}
+
+pub fn undo_change() {
+  var changed = copy @drawing
+  if @history.undo(edit changed) { @saved.set(changed) }
+}
+
+pub fn redo_change() {
+  var changed = copy @drawing
+  if @history.redo(edit changed) { @saved.set(changed) }
+}
