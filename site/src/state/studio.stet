@@ -2,6 +2,7 @@
 import storage
 import extra/undo
 import ../rules/drawing { Change, Drawing }
+import ../rules/pattern { patterns_for }
 import ../rules/separation { separate }
 import ../sample
 
@@ -12,8 +13,20 @@ live saved = storage.slot("drawing", sample.loon_at_sunrise(), on.outside_change
 
 pub live drawing = @saved.value
 pub live separation = separate(@drawing)
+pub live patterns = patterns_for(@drawing, @separation)
 pub live can_undo = @history.can_undo()
 pub live can_redo = @history.can_redo()
+
+var selected_id: Int? = none
+
+pub live selected = @drawing.shapes.first_where(shape => shape.id == @selected_id)
+
+pub fn select(id: Int?) { @selected_id = id }
+
+// The number of the stencil that a shape is on.
+pub fn stencil_of(id: Int) -> Int {
+  @patterns.first_where(pattern => pattern.shapes.any(shape => shape.id == id))?.number else 0
+}
 
 pub fn change(take wanted: Change) {
   var changed = copy @drawing

@@ -1,0 +1,100 @@
+// A pattern is what's cut from one sheet. It's measured from the corner of the paper, as the shapes
+// are, and has a border all round for the alignment marks.
+import ../geometry/point { mm }
+import ./drawing { Drawing }
+import ./ink { Ink }
+import ./separation { Separation }
+import ./shape { Paper, Shape }
+
+pub const border = 300
+
+// A mark is a diamond that reaches this far from its middle.
+pub const mark_reach = 40
+
+pub data Mark { x: Int, y: Int }
+
+pub data Pattern { key number: Int, paper: Paper, marks: List<Mark>, shapes: List<Shape> }
+
+// Three are at corners and the fourth isn't, so a sheet that's turned or face down won't match.
+pub fn marks_for(paper: Paper) -> List<Mark> {
+  // More than the strongest strip that can be asked for is left on each side of a mark.
+  spec room = mark_reach + 100
+  claim every mark in result {
+    -border + room < mark.x < paper.width + border - room
+      and (-border + room < mark.y < -room
+        or paper.height + room < mark.y < paper.height + border - room)
+  }
+
+  (left, top) = (-border / 2, -border / 2)
+  (right, bottom) = (paper.width + border / 2, paper.height + border / 2)
+  [
+    Mark { x: left, y: top },
+    Mark { x: right, y: top },
+    Mark { x: left, y: bottom },
+    Mark { x: paper.width * 3 / 4, y: bottom },
+  ]
+}
+
+// The patterns are numbered from 1, in the order that they're printed.
+pub fn patterns_for(drawing: Drawing, separation: Separation) -> List<Pattern> {
+  claim result.size == separation.stencils.size
+  claim every pattern in result { pattern.marks == marks_for(drawing.paper) }
+  claim every i, layers in separation.stencils {
+    result[i].number == i + 1
+      and result[i].shapes.size == layers.size
+      and every j, layer in layers { drawing.shapes.get(layer) == result[i].shapes[j] }
+  }
+
+  marks = marks_for(drawing.paper)
+  List.filled_by(separation.stencils.size, i => Pattern {
+    number: i + 1,
+    paper: drawing.paper,
+    marks,
+    shapes: separation.stencils[i].map(layer => drawing.shapes[layer]),
+  })
+}
+
+pub fn Pattern.inks(self) -> List<Ink> {
+  var inks = List<Ink>()
+  for shape in @shapes {
+    if not inks.has(shape.ink) { inks.push(shape.ink) }
+  }
+
+  inks
+}
+
+pub fn Pattern.ink_names(self) -> Text { @inks().map(each => each.name).join(", ") }
+
+pub fn sheet_width(paper: Paper) -> Int { paper.width + 2 * border }
+pub fn sheet_height(paper: Paper) -> Int { paper.height + 2 * border }
+
+// The whole sheet, as an SVG viewBox in millimeters.
+pub fn sheet_box(paper: Paper) -> Text {
+  "{mm(-border)} {mm(-border)} {mm(sheet_width(paper))} {mm(sheet_height(paper))}"
+}
+
+pub fn sheet_path(paper: Paper) -> Text {
+  "M{mm(-border)} {mm(-border)}H{mm(paper.width + border)}V{mm(paper.height + border)}H{mm(-border)}Z"
+}
+
+pub fn marks_path(marks: [Mark]) -> Text { marks.map(mark => mark.path()).join("") }
+
+fn Mark.path(self) -> Text {
+  (left, right) = (mm(@x - mark_reach), mm(@x + mark_reach))
+  (top, bottom) = (mm(@y - mark_reach), mm(@y + mark_reach))
+  "M{mm(@x)} {top}L{right} {mm(@y)}L{mm(@x)} {bottom}L{left} {mm(@y)}Z"
+}
+
+test "the marks don't match themselves on a sheet that's turned or face down" (paper: Paper) {
+  marks = marks_for(paper)
+  (width, height) = (paper.width, paper.height)
+  for (flips_x, flips_y, swaps) in List.filled_by(7, i => (i % 2 == 0, i % 4 < 2, i < 4)) {
+    turned = marks.map(mark => {
+      x = if flips_x { width - mark.x } else { mark.x }
+      y = if flips_y { height - mark.y } else { mark.y }
+      if swaps { Mark { x: y, y: x } } else { Mark { x, y } }
+    })
+
+    expect not turned.all(mark => marks.has(mark))
+  }
+}

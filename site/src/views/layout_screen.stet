@@ -1,0 +1,39 @@
+// The screen on which shapes are traced and arranged.
+import ../state/studio
+import ./parts { StencilCard }
+import ./stack { Stack }
+import ./worktable { Worktable }
+
+pub view LayoutScreen() {
+  <div class="layout">
+    <div class="middle">
+      <Worktable/>
+      <StencilRow/>
+    </div>
+    <aside class="panel left"><Stack/></aside>
+    <aside class="panel right"></aside>
+  </div>
+}
+
+view StencilRow() {
+  <section class="stencil-row" aria-label="Stencils">
+    <hgroup>
+      <h2>{studio.patterns.size.with_noun("stencil", "stencils")}</h2>
+      <p>
+        if studio.patterns.is_empty() {
+          "They'll appear as you trace."
+        } else if studio.separation.is_fewest {
+          "The fewest that the rules allow."
+        } else {
+          "The fewest that were found."
+        }
+      </p>
+    </hgroup>
+    for sheet in studio.patterns {
+      <StencilCard
+        sheet={sheet}
+        aria-current={sheet.shapes.any(shape => shape.id == studio.selected?.id)}
+      />
+    }
+  </section>
+}

@@ -1,0 +1,46 @@
+// Small pieces that several screens draw.
+import ../geometry/path
+import ../geometry/point { mm }
+import ../rules/ink { Ink }
+import ../rules/pattern { Pattern, marks_path, sheet_box, sheet_path }
+import ../rules/shape { Shape }
+
+pub view InkDot(color: Ink) {
+  <span class="ink-dot" style.background-color="{color.color()}"></span>
+}
+
+pub view Inked(shape: Shape) {
+  <path class="inked" d={path.of_figure(shape.figure)} fill="{shape.ink.color()}"/>
+}
+
+pub view ShapeIcon(shape: Shape) {
+  bounds = shape.figure.bounds()
+
+  <svg
+    class="shape-icon"
+    aria-hidden="true"
+    viewBox="{mm(bounds.left)} {mm(bounds.top)} {mm(bounds.width())} {mm(bounds.height())}"
+  >
+    <Inked shape={shape}/>
+  </svg>
+}
+
+// A small picture of a stencil, with each opening filled by its ink.
+pub view StencilCard(sheet: Pattern, ...button) {
+  <button
+    class="plain stencil-card"
+    aria-label="Stencil {sheet.number}"
+    data-tip={sheet.ink_names()}
+    ...
+  >
+    <svg viewBox={sheet_box(sheet.paper)} aria-hidden="true">
+      <path class="sheet" d={sheet_path(sheet.paper)}/>
+      <path class="marks" d={marks_path(sheet.marks)}/>
+      for shape in sheet.shapes { <Inked shape={shape}/> }
+    </svg>
+    <span class="caption">
+      <span class="stencil-number">{sheet.number}</span>
+      for i, color in sheet.inks() key i { <InkDot color={color}/> }
+    </span>
+  </button>
+}
