@@ -56,6 +56,12 @@ pub fn Figure.covers(self, point: Point) -> Bool {
   @rings.count(line => encloses(line, point)) % 2 == 1
 }
 
+// How far a place is from the outline, whether it's inside or out.
+pub fn Figure.distance_to(self, place: Vector) -> F64 {
+  @edges().map(edge => edge.nearest(place).distance_to(place)).min()
+    else panic("a figure has edges")
+}
+
 // Every point of one outline is farther than `gap` from every point of the other.
 pub spec fn are_outlines_clear(a: Figure, b: Figure, gap: Int) -> Bool {
   every one in a.rings {

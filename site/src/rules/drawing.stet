@@ -1,7 +1,7 @@
 // The drawing is all that the printer has decided. The stencils are worked out from it.
 import json { Json }
 import ../geometry/figure { Figure }
-import ../geometry/point { Length, Point }
+import ../geometry/point { Length, Point, Vector }
 import ./ink { Ink }
 import ./shape { Paper, Proposal, Revision, Shape, is_same_outline }
 
@@ -148,4 +148,14 @@ pub fn Drawing.unused_name(self, stem: Str) -> Text {
   var number = 1
   while @shapes.any(shape => shape.name == "{stem} {number}") { number += 1 }
   "{stem} {number}"
+}
+
+// The top shape that covers a place. Failing that, it's the top one within `reach`, so that a thin
+// shape can be picked up.
+pub fn Drawing.shape_at(self, place: Vector, reach: F64) -> read Shape? {
+  if @shapes.last_where(shape => shape.figure.covers(place.nearest_point())) is some(shape) {
+    return shape
+  }
+
+  @shapes.last_where(shape => shape.figure.distance_to(place) <= reach)
 }

@@ -38,11 +38,8 @@ fn is_beside(narrow: Narrow, others: [Narrow], strip: Strip) -> Bool {
 
 // An opening that's pushed right through itself comes out inside out, with ink where none was.
 fn stays_within(eased: Figure, figure: Figure) -> Bool {
-  edges = figure.edges()
-  eased.rings.flatten().all(point => {
-    figure.covers(point)
-      or edges.any(edge => edge.nearest(point.vector()).distance_to(point.vector()) < spare_width)
-  })
+  eased.rings.flatten()
+    .all(point => figure.covers(point) or figure.distance_to(point.vector()) < spare_width)
 }
 
 fn pushes_on(ring_number: Int, narrows: [Narrow], strip: Strip) -> List<Push> {

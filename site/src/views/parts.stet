@@ -1,4 +1,5 @@
 // Small pieces that several screens draw.
+import ../geometry/figure { Gap }
 import ../geometry/path
 import ../geometry/point { mm }
 import ../rules/ink { Ink }
@@ -44,3 +45,5 @@ pub view StencilCard(sheet: Pattern, ...button) {
     </span>
   </button>
 }
+
+pub fn width_of(gap: Gap) -> Text { "{path.in_mm(gap.width()).to_fixed(1)} mm" }

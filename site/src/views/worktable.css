@@ -1,2 +1,25 @@
 .worktable { position: relative; overflow: hidden; }
-.worktable > svg { width: 100%; height: 100%; }
+.worktable > svg { position: absolute; width: 100%; height: 100%; touch-action: none; user-select: none; }
+.shape { cursor: grab; }
+
+.halo, .selection, .measure {
+  fill: none;
+  stroke-linecap: round;
+  stroke-linejoin: round;
+  vector-effect: non-scaling-stroke;
+  pointer-events: none;
+}
+
+.halo { stroke: white; stroke-width: 4px; }
+.selection, .measure { stroke: var(--guide); stroke-width: 2px; }
+
+.measure-text {
+  fill: #075aad;
+  stroke: white;
+  stroke-width: 0.3em;
+  stroke-linejoin: round;
+  paint-order: stroke;
+  font-weight: 700;
+  text-anchor: middle;
+  pointer-events: none;
+}

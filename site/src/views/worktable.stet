@@ -1,19 +1,82 @@
 // The paper, lying on a cutting mat.
+import extra/zoomable/buttons { Buttons }
+import ../geometry/camera { most_zoom }
+import ../geometry/figure { Gap }
+import ../geometry/path { in_mm }
 import ../geometry/point { mm }
+import ../rules/neighbors { neighbors_of }
+import ../rules/shape { Shape }
+import ../state/pointing
 import ../state/studio
-import ./parts { Inked }
+import ./parts { Inked, width_of }
 
 pub view Worktable() {
-  paper = studio.drawing.paper
+  live place = pointing.placement
+
+  // Lettering stays one size on the screen, whatever the paper and the zoom.
+  live letter_size = max(pointing.frame.width, pointing.frame.height) / 55.0 / @place.scale
 
   <div class="worktable mat">
     <svg
-      viewBox="-10 -10 {mm(paper.width + 200)} {mm(paper.height + 200)}"
+      viewBox={pointing.frame.view_box()}
       role="img"
       aria-label="The paper"
+      on.pointerdown={pointing.press(event)}
+      on.pointermove={pointing.move(event)}
+      on.pointerup={pointing.lift(event)}
+      on.pointercancel={pointing.cancel(event)}
+      on.wheel={pointing.turn_wheel(event)}
     >
-      <rect class="paper" width={mm(paper.width)} height={mm(paper.height)}/>
-      for shape in studio.drawing.shapes { <Inked shape={shape}/> }
+      <g
+        transform="translate({@place.x} {@place.y}) scale({@place.scale})"
+        font-size={@letter_size}
+      >
+        <rect
+          class="paper"
+          width={mm(studio.drawing.paper.width)}
+          height={mm(studio.drawing.paper.height)}
+        />
+        for shape in studio.drawing.shapes {
+          <g class="shape" transform={offset_of(shape.id)}><Inked shape={shape}/></g>
+        }
+        if studio.selected is some(shape) { <Selection shape={as_dragged(shape)}/> }
+      </g>
     </svg>
+    <Buttons
+      can_zoom_in={@place.scale < most_zoom}
+      can_zoom_out={@place.scale > 1.0}
+      on.zoom={pointing.zoom(value)}
+    />
   </div>
+}
+
+fn offset_of(id: Int) -> Text? {
+  slide = try pointing.slide
+  if slide.id == id { "translate({mm(slide.across)} {mm(slide.down)})" } else { none }
+}
+
+fn as_dragged(shape: Shape) -> Shape {
+  slide = pointing.slide else return shape
+  if slide.id != shape.id { return shape }
+  Shape { ..shape, figure: shape.figure.slid(slide.across, slide.down) }
+}
+
+// Outlines the chosen shape, and measures each gap that keeps it off another's stencil.
+view Selection(shape: Shape) {
+  live outline = path.of_figure(shape.figure)
+  live neighbors = neighbors_of(shape, studio.drawing)
+
+  <path class="halo" d={@outline}/>
+  <path class="selection" d={@outline}/>
+  for neighbor in @neighbors {
+    if neighbor.gap is some(gap) { <Measure gap={gap}/> }
+  }
+}
+
+view Measure(gap: Gap) {
+  <path class="halo" d={path.of_gaps([gap])}/>
+  <path class="measure" d={path.of_gaps([gap])}/>
+  <text class="measure-text" x={in_mm(gap.middle().x)} y={in_mm(gap.middle().y)} dy="-0.6em">
+    {width_of(gap)}
+  </text>
 }

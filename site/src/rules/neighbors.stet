@@ -1,0 +1,28 @@
+// Explains which shapes keep one from sharing their stencil.
+import ../geometry/figure { Gap }
+import ./drawing { Drawing }
+import ./relation { Relation }
+import ./shape { Shape }
+
+pub data Neighbor { key id: Int, name: Text, relation: Relation, lies_on_top: Bool, gap: Gap? }
+
+// `shape` may be somewhere other than where the drawing has it, as it is while it's dragged.
+pub fn neighbors_of(shape: Shape, drawing: Drawing) -> List<Neighbor> {
+  own_layer = drawing.layer_of(shape.id) else return []
+  reach = max(drawing.limits.strip, drawing.limits.brush)
+  var neighbors = List<Neighbor>()
+  for layer, other in reverse drawing.shapes {
+    if layer == own_layer { continue }
+    relation = Relation.between(shape, other, drawing.limits)
+    gap = match relation {
+      :free | :other_ink => continue
+      :overlapping => none
+      :thin_strip | :within_brush => shape.figure.gap_to(other.figure, reach)
+    }
+
+    lies_on_top = layer > own_layer
+    neighbors.push(Neighbor { id: other.id, name: other.name, relation, lies_on_top, gap })
+  }
+
+  neighbors
+}

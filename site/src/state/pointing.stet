@@ -1,0 +1,96 @@
+// Follows the mouse, pen or fingers on the worktable.
+import extra/gestures
+import ../geometry/camera { Frame, Viewport }
+import ../geometry/point { Vector }
+import ./studio
+
+// How many pixels a press may miss by.
+const slack = 8.0
+
+type Gesture = idle | panning | sliding(id: Int, from: Vector, to: Vector)
+
+var pointers = gestures.Pointers.new()
+var gesture = Gesture.idle
+pub var placement = gestures.Placement {}
+
+pub live frame = Frame.around(studio.drawing.paper.width, studio.drawing.paper.height)
+
+// The shape that's being dragged, and how far it has gone. The drawing changes only at the drop.
+pub live slide = slide_of(@gesture)
+
+pub data Slide { id: Int, across: Int, down: Int }
+
+fn slide_of(current: Gesture) -> Slide? {
+  :sliding(id, from, to) = current else return none
+  shape = try studio.drawing.shape(id)
+  (across, down) = studio.drawing.paper.allowed_move(
+    shape.figure,
+    (to.x - from.x).round().to_int_clamped(),
+    (to.y - from.y).round().to_int_clamped(),
+  )
+
+  Slide { id, across, down }
+}
+
+pub fn press(event: PointerEvent) {
+  if event.button > 1 { return }
+  @pointers.press(event)
+
+  // A second finger turns whatever the first was doing into a pinch.
+  @gesture = if @pointers.count() > 1 or event.button == 1 { :panning } else { begin(event) }
+}
+
+fn begin(event: PointerEvent) -> Gesture {
+  place = place_of(event)
+  id = studio.drawing.shape_at(place, reach_of(event))?.id
+  studio.select(id)
+  if id is some(held) { :sliding(held, place, place) } else { :panning }
+}
+
+pub fn move(event: PointerEvent) {
+  motion = @pointers.move(event) else return
+  match edit @gesture {
+    :idle => {}
+    :panning => @frame.follow(edit @placement, viewport_of(event).convert(motion))
+    :sliding(_, _, to) => to = place_of(event)
+  }
+}
+
+pub fn lift(event: PointerEvent) {
+  @pointers.lift(event)
+  if @pointers.count() > 0 { return }
+  dropped = @slide
+  @gesture = :idle
+  if dropped is some(Slide { id, across, down }) { studio.change(:move(id, across, down)) }
+}
+
+pub fn cancel(event: PointerEvent) {
+  @pointers.cancel(event)
+  @gesture = :idle
+}
+
+// Returns whether there was a gesture to give up.
+pub fn abandon() -> Bool { replace(edit @gesture, :idle) != :idle }
+
+pub fn turn_wheel(event: PointerEvent) {
+  motion = gestures.wheel(event)
+
+  // With the whole paper in sight there's nothing to pan, so the page may scroll instead.
+  if motion.scale == 1.0 and @placement.scale == 1.0 { return }
+  event.prevent_default()
+  @frame.follow(edit @placement, viewport_of(event).convert(motion))
+}
+
+pub fn zoom(scale: F64) { @frame.zoom_on_middle(edit @placement, scale) }
+
+fn viewport_of(event: PointerEvent) -> Viewport {
+  Viewport { frame: @frame, width: event.width, height: event.height }
+}
+
+fn place_of(event: PointerEvent) -> Vector {
+  viewport_of(event).place_under(@placement, event.x, event.y)
+}
+
+fn reach_of(event: PointerEvent) -> F64 {
+  place_of(event).distance_to(viewport_of(event).place_under(@placement, event.x + slack, event.y))
+}

@@ -1,0 +1,66 @@
+import test_tabs { BrowserTab, css }
+import ../helpers { block }
+import ../rules/ink { blue, red }
+import ../steps { click_at, drag_along, hold_along, lies_at, open_with, paper, saved, stack }
+
+with test_tabs
+
+fn open_pair() -> BrowserTab {
+  open_with([("Seal", red, block(50, 50, 40, 40)), ("Floe", blue, block(200, 50, 40, 40))])
+}
+
+test "a shape that's dragged near another ink is measured, and gets its own stencil" {
+  tab = open_pair()
+  expect stack(tab) == ["Floe 1", "Seal 1"]
+  hold_along(tab, [(70, 70), (170, 70)])
+  expect tab.texts(css(".measure-text")) == ["10.0 mm"]
+  tab.pointer_up()
+  expect lies_at(saved(tab).shapes[0].figure, 150, 50, 190, 90)
+  expect tab.is_visible("2 stencils")
+  tab.click("Undo")
+  expect tab.is_visible("1 stencil") and tab.is_disabled("Undo")
+}
+
+test "a click picks the top shape and moves nothing, and the bare paper picks none" {
+  tab = open_with([("Low", red, block(50, 50, 90, 90)), ("High", blue, block(60, 60, 20, 20))])
+  click_at(tab, 70, 70)
+  expect tab.texts(css(".shape-row[aria-pressed=true]")) == ["High 2"] and tab.is_disabled("Undo")
+  click_at(tab, 300, 200)
+  expect tab.count(css(".shape-row[aria-pressed=true]")) == 0
+}
+
+test "a drag stops at the edge of the paper" {
+  tab = open_pair()
+  drag_along(tab, [(85, 70), (0, 70)])
+  expect lies_at(saved(tab).shapes[0].figure, 0, 50, 40, 90)
+}
+
+test "a touch that's interrupted, or that becomes a pinch, moves nothing" {
+  tab = open_pair()
+  tab.finger_down(paper, 70.0, 70.0)
+  tab.finger_move(paper, 120.0, 120.0)
+  tab.cancel_touch()
+  tab.finger_down(paper, 70.0, 70.0)
+  tab.finger_move(paper, 120.0, 120.0)
+  tab.finger_down(paper, 200.0, 200.0, finger: 2)
+  tab.finger_move(paper, 300.0, 250.0, finger: 2)
+  tab.finger_up(finger: 2)
+  tab.finger_up()
+  expect tab.is_disabled("Undo")
+  expect tab.bounding_box(css(".worktable .paper")).width > tab.bounding_box(paper).width
+}
+
+test "a drag is measured on the paper when the table is zoomed in" {
+  tab = open_with([("Seal", red, block(190, 130, 40, 40))])
+  tab.click("Zoom in")
+  drag_along(tab, [(210, 150), (310, 150)])
+  expect lies_at(saved(tab).shapes[0].figure, 240, 130, 280, 170)
+}
+
+test "putting a shape on top puts its stencil last" {
+  tab = open_with([("Low", red, block(50, 50, 90, 90)), ("High", blue, block(60, 60, 20, 20))])
+  tab.click("Move Low")
+  tab.press("up")
+  tab.press("enter")
+  expect stack(tab) == ["Low 2", "High 1"]
+}
