@@ -29,6 +29,10 @@
 .app hgroup p { margin: 0.15rem 0 0; font-size: 0.8rem; }
 .panel { min-height: 0; overflow-y: auto; }
 
+.sections > section { display: grid; gap: 0.7rem; padding: 0.9rem; }
+.sections > section + section { border-top: 1px solid var(--border); }
+.pair { display: grid; grid-template-columns: repeat(2, minmax(0, 1fr)); align-items: start; gap: 0.7rem; }
+
 .mat {
   background:
     linear-gradient(rgb(255 255 255 / 0.06) 1px, transparent 1px) center / 28px 28px,

@@ -1,3 +1,4 @@
+import widgets/toasts
 import widgets/tooltips
 import ./views/header { Header }
 import ./views/layout_screen { LayoutScreen }
@@ -6,6 +7,7 @@ view Page() {
   <div class="app">
     <Header/>
     <main><LayoutScreen/></main>
+    <toasts.ToastList/>
     <tooltips.Tooltips/>
   </div>
 }

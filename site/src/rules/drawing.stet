@@ -1,12 +1,17 @@
 // The drawing is all that the printer has decided. The stencils are worked out from it.
 import json { Json }
+import ../geometry/bounds { Bounds }
 import ../geometry/figure { Figure }
 import ../geometry/point { Length, Point, Vector }
 import ./ink { Ink }
-import ./shape { Paper, Proposal, Revision, Shape, is_same_outline }
+import ./shape { Paper, Proposal, Revision, Shape, is_same_outline, shortest_side }
 
-pub type Strip = Length where 10 <= it <= 100
-pub type BrushMargin = Length where it <= 600
+pub const thinnest_strip = 10
+pub const widest_strip = 100
+pub const widest_brush = 600
+
+pub type Strip = Length where thinnest_strip <= it <= widest_strip
+pub type BrushMargin = Length where it <= widest_brush
 
 // A strip of sheet has to be wider than `strip`, and two colors farther apart than `brush`.
 pub data Limits { strip: Strip = 30, brush: BrushMargin = 150, has_one_ink_each: Bool = false }
@@ -132,6 +137,11 @@ fn record(edit revisions: List<Revision>, proposal: Proposal) {
 
 pub fn Drawing.layer_of(self, id: Int) -> Int? { @shapes.find_where(shape => shape.id == id) }
 pub fn Drawing.shape(self, id: Int) -> read Shape? { @shapes.first_where(shape => shape.id == id) }
+
+pub fn Drawing.smallest_paper(self) -> Paper {
+  bounds = Bounds.around(@shapes.flat_map(shape => shape.figure.rings.flatten()))
+  Paper { width: max(bounds.right, shortest_side), height: max(bounds.bottom, shortest_side) }
+}
 
 // The inks of the house, and then any others that the drawing uses.
 pub fn Drawing.inks(self) -> List<Ink> {

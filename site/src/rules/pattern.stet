@@ -1,7 +1,7 @@
 // A pattern is what's cut from one sheet. It's measured from the corner of the paper, as the shapes
 // are, and has a border all round for the alignment marks.
 import ../geometry/point { mm }
-import ./drawing { Drawing }
+import ./drawing { Drawing, widest_strip }
 import ./ink { Ink }
 import ./separation { Separation }
 import ./shape { Paper, Shape }
@@ -18,7 +18,7 @@ pub data Pattern { key number: Int, paper: Paper, marks: List<Mark>, shapes: Lis
 // Three are at corners and the fourth isn't, so a sheet that's turned or face down won't match.
 pub fn marks_for(paper: Paper) -> List<Mark> {
   // More than the strongest strip that can be asked for is left on each side of a mark.
-  spec room = mark_reach + 100
+  spec room = mark_reach + widest_strip
   claim every mark in result {
     -border + room < mark.x < paper.width + border - room
       and (-border + room < mark.y < -room

@@ -3,7 +3,9 @@ import ../geometry/figure { Figure, is_slid }
 import ../geometry/point { Length, Point }
 import ./ink { Ink }
 
-pub type PaperSide = Length where it >= 500, "must be from 50 to 1200 mm"
+pub const shortest_side = 500
+
+pub type PaperSide = Length where it >= shortest_side, "must be from 50 to 1200 mm"
 
 pub data Paper { width: PaperSide = 4200, height: PaperSide = 3000 }
 pub Paper is Json

@@ -1,10 +1,15 @@
 // The drawing that's open, and what's worked out from it.
 import storage
 import extra/undo
+import ../geometry/figure { Figure }
 import ../rules/drawing { Change, Drawing }
+import ../rules/ink { Ink }
 import ../rules/pattern { patterns_for }
 import ../rules/separation { separate }
+import ../rules/shape { Shape }
 import ../sample
+
+const copy_offset = 100
 
 var history = undo.History<Drawing>.new(max_steps: 200)
 
@@ -32,6 +37,17 @@ pub fn change(take wanted: Change) {
   var changed = copy @drawing
   changed.apply(wanted)
   replace(changed)
+}
+
+// Puts a new shape on top of the stack, and selects it.
+pub fn add(name: Str, color: Ink, figure: Figure) {
+  change(:add(name, color, figure))
+  select(@drawing.shapes.last()?.id)
+}
+
+pub fn duplicate(shape: Shape) {
+  (across, down) = @drawing.paper.allowed_move(shape.figure, copy_offset, copy_offset)
+  add(@drawing.unused_name("{shape.name} copy"), shape.ink, shape.figure.slid(across, down))
 }
 
 // Makes a step that Undo can take back, unless nothing is different.

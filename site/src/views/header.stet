@@ -1,5 +1,6 @@
 import icons { Icon }
 import ../state/studio
+import ./parts { IconButton }
 
 pub view Header() {
   <header class="top-bar">
@@ -12,24 +13,18 @@ pub view Header() {
       on.change={studio.change(:set_title(value.trim()))}
     />
     <div class="actions">
-      <button
-        class="ghost icon"
-        aria-label="Undo"
-        data-tip="Undo"
+      <IconButton
+        label="Undo"
+        icon={icons.undo_2}
         disabled={not studio.can_undo}
         on.click={studio.undo_change()}
-      >
-        <Icon name={icons.undo_2}/>
-      </button>
-      <button
-        class="ghost icon"
-        aria-label="Redo"
-        data-tip="Redo"
+      />
+      <IconButton
+        label="Redo"
+        icon={icons.redo_2}
         disabled={not studio.can_redo}
         on.click={studio.redo_change()}
-      >
-        <Icon name={icons.redo_2}/>
-      </button>
+      />
     </div>
   </header>
 }

@@ -1,6 +1,8 @@
 // The screen on which shapes are traced and arranged.
 import ../state/studio
+import ./inspector { Inspector }
 import ./parts { StencilCard }
+import ./settings { Settings }
 import ./stack { Stack }
 import ./worktable { Worktable }
 
@@ -11,7 +13,10 @@ pub view LayoutScreen() {
       <StencilRow/>
     </div>
     <aside class="panel left"><Stack/></aside>
-    <aside class="panel right"></aside>
+    <aside class="panel sections right">
+      if studio.selected is some(shape) { <Inspector key={shape.id} shape={shape}/> }
+      <Settings/>
+    </aside>
   </div>
 }
 

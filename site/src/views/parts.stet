@@ -1,10 +1,17 @@
 // Small pieces that several screens draw.
+import icons { Icon }
 import ../geometry/figure { Gap }
 import ../geometry/path
 import ../geometry/point { mm }
 import ../rules/ink { Ink }
 import ../rules/pattern { Pattern, marks_path, sheet_box, sheet_path }
 import ../rules/shape { Shape }
+
+pub view IconButton(label: Str, icon: icons.Drawing, ...button) {
+  <button type="button" class="ghost icon" aria-label={label} data-tip={label} ...>
+    <Icon name={icon}/>
+  </button>
+}
 
 pub view InkDot(color: Ink) {
   <span class="ink-dot" style.background-color="{color.color()}"></span>

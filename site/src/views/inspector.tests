@@ -1,0 +1,82 @@
+import test_tabs { BrowserTab, css }
+import ../helpers { block }
+import ../rules/ink { blue, red }
+import ../steps { enter, open_with, saved, stack }
+
+with test_tabs
+
+fn open_crowd() -> BrowserTab {
+  open_with([
+    ("Under", blue, block(110, 110, 10, 10)),
+    ("Seal", red, block(100, 100, 40, 30)),
+    ("Pup", red, block(142, 100, 10, 10)),
+    ("Floe", blue, block(80, 80, 14, 12)),
+    ("Far", blue, block(300, 200, 10, 10)),
+  ])
+}
+
+test "the inspector says why a shape is kept from each neighbor" {
+  tab = open_crowd()
+  tab.click("Seal")
+  expect tab.is_visible("Red, 40 × 30 mm, on stencil 2")
+  expect tab.texts(css(".neighbors li"))
+    == ["Floe 10.0 mm, in the brush's reach", "Pup 2.0 mm, a fragile strip", "Under lies under"]
+
+  tab.click("Go to Under")
+  expect tab.texts(css(".neighbors li")) == ["Seal lies on top"]
+}
+
+test "a shape can be renamed, placed, restacked, copied and deleted" {
+  tab = open_with([("Seal", red, block(10, 10, 40, 30)), ("Floe", blue, block(100, 10, 40, 30))])
+  tab.click("Seal")
+  enter(tab, "Name of the shape", "Walrus")
+  enter(tab, "Name of the shape", "  ")
+  enter(tab, "From the left", "90")
+  enter(tab, "From the top", "20.5")
+  expect saved(tab).shapes[0].figure == block(90, 20, 40, 30).slid(0, 5)
+  tab.click("Put on top")
+  tab.click("Duplicate")
+  expect stack(tab) == ["Walrus copy 1 3", "Walrus 2", "Floe 1"]
+  tab.click("Put underneath")
+  expect stack(tab) == ["Walrus 3", "Floe 2", "Walrus copy 1 1"]
+  tab.click("Delete")
+  expect stack(tab) == ["Walrus 2", "Floe 1"]
+}
+
+test "shapes share a stencil once they have the same ink, even a mixed one" {
+  tab = open_with([("Seal", red, block(10, 10, 40, 30)), ("Floe", blue, block(60, 10, 40, 30))])
+  tab.click("Seal")
+  tab.click("Mix an ink")
+  expect tab.is_disabled("Use this ink")
+  tab.type("Name of the ink", "Lichen")
+  tab.type("Color", "#99aa33")
+  tab.click("Use this ink")
+  expect tab.is_visible("2 stencils")
+  tab.click("Floe")
+  tab.click("Lichen")
+  expect tab.is_visible("1 stencil") and saved(tab).shapes[1].ink.hex() == "#99aa33"
+}
+
+test "the limits decide what shares a stencil" {
+  tab = open_with([("Seal", red, block(10, 10, 40, 30)), ("Floe", blue, block(58, 10, 40, 30))])
+  enter(tab, "Brush margin", "8")
+  expect tab.is_visible("2 stencils")
+  enter(tab, "Brush margin", "7.9")
+  expect tab.is_visible("1 stencil")
+  tab.click("Only one ink on each stencil")
+  expect tab.is_visible("2 stencils")
+  tab.click("Only one ink on each stencil")
+  enter(tab, "Fragile strip", "8")
+  expect tab.is_visible("2 stencils")
+}
+
+test "a length that's out of range is turned down, with the reason" {
+  tab = open_crowd()
+  enter(tab, "Paper width", "200")
+  expect tab.is_visible("Paper width has to be from 310 to 1200 mm.")
+  expect tab.value("Paper width") == "420.0"
+  enter(tab, "Fragile strip", "0")
+  expect tab.value("Fragile strip") == "3.0" and tab.is_disabled("Undo")
+  enter(tab, "Paper height", "210")
+  expect saved(tab).paper.height == 2100
+}
