@@ -13,7 +13,7 @@
   --sheet: #e6cf9c;
   --sheet-line: #5b4520;
   --mat: #24403f;
-  --caution: #e8338c;
+  --caution: #d81b7a;
   --guide: #0a84ff;
 }
 

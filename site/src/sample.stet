@@ -84,7 +84,9 @@ fn loon() -> Ring {
 }
 
 fn necklace() -> Ring {
-  curve_through([tip(218, 111), bend(231, 111), tip(243, 116), bend(229, 121)])
+  curve_through([
+    tip(219, 109), bend(231, 112), tip(242, 111), tip(242, 118), bend(231, 121), tip(220, 116),
+  ])
 }
 
 fn breast() -> Ring {

@@ -1,5 +1,6 @@
 // Works out how to tie a loose center to the rest of its sheet. A bridge is a band of sheet that's
 // left uncut across the opening.
+import ../geometry/bounds { Bounds }
 import ../geometry/figure { Figure }
 import ../geometry/point { Vector }
 import ../geometry/ring { Ring, edge_at, edges_of, perimeter, twice_area }
@@ -9,27 +10,43 @@ import ./weak_spots { fragile_strips }
 // A bridge is this much wider than the narrowest strip, so rounding to the grid can't weaken it.
 const spare_width = 4.0
 const places_to_try = 48.0
+const most_ways = 4
 
-// A straight way across the opening.
-data Span { start: Vector, direction: Vector, length: F64 }
+// A straight way across the opening. `side` points to its start from the middle of the center.
+data Span { start: Vector, direction: Vector, side: Vector, length: F64, slant: F64 }
+
+// A bridge that meets the center at a slant leaves a sliver of ink, so it counts as longer.
+fn Span.cost(self) -> F64 { @length * (1.0 + 4.0 * @slant) }
 
 // Where a ray leaves the opening.
 data Hit { ring: Int, edge: Int, fraction: F64, place: Vector, distance: F64 }
 
-// Adds the shortest bridge that holds, and a second on the far side if a short one fits there.
-// Returns none if there's nowhere to put one, as when the center is narrower than a bridge.
-pub fn bridged(figure: Figure, center: Ring, strip: Strip) -> Figure? {
+// A few ways to bridge a center, for the artist to choose among, beginning with the shortest. There
+// are none if there's nowhere to put a bridge, as when the center is narrower than one.
+pub fn ways_to_bridge(figure: Figure, center: Ring, strip: Strip) -> List<Figure> {
   spans = spans_from(figure, center)
-  (first, tied) = try first_that_holds(figure, spans.sorted_by(span => span.length), strip, 1)
+  var untried = spans.sorted_by(span => span.cost())
+  var ways = List<Figure>()
+  while ways.size < most_ways {
+    (first, tied) = first_that_holds(figure, untried, strip, 1) else break
+    (second, way) = first_that_holds(tied, opposite(first, spans), strip, 0) else (first, tied)
+    ways.push(way)
+    untried.retain(span => not span.is_like(first) and not span.is_like(second))
+  }
 
-  opposite = spans.filter(span => {
-    span.direction.dot(first.direction) < -0.7 and span.length < first.length * 2.0 + 100.0
-  })
+  ways
+}
 
-  // Bridges that are far apart stop the center from twisting.
-  ranked = opposite.sorted_by(span => span.length - span.start.distance_to(first.start) / 4.0)
-  (_, tied_twice) = first_that_holds(tied, ranked, strip, 0) else return tied
-  tied_twice
+// Places for a second bridge, with the best first. One that's much longer would spoil the shape,
+// and one that's far from the first stops the center from twisting.
+fn opposite(first: Span, spans: [Span]) -> List<Span> {
+  spans
+    .filter(span => span.side.dot(first.side) < -0.5 and span.length < first.length * 2.0 + 100.0)
+    .sorted_by(span => span.cost() - span.start.distance_to(first.start) / 4.0)
+}
+
+fn Span.is_like(self, other: Span) -> Bool {
+  @side.dot(other.side) > 0.8 or @direction.dot(other.direction) > 0.95
 }
 
 // The other cure for a loose center, which is to ink over it and anything that's inside it.
@@ -53,17 +70,22 @@ fn first_that_holds(
   none
 }
 
-// Ways that lead square from the center's edge to firm sheet, and not to another center.
+// Ways that lead from the center to firm sheet. They go square to its edge, or straight out from
+// its middle, which suits a center with pointed ends.
 fn spans_from(figure: Figure, center: Ring) -> List<Span> {
-  step = perimeter(center) / places_to_try
+  (step, middle) = (perimeter(center) / places_to_try, Bounds.around(center).middle())
   var spans = List<Span>(), along = step / 2.0
   for edge in edges_of(center) {
     while along < edge.length() {
-      (start, direction) = (edge.at(along / edge.length()), edge.inward())
+      start = edge.at(along / edge.length())
+      side = (start - middle).unit()
       along += step
-      hit = cast(figure, start + direction * 0.01, direction) else continue
-      if twice_area(figure.rings[hit.ring]) > 0 {
-        spans.push(Span { start, direction, length: hit.distance })
+      for direction in [edge.inward(), side] {
+        hit = cast(figure, start + direction * 0.01, direction) else continue
+        if twice_area(figure.rings[hit.ring]) > 0 {
+          slant = 1.0 - direction.dot(edge.inward())
+          spans.push(Span { start, direction, side, length: hit.distance, slant })
+        }
       }
     }
 
@@ -79,9 +101,9 @@ fn cast(figure: Figure, start: Vector, direction: Vector) -> Hit? {
   for number, line in figure.rings {
     for i, edge in edges_of(line) {
       (offset, course) = (edge.from.vector() - start, edge.to.vector() - edge.from.vector())
-      slant = direction.cross(course)
-      if slant == 0.0 { continue }
-      (distance, fraction) = (offset.cross(course) / slant, offset.cross(direction) / slant)
+      crossing = direction.cross(course)
+      if crossing == 0.0 { continue }
+      (distance, fraction) = (offset.cross(course) / crossing, offset.cross(direction) / crossing)
       if distance > 0.0 and 0.0 <= fraction <= 1.0 {
         hits.push(Hit { ring: number, edge: i, fraction, place: edge.at(fraction), distance })
       }

@@ -3,7 +3,7 @@ import ../helpers { at, block, figure_of, frame, square }
 import ./weak_spots { weaknesses }
 
 fn first_bridged(figure: Figure, strip: Strip = 30) -> Figure? {
-  bridged(figure, figure.centers()[0], strip)
+  ways_to_bridge(figure, figure.centers()[0], strip).first()
 }
 
 fn square_mm(figure: Figure) -> Int { figure.rings.sum(line => twice_area(line)) / 200 }
@@ -16,6 +16,12 @@ test "two bridges hold a center, and take just their own area from the opening" 
 
   // Each bridge is 20 mm long and 3.4 mm wide.
   expect square_mm(tied) == 60 * 60 - 20 * 20 - 2 * 68
+}
+
+test "a square center can be bridged from side to side, or from top to bottom" {
+  ways = ways_to_bridge(frame(0, 0), frame(0, 0).centers()[0], 30)
+  expect ways.size == 2 and ways[0] != ways[1]
+  expect ways.all(way => weaknesses(way, 30).is_empty())
 }
 
 test "a center near one edge gets one short bridge, and no long one" {

@@ -1,4 +1,5 @@
 import json { Json }
+import ../geometry/bounds { Bounds }
 import ../geometry/figure { Figure, is_slid }
 import ../geometry/point { Length, Point }
 import ./ink { Ink }
@@ -62,4 +63,12 @@ pub data Proposal { shape_id: Int, alteration: Alteration, before: Figure, after
 
 pub fn Shape.propose(self, alteration: Alteration, after: Figure) -> Proposal {
   Proposal { shape_id: @id, alteration, before: @figure, after }
+}
+
+// The box round the points that only one of the two outlines has.
+pub fn Proposal.changed_part(self) -> Bounds {
+  (before, after) = (@before.rings.flatten(), @after.rings.flatten())
+  (in_before, in_after) = (Set.of(before), Set.of(after))
+  changed = (before + after).filter(point => in_before.has(point) != in_after.has(point))
+  Bounds.around(if changed.is_empty() { after } else { changed })
 }

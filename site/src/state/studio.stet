@@ -3,6 +3,7 @@ import storage
 import extra/undo
 import ../geometry/figure { Figure }
 import ../rules/drawing { Change, Drawing }
+import ../rules/findings { findings_in }
 import ../rules/ink { Ink }
 import ../rules/pattern { patterns_for }
 import ../rules/separation { separate }
@@ -19,6 +20,7 @@ live saved = storage.slot("drawing", sample.loon_at_sunrise(), on.outside_change
 pub live drawing = @saved.value
 pub live separation = separate(@drawing)
 pub live patterns = patterns_for(@drawing, @separation)
+pub live findings = findings_in(@drawing)
 pub live can_undo = @history.can_undo()
 pub live can_redo = @history.can_redo()
 

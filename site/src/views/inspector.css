@@ -6,3 +6,5 @@
 .neighbors li { display: flex; justify-content: space-between; align-items: baseline; gap: 0.6rem; margin: 0; }
 .neighbors button { min-width: 0; font-size: inherit; overflow-wrap: anywhere; white-space: normal; text-align: start; }
 .neighbors span { flex: none; }
+.revisions { margin-top: -0.4rem; }
+.revisions button { font-size: inherit; }

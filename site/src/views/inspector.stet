@@ -3,6 +3,7 @@ import icons
 import ../geometry/point { mm }
 import ../rules/neighbors { Neighbor, neighbors_of }
 import ../rules/shape { Shape }
+import ../state/approval
 import ../state/studio
 import ./ink_picker { InkPicker }
 import ./mm_field { MmField }
@@ -47,6 +48,7 @@ pub view Inspector(shape: Shape) {
     </div>
     <Commands shape={shape}/>
     <Neighbors shape={shape}/>
+    <Revisions shape={shape}/>
   </section>
 }
 
@@ -93,6 +95,23 @@ view Neighbors(shape: Shape) {
         </li>
       }
     </ul>
+  }
+}
+
+view Revisions(shape: Shape) {
+  if not shape.revisions.is_empty() {
+    <h3>"Approved by the artist"</h3>
+    <p class="muted facts revisions">
+      "{shape.revisions.map(revision => Text(revision.alteration.outcome)).join(", ")}. "
+      if shape.earlier_figure(studio.drawing.paper) is some(earlier) {
+        <button
+          class="link"
+          on.click={_ = await approval.seek([shape.propose(:taken_back, earlier)])}
+        >
+          "Take back the last"
+        </button>
+      }
+    </p>
   }
 }
 

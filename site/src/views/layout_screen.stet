@@ -4,6 +4,7 @@ import ./inspector { Inspector }
 import ./parts { StencilCard }
 import ./settings { Settings }
 import ./stack { Stack }
+import ./weak_spot_list { WeakSpots }
 import ./worktable { Worktable }
 
 pub view LayoutScreen() {
@@ -15,6 +16,7 @@ pub view LayoutScreen() {
     <aside class="panel left"><Stack/></aside>
     <aside class="panel sections right">
       if studio.selected is some(shape) { <Inspector key={shape.id} shape={shape}/> }
+      <WeakSpots/>
       <Settings/>
     </aside>
   </div>

@@ -19,7 +19,7 @@ pub view MmField(label: Str, tenths: Int, least: Int, most: Int, hint: Str = "",
         value={Millimeters.units(tenths)}
         on.change={offer(value)}
       />
-      "mm"
+      <span>"mm"</span>
     </span>
     if not hint.is_empty() { <small>{hint}</small> }
   </label>

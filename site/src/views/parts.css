@@ -31,3 +31,10 @@
 .sheet { fill: var(--sheet); }
 .marks { fill: var(--sheet-line); }
 .caption { display: flex; flex-wrap: wrap; align-items: center; gap: 0.3rem; }
+
+.warning-mark { pointer-events: none; }
+.warning-mark path { fill: none; stroke: var(--caution); vector-effect: non-scaling-stroke; }
+.warning-mark .loose { fill: color-mix(in srgb, var(--caution) 18%, transparent); stroke-width: 2px; stroke-dasharray: 5 3; }
+.warning-mark .fragile { stroke-width: 3px; stroke-linecap: round; }
+.warning-mark circle { fill: var(--caution); stroke: white; stroke-width: 1.5px; vector-effect: non-scaling-stroke; }
+.warning-mark text { fill: white; font-weight: 700; text-anchor: middle; dominant-baseline: central; }

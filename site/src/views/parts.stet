@@ -3,6 +3,7 @@ import icons { Icon }
 import ../geometry/figure { Gap }
 import ../geometry/path
 import ../geometry/point { mm }
+import ../rules/findings { Finding }
 import ../rules/ink { Ink }
 import ../rules/pattern { Pattern, marks_path, sheet_box, sheet_path }
 import ../rules/shape { Shape }
@@ -51,6 +52,23 @@ pub view StencilCard(sheet: Pattern, ...button) {
       for i, color in sheet.inks() key i { <InkDot color={color}/> }
     </span>
   </button>
+}
+
+// Marks a weak spot on a drawing or a pattern. `size` is the height of its letter, in millimeters.
+pub view Warning(finding: Finding, size: F64) {
+  (x, y) = (path.in_mm(finding.place().x) + size * 0.6, path.in_mm(finding.place().y) - size)
+
+  <g class="warning-mark">
+    match finding.weakness {
+      :loose_center(center) => <path class="loose" d={path.of_rings([center])}/>
+      :fragile_strip(narrows) => <path
+        class="fragile"
+        d={path.of_gaps(narrows.map(narrow => narrow.gap))}
+      />
+    }
+    <circle cx={x} cy={y} r={size * 0.8}/>
+    <text x={x} y={y} font-size={size}>{finding.letter()}</text>
+  </g>
 }
 
 pub fn width_of(gap: Gap) -> Text { "{path.in_mm(gap.width()).to_fixed(1)} mm" }

@@ -8,7 +8,7 @@ import ../rules/neighbors { neighbors_of }
 import ../rules/shape { Shape }
 import ../state/pointing
 import ../state/studio
-import ./parts { Inked, width_of }
+import ./parts { Inked, Warning }
 
 pub view Worktable() {
   live place = pointing.placement
@@ -38,6 +38,11 @@ pub view Worktable() {
         />
         for shape in studio.drawing.shapes {
           <g class="shape" transform={offset_of(shape.id)}><Inked shape={shape}/></g>
+        }
+        for finding in studio.findings {
+          <g transform={offset_of(finding.shape_id)}>
+            <Warning finding={finding} size={@letter_size}/>
+          </g>
         }
         if studio.selected is some(shape) { <Selection shape={as_dragged(shape)}/> }
       </g>
@@ -77,6 +82,6 @@ view Measure(gap: Gap) {
   <path class="halo" d={path.of_gaps([gap])}/>
   <path class="measure" d={path.of_gaps([gap])}/>
   <text class="measure-text" x={in_mm(gap.middle().x)} y={in_mm(gap.middle().y)} dy="-0.6em">
-    {width_of(gap)}
+    {in_mm(gap.width()).to_fixed(1)}
   </text>
 }

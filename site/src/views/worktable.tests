@@ -13,7 +13,7 @@ test "a shape that's dragged near another ink is measured, and gets its own sten
   tab = open_pair()
   expect stack(tab) == ["Floe 1", "Seal 1"]
   hold_along(tab, [(70, 70), (170, 70)])
-  expect tab.texts(css(".measure-text")) == ["10.0 mm"]
+  expect tab.texts(css(".measure-text")) == ["10.0"]
   tab.pointer_up()
   expect lies_at(saved(tab).shapes[0].figure, 150, 50, 190, 90)
   expect tab.is_visible("2 stencils")
