@@ -1,7 +1,8 @@
 import json { Json }
 import ../geometry/bounds { Bounds }
 import ../geometry/figure { Figure, is_slid }
-import ../geometry/point { Length, Point }
+import ../geometry/point { Length, Point, Vector }
+import ../geometry/ring { Ring }
 import ./ink { Ink }
 
 pub const shortest_side = 500
@@ -13,6 +14,15 @@ pub Paper is Json
 
 pub fn Paper.holds(self, figure: Figure) -> Bool {
   figure.rings.all(ring => ring.all(point => point.x <= @width and point.y <= @height))
+}
+
+// The nearest place that's on the paper.
+pub fn Paper.nearest(self, place: Vector) -> Vector {
+  Vector { x: place.x.clamp(0.0, F64(@width)), y: place.y.clamp(0.0, F64(@height)) }
+}
+
+pub fn Paper.confine(self, line: Ring) -> Ring {
+  line.map(point => @nearest(point.vector()).nearest_point())
 }
 
 // As much of a move as leaves the figure on the paper. The figure mustn't be larger than that.

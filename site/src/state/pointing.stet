@@ -1,13 +1,24 @@
 // Follows the mouse, pen or fingers on the worktable.
 import extra/gestures
 import ../geometry/camera { Frame, Viewport }
+import ../geometry/curves { oval, simplified, untangled }
 import ../geometry/point { Vector }
+import ../geometry/ring { Ring }
 import ./studio
+import ./tracing
 
 // How many pixels a press may miss by.
 const slack = 8.0
 
-type Gesture = idle | panning | sliding(id: Int, from: Vector, to: Vector)
+// A freehand line loses wobbles of up to this many pixels.
+const tremor = 0.8
+
+type Gesture =
+  | idle
+  | panning
+  | sliding(id: Int, from: Vector, to: Vector)
+  | stroking(places: List<Vector>)
+  | stretching(from: Vector, to: Vector)
 
 var pointers = gestures.Pointers.new()
 var gesture = Gesture.idle
@@ -17,6 +28,13 @@ pub live frame = Frame.around(studio.drawing.paper.width, studio.drawing.paper.h
 
 // The shape that's being dragged, and how far it has gone. The drawing changes only at the drop.
 pub live slide = slide_of(@gesture)
+
+// The line that's being drawn freehand, or as an oval.
+pub live sketch: Ring = match @gesture {
+  :stroking(places) => places.map(place => place.nearest_point())
+  :stretching(from, to) => oval(from, to)
+  else => []
+}
 
 pub data Slide { id: Int, across: Int, down: Int }
 
@@ -41,6 +59,16 @@ pub fn press(event: PointerEvent) {
 }
 
 fn begin(event: PointerEvent) -> Gesture {
+  match tracing.tool {
+    :move => pick_up(event)
+    :freehand => :stroking([on_paper(event)])
+    :oval => :stretching(on_paper(event), on_paper(event))
+    // This tool waits for a click, so a drag is free to pan.
+    :points => :panning
+  }
+}
+
+fn pick_up(event: PointerEvent) -> Gesture {
   place = place_of(event)
   id = studio.drawing.shape_at(place, reach_of(event))?.id
   studio.select(id)
@@ -49,19 +77,40 @@ fn begin(event: PointerEvent) -> Gesture {
 
 pub fn move(event: PointerEvent) {
   motion = @pointers.move(event) else return
+  (place, confined) = (place_of(event), on_paper(event))
   match edit @gesture {
     :idle => {}
     :panning => @frame.follow(edit @placement, viewport_of(event).convert(motion))
-    :sliding(_, _, to) => to = place_of(event)
+    :sliding(_, _, to) => to = place
+    :stroking(places) => places.push(confined)
+    :stretching(from, to) => to = if event.shift { squared(from, confined) } else { confined }
   }
 }
 
+// Shortens the longer side of a box, so that it's a square.
+fn squared(from: Vector, to: Vector) -> Vector {
+  side = min((to.x - from.x).abs(), (to.y - from.y).abs())
+  from + Vector { x: side.copysign(to.x - from.x), y: side.copysign(to.y - from.y) }
+}
+
 pub fn lift(event: PointerEvent) {
-  @pointers.lift(event)
+  is_click = @pointers.lift(event) and event.button == 0
   if @pointers.count() > 0 { return }
   dropped = @slide
-  @gesture = :idle
-  if dropped is some(Slide { id, across, down }) { studio.change(:move(id, across, down)) }
+  match replace(edit @gesture, :idle) {
+    :idle => {}
+    :panning => if is_click { click(event) }
+    :sliding(..) => if dropped is some(Slide { id, across, down }) {
+      studio.change(:move(id, across, down))
+    }
+    :stroking(places) =>
+      tracing.finish(untangled(simplified(places, reach_of(event) / slack * tremor)))
+    :stretching(from, to) => tracing.finish(oval(from, to))
+  }
+}
+
+fn click(event: PointerEvent) {
+  if tracing.tool == :points { tracing.add_knot(on_paper(event), reach_of(event)) }
 }
 
 pub fn cancel(event: PointerEvent) {
@@ -90,6 +139,8 @@ fn viewport_of(event: PointerEvent) -> Viewport {
 fn place_of(event: PointerEvent) -> Vector {
   viewport_of(event).place_under(@placement, event.x, event.y)
 }
+
+fn on_paper(event: PointerEvent) -> Vector { studio.drawing.paper.nearest(place_of(event)) }
 
 fn reach_of(event: PointerEvent) -> F64 {
   place_of(event).distance_to(viewport_of(event).place_under(@placement, event.x + slack, event.y))

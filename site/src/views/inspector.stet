@@ -5,6 +5,7 @@ import ../rules/neighbors { Neighbor, neighbors_of }
 import ../rules/shape { Shape }
 import ../state/approval
 import ../state/studio
+import ../state/tracing
 import ./ink_picker { InkPicker }
 import ./mm_field { MmField }
 import ./parts { IconButton, width_of }
@@ -71,6 +72,9 @@ view Commands(shape: Shape) {
     />
     <IconButton label="Duplicate" icon={icons.copy_plus} on.click={studio.duplicate(shape)}/>
     <IconButton label="Delete" icon={icons.trash} on.click={studio.change(:remove(shape.id))}/>
+  </div>
+  <div class="pair">
+    <button class="small" on.click={tracing.begin_center(shape.id)}>"Trace a center"</button>
   </div>
 }
 

@@ -4,7 +4,7 @@
   height: 100%;
 }
 
-.middle { display: grid; grid-area: middle; grid-template: minmax(0, 1fr) auto / minmax(0, 1fr); }
+.middle { display: grid; grid-area: middle; grid-template: auto auto minmax(0, 1fr) auto / minmax(0, 1fr); }
 .left { grid-area: left; }
 .right { grid-area: right; }
 
@@ -24,5 +24,5 @@
 
 @media (max-width: 60rem) {
   .layout { grid-template: "middle" auto "right" auto "left" auto / minmax(0, 1fr); height: auto; }
-  .middle { grid-template-rows: min(70dvh, 115vw) auto; }
+  .middle { grid-template-rows: auto auto min(65dvh, 90vw) auto; }
 }

@@ -4,12 +4,15 @@ import ./inspector { Inspector }
 import ./parts { StencilCard }
 import ./settings { Settings }
 import ./stack { Stack }
+import ./toolbar { ToolHint, Toolbar }
 import ./weak_spot_list { WeakSpots }
 import ./worktable { Worktable }
 
 pub view LayoutScreen() {
   <div class="layout">
     <div class="middle">
+      <Toolbar/>
+      <ToolHint/>
       <Worktable/>
       <StencilRow/>
     </div>

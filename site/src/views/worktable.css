@@ -2,7 +2,10 @@
 .worktable > svg { position: absolute; width: 100%; height: 100%; touch-action: none; user-select: none; }
 .shape { cursor: grab; }
 
-.halo, .selection, .measure {
+.is-tracing, .is-tracing .shape { cursor: crosshair; }
+.sketch { opacity: 0.4; }
+
+.halo, .selection, .measure, .dots {
   fill: none;
   stroke-linecap: round;
   stroke-linejoin: round;
@@ -12,6 +15,8 @@
 
 .halo { stroke: white; stroke-width: 4px; }
 .selection, .measure { stroke: var(--guide); stroke-width: 2px; }
+.dots { stroke: var(--guide); stroke-width: 8px; }
+.dots.first { stroke-width: 14px; }
 
 .measure-text {
   fill: #075aad;

@@ -8,6 +8,7 @@ import ../rules/neighbors { neighbors_of }
 import ../rules/shape { Shape }
 import ../state/pointing
 import ../state/studio
+import ../state/tracing
 import ./parts { Inked, Warning }
 
 pub view Worktable() {
@@ -19,6 +20,7 @@ pub view Worktable() {
   <div class="worktable mat">
     <svg
       viewBox={pointing.frame.view_box()}
+      class.is-tracing={tracing.tool != :move}
       role="img"
       aria-label="The paper"
       on.pointerdown={pointing.press(event)}
@@ -45,6 +47,7 @@ pub view Worktable() {
           </g>
         }
         if studio.selected is some(shape) { <Selection shape={as_dragged(shape)}/> }
+        <Sketch/>
       </g>
     </svg>
     <Buttons
@@ -76,6 +79,25 @@ view Selection(shape: Shape) {
   for neighbor in @neighbors {
     if neighbor.gap is some(gap) { <Measure gap={gap}/> }
   }
+}
+
+// The line that's being traced.
+view Sketch() {
+  live line = if tracing.knots.is_empty() {
+    pointing.sketch
+  } else {
+    tracing.line_through(tracing.knots)
+  }
+
+  live dots = tracing.knots.map(knot => knot.place.nearest_point())
+
+  if not @line.is_empty() {
+    <path class="sketch" d={path.of_rings([@line])} fill="{tracing.color.color()}"/>
+    <path class="halo" d={path.of_line(@line)}/>
+    <path class="selection" d={path.of_line(@line)}/>
+  }
+  <path class="dots" d={path.of_dots(@dots)}/>
+  <path class="dots first" d={path.of_dots(@dots.first_items(1))}/>
 }
 
 view Measure(gap: Gap) {

@@ -1,0 +1,97 @@
+// The tool that's in hand, and the line that's being traced with it.
+import widgets/toasts
+import ../geometry/curves { Knot, curve_through }
+import ../geometry/figure { Figure }
+import ../geometry/point { Vector }
+import ../geometry/ring { Ring }
+import ../rules/ink { Ink }
+import ./approval
+import ./studio
+
+pub table Tool | label: Str | hint: Str {
+  move         | "Move"     | "Drag a shape to move it, or pick a tool to trace another."
+  freehand     | "Freehand" | "Draw round a shape, and let go to close it."
+  points       | "Points"   | "Click round a shape, and then on the first point."
+  oval         | "Oval"     | "Drag from corner to corner. Shift makes a circle."
+}
+
+// Anything smaller than this both ways was a slip of the hand.
+const smallest_size = 10
+
+pub var tool = Tool.move
+pub var color = ink.black
+pub var knots = List<Knot>()
+pub var makes_corners = false
+
+// The shape that the next line is to be a center in, if it isn't to be a new shape.
+var host_id: Int? = none
+pub live host = studio.drawing.shapes.first_where(shape => shape.id == @host_id)
+
+pub fn choose(next: Tool) {
+  if next == @tool { return }
+  (@tool, @knots) = (next, [])
+  if next == :move { @host_id = none }
+}
+
+pub fn set_color(next: Ink) { @color = next }
+pub fn set_makes_corners(is_on: Bool) { @makes_corners = is_on }
+
+pub fn begin_center(id: Int) {
+  if @tool == :move { choose(:freehand) }
+  (@host_id, @knots) = (id, [])
+}
+
+// A click within `reach` of the first point closes the line.
+pub fn add_knot(place: Vector, reach: F64) {
+  if @knots.size >= 3 and @knots[0].place.distance_to(place) <= reach { return close_knots() }
+  if @knots.last() is some(last) and last.place.distance_to(place) <= reach / 2.0 { return }
+  @knots.push(Knot { place, is_corner: @makes_corners })
+}
+
+pub fn remove_knot() { _ = @knots.pop() }
+pub fn clear_knots() { @knots = [] }
+
+pub fn line_through(through: [Knot]) -> Ring {
+  studio.drawing.paper.confine(curve_through(through))
+}
+
+// The points stay if their line crosses itself, so that the last few can be taken back.
+pub fn close_knots() {
+  if @knots.size < 3 { return }
+  figure = Figure.of([line_through(@knots)]) else return toasts.show(
+    "That line crosses itself. Undo a point or two, and go on.",
+    kind: :warning,
+  )
+
+  @knots = []
+  keep(figure)
+}
+
+pub fn finish(line: Ring) {
+  if Figure.of([line]) is some(figure) and not is_tiny(figure) { return keep(figure) }
+  toasts.show("That doesn't go round anything. {@tool.hint}", kind: :warning)
+}
+
+fn is_tiny(figure: Figure) -> Bool {
+  max(figure.bounds().width(), figure.bounds().height()) < smallest_size
+}
+
+fn keep(figure: Figure) {
+  if @host is none {
+    studio.add(studio.drawing.unused_name(@color.name), @color, figure)
+  } else {
+    propose_center(figure)
+  }
+}
+
+action propose_center(center: Figure) {
+  skip if running
+
+  shape = @host else return
+  hollowed = shape.figure.with_center(center) else return toasts.show(
+    "A center has to lie wholly within the ink of {shape.name}.",
+    kind: :warning,
+  )
+
+  if await approval.seek([shape.propose(:center_traced, hollowed)]) { choose(:move) }
+}
