@@ -3,7 +3,9 @@ import extra/gestures
 import ../geometry/camera { Frame, Viewport }
 import ../geometry/curves { oval, simplified, untangled }
 import ../geometry/point { Vector }
+import ../geometry/reshape { Grip, grip_at }
 import ../geometry/ring { Ring }
+import ./reshaping
 import ./studio
 import ./tracing
 
@@ -13,12 +15,16 @@ const slack = 8.0
 // A freehand line loses wobbles of up to this many pixels.
 const tremor = 0.8
 
+// A pull bends this many pixels of the outline on each side, so zooming in makes it finer.
+const pull_softness = 45.0
+
 type Gesture =
   | idle
   | panning
   | sliding(id: Int, from: Vector, to: Vector)
   | stroking(places: List<Vector>)
   | stretching(from: Vector, to: Vector)
+  | pulling(grip: Grip, from: Vector, to: Vector, softness: F64)
 
 var pointers = gestures.Pointers.new()
 var gesture = Gesture.idle
@@ -34,6 +40,12 @@ pub live sketch: Ring = match @gesture {
   :stroking(places) => places.map(place => place.nearest_point())
   :stretching(from, to) => oval(from, to)
   else => []
+}
+
+// The rings of the draft outline, with any pull that's under way.
+pub live draft_rings: List<Ring> = match @gesture {
+  :pulling(grip, from, to, softness) => grip.pulled(to - from, softness)
+  else => reshaping.draft?.rings else []
 }
 
 pub data Slide { id: Int, across: Int, down: Int }
@@ -59,6 +71,7 @@ pub fn press(event: PointerEvent) {
 }
 
 fn begin(event: PointerEvent) -> Gesture {
+  if reshaping.draft is some(draft) { return take_hold(draft.rings, event) }
   match tracing.tool {
     :move => pick_up(event)
     :freehand => :stroking([on_paper(event)])
@@ -75,6 +88,11 @@ fn pick_up(event: PointerEvent) -> Gesture {
   if id is some(held) { :sliding(held, place, place) } else { :panning }
 }
 
+fn take_hold(rings: [Ring], event: PointerEvent) -> Gesture {
+  grip = grip_at(rings, place_of(event), reach_of(event) * 1.5) else return :panning
+  :pulling(grip, place_of(event), place_of(event), reach_of(event) / slack * pull_softness)
+}
+
 pub fn move(event: PointerEvent) {
   motion = @pointers.move(event) else return
   (place, confined) = (place_of(event), on_paper(event))
@@ -82,6 +100,7 @@ pub fn move(event: PointerEvent) {
     :idle => {}
     :panning => @frame.follow(edit @placement, viewport_of(event).convert(motion))
     :sliding(_, _, to) => to = place
+    :pulling(_, _, to, _) => to = place
     :stroking(places) => places.push(confined)
     :stretching(from, to) => to = if event.shift { squared(from, confined) } else { confined }
   }
@@ -106,6 +125,9 @@ pub fn lift(event: PointerEvent) {
     :stroking(places) =>
       tracing.finish(untangled(simplified(places, reach_of(event) / slack * tremor)))
     :stretching(from, to) => tracing.finish(oval(from, to))
+    :pulling(grip, from, to, softness) => if to != from {
+      reshaping.redraw(grip.pulled(to - from, softness))
+    }
   }
 }
 

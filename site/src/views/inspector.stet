@@ -4,6 +4,7 @@ import ../geometry/point { mm }
 import ../rules/neighbors { Neighbor, neighbors_of }
 import ../rules/shape { Shape }
 import ../state/approval
+import ../state/reshaping
 import ../state/studio
 import ../state/tracing
 import ./ink_picker { InkPicker }
@@ -75,6 +76,7 @@ view Commands(shape: Shape) {
   </div>
   <div class="pair">
     <button class="small" on.click={tracing.begin_center(shape.id)}>"Trace a center"</button>
+    <button class="small" on.click={reshaping.begin(shape)}>"Reshape or turn"</button>
   </div>
 }
 

@@ -6,6 +6,7 @@
 
 .middle { display: grid; grid-area: middle; grid-template: auto auto minmax(0, 1fr) auto / minmax(0, 1fr); }
 .left { grid-area: left; }
+.left[inert] { opacity: 0.5; }
 .right { grid-area: right; }
 
 .stencil-row {

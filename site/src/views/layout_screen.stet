@@ -1,7 +1,9 @@
 // The screen on which shapes are traced and arranged.
+import ../state/reshaping
 import ../state/studio
 import ./inspector { Inspector }
 import ./parts { StencilCard }
+import ./reshape_panel { ReshapePanel }
 import ./settings { Settings }
 import ./stack { Stack }
 import ./toolbar { ToolHint, Toolbar }
@@ -16,11 +18,15 @@ pub view LayoutScreen() {
       <Worktable/>
       <StencilRow/>
     </div>
-    <aside class="panel left"><Stack/></aside>
+    <aside class="panel left" inert={reshaping.draft is not none}><Stack/></aside>
     <aside class="panel sections right">
-      if studio.selected is some(shape) { <Inspector key={shape.id} shape={shape}/> }
-      <WeakSpots/>
-      <Settings/>
+      if reshaping.draft is some(draft) {
+        <ReshapePanel name={draft.shape.name}/>
+      } else {
+        if studio.selected is some(shape) { <Inspector key={shape.id} shape={shape}/> }
+        <WeakSpots/>
+        <Settings/>
+      }
     </aside>
   </div>
 }

@@ -1,4 +1,5 @@
 import icons { Icon }
+import ../state/reshaping
 import ../state/tracing { Tool }
 import ./ink_picker { InkPicker }
 
@@ -16,6 +17,7 @@ pub view Toolbar() {
         <button
           aria-label={tool.label}
           aria-pressed={tool == tracing.tool}
+          disabled={reshaping.draft is not none}
           on.click={tracing.choose(tool)}
         >
           <Icon name={icon_for(tool)}/>
@@ -38,7 +40,11 @@ pub view ToolHint() {
   <div class="tool-hint dark">
     <p>
       if tracing.host is some(shape) { <strong>"A center in {shape.name}. "</strong> }
-      {tracing.tool.hint}
+      if reshaping.draft is none {
+        {tracing.tool.hint}
+      } else {
+        "Drag the outline to bend it. Zoom in for finer work."
+      }
     </p>
     if tracing.tool == :points {
       <label>

@@ -3,6 +3,9 @@
 .shape { cursor: grab; }
 
 .is-tracing, .is-tracing .shape { cursor: crosshair; }
+.is-reshaping .shape { opacity: 0.3; cursor: default; }
+.is-reshaping :global(.warning-mark) { display: none; }
+.draft { opacity: 0.8; cursor: crosshair; }
 .sketch { opacity: 0.4; }
 
 .halo, .selection, .measure, .dots {
@@ -16,6 +19,8 @@
 .halo { stroke: white; stroke-width: 4px; }
 .selection, .measure { stroke: var(--guide); stroke-width: 2px; }
 .dots { stroke: var(--guide); stroke-width: 8px; }
+.selection.is-crossed { stroke: var(--caution); }
+.dots.small { stroke-width: 5px; }
 .dots.first { stroke-width: 14px; }
 
 .measure-text {

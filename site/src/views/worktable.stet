@@ -7,6 +7,7 @@ import ../geometry/point { mm }
 import ../rules/neighbors { neighbors_of }
 import ../rules/shape { Shape }
 import ../state/pointing
+import ../state/reshaping
 import ../state/studio
 import ../state/tracing
 import ./parts { Inked, Warning }
@@ -21,6 +22,7 @@ pub view Worktable() {
     <svg
       viewBox={pointing.frame.view_box()}
       class.is-tracing={tracing.tool != :move}
+      class.is-reshaping={reshaping.draft is not none}
       role="img"
       aria-label="The paper"
       on.pointerdown={pointing.press(event)}
@@ -46,7 +48,11 @@ pub view Worktable() {
             <Warning finding={finding} size={@letter_size}/>
           </g>
         }
-        if studio.selected is some(shape) { <Selection shape={as_dragged(shape)}/> }
+        if reshaping.draft is some(draft) {
+          <DraftOutline shape={draft.shape}/>
+        } else if studio.selected is some(shape) {
+          <Selection shape={as_dragged(shape)}/>
+        }
         <Sketch/>
       </g>
     </svg>
@@ -79,6 +85,15 @@ view Selection(shape: Shape) {
   for neighbor in @neighbors {
     if neighbor.gap is some(gap) { <Measure gap={gap}/> }
   }
+}
+
+view DraftOutline(shape: Shape) {
+  live outline = path.of_rings(pointing.draft_rings)
+
+  <path class="draft inked" d={@outline} fill="{shape.ink.color()}"/>
+  <path class="halo" d={@outline}/>
+  <path class="selection" class.is-crossed={reshaping.figure is none} d={@outline}/>
+  <path class="dots small" d={path.of_dots(pointing.draft_rings.flatten())}/>
 }
 
 // The line that's being traced.
