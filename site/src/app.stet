@@ -1,7 +1,9 @@
+import widgets/shortcuts
 import widgets/toasts
 import widgets/tooltips
 import ./rules/drawing { Drawing }
 import ./state/approval
+import ./state/commands
 import ./views/approval_dialog { ApprovalDialog }
 import ./views/header { Header }
 import ./views/layout_screen { LayoutScreen }
@@ -10,7 +12,14 @@ import ./views/layout_screen { LayoutScreen }
 claim before Drawing.approve(_, proposal) { approval.ask_artist returned some(proposal) }
 
 view Page() {
-  <div class="app">
+  var listener = shortcuts.Listener()
+
+  <div
+    class="app"
+    on.keydown={
+      if @listener.press(event, commands.available()) is some(action) { commands.run(action) }
+    }
+  >
     <Header/>
     <main><LayoutScreen/></main>
     <ApprovalDialog/>

@@ -1,4 +1,5 @@
 // The tool that's in hand, and the line that's being traced with it.
+import widgets/shortcuts { Keys }
 import widgets/toasts
 import ../geometry/curves { Knot, curve_through }
 import ../geometry/figure { Figure }
@@ -8,11 +9,11 @@ import ../rules/ink { Ink }
 import ./approval
 import ./studio
 
-pub table Tool | label: Str | hint: Str {
-  move         | "Move"     | "Drag a shape to move it, or pick a tool to trace another."
-  freehand     | "Freehand" | "Draw round a shape, and let go to close it."
-  points       | "Points"   | "Click round a shape, and then on the first point."
-  oval         | "Oval"     | "Drag from corner to corner. Shift makes a circle."
+pub table Tool | label: Str | shortcut: Keys | hint: Str {
+  move         | "Move"     | "v"            | "Drag a shape to move it, or pick a tool to trace another."
+  freehand     | "Freehand" | "f"            | "Draw round a shape, and let go to close it."
+  points       | "Points"   | "p"            | "Click round a shape, and then on the first point."
+  oval         | "Oval"     | "o"            | "Drag from corner to corner. Shift makes a circle."
 }
 
 // Anything smaller than this both ways was a slip of the hand.

@@ -1,8 +1,12 @@
 import icons { Icon }
+import ../state/commands
 import ../state/studio
+import ./help { Help }
 import ./parts { IconButton }
 
 pub view Header() {
+  var shows_help = false
+
   <header class="top-bar">
     <h1><Icon name={icons.layers}/><span class="wide-only">"Stencil Separator"</span></h1>
     <input
@@ -16,15 +20,21 @@ pub view Header() {
       <IconButton
         label="Undo"
         icon={icons.undo_2}
-        disabled={not studio.can_undo}
-        on.click={studio.undo_change()}
+        disabled={not commands.can_undo}
+        on.click={commands.run(:undo)}
       />
       <IconButton
         label="Redo"
         icon={icons.redo_2}
-        disabled={not studio.can_redo}
-        on.click={studio.redo_change()}
+        disabled={not commands.can_redo}
+        on.click={commands.run(:redo)}
+      />
+      <IconButton
+        label="How it works"
+        icon={icons.circle_question_mark}
+        on.click={@shows_help = true}
       />
     </div>
   </header>
+  if @shows_help { <Help on.close={@shows_help = false}/> }
 }

@@ -1,0 +1,96 @@
+// What the keys do. Undo and Escape act on whatever is unfinished, before the drawing itself.
+import widgets/shortcuts { Command }
+import ./pointing
+import ./reshaping
+import ./studio
+import ./tracing { Tool }
+
+pub type Action =
+  | undo
+  | redo
+  | escape
+  | close_line
+  | remove_point
+  | delete
+  | duplicate
+  | use(Tool)
+  | nudge(across: Int, down: Int)
+
+pub live can_undo = if reshaping.draft is none {
+  studio.can_undo or not tracing.knots.is_empty()
+} else {
+  reshaping.can_undo
+}
+
+pub live can_redo = if reshaping.draft is none {
+  studio.can_redo and tracing.knots.is_empty()
+} else {
+  reshaping.can_redo
+}
+
+const general: List<Command<Action>> = [
+  Command { id: :undo, label: "Undo", keys: "mod+z" },
+  Command { id: :redo, label: "Redo", keys: "mod+shift+z" },
+  Command { id: :escape, label: "Give up the drag, line, tool or selection", keys: "escape" },
+]
+
+const for_line: List<Command<Action>> = [
+  Command { id: :close_line, label: "Close the line", keys: "c" },
+  Command { id: :remove_point, label: "Remove the last point", keys: "backspace" },
+]
+
+const for_shape: List<Command<Action>> = [
+  Command { id: :delete, label: "Delete the shape", keys: "delete" },
+  Command { id: :duplicate, label: "Duplicate the shape", keys: "d" },
+  Command { id: :nudge(-10, 0), label: "Move it 1 mm left", keys: "left" },
+  Command { id: :nudge(10, 0), label: "Move it 1 mm right", keys: "right" },
+  Command { id: :nudge(0, -10), label: "Move it 1 mm up", keys: "up" },
+  Command { id: :nudge(0, 10), label: "Move it 1 mm down", keys: "down" },
+]
+
+const for_tools: List<Command<Action>> = Tool.all.map(tool => {
+  Command { id: Action.use(tool), label: "{tool.label} tool", keys: tool.shortcut }
+})
+
+pub const all = general + for_tools + for_line + for_shape
+
+pub fn available() -> List<Command<Action>> {
+  if reshaping.draft is not none { return general }
+  if not tracing.knots.is_empty() { return general + for_line }
+  if studio.selected is none { general + for_tools } else { general + for_tools + for_shape }
+}
+
+pub fn run(action: Action) {
+  match action {
+    :undo => undo()
+    :redo => if reshaping.draft is not none {
+      reshaping.redo_step()
+    } else if @can_redo {
+      studio.redo_change()
+    }
+    :escape => back_out()
+    :close_line => tracing.close_knots()
+    :remove_point => tracing.remove_knot()
+    :use(tool) => tracing.choose(tool)
+    :delete => studio.change(:remove(studio.selected?.id else return))
+    :duplicate => studio.duplicate(studio.selected else return)
+    :nudge(across, down) => studio.change(:move(studio.selected?.id else return, across, down))
+  }
+}
+
+fn undo() {
+  if pointing.abandon() { return }
+  if reshaping.draft is not none { return reshaping.undo_step() }
+  if tracing.knots.is_empty() { studio.undo_change() } else { tracing.remove_knot() }
+}
+
+// A draft that has been worked on is too much to lose to one key, so it takes the Discard button.
+fn back_out() {
+  if pointing.abandon() { return }
+  if reshaping.draft is not none {
+    return if not reshaping.can_undo { reshaping.discard() }
+  }
+
+  if not tracing.knots.is_empty() { return tracing.clear_knots() }
+  if tracing.tool == :move { studio.select(none) } else { tracing.choose(:move) }
+}

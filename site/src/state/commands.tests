@@ -1,0 +1,73 @@
+import test_tabs { BrowserTab, css }
+import ../helpers { block }
+import ../rules/ink { blue, red }
+import ../steps { click_at, hold_along, open_with, saved, stack }
+
+with test_tabs
+
+fn open_seal() -> BrowserTab {
+  tab = open_with([("Seal", red, block(50, 50, 40, 40)), ("Floe", blue, block(200, 50, 40, 40))])
+  tab.click("Seal")
+  tab
+}
+
+test "keys nudge, copy and delete the selected shape, and undo each" {
+  tab = open_seal()
+  for key in ["right", "right", "up"] { tab.press(key) }
+  expect saved(tab).shapes[0].figure == block(52, 49, 40, 40)
+  tab.press("d")
+  expect saved(tab).shapes[2].figure == block(62, 59, 40, 40)
+  tab.press("delete")
+  expect stack(tab) == ["Floe 1", "Seal 1"]
+  tab.press("ctrl+z")
+  expect stack(tab).size == 3
+  tab.press("ctrl+shift+z")
+  expect stack(tab).size == 2
+}
+
+test "keys that are meant for a field or for the stack leave the shape where it is" {
+  tab = open_seal()
+  for key in ["left", "delete", "d"] { tab.press_in("Name of the shape", key) }
+  tab.click("Move Seal")
+  for key in ["up", "enter"] { tab.press(key) }
+  expect saved(tab).shapes.map(shape => shape.figure)
+    == [block(200, 50, 40, 40), block(50, 50, 40, 40)]
+}
+
+test "Escape gives up a drag, and then the selection" {
+  tab = open_seal()
+  hold_along(tab, [(70, 70), (120, 120)])
+  tab.press("escape")
+  tab.pointer_up()
+  expect tab.is_disabled("Undo") and tab.is_visible("Name of the shape")
+  tab.press("escape")
+  expect not tab.is_visible("Name of the shape")
+}
+
+test "Undo takes back a point of an open line, and not the last shape" {
+  tab = open_with([])
+  tab.press("p")
+  for (x, y) in [(50, 50), (150, 50), (100, 120)] { click_at(tab, x, y) }
+  tab.press("c")
+  for (x, y) in [(250, 50), (350, 50), (300, 120)] { click_at(tab, x, y) }
+  expect tab.is_enabled("Close the line")
+  tab.click("Undo")
+  expect tab.is_disabled("Close the line") and stack(tab) == ["Black 1 1"]
+}
+
+test "a draft has its own Undo, and isn't lost to Escape or Delete" {
+  tab = open_seal()
+  tab.click("Reshape or turn")
+  tab.click("Larger")
+  for key in ["escape", "delete", "f"] { tab.press(key) }
+  expect tab.is_visible("The draft is 44 × 44 mm.") and saved(tab).shapes.size == 2
+  tab.click("Undo")
+  expect tab.is_visible("The draft is 40 × 40 mm.") and tab.is_disabled("Undo")
+}
+
+test "the help lists the keys" {
+  tab = open_seal()
+  tab.click("How it works")
+  tab.click("Keys")
+  expect tab.has_text(css("dl.shortcuts"), "Freehand tool")
+}
