@@ -24,6 +24,7 @@
 }
 
 .app > main { min-height: 0; }
+.screen { height: 100%; margin: 0; padding: 0; }
 .app h2 { margin: 0; font-size: 1.1rem; }
 .app h3 { margin: 0; font: 600 0.85rem var(--font-sans); }
 .app hgroup p { margin: 0.15rem 0 0; font-size: 0.8rem; }

@@ -1,10 +1,13 @@
 import widgets/shortcuts
+import widgets/tabs
 import widgets/toasts
 import widgets/tooltips
 import ./rules/drawing { Drawing }
 import ./state/approval
 import ./state/commands
+import ./state/screens
 import ./views/approval_dialog { ApprovalDialog }
+import ./views/cutting_screen { CuttingScreen }
 import ./views/header { Header }
 import ./views/layout_screen { LayoutScreen }
 
@@ -21,7 +24,14 @@ view Page() {
     }
   >
     <Header/>
-    <main><LayoutScreen/></main>
+    <main>
+      <tabs.Panel id="screens" class="screen">
+        match screens.screen {
+          :layout => <LayoutScreen/>
+          :cutting => <CuttingScreen/>
+        }
+      </tabs.Panel>
+    </main>
     <ApprovalDialog/>
     <toasts.ToastList/>
     <tooltips.Tooltips/>

@@ -54,6 +54,19 @@ pub fn patterns_for(drawing: Drawing, separation: Separation) -> List<Pattern> {
   })
 }
 
+// The base sheet has only the marks. It stays under the paper, and each stencil is lined up on it.
+pub fn base_for(paper: Paper) -> Pattern {
+  Pattern { number: 0, paper, marks: marks_for(paper), shapes: [] }
+}
+
+pub fn Pattern.is_base(self) -> Bool { @number == 0 }
+
+pub fn Pattern.name(self) -> Text {
+  if @is_base() { "Base sheet" } else { "Stencil {@number}" }
+}
+
+pub fn Pattern.has(self, shape_id: Int) -> Bool { @shapes.any(shape => shape.id == shape_id) }
+
 pub fn Pattern.inks(self) -> List<Ink> {
   var inks = List<Ink>()
   for shape in @shapes {
@@ -76,6 +89,8 @@ pub fn sheet_box(paper: Paper) -> Text {
 pub fn sheet_path(paper: Paper) -> Text {
   "M{mm(-border)} {mm(-border)}H{mm(paper.width + border)}V{mm(paper.height + border)}H{mm(-border)}Z"
 }
+
+pub fn paper_path(paper: Paper) -> Text { "M0 0H{mm(paper.width)}V{mm(paper.height)}H0Z" }
 
 pub fn marks_path(marks: [Mark]) -> Text { marks.map(mark => mark.path()).join("") }
 

@@ -2,6 +2,7 @@
 import widgets/shortcuts { Command }
 import ./pointing
 import ./reshaping
+import ./screens
 import ./studio
 import ./tracing { Tool }
 
@@ -55,7 +56,7 @@ const for_tools: List<Command<Action>> = Tool.all.map(tool => {
 pub const all = general + for_tools + for_line + for_shape
 
 pub fn available() -> List<Command<Action>> {
-  if reshaping.draft is not none { return general }
+  if screens.screen != :layout or reshaping.draft is not none { return general }
   if not tracing.knots.is_empty() { return general + for_line }
   if studio.selected is none { general + for_tools } else { general + for_tools + for_shape }
 }

@@ -32,7 +32,7 @@ pub fn select(id: Int?) { @selected_id = id }
 
 // The number of the stencil that a shape is on.
 pub fn stencil_of(id: Int) -> Int {
-  @patterns.first_where(pattern => pattern.shapes.any(shape => shape.id == id))?.number else 0
+  @patterns.first_where(pattern => pattern.has(id))?.number else 0
 }
 
 pub fn change(take wanted: Change) {

@@ -1,5 +1,7 @@
 import icons { Icon }
+import widgets/tabs
 import ../state/commands
+import ../state/screens { Screen }
 import ../state/studio
 import ./help { Help }
 import ./parts { IconButton }
@@ -16,6 +18,16 @@ pub view Header() {
       value={studio.drawing.title}
       on.change={studio.change(:set_title(value.trim()))}
     />
+    <tabs.Tabs
+      id="screens"
+      class="screens"
+      aria-label="Stages"
+      items={Screen.all}
+      selected={screens.screen}
+      on.select={screens.show(value)}
+    >
+      view label(screen) { {screen.label} }
+    </tabs.Tabs>
     <div class="actions">
       <IconButton
         label="Undo"

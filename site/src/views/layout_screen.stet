@@ -1,5 +1,6 @@
 // The screen on which shapes are traced and arranged.
 import ../state/reshaping
+import ../state/screens
 import ../state/studio
 import ./inspector { Inspector }
 import ./parts { StencilCard }
@@ -48,7 +49,8 @@ view StencilRow() {
     for sheet in studio.patterns {
       <StencilCard
         sheet={sheet}
-        aria-current={sheet.shapes.any(shape => shape.id == studio.selected?.id)}
+        aria-current={studio.selected is some(shape) and sheet.has(shape.id)}
+        on.click={screens.show_pattern(sheet.number)}
       />
     }
   </section>

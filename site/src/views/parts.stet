@@ -38,8 +38,8 @@ pub view ShapeIcon(shape: Shape) {
 pub view StencilCard(sheet: Pattern, ...button) {
   <button
     class="plain stencil-card"
-    aria-label="Stencil {sheet.number}"
-    data-tip={sheet.ink_names()}
+    aria-label={sheet.name()}
+    data-tip={if sheet.is_base() { none } else { sheet.ink_names() }}
     ...
   >
     <svg viewBox={sheet_box(sheet.paper)} aria-hidden="true">
@@ -48,7 +48,11 @@ pub view StencilCard(sheet: Pattern, ...button) {
       for shape in sheet.shapes { <Inked shape={shape}/> }
     </svg>
     <span class="caption">
-      <span class="stencil-number">{sheet.number}</span>
+      if sheet.is_base() {
+        <small>{sheet.name()}</small>
+      } else {
+        <span class="stencil-number">{sheet.number}</span>
+      }
       for i, color in sheet.inks() key i { <InkDot color={color}/> }
     </span>
   </button>

@@ -1,0 +1,121 @@
+// The screen that shows each stencil's cutting pattern.
+import fields
+import icons { Icon }
+import extra/data_table
+import extra/zoomable { Zoomable }
+import ../geometry/point { mm }
+import ../rules/pattern { Pattern, sheet_box, sheet_height, sheet_path, sheet_width }
+import ../rules/svg_file
+import ../state/screens
+import ../state/studio
+import ./parts { StencilCard }
+import ./pattern_art { PatternArt }
+
+pub view CuttingScreen() {
+  sheet = screens.sheet
+
+  <div class="cutting">
+    <nav class="panel cards" aria-label="Patterns">
+      for each in screens.sheets {
+        <StencilCard
+          sheet={each}
+          aria-current={each.number == sheet.number}
+          on.click={screens.show_pattern(each.number)}
+        />
+      }
+    </nav>
+    <div class="mat stage">
+      <Zoomable key={sheet.number} label="The pattern" fills={true}>
+        <svg
+          class="pattern"
+          viewBox={sheet_box(sheet.paper)}
+          role="img"
+          aria-label="Pattern for {sheet.name()}"
+        >
+          <path class="paper" d={sheet_path(sheet.paper)}/>
+          <PatternArt sheet={sheet}/>
+        </svg>
+      </Zoomable>
+    </div>
+    <aside class="panel sections">
+      <About sheet={sheet}/>
+      <Downloads sheet={sheet}/>
+      if not sheet.is_base() { <Openings sheet={sheet}/> }
+    </aside>
+  </div>
+}
+
+view About(sheet: Pattern) {
+  live weak_spots = studio.findings.count(finding => sheet.has(finding.shape_id))
+
+  <section aria-label="This pattern">
+    <hgroup>
+      <h2>{sheet.name()}</h2>
+      <p>
+        "It takes a sheet of {mm(sheet_width(sheet.paper))} × {mm(sheet_height(sheet.paper))} mm."
+      </p>
+    </hgroup>
+    if @weak_spots > 0 {
+      <p class="alert warning">
+        <span>
+          "This stencil still has {@weak_spots.with_noun("weak spot", "weak spots")}. "
+          <button class="link" on.click={screens.show(:layout)}>"Go and mend"</button>
+        </span>
+      </p>
+    }
+    if sheet.is_base() {
+      <p>
+        "Tape this to the table, and lay the paper inside the dashed line. Each stencil's four diamonds then go over the ones here."
+      </p>
+    }
+  </section>
+}
+
+data Opening { number: Int, shape: Text, ink: Text, size: Text }
+Opening is fields.Fields
+
+const columns: List<data_table.Column> = [
+  data_table.column("number", "No.", width: 64),
+  data_table.column("shape", "Shape", width: 112),
+  data_table.column("ink", "Ink", width: 72),
+  data_table.column("size", "Size, mm", sortable: false, width: 96),
+]
+
+fn openings_of(sheet: Pattern) -> List<Opening> {
+  List.filled_by(sheet.shapes.size, i => {
+    (shape, bounds) = (sheet.shapes[i], sheet.shapes[i].figure.bounds())
+    size = "{mm(bounds.width())} × {mm(bounds.height())}"
+    Opening { number: i + 1, shape: shape.name, ink: shape.ink.name, size }
+  })
+}
+
+view Openings(sheet: Pattern) {
+  live openings = openings_of(sheet)
+  live table = data_table.table(@openings, opening => "{opening.number}", columns, is_paged: false)
+
+  <section>
+    <h2>{sheet.shapes.size.with_noun("opening", "openings")}</h2>
+    <data_table.Table table={@table} label="Openings" cards={false} class="openings"/>
+  </section>
+}
+
+view Downloads(sheet: Pattern) {
+  <section aria-label="Files">
+    <hgroup>
+      <h2>"Full-size files"</h2>
+      <p>"SVG, for a wide printer or a cutting machine."</p>
+    </hgroup>
+    <div class="pair">
+      <button on.click={download(sheet)}><Icon name={icons.download}/>"This pattern"</button>
+      <button on.click={for each in screens.sheets { download(each) }}>
+        <Icon name={icons.download}/>"All patterns"
+      </button>
+    </div>
+  </section>
+}
+
+fn download(sheet: Pattern) {
+  title = studio.drawing.title
+  contents = svg_file.contents(sheet, title, studio.patterns.size)
+  Files.download(Files.from_bytes(svg_file.file_name(sheet, title), "image/svg+xml", contents))
+}

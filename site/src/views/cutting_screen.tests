@@ -1,0 +1,69 @@
+import test_tabs { BrowserTab, css, open_tab }
+import ../helpers { block, frame }
+import ../rules/ink { blue, red }
+import ../steps { enter, open_with, saved }
+
+with test_tabs
+
+// The marks on paper of 420 by 300 mm.
+const marks = "M-15 -19L-11 -15L-15 -11L-19 -15Z"
+  + "M435 -19L439 -15L435 -11L431 -15Z"
+  + "M-15 311L-11 315L-15 319L-19 315Z"
+  + "M315 311L319 315L315 319L311 315Z"
+
+fn open_three() -> BrowserTab {
+  open_with([
+    ("Floe", blue, frame(10, 10)),
+    ("Seal <pup>", red, block(15, 15, 10, 8)),
+    ("Sun", red, block(200, 100, 40, 40)),
+  ])
+}
+
+test "each pattern has its own openings, and the same marks" {
+  tab = open_three()
+  tab.click("Stencil 2")
+  expect tab.texts(css(".openings tbody tr:has(td)"))
+    == ["1 Seal <pup> Red 10 × 8", "2 Sun Red 40 × 40"]
+  expect tab.texts(css(".pattern .lettering text")) == ["Stencil 2 of 2 · Red", "100 mm", "1", "2"]
+  expect tab.attribute(css(".pattern .opening:last-child"), "d")
+    == "M200 100L240 100L240 140L200 140Z"
+  expect tab.attribute(css(".pattern .lettering text:last-child"), "x") == "220"
+  expect tab.is_visible("It takes a sheet of 480 × 360 mm.")
+  for (name, openings, warnings) in [
+    ("Stencil 1", 1, 1), ("Stencil 2", 2, 0), ("Base sheet", 0, 0),
+  ] {
+    tab.click(name)
+    expect tab.attribute(css(".pattern .alignment"), "d") == marks
+    expect tab.count(css(".pattern .opening")) == openings
+    expect tab.count(css(".pattern .loose")) == warnings and tab.count(css(".alert")) == warnings
+  }
+}
+
+test "the files are at full size, and each shape is in just one" {
+  tab = open_three()
+  enter(tab, "Title of the print", "Ice & sun")
+  tab.click("Cut")
+  tab.click("All patterns")
+  files = tab.downloads()
+  expect files.map(file => file.name)
+    == ["Ice & sun - Stencil 1.svg", "Ice & sun - Stencil 2.svg", "Ice & sun - Base sheet.svg"]
+
+  for file in files {
+    expect file.text().contains(`width="480mm" height="360mm" viewBox="-30 -30 480 360"`)
+    expect file.text().contains(marks) and file.text().contains("Ice &amp; sun")
+  }
+
+  floe = `d="M10 10L70 10L70 70L10 70ZM30 50L50 50L50 30L30 30Z"`
+  seal = `d="M15 15L25 15L25 23L15 23Z"><desc>Seal &lt;pup&gt;, Red`
+  expect files.map(file => file.text().contains(floe)) == [true, false, false]
+  expect files.map(file => file.text().contains(seal)) == [false, true, false]
+}
+
+test "the arrow keys go between the screens without moving the selected shape" {
+  tab = open_three()
+  tab.click("Sun")
+  tab.press_in("Lay out", "right")
+  expect tab.is_visible("This pattern")
+  tab.press("left")
+  expect tab.is_visible("Name of the shape") and tab.is_disabled("Undo")
+}
