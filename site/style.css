@@ -60,3 +60,10 @@
   .app { height: auto; }
   .panel { overflow: visible; }
 }
+
+@page { margin: 10mm; }
+
+@media print {
+  .app { display: block; height: auto; }
+  .app:has(> .printout) > :not(.printout) { display: none; }
+}

@@ -10,6 +10,7 @@ import ./views/approval_dialog { ApprovalDialog }
 import ./views/cutting_screen { CuttingScreen }
 import ./views/header { Header }
 import ./views/layout_screen { LayoutScreen }
+import ./views/printout { Printout }
 
 // Nothing on the page changes an outline, except to the very one that the artist has approved.
 claim before Drawing.approve(_, proposal) { approval.ask_artist returned some(proposal) }
@@ -35,5 +36,6 @@ view Page() {
     <ApprovalDialog/>
     <toasts.ToastList/>
     <tooltips.Tooltips/>
+    if screens.screen == :cutting { <Printout/> }
   </div>
 }

@@ -10,6 +10,7 @@ import ../state/screens
 import ../state/studio
 import ./parts { StencilCard }
 import ./pattern_art { PatternArt }
+import ./printout { PrintOptions }
 
 pub view CuttingScreen() {
   sheet = screens.sheet
@@ -39,6 +40,7 @@ pub view CuttingScreen() {
     </div>
     <aside class="panel sections">
       <About sheet={sheet}/>
+      <PrintOptions/>
       <Downloads sheet={sheet}/>
       if not sheet.is_base() { <Openings sheet={sheet}/> }
     </aside>
