@@ -10,6 +10,7 @@ import ./views/approval_dialog { ApprovalDialog }
 import ./views/cutting_screen { CuttingScreen }
 import ./views/header { Header }
 import ./views/layout_screen { LayoutScreen }
+import ./views/printing_screen { PrintingScreen }
 import ./views/printout { Printout }
 
 // Nothing on the page changes an outline, except to the very one that the artist has approved.
@@ -30,6 +31,7 @@ view Page() {
         match screens.screen {
           :layout => <LayoutScreen/>
           :cutting => <CuttingScreen/>
+          :printing => <PrintingScreen/>
         }
       </tabs.Panel>
     </main>

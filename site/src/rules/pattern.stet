@@ -78,6 +78,16 @@ pub fn Pattern.inks(self) -> List<Ink> {
 
 pub fn Pattern.ink_names(self) -> Text { @inks().map(each => each.name).join(", ") }
 
+// Lists the openings that take one ink, as in "1 (Sun), 4 (Eye)".
+pub fn Pattern.openings_for(self, color: Ink) -> Text {
+  var openings = List<Text>()
+  for i, shape in @shapes {
+    if shape.ink == color { openings.push("{i + 1}\u{a0}({shape.name})") }
+  }
+
+  openings.join(", ")
+}
+
 pub fn sheet_width(paper: Paper) -> Int { paper.width + 2 * border }
 pub fn sheet_height(paper: Paper) -> Int { paper.height + 2 * border }
 

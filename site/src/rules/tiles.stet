@@ -7,9 +7,9 @@ pub const overlap = 50
 
 // How much of the pattern is between a page's joins. With the overlap, a caption and a margin of
 // 10 mm, it fits both of the sizes that are named.
-pub table PageSize | label: Str | width: Int | height: Int {
-  small | "Letter or A4"  | 1780 | 2340
-  large | "Tabloid or A3" | 2480 | 3740
+pub table PageSize | label: Str      | width: Int | height: Int {
+  small            | "Letter or A4"  | 1780       | 2340
+  large            | "Tabloid or A3" | 2480       | 3740
 }
 
 // `left` and `top` are where the page's joins are on the pattern.

@@ -3,8 +3,9 @@ import ../rules/pattern { base_for }
 import ./studio
 
 pub table Screen | label: Str {
-  layout         | "Lay out"
-  cutting        | "Cut"
+  layout         | "Layout"
+  cutting        | "Cutting patterns"
+  printing       | "Printing order"
 }
 
 pub var screen = Screen.layout

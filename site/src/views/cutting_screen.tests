@@ -42,7 +42,7 @@ test "each pattern has its own openings, and the same marks" {
 test "the files are at full size, and each shape is in just one" {
   tab = open_three()
   enter(tab, "Title of the print", "Ice & sun")
-  tab.click("Cut")
+  tab.click("Cutting patterns")
   tab.click("All patterns")
   files = tab.downloads()
   expect files.map(file => file.name)
@@ -62,7 +62,7 @@ test "the files are at full size, and each shape is in just one" {
 test "the arrow keys go between the screens without moving the selected shape" {
   tab = open_three()
   tab.click("Sun")
-  tab.press_in("Lay out", "right")
+  tab.press_in("Layout", "right")
   expect tab.is_visible("This pattern")
   tab.press("left")
   expect tab.is_visible("Name of the shape") and tab.is_disabled("Undo")

@@ -24,7 +24,11 @@ h1 :global(svg) { color: var(--primary-text); }
 .title:hover, .title:focus { border-color: var(--input); }
 .actions { display: flex; align-items: center; gap: 0.15rem; margin-inline-start: auto; }
 .screens { margin: 0 auto -0.45rem; border: 0; box-shadow: none; }
-.screens :global([role="tab"]) { min-width: 5rem; font-size: 0.95rem; }
+.screens :global([role="tab"]) { padding-inline: 0.4rem; font-size: 0.95rem; }
+
+@media print {
+  .screens, .actions { display: none; }
+}
 
 @media (max-width: 40rem) {
   .screens { order: 1; width: 100%; }

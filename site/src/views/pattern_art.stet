@@ -12,6 +12,7 @@ pub view PatternArt(sheet: Pattern) {
     <path d={paper_path(sheet.paper)} stroke-dasharray="2 2"/>
     <path class="ruler" d={ruler_path(sheet)}/>
   </g>
+
   // These go underneath, so that they hide no line that has to be cut.
   for finding in studio.findings {
     if sheet.has(finding.shape_id) { <Warning finding={finding} size={5.0}/> }

@@ -6,7 +6,7 @@ const pixels_per_mm = 96.0 / 25.4
 
 test "the pages cover every pattern, at full size, and nothing else is printed" {
   tab = open_tab("/")
-  tab.click("Cut")
+  tab.click("Cutting patterns")
   expect tab.is_visible("Print 30 pages") and not tab.is_visible(css(".tile"))
   tab.set_printing(true)
   expect tab.count(css(".tile")) == 30 and not tab.is_visible("Print 30 pages")

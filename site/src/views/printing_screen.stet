@@ -1,0 +1,134 @@
+// The screen that gives the printing order, and acts it out.
+import icons { Icon }
+import ../geometry/path
+import ../geometry/point { mm }
+import ../rules/pattern { Pattern, marks_for, marks_path, sheet_box, sheet_path }
+import ../state/screens
+import ../state/studio
+import ./parts { InkDot, Inked }
+
+const time_for_each = 2200ms
+
+pub view PrintingScreen() {
+  // The number of the stencil that's on the paper. With none, the print is finished.
+  var step: Int? = none
+
+  live current = studio.patterns.first_where(sheet => sheet.number == @step)
+
+  action play() {
+    restart if running
+
+    for number in 1..=studio.patterns.size {
+      @step = number
+      await sleep(time_for_each)
+    }
+
+    @step = none
+  }
+
+  fn go_to(number: Int?) {
+    play.stop()
+    @step = number
+  }
+
+  <div class="printing">
+    <div class="mat stage"><Proof current={@current}/></div>
+    <aside class="panel sections">
+      <section aria-label="Printing order">
+        <hgroup>
+          <h2>"Printing order"</h2>
+          <p>
+            "Line up each stencil's diamonds on the base sheet, and let the ink dry before the next. The openings are numbered as on the patterns."
+          </p>
+        </hgroup>
+        if studio.patterns.is_empty() {
+          <p>
+            "There's nothing to print yet. "
+            <button class="link" on.click={screens.show(:layout)}>"Trace a shape"</button>
+          </p>
+        } else {
+          <div class="pair controls">
+            <button class="primary" on.click={if play.running { play.stop() } else { play() }}>
+              if play.running {
+                <Icon name={icons.pause}/>"Stop here"
+              } else {
+                <Icon name={icons.play}/>"Watch it print"
+              }
+            </button>
+            <button on.click={Window.print()}><Icon name={icons.printer}/>"Print this list"</button>
+          </div>
+          <ol>
+            for sheet in studio.patterns {
+              <li>
+                <Step
+                  sheet={sheet}
+                  aria-current={@step == sheet.number}
+                  on.click={go_to(sheet.number)}
+                />
+              </li>
+            }
+          </ol>
+          <button
+            class="plain step controls"
+            aria-current={@current is none}
+            on.click={go_to(none)}
+          >
+            <Icon name={icons.check}/>
+            <strong>"The finished print"</strong>
+          </button>
+        }
+      </section>
+    </aside>
+  </div>
+}
+
+view Step(sheet: Pattern, ...button) {
+  <button class="plain step" aria-label={sheet.name()} ...>
+    <span class="stencil-number">{sheet.number}</span>
+    <span class="passes">
+      for i, color in sheet.inks() key i {
+        <span class="pass">
+          <InkDot color={color}/>
+          <span><strong>{color.name}</strong>" through {sheet.openings_for(color)}"</span>
+        </span>
+      }
+    </span>
+  </button>
+}
+
+// The print as it looks once the current stencil has been brushed, with that stencil lying on it.
+view Proof(current: Pattern?) {
+  paper = studio.drawing.paper
+
+  <svg class="proof" viewBox={sheet_box(paper)} role="img" aria-label="The print so far">
+    <BrushFilter/>
+    <path class="base" d={sheet_path(paper)}/>
+    <path class="marks" d={marks_path(marks_for(paper))}/>
+    <rect class="paper" width={mm(paper.width)} height={mm(paper.height)}/>
+    for sheet in studio.patterns {
+      if sheet.number > (current?.number else sheet.number) { continue }
+      <g class="printed" class.is-wet={sheet.number == current?.number}>
+        for shape in sheet.shapes { <Inked shape={shape}/> }
+      </g>
+    }
+    if current is some(sheet) {
+      <path key={sheet.number} class="stencil" d={with_holes(sheet)}/>
+    }
+  </svg>
+}
+
+fn with_holes(sheet: Pattern) -> Text {
+  openings = sheet.shapes.map(shape => path.of_figure(shape.figure))
+  sheet_path(sheet.paper) + marks_path(sheet.marks) + openings.join("")
+}
+
+// A brush leaves more ink along a stencil's edges than in the middle, and leaves it speckled.
+view BrushFilter() {
+  <filter id="brushed" color-interpolation-filters="sRGB">
+    <feGaussianBlur in="SourceAlpha" stdDeviation="5" result="depth"/>
+    <feTurbulence type="fractalNoise" baseFrequency="1.1" numOctaves="2"/>
+    <feComposite in2="depth" operator="arithmetic" k1="1.1" k4="-0.3"/>
+    <feColorMatrix values="0 0 0 0 0.98  0 0 0 0 0.97  0 0 0 0 0.93  0 0 0 0.7 0"/>
+    <feComposite in2="SourceGraphic" operator="atop"/>
+  </filter>
+}
