@@ -1,3 +1,4 @@
+import widgets/dialog
 import widgets/shortcuts
 import widgets/tabs
 import widgets/toasts
@@ -36,6 +37,7 @@ view Page() {
       </tabs.Panel>
     </main>
     <ApprovalDialog/>
+    <dialog.ConfirmDialog/>
     <toasts.ToastList/>
     <tooltips.Tooltips/>
     if screens.screen == :cutting { <Printout/> }

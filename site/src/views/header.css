@@ -23,6 +23,7 @@ h1 :global(svg) { color: var(--primary-text); }
 
 .title:hover, .title:focus { border-color: var(--input); }
 .actions { display: flex; align-items: center; gap: 0.15rem; margin-inline-start: auto; }
+.divider { height: 1.3rem; margin-inline: 0.3rem; border-inline-start: 1px solid var(--border); }
 .screens { margin: 0 auto -0.45rem; border: 0; box-shadow: none; }
 .screens :global([role="tab"]) { padding-inline: 0.4rem; font-size: 0.95rem; }
 

@@ -1,6 +1,8 @@
 import icons { Icon }
+import uploads
 import widgets/tabs
 import ../state/commands
+import ../state/files
 import ../state/screens { Screen }
 import ../state/studio
 import ./help { Help }
@@ -29,6 +31,7 @@ pub view Header() {
       view label(screen) { {screen.label} }
     </tabs.Tabs>
     <div class="actions">
+      <FileButtons/>
       <IconButton
         label="Undo"
         icon={icons.undo_2}
@@ -49,4 +52,20 @@ pub view Header() {
     </div>
   </header>
   if @shows_help { <Help on.close={@shows_help = false}/> }
+}
+
+view FileButtons() {
+  <IconButton label="New drawing" icon={icons.file_plus} on.click={files.start_new()}/>
+  <uploads.FileButton
+    class="ghost icon"
+    aria-label="Open a saved drawing"
+    data-tip="Open a saved drawing"
+    accept=".json"
+    multiple={false}
+    on.files={for file in value { files.open(file) }}
+  >
+    <Icon name={icons.folder_open}/>
+  </uploads.FileButton>
+  <IconButton label="Save to a file" icon={icons.save} on.click={files.save()}/>
+  <span class="divider"></span>
 }

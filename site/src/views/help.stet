@@ -1,6 +1,7 @@
 import widgets/dialog
 import widgets/shortcuts
 import ../state/commands
+import ../state/files
 
 pub view Help(on.close) {
   <dialog.Dialog class="help" aria-label="How it works" on.close={on.close()}>
@@ -24,6 +25,16 @@ pub view Help(on.close) {
       <summary>"Keys"</summary>
       <shortcuts.Sheet commands={commands.all}/>
     </details>
-    <footer><button class="primary" autofocus on.click={on.close()}>"Close"</button></footer>
+    <footer>
+      <button
+        on.click={
+          on.close()
+          files.open_sample()
+        }
+      >
+        "Open the sample"
+      </button>
+      <button class="primary" autofocus on.click={on.close()}>"Close"</button>
+    </footer>
   </dialog.Dialog>
 }

@@ -1,0 +1,64 @@
+// Starts, opens and saves whole drawings.
+import json
+import widgets/dialog
+import widgets/toasts
+import ../rules/drawing { Drawing }
+import ../sample
+import ./reshaping
+import ./screens
+import ./studio
+import ./tracing
+
+pub fn save() {
+  name = if studio.drawing.title.is_empty() { "Untitled print" } else { studio.drawing.title }
+  Files.download(Files.from_bytes("{name}.json", "application/json", json.encode(studio.drawing)))
+}
+
+pub action open(file: File) {
+  queue if running
+
+  text = await Files.read_text(file) else ""
+
+  // Any JSON object would read as an empty drawing, so a strict reading is what tells them apart.
+  opened = json.decode_strict<Drawing>(text) catch _ {
+    return toasts.show("{Files.name(file)} isn't a drawing that this page saved.", kind: :error)
+  }
+
+  await switch_to(opened)
+}
+
+// The paper and the limits belong to the workshop, so they carry over to a new drawing.
+pub action start_new() {
+  skip if running
+
+  var blank = Drawing()
+  blank.apply(:set_paper(studio.drawing.paper))
+  blank.apply(:set_limits(studio.drawing.limits))
+  await switch_to(blank)
+}
+
+pub action open_sample() {
+  skip if running
+
+  await switch_to(sample.loon_at_sunrise())
+}
+
+fn switch_to(next: Drawing) {
+  has_work = not studio.drawing.shapes.is_empty() and studio.drawing != sample.loon_at_sunrise()
+  if has_work and not await confirm_replacing() { return }
+
+  reshaping.discard()
+  tracing.choose(:move)
+  studio.select(none)
+  studio.replace(next)
+  screens.show(:layout)
+}
+
+fn confirm_replacing() -> Bool {
+  await dialog.confirm(
+    "Replace the drawing that's open?",
+    detail: "The page keeps one drawing. To come back to this one later, save it to a file first.",
+    accept: "Replace it",
+    is_destructive: true,
+  )
+}

@@ -1,0 +1,57 @@
+import test_tabs { css, open_tab, role }
+import ../helpers { block, frame }
+import ../rules/ink { red }
+import ../steps { enter, open_with, saved, stack }
+
+with test_tabs
+
+const chooser = css(".top-bar input[type=file]")
+
+test "a drawing that's saved to a file opens elsewhere, with what was approved" {
+  tab = open_with([("Ring", red, frame(10, 10))])
+  tab.click("Bridge A")
+  tab.click("The artist approves")
+  tab.click("Save to a file")
+  file = tab.downloads()[0]
+  expect file.name == "Untitled print.json"
+
+  other = open_tab("/", browser: "phone")
+  other.add_file(file.name, "application/json", file.body)
+  other.type(chooser, file.name)
+  expect saved(other) == saved(tab)
+}
+
+test "a file that isn't a drawing changes nothing" {
+  tab = open_with([("Seal", red, block(10, 10, 40, 40))])
+  for (name, text) in [("a.json", `{"name": "something else"}`), ("b.json", "not JSON")] {
+    tab.add_file(name, "application/json", text.bytes)
+    tab.type(chooser, name)
+    expect tab.is_visible("{name} isn't a drawing that this page saved.")
+  }
+
+  expect tab.count(role(:dialog)) == 0 and stack(tab) == ["Seal 1"]
+}
+
+test "a new drawing asks first, keeps the limits, drops any draft, and can be undone" {
+  tab = open_with([("Seal", red, block(10, 10, 40, 40))])
+  enter(tab, "Brush margin", "22")
+  tab.click("Seal")
+  tab.click("Reshape or turn")
+  tab.click("New drawing")
+  tab.press("escape")
+  expect saved(tab).shapes.size == 1
+  tab.click("New drawing")
+  tab.click("Replace it")
+  expect stack(tab).is_empty() and tab.value("Brush margin") == "22.0"
+  tab.click("Undo")
+  expect stack(tab) == ["Seal 1"]
+}
+
+test "the untouched sample is put away without a question, and can be had back" {
+  tab = open_tab("/")
+  tab.click("New drawing")
+  expect stack(tab).is_empty()
+  tab.click("How it works")
+  tab.click("Open the sample")
+  expect stack(tab).size == 25
+}
