@@ -27,3 +27,40 @@ pub fn slotted(width: Int, depth: Int) -> Figure {
   tongue = line([(30, 10), (30, 10 + depth), (30 + width, 10 + depth), (30 + width, 10)])
   figure_of([line([(10, 10)]) + tongue + line([(70, 10), (70, 70), (10, 70)])])
 }
+
+// A BMP file of 84 by 60 pixels, which fits the usual paper at 5 mm to a pixel. It has a red square
+// from 50 to 200 mm each way, with a white center from 100 to 150, and a blue bar beside it.
+pub fn scan() -> List<u8> {
+  (width, height, header) = (84, 60, 54)
+  var file = List<u8>()
+  file.extend("BM")
+  for word in [
+    header + width * height * 3,
+    0,
+    header,
+    40,
+    width,
+    height,
+    24 << 16 | 1,
+    0,
+    0,
+    0,
+    0,
+    0,
+    0,
+  ] {
+    file.put_le32(u32(word))
+  }
+
+  for y in reverse 0..height {
+    for x in 0..width {
+      is_red = 10 <= x < 40 and 10 <= y < 40 and not (20 <= x < 30 and 20 <= y < 30)
+      is_blue = 50 <= x < 80 and 10 <= y < 20
+      file.extend(
+        if is_red { [40, 50, 200] } else if is_blue { [160, 90, 40] } else { [250, 250, 250] }
+      )
+    }
+  }
+
+  file
+}

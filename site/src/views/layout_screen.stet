@@ -4,6 +4,7 @@ import ../state/screens
 import ../state/studio
 import ./inspector { Inspector }
 import ./parts { StencilCard }
+import ./picture_panel { PicturePanel }
 import ./reshape_panel { ReshapePanel }
 import ./settings { Settings }
 import ./stack { Stack }
@@ -26,6 +27,7 @@ pub view LayoutScreen() {
       } else {
         if studio.selected is some(shape) { <Inspector key={shape.id} shape={shape}/> }
         <WeakSpots/>
+        <PicturePanel/>
         <Settings/>
       }
     </aside>

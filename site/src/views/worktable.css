@@ -1,4 +1,5 @@
-.worktable { position: relative; overflow: hidden; }
+.worktable { position: relative; overflow: hidden; border-radius: 0; }
+.worktable.dropping { outline: 3px dashed var(--paper); outline-offset: -8px; }
 .worktable > svg { position: absolute; width: 100%; height: 100%; touch-action: none; user-select: none; }
 .shape { cursor: grab; }
 

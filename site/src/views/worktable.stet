@@ -1,4 +1,5 @@
 // The paper, lying on a cutting mat.
+import uploads
 import extra/zoomable/buttons { Buttons }
 import ../geometry/camera { most_zoom }
 import ../geometry/figure { Gap }
@@ -6,11 +7,13 @@ import ../geometry/path { in_mm }
 import ../geometry/point { mm }
 import ../rules/neighbors { neighbors_of }
 import ../rules/shape { Shape }
+import ../state/backdrop
 import ../state/pointing
 import ../state/reshaping
 import ../state/studio
 import ../state/tracing
 import ./parts { Inked, Warning }
+import ./picture_panel { PictureLayer }
 
 pub view Worktable() {
   live place = pointing.placement
@@ -18,7 +21,10 @@ pub view Worktable() {
   // Lettering stays one size on the screen, whatever the paper and the zoom.
   live letter_size = max(pointing.frame.width, pointing.frame.height) / 55.0 / @place.scale
 
-  <div class="worktable mat">
+  <uploads.DropZone
+    class="worktable mat"
+    on.files={if value.first() is some(file) { backdrop.choose(file) }}
+  >
     <svg
       viewBox={pointing.frame.view_box()}
       class.is-tracing={tracing.tool != :move}
@@ -43,6 +49,7 @@ pub view Worktable() {
         for shape in studio.drawing.shapes {
           <g class="shape" transform={offset_of(shape.id)}><Inked shape={shape}/></g>
         }
+        <PictureLayer/>
         for finding in studio.findings {
           <g transform={offset_of(finding.shape_id)}>
             <Warning finding={finding} size={@letter_size}/>
@@ -61,7 +68,7 @@ pub view Worktable() {
       can_zoom_out={@place.scale > 1.0}
       on.zoom={pointing.zoom(value)}
     />
-  </div>
+  </uploads.DropZone>
 }
 
 fn offset_of(id: Int) -> Text? {

@@ -1,0 +1,2 @@
+.picture { pointer-events: none; }
+.picture img { display: block; width: 100%; height: 100%; }
