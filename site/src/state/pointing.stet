@@ -76,8 +76,8 @@ fn begin(event: PointerEvent) -> Gesture {
     :move => pick_up(event)
     :freehand => :stroking([on_paper(event)])
     :oval => :stretching(on_paper(event), on_paper(event))
-    // This tool waits for a click, so a drag is free to pan.
-    :points => :panning
+    // These wait for a click, so a drag is free to pan.
+    :points | :wand => :panning
   }
 }
 
@@ -133,6 +133,7 @@ pub fn lift(event: PointerEvent) {
 
 fn click(event: PointerEvent) {
   if tracing.tool == :points { tracing.add_knot(on_paper(event), reach_of(event)) }
+  if tracing.tool == :wand { tracing.trace_patch(on_paper(event)) }
 }
 
 pub fn cancel(event: PointerEvent) {

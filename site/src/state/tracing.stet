@@ -6,7 +6,9 @@ import ../geometry/figure { Figure }
 import ../geometry/point { Vector }
 import ../geometry/ring { Ring }
 import ../rules/ink { Ink }
+import ../rules/wand
 import ./approval
+import ./backdrop
 import ./studio
 
 pub table Tool | label: Str | shortcut: Keys | hint: Str {
@@ -14,6 +16,7 @@ pub table Tool | label: Str | shortcut: Keys | hint: Str {
   freehand     | "Freehand" | "f"            | "Draw round a shape, and let go to close it."
   points       | "Points"   | "p"            | "Click round a shape, and then on the first point."
   oval         | "Oval"     | "o"            | "Drag from corner to corner. Shift makes a circle."
+  wand         | "Wand"     | "w"            | "Click a patch of color in the picture to trace it."
 }
 
 // Anything smaller than this both ways was a slip of the hand.
@@ -23,6 +26,7 @@ pub var tool = Tool.move
 pub var color = ink.black
 pub var knots = List<Knot>()
 pub var makes_corners = false
+pub var wand_settings = wand.Settings {}
 
 // The shape that the next line is to be a center in, if it isn't to be a new shape.
 var host_id: Int? = none
@@ -36,6 +40,7 @@ pub fn choose(next: Tool) {
 
 pub fn set_color(next: Ink) { @color = next }
 pub fn set_makes_corners(is_on: Bool) { @makes_corners = is_on }
+pub fn set_wand(settings: wand.Settings) { @wand_settings = settings }
 
 pub fn begin_center(id: Int) {
   if @tool == :move { choose(:freehand) }
@@ -71,6 +76,29 @@ pub fn close_knots() {
 pub fn finish(line: Ring) {
   if Figure.of([line]) is some(figure) and not is_tiny(figure) { return keep(figure) }
   toasts.show("That doesn't go round anything. {@tool.hint}", kind: :warning)
+}
+
+pub fn trace_patch(place: Vector) {
+  picture = backdrop.picture
+    else return toasts.show("The wand needs a picture of the artist's drawing.", kind: :warning)
+
+  drawing = studio.drawing
+  traced = wand.trace_at(place, picture.bitmap, backdrop.placing, drawing.paper, @wand_settings)
+    else return toasts.show(
+      "There's no patch of color there. A higher tolerance may find one.",
+      kind: :warning,
+    )
+
+  if @host is none
+      and drawing.shapes.first_where(shape => shape.figure == traced.figure) is some(twin) {
+    return studio.select(twin.id)
+  }
+
+  if @wand_settings.matches_ink {
+    @color = wand.nearest_ink(drawing.inks(), traced.color) else @color
+  }
+
+  keep(traced.figure)
 }
 
 fn is_tiny(figure: Figure) -> Bool {

@@ -2,6 +2,7 @@
 import ../state/reshaping
 import ../state/screens
 import ../state/studio
+import ../state/tracing
 import ./inspector { Inspector }
 import ./parts { StencilCard }
 import ./picture_panel { PicturePanel }
@@ -25,9 +26,12 @@ pub view LayoutScreen() {
       if reshaping.draft is some(draft) {
         <ReshapePanel name={draft.shape.name}/>
       } else {
+        // The picture's settings come first while they're what the printer needs most.
+        needs_picture = tracing.tool == :wand or studio.drawing.shapes.is_empty()
+        if needs_picture { <PicturePanel/> }
         if studio.selected is some(shape) { <Inspector key={shape.id} shape={shape}/> }
         <WeakSpots/>
-        <PicturePanel/>
+        if not needs_picture { <PicturePanel/> }
         <Settings/>
       }
     </aside>

@@ -3,7 +3,9 @@ import uploads
 import ../geometry/path { in_mm }
 import ../geometry/point { mm }
 import ../rules/bitmap { Placing, farthest, narrowest }
+import ../rules/wand { Settings }
 import ../state/backdrop
+import ../state/tracing
 import ./mm_field { MmField }
 
 pub view PicturePanel() {
@@ -19,9 +21,39 @@ pub view PicturePanel() {
         "Add a photo or scan to trace"
       </uploads.FileButton>
     } else {
+      if tracing.tool == :wand { <WandSettings settings={tracing.wand_settings}/> }
       <PictureSettings placing={backdrop.placing}/>
     }
   </section>
+}
+
+view WandSettings(settings: Settings) {
+  <label>
+    "Wand's tolerance"
+    <input
+      type="range"
+      min="4"
+      max="160"
+      value={settings.tolerance}
+      on.input={tracing.set_wand(Settings { ..settings, tolerance: value })}
+    />
+  </label>
+  <label>
+    <input
+      type="checkbox"
+      checked={settings.keeps_centers}
+      on.change={tracing.set_wand(Settings { ..settings, keeps_centers: checked })}
+    />
+    "Trace the centers too"
+  </label>
+  <label>
+    <input
+      type="checkbox"
+      checked={settings.matches_ink}
+      on.change={tracing.set_wand(Settings { ..settings, matches_ink: checked })}
+    />
+    "Pick the nearest ink"
+  </label>
 }
 
 view PictureSettings(placing: Placing) {

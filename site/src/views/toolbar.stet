@@ -8,6 +8,7 @@ table icon_for(tool: Tool) -> icons.Drawing {
   :freehand => icons.pencil
   :points   => icons.spline
   :oval     => icons.circle
+  :wand     => icons.wand_sparkles
 }
 
 pub view Toolbar() {

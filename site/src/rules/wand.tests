@@ -1,0 +1,57 @@
+import ../helpers { at }
+
+fn bitmap_of(side: Int, is_dark: fn(Int, Int) -> Bool) -> Bitmap {
+  var bytes = List<u8>()
+  for i in 0..side * side {
+    gray: u8 = if is_dark(i % side, i / side) { 30 } else { 240 }
+    bytes.extend([gray, gray, gray, 255])
+  }
+
+  Bitmap { width: side, height: side, bytes }
+}
+
+// Each pixel is half a millimeter, and the middle of the picture is at (70, 60).
+const placing = Placing { left: 200, top: 100, width: 1000 }
+
+fn washer() -> Bitmap {
+  bitmap_of(200, (x, y) => {
+    distance = (F64(x) - 99.5).hypot(F64(y) - 99.5)
+    30.0 < distance < 80.0 and (x, y) != (100, 50)
+  })
+}
+
+test "a washer is traced to within a pixel, with its center and without its speck" {
+  traced = trace_at(at(70, 30).vector(), washer(), placing, Paper {}, Settings {})
+    else panic("it's dark there")
+  expect traced.figure.rings.size == 2 and traced.color == (30, 30, 30)
+  for (line, radius) in [(traced.figure.rings[0], 400.0), (traced.figure.rings[1], 150.0)] {
+    expect line.all(point => point.vector().distance_to(at(70, 60).vector()).is_near(radius, 5.0))
+    expect line.size < 100
+  }
+}
+
+test "centers can be left out, and a speck or a place off the picture gives nothing" {
+  solid = Settings { keeps_centers: false }
+  expect trace_at(at(70, 30).vector(), washer(), placing, Paper {}, solid)?.figure.rings.size == 1
+  expect trace_at(Vector { x: 702.0, y: 352.0 }, washer(), placing, Paper {}, solid) is none
+  expect trace_at(at(19, 30).vector(), washer(), placing, Paper {}, solid) is none
+  expect trace_at(at(120, 30).vector(), washer(), placing, Paper {}, solid) is none
+}
+
+test "a patch that runs off the paper is cut at its edge" {
+  paper = Paper { width: 1000, height: 3000 }
+  traced = trace_at(at(70, 30).vector(), washer(), placing, paper, Settings {})
+    else panic("it's dark there")
+  expect traced.figure.bounds().right == 1000 and traced.figure.centers().size == 1
+}
+
+test "any noise is traced without a panic, and stays on the paper" (
+  noise: [Bool; 64],
+  spread: Placing,
+) {
+  bitmap = bitmap_of(8, (x, y) => noise[y * 8 + x])
+  middle = spread.corner() + F64(spread.width) / 2.0
+  if trace_at(middle, bitmap, spread, Paper {}, Settings {}) is some(traced) {
+    expect Paper {}.holds(traced.figure)
+  }
+}
