@@ -7,14 +7,15 @@ pub data Bounds { left: Length, top: Length, right: Length, bottom: Length }
 pub fn Bounds.around(points: [Point]) -> Bounds {
   claim every point in points { result.holds(point) }
 
-  var bounds = Bounds { left: longest, top: longest, right: 0, bottom: 0 }
+  var left: Length = longest, top: Length = longest, right: Length = 0, bottom: Length = 0
   for at, point in points {
-    invariant every done in points[..at] { bounds.holds(done) }
+    invariant every done in points[..at] { left <= done.x <= right and top <= done.y <= bottom }
 
-    bounds = bounds.joined(Bounds { left: point.x, top: point.y, right: point.x, bottom: point.y })
+    (left, right) = (min(left, point.x), max(right, point.x))
+    (top, bottom) = (min(top, point.y), max(bottom, point.y))
   }
 
-  bounds
+  Bounds { left, top, right, bottom }
 }
 
 pub fn Bounds.of_edge(edge: Edge) -> Bounds {
@@ -23,15 +24,6 @@ pub fn Bounds.of_edge(edge: Edge) -> Bounds {
     top: min(edge.from.y, edge.to.y),
     right: max(edge.from.x, edge.to.x),
     bottom: max(edge.from.y, edge.to.y),
-  }
-}
-
-pub fn Bounds.joined(self, other: Bounds) -> Bounds {
-  Bounds {
-    left: min(@left, other.left),
-    top: min(@top, other.top),
-    right: max(@right, other.right),
-    bottom: max(@bottom, other.bottom),
   }
 }
 

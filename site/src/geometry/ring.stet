@@ -44,10 +44,21 @@ pub spec fn are_rings_clear(a: [Point], b: [Point], gap: Int) -> Bool {
   }
 }
 
+// Comparing boxes first rules out most rings, and then most edges, at little cost.
 pub fn are_rings_farther_than(a: [Point], b: [Point], gap: Length) -> Bool {
   claim if result { are_rings_clear(a, b, gap) }
 
   around_b = Bounds.around(b)
+  if Bounds.around(a).is_beyond(around_b, gap) {
+    prove every i in 0..a.size {
+      every j in 0..b.size { are_edges_clear(edge_at(a, i), edge_at(b, j), gap) }
+    } by {
+      edges_side_by_side_are_clear(edge_at(a, i), edge_at(b, j), gap)
+    }
+
+    return true
+  }
+
   for i in 0..a.size {
     if not is_edge_farther_than(edge_at(a, i), b, around_b, gap) { return false }
   }
@@ -61,7 +72,8 @@ fn is_edge_farther_than(edge: Edge, ring: [Point], around: Bounds, gap: Length) 
     every j in 0..ring.size { are_edges_clear(edge, edge_at(ring, j), gap) }
   }
 
-  if Bounds.of_edge(edge).is_beyond(around, gap) {
+  own = Bounds.of_edge(edge)
+  if own.is_beyond(around, gap) {
     prove every j in 0..ring.size { are_edges_clear(edge, edge_at(ring, j), gap) } by {
       edges_side_by_side_are_clear(edge, edge_at(ring, j), gap)
     }
@@ -70,7 +82,12 @@ fn is_edge_farther_than(edge: Edge, ring: [Point], around: Bounds, gap: Length) 
   }
 
   for j in 0..ring.size {
-    if not edge.is_farther_than(edge_at(ring, j), gap) { return false }
+    other = edge_at(ring, j)
+    if own.is_beyond(Bounds.of_edge(other), gap) {
+      proof edges_side_by_side_are_clear(edge, other, gap)
+    } else if not edge.is_farther_than(other, gap) {
+      return false
+    }
   }
 
   true

@@ -29,36 +29,50 @@ pub live can_redo = if reshaping.draft is none {
   reshaping.can_redo
 }
 
-const general: List<Command<Action>> = [
-  Command { id: :undo, label: "Undo", keys: "mod+z" },
-  Command { id: :redo, label: "Redo", keys: "mod+shift+z" },
-  Command { id: :escape, label: "Give up the drag, line, tool or selection", keys: "escape" },
-]
+fn general() -> List<Command<Action>> {
+  [
+    Command { id: :undo, label: "Undo", keys: "mod+z" },
+    Command { id: :redo, label: "Redo", keys: "mod+shift+z" },
+    Command { id: :escape, label: "Give up the drag, line, tool or selection", keys: "escape" },
+  ]
+}
 
-const for_line: List<Command<Action>> = [
-  Command { id: :close_line, label: "Close the line", keys: "c" },
-  Command { id: :remove_point, label: "Remove the last point", keys: "backspace" },
-]
+fn for_tools() -> List<Command<Action>> {
+  Tool.all.map(tool => Command {
+    id: Action.use(tool),
+    label: "{tool.label} tool",
+    keys: tool.shortcut,
+  })
+}
 
-const for_shape: List<Command<Action>> = [
-  Command { id: :delete, label: "Delete the shape", keys: "delete" },
-  Command { id: :duplicate, label: "Duplicate the shape", keys: "d" },
-  Command { id: :nudge(-10, 0), label: "Move it 1 mm left", keys: "left" },
-  Command { id: :nudge(10, 0), label: "Move it 1 mm right", keys: "right" },
-  Command { id: :nudge(0, -10), label: "Move it 1 mm up", keys: "up" },
-  Command { id: :nudge(0, 10), label: "Move it 1 mm down", keys: "down" },
-]
+fn for_line() -> List<Command<Action>> {
+  [
+    Command { id: :close_line, label: "Close the line", keys: "c" },
+    Command { id: :remove_point, label: "Remove the last point", keys: "backspace" },
+  ]
+}
 
-const for_tools: List<Command<Action>> = Tool.all.map(tool => {
-  Command { id: Action.use(tool), label: "{tool.label} tool", keys: tool.shortcut }
-})
+fn for_shape() -> List<Command<Action>> {
+  [
+    Command { id: :delete, label: "Delete the shape", keys: "delete" },
+    Command { id: :duplicate, label: "Duplicate the shape", keys: "d" },
+    Command { id: :nudge(-10, 0), label: "Move it 1 mm left", keys: "left" },
+    Command { id: :nudge(10, 0), label: "Move it 1 mm right", keys: "right" },
+    Command { id: :nudge(0, -10), label: "Move it 1 mm up", keys: "up" },
+    Command { id: :nudge(0, 10), label: "Move it 1 mm down", keys: "down" },
+  ]
+}
 
-pub const all = general + for_tools + for_line + for_shape
+pub fn all() -> List<Command<Action>> { general() + for_tools() + for_line() + for_shape() }
 
 pub fn available() -> List<Command<Action>> {
-  if screens.screen != :layout or reshaping.draft is not none { return general }
-  if not tracing.knots.is_empty() { return general + for_line }
-  if studio.selected is none { general + for_tools } else { general + for_tools + for_shape }
+  if screens.screen != :layout or reshaping.draft is not none { return general() }
+  if not tracing.knots.is_empty() { return general() + for_line() }
+  if studio.selected is none {
+    general() + for_tools()
+  } else {
+    general() + for_tools() + for_shape()
+  }
 }
 
 pub fn run(action: Action) {

@@ -23,7 +23,7 @@ pub view Help(on.close) {
     </ol>
     <details>
       <summary>"Keys"</summary>
-      <shortcuts.Sheet commands={commands.all}/>
+      <shortcuts.Sheet commands={commands.all()}/>
     </details>
     <footer>
       <button
