@@ -41,6 +41,9 @@
     var(--mat);
 }
 
+/* A faded zoom button would look muddy where it lies over the edge of the paper. */
+.mat button[aria-disabled="true"] { opacity: 1; color: var(--input); }
+
 .paper { fill: var(--paper); }
 .inked { fill-rule: evenodd; }
 

@@ -1,4 +1,5 @@
 import test_tabs { css, open_tab }
+import ./steps { enter }
 
 with test_tabs
 
@@ -29,4 +30,32 @@ test "Undo can't erase what another tab has done" {
   second.type("Title of the print", "Second")
   second.press("enter")
   expect first.value("Title of the print") == "Second" and first.is_disabled("Undo")
+}
+
+test "the work goes on, with a warning, when the browser can't save it" {
+  tab = open_tab("/")
+  tab.set_storage_full(true)
+  tab.click("Sun")
+  tab.click("Delete")
+  enter(tab, "Title of the print", "Loon at Night")
+  expect tab.count(css(".worktable .inked")) == 24
+  expect tab.screen().contains("saved")
+  tab.click("Save to a file")
+  expect tab.downloads()[0].name == "Loon at Night.json"
+}
+
+test "every screen fits a phone" {
+  tab = open_tab("/")
+  tab.resize(360, 740)
+  tab.click("Loon")
+  tab.click("Points")
+  for screen in ["Layout", "Cutting patterns", "Printing order"] {
+    tab.click(screen)
+    expect not tab.overflows_horizontally(css("html"))
+  }
+}
+
+test "random use doesn't break the page" {
+  set_time_limit(3m)
+  open_tab("/").run_random_steps(120)
 }

@@ -17,17 +17,12 @@ pub type Action =
   | use(Tool)
   | nudge(across: Int, down: Int)
 
-pub live can_undo = if reshaping.draft is none {
-  studio.can_undo or not tracing.knots.is_empty()
-} else {
-  reshaping.can_undo
-}
+// Unfinished work is out of sight on the other screens, so it's left alone there.
+live has_draft = screens.screen == :layout and reshaping.draft is not none
+live has_line = screens.screen == :layout and not tracing.knots.is_empty()
 
-pub live can_redo = if reshaping.draft is none {
-  studio.can_redo and tracing.knots.is_empty()
-} else {
-  reshaping.can_redo
-}
+pub live can_undo = if @has_draft { reshaping.can_undo } else { studio.can_undo or @has_line }
+pub live can_redo = if @has_draft { reshaping.can_redo } else { studio.can_redo and not @has_line }
 
 fn general() -> List<Command<Action>> {
   [
@@ -66,8 +61,8 @@ fn for_shape() -> List<Command<Action>> {
 pub fn all() -> List<Command<Action>> { general() + for_tools() + for_line() + for_shape() }
 
 pub fn available() -> List<Command<Action>> {
-  if screens.screen != :layout or reshaping.draft is not none { return general() }
-  if not tracing.knots.is_empty() { return general() + for_line() }
+  if screens.screen != :layout or @has_draft { return general() }
+  if @has_line { return general() + for_line() }
   if studio.selected is none {
     general() + for_tools()
   } else {
@@ -78,11 +73,7 @@ pub fn available() -> List<Command<Action>> {
 pub fn run(action: Action) {
   match action {
     :undo => undo()
-    :redo => if reshaping.draft is not none {
-      reshaping.redo_step()
-    } else if @can_redo {
-      studio.redo_change()
-    }
+    :redo => redo()
     :escape => back_out()
     :close_line => tracing.close_knots()
     :remove_point => tracing.remove_knot()
@@ -95,17 +86,25 @@ pub fn run(action: Action) {
 
 fn undo() {
   if pointing.abandon() { return }
-  if reshaping.draft is not none { return reshaping.undo_step() }
-  if tracing.knots.is_empty() { studio.undo_change() } else { tracing.remove_knot() }
+  if @has_draft { return reshaping.undo_step() }
+  if @has_line { tracing.remove_knot() } else { studio.undo_change() }
 }
 
-// A draft that has been worked on is too much to lose to one key, so it takes the Discard button.
+fn redo() {
+  if pointing.abandon() or not @can_redo { return }
+  if @has_draft { reshaping.redo_step() } else { studio.redo_change() }
+}
+
 fn back_out() {
   if pointing.abandon() { return }
-  if reshaping.draft is not none {
-    return if not reshaping.can_undo { reshaping.discard() }
+  if @has_draft {
+    // A draft that has been worked on is too much to lose to one key.
+    if not reshaping.can_undo { reshaping.discard() }
+  } else if @has_line {
+    tracing.clear_knots()
+  } else if tracing.tool != :move {
+    tracing.choose(:move)
+  } else {
+    studio.select(none)
   }
-
-  if not tracing.knots.is_empty() { return tracing.clear_knots() }
-  if tracing.tool == :move { studio.select(none) } else { tracing.choose(:move) }
 }

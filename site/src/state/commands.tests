@@ -61,6 +61,9 @@ test "a draft has its own Undo, and isn't lost to Escape or Delete" {
   tab.click("Larger")
   for key in ["escape", "delete", "f"] { tab.press(key) }
   expect tab.is_visible("The draft is 44 × 44 mm.") and saved(tab).shapes.size == 2
+  tab.click("Printing order")
+  expect tab.is_disabled("Undo")
+  tab.click("Layout")
   tab.click("Undo")
   expect tab.is_visible("The draft is 40 × 40 mm.") and tab.is_disabled("Undo")
 }

@@ -3,6 +3,7 @@
 .stage { position: relative; min-height: 0; }
 .stage :global(.zoomable-frame) { border-radius: 0; background: none; }
 .pattern { width: 100%; height: 100%; padding: 1rem; }
+.pattern :global(.cuts path) { stroke-width: 1px; vector-effect: non-scaling-stroke; }
 section > p { margin: 0; }
 .openings { font-size: 0.82rem; }
 .openings :global(:is(td, th)) { height: auto; padding: 0.3rem 0.4rem; }

@@ -12,7 +12,9 @@ pub view Header() {
   var shows_help = false
 
   <header class="top-bar">
-    <h1><Icon name={icons.layers}/><span class="wide-only">"Stencil Separator"</span></h1>
+    <h1 aria-label="Stencil Separator">
+      <Icon name={icons.layers}/><span class="wide-only">"Stencil Separator"</span>
+    </h1>
     <input
       class="title"
       aria-label="Title of the print"
@@ -55,7 +57,10 @@ pub view Header() {
 }
 
 view FileButtons() {
-  <IconButton label="New drawing" icon={icons.file_plus} on.click={files.start_new()}/>
+  <button class="ghost" aria-label="New drawing" on.click={files.start_new()}>
+    <Icon name={icons.file_plus}/>
+    <span class="wide-only">"New drawing"</span>
+  </button>
   <uploads.FileButton
     class="ghost icon"
     aria-label="Open a saved drawing"

@@ -70,8 +70,10 @@ pub view Warning(finding: Finding, size: F64) {
         d={path.of_gaps(narrows.map(narrow => narrow.gap))}
       />
     }
-    <circle cx={x} cy={y} r={size * 0.8}/>
-    <text x={x} y={y} font-size={size}>{finding.letter()}</text>
+    <g class="tag">
+      <circle cx={x} cy={y} r={size * 0.8}/>
+      <text x={x} y={y} font-size={size}>{finding.letter()}</text>
+    </g>
   </g>
 }
 

@@ -34,3 +34,21 @@
   text-anchor: middle;
   pointer-events: none;
 }
+
+.invitation {
+  position: absolute;
+  inset: 0;
+  width: min(22rem, 60%);
+  height: fit-content;
+  margin: auto;
+  color: #6b6252;
+  font: italic 1.2rem/1.4 var(--font-heading);
+  text-align: center;
+  pointer-events: none;
+}
+
+/* The paper is drawn small on a phone, and its lettering would be too. */
+@media (max-width: 40rem) {
+  .measure-text { font-size: 1.7em; }
+  .worktable :global(.tag) { scale: 1.6; transform-box: fill-box; transform-origin: bottom left; }
+}

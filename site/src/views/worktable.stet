@@ -19,7 +19,7 @@ pub view Worktable() {
   live place = pointing.placement
 
   // Lettering stays one size on the screen, whatever the paper and the zoom.
-  live letter_size = max(pointing.frame.width, pointing.frame.height) / 55.0 / @place.scale
+  live letter_size = max(pointing.frame.width, pointing.frame.height) / 60.0 / @place.scale
 
   <uploads.DropZone
     class="worktable mat"
@@ -63,6 +63,11 @@ pub view Worktable() {
         <Sketch/>
       </g>
     </svg>
+    if studio.drawing.shapes.is_empty() and backdrop.picture is none and tracing.tool == :move {
+      <p class="invitation">
+        "Drop a photo of the artist's drawing here, or pick a tool and start tracing."
+      </p>
+    }
     <Buttons
       can_zoom_in={@place.scale < most_zoom}
       can_zoom_out={@place.scale > 1.0}
