@@ -8,9 +8,7 @@ pub fn Bounds.around(points: [Point]) -> Bounds {
   claim every point in points { result.holds(point) }
 
   var left: Length = longest, top: Length = longest, right: Length = 0, bottom: Length = 0
-  for at, point in points {
-    invariant every done in points[..at] { left <= done.x <= right and top <= done.y <= bottom }
-
+  for point in points {
     (left, right) = (min(left, point.x), max(right, point.x))
     (top, bottom) = (min(top, point.y), max(bottom, point.y))
   }

@@ -83,11 +83,8 @@ fn is_edge_farther_than(edge: Edge, ring: [Point], around: Bounds, gap: Length) 
 
   for j in 0..ring.size {
     other = edge_at(ring, j)
-    if own.is_beyond(Bounds.of_edge(other), gap) {
-      proof edges_side_by_side_are_clear(edge, other, gap)
-    } else if not edge.is_farther_than(other, gap) {
-      return false
-    }
+    if own.is_beyond(Bounds.of_edge(other), gap) { continue }
+    if not edge.is_farther_than(other, gap) { return false }
   }
 
   true

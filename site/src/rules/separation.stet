@@ -102,8 +102,6 @@ fn layers_on(stencil_of: [Int], number: Int) -> List<Int> {
 
   var layers = List<Int>()
   for layer, own in stencil_of {
-    invariant lists_stencil(layers, stencil_of[..layer], number)
-
     if own == number { layers.push(layer) }
   }
 

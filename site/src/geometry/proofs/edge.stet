@@ -13,7 +13,6 @@ pub proof fn edges_side_by_side_are_clear(a: Edge, b: Edge, gap: Length) {
   claim are_edges_clear(a, b, gap)
 
   spec axis = if lead == across or lead == back { Axis { x: 1, y: 0 } } else { Axis { x: 0, y: 1 } }
-  squares_keep_order(gap + 1, lead)
   clear_shadows_mean_clear_edges(axis, a, b, lead, gap)
 }
 
@@ -43,8 +42,6 @@ proof fn shadow_lies_between_ends(axis: Axis, edge: Edge, part: Int, whole: Int)
   spec x = between(edge.from.x, edge.to.x, part, whole)
   spec y = between(edge.from.y, edge.to.y, part, whole)
   claim whole * min(first, last) <= axis.x * x + axis.y * y <= whole * max(first, last)
-
-  prove axis.x * x + axis.y * y == between(first, last, part, whole)
 }
 
 // This is the Cauchy-Schwarz inequality, for the axis (x, y) and the step (across, down).
@@ -65,6 +62,8 @@ proof fn no_shorter_than_shadow(
   claim across * across + down * down > (gap * whole) * (gap * whole)
 
   spec sideways = x * down - y * across
+
+  // The step splits into a part along the axis and a part that's square to it.
   prove (x * x + y * y) * (across * across + down * down) == shadow * shadow + sideways * sideways
   squares_keep_order(whole * lead, shadow)
   squares_keep_order(0, sideways)
