@@ -14,7 +14,8 @@ import ./views/layout_screen { LayoutScreen }
 import ./views/printing_screen { PrintingScreen }
 import ./views/printout { Printout }
 
-// Nothing on the page changes an outline, except to the very one that the artist has approved.
+// Only `Drawing.approve` alters an outline, and it's only given the very proposal that was
+// approved.
 claim before Drawing.approve(_, proposal) { approval.ask_artist returned some(proposal) }
 
 view Page() {

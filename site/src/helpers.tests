@@ -34,24 +34,12 @@ pub fn scan() -> List<u8> {
   (width, height, header) = (84, 60, 54)
   var file = List<u8>()
   file.extend("BM")
-  for word in [
-    header + width * height * 3,
-    0,
-    header,
-    40,
-    width,
-    height,
-    24 << 16 | 1,
-    0,
-    0,
-    0,
-    0,
-    0,
-    0,
-  ] {
+  (file_size, info_size, one_plane_of_24_bits) = (header + width * height * 3, 40, 24 << 16 | 1)
+  for word in [file_size, 0, header, info_size, width, height, one_plane_of_24_bits] {
     file.put_le32(u32(word))
   }
 
+  file.grow_by(header - file.size, 0)
   for y in reverse 0..height {
     for x in 0..width {
       is_red = 10 <= x < 40 and 10 <= y < 40 and not (20 <= x < 30 and 20 <= y < 30)

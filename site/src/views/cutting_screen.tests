@@ -28,6 +28,7 @@ test "each pattern has its own openings, and the same marks" {
   expect tab.attribute(css(".pattern .opening:last-child"), "d")
     == "M200 100L240 100L240 140L200 140Z"
   expect tab.attribute(css(".pattern .lettering text:last-child"), "x") == "220"
+  expect tab.attribute(css(".pattern .ruler"), "d") == "M0 315v3h100v-3"
   expect tab.is_visible("It takes a sheet of 480 × 360 mm.")
   for (name, openings, warnings) in [
     ("Stencil 1", 1, 1), ("Stencil 2", 2, 0), ("Base sheet", 0, 0),

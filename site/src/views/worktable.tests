@@ -14,6 +14,7 @@ test "a shape that's dragged near another ink is measured, and gets its own sten
   expect stack(tab) == ["Floe 1", "Seal 1"]
   hold_along(tab, [(70, 70), (170, 70)])
   expect tab.texts(css(".measure-text")) == ["10.0"]
+  expect tab.attribute(css(".shape[transform]"), "transform") == "translate(100 0)"
   tab.pointer_up()
   expect lies_at(saved(tab).shapes[0].figure, 150, 50, 190, 90)
   expect tab.is_visible("2 stencils")
@@ -57,10 +58,16 @@ test "a drag is measured on the paper when the table is zoomed in" {
   expect lies_at(saved(tab).shapes[0].figure, 240, 130, 280, 170)
 }
 
+fn inks_from_the_bottom(tab: BrowserTab) -> List<Text> {
+  [1, 2].map(n => tab.attribute(css("g.shape:nth-of-type({n}) .inked"), "fill") else "")
+}
+
 test "putting a shape on top puts its stencil last" {
   tab = open_with([("Low", red, block(50, 50, 90, 90)), ("High", blue, block(60, 60, 20, 20))])
+  expect inks_from_the_bottom(tab) == ["#c43a2aff", "#2a5c96ff"]
   tab.click("Move Low")
   tab.press("up")
   tab.press("enter")
   expect stack(tab) == ["Low 2", "High 1"]
+  expect inks_from_the_bottom(tab) == ["#2a5c96ff", "#c43a2aff"]
 }
