@@ -1,4 +1,5 @@
 // Builds figures for tests, from measurements in millimeters.
+import random
 import ./geometry/figure { Figure }
 import ./geometry/point { Point, per_mm }
 import ./geometry/ring { Ring }
@@ -26,6 +27,11 @@ pub fn frame(x: Int, y: Int) -> Figure {
 pub fn slotted(width: Int, depth: Int) -> Figure {
   tongue = line([(30, 10), (30, 10 + depth), (30 + width, 10 + depth), (30 + width, 10)])
   figure_of([line([(10, 10)]) + tongue + line([(70, 10), (70, 70), (10, 70)])])
+}
+
+// Any closed line, on a grid so small that its corners often line up, meet or fall on an edge.
+pub fn scrawl(edit rng: random.Rng, corners: Int) -> Ring {
+  List.filled_by(corners, _ => Point { x: rng.below(7), y: rng.below(7) })
 }
 
 // A BMP file of 84 by 60 pixels, which fits the usual paper at 5 mm to a pixel. It has a red square

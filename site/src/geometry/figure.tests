@@ -26,6 +26,42 @@ test "a figure overlaps one that it hides, but not one in its center" {
   expect frame(0, 0).gap_to(block(23, 25, 10, 10), 100)?.width() == 30.0
 }
 
+test "a figure overlaps one that hides any of its pieces" {
+  pieces = figure_of([square(0, 0, 10, 10), square(30, 10, 10, 10), square(60, 20, 10, 10)])
+  for cover in [block(25, 5, 20, 20), block(55, 15, 20, 20)] {
+    expect cover.overlaps(pieces) and pieces.overlaps(cover)
+  }
+}
+
+// One of the diamonds that are drawn round a place, each outside the last. Their corners are level
+// with each other, which is the hard case for telling inside from outside.
+fn diamond(place: Int, band: Int) -> Ring {
+  (x, reach) = (10 + 20 * place, band + 1)
+  line([(x - reach, 10), (x, 10 - reach), (x + reach, 10), (x, 10 + reach)])
+}
+
+const bands = 3
+
+test "two figures of nested pieces overlap just when some band is inked by both" {
+  // Each diamond round two places goes to neither figure, or the first, or the second.
+  for choice in 0..3.pow(2 * bands) {
+    var rings = [List<Ring>(), List<Ring>()], is_band_shared = false
+    for place in 0..2 {
+      var is_inked = [false, false]
+      for band in reverse 0..bands {
+        owner = choice / 3.pow(place * bands + band) % 3
+        if owner == 2 { continue }
+        rings[owner].push(diamond(place, band))
+        is_inked[owner] = not is_inked[owner]
+        is_band_shared = is_band_shared or is_inked == [true, true]
+      }
+    }
+
+    if rings.any(own => own.is_empty()) { continue }
+    expect figure_of(rings[0]).overlaps(figure_of(rings[1])) == is_band_shared
+  }
+}
+
 type Place = Int where 0 <= it <= 9
 type Side = Int where 1 <= it <= 6
 

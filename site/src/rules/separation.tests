@@ -1,5 +1,5 @@
 import ../geometry/figure { Figure }
-import ../helpers { block }
+import ../helpers { block, figure_of, square }
 import ./ink { Ink, blue, red }
 
 fn drawing_of(shapes: [(Ink, Figure)], limits: Limits = Limits {}) -> Drawing {
@@ -30,6 +30,13 @@ test "two inks share a stencil only beyond the brush margin, and beyond the stri
 test "an ink is printed twice if another lies between its shapes" {
   pile = [(red, block(0, 0, 90, 90)), (blue, block(10, 10, 50, 50)), (red, block(20, 20, 10, 10))]
   expect separate(drawing_of(pile)).stencil_of == [0, 1, 2]
+}
+
+test "a shape in pieces is printed in order, whichever piece is hidden" {
+  pieces = figure_of([square(0, 0, 10, 10), square(100, 40, 10, 10)])
+  cover = block(70, 10, 70, 70)
+  expect separate(drawing_of([(red, pieces), (blue, cover)])).stencil_of == [0, 1]
+  expect separate(drawing_of([(blue, cover), (red, pieces)])).stencil_of == [0, 1]
 }
 
 test "a row needs two stencils, though taking its shapes in order would use three" {
