@@ -1,9 +1,14 @@
 // A figure is an area of the paper: the opening that's cut for one shape.
 import json { Json }
 import ./bounds { Bounds, nearby_pairs }
+import ./crossings { are_apart, ends_are_on_one_side, is_closed, is_inside, nothing_is_inside_both }
 import ./edge { Edge }
 import ./point { Length, Point, Vector }
-import ./ring { Ring, are_rings_clear, are_rings_farther_than, edges_of, encloses, twice_area }
+import ./ring {
+  Ring, are_rings_clear, are_rings_farther_than, edge_at, edges_of, encloses, sides, twice_area,
+}
+
+part proofs/figure
 
 // A ring that runs clockwise goes round part of the opening. One that runs the other way goes round
 // a center, which is a piece of sheet with the opening on every side of it.
@@ -52,7 +57,11 @@ pub fn Figure.edges(self) -> List<Edge> { @rings.flat_map(line => edges_of(line)
 pub fn Figure.bounds(self) -> Bounds { Bounds.around(@rings.flatten()) }
 pub fn Figure.centers(self) -> List<Ring> { @rings.filter(line => twice_area(line) < 0) }
 
+spec fn outline(rings: [Ring]) -> [Edge] { rings.flat_map(line => sides(line)) }
+
 pub fn Figure.covers(self, point: Point) -> Bool {
+  claim result == is_inside(outline(@rings), point) by { crossings_add_up(@rings, point) }
+
   @rings.count(line => encloses(line, point)) % 2 == 1
 }
 
@@ -75,9 +84,17 @@ pub fn Figure.is_outline_farther_than(self, other: Figure, gap: Length) -> Bool 
   @rings.all(one => other.rings.all(line => are_rings_farther_than(one, line, gap)))
 }
 
+// No point of the paper is in both openings.
+pub spec fn share_no_ink(a: Figure, b: Figure) -> Bool {
+  every point: Point { not (a.covers(point) and b.covers(point)) }
+}
+
 // Figures that only touch count as overlapping, since no sheet would be left between them.
 pub fn Figure.overlaps(self, other: Figure) -> Bool {
   claim result or are_outlines_clear(self, other, 0)
+  claim result or share_no_ink(self, other) by {
+    if not result { first_corners_decide(self, other) }
+  }
 
   not @is_outline_farther_than(other, 0) or @holds_part_of(other) or other.holds_part_of(self)
 }

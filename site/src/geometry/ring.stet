@@ -1,5 +1,6 @@
 // A ring is a closed line. Its last point is joined to its first.
 import ./bounds { Bounds }
+import ./crossings
 import ./edge { Edge, are_edges_clear, edges_side_by_side_are_clear }
 import ./point { Length, Point }
 
@@ -7,9 +8,13 @@ pub type Ring = List<Point>
 
 pub fn edge_at(ring: [Point], i: Int) -> Edge {
   require 0 <= i < ring.size
+  claim result.from == ring[i] and result.to == (ring.get(i + 1) else ring[0])
 
   Edge { from: ring[i], to: ring[if i + 1 == ring.size { 0 } else { i + 1 }] }
 }
+
+// The same as `edges_of`, for claims.
+pub spec fn sides(ring: [Point]) -> [Edge] { range_list(0, ring.size).map(i => edge_at(ring, i)) }
 
 pub fn edges_of(ring: [Point]) -> List<Edge> { List.filled_by(ring.size, i => edge_at(ring, i)) }
 
@@ -23,8 +28,12 @@ pub fn perimeter(ring: [Point]) -> F64 { edges_of(ring).sum(edge => edge.length(
 // Counts the edges that cross a line going right from `point`. A point that's on the ring itself
 // may get either answer.
 pub fn encloses(ring: [Point], point: Point) -> Bool {
+  claim result == crossings.is_inside(sides(ring), point)
+
   var is_inside = false
   for i in 0..ring.size {
+    invariant is_inside == crossings.is_inside(sides(ring)[..i], point)
+
     Edge { from, to } = edge_at(ring, i)
     if (from.y > point.y) == (to.y > point.y) { continue }
     side = (to.x - from.x) * (point.y - from.y) - (to.y - from.y) * (point.x - from.x)

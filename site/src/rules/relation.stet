@@ -1,4 +1,4 @@
-import ../geometry/figure { are_outlines_clear }
+import ../geometry/figure { are_outlines_clear, share_no_ink }
 import ./drawing { Limits }
 import ./shape { Shape }
 
@@ -8,6 +8,7 @@ pub type Relation = overlapping | thin_strip | within_brush | other_ink | free
 // What has to be true of two shapes on one stencil.
 pub spec fn are_safe_together(a: Shape, b: Shape, limits: Limits) -> Bool {
   not a.figure.overlaps(b.figure)
+    and share_no_ink(a.figure, b.figure)
     and are_outlines_clear(a.figure, b.figure, limits.strip)
     and (a.ink == b.ink or are_outlines_clear(a.figure, b.figure, limits.brush))
     and (a.ink == b.ink or not limits.has_one_ink_each)

@@ -1,5 +1,6 @@
 // Sorts a drawing's shapes onto stencils. A shape is known here by its layer, which is its position
 // in the stack, counted from the bottom.
+import ../geometry/figure { are_outlines_clear, share_no_ink }
 import ./drawing { Drawing, Limits }
 import ./relation { Relation, are_safe_together }
 import ./search
@@ -36,6 +37,16 @@ pub fn separate(drawing: Drawing) -> Separation {
     every lower in 0..upper {
       if shapes[lower].figure.overlaps(shapes[upper].figure) {
         result.stencil_of[lower] < result.stencil_of[upper]
+      }
+    }
+  }
+
+  // That doesn't rest on `overlaps`: two shapes are only out of order if no one could tell.
+  claim every upper in 0..shapes.size {
+    every lower in 0..upper {
+      if result.stencil_of[lower] >= result.stencil_of[upper] {
+        share_no_ink(shapes[lower].figure, shapes[upper].figure)
+          and are_outlines_clear(shapes[lower].figure, shapes[upper].figure, 0)
       }
     }
   }
