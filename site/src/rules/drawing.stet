@@ -31,6 +31,8 @@ pub type Drawing {
   claim every j in 0..@shapes.size {
     every i in 0..j { @shapes[i].id != @shapes[j].id }
   }
+  // `apply` may remove a shape and `approve` may alter one, but only as their own claims say.
+  claim every method except [apply, approve] { keeps_outlines(old @shapes, @shapes) }
 
 pub Drawing is Json
 
@@ -48,20 +50,30 @@ pub type Change =
   | set_limits(Limits)
   | set_title(Text)
 
-// Each shape that's in both lists has the same outline in both, though it may have been moved.
+// Every shape is still there, with the outline that it had, though it may have been moved.
 pub spec fn keeps_outlines(before: [Shape], after: [Shape]) -> Bool {
-  every was in before {
-    every now in after {
-      if now.id == was.id {
-        now.figure == was.figure or is_same_outline(was.figure, now.figure)
-      }
+  every was in before { keeps_outline(was, after) }
+}
+
+pub spec fn keeps_outline(was: Shape, after: [Shape]) -> Bool {
+  (any now in after { now.id == was.id }) and every now in after {
+    if now.id == was.id {
+      now.figure == was.figure or is_same_outline(was.figure, now.figure)
     }
   }
 }
 
+// A shape only goes if it's the one that was to be removed, and only comes as it was traced.
+pub spec fn spares_outlines(before: [Shape], after: [Shape], change: Change) -> Bool {
+  (every was in before { change == :remove(was.id) or keeps_outline(was, after) })
+    and every now in after {
+      (any was in before { was.id == now.id }) or change == :add(now.name, now.ink, now.figure)
+    }
+}
+
 // A change does nothing if its shape has gone, or if it would leave a shape off the paper.
 pub fn Drawing.apply(edit self, take change: Change) {
-  claim keeps_outlines(old @shapes, @shapes)
+  claim spares_outlines(old @shapes, @shapes, change)
 
   match change {
     :add(name, ink, figure) => @add(Shape { id: @next_id, name, ink, figure })
@@ -85,19 +97,28 @@ fn Drawing.add(edit self, take shape: Shape) {
 }
 
 fn Drawing.move(edit self, id: Int, across: Int, down: Int) {
-  claim keeps_outlines(old @shapes, @shapes)
-
   layer = @layer_of(id) else return
   (allowed_across, allowed_down) = @paper.allowed_move(@shapes[layer].figure, across, down)
   @shapes[layer].figure = @shapes[layer].figure.slid(allowed_across, allowed_down)
 }
 
 fn Drawing.restack(edit self, id: Int, layer: Int) {
-  claim keeps_outlines(old @shapes, @shapes)
-
   from = @layer_of(id) else return
   shape = @shapes.remove(from)
   @shapes.insert(layer.clamp(0, @shapes.size), shape)
+}
+
+// The proposed outline has replaced the one that was shown, and the stack is otherwise as it was.
+pub spec fn alters_only(before: [Shape], after: [Shape], proposal: Proposal) -> Bool {
+  after.size == before.size and every layer, was in before {
+    if was.id == proposal.shape_id {
+      was.figure == proposal.before
+        and after[layer]
+          == Shape { ..was, figure: proposal.after, revisions: after[layer].revisions }
+    } else {
+      after[layer] == was
+    }
+  }
 }
 
 // This is the only way to change an outline. It returns false, and changes nothing, unless the
@@ -108,14 +129,7 @@ pub fn Drawing.approve(edit self, proposal: Proposal) -> Bool {
       shape.id == proposal.shape_id and shape.figure == proposal.before
     })
 
-  claim @shapes.size == old @shapes.size
-  claim every layer, was in old @shapes {
-    if result and was.id == proposal.shape_id {
-      @shapes[layer].figure == proposal.after
-    } else {
-      @shapes[layer] == was
-    }
-  }
+  claim if result { alters_only(old @shapes, @shapes, proposal) } else { self == old self }
 
   layer = @layer_of(proposal.shape_id) else return false
   if @shapes[layer].figure != proposal.before or not @paper.holds(proposal.after) { return false }

@@ -1,3 +1,4 @@
+import random
 import ../helpers { block, frame }
 
 fn two_blocks() -> Drawing {
@@ -63,4 +64,72 @@ test "a saved drawing reads back, unless it breaks a rule" {
   expect json.try_decode<Drawing>(saved) == two_blocks()
   expect json.try_decode<Drawing>(saved.replace(`"id":2`, `"id":1`)) is none
   expect json.try_decode<Drawing>(saved.replace(`"width":4200`, `"width":600`)) is none
+}
+
+// The rest follows a run of changes with a plain list of rectangles, in millimeters.
+data Card { id: Int, name: Text, ink: Ink, x: Int, y: Int, width: Int }
+
+const card_height = 30
+
+fn Card.figure(self) -> Figure { block(@x, @y, @width, card_height) }
+
+test "each change does what was asked to its own shape, and nothing to the others" (seed: u64) {
+  var rng = random.new(seed), drawing = Drawing(), cards = List<Card>(), next_id = 1
+  for step in 0..60 {
+    // Some of these ids have been removed, and the last is yet to come.
+    id = 1 + rng.below(next_id)
+    layer = cards.find_where(card => card.id == id)
+    color = ink.house_inks[rng.below(3)]
+    match rng.below(7) {
+      0 => {
+        card = Card { id: next_id, name: "New", ink: color, x: step, y: 2 * step, width: 40 }
+        drawing.apply(:add(card.name, card.ink, card.figure()))
+        cards.push(card)
+        next_id += 1
+      }
+      1 => {
+        drawing.apply(:remove(id))
+        cards.retain(card => card.id != id)
+      }
+      2 => {
+        (across, down) = (rng.below(601) - 300, rng.below(401) - 200)
+        drawing.apply(:move(id, across * 10, down * 10))
+        for edit card in cards {
+          if card.id != id { continue }
+          card.x = (card.x + across).clamp(0, 420 - card.width)
+          card.y = (card.y + down).clamp(0, 300 - card_height)
+        }
+      }
+      3 => {
+        wanted = rng.below(cards.size + 2) - 1
+        drawing.apply(:restack(id, wanted))
+        if layer is some(from) {
+          card = cards.remove(from)
+          cards.insert(wanted.clamp(0, cards.size), card)
+        }
+      }
+      4 => {
+        drawing.apply(:rename(id, "Name {step}"))
+        if layer is some(at) { cards[at].name = "Name {step}" }
+      }
+      5 => {
+        drawing.apply(:set_ink(id, color))
+        if layer is some(at) { cards[at].ink = color }
+      }
+      else => {
+        edit card = cards[layer else continue]
+        before = card.figure()
+        card.width = 1 + rng.below(card.width)
+        expect drawing.approve(Proposal {
+          shape_id: id,
+          alteration: :reshaped,
+          before,
+          after: card.figure(),
+        })
+      }
+    }
+
+    expect drawing.shapes.map(shape => (shape.id, shape.name, shape.ink, shape.figure))
+      == cards.map(card => (card.id, card.name, card.ink, card.figure()))
+  }
 }

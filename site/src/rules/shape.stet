@@ -13,6 +13,10 @@ pub data Paper { width: PaperSide = 4200, height: PaperSide = 3000 }
 pub Paper is Json
 
 pub fn Paper.holds(self, figure: Figure) -> Bool {
+  claim result == every line in figure.rings {
+    every point in line { point.x <= @width and point.y <= @height }
+  }
+
   figure.rings.all(ring => ring.all(point => point.x <= @width and point.y <= @height))
 }
 
