@@ -1,12 +1,17 @@
+import json
 import widgets/dialog
 import widgets/shortcuts
 import widgets/tabs
 import widgets/toasts
 import widgets/tooltips
 import ./rules/drawing { Drawing }
+import ./rules/question { Question }
+import ./sample
 import ./state/approval
+import ./state/backdrop
 import ./state/commands
 import ./state/screens
+import ./state/studio
 import ./views/approval_dialog { ApprovalDialog }
 import ./views/cutting_screen { CuttingScreen }
 import ./views/header { Header }
@@ -15,8 +20,27 @@ import ./views/printing_screen { PrintingScreen }
 import ./views/printout { Printout }
 
 // Only `Drawing.approve` alters an outline, and it's only given the very proposal that was
-// approved.
+// approved. Only the artist's dialog can say that one was.
 claim before Drawing.approve(_, proposal) { approval.ask_artist returned some(proposal) }
+claim never uses Question.approve except [ApprovalDialog]
+
+// There's no way round that. `change` and `alter` have claims of their own, and a drawing that's
+// opened in place of this one is blank, or the sample, or just as it was read from a file.
+claim never uses studio.replace except [studio.change, studio.alter, studio.open]
+
+claim before studio.open(next) {
+  next.shapes.is_empty()
+    or sample.loon_at_sunrise returned next
+    or json.decode_strict<Drawing> returned next
+}
+
+claim never uses Storage.set except [
+  studio.replace,
+  studio.undo_change,
+  studio.redo_change,
+  backdrop.place,
+  Storage.set_file,
+]
 
 view Page() {
   var listener = shortcuts.Listener()

@@ -1,33 +1,33 @@
 // Every change to an outline is shown to the artist first.
 import widgets/toasts
+import ../rules/question { Question }
 import ../rules/shape { Proposal }
 import ./studio
 
-// The alternatives that are being shown. It's empty unless a question is open.
-pub var choices = List<Proposal>()
-var chosen: Proposal? = none
+var question = Question()
+
+pub live choices = @question.choices
 
 // Asks about these alternatives, and makes the one that's approved. Returns whether one was made.
 pub fn seek(alternatives: List<Proposal>) -> Bool {
   proposal = await ask_artist(alternatives) else return false
-  var changed = copy studio.drawing
-  if not changed.approve(proposal) {
-    toasts.show("The shape has changed in the meantime, so nothing was done.", kind: :warning)
-    return false
-  }
-
-  studio.replace(changed)
-  true
+  if studio.alter(proposal) { return true }
+  toasts.show("The shape has changed in the meantime, so nothing was done.", kind: :warning)
+  false
 }
 
-pub fn ask_artist(alternatives: List<Proposal>) -> Proposal? {
-  if not @choices.is_empty() { return none }
-  @choices = alternatives
-  await until @choices.is_empty()
-  @chosen.take()
+fn ask_artist(alternatives: List<Proposal>) -> Proposal? {
+  // What comes back is one of these alternatives, and was the answer once they had been shown.
+  claim if result is some(proposal) { alternatives.has(proposal) }
+  claim result is none or Question.take_answer returned result
+  claim before Question.take_answer(_) { Question.ask(_, alternatives) called }
+
+  if @question.is_open() { return none }
+  @question.ask(alternatives)
+  await until not @question.is_open()
+  proposal = try @question.take_answer()
+  if alternatives.has(proposal) { proposal } else { none }
 }
 
-pub fn answer(approved: Proposal?) {
-  @chosen = approved
-  @choices = []
-}
+pub fn approve(proposal: Proposal) { @question.approve(proposal) }
+pub fn decline() { @question.decline() }

@@ -50,7 +50,7 @@ fn switch_to(next: Drawing) {
   reshaping.discard()
   tracing.choose(:move)
   studio.select(none)
-  studio.replace(next)
+  studio.open(next)
   screens.show(:layout)
 }
 

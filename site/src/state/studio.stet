@@ -2,12 +2,12 @@
 import storage
 import extra/undo
 import ../geometry/figure { Figure }
-import ../rules/drawing { Change, Drawing }
+import ../rules/drawing { Change, Drawing, alters_only, spares_outlines }
 import ../rules/findings { findings_in }
 import ../rules/ink { Ink }
 import ../rules/pattern { patterns_for }
 import ../rules/separation { separate }
-import ../rules/shape { Shape }
+import ../rules/shape { Proposal, Shape }
 import ../sample
 
 const copy_offset = 100
@@ -36,9 +36,30 @@ pub fn stencil_of(id: Int) -> Int {
 }
 
 pub fn change(take wanted: Change) {
+  claim before replace(changed) {
+    spares_outlines((old @drawing).shapes, changed.shapes, wanted)
+  }
+
   var changed = copy @drawing
   changed.apply(wanted)
   replace(changed)
+}
+
+// Returns false, and changes nothing, unless the shape is still just as the artist was shown it.
+pub fn alter(approved: Proposal) -> Bool {
+  claim before replace(changed) { alters_only((old @drawing).shapes, changed.shapes, approved) }
+
+  var changed = copy @drawing
+  if not changed.approve(approved) { return false }
+  replace(changed)
+  true
+}
+
+// Puts a whole other drawing in place of this one.
+pub fn open(next: Drawing) {
+  claim before replace(changed) { changed == next }
+
+  replace(next)
 }
 
 // Puts a new shape on top of the stack, and selects it.
@@ -53,7 +74,7 @@ pub fn duplicate(shape: Shape) {
 }
 
 // Makes a step that Undo can take back, unless nothing is different.
-pub fn replace(take changed: Drawing) {
+fn replace(take changed: Drawing) {
   if changed == @drawing { return }
   @history.record(@drawing)
   @saved.set(changed)

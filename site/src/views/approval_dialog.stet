@@ -22,7 +22,7 @@ view Question(choices: List<Proposal>) {
   name = studio.drawing.shape(proposal.shape_id)?.name else "the shape"
   title = "{proposal.alteration.question} {name}?"
 
-  <dialog.Dialog class="approval" aria-label={title} on.close={approval.answer(none)}>
+  <dialog.Dialog class="approval" aria-label={title} on.close={approval.decline()}>
     <hgroup>
       <h2>{title}</h2>
       <p>"This alters the artist's outline, so nothing changes until the artist approves."</p>
@@ -38,10 +38,8 @@ view Question(choices: List<Proposal>) {
           "Another way ({@shown + 1} of {choices.size})"
         </button>
       }
-      <button autofocus on.click={approval.answer(none)}>"Leave it as it is"</button>
-      <button class="primary" on.click={approval.answer(copy proposal)}>
-        "The artist approves"
-      </button>
+      <button autofocus on.click={approval.decline()}>"Leave it as it is"</button>
+      <button class="primary" on.click={approval.approve(proposal)}>"The artist approves"</button>
     </footer>
   </dialog.Dialog>
 }

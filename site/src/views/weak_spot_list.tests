@@ -63,6 +63,41 @@ test "an approval lapses if another tab moves the shape first" {
   expect saved(tab).shapes[0].figure == frame(50, 10)
 }
 
+test "when two tabs ask about one outline, only the first yes counts" {
+  first = open_with([("Ring", red, frame(10, 10))])
+  second = open_tab("/")
+  first.click("Fill in A")
+  second.click("Bridge A")
+  first.click("The artist approves")
+  second.click("The artist approves")
+  expect second.is_visible("The shape has changed in the meantime, so nothing was done.")
+  expect saved(second).shapes[0].figure == block(10, 10, 60, 60)
+  expect saved(second).shapes[0].revisions.size == 1
+}
+
+test "an approval keeps what another tab has done to the other shapes" {
+  tab = open_with([("Ring", red, frame(10, 10)), ("Sun", red, block(200, 10, 40, 40))])
+  tab.click("Fill in A")
+  other = open_tab("/")
+  other.click("Sun")
+  enter(other, "From the left", "250")
+  tab.click("The artist approves")
+  expect saved(tab).shapes.map(shape => shape.figure)
+    == [block(10, 10, 60, 60), block(250, 10, 40, 40)]
+}
+
+test "keys don't reach the drawing while the artist is being asked" {
+  tab = open_with([("Ring", red, frame(10, 10))])
+  tab.click("Ring")
+  enter(tab, "From the left", "50")
+  before = saved(tab)
+  tab.click("Fill in A")
+  for key in ["right", "d", "ctrl+z", "delete"] {
+    tab.press(key)
+    expect saved(tab) == before
+  }
+}
+
 test "a center that's too small to bridge says so, and can be filled in" {
   tab = open_with([("Dot", red, figure_of([square(0, 0, 60, 60), square(20, 20, 2, 2)]))])
   tab.click("Bridge A")
