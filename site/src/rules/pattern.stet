@@ -3,7 +3,7 @@
 import ../geometry/point { mm }
 import ./drawing { Drawing, widest_strip }
 import ./ink { Ink }
-import ./separation { Separation }
+import ./separation { Separation, separate }
 import ./shape { Paper, Shape }
 
 pub const border = 300
@@ -17,6 +17,8 @@ pub data Pattern { key number: Int, paper: Paper, marks: List<Mark>, shapes: Lis
 
 // Three are at corners and the fourth isn't, so a sheet that's turned or face down won't match.
 pub fn marks_for(paper: Paper) -> List<Mark> {
+  claim result.size == 4
+
   // More than the strongest strip that can be asked for is left on each side of a mark.
   spec room = mark_reach + widest_strip
   claim every mark in result {
@@ -38,7 +40,10 @@ pub fn marks_for(paper: Paper) -> List<Mark> {
 // The patterns are numbered from 1, in the order that they're printed.
 pub fn patterns_for(drawing: Drawing, separation: Separation) -> List<Pattern> {
   claim result.size == separation.stencils.size
-  claim every pattern in result { pattern.marks == marks_for(drawing.paper) }
+  claim every pattern in result {
+    pattern.paper == drawing.paper and pattern.marks == marks_for(drawing.paper)
+  }
+
   claim every i, layers in separation.stencils {
     result[i].number == i + 1
       and result[i].shapes.size == layers.size
@@ -54,8 +59,50 @@ pub fn patterns_for(drawing: Drawing, separation: Separation) -> List<Pattern> {
   })
 }
 
+// The rule that the printer relies on, from the drawing right through to what's cut.
+pub proof fn each_shape_is_cut_once(drawing: Drawing) {
+  spec patterns = patterns_for(drawing, separate(drawing))
+
+  require separate(drawing) returns _ and patterns_for(drawing, separate(drawing)) returns _
+
+  claim every shape in drawing.shapes {
+    any pattern in patterns { pattern.shapes.has(shape) }
+  }
+
+  claim every pattern in patterns {
+    every shape in pattern.shapes { drawing.shapes.has(shape) }
+  }
+
+  claim every a, one in patterns {
+    every b, other in patterns {
+      every i, first in one.shapes {
+        every j, second in other.shapes { first.id != second.id or (a == b and i == j) }
+      }
+    }
+  } by {
+    spec stencils = separate(drawing).stencils
+    prove first == drawing.shapes[stencils[a][i]] and second == drawing.shapes[stencils[b][j]]
+    prove stencils[a][i] == stencils[b][j]
+    rises_throughout(stencils[a], min(i, j), max(i, j))
+  }
+
+  spec (stencils, stencil_of) = (separate(drawing).stencils, separate(drawing).stencil_of)
+  prove every layer, shape in drawing.shapes { patterns[stencil_of[layer]].shapes.has(shape) } by {
+    spec layers = stencils[stencil_of[layer]]
+    prove layers.has(layer)
+    prove patterns[stencil_of[layer]].shapes[layers.find(layer) else 0] == shape
+  }
+}
+
+proof fn rises_throughout(layers: [Int], low: Int, high: Int) {
+  require 0 <= low <= high < layers.size and every i in 1..layers.size { layers[i - 1] < layers[i] }
+  claim low == high or layers[low] < layers[high]
+}
+
 // The base sheet has only the marks. It stays under the paper, and each stencil is lined up on it.
 pub fn base_for(paper: Paper) -> Pattern {
+  claim result.paper == paper and result.marks == marks_for(paper) and result.shapes.is_empty()
+
   Pattern { number: 0, paper, marks: marks_for(paper), shapes: [] }
 }
 

@@ -15,10 +15,51 @@ pub table PageSize | label: Str      | width: Int | height: Int {
 // `left` and `top` are where the page's joins are on the pattern.
 pub data Tile { row: Int, column: Int, left: Int, top: Int }
 
+// Each point of a part of the sheet, measured from the sheet's corner, is between some page's
+// joins.
+spec fn covers(
+  tiles: [Tile],
+  page: PageSize,
+  left: Int,
+  top: Int,
+  right: Int,
+  bottom: Int,
+) -> Bool {
+  every x in left..right {
+    every y in top..bottom { is_on_a_page(tiles, page, x - border, y - border) }
+  }
+}
+
+spec fn is_on_a_page(tiles: [Tile], page: PageSize, x: Int, y: Int) -> Bool {
+  any tile in tiles {
+    tile.left <= x < tile.left + page.width and tile.top <= y < tile.top + page.height
+  }
+}
+
 pub fn tiles_for(paper: Paper, page: PageSize) -> List<Tile> {
+  claim covers(result, page, 0, 0, sheet_width(paper), sheet_height(paper))
+
+  // A page's row and column say where it goes, so pages that are side by side meet at their joins.
+  claim every tile in result {
+    tile.left == (tile.column - 1) * page.width - border
+      and tile.top == (tile.row - 1) * page.height - border
+  }
+
   var tiles = List<Tile>()
   for row, top in joins(sheet_height(paper), page.height) {
+    invariant covers(tiles, page, 0, 0, sheet_width(paper), row * page.height)
+
     for column, left in joins(sheet_width(paper), page.width) {
+      invariant covers(tiles, page, 0, 0, sheet_width(paper), row * page.height)
+      invariant covers(
+        tiles,
+        page,
+        0,
+        row * page.height,
+        column * page.width,
+        (row + 1) * page.height,
+      )
+
       tiles.push(Tile { row: row + 1, column: column + 1, left, top })
     }
   }
