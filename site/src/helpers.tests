@@ -1,7 +1,8 @@
 // Builds figures for tests, from measurements in millimeters.
 import random
+import ./geometry/curves { Knot, curve_through }
 import ./geometry/figure { Figure }
-import ./geometry/point { Point, per_mm }
+import ./geometry/point { Point, Vector, per_mm }
 import ./geometry/ring { Ring }
 
 pub fn at(x: Int, y: Int) -> Point { Point { x: x * per_mm, y: y * per_mm } }
@@ -32,6 +33,31 @@ pub fn slotted(width: Int, depth: Int) -> Figure {
 // Any closed line, on a grid so small that its corners often line up, meet or fall on an edge.
 pub fn scrawl(edit rng: random.Rng, corners: Int) -> Ring {
   List.filled_by(corners, _ => Point { x: rng.below(7), y: rng.below(7) })
+}
+
+// One or two lines, with corners or with curves, that are pulled out to random places for as long
+// as they don't cross. That leaves wedges, necks and slivers, of both sheet and opening.
+pub fn tangle(seed: u64, strip: Int) -> Figure {
+  var rng = random.new(seed)
+  size = F64(strip) * (4.0 + 12.0 * rng.float())
+  var lines = List.filled(1 + rng.below(2), List<Knot>()), figure: Figure? = none
+  is_corner = rng.chance(0.6)
+  var pulls = 1 + rng.below(10)
+  while figure is none or pulls > 0 {
+    var next = copy lines
+    for edit knots in next {
+      if figure is none { knots.clear() } else if rng.chance(0.5) { continue }
+      for _ in 0..if figure is none { 3 } else { 1 } {
+        place = Vector { x: 500.0 + size * rng.float(), y: 500.0 + size * rng.float() }
+        knots.insert(rng.below(knots.size + 1), Knot { place, is_corner })
+      }
+    }
+
+    figure = Figure.of(next.map(knots => curve_through(knots))) else continue
+    (lines, pulls) = (next, pulls - 1)
+  }
+
+  figure else panic("the loop waits for one")
 }
 
 // A BMP file of 84 by 60 pixels, which fits the usual paper at 5 mm to a pixel. It has a red square

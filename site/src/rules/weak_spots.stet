@@ -19,7 +19,8 @@ pub data Place { ring: Int, along: F64 }
 // One measurement across a strip of sheet that's too narrow.
 pub data Narrow { gap: Gap, from: Place, to: Place }
 
-data Side { edge: Edge, start: Place, ring_length: F64 }
+// An edge, with the two that it joins.
+data Side { edge: Edge, before: Edge, after: Edge, start: Place, ring_length: F64 }
 
 pub fn weaknesses(figure: Figure, strip: Strip) -> List<Weakness> {
   centers = figure.centers().map(center => Weakness.loose_center(center))
@@ -36,11 +37,20 @@ pub fn narrowest(narrows: [Narrow]) -> Gap {
 
 pub fn narrows_of(figure: Figure, strip: Strip) -> List<Narrow> {
   sides = sides_of(figure)
+  pairs = nearby_pairs(sides.map(side => side.edge), strip)
+    .filter(((i, j)) => not sides[i].edge.is_farther_than(sides[j].edge, strip))
+
+  // Only an edge that's close to a side can be in the way of a measurement from it.
+  var close = List.filled(sides.size, List<Edge>())
+  for (i, j) in pairs {
+    close[i].push(sides[j].edge)
+    close[j].push(sides[i].edge)
+  }
+
   var narrows = List<Narrow>()
-  for (i, j) in nearby_pairs(sides.map(side => side.edge), strip) {
-    if sides[i].edge.is_farther_than(sides[j].edge, strip) { continue }
-    measure_across(sides[i], sides[j], F64(strip), edit narrows)
-    measure_across(sides[j], sides[i], F64(strip), edit narrows)
+  for (i, j) in pairs {
+    measure_across(sides[i], sides[j], close[i], F64(strip), edit narrows)
+    measure_across(sides[j], sides[i], close[j], F64(strip), edit narrows)
   }
 
   narrows
@@ -49,10 +59,11 @@ pub fn narrows_of(figure: Figure, strip: Strip) -> List<Narrow> {
 fn sides_of(figure: Figure) -> List<Side> {
   var sides = List<Side>()
   for number, line in figure.rings {
-    ring_length = perimeter(line)
+    (ring_length, edges) = (perimeter(line), edges_of(line))
     var along = 0.0
-    for edge in edges_of(line) {
-      sides.push(Side { edge, start: Place { ring: number, along }, ring_length })
+    for i, edge in edges {
+      (before, after) = (edges[(i + edges.size - 1) % edges.size], edges[(i + 1) % edges.size])
+      sides.push(Side { edge, before, after, start: Place { ring: number, along }, ring_length })
       along += edge.length()
     }
   }
@@ -61,7 +72,7 @@ fn sides_of(figure: Figure) -> List<Side> {
 }
 
 // Measures from points all along one side to the nearest point of another.
-fn measure_across(side: Side, other: Side, strip: F64, edit narrows: List<Narrow>) {
+fn measure_across(side: Side, other: Side, close: [Edge], strip: F64, edit narrows: List<Narrow>) {
   steps = (side.edge.length() * 2.0 / strip).ceil().to_int_clamped(1)
   for step in 0..=steps {
     fraction = F64(step) / F64(steps)
@@ -69,11 +80,13 @@ fn measure_across(side: Side, other: Side, strip: F64, edit narrows: List<Narrow
     other_fraction = other.edge.fraction_nearest(start)
     gap = Gap { from: start, to: other.edge.at(other_fraction) }
     if gap.width() > strip + rounding { continue }
-    if not (side.faces(gap.to - gap.from) and other.faces(gap.from - gap.to)) { continue }
+    if not side.leads_to_sheet(fraction, gap.to - gap.from) { continue }
+    if not other.leads_to_sheet(other_fraction, gap.from - gap.to) { continue }
 
     (from, to) = (side.place(fraction), other.place(other_fraction))
-    if from.ring != to.ring
-        or way_round(from.along, to.along, side.ring_length) > shortest_fragile_rim * strip {
+    is_long = from.ring != to.ring
+      or way_round(from.along, to.along, side.ring_length) > shortest_fragile_rim * strip
+    if is_long and not close.any(edge => cuts_across(edge, gap)) {
       narrows.push(Narrow { gap, from, to })
     }
   }
@@ -82,8 +95,25 @@ fn measure_across(side: Side, other: Side, strip: F64, edit narrows: List<Narrow
 // Allows for the error in floating point, and is far below the grid's step.
 const rounding = 0.000001
 
-// Whether going this way from the side leads onto the sheet, and not into the opening.
-fn Side.faces(self, direction: Vector) -> Bool { direction.dot(@edge.inward()) < -rounding }
+// Whether going this way from a place on the side leads onto the sheet, and not into the opening.
+// At the tip of a notch, the sheet is only between the two edges that meet there.
+fn Side.leads_to_sheet(self, fraction: F64, direction: Vector) -> Bool {
+  faces(@edge, direction)
+    and (fraction > 0.0 or not is_notch(@before, @edge) or faces(@before, direction))
+    and (fraction < 1.0 or not is_notch(@edge, @after) or faces(@after, direction))
+}
+
+fn faces(edge: Edge, direction: Vector) -> Bool { direction.dot(edge.inward()) < -rounding }
+fn is_notch(edge: Edge, next: Edge) -> Bool { faces(edge, next.to.vector() - next.from.vector()) }
+
+// A measurement that an edge cuts across is partly over the opening, so it isn't a strip's width.
+fn cuts_across(edge: Edge, gap: Gap) -> Bool {
+  (from, to, course) = (edge.from.vector(), edge.to.vector(), gap.to - gap.from)
+  depths = ((gap.from - from).dot(edge.inward()), (gap.to - from).dot(edge.inward()))
+  min(depths.0, depths.1) < -rounding
+    and max(depths.0, depths.1) > rounding
+    and course.cross(from - gap.from) * course.cross(to - gap.from) <= 0.0
+}
 
 fn Side.place(self, fraction: F64) -> Place {
   Place { ..@start, along: @start.along + fraction * @edge.length() }

@@ -1,4 +1,5 @@
-import ../helpers { block, figure_of, frame, line, slotted, square }
+import ../geometry/point { Point }
+import ../helpers { block, figure_of, frame, line, slotted, square, tangle }
 
 fn widths(figure: Figure, strip: Strip = 30) -> List<Text> {
   fragile_strips(figure, strip).map(narrows => (narrowest(narrows).width() / 10.0).to_fixed(1))
@@ -35,7 +36,137 @@ test "a center that hangs by a narrow neck is found" {
   expect widths(figure_of([line(inside + [(60, 60), (0, 60)])])) == ["1.0"]
 }
 
+test "a point that nearly meets a straight edge is found, whichever was traced first" {
+  (bar, arrow) = (square(0, 0, 20, 50), line([(23, 24), (60, 14), (60, 34)]))
+  expect widths(figure_of([bar, arrow])) == ["3.0"] and widths(figure_of([arrow, bar])) == ["3.0"]
+}
+
+test "a narrow waist in an opening isn't a strip of sheet" {
+  // The tips of two blunt notches are 2.2 mm apart, and each points past the other.
+  corners = [(0, 0), (20, 0), (30, 30), (40, 0), (70, 0), (70, 60), (42, 60), (32, 31)]
+  expect widths(figure_of([line(corners + [(22, 60), (0, 60)])])).is_empty()
+}
+
+test "a measurement doesn't reach across a thin opening, to the sheet beyond it" {
+  corners = [(218, 220), (268, 231), (210, 129), (324, 236), (277, 24), (459, 434)]
+  expect widths(figure_of([corners.map(((x, y)) => Point { x, y })]), strip: 74).is_empty()
+}
+
 test "strips in different places are told apart" {
   pieces = figure_of([square(0, 0, 20, 50), square(22, 0, 20, 50), square(43, 0, 20, 50)])
   expect widths(pieces).sorted() == ["1.0", "2.0"]
+}
+
+// The rest compares what's found with a plain measure, which puts a pin in the outline at every
+// short step, and tries a ruler between each two pins.
+data Pin { place: Vector, ring: Int, along: F64, ring_length: F64 }
+
+fn pins_on(figure: Figure, step: F64) -> List<Pin> {
+  var pins = List<Pin>()
+  for number, corners in figure.rings {
+    var own = List<Pin>(), along = 0.0
+    for i, corner in corners {
+      (from, to) = (corner.vector(), corners[(i + 1) % corners.size].vector())
+      count = (from.distance_to(to) / step).ceil().to_int_clamped()
+      for part in 0..count {
+        own.push(Pin {
+          place: from + (to - from) * (F64(part) / F64(count)),
+          ring: number,
+          along,
+          ring_length: 0.0,
+        })
+
+        along += from.distance_to(to) / F64(count)
+      }
+    }
+
+    pins.append(own.map(pin => Pin { ..pin, ring_length: along }))
+  }
+
+  pins
+}
+
+fn rim_between(a: Pin, b: Pin) -> F64 {
+  if a.ring != b.ring { return 1e9 }
+  one_way = (a.along - b.along).abs()
+  min(one_way, a.ring_length - one_way)
+}
+
+fn is_in_opening(figure: Figure, place: Vector) -> Bool {
+  var is_inside = false
+  for corners in figure.rings {
+    for i, corner in corners {
+      (a, b) = (corner.vector(), corners[(i + 1) % corners.size].vector())
+      if (a.x > place.x) != (b.x > place.x)
+          and a.y + (b.y - a.y) * (place.x - a.x) / (b.x - a.x) > place.y {
+        is_inside = not is_inside
+      }
+    }
+  }
+
+  is_inside
+}
+
+// Wherever the ruler passes from sheet to opening, it meets the line of some edge. So it's cut up
+// at all of those, and each piece is looked under.
+fn is_over_sheet(figure: Figure, gap: Gap) -> Bool {
+  course = gap.to - gap.from
+  var cuts: List<F64> = [0.0, 1.0]
+  for edge in figure.edges() {
+    along = edge.to.vector() - edge.from.vector()
+    cut = (edge.from.vector() - gap.from).cross(along) / course.cross(along)
+    if 0.0 < cut < 1.0 { cuts.push(cut) }
+  }
+
+  cuts.sort()
+  for i in 1..cuts.size {
+    place = gap.from + course * ((cuts[i - 1] + cuts[i]) / 2.0)
+    if is_in_opening(figure, place) and figure.distance_to(place) > 0.00001 { return false }
+  }
+
+  true
+}
+
+// A strip is measured straight across, and only at steps along it. A slanted ruler can reach a
+// little farther round, so near the rule's four times the limit, the two may differ.
+const surely_fragile_rim = 5.25
+
+test "each strip that a ruler finds is reported, and as no wider than it is" (
+  seed: u64,
+  strip: Strip,
+) {
+  figure = tangle(seed, strip)
+  gaps = fragile_strips(figure, strip).flatten().map(narrow => narrow.gap)
+  pins = pins_on(figure, F64(strip) / 6.0)
+  for i, a in pins {
+    for b in pins[..i] {
+      ruler = Gap { from: a.place, to: b.place }
+      if ruler.width() > F64(strip) or rim_between(a, b) <= surely_fragile_rim * F64(strip) {
+        continue
+      }
+
+      is_reported = gaps.any(
+        gap => gap.middle().distance_to(ruler.middle()) <= F64(strip)
+          and gap.width() <= ruler.width() + 0.001
+      )
+      expect is_reported or not is_over_sheet(figure, ruler)
+    }
+  }
+}
+
+test "each strip that's reported is a narrow, long piece of sheet" (seed: u64, strip: Strip) {
+  figure = tangle(seed, strip)
+  pins = pins_on(figure, F64(strip))
+  for Narrow { gap, from, to } in fragile_strips(figure, strip).flatten() {
+    expect gap.width() <= F64(strip) + 0.001 and is_over_sheet(figure, gap)
+    ends = [(gap.from, from), (gap.to, to)].map(((end, place)) => {
+      pin = pins.last_where(pin => pin.ring == place.ring and pin.along <= place.along + 0.0001)
+        else panic("a ring starts with a pin")
+      expect figure.distance_to(end) < 0.001
+      expect pin.place.distance_to(end).is_near(place.along - pin.along, 0.001)
+      Pin { ..pin, along: place.along }
+    })
+
+    expect rim_between(ends[0], ends[1]) > 4.0 * F64(strip) - 0.001
+  }
 }
