@@ -4,7 +4,7 @@ import ./ink { Ink }
 import ./relation { Relation }
 
 // This many comparisons take a few hundredths of a second.
-const budget = 3_000_000
+const usual_budget = 3_000_000
 
 pub data Found { stencil_of: List<Int>, count: Size, is_fewest: Bool }
 
@@ -20,13 +20,13 @@ type Search {
   work: Int = 0,
 }
 
-pub fn arrange(relations: [List<Relation>], inks: [Ink]) -> Found {
+pub fn arrange(relations: [List<Relation>], inks: [Ink], budget: Int = usual_budget) -> Found {
   var search = Search(relations)
   var best = search.first_fit()
   floor = search.lower_bound()
   while count_of(best) > floor {
     search.placed.fill(none)
-    if not search.complete(count_of(best) - 1) { break }
+    if not search.complete(count_of(best) - 1, budget) { break }
     best = without_gaps(search.placed.filter_map(number => number))
   }
 
@@ -106,12 +106,12 @@ fn Search.lower_bound(self) -> Int {
 }
 
 // Places the remaining layers on `count` stencils, or returns false if it can't within the budget.
-fn Search.complete(edit self, count: Int) -> Bool {
+fn Search.complete(edit self, count: Int, budget: Int) -> Bool {
   (layer, choices) = @tightest(count) else return true
   for number in choices {
     if @work > budget { break }
     @placed[layer] = number
-    if @complete(count) { return true }
+    if @complete(count, budget) { return true }
   }
 
   @placed[layer] = none
