@@ -106,7 +106,7 @@ fn Figure.holds_part_of(self, other: Figure) -> Bool {
 
 // Returns none unless `center` lies wholly within the opening, and goes round no other center.
 pub fn Figure.with_center(self, center: Figure) -> Figure? {
-  if not @holds_part_of(center) or center.holds_part_of(self) { return none }
+  if not center.rings.all(line => @covers(line[0])) or center.holds_part_of(self) { return none }
   Figure.of(copy @rings + center.rings)
 }
 

@@ -1,4 +1,5 @@
-import ../helpers { at, block, figure_of, frame, line, square }
+import random
+import ../helpers { at, block, figure_of, frame, line, scrawl, square }
 
 test "lines that cross, touch, fold back or go round nothing aren't a figure" {
   expect Figure.of([]) is none
@@ -9,6 +10,39 @@ test "lines that cross, touch, fold back or go round nothing aren't a figure" {
   expect Figure.of([square(0, 0, 10, 10), square(10, 10, 10, 10)]) is none
   expect Figure.of([square(0, 0, 10, 10), square(0, 0, 10, 10)]) is none
   expect Figure.of([square(0, 0, 10, 10), square(5, 5, 10, 10)]) is none
+}
+
+fn turn(a: Point, b: Point, c: Point) -> Int {
+  (b.x - a.x) * (c.y - a.y) - (b.y - a.y) * (c.x - a.x)
+}
+
+fn lies_on(point: Point, edge: Edge) -> Bool {
+  turn(edge.from, edge.to, point) == 0 and Bounds.around([edge.from, edge.to]).holds(point)
+}
+
+fn straddles(a: Edge, b: Edge) -> Bool { turn(a.from, a.to, b.from) * turn(a.from, a.to, b.to) < 0 }
+
+// No edges cross, and each corner is on just the two edges that it joins.
+fn is_plainly_sound(rings: [Ring]) -> Bool {
+  edges = rings.flat_map(corners => edges_of(corners))
+  rings.all(corners => corners.size >= 3)
+    and edges.all(a => edges.count(b => lies_on(a.from, b)) == 2)
+    and edges.all(a => edges.all(b => not (straddles(a, b) and straddles(b, a))))
+}
+
+test "lines make a figure just when trying every pair of edges finds none that meet" (seed: u64) {
+  var rng = random.new(seed)
+  for _ in 0..20 {
+    rings = List.filled_by(
+      1 + rng.below(2),
+      _ => ring.without_repeats(scrawl(edit rng, 3 + rng.below(3))),
+    )
+    figure = Figure.of(rings)
+    expect (figure is not none) == is_plainly_sound(rings)
+    for i, corners in figure?.rings else [] {
+      expect corners == rings[i] or corners == rings[i].reversed()
+    }
+  }
 }
 
 test "a ring inside another is a center, whichever way they were drawn" {
@@ -60,6 +94,24 @@ test "two figures of nested pieces overlap just when some band is inked by both"
     if rings.any(own => own.is_empty()) { continue }
     expect figure_of(rings[0]).overlaps(figure_of(rings[1])) == is_band_shared
   }
+}
+
+test "each bare band that has ink all round it is a center" {
+  for count in 1..=6 {
+    figure = figure_of(List.filled_by(count, band => diamond(0, band)))
+    bare = List.filled_by(count / 2, i => Bounds.around(diamond(0, count % 2 + 2 * i)))
+    expect figure.centers().map(center => Bounds.around(center)) == bare
+  }
+}
+
+test "a center can only be traced within the ink" {
+  expect block(0, 0, 60, 60).with_center(block(20, 20, 20, 20)) == frame(0, 0)
+  for (x, y, size) in [(25, 25, 5), (70, 10, 5), (10, 10, 40), (55, 10, 10)] {
+    expect frame(0, 0).with_center(block(x, y, size, size)) is none
+  }
+
+  expect block(0, 0, 60, 60).with_center(figure_of([square(5, 5, 9, 9), square(70, 5, 9, 9)]))
+    is none
 }
 
 type Place = Int where 0 <= it <= 9
