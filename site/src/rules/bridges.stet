@@ -126,7 +126,8 @@ fn with_bridge(figure: Figure, span: Span, width: F64) -> Figure? {
   if not is_footing(figure, far_left, far_right, width) { return none }
 
   (near, far) = (figure.rings[near_left.ring], figure.rings[far_left.ring])
-  var rings = figure.rings.filter(line => line != near and line != far)
+  others = figure.rings.filter(line => line != near and line != far)
+  var rings = copy others
   if near_left.ring == far_left.ring {
     rings.push(stretch(near, far_right, near_right))
     rings.push(stretch(near, near_left, far_left))
@@ -134,7 +135,9 @@ fn with_bridge(figure: Figure, span: Span, width: F64) -> Figure? {
     rings.push(stretch(far, far_right, far_left) + stretch(near, near_left, near_right))
   }
 
-  Figure.of(rings)
+  // A center that's wholly under the bridge would be turned round, and cut out as an opening.
+  tied = try Figure.of(rings)
+  if others.all(line => tied.rings.has(line)) { tied } else { none }
 }
 
 // The outline between a bridge's two sides is lost, so that has to be a short piece of one ring.

@@ -1,5 +1,5 @@
 import ../geometry/point { Point }
-import ../helpers { at, block, figure_of, frame, square }
+import ../helpers { at, block, figure_of, frame, line, square }
 import ./weak_spots { weaknesses }
 
 fn first_bridged(figure: Figure, strip: Strip = 30) -> Figure? {
@@ -33,6 +33,12 @@ test "a center that's narrower than a bridge can only be filled in" {
   figure = figure_of([square(0, 0, 60, 60), square(20, 20, 2, 2)])
   expect first_bridged(figure) is none
   expect filled(figure, figure.centers()[0]) == block(0, 0, 60, 60)
+}
+
+test "a bridge that would cover a whole center doesn't turn it into an opening" {
+  figure = figure_of([square(40, 40, 158, 158), line([(72, 104), (112, 83), (71, 98)])])
+  ways = ways_to_bridge(figure, figure.centers()[0], 69)
+  expect not ways.is_empty() and ways.all(way => not way.covers(at(80, 97)))
 }
 
 test "filling in a center takes the openings inside it too" {
