@@ -41,6 +41,8 @@ test "the outline that's approved is the one that was shown, and can be taken ba
   first = tab.attribute(proposed, "d")
   tab.click("Another way (1 of 2)")
   second = tab.attribute(proposed, "d")
+  expect tab.attribute(css("[aria-label='As proposed'] .outline"), "d") == second
+  expect tab.attribute(css("[aria-label='As it is'] .inked"), "d") == path.of_figure(frame(10, 10))
   tab.click("The artist approves")
   expect first != second and tab.attribute(css(".worktable .inked"), "d") == second
   expect tab.is_visible("No loose centers or fragile strips.")
