@@ -37,20 +37,11 @@ pub fn narrowest(narrows: [Narrow]) -> Gap {
 
 pub fn narrows_of(figure: Figure, strip: Strip) -> List<Narrow> {
   sides = sides_of(figure)
-  pairs = nearby_pairs(sides.map(side => side.edge), strip)
-    .filter(((i, j)) => not sides[i].edge.is_farther_than(sides[j].edge, strip))
-
-  // Only an edge that's close to a side can be in the way of a measurement from it.
-  var close = List.filled(sides.size, List<Edge>())
-  for (i, j) in pairs {
-    close[i].push(sides[j].edge)
-    close[j].push(sides[i].edge)
-  }
-
   var narrows = List<Narrow>()
-  for (i, j) in pairs {
-    measure_across(sides[i], sides[j], close[i], F64(strip), edit narrows)
-    measure_across(sides[j], sides[i], close[j], F64(strip), edit narrows)
+  for (i, j) in nearby_pairs(sides.map(side => side.edge), strip) {
+    if sides[i].edge.is_farther_than(sides[j].edge, strip) { continue }
+    measure_across(sides[i], sides[j], F64(strip), edit narrows)
+    measure_across(sides[j], sides[i], F64(strip), edit narrows)
   }
 
   narrows
@@ -71,8 +62,9 @@ fn sides_of(figure: Figure) -> List<Side> {
   sides
 }
 
-// Measures from points all along one side to the nearest point of another.
-fn measure_across(side: Side, other: Side, close: [Edge], strip: F64, edit narrows: List<Narrow>) {
+// Measures from points all along one side to the nearest point of another. A measurement that
+// crosses a thin spur of the opening still counts, since a slanted one might pass the spur's tip.
+fn measure_across(side: Side, other: Side, strip: F64, edit narrows: List<Narrow>) {
   steps = (side.edge.length() * 2.0 / strip).ceil().to_int_clamped(1)
   for step in 0..=steps {
     fraction = F64(step) / F64(steps)
@@ -84,9 +76,8 @@ fn measure_across(side: Side, other: Side, close: [Edge], strip: F64, edit narro
     if not other.leads_to_sheet(other_fraction, gap.from - gap.to) { continue }
 
     (from, to) = (side.place(fraction), other.place(other_fraction))
-    is_long = from.ring != to.ring
-      or way_round(from.along, to.along, side.ring_length) > shortest_fragile_rim * strip
-    if is_long and not close.any(edge => cuts_across(edge, gap)) {
+    if from.ring != to.ring
+        or way_round(from.along, to.along, side.ring_length) > shortest_fragile_rim * strip {
       narrows.push(Narrow { gap, from, to })
     }
   }
@@ -105,15 +96,6 @@ fn Side.leads_to_sheet(self, fraction: F64, direction: Vector) -> Bool {
 
 fn faces(edge: Edge, direction: Vector) -> Bool { direction.dot(edge.inward()) < -rounding }
 fn is_notch(edge: Edge, next: Edge) -> Bool { faces(edge, next.to.vector() - next.from.vector()) }
-
-// A measurement that an edge cuts across is partly over the opening, so it isn't a strip's width.
-fn cuts_across(edge: Edge, gap: Gap) -> Bool {
-  (from, to, course) = (edge.from.vector(), edge.to.vector(), gap.to - gap.from)
-  depths = ((gap.from - from).dot(edge.inward()), (gap.to - from).dot(edge.inward()))
-  min(depths.0, depths.1) < -rounding
-    and max(depths.0, depths.1) > rounding
-    and course.cross(from - gap.from) * course.cross(to - gap.from) <= 0.0
-}
 
 fn Side.place(self, fraction: F64) -> Place {
   Place { ..@start, along: @start.along + fraction * @edge.length() }

@@ -47,9 +47,16 @@ test "a narrow waist in an opening isn't a strip of sheet" {
   expect widths(figure_of([line(corners + [(22, 60), (0, 60)])])).is_empty()
 }
 
-test "a measurement doesn't reach across a thin opening, to the sheet beyond it" {
+test "a measurement doesn't go through the opening, to the tip of a notch" {
   corners = [(218, 220), (268, 231), (210, 129), (324, 236), (277, 24), (459, 434)]
   expect widths(figure_of([corners.map(((x, y)) => Point { x, y })]), strip: 74).is_empty()
+}
+
+test "a spur of the opening doesn't hide how narrow the strip round it is" {
+  // A ruler that's slanted past the spur's tip measures 5.3 mm.
+  corners = [(845, 784), (657, 733), (720, 781), (632, 763), (848, 863), (584, 784), (622, 596)]
+  narrows = narrows_of(figure_of([corners.map(((x, y)) => Point { x, y })]), 65)
+  expect narrowest(narrows).width() <= 53.0
 }
 
 test "strips in different places are told apart" {
@@ -107,24 +114,22 @@ fn is_in_opening(figure: Figure, place: Vector) -> Bool {
   is_inside
 }
 
-// Wherever the ruler passes from sheet to opening, it meets the line of some edge. So it's cut up
-// at all of those, and each piece is looked under.
-fn is_over_sheet(figure: Figure, gap: Gap) -> Bool {
+// Whether each piece of a ruler lies on the sheet. Wherever it passes from sheet to opening, it
+// meets the line of some edge, so it's cut into pieces at all of those.
+fn sheet_under(figure: Figure, gap: Gap) -> List<Bool> {
   course = gap.to - gap.from
   var cuts: List<F64> = [0.0, 1.0]
   for edge in figure.edges() {
     along = edge.to.vector() - edge.from.vector()
     cut = (edge.from.vector() - gap.from).cross(along) / course.cross(along)
-    if 0.0 < cut < 1.0 { cuts.push(cut) }
+    if 0.000001 < cut < 0.999999 { cuts.push(cut) }
   }
 
   cuts.sort()
-  for i in 1..cuts.size {
-    place = gap.from + course * ((cuts[i - 1] + cuts[i]) / 2.0)
-    if is_in_opening(figure, place) and figure.distance_to(place) > 0.00001 { return false }
-  }
-
-  true
+  List.filled_by(cuts.size - 1, i => {
+    place = gap.from + course * ((cuts[i] + cuts[i + 1]) / 2.0)
+    not is_in_opening(figure, place) or figure.distance_to(place) < 0.00001
+  })
 }
 
 // A strip is measured straight across, and only at steps along it. A slanted ruler can reach a
@@ -149,16 +154,20 @@ test "each strip that a ruler finds is reported, and as no wider than it is" (
         gap => gap.middle().distance_to(ruler.middle()) <= F64(strip)
           and gap.width() <= ruler.width() + 0.001
       )
-      expect is_reported or not is_over_sheet(figure, ruler)
+      expect is_reported or sheet_under(figure, ruler).has(false)
     }
   }
 }
 
-test "each strip that's reported is a narrow, long piece of sheet" (seed: u64, strip: Strip) {
+test "each strip that's reported is narrow and long, with sheet at both its sides" (
+  seed: u64,
+  strip: Strip,
+) {
   figure = tangle(seed, strip)
   pins = pins_on(figure, F64(strip))
   for Narrow { gap, from, to } in fragile_strips(figure, strip).flatten() {
-    expect gap.width() <= F64(strip) + 0.001 and is_over_sheet(figure, gap)
+    under = sheet_under(figure, gap)
+    expect gap.width() <= F64(strip) + 0.001 and under.first() == true and under.last() == true
     ends = [(gap.from, from), (gap.to, to)].map(((end, place)) => {
       pin = pins.last_where(pin => pin.ring == place.ring and pin.along <= place.along + 0.0001)
         else panic("a ring starts with a pin")
