@@ -82,7 +82,6 @@ pub proof fn each_shape_is_cut_once(drawing: Drawing) {
   } by {
     spec stencils = separate(drawing).stencils
     prove first == drawing.shapes[stencils[a][i]] and second == drawing.shapes[stencils[b][j]]
-    prove stencils[a][i] == stencils[b][j]
     rises_throughout(stencils[a], min(i, j), max(i, j))
   }
 
@@ -90,7 +89,6 @@ pub proof fn each_shape_is_cut_once(drawing: Drawing) {
   prove every layer, shape in drawing.shapes { patterns[stencil_of[layer]].shapes.has(shape) } by {
     spec layers = stencils[stencil_of[layer]]
     prove layers.has(layer)
-    prove patterns[stencil_of[layer]].shapes[layers.find(layer) else 0] == shape
   }
 }
 

@@ -15,18 +15,10 @@ pub table PageSize | label: Str      | width: Int | height: Int {
 // `left` and `top` are where the page's joins are on the pattern.
 pub data Tile { row: Int, column: Int, left: Int, top: Int }
 
-// Each point of a part of the sheet, measured from the sheet's corner, is between some page's
-// joins.
-spec fn covers(
-  tiles: [Tile],
-  page: PageSize,
-  left: Int,
-  top: Int,
-  right: Int,
-  bottom: Int,
-) -> Bool {
-  every x in left..right {
-    every y in top..bottom { is_on_a_page(tiles, page, x - border, y - border) }
+// Each point of a sheet of this size is between the joins of some page.
+spec fn covers(tiles: [Tile], page: PageSize, width: Int, height: Int) -> Bool {
+  every x in 0..width {
+    every y in 0..height { is_on_a_page(tiles, page, x - border, y - border) }
   }
 }
 
@@ -37,7 +29,7 @@ spec fn is_on_a_page(tiles: [Tile], page: PageSize, x: Int, y: Int) -> Bool {
 }
 
 pub fn tiles_for(paper: Paper, page: PageSize) -> List<Tile> {
-  claim covers(result, page, 0, 0, sheet_width(paper), sheet_height(paper))
+  claim covers(result, page, sheet_width(paper), sheet_height(paper))
 
   // A page's row and column say where it goes, so pages that are side by side meet at their joins.
   claim every tile in result {
@@ -47,18 +39,10 @@ pub fn tiles_for(paper: Paper, page: PageSize) -> List<Tile> {
 
   var tiles = List<Tile>()
   for row, top in joins(sheet_height(paper), page.height) {
-    invariant covers(tiles, page, 0, 0, sheet_width(paper), row * page.height)
+    invariant covers(tiles, page, sheet_width(paper), row * page.height)
 
     for column, left in joins(sheet_width(paper), page.width) {
-      invariant covers(tiles, page, 0, 0, sheet_width(paper), row * page.height)
-      invariant covers(
-        tiles,
-        page,
-        0,
-        row * page.height,
-        column * page.width,
-        (row + 1) * page.height,
-      )
+      invariant covers(tiles, page, sheet_width(paper), row * page.height)
 
       tiles.push(Tile { row: row + 1, column: column + 1, left, top })
     }

@@ -53,11 +53,8 @@ proof fn no_swap(a: Edge, b: Edge, y: Int, z: Int) {
   spec (i, j) = (-lead(b, top(a)), lead(a, top(b)))
   if order(a, b, y) <= 0 <= order(a, b, z) and order(a, b, y) < order(a, b, z) {
     prove order(a, b, z) - order(a, b, y) == (z - y) * whole
-    prove whole > 0
     prove order(a, b, y) == (y - top(a).y) * whole - i * height(a)
-    prove order(a, b, z) == (z - top(a).y) * whole - i * height(a)
     prove order(a, b, y) == (y - top(b).y) * whole - j * height(b)
-    prove order(a, b, z) == (z - top(b).y) * whole - j * height(b)
     is_a_fraction(i, whole, y - top(a).y, z - top(a).y, height(a))
     is_a_fraction(j, whole, y - top(b).y, z - top(b).y, height(b))
     no_point_in_common(a, b, i, j, whole)
@@ -158,8 +155,6 @@ proof fn whole_edge_keeps_side(a: Edge, edges: [Edge], y: Int, end: Point) {
     order_at_end(a, b, end)
     if spans(b, end.y) { edges_keep_order(a, b, end.y, end.y) }
   }
-
-  count_same(edges, b => passes_right_of(b, end), b => is_right_at(a, b, end.y))
 }
 
 pub proof fn ends_are_on_one_side(a: Edge, edges: [Edge]) {
@@ -167,14 +162,13 @@ pub proof fn ends_are_on_one_side(a: Edge, edges: [Edge]) {
   claim is_inside(edges, a.from) == is_inside(edges, a.to)
 
   if height(a) > 0 {
+    // Both ends are compared with one place on the edge.
     whole_edge_keeps_side(a, edges, a.from.y, a.from)
     whole_edge_keeps_side(a, edges, a.from.y, a.to)
   } else {
     prove every b in edges { passes_right_of(b, a.from) == passes_right_of(b, a.to) } by {
       if spans(b, a.from.y) { level_edge_keeps_side(a, b) }
     }
-
-    count_same(edges, b => passes_right_of(b, a.from), b => passes_right_of(b, a.to))
   }
 }
 
@@ -211,7 +205,6 @@ proof fn one_is_first(a: Edge, b: Edge, point: Point) {
     == Int(passes_right_of(a, point) and passes_right_of(b, point))
 
   prove order(a, b, point.y) == lead(b, point) * height(a) - lead(a, point) * height(b)
-  prove order(b, a, point.y) == -order(a, b, point.y)
 
   if spans(a, point.y) and spans(b, point.y) { edges_keep_order(a, b, point.y, point.y) }
 }
@@ -255,6 +248,7 @@ pub proof fn nothing_is_inside_both(one: [Edge], other: [Edge], point: Point) {
   require every b in other { not is_inside(one, b.from) }
   claim not (is_inside(one, point) and is_inside(other, point))
 
+  // The pairs in each order are an even number, but would add up to an odd one.
   pairs_are_even(one, other, point)
   pairs_are_even(other, one, point)
   pairs_multiply(one, other, point)

@@ -69,6 +69,8 @@ proof fn first_corners_decide(a: Figure, b: Figure) {
   claim share_no_ink(a, b)
 
   spec (one, other) = (outline(a.rings), outline(b.rings))
+
+  // Each outline has to be closed, for the corners of the other to be all on one side of it.
   outline_is_closed(a.rings)
   outline_is_closed(b.rings)
   prove every first in one {
