@@ -22,22 +22,37 @@ The page keeps one drawing, so use "Save to a file" for the others. The photo is
 
 ## The rules, and how each is checked
 
-**Every shape is on exactly one stencil.** It's proved that the sorting puts each shape on one stencil, once, and that each pattern holds just its stencil's shapes, unchanged. Drawing the patterns on the screen, on paper and in files is only tested.
+A proof here is about calls that finish without a panic. No proof says what a view draws, and those about the page's handlers trust Stet's experimental model of a page.
 
-**Openings are far enough apart.** It's proved that, on one stencil, every point of a shape's outline is farther than the fragile-strip width from every point of another's, and farther than the brush margin if their inks differ. Noticing that one shape lies wholly inside another is only tested.
+**Every shape is on exactly one stencil.** It's proved, from the drawing through to the patterns, that each shape is on one pattern, once and unchanged, and that the patterns have no other shapes. Drawing the patterns is only tested: each of the sample's outlines is read back from the screen, the printed pages and the SVG files.
 
-**The order respects which lies on top.** It's proved that when two shapes are found to overlap, the lower one's stencil comes first, and that outlines which cross or touch are always found. Again, finding a shape that's wholly inside another is only tested.
+**Openings are far enough apart.** It's proved that, on one stencil, no point of the paper is in two shapes, and that every point of a shape's outline is farther than the fragile-strip width from every point of another's, and farther than the brush margin if their inks differ.
 
-**No outline changes without approval.** It's proved that moving, restacking, renaming and the other ordinary changes leave every outline as it was, apart from sliding it, and that an approval sets the proposed outline on that one shape. It's also proved that the page only ever applies the proposal that its question to the artist returned. That the dialog shows that proposal, and returns it only for the Approve button, is tested. Undo, Redo and opening a file bring back a whole drawing, with the outlines that it had, and don't ask.
+**The order respects which lies on top.** It's proved that if two shapes cover any one point of the paper, or their outlines cross or touch, the lower one's stencil comes first. That includes a shape, or any piece of one, that lies wholly inside another. The printing screen's list is only tested.
 
-**The marks match.** It's proved that all stencils have the same marks, that those are more than 10 mm from the paper and from the sheet's edge, and that every shape stays on the paper. It's tested that a sheet that's turned or face down doesn't match.
+In those two, the paper's points are 0.1 mm apart, and a shape covers one if a line from there crosses its outline an odd number of times. Both rules hold because each arrangement that the search proposes is checked as the page runs. That check is proved, and if it failed, each shape would get its own stencil.
+
+**No outline changes without approval.** These are proved:
+
+- Moving, restacking, renaming and the other ordinary changes leave every outline as it was, apart from sliding it. None loses a shape, but for the one that's being deleted, or brings one in, but for the one that's being added.
+- An approval puts the proposed outline on that one shape, only if the shape still has the outline that the proposal began from, and leaves the other shapes alone.
+- The page only applies a proposal that came back from a question to the artist. Only the artist's dialog can say yes, and a yes doesn't carry over to the next question. That the yes is for one of the alternatives that were offered is checked on every call.
+- No handler has another way to save a drawing, apart from Undo, Redo and opening one that's blank, the sample or just as it was read from a file. Those bring back a whole drawing, with the outlines that it had, and don't ask the artist.
+
+It's only tested that the dialog shows the proposal, that only its Approve button says yes, that each ordinary change does what was asked, and that Undo, Redo and another tab bring back the right drawing.
+
+**The marks match.** It's proved that all stencils and the base sheet have the same four marks, that those are more than 10 mm from the paper and from the sheet's edge, and that every shape stays on the paper. It's tested that a sheet that's turned or face down doesn't match.
+
+**The pages make up the whole pattern.** It's proved that every point of a sheet is on some page, and that a page's row and column say where it goes. That each printed page shows its own part of its own pattern, at full size, is only tested. That's measured in Chromium, and not on a printer, so check the 50 mm scale on each.
 
 These are only tested:
 
-- **That the stencils are few.** A search proposes an arrangement, and a proved check accepts it or else gives each shape its own stencil. On drawings of seven rectangles, the search is compared with trying every way. It has a budget, and if that runs out the page says "the fewest that were found".
-- **Finding weak spots, and the proposed repairs.**
-- **Tracing,** and all that the page shows. That an outline never crosses itself is checked each time that one is made or read.
-- **Full size.** Printed pages are measured in Chromium, and not on a printer. Check the 50 mm scale on each.
+- **That the stencils are few.** The search is compared with trying every way, on seven rectangles, and on ten shapes with any relations between them. It has a budget, and if that runs out the page says "the fewest that were found", which may be several more than are needed. The tests cut it short at many points, to see that it only says "the fewest that the rules allow" when that's so.
+- **Finding weak spots.** On random slanted and curved outlines, fragile strips are compared with a plain ruler that's tried between points all along the outline.
+- **The proposed repairs.** On those outlines, each mends its own weak spot, and only filling in adds ink.
+- **Tracing,** and all that the page shows.
+
+That an outline never crosses itself is checked each time that one is made or read. That check is tested against trying every pair of edges.
 
 ## Where the brief was silent
 
@@ -45,7 +60,7 @@ These are only tested:
 - A gap of exactly the limit is too small. Shapes that touch count as overlapping, and overlapping shapes never share a stencil, even in one ink.
 - The stack only orders shapes that overlap. Others are printed in whatever order saves stencils.
 - Two inks are one color only if their names and mixes both agree.
-- Every notch narrows to nothing at its tip, so a narrow place is only fragile if the way round the outline from one side to the other is over four times the limit.
+- Every notch narrows to nothing at its tip, so a narrow place is only fragile if the way round the outline from one side to the other is over four times the limit. Strips are measured straight across, at steps of half the limit, so one whose way round is less than five and a quarter times may be missed. A measurement counts even if a thin spur of the opening lies across it, which can give a rare false alarm.
 - Turning, resizing, flipping and tracing a center all count as altering an outline. Moving doesn't.
 - The page can't tell who presses "The artist approves".
 - A pattern that still has weak spots can be printed. They're marked on the screen and on printed pages, but not in the SVG files.
@@ -54,8 +69,8 @@ These are only tested:
 
 | In site/src | |
 |-|-|
-| geometry/ | Points, edges, rings and figures, with exact tests of distance |
-| rules/ | The drawing, the sorting, weak spots and their repairs, patterns, and the wand |
+| geometry/ | Points, edges, rings and figures, with exact tests of distance and overlap. The longer proofs are in its proofs/ |
+| rules/ | The drawing, the sorting, weak spots and their repairs, patterns, the wand, and the artist's answer |
 | state/ | What's open, the tool in hand, and the question to the artist |
 | views/ | The three screens, each part with its styles and page tests |
 
