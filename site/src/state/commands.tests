@@ -1,5 +1,5 @@
 import test_tabs { BrowserTab, css }
-import ../helpers { block }
+import ../helpers { block, frame }
 import ../rules/ink { blue, red }
 import ../steps { click_at, hold_along, open_with, saved, stack }
 
@@ -66,6 +66,29 @@ test "a draft has its own Undo, and isn't lost to Escape or Delete" {
   tab.click("Layout")
   tab.click("Undo")
   expect tab.is_visible("The draft is 40 × 40 mm.") and tab.is_disabled("Undo")
+}
+
+fn open_filled_ring() -> BrowserTab {
+  tab = open_with([("Ring", red, frame(10, 10))])
+  tab.click("Fill in A")
+  tab.click("The artist approves")
+  tab
+}
+
+test "Undo and Redo ask the artist before they change an outline" {
+  tab = open_filled_ring()
+  for (button, question, before, after) in [
+    ("Undo", "Go back to the last outline of Ring?", block(10, 10, 60, 60), frame(10, 10)),
+    ("Redo", "Fill in a center of Ring?", frame(10, 10), block(10, 10, 60, 60)),
+  ] {
+    tab.click(button)
+    expect saved(tab).shapes[0].figure == before and tab.is_visible(question)
+    tab.click("Leave it as it is")
+    expect saved(tab).shapes[0].figure == before
+    tab.click(button)
+    tab.click("The artist approves")
+    expect saved(tab).shapes[0].figure == after and tab.is_disabled(button)
+  }
 }
 
 test "the help lists the keys" {
