@@ -34,13 +34,10 @@ claim before studio.open(next) {
     or json.decode_strict<Drawing> returned next
 }
 
-claim never uses Storage.set except [
-  studio.replace,
-  studio.undo_change,
-  studio.redo_change,
-  backdrop.place,
-  Storage.set_file,
-]
+// Whatever saves a drawing, even Undo, has to show `studio.save` an approval for any outline that's
+// different, and that too has to come from the artist.
+claim before studio.save(_, approved) { approved is none or approval.ask_artist returned approved }
+claim never uses Storage.set except [studio.save, backdrop.place, Storage.set_file]
 
 view Page() {
   var listener = shortcuts.Listener()

@@ -121,6 +121,21 @@ pub spec fn alters_only(before: [Shape], after: [Shape], proposal: Proposal) -> 
   }
 }
 
+// No shape that's in both stacks has another outline, but for the change that was approved.
+pub spec fn alters_at_most(before: [Shape], after: [Shape], approved: Proposal?) -> Bool {
+  every was in before {
+    every now in after {
+      if now.id == was.id {
+        now.figure == was.figure
+          or is_same_outline(was.figure, now.figure)
+          or (approved is some(proposal)
+            and (proposal.shape_id, proposal.before, proposal.after)
+              == (was.id, was.figure, now.figure))
+      }
+    }
+  }
+}
+
 // This is the only way to change an outline. It returns false, and changes nothing, unless the
 // shape is still just as the artist was shown it.
 pub fn Drawing.approve(edit self, proposal: Proposal) -> Bool {

@@ -2,7 +2,7 @@
 import storage
 import extra/undo
 import ../geometry/figure { Figure }
-import ../rules/drawing { Change, Drawing, alters_only, spares_outlines }
+import ../rules/drawing { Change, Drawing, alters_at_most, alters_only, spares_outlines }
 import ../rules/findings { findings_in }
 import ../rules/ink { Ink }
 import ../rules/pattern { patterns_for }
@@ -12,7 +12,11 @@ import ../sample
 
 const copy_offset = 100
 
-var history = undo.History<Drawing>.new(max_steps: 200)
+// `opening` goes up when another drawing is opened, whose shapes have nothing to do with these.
+data Version { drawing: Drawing, opening: Int }
+
+var opening = 0
+var history = undo.History<Version>.new(max_steps: 200)
 
 // Undoing past another tab's change would erase its work.
 live saved = storage.slot("drawing", sample.loon_at_sunrise(), on.outside_change: @history.clear())
@@ -36,30 +40,34 @@ pub fn stencil_of(id: Int) -> Int {
 }
 
 pub fn change(take wanted: Change) {
-  claim before replace(changed) {
-    spares_outlines((old @drawing).shapes, changed.shapes, wanted)
+  claim before replace(next, _) {
+    next.opening == old @opening
+      and spares_outlines((old @drawing).shapes, next.drawing.shapes, wanted)
   }
 
   var changed = copy @drawing
   changed.apply(wanted)
-  replace(changed)
+  replace(Version { drawing: changed, opening: @opening }, none)
 }
 
 // Returns false, and changes nothing, unless the shape is still just as the artist was shown it.
 pub fn alter(approved: Proposal) -> Bool {
-  claim before replace(changed) { alters_only((old @drawing).shapes, changed.shapes, approved) }
+  claim before replace(next, _) {
+    next.opening == old @opening
+      and alters_only((old @drawing).shapes, next.drawing.shapes, approved)
+  }
 
   var changed = copy @drawing
   if not changed.approve(approved) { return false }
-  replace(changed)
+  replace(Version { drawing: changed, opening: @opening }, copy approved)
   true
 }
 
 // Puts a whole other drawing in place of this one.
 pub fn open(next: Drawing) {
-  claim before replace(changed) { changed == next }
+  claim before replace(version, _) { version.drawing == next }
 
-  replace(next)
+  replace(Version { drawing: next, opening: current().opening + 1 }, none)
 }
 
 // Puts a new shape on top of the stack, and selects it.
@@ -73,19 +81,36 @@ pub fn duplicate(shape: Shape) {
   add(@drawing.unused_name("{shape.name} copy"), shape.ink, shape.figure.slid(across, down))
 }
 
+fn current() -> Version { Version { drawing: @drawing, opening: @opening } }
+
 // Makes a step that Undo can take back, unless nothing is different.
-fn replace(take changed: Drawing) {
-  if changed == @drawing { return }
-  @history.record(@drawing)
-  @saved.set(changed)
+fn replace(take next: Version, approved: Proposal?) {
+  proved require may_save(current(), next, approved)
+
+  now = current()
+  if next.drawing == now.drawing { return }
+  save(next, approved)
+  @history.record(now)
 }
 
 pub fn undo_change() {
-  var changed = copy @drawing
-  if @history.undo(edit changed) { @saved.set(changed) }
+  var next = current()
+  if @history.undo(edit next) { save(next, none) }
 }
 
 pub fn redo_change() {
-  var changed = copy @drawing
-  if @history.redo(edit changed) { @saved.set(changed) }
+  var next = current()
+  if @history.redo(edit next) { save(next, none) }
+}
+
+spec fn may_save(now: Version, next: Version, approved: Proposal?) -> Bool {
+  next.opening != now.opening or alters_at_most(now.drawing.shapes, next.drawing.shapes, approved)
+}
+
+// This is the only way to save a drawing.
+fn save(take next: Version, approved: Proposal?) {
+  proved require may_save(current(), next, approved)
+
+  @opening = next.opening
+  @saved.set(next.drawing)
 }
