@@ -37,7 +37,8 @@ In those two, the paper's points are 0.1 mm apart, and a shape covers one if a l
 - Moving, restacking, renaming and the other ordinary changes leave every outline as it was, apart from sliding it. None loses a shape, but for the one that's being deleted, or brings one in, but for the one that's being added.
 - An approval puts the proposed outline on that one shape, only if the shape still has the outline that the proposal began from, and leaves the other shapes alone.
 - The page only applies a proposal that came back from a question to the artist. Only the artist's dialog can say yes, and a yes doesn't carry over to the next question. That the yes is for one of the alternatives that were offered is checked on every call.
-- No handler has another way to save a drawing, apart from Undo, Redo and opening one that's blank, the sample or just as it was read from a file. Those bring back a whole drawing, with the outlines that it had, and don't ask the artist.
+- Whenever a drawing is saved, even by Undo or Redo, each shape that it still has keeps its outline, apart from sliding, unless the artist has just approved that very change.
+- The exception is opening another drawing, and undoing or redoing that. It has to be blank, the sample or just as it was read from a file, and it comes with its own outlines, about which the artist isn't asked.
 
 It's only tested that the dialog shows the proposal, that only its Approve button says yes, that each ordinary change does what was asked, and that Undo, Redo and another tab bring back the right drawing.
 

@@ -19,7 +19,7 @@ import ./views/layout_screen { LayoutScreen }
 import ./views/printing_screen { PrintingScreen }
 import ./views/printout { Printout }
 
-// Only `Drawing.approve` alters an outline, and it's only given the very proposal that was
+// Only `Drawing.approve` makes a new outline, and it's only given the very proposal that was
 // approved. Only the artist's dialog can say that one was.
 claim before Drawing.approve(_, proposal) { approval.ask_artist returned some(proposal) }
 claim never uses Question.approve except [ApprovalDialog]

@@ -155,6 +155,21 @@ pub spec fn is_slid(before: Figure, after: Figure, across: Int, down: Int) -> Bo
   }
 }
 
+pub fn Figure.is_slid_from(self, before: Figure) -> Bool {
+  claim if result {
+    any across: Int, down: Int { is_slid(before, self, across, down) }
+  }
+
+  (from, to) = (before.rings[0][0], @rings[0][0])
+  is_same = offsets(@rings, to) == offsets(before.rings, from)
+  prove if is_same { is_slid(before, self, to.x - from.x, to.y - from.y) }
+  is_same
+}
+
+fn offsets(rings: [Ring], origin: Point) -> List<List<(Int, Int)>> {
+  rings.map(line => line.map(point => (point.x - origin.x, point.y - origin.y)))
+}
+
 // The caller keeps the figure on the paper.
 pub fn Figure.slid(self, across: Int, down: Int) -> Figure {
   claim is_slid(self, result, across, down)

@@ -136,7 +136,22 @@ pub spec fn alters_at_most(before: [Shape], after: [Shape], approved: Proposal?)
   }
 }
 
-// This is the only way to change an outline. It returns false, and changes nothing, unless the
+// What the artist would have to approve, besides `approved`, for one stack to become the other.
+pub fn unapproved_change(before: [Shape], after: [Shape], approved: Proposal?) -> Proposal? {
+  claim if result is none { alters_at_most(before, after, approved) }
+
+  for was in before {
+    for now in after {
+      if now.id != was.id or now.figure.is_slid_from(was.figure) { continue }
+      needed = was.propose(now.alteration_since(was), now.figure)
+      if approved != needed { return needed }
+    }
+  }
+
+  none
+}
+
+// This is the only way to make a new outline. It returns false, and changes nothing, unless the
 // shape is still just as the artist was shown it.
 pub fn Drawing.approve(edit self, proposal: Proposal) -> Bool {
   claim result

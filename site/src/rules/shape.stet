@@ -72,6 +72,11 @@ pub fn Shape.earlier_figure(self, paper: Paper) -> Figure? {
   before.slid(across, down)
 }
 
+// What was done to an earlier version of this shape, if that was one step ago.
+pub fn Shape.alteration_since(self, earlier: Shape) -> Alteration {
+  @revisions.get(earlier.revisions.size)?.alteration else :taken_back
+}
+
 // A change to an outline that's waiting for the artist's answer.
 pub data Proposal { shape_id: Int, alteration: Alteration, before: Figure, after: Figure }
 

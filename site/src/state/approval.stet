@@ -2,7 +2,7 @@
 import widgets/toasts
 import ../rules/question { Question }
 import ../rules/shape { Proposal }
-import ./studio
+import ./studio { Direction }
 
 var question = Question()
 
@@ -12,8 +12,21 @@ pub live choices = @question.choices
 pub fn seek(alternatives: List<Proposal>) -> Bool {
   proposal = await ask_artist(alternatives) else return false
   if studio.alter(proposal) { return true }
-  toasts.show("The shape has changed in the meantime, so nothing was done.", kind: :warning)
+  say_too_late()
   false
+}
+
+// Undoes or redoes a step, and asks first if that would alter an outline.
+pub action retrace(direction: Direction) {
+  skip if running
+
+  :needs(proposal) = studio.retrace(direction, none) else return
+  approved = await ask_artist([proposal]) else return
+  if studio.retrace(direction, approved) is not :done { say_too_late() }
+}
+
+fn say_too_late() {
+  toasts.show("The shape has changed in the meantime, so nothing was done.", kind: :warning)
 }
 
 fn ask_artist(alternatives: List<Proposal>) -> Proposal? {

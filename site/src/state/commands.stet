@@ -1,5 +1,6 @@
 // What the keys do. Undo and Escape act on whatever is unfinished, before the drawing itself.
 import widgets/shortcuts { Command }
+import ./approval
 import ./pointing
 import ./reshaping
 import ./screens
@@ -87,12 +88,12 @@ pub fn run(action: Action) {
 fn undo() {
   if pointing.abandon() { return }
   if @has_draft { return reshaping.undo_step() }
-  if @has_line { tracing.remove_knot() } else { studio.undo_change() }
+  if @has_line { tracing.remove_knot() } else { approval.retrace(:back) }
 }
 
 fn redo() {
   if pointing.abandon() or not @can_redo { return }
-  if @has_draft { reshaping.redo_step() } else { studio.redo_change() }
+  if @has_draft { reshaping.redo_step() } else { approval.retrace(:forward) }
 }
 
 fn back_out() {

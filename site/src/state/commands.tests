@@ -1,7 +1,7 @@
-import test_tabs { BrowserTab, css }
+import test_tabs { BrowserTab, css, open_tab, role }
 import ../helpers { block, frame }
 import ../rules/ink { blue, red }
-import ../steps { click_at, hold_along, open_with, saved, stack }
+import ../steps { click_at, enter, hold_along, open_with, saved, stack }
 
 with test_tabs
 
@@ -89,6 +89,41 @@ test "Undo and Redo ask the artist before they change an outline" {
     tab.click("The artist approves")
     expect saved(tab).shapes[0].figure == after and tab.is_disabled(button)
   }
+}
+
+test "Undo asks before it puts back a change that the artist took back" {
+  tab = open_filled_ring()
+  tab.click("Ring")
+  tab.click("Take back the last")
+  tab.click("The artist approves")
+  tab.press("ctrl+z")
+  expect tab.is_visible("Fill in a center of Ring?")
+  expect saved(tab).shapes[0].figure == frame(10, 10)
+}
+
+test "Undo doesn't ask about a move, or about going back to another drawing" {
+  tab = open_filled_ring()
+  tab.click("Ring")
+  enter(tab, "From the left", "50")
+  tab.click("How it works")
+  tab.click("Open the sample")
+  tab.click("Replace it")
+  for figure in [block(50, 10, 60, 60), block(10, 10, 60, 60)] {
+    tab.click("Undo")
+    expect saved(tab).shapes.map(shape => shape.figure) == [figure]
+  }
+
+  tab.click("Undo")
+  expect tab.count(role(:dialog)) == 1
+}
+
+test "an Undo that's approved lapses if another tab changes the drawing first" {
+  tab = open_filled_ring()
+  tab.click("Undo")
+  enter(open_tab("/"), "Title of the print", "Ring")
+  tab.click("The artist approves")
+  expect tab.is_visible("The shape has changed in the meantime, so nothing was done.")
+  expect saved(tab).title == "Ring" and saved(tab).shapes[0].figure == block(10, 10, 60, 60)
 }
 
 test "the help lists the keys" {

@@ -2,7 +2,7 @@
 import storage
 import extra/undo
 import ../geometry/figure { Figure }
-import ../rules/drawing { Change, Drawing, alters_at_most, alters_only, spares_outlines }
+import ../rules/drawing { Change, Drawing, alters_at_most, alters_only, spares_outlines, unapproved_change }
 import ../rules/findings { findings_in }
 import ../rules/ink { Ink }
 import ../rules/pattern { patterns_for }
@@ -93,14 +93,27 @@ fn replace(take next: Version, approved: Proposal?) {
   @history.record(now)
 }
 
-pub fn undo_change() {
+pub type Direction = back | forward
+pub type Retraced = done | no_step | needs(Proposal)
+
+// Undoes or redoes a step, unless it would alter an outline in a way that isn't `approved`.
+pub fn retrace(direction: Direction, approved: Proposal?) -> Retraced {
   var next = current()
-  if @history.undo(edit next) { save(next, none) }
+  if not step(direction, edit next) { return :no_step }
+
+  now = current()
+  if next.opening == now.opening
+      and unapproved_change(now.drawing.shapes, next.drawing.shapes, approved) is some(needed) {
+    _ = step(if direction == :back { :forward } else { :back }, edit next)
+    return :needs(needed)
+  }
+
+  save(next, approved)
+  :done
 }
 
-pub fn redo_change() {
-  var next = current()
-  if @history.redo(edit next) { save(next, none) }
+fn step(direction: Direction, edit version: Version) -> Bool {
+  if direction == :back { @history.undo(edit version) } else { @history.redo(edit version) }
 }
 
 spec fn may_save(now: Version, next: Version, approved: Proposal?) -> Bool {
