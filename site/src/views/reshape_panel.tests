@@ -47,3 +47,15 @@ test "an edge can be pulled out, but not through the other side" {
   tab.click("The artist approves")
   expect lies_at(saved(tab).shapes[0].figure, 100, 70, 180, 140)
 }
+
+test "the artist is shown the whole of an edge that has been pulled" {
+  tab = open_draft()
+  drag_along(tab, [(140, 100), (140, 60)])
+  tab.click("Ask the artist…")
+  for caption in ["As it is", "As proposed"] {
+    view_box = tab.attribute(css("[aria-label='{caption}']"), "viewBox") else ""
+    [left, top, width, height] = view_box.words().list().filter_map(word => word.to_float())
+      else panic("a viewBox has four numbers")
+    expect left < 100.0 and left + width > 180.0 and top < 60.0 and top + height > 100.0
+  }
+}
