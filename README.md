@@ -40,7 +40,7 @@ In those two, the paper's points are 0.1 mm apart, and a shape covers one if a l
 - Whenever a drawing is saved, even by Undo or Redo, each shape that it still has keeps its outline, apart from sliding, unless the artist has just approved that very change.
 - The exception is opening another drawing, and undoing or redoing that. It has to be blank, the sample or just as it was read from a file, and it comes with its own outlines, about which the artist isn't asked.
 
-It's only tested that the dialog shows the proposal, that only its Approve button says yes, that each ordinary change does what was asked, and that Undo, Redo and another tab bring back the right drawing.
+It's only tested that the dialog shows the proposal, with all of the change in sight, that only its Approve button says yes, that each ordinary change does what was asked, and that Undo, Redo and another tab bring back the right drawing.
 
 **The marks match.** It's proved that all stencils and the base sheet have the same four marks, that those are more than 10 mm from the paper and from the sheet's edge, and that every shape stays on the paper. It's tested that a sheet that's turned or face down doesn't match.
 

@@ -84,10 +84,11 @@ pub fn Shape.propose(self, alteration: Alteration, after: Figure) -> Proposal {
   Proposal { shape_id: @id, alteration, before: @figure, after }
 }
 
-// The box round the points that only one of the two outlines has.
+// The box round the edges that only one of the two outlines has.
 pub fn Proposal.changed_part(self) -> Bounds {
-  (before, after) = (@before.rings.flatten(), @after.rings.flatten())
+  (before, after) = (@before.edges(), @after.edges())
   (in_before, in_after) = (Set.of(before), Set.of(after))
-  changed = (before + after).filter(point => in_before.has(point) != in_after.has(point))
-  Bounds.around(if changed.is_empty() { after } else { changed })
+  changed = (before + after).filter(edge => in_before.has(edge) != in_after.has(edge))
+  if changed.is_empty() { return @after.bounds() }
+  Bounds.around(changed.flat_map(edge => [edge.from, edge.to]))
 }
