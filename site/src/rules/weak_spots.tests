@@ -24,6 +24,17 @@ test "a tongue is fragile unless it's wider than the limit, or only a nick" {
   expect widths(slotted(2, 6)) == ["2.0"]
 }
 
+test "a tongue of 1 by 15 mm is fragile however high the limit is set" (strip: Strip) {
+  expect widths(slotted(1, 15), strip: strip) == ["1.0"]
+}
+
+test "a small center that hangs by a hair is found" {
+  // The center is 2.4 mm square, and its neck is 0.2 mm wide and 0.5 mm long.
+  center = [(111, 0), (111, 5), (100, 5), (100, 29), (124, 29), (124, 5), (113, 5), (113, 0)]
+  corners = center.list() + [(200, 0), (200, 200), (0, 200), (0, 0)]
+  expect widths(figure_of([corners.map(((x, y)) => Point { x, y })])) == ["0.2"]
+}
+
 test "a sharp wedge of sheet is fragile, and a blunt one isn't" {
   for (half, count) in [(3, 1), (20, 0)] {
     corners = [(0, 0), (30 - half, 0), (30, 40), (30 + half, 0), (60, 0), (60, 60), (0, 60)]
