@@ -75,6 +75,19 @@ test "strips in different places are told apart" {
   expect widths(pieces).sorted() == ["1.0", "2.0"]
 }
 
+test "raising the limit never hides a place that was fragile" (
+  seed: u64,
+  one: Strip,
+  other: Strip,
+) {
+  (low, high) = (min(one, other), max(one, other))
+  figure = tangle(seed, low)
+  still_found = Set.of(narrows_of(figure, high).map(narrow => narrow.gap.middle().nearest_point()))
+  for narrow in narrows_of(figure, low) {
+    expect still_found.has(narrow.gap.middle().nearest_point())
+  }
+}
+
 // The rest compares what's found with a plain measure, which puts a pin in the outline at every
 // short step, and tries a ruler between each two pins.
 data Pin { place: Vector, ring: Int, along: F64, ring_length: F64 }
