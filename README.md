@@ -49,7 +49,7 @@ It's only tested that the dialog shows the proposal, with all of the change in s
 These are only tested:
 
 - **That the stencils are few.** The search is compared with trying every way, on seven rectangles, and on ten shapes with any relations between them. It has a budget, and if that runs out the page says "the fewest that were found", which may be several more than are needed. The tests cut it short at many points, to see that it only says "the fewest that the rules allow" when that's so.
-- **Finding weak spots.** On random slanted and curved outlines, fragile strips are compared with a plain ruler that's tried between points all along the outline.
+- **Finding weak spots.** On random slanted and curved outlines, fragile strips are compared with a plain ruler that's tried between points all along the outline, and raising the limit never hides one.
 - **The proposed repairs.** On those outlines, each mends its own weak spot, and only filling in adds ink.
 - **Tracing,** and all that the page shows.
 
@@ -61,7 +61,7 @@ That an outline never crosses itself is checked each time that one is made or re
 - A gap of exactly the limit is too small. Shapes that touch count as overlapping, and overlapping shapes never share a stencil, even in one ink.
 - The stack only orders shapes that overlap. Others are printed in whatever order saves stencils.
 - Two inks are one color only if their names and mixes both agree.
-- Every notch narrows to nothing at its tip, so a narrow place is only fragile if the way round the outline from one side to the other is over four times the limit. Strips are measured straight across, at steps of half the limit, so one whose way round is less than five and a quarter times may be missed. A measurement counts even if a thin spur of the opening lies across it, which can give a rare false alarm.
+- Every notch narrows to nothing at its tip, so a narrow place is only fragile if the way round the outline from one side to the other is over four times its width, and over 4 mm. Strips are measured straight across, every 0.5 mm, so one whose way round is less than five and a quarter times its width, or 5.25 mm, may be missed.
 - Turning, resizing, flipping and tracing a center all count as altering an outline. Moving doesn't.
 - The page can't tell who presses "The artist approves".
 - A pattern that still has weak spots can be printed. They're marked on the screen and on printed pages, but not in the SVG files.

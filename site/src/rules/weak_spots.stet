@@ -5,11 +5,14 @@ import ../geometry/edge { Edge }
 import ../geometry/figure { Figure, Gap }
 import ../geometry/point { Vector }
 import ../geometry/ring { Ring, edges_of, perimeter }
-import ./drawing { Strip }
+import ./drawing { Strip, thinnest_strip }
 
 // Every notch narrows to nothing at its tip. So a narrow place only counts if the way round from
-// one side of it to the other is this many times the narrowest strip.
+// one side of it to the other is this many times its width, or the lowest limit if that's more.
 const shortest_fragile_rim = 4.0
+
+// Neither that nor this depends on the limit that's set, so raising it can't hide a strip.
+const measuring_step = 5.0
 
 pub type Weakness = loose_center(Ring) | fragile_strip(List<Narrow>)
 
@@ -37,11 +40,20 @@ pub fn narrowest(narrows: [Narrow]) -> Gap {
 
 pub fn narrows_of(figure: Figure, strip: Strip) -> List<Narrow> {
   sides = sides_of(figure)
+  pairs = nearby_pairs(sides.map(side => side.edge), strip)
+    .filter(((i, j)) => not sides[i].edge.is_farther_than(sides[j].edge, strip))
+
+  // Only an edge that's close to a side can be in the way of a measurement from it.
+  var close = List.filled(sides.size, List<Edge>())
+  for (i, j) in pairs {
+    close[i].push(sides[j].edge)
+    close[j].push(sides[i].edge)
+  }
+
   var narrows = List<Narrow>()
-  for (i, j) in nearby_pairs(sides.map(side => side.edge), strip) {
-    if sides[i].edge.is_farther_than(sides[j].edge, strip) { continue }
-    measure_across(sides[i], sides[j], F64(strip), edit narrows)
-    measure_across(sides[j], sides[i], F64(strip), edit narrows)
+  for (i, j) in pairs {
+    measure_across(sides[i], sides[j], close[i], F64(strip), edit narrows)
+    measure_across(sides[j], sides[i], close[j], F64(strip), edit narrows)
   }
 
   narrows
@@ -62,10 +74,9 @@ fn sides_of(figure: Figure) -> List<Side> {
   sides
 }
 
-// Measures from points all along one side to the nearest point of another. A measurement that
-// crosses a thin spur of the opening still counts, since a slanted one might pass the spur's tip.
-fn measure_across(side: Side, other: Side, strip: F64, edit narrows: List<Narrow>) {
-  steps = (side.edge.length() * 2.0 / strip).ceil().to_int_clamped(1)
+// Measures from points all along one side to the nearest point of another.
+fn measure_across(side: Side, other: Side, close: [Edge], strip: F64, edit narrows: List<Narrow>) {
+  steps = (side.edge.length() / measuring_step).ceil().to_int_clamped(1)
   for step in 0..=steps {
     fraction = F64(step) / F64(steps)
     start = side.edge.at(fraction)
@@ -76,8 +87,9 @@ fn measure_across(side: Side, other: Side, strip: F64, edit narrows: List<Narrow
     if not other.leads_to_sheet(other_fraction, gap.from - gap.to) { continue }
 
     (from, to) = (side.place(fraction), other.place(other_fraction))
-    if from.ring != to.ring
-        or way_round(from.along, to.along, side.ring_length) > shortest_fragile_rim * strip {
+    least_rim = shortest_fragile_rim * max(gap.width(), F64(thinnest_strip))
+    is_long = from.ring != to.ring or way_round(from.along, to.along, side.ring_length) > least_rim
+    if is_long and not close.any(edge => cuts_across(edge, gap)) {
       narrows.push(Narrow { gap, from, to })
     }
   }
@@ -96,6 +108,15 @@ fn Side.leads_to_sheet(self, fraction: F64, direction: Vector) -> Bool {
 
 fn faces(edge: Edge, direction: Vector) -> Bool { direction.dot(edge.inward()) < -rounding }
 fn is_notch(edge: Edge, next: Edge) -> Bool { faces(edge, next.to.vector() - next.from.vector()) }
+
+// A measurement that an edge cuts across is partly over the opening, so it isn't a strip's width.
+fn cuts_across(edge: Edge, gap: Gap) -> Bool {
+  (from, to, course) = (edge.from.vector(), edge.to.vector(), gap.to - gap.from)
+  depths = ((gap.from - from).dot(edge.inward()), (gap.to - from).dot(edge.inward()))
+  min(depths.0, depths.1) < -rounding
+    and max(depths.0, depths.1) > rounding
+    and course.cross(from - gap.from) * course.cross(to - gap.from) <= 0.0
+}
 
 fn Side.place(self, fraction: F64) -> Place {
   Place { ..@start, along: @start.along + fraction * @edge.length() }

@@ -20,7 +20,8 @@ test "a tongue is fragile unless it's wider than the limit, or only a nick" {
   expect widths(slotted(2, 40)) == ["2.0"]
   expect widths(slotted(3, 40)) == ["3.0"]
   expect widths(slotted(3, 40), strip: 29).is_empty()
-  expect widths(slotted(2, 4)).is_empty()
+  expect widths(slotted(2, 3)).is_empty()
+  expect widths(slotted(2, 4)) == ["2.0"]
   expect widths(slotted(2, 6)) == ["2.0"]
 }
 
@@ -157,8 +158,11 @@ fn sheet_under(figure: Figure, gap: Gap) -> List<Bool> {
 }
 
 // A strip is measured straight across, and only at steps along it. A slanted ruler can reach a
-// little farther round, so near the rule's four times the limit, the two may differ.
+// little farther round, so near the rule's four times the width, the two may differ.
 const surely_fragile_rim = 5.25
+
+// A strip that's under 1 mm wide has to be as long as if it were 1 mm.
+fn counted_width(gap: Gap) -> F64 { max(gap.width(), 10.0) }
 
 test "each strip that a ruler finds is reported, and as no wider than it is" (
   seed: u64,
@@ -170,9 +174,8 @@ test "each strip that a ruler finds is reported, and as no wider than it is" (
   for i, a in pins {
     for b in pins[..i] {
       ruler = Gap { from: a.place, to: b.place }
-      if ruler.width() > F64(strip) or rim_between(a, b) <= surely_fragile_rim * F64(strip) {
-        continue
-      }
+      if ruler.width() > F64(strip) { continue }
+      if rim_between(a, b) <= surely_fragile_rim * counted_width(ruler) { continue }
 
       is_reported = gaps.any(
         gap => gap.middle().distance_to(ruler.middle()) <= F64(strip)
@@ -183,15 +186,11 @@ test "each strip that a ruler finds is reported, and as no wider than it is" (
   }
 }
 
-test "each strip that's reported is narrow and long, with sheet at both its sides" (
-  seed: u64,
-  strip: Strip,
-) {
+test "each strip that's reported is a narrow, long piece of sheet" (seed: u64, strip: Strip) {
   figure = tangle(seed, strip)
   pins = pins_on(figure, F64(strip))
   for Narrow { gap, from, to } in fragile_strips(figure, strip).flatten() {
-    under = sheet_under(figure, gap)
-    expect gap.width() <= F64(strip) + 0.001 and under.first() == true and under.last() == true
+    expect gap.width() <= F64(strip) + 0.001 and not sheet_under(figure, gap).has(false)
     ends = [(gap.from, from), (gap.to, to)].map(((end, place)) => {
       pin = pins.last_where(pin => pin.ring == place.ring and pin.along <= place.along + 0.0001)
         else panic("a ring starts with a pin")
@@ -200,6 +199,6 @@ test "each strip that's reported is narrow and long, with sheet at both its side
       Pin { ..pin, along: place.along }
     })
 
-    expect rim_between(ends[0], ends[1]) > 4.0 * F64(strip) - 0.001
+    expect rim_between(ends[0], ends[1]) > 4.0 * counted_width(gap) - 0.001
   }
 }
