@@ -1,3 +1,4 @@
+import random
 import ../helpers { at }
 
 fn bitmap_of(side: Int, is_dark: fn(Int, Int) -> Bool) -> Bitmap {
@@ -43,6 +44,42 @@ test "a patch that runs off the paper is cut at its edge" {
   traced = trace_at(at(70, 30).vector(), washer(), placing, paper, Settings {})
     else panic("it's dark there")
   expect traced.figure.bounds().right == 1000 and traced.figure.centers().size == 1
+}
+
+test "a center that runs off the paper stays bare" {
+  paper = Paper { width: 800, height: 3000 }
+  traced = trace_at(at(40, 60).vector(), washer(), placing, paper, Settings {})
+    else panic("it's dark there")
+  expect traced.figure.covers(at(40, 60)) and not traced.figure.covers(at(70, 60))
+}
+
+test "of two arms that only join beyond the paper, the one that's clicked is traced" {
+  hook = bitmap_of(200, (x, y) => 20 <= y < 180 and (x > 180 or y < 40 or y >= 100))
+  paper = Paper { width: 1000, height: 3000 }
+  traced =
+    trace_at(at(60, 25).vector(), hook, placing, paper, Settings {}) else panic("it's dark there")
+  expect traced.figure.covers(at(60, 25)) and not traced.figure.covers(at(60, 80))
+}
+
+test "a hairline in a fine picture doesn't lose the part that's clicked" {
+  dumbbell = bitmap_of(1000, (column, row) => {
+    (x, y) = (F64(column) - 300.0, F64(row) - 300.0)
+    is_on_line = 0.0 < x < 600.0 and (y - x / 2.0 - 20.0 * (F64(column) / 40.0).sin()).abs() < 1.0
+    is_on_line or x.hypot(y) < 100.0 or (x - 600.0).hypot(y - 300.0) < 150.0
+  })
+
+  traced = trace_at(at(17, 17).vector(), dumbbell, Placing { width: 571 }, Paper {}, Settings {})
+    else panic("it's dark there")
+  expect traced.figure.covers(at(17, 17)) and traced.figure.covers(at(51, 34))
+}
+
+test "a patch with hundreds of flecks is traced at once, though the paper crops it" {
+  var rng = random.new(1)
+  flecks = List.filled_by(170 * 170, _ => rng.chance(0.2))
+  pencil = bitmap_of(1360, (x, y) => (x < 40 and y < 40) or not flecks[y / 8 * 170 + x / 8])
+  traced = trace_at(at(5, 5).vector(), pencil, Placing { width: 4200 }, Paper {}, Settings {})
+    else panic("it's dark there")
+  expect traced.figure.centers().size > 500
 }
 
 test "any noise is traced without a panic, and stays on the paper" (
