@@ -1,5 +1,6 @@
 import random
 import ../helpers { at }
+import ./bitmap { narrowest }
 
 fn bitmap_of(side: Int, is_dark: fn(Int, Int) -> Bool) -> Bitmap {
   var bytes = List<u8>()
@@ -90,5 +91,88 @@ test "any noise is traced without a panic, and stays on the paper" (
   middle = spread.corner() + F64(spread.width) / 2.0
   if trace_at(middle, bitmap, spread, Paper {}, Settings {}) is some(traced) {
     expect Paper {}.holds(traced.figure)
+  }
+}
+
+// The rest compares the wand with a plain answer, on pictures of blots and hairlines.
+const doodle_side = 96
+
+fn doodle(edit rng: random.Rng) -> List<Bool> {
+  var is_dark = List.filled(doodle_side * doodle_side, false)
+  for _ in 0..4 + rng.below(12) {
+    from = Vector { x: rng.float(), y: rng.float() } * F64(doodle_side)
+    course = Vector { x: 1.0 + 60.0 * rng.float() }.turned(360.0 * rng.float())
+    radius = if rng.chance(0.5) { 0.5 + rng.float() } else { 3.0 + 15.0 * rng.float() }
+    adds_ink = rng.chance(0.65)
+    for i in 0..is_dark.size {
+      arm = Vector { x: F64(i % doodle_side), y: F64(i / doodle_side) } - from
+      along = (arm.dot(course) / course.dot(course)).clamp(0.0, 1.0)
+      if arm.distance_to(course * along) < radius { is_dark[i] = adds_ink }
+    }
+  }
+
+  is_dark
+}
+
+// The pixels that can be reached from `start`, by steps between those that are allowed.
+fn reached_from(start: Int, is_allowed: [Bool]) -> Set<Int> {
+  var reached = Set.of([start]), waiting: List<Int> = [start]
+  while waiting.pop() is some(i) {
+    for (across, down) in [(-1, 0), (1, 0), (0, -1), (0, 1)] {
+      (x, y) = (i % doodle_side + across, i / doodle_side + down)
+      next = y * doodle_side + x
+      if not (0 <= x < doodle_side and 0 <= y < doodle_side) { continue }
+      if not is_allowed[next] or reached.has(next) { continue }
+      reached.add(next)
+      waiting.push(next)
+    }
+  }
+
+  reached
+}
+
+test "the wand traces all of the patch that's on the paper, and adds no more than specks" (
+  seed: u64,
+) {
+  var rng = random.new(seed)
+  is_dark = doodle(edit rng)
+  width = narrowest + rng.below([100, 400, 3000][rng.below(3)])
+  size = F64(width) / F64(doodle_side)
+
+  // The picture may hang over any edge of the paper.
+  paper = Paper { width: max(500, width * 3 / 4), height: max(500, width * 3 / 4) }
+  offsets = [0, -rng.below(width / 2), paper.width - width + rng.below(width / 2)]
+  spread = Placing { left: offsets[rng.below(3)], top: offsets[rng.below(3)], width }
+  middles = List.filled_by(is_dark.size, i => {
+    spread.corner() + (Vector { x: F64(i % doodle_side), y: F64(i / doodle_side) } + 0.5) * size
+  })
+
+  on_paper =
+    List.filled_by(middles.size, i => Int(i)).filter(i => paper.nearest(middles[i]) == middles[i])
+  start = on_paper[rng.below(on_paper.size)]
+  is_alike = List.filled_by(middles.size, i => {
+    is_dark[i] == is_dark[start] and paper.nearest(middles[i]) == middles[i]
+  })
+
+  patch = reached_from(start, is_alike)
+  bitmap = bitmap_of(doodle_side, (x, y) => is_dark[y * doodle_side + x])
+  figure = trace_at(middles[start], bitmap, spread, paper, Settings {})?.figure
+
+  // A pixel that's this far from the patch's border isn't in a speck, or within any error of it.
+  margin = (15.0 / size).ceil().to_int_clamped() + 1
+  for _ in 0..100 {
+    i = on_paper[rng.below(on_paper.size)]
+    (x, y) = (i % doodle_side, i / doodle_side)
+    is_deep = every row in y - margin..=y + margin {
+      every column in x - margin..=x + margin {
+        (0 <= column < doodle_side and patch.has(row * doodle_side + column)) == patch.has(i)
+      }
+    }
+
+    is_inked = figure?.covers(middles[i].nearest_point()) else false
+    expect is_inked == patch.has(i) or not is_deep
+    if patch.has(i) and figure is some(traced) {
+      expect is_inked or traced.distance_to(middles[i]) < size + 10.0
+    }
   }
 }
