@@ -51,7 +51,7 @@ These are only tested:
 - **That the stencils are few.** The search is compared with trying every way, on seven rectangles, and on ten shapes with any relations between them. It has a budget, and if that runs out the page says "the fewest that were found", which may be several more than are needed. The tests cut it short at many points, to see that it only says "the fewest that the rules allow" when that's so.
 - **Finding weak spots.** On random slanted and curved outlines, fragile strips are compared with a plain ruler that's tried between points all along the outline, and raising the limit never hides one.
 - **The proposed repairs.** On those outlines, each mends its own weak spot, and only filling in adds ink.
-- **Tracing,** and all that the page shows.
+- **Tracing,** and all that the page shows. The wand is compared with a plain flood of the pixels, on random pictures at many sizes and crops.
 
 That an outline never crosses itself is checked each time that one is made or read. That check is tested against trying every pair of edges.
 
@@ -62,6 +62,8 @@ That an outline never crosses itself is checked each time that one is made or re
 - The stack only orders shapes that overlap. Others are printed in whatever order saves stencils.
 - Two inks are one color only if their names and mixes both agree.
 - Every notch narrows to nothing at its tip, so a narrow place is only fragile if the way round the outline from one side to the other is over four times its width, and over 4 mm. Strips are measured straight across, every 0.5 mm, so one whose way round is less than five and a quarter times its width, or 5.25 mm, may be missed.
+- The wand traces the part of a patch that's on the paper, and ignores flecks under 2 mm square. If the picture is too fine for the paper's grid, the patch is drawn a little bolder.
+- A freehand line that crosses itself keeps only its larger loop, since a hand seldom stops just where it began.
 - Turning, resizing, flipping and tracing a center all count as altering an outline. Moving doesn't.
 - The page can't tell who presses "The artist approves".
 - A pattern that still has weak spots can be printed. They're marked on the screen and on printed pages, but not in the SVG files.

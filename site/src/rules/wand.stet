@@ -1,5 +1,5 @@
 // Traces the patch of one color that's under a place in the picture.
-import ../geometry/curves { simplified, untangled }
+import ../geometry/curves { simplified }
 import ../geometry/figure { Figure }
 import ../geometry/point { Vector }
 import ../geometry/ring { Ring, twice_area }
@@ -31,32 +31,30 @@ pub fn trace_at(
   settings: Settings,
 ) -> Traced? {
   pixel_size = placing.pixel_size(bitmap)
-  start = (place - placing.corner()) / pixel_size
-  x = try start.x.floor().to_int(0, bitmap.width - 1)
-  y = try start.y.floor().to_int(0, bitmap.height - 1)
+  (cropped, corner) = try placing.crop(bitmap, paper)
+  start = (place - corner) / pixel_size
+  x = try start.x.floor().to_int(0, cropped.width - 1)
+  y = try start.y.floor().to_int(0, cropped.height - 1)
 
-  var rings = List<Ring>()
-  for border in flood(bitmap, x, y, settings.tolerance).borders() {
-    places = smoothed(border).map(each => paper.nearest(placing.corner() + each * pixel_size))
-    rings.push(untangled(simplified(places, (pixel_size / 2.0).clamp(1.0, roughest))))
-    if not settings.keeps_centers { break }
+  // Lines can run into each other as they're straightened and put on the paper's grid. Dropping
+  // either would lose part of the shape, so they're straightened less, and then drawn bolder.
+  var patch = flood(cropped, x, y, settings.tolerance), size = pixel_size
+  loop {
+    borders = patch.borders()
+    lines = borders[..if settings.keeps_centers { borders.size } else { 1 }].map(
+      border => smoothed(border).map(each => paper.nearest(corner + each * size))
+    )
+
+    for share in [1.0, 0.5] {
+      rings = lines.map(line => simplified(line, (size / 2.0).clamp(1.0, roughest) * share))
+      if is_speck(rings[0]) { return none }
+      if Figure.of(rings.filter(line => not is_speck(line))) is some(figure) {
+        return Traced { figure, color: cropped.color_at(x, y) }
+      }
+    }
+
+    (patch, size) = (patch.bolder(), size * 2.0)
   }
-
-  Traced { figure: try assemble(rings), color: bitmap.color_at(x, y) }
-}
-
-// The first ring is the outer one. A center that smoothing has run into another line is left out.
-fn assemble(rings: [Ring]) -> Figure? {
-  if is_speck(rings[0]) { return none }
-  kept = rings.filter(line => not is_speck(line))
-  if Figure.of(kept) is some(whole) { return whole }
-
-  var figure = try Figure.of([kept[0]])
-  for line in kept[1..] {
-    figure = figure.with_center(Figure.of([line]) else continue) else continue
-  }
-
-  figure
 }
 
 fn is_speck(line: Ring) -> Bool { twice_area(line).abs() < 2 * smallest_area }
@@ -83,6 +81,18 @@ fn flood(bitmap: Bitmap, start_x: Int, start_y: Int, tolerance: Int) -> Patch {
 
 fn Patch.has(self, x: Int, y: Int) -> Bool {
   0 <= x < @width and 0 <= y < @height and @pixels[y * @width + x]
+}
+
+// The patch in pixels that are twice as large. An odd row or column joins the one before it.
+fn Patch.bolder(self) -> Patch {
+  (width, height) = (max(1, @width / 2), max(1, @height / 2))
+  var pixels = List.filled(width * height, false)
+  for at, is_in in @pixels {
+    (x, y) = (min(at % @width / 2, width - 1), min(at / @width / 2, height - 1))
+    if is_in { pixels[y * width + x] = true }
+  }
+
+  Patch { width, height, pixels }
 }
 
 // Every border runs along the top of some pixel, and the outer one is met first.
