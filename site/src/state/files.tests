@@ -47,6 +47,25 @@ test "a new drawing asks first, keeps the limits, drops any draft, and can be un
   expect stack(tab) == ["Seal 1"]
 }
 
+test "a new drawing asks before it drops a draft, even of the sample" {
+  tab = open_tab("/")
+  for button in ["Sun", "Reshape or turn", "Larger", "New drawing"] { tab.click(button) }
+  expect tab.is_visible("Replace the drawing that's open?")
+  tab.press("escape")
+  expect tab.is_visible("The draft is 88 × 88 mm.")
+}
+
+test "the browser asks before the page is left with a draft, or with changes that weren't saved" {
+  tab = open_tab("/")
+  for button in ["Sun", "Reshape or turn", "Larger"] { tab.click(button) }
+  tab.reload()
+  expect tab.browser_messages() == ["Leave site?"]
+  tab.set_storage_full(true)
+  for button in ["Sun", "Delete"] { tab.click(button) }
+  tab.reload()
+  expect tab.browser_messages() == ["Leave site?", "Leave site?"]
+}
+
 test "the untouched sample is put away without a question, and can be had back" {
   tab = open_tab("/")
   tab.click("New drawing")

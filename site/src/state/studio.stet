@@ -2,7 +2,9 @@
 import storage
 import extra/undo
 import ../geometry/figure { Figure }
-import ../rules/drawing { Change, Drawing, alters_at_most, alters_only, spares_outlines, unapproved_change }
+import ../rules/drawing {
+  Change, Drawing, alters_at_most, alters_only, spares_outlines, unapproved_change,
+}
 import ../rules/findings { findings_in }
 import ../rules/ink { Ink }
 import ../rules/pattern { patterns_for }

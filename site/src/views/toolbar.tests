@@ -69,3 +69,16 @@ test "a center is traced inside its shape, and needs approval" {
   expect tab.is_visible("Loose center in Seal") and stack(tab) == ["Seal 1"]
   expect tab.attribute("Move", "aria-pressed") == "true"
 }
+
+test "a line of points can be had back after its center is refused" {
+  tab = open_with([("Seal", red, block(50, 50, 100, 100))])
+  for button in ["Seal", "Trace a center", "Points", "Sharp corners"] { tab.click(button) }
+  click_each(tab, [(70, 70), (120, 70), (120, 120), (40, 120)])
+  tab.click("Close the line")
+  expect tab.is_visible("A center has to lie wholly within the ink of Seal.")
+  for button in ["Bring back the last line", "Undo", "Close the line", "The artist approves"] {
+    tab.click(button)
+  }
+
+  expect saved(tab).shapes[0].figure.centers().map(center => center.size) == [3]
+}
