@@ -1,3 +1,4 @@
+import random
 import test_tabs { BrowserTab, css, open_tab, role }
 import ../helpers { block, frame }
 import ../rules/ink { blue, red }
@@ -131,4 +132,50 @@ test "the help lists the keys" {
   tab.click("How it works")
   tab.click("Keys")
   expect tab.has_text(css("dl.shortcuts"), "Freehand tool")
+}
+
+// Presses keys and buttons at random, but none that takes work back, and says no to any question.
+fn wander(tab: BrowserTab, seed: Int) {
+  var rng = random.new(seed)
+  keys = all().filter(command => command.id is not :undo | :remove_point).map(each => each.keys)
+  names = Tool.all.map(tool => Text(tool.label))
+    + ["Trace a center", "Cancel", "Reshape or turn", "Ask the artist…", "New drawing"]
+  targets = names.map(name => role(:button, name))
+    + screens.Screen.all.map(screen => role(:tab, screen.label))
+    + [css(".left:not([inert]) [aria-label=Sun]")]
+
+  for _ in 0..8 {
+    target = targets[rng.below(targets.size)]
+    if rng.chance(0.3) {
+      tab.press(keys[rng.below(keys.size)].replace("mod", "ctrl"))
+    } else if tab.is_visible(target) and tab.is_enabled(target) {
+      tab.click(target)
+    }
+
+    if tab.count(css("dialog")) > 0 { tab.press("escape") }
+  }
+
+  tab.click("Layout")
+}
+
+test "whatever is pressed, a draft stays until it's discarded, and isn't left unasked" {
+  tab = open_tab("/")
+  for button in ["Sun", "Reshape or turn", "Larger"] { tab.click(button) }
+  wander(tab, each(0..8))
+  expect tab.is_visible("The draft is 88 × 88 mm.")
+  tab.reload()
+  expect tab.browser_messages() == ["Leave site?"]
+}
+
+test "whatever is pressed, a line of points is still there, or can be had back" {
+  tab = open_with([("Sun", red, block(50, 50, 40, 40))])
+  tab.click("Points")
+  for (x, y) in [(150, 50), (250, 50), (250, 120), (150, 120)] { click_at(tab, x, y) }
+  dots = css(".dots:not(.first, .small)")
+  traced = tab.attribute(dots, "d")
+  wander(tab, each(0..8))
+  if tab.is_visible("Discard") { tab.click("Discard") }
+  tab.click("Points")
+  if tab.is_visible("Bring back the last line") { tab.click("Bring back the last line") }
+  expect traced != "" and tab.attribute(dots, "d") == traced
 }
