@@ -18,7 +18,7 @@ A first visit opens a sample, which has three weak spots to try mending. It was 
 3. **Cutting patterns.** Print them tiled over office paper, or download them as SVG files. The base sheet has the same four diamonds as every stencil, and stays under the paper.
 4. **Printing order.** This lists which ink goes through which opening, and acts the printing out.
 
-The page keeps one drawing, so use "Save to a file" for the others. The photo isn't in that file.
+The page keeps one drawing, so use "Save to a file" for the others. The photo isn't in that file. A draft outline or an open line of points isn't saved at all, so the browser asks before the page is left with one. The Points tool can bring back its last line.
 
 ## The rules, and how each is checked
 

@@ -100,9 +100,9 @@ fn back_out() {
   if pointing.abandon() { return }
   if @has_draft {
     // A draft that has been worked on is too much to lose to one key.
-    if not reshaping.can_undo { reshaping.discard() }
+    if not reshaping.has_work { reshaping.discard() }
   } else if @has_line {
-    tracing.clear_knots()
+    tracing.put_line_away()
   } else if tracing.tool != :move {
     tracing.choose(:move)
   } else {

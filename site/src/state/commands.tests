@@ -159,6 +159,7 @@ fn wander(tab: BrowserTab, seed: Int) {
 }
 
 test "whatever is pressed, a draft stays until it's discarded, and isn't left unasked" {
+  set_time_limit(3m)
   tab = open_tab("/")
   for button in ["Sun", "Reshape or turn", "Larger"] { tab.click(button) }
   wander(tab, each(0..8))
@@ -168,6 +169,7 @@ test "whatever is pressed, a draft stays until it's discarded, and isn't left un
 }
 
 test "whatever is pressed, a line of points is still there, or can be had back" {
+  set_time_limit(3m)
   tab = open_with([("Sun", red, block(50, 50, 40, 40))])
   tab.click("Points")
   for (x, y) in [(150, 50), (250, 50), (250, 120), (150, 120)] { click_at(tab, x, y) }
@@ -176,6 +178,8 @@ test "whatever is pressed, a line of points is still there, or can be had back" 
   wander(tab, each(0..8))
   if tab.is_visible("Discard") { tab.click("Discard") }
   tab.click("Points")
-  if tab.is_visible("Bring back the last line") { tab.click("Bring back the last line") }
+  if tab.is_enabled("Bring back the last line") { tab.click("Bring back the last line") }
   expect traced != "" and tab.attribute(dots, "d") == traced
+  tab.reload()
+  expect tab.browser_messages() == ["Leave site?"]
 }

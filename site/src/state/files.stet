@@ -1,5 +1,6 @@
 // Starts, opens and saves whole drawings.
 import json
+import router
 import widgets/dialog
 import widgets/toasts
 import ../rules/drawing { Drawing }
@@ -8,6 +9,13 @@ import ./reshaping
 import ./screens
 import ./studio
 import ./tracing
+
+// None of these is in the browser's storage.
+task ask_before_losing_work {
+  run while reshaping.has_work or tracing.can_close or studio.is_unsaved
+
+  await router.ask_before_leaving("Leave the work that hasn't been saved?")
+}
 
 pub fn save() {
   name = if studio.drawing.title.is_empty() { "Untitled print" } else { studio.drawing.title }
@@ -45,7 +53,7 @@ pub action open_sample() {
 
 fn switch_to(next: Drawing) {
   has_work = not studio.drawing.shapes.is_empty() and studio.drawing != sample.loon_at_sunrise()
-  if has_work and not await confirm_replacing() { return }
+  if (has_work or reshaping.has_work) and not await confirm_replacing() { return }
 
   reshaping.discard()
   tracing.choose(:move)

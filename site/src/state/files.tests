@@ -66,6 +66,16 @@ test "the browser asks before the page is left with a draft, or with changes tha
   expect tab.browser_messages() == ["Leave site?", "Leave site?"]
 }
 
+test "the browser doesn't ask once a draft has been approved and saved" {
+  tab = open_tab("/")
+  for button in ["Sun", "Reshape or turn", "Larger", "Ask the artist…", "The artist approves"] {
+    tab.click(button)
+  }
+
+  tab.reload()
+  expect tab.browser_messages().is_empty()
+}
+
 test "the untouched sample is put away without a question, and can be had back" {
   tab = open_tab("/")
   tab.click("New drawing")

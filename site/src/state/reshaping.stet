@@ -17,6 +17,7 @@ var history = undo.History<Draft?>.new()
 
 pub live can_undo = @history.can_undo()
 pub live can_redo = @history.can_redo()
+pub live has_work = @draft is not none and @can_undo
 
 // This is none while the draft crosses itself.
 pub live figure = Figure.of(@draft?.rings else [])

@@ -29,6 +29,7 @@ pub live patterns = patterns_for(@drawing, @separation)
 pub live findings = findings_in(@drawing)
 pub live can_undo = @history.can_undo()
 pub live can_redo = @history.can_redo()
+pub live is_unsaved = @saved.has_failed
 
 var selected_id: Int? = none
 

@@ -28,13 +28,19 @@ pub var knots = List<Knot>()
 pub var makes_corners = false
 pub var wand_settings = wand.Settings {}
 
+// A line of points is slow to trace, so the last one can be had back, however it went.
+var last_line = List<Knot>()
+pub live can_bring_back = @knots.is_empty() and not @last_line.is_empty()
+pub live can_close = @knots.size >= 3
+
 // The shape that the next line is to be a center in, if it isn't to be a new shape.
 var host_id: Int? = none
 pub live host = studio.drawing.shapes.first_where(shape => shape.id == @host_id)
 
 pub fn choose(next: Tool) {
   if next == @tool { return }
-  (@tool, @knots) = (next, [])
+  put_line_away()
+  @tool = next
   if next == :move { @host_id = none }
 }
 
@@ -44,18 +50,24 @@ pub fn set_wand(settings: wand.Settings) { @wand_settings = settings }
 
 pub fn begin_center(id: Int) {
   if @tool == :move { choose(:freehand) }
-  (@host_id, @knots) = (id, [])
+  put_line_away()
+  @host_id = id
 }
 
 // A click within `reach` of the first point closes the line.
 pub fn add_knot(place: Vector, reach: F64) {
-  if @knots.size >= 3 and @knots[0].place.distance_to(place) <= reach { return close_knots() }
+  if @can_close and @knots[0].place.distance_to(place) <= reach { return close_knots() }
   if @knots.last() is some(last) and last.place.distance_to(place) <= reach / 2.0 { return }
   @knots.push(Knot { place, is_corner: @makes_corners })
 }
 
 pub fn remove_knot() { _ = @knots.pop() }
-pub fn clear_knots() { @knots = [] }
+pub fn bring_back_line() { @knots = @last_line }
+
+pub fn put_line_away() {
+  if @can_close { @last_line = @knots }
+  @knots = []
+}
 
 pub fn line_through(through: [Knot]) -> Ring {
   studio.drawing.paper.confine(curve_through(through))
@@ -63,13 +75,13 @@ pub fn line_through(through: [Knot]) -> Ring {
 
 // The points stay if their line crosses itself, so that the last few can be taken back.
 pub fn close_knots() {
-  if @knots.size < 3 { return }
+  if not @can_close { return }
   figure = Figure.of([line_through(@knots)]) else return toasts.show(
     "That line crosses itself. Undo a point or two, and go on.",
     kind: :warning,
   )
 
-  @knots = []
+  put_line_away()
   keep(figure)
 }
 

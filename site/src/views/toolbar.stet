@@ -56,8 +56,15 @@ pub view ToolHint() {
         />
         "Sharp corners"
       </label>
-      <button class="small" disabled={tracing.knots.size < 3} on.click={tracing.close_knots()}>
+      <button class="small" disabled={not tracing.can_close} on.click={tracing.close_knots()}>
         "Close the line"
+      </button>
+      <button
+        class="small"
+        disabled={not tracing.can_bring_back}
+        on.click={tracing.bring_back_line()}
+      >
+        "Bring back the last line"
       </button>
     }
     if tracing.host is not none {
