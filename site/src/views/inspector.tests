@@ -1,7 +1,7 @@
-import test_tabs { BrowserTab, css }
+import test_tabs { BrowserTab, css, wait }
 import ../helpers { block }
 import ../rules/ink { blue, red }
-import ../steps { enter, open_with, saved, stack }
+import ../steps { enter, open_with, paper, saved, stack }
 
 with test_tabs
 
@@ -41,6 +41,21 @@ test "a shape can be renamed, placed, restacked, copied and deleted" {
   expect stack(tab) == ["Walrus 3", "Floe 2", "Walrus copy 1 1"]
   tab.click("Delete")
   expect stack(tab) == ["Walrus 2", "Floe 1"]
+}
+
+test "what's typed about a shape is kept when a finger picks another, or the bare paper" {
+  tab = open_with([("Seal", red, block(10, 10, 40, 30)), ("Floe", blue, block(100, 10, 40, 30))])
+  tab.click("Seal")
+  for (field, text, x) in [("Name of the shape", "Walrus", 120.0), ("From the top", "90", 300.0)] {
+    tab.type(field, text)
+    tab.finger_down(paper, x, 20.0)
+    wait(100ms)
+    tab.finger_up()
+  }
+
+  expect saved(tab).shapes.map(shape => (shape.name, shape.figure))
+    == [("Walrus", block(10, 10, 40, 30)), ("Floe", block(100, 90, 40, 30))]
+  expect not tab.is_visible("Name of the shape")
 }
 
 test "shapes share a stencil once they have the same ink, even a mixed one" {
