@@ -58,6 +58,24 @@ test "what's typed about a shape is kept when a finger picks another, or the bar
   expect not tab.is_visible("Name of the shape")
 }
 
+test "whatever is typed is kept, whichever tool a finger then uses on the paper" {
+  set_time_limit(3m)
+  tab = open_with([("Seal", red, block(10, 10, 40, 30))])
+  tool = each("Move", "Freehand", "Oval")
+  for field in ["From the left", "From the top", "Brush margin", "Name of the shape"] {
+    tab.click("Seal")
+    tab.click(tool)
+    tab.type(field, "20")
+    tab.finger_down(paper, 200.0, 200.0)
+    wait(100ms)
+    for (x, y) in [(260.0, 200.0), (260.0, 250.0)] { tab.finger_move(paper, x, y) }
+    tab.finger_up()
+  }
+
+  (seal, limits) = (saved(tab).shapes[0], saved(tab).limits)
+  expect (seal.name, seal.figure, limits.brush) == ("20", block(20, 20, 40, 30), 200)
+}
+
 test "shapes share a stencil once they have the same ink, even a mixed one" {
   tab = open_with([("Seal", red, block(10, 10, 40, 30)), ("Floe", blue, block(60, 10, 40, 30))])
   tab.click("Seal")
