@@ -1,4 +1,5 @@
 // Follows the mouse, pen or fingers on the worktable.
+import browser
 import extra/gestures
 import ../geometry/camera { Frame, Viewport }
 import ../geometry/curves { oval, simplified, untangled }
@@ -66,6 +67,9 @@ pub fn press(event: PointerEvent) {
   if event.button > 1 { return }
   @pointers.press(event)
 
+  // A finger doesn't take the focus, and a field only reports what was typed once it has lost it.
+  document.active_element?.blur()
+
   // A second finger turns whatever the first was doing into a pinch.
   @gesture = if @pointers.count() > 1 or event.button == 1 { :panning } else { begin(event) }
 }
@@ -84,8 +88,16 @@ fn begin(event: PointerEvent) -> Gesture {
 fn pick_up(event: PointerEvent) -> Gesture {
   place = place_of(event)
   id = studio.drawing.shape_at(place, reach_of(event))?.id
-  studio.select(id)
+  select_after_typing(id)
   if id is some(held) { :sliding(held, place, place) } else { :panning }
+}
+
+// The selected shape's fields have to stay until they have reported.
+action select_after_typing(id: Int?) {
+  restart if running
+
+  await next_draw()
+  studio.select(id)
 }
 
 fn take_hold(rings: [Ring], event: PointerEvent) -> Gesture {
