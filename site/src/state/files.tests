@@ -23,7 +23,11 @@ test "a drawing that's saved to a file opens elsewhere, with what was approved" 
 
 test "a file that isn't a drawing changes nothing" {
   tab = open_with([("Seal", red, block(10, 10, 40, 40))])
-  for (name, text) in [("a.json", `{"name": "something else"}`), ("b.json", "not JSON")] {
+  for (name, text) in [
+    ("a.json", `{"name": "something else"}`),
+    ("b.json", "not JSON"),
+    ("c.json", `{}`),
+  ] {
     tab.add_file(name, "application/json", text.bytes)
     tab.type(chooser, name)
     expect tab.is_visible("{name} isn't a drawing that this page saved.")
