@@ -80,6 +80,21 @@ test "the browser doesn't ask once a draft has been approved and saved" {
   expect tab.browser_messages().is_empty()
 }
 
+test "each way of opening another drawing asks first, and then opens it" {
+  tab = open_with([("Seal", red, block(10, 10, 40, 40))])
+  tab.add_file("loon.json", "application/json", json.encode(sample.loon_at_sunrise()).bytes)
+  way = each("new", "sample", "file")
+  match way {
+    "new" => tab.click("New drawing")
+    "sample" => for button in ["How it works", "Open the sample"] { tab.click(button) }
+    else => tab.type(chooser, "loon.json")
+  }
+
+  expect saved(tab).shapes.size == 1
+  tab.click("Replace it")
+  expect saved(tab).shapes.size == if way == "new" { 0 } else { 25 }
+}
+
 test "the untouched sample is put away without a question, and can be had back" {
   tab = open_tab("/")
   tab.click("New drawing")
