@@ -1,6 +1,6 @@
 // Starts, opens and saves whole drawings.
+import browser
 import json
-import router
 import widgets/dialog
 import widgets/toasts
 import ../rules/drawing { Drawing }
@@ -14,7 +14,8 @@ import ./tracing
 task ask_before_losing_work {
   run while reshaping.has_work or tracing.can_close or studio.is_unsaved
 
-  await router.ask_before_leaving("Leave the work that hasn't been saved?")
+  // Importing `router` for its `ask_before_leaving` would cancel the question about opening a file.
+  window.on_beforeunload(event => event.prevent_default())
 }
 
 pub fn save() {
