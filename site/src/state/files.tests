@@ -36,6 +36,16 @@ test "a file that isn't a drawing changes nothing" {
   expect tab.count(role(:dialog)) == 0 and stack(tab) == ["Seal 1"]
 }
 
+test "a file is opened if it has a list of shapes, whatever else it has or lacks" (has: [Bool; 4]) {
+  tab = open_with([("Seal", red, block(10, 10, 40, 40))])
+  parts: List<Text> = [`"shapes":[]`, `"title":"Notes"`, `"paper":{}`, `"limits":{}`]
+  text = "\{{List.filled_by(4, i => i).filter(i => has[i]).map(i => parts[i]).join(",")}}"
+  tab.add_file("a.json", "application/json", text.bytes)
+  tab.type(chooser, "a.json")
+  expect tab.is_visible("Replace the drawing that's open?") == has[0]
+  expect tab.is_visible("a.json isn't a drawing that this page saved.") != has[0]
+}
+
 test "a new drawing asks first, keeps the limits, drops any draft, and can be undone" {
   tab = open_with([("Seal", red, block(10, 10, 40, 40))])
   enter(tab, "Brush margin", "22")
