@@ -27,13 +27,18 @@ pub action open(file: File) {
   queue if running
 
   text = await Files.read_text(file) else ""
-
-  // Any JSON object would read as an empty drawing, so a strict reading is what tells them apart.
-  opened = json.decode_strict<Drawing>(text) catch _ {
-    return toasts.show("{Files.name(file)} isn't a drawing that this page saved.", kind: :error)
-  }
+  opened = drawing_in(text) else return toasts.show(
+    "{Files.name(file)} isn't a drawing that this page saved.",
+    kind: :error,
+  )
 
   await switch_to(opened)
+}
+
+// Each of a drawing's fields has a default, so any JSON object could pass for an empty one.
+fn drawing_in(text: Str) -> Drawing? {
+  if json.try_decode<json.Tree>(text)?.get("shapes") is none { return none }
+  json.decode_strict<Drawing>(text) catch _ { none }
 }
 
 // The paper and the limits belong to the workshop, so they carry over to a new drawing.

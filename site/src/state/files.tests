@@ -36,7 +36,8 @@ test "a file that isn't a drawing changes nothing" {
   expect tab.count(role(:dialog)) == 0 and stack(tab) == ["Seal 1"]
 }
 
-test "a file is opened if it has a list of shapes, whatever else it has or lacks" (has: [Bool; 4]) {
+test "a file is opened if it has a list of shapes, whatever else it has or lacks" {
+  has = [each(false, true), each(false, true), each(false, true), each(false, true)]
   tab = open_with([("Seal", red, block(10, 10, 40, 40))])
   parts: List<Text> = [`"shapes":[]`, `"title":"Notes"`, `"paper":{}`, `"limits":{}`]
   text = "\{{List.filled_by(4, i => i).filter(i => has[i]).map(i => parts[i]).join(",")}}"
