@@ -1,4 +1,5 @@
 import test_tabs { BrowserTab, css }
+import ../geometry/bounds { Bounds }
 import ../helpers { block }
 import ../rules/ink { blue, red }
 import ../steps { click_at, drag_along, hold_along, lies_at, open_with, paper, saved, stack }
@@ -70,4 +71,24 @@ test "putting a shape on top puts its stencil last" {
   tab.press("enter")
   expect stack(tab) == ["Low 2", "High 1"]
   expect inks_from_the_bottom(tab) == ["#2a5c96ff", "#c43a2aff"]
+}
+
+const crosshair = "Crosshair"
+
+fn press_each(tab: BrowserTab, keys: Str) {
+  for key in keys.words() { tab.press(key) }
+}
+
+test "a shape can be traced with the keyboard alone" {
+  tab = open_with([])
+  tab.press("p")
+  tab.press_in("Sharp corners", "space")
+  for _ in 0..10 {
+    if not tab.is_focused(crosshair) { tab.press("tab") }
+  }
+
+  // The crosshair starts in the middle of the paper, and goes 5 mm at a time, or 0.5 with Shift.
+  press_each(tab, "enter right right enter down shift+down enter c")
+  expect saved(tab).shapes[0].figure.bounds()
+    == Bounds { left: 2100, top: 1500, right: 2200, bottom: 1555 }
 }
