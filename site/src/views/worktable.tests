@@ -1,6 +1,6 @@
-import test_tabs { BrowserTab, css }
+import test_tabs { BrowserTab, becomes_true, css }
 import ../geometry/bounds { Bounds }
-import ../helpers { block }
+import ../helpers { block, scan }
 import ../rules/ink { blue, red }
 import ../steps { click_at, drag_along, hold_along, lies_at, open_with, paper, saved, stack }
 
@@ -91,4 +91,49 @@ test "a shape can be traced with the keyboard alone" {
   press_each(tab, "enter right right enter down shift+down enter c")
   expect saved(tab).shapes[0].figure.bounds()
     == Bounds { left: 2100, top: 1500, right: 2200, bottom: 1555 }
+}
+
+test "each tool does the same with the crosshair as with a mouse" {
+  set_time_limit(3m)
+  tool = each("Move", "Freehand", "Points", "Oval", "Wand", "Reshape or turn")
+  drawings = [false, true].map(uses_keys => {
+    tab = open_with([("Seal", red, block(210, 120, 60, 60))])
+    if tool == "Wand" {
+      tab.add_file("scan.bmp", "image/bmp", scan())
+      tab.drop_files(css(".worktable"), ["scan.bmp"])
+      expect becomes_true(5s, () => tab.is_visible(css(".picture")))
+    }
+
+    for button in ["Seal", tool] { tab.click(button) }
+    if uses_keys {
+      tab.focus(crosshair)
+      press_each(tab, match tool {
+        "Points" => "enter left left left left enter down down down down enter c"
+        "Wand" => "left left left left enter"
+        else => "enter left left left left down down down down enter"
+      })
+    } else if tool == "Points" {
+      for (x, y) in [(210, 150), (190, 150), (190, 170)] { click_at(tab, x, y) }
+      tab.press("c")
+    } else if tool == "Wand" {
+      click_at(tab, 190, 150)
+    } else {
+      drag_along(tab, [(210, 150), (190, 150), (190, 170)])
+    }
+
+    if tab.is_visible("Ask the artist…") {
+      for button in ["Ask the artist…", "The artist approves"] { tab.click(button) }
+    }
+
+    drawing = saved(tab)
+    tab.close()
+    drawing.shapes.map(shape => shape.figure.bounds())
+  })
+
+  expect drawings[0] != [block(210, 120, 60, 60).bounds()] and drawings[0].size == drawings[1].size
+  for i, a in drawings[0] {
+    b = drawings[1][i]
+    errors = [a.left - b.left, a.top - b.top, a.right - b.right, a.bottom - b.bottom]
+    expect errors.all(error => error.abs() <= 7)
+  }
 }
