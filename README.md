@@ -18,6 +18,8 @@ A first visit opens a sample, which has three weak spots to try mending. It was 
 3. **Cutting patterns.** Print them tiled over office paper, or download them as SVG files. The base sheet has the same four diamonds as every stencil, and stays under the paper.
 4. **Printing order.** This lists which ink goes through which opening, and acts the printing out.
 
+Without a pointer, Tab to the paper. The arrows then move a crosshair, and Enter clicks, or begins and ends a drag.
+
 The page keeps one drawing, so use "Save to a file" for the others. The photo isn't in that file. A draft outline or an open line of points isn't saved at all, so the browser asks before the page is left with one. The Points tool can bring back its last line.
 
 ## The rules, and how each is checked
@@ -74,7 +76,7 @@ That an outline never crosses itself is checked each time that one is made or re
 |-|-|
 | geometry/ | Points, edges, rings and figures, with exact tests of distance and overlap. The longer proofs are in its proofs/ |
 | rules/ | The drawing, the sorting, weak spots and their repairs, patterns, the wand, and the artist's answer |
-| state/ | What's open, the tool in hand, and the question to the artist |
+| state/ | What's open, the tool in hand, the pointer and the crosshair, and the question to the artist |
 | views/ | The three screens, each part with its styles and page tests |
 
 The first two have no vars or views. The page uses Stet's look, sortable, data_table, zoomable, gestures, undo, uploads, icons, dialog, toasts, tabs, menus, tooltips and shortcuts. Two parts that might have fitted are left out. extra/panes would resize the side panels, but those have to stack into one scrolling column on a phone. extra/zoomable's frame shows the patterns but not the worktable, where a drag has to trace or move a shape, so that's built on extra/gestures.

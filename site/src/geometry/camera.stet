@@ -53,6 +53,14 @@ pub fn Frame.zoom_on_middle(self, edit placement: Placement, scale: F64) {
   @follow(edit placement, Motion { x: @left + @width / 2.0, y: @top + @height / 2.0, scale })
 }
 
+// Pans no farther than it takes to have this place on the paper well inside the frame.
+pub fn Frame.bring_into_sight(self, edit placement: Placement, place: Vector) {
+  shown = Vector { x: placement.x, y: placement.y } + place / F64(per_mm) * placement.scale
+  dx = shown.x.clamp(@left + @width * 0.1, @left + @width * 0.9) - shown.x
+  dy = shown.y.clamp(@top + @height * 0.1, @top + @height * 0.9) - shown.y
+  @follow(edit placement, Motion { x: shown.x, y: shown.y, dx, dy })
+}
+
 test "the place under the pointer stays there through a zoom" {
   viewport = Viewport { frame: Frame.around(4000, 2000), width: 848.0, height: 1000.0 }
   var placement = Placement {}

@@ -27,10 +27,14 @@ type Gesture =
   | stretching(from: Vector, to: Vector)
   | pulling(grip: Grip, from: Vector, to: Vector, softness: F64)
 
+// Where a press is on the paper, and how far it may miss by.
+pub data Spot { place: Vector, reach: F64 }
+
 var pointers = gestures.Pointers.new()
 var gesture = Gesture.idle
 pub var placement = gestures.Placement {}
 
+pub live is_pressed = @pointers.count() > 0
 pub live frame = Frame.around(studio.drawing.paper.width, studio.drawing.paper.height)
 
 // The shape that's being dragged, and how far it has gone. The drawing changes only at the drop.
@@ -71,25 +75,35 @@ pub fn press(event: PointerEvent) {
   document.active_element?.blur()
 
   // A second finger turns whatever the first was doing into a pinch.
-  @gesture = if @pointers.count() > 1 or event.button == 1 { :panning } else { begin(event) }
+  @gesture = if @pointers.count() > 1 or event.button == 1 {
+    :panning
+  } else {
+    begin(spot_of(event))
+  }
 }
 
-fn begin(event: PointerEvent) -> Gesture {
-  if reshaping.draft is some(draft) { return take_hold(draft.rings, event) }
+// A key can't be held as a button is, so one press begins a drag and the next ends it.
+pub fn press_key(spot: Spot) {
+  if @gesture != :idle { return release(spot, false) }
+  @gesture = begin(spot)
+  if @gesture == :panning { release(spot, true) }
+}
+
+fn begin(spot: Spot) -> Gesture {
+  if reshaping.draft is some(draft) { return take_hold(draft.rings, spot) }
   match tracing.tool {
-    :move => pick_up(event)
-    :freehand => :stroking([on_paper(event)])
-    :oval => :stretching(on_paper(event), on_paper(event))
+    :move => pick_up(spot)
+    :freehand => :stroking([spot.on_paper()])
+    :oval => :stretching(spot.on_paper(), spot.on_paper())
     // These wait for a click, so a drag is free to pan.
     :points | :wand => :panning
   }
 }
 
-fn pick_up(event: PointerEvent) -> Gesture {
-  place = place_of(event)
-  id = studio.drawing.shape_at(place, reach_of(event))?.id
+fn pick_up(spot: Spot) -> Gesture {
+  id = studio.drawing.shape_at(spot.place, spot.reach)?.id
   select_after_typing(id)
-  if id is some(held) { :sliding(held, place, place) } else { :panning }
+  if id is some(held) { :sliding(held, spot.place, spot.place) } else { :panning }
 }
 
 // The selected shape's fields have to stay until they have reported.
@@ -100,21 +114,28 @@ action select_after_typing(id: Int?) {
   studio.select(id)
 }
 
-fn take_hold(rings: [Ring], event: PointerEvent) -> Gesture {
-  grip = grip_at(rings, place_of(event), reach_of(event) * 1.5) else return :panning
-  :pulling(grip, place_of(event), place_of(event), reach_of(event) / slack * pull_softness)
+fn take_hold(rings: [Ring], spot: Spot) -> Gesture {
+  grip = grip_at(rings, spot.place, spot.reach * 1.5) else return :panning
+  :pulling(grip, spot.place, spot.place, spot.reach / slack * pull_softness)
 }
 
 pub fn move(event: PointerEvent) {
   motion = @pointers.move(event) else return
-  (place, confined) = (place_of(event), on_paper(event))
+  if @gesture == :panning {
+    @frame.follow(edit @placement, viewport_of(event).convert(motion))
+  }
+
+  drag_to(spot_of(event), event.shift)
+}
+
+pub fn drag_to(spot: Spot, is_square: Bool) {
+  confined = spot.on_paper()
   match edit @gesture {
-    :idle => {}
-    :panning => @frame.follow(edit @placement, viewport_of(event).convert(motion))
-    :sliding(_, _, to) => to = place
-    :pulling(_, _, to, _) => to = place
+    :idle | :panning => {}
+    :sliding(_, _, to) => to = spot.place
+    :pulling(_, _, to, _) => to = spot.place
     :stroking(places) => places.push(confined)
-    :stretching(from, to) => to = if event.shift { squared(from, confined) } else { confined }
+    :stretching(from, to) => to = if is_square { squared(from, confined) } else { confined }
   }
 }
 
@@ -126,16 +147,18 @@ fn squared(from: Vector, to: Vector) -> Vector {
 
 pub fn lift(event: PointerEvent) {
   is_click = @pointers.lift(event) and event.button == 0
-  if @pointers.count() > 0 { return }
+  if @pointers.count() == 0 { release(spot_of(event), is_click) }
+}
+
+fn release(spot: Spot, is_click: Bool) {
   dropped = @slide
   match replace(edit @gesture, :idle) {
     :idle => {}
-    :panning => if is_click { click(event) }
+    :panning => if is_click { click(spot) }
     :sliding(..) => if dropped is some(Slide { id, across, down }) {
       studio.change(:move(id, across, down))
     }
-    :stroking(places) =>
-      tracing.finish(untangled(simplified(places, reach_of(event) / slack * tremor)))
+    :stroking(places) => tracing.finish(untangled(simplified(places, spot.reach / slack * tremor)))
     :stretching(from, to) => tracing.finish(oval(from, to))
     :pulling(grip, from, to, softness) => if to != from {
       reshaping.redraw(grip.pulled(to - from, softness))
@@ -143,9 +166,9 @@ pub fn lift(event: PointerEvent) {
   }
 }
 
-fn click(event: PointerEvent) {
-  if tracing.tool == :points { tracing.add_knot(on_paper(event), reach_of(event)) }
-  if tracing.tool == :wand { tracing.trace_patch(on_paper(event)) }
+fn click(spot: Spot) {
+  if tracing.tool == :points { tracing.add_knot(spot.on_paper(), spot.reach) }
+  if tracing.tool == :wand { tracing.trace_patch(spot.on_paper()) }
 }
 
 pub fn cancel(event: PointerEvent) {
@@ -166,17 +189,19 @@ pub fn turn_wheel(event: PointerEvent) {
 }
 
 pub fn zoom(scale: F64) { @frame.zoom_on_middle(edit @placement, scale) }
+pub fn keep_in_sight(place: Vector) { @frame.bring_into_sight(edit @placement, place) }
 
 fn viewport_of(event: PointerEvent) -> Viewport {
   Viewport { frame: @frame, width: event.width, height: event.height }
 }
 
-fn place_of(event: PointerEvent) -> Vector {
-  viewport_of(event).place_under(@placement, event.x, event.y)
+fn spot_of(event: PointerEvent) -> Spot {
+  viewport = viewport_of(event)
+  place = viewport.place_under(@placement, event.x, event.y)
+  Spot {
+    place,
+    reach: place.distance_to(viewport.place_under(@placement, event.x + slack, event.y)),
+  }
 }
 
-fn on_paper(event: PointerEvent) -> Vector { studio.drawing.paper.nearest(place_of(event)) }
-
-fn reach_of(event: PointerEvent) -> F64 {
-  place_of(event).distance_to(viewport_of(event).place_under(@placement, event.x + slack, event.y))
-}
+fn Spot.on_paper(self) -> Vector { studio.drawing.paper.nearest(@place) }

@@ -23,6 +23,7 @@ pub view Help(on.close) {
     </ol>
     <details>
       <summary>"Keys"</summary>
+      <p>"To work on the paper without a pointer, press Tab until a crosshair appears on it."</p>
       <shortcuts.Sheet commands={commands.all()}/>
     </details>
     <footer>

@@ -35,6 +35,10 @@
   pointer-events: none;
 }
 
+/* Only the Tab key gets here, and it's out of the way until then. */
+.crosshair-keys { position: absolute; top: 0.4rem; left: 0.4rem; max-width: 95%; height: auto; white-space: normal; pointer-events: none; }
+.crosshair-keys:not(:focus) { opacity: 0; }
+
 .invitation {
   position: absolute;
   inset: 0;

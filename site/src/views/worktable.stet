@@ -8,6 +8,7 @@ import ../geometry/point { mm }
 import ../rules/neighbors { neighbors_of }
 import ../rules/shape { Shape }
 import ../state/backdrop
+import ../state/crosshair
 import ../state/pointing
 import ../state/reshaping
 import ../state/studio
@@ -61,6 +62,7 @@ pub view Worktable() {
           <Selection shape={as_dragged(shape)}/>
         }
         <Sketch/>
+        if crosshair.is_in_use { <Crosshair arm={@letter_size}/> }
       </g>
     </svg>
     if studio.drawing.shapes.is_empty() and backdrop.picture is none and tracing.tool == :move {
@@ -68,6 +70,16 @@ pub view Worktable() {
         "Drop a photo of the artist's drawing here, or pick a tool and start tracing."
       </p>
     }
+    <button
+      class="crosshair-keys small"
+      aria-label="Crosshair"
+      on.focus={crosshair.take_up()}
+      on.blur={crosshair.put_down()}
+      on.keydown={crosshair.steer(event)}
+      on.click={crosshair.press()}
+    >
+      "Arrows move the crosshair, finely with Shift. Enter clicks, or begins and ends a drag."
+    </button>
     <Buttons
       can_zoom_in={@place.scale < most_zoom}
       can_zoom_out={@place.scale > 1.0}
@@ -125,6 +137,14 @@ view Sketch() {
   }
   <path class="dots" d={path.of_dots(@dots)}/>
   <path class="dots first" d={path.of_dots(@dots.first_items(1))}/>
+}
+
+view Crosshair(arm: F64) {
+  (x, y) = (in_mm(crosshair.place.x), in_mm(crosshair.place.y))
+  lines = "M{x - arm} {y}H{x + arm}M{x} {y - arm}V{y + arm}"
+
+  <path class="halo" d={lines}/>
+  <path class="measure crosshair" d={lines}/>
 }
 
 view Measure(gap: Gap) {

@@ -73,8 +73,6 @@ test "putting a shape on top puts its stencil last" {
   expect inks_from_the_bottom(tab) == ["#2a5c96ff", "#c43a2aff"]
 }
 
-const crosshair = "Crosshair"
-
 fn press_each(tab: BrowserTab, keys: Str) {
   for key in keys.words() { tab.press(key) }
 }
@@ -84,7 +82,7 @@ test "a shape can be traced with the keyboard alone" {
   tab.press("p")
   tab.press_in("Sharp corners", "space")
   for _ in 0..10 {
-    if not tab.is_focused(crosshair) { tab.press("tab") }
+    if not tab.is_focused("Crosshair") { tab.press("tab") }
   }
 
   // The crosshair starts in the middle of the paper, and goes 5 mm at a time, or 0.5 with Shift.
@@ -106,7 +104,7 @@ test "each tool does the same with the crosshair as with a mouse" {
 
     for button in ["Seal", tool] { tab.click(button) }
     if uses_keys {
-      tab.focus(crosshair)
+      tab.focus("Crosshair")
       press_each(tab, match tool {
         "Points" => "enter left left left left enter down down down down enter c"
         "Wand" => "left left left left enter"
@@ -136,4 +134,25 @@ test "each tool does the same with the crosshair as with a mouse" {
     errors = [a.left - b.left, a.top - b.top, a.right - b.right, a.bottom - b.bottom]
     expect errors.all(error => error.abs() <= 7)
   }
+}
+
+test "the table follows the crosshair when it's zoomed in, and the arrows nudge no shape" {
+  tab = open_pair()
+  for button in ["Seal", "Zoom in"] { tab.click(button) }
+  tab.focus("Crosshair")
+
+  // At twice the size, each press goes 2.5 mm, so this ends 85 mm from the left.
+  for _ in 0..50 { tab.press("left") }
+  (table, cross) = (tab.bounding_box(paper), tab.bounding_box(css(".crosshair")))
+  middle = cross.x + cross.width / 2.0
+  sheet = tab.bounding_box(css(".worktable .paper"))
+  expect table.x < middle and middle.is_near(sheet.x + sheet.width * 85.0 / 420.0, 1.0)
+  expect tab.is_disabled("Undo")
+}
+
+test "a mouse that takes over from the crosshair still drags" {
+  tab = open_pair()
+  tab.focus("Crosshair")
+  drag_along(tab, [(70, 70), (100, 70)])
+  expect lies_at(saved(tab).shapes[0].figure, 80, 50, 120, 90)
 }
