@@ -37,6 +37,7 @@ claim before studio.open(next) {
 // Whatever saves a drawing, even Undo, has to show `studio.save` an approval for any outline that's
 // different, and that too has to come from the artist.
 claim before studio.save(_, approved) { approved is none or approval.ask_artist returned approved }
+claim never uses studio.save except [studio.replace, studio.retrace]
 claim never uses Storage.set except [studio.save, backdrop.place, Storage.set_file]
 
 view Page() {

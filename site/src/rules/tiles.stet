@@ -29,7 +29,7 @@ spec fn is_on_a_page(tiles: [Tile], page: PageSize, x: Int, y: Int) -> Bool {
 }
 
 pub fn tiles_for(paper: Paper, page: PageSize) -> List<Tile> {
-  claim covers(result, page, sheet_width(paper), sheet_height(paper))
+  claim covers(result, page, paper.width + 2 * border, paper.height + 2 * border)
 
   // A page's row and column say where it goes, so pages that are side by side meet at their joins.
   claim every tile in result {
