@@ -48,3 +48,15 @@ pub fn lies_at(figure: Figure, left: Int, top: Int, right: Int, bottom: Int) -> 
   pairs = [(bounds.left, left), (bounds.top, top), (bounds.right, right), (bounds.bottom, bottom)]
   pairs.all(((tenths, wanted)) => (tenths - wanted * 10).abs() <= 7)
 }
+
+// What's in one group of an SVG file, which is "cut" or "notes".
+pub fn group_in(file: Str, id: Str) -> Text {
+  (file.cut_text("<g id=\"{id}\"").1 else panic("the file has no {id}")).cut_text("</g>").0
+}
+
+// The data of each path in some SVG.
+pub fn paths_in(svg: Str) -> List<Text> {
+  svg.split_text(` d="`).list()[1..].map(rest => Text(rest.cut('"').0))
+}
+
+pub fn lines_to_cut(file: Str) -> List<Text> { paths_in(group_in(file, "cut")) }

@@ -1,7 +1,7 @@
 import test_tabs { BrowserTab, css, open_tab }
-import ../helpers { block, frame }
-import ../rules/ink { blue, red }
-import ../steps { enter, open_with, saved }
+import ../helpers { block, figure_of, frame, square }
+import ../rules/ink { black, blue, red }
+import ../steps { enter, group_in, open_with, paths_in, saved }
 
 with test_tabs
 
@@ -67,4 +67,41 @@ test "the arrow keys go between the screens without moving the selected shape" {
   expect tab.is_visible("This pattern")
   tab.press("left")
   expect tab.is_visible("Name of the shape") and tab.is_disabled("Undo")
+}
+
+// These are the files of `open_sea`, with nothing about weak spots in them.
+const plain_sea: [u8] = embed "golden/sea.svg"
+const plain_eye: [u8] = embed "golden/eye.svg"
+const plain_base: [u8] = embed "golden/base.svg"
+
+fn open_sea() -> BrowserTab {
+  open_with([
+    ("Sea", blue, block(50, 50, 200, 150)),
+    ("Eye", black, figure_of([square(100, 100, 40, 40), square(110, 110, 20, 20)])),
+  ])
+}
+
+test "a stencil that isn't in view is warned of, on the screen and in its file" {
+  tab = open_sea()
+  tab.click("Cutting patterns")
+  tab.click(each("Stencil 1", "Base sheet"))
+  expect tab.texts(css(".alert li")) == ["Stencil 2 still has 1 weak spot."]
+
+  tab.click("All patterns")
+  [sea, eye, base] = tab.downloads() else panic("there are three files")
+  expect sea.body == plain_sea and base.body == plain_base
+  expect group_in(eye.text(), "cut") == group_in(plain_eye.utf8_lossy(), "cut")
+  notes = group_in(eye.text(), "notes")
+  expect paths_in(notes).has("M110 130L130 130L130 110L110 110Z") and notes.contains(">A</text>")
+  expect notes.contains("This stencil still has 1 weak spot.")
+}
+
+test "once the weak spot is mended, nothing speaks of it" {
+  tab = open_sea()
+  for button in ["Fill in A", "The artist approves", "Stencil 2", "All patterns"] {
+    tab.click(button)
+  }
+
+  expect tab.count(css(".alert")) == 0 and not tab.screen().contains("weak spot")
+  expect tab.downloads().map(file => file.text().contains("weak spot")) == [false, false, false]
 }

@@ -2,7 +2,7 @@ import test_tabs { BrowserTab, css, open_tab }
 import ../geometry/path
 import ../helpers { block, frame }
 import ../rules/ink { blue, red }
-import ../steps { enter, open_with, saved }
+import ../steps { enter, lines_to_cut, open_with, saved }
 
 with test_tabs
 
@@ -152,9 +152,4 @@ fn openings(tab: BrowserTab, pattern: Str) -> List<Text> {
   List.filled_by(tab.count(css("{pattern} .opening")), i => {
     tab.attribute(css("{pattern} .opening:nth-child({i + 3})"), "d") else ""
   })
-}
-
-fn lines_to_cut(file: Str) -> List<Text> {
-  group = (file.cut_text(`<g id="cut"`).1 else "").cut_text("</g>").0
-  group.split_text(` d="`).list()[1..].map(rest => Text(rest.cut('"').0))
 }
