@@ -1,7 +1,9 @@
-import test_tabs { BrowserTab, css, open_tab }
-import ../helpers { block, figure_of, frame, square }
+import random
+import test_tabs { BrowserTab, css, open_tab, wait }
+import ../geometry/path
+import ../helpers { block, figure_of, frame, slotted, square }
 import ../rules/ink { black, blue, red }
-import ../steps { enter, group_in, open_with, paths_in, saved }
+import ../steps { enter, group_in, lines_to_cut, open_with, paths_in, saved, stack }
 
 with test_tabs
 
@@ -104,4 +106,74 @@ test "once the weak spot is mended, nothing speaks of it" {
 
   expect tab.count(css(".alert")) == 0 and not tab.screen().contains("weak spot")
   expect tab.downloads().map(file => file.text().contains("weak spot")) == [false, false, false]
+}
+
+// Shapes with no weak spot, a center, a strip, or nine centers, which overlap at random.
+fn open_crowd(seed: Int) -> BrowserTab {
+  var rng = random.new(seed)
+  centers = List.filled_by(9, i => square(10 + i % 3 * 15, 10 + i / 3 * 15, 5, 5))
+  kinds = [
+    block(0, 0, 60, 60),
+    frame(0, 0),
+    slotted(2, 40),
+    figure_of([square(0, 0, 60, 60)] + centers),
+  ]
+
+  names = List.filled_by(2 * seed, i => "S{i}")
+  open_with(names.map(name => {
+    figure = kinds[rng.below(4)].slid(rng.below(3500), rng.below(2300))
+    (name[..], [black, blue, red][rng.below(3)], figure)
+  }))
+}
+
+data Spot { stencil: Text, letter: Text, mark: Text }
+
+// Reads each weak spot from the Layout screen. The titles in its list end with the shape's name.
+fn spots_on_layout(tab: BrowserTab) -> List<Spot> {
+  letters = tab.texts(css(".weak-spot .letter"))
+  titles = tab.texts(css(".weak-spot strong"))
+  rows = stack(tab)
+  List.filled_by(letters.size, i => {
+    name = titles[i].cut_last(' ').1 else ""
+    number = rows.filter_map(row => row.strip_prefix("{name} "))[0]
+    drawn = ".worktable g:nth-child({i + 1} of g:has(> .warning-mark))"
+    Spot {
+      stencil: "Stencil {number}",
+      letter: letters[i],
+      mark: tab.attribute(css("{drawn} path"), "d") else "",
+    }
+  })
+}
+
+test "each weak spot on Layout is counted on the cutting screen, and marked in just its own file" {
+  set_time_limit(3m)
+  tab = open_crowd(each(0..7))
+  spots = spots_on_layout(tab)
+  tab.click("Cutting patterns")
+  tab.click("All patterns")
+  wait(2s)
+
+  var warnings = List<Text>(), openings = List<Text>()
+  for file in tab.downloads() {
+    own = spots.filter(spot => file.name == "{spot.stencil}.svg")
+    count = "still has {own.size.with_noun("weak spot", "weak spots")}."
+    notes = group_in(file.text(), "notes")
+
+    // The paper's edge and the ruler come first, and the sheet's edge and its diamonds.
+    expect paths_in(notes)[2..] == own.map(spot => spot.mark)
+    openings.extend(lines_to_cut(file.text())[2..])
+    expect spots.filter(spot => notes.contains(">{spot.letter}</text>")) == own
+    if own.is_empty() {
+      expect not file.text().contains("weak")
+    } else {
+      expect notes.contains(">This stencil {count}<")
+      warnings.push("{own[0].stencil} {count}")
+    }
+  }
+
+  expect openings.sorted() == saved(tab).shapes.map(shape => path.of_figure(shape.figure)).sorted()
+  for i in 0..tab.downloads().size {
+    tab.click(css(".cards button:nth-child({i + 1})"))
+    expect tab.texts(css(".alert li")) == warnings
+  }
 }
