@@ -12,7 +12,6 @@ It's written in Stet, whose pages are experimental. It has only been tried in Ch
 ## Questions for the owner
 
 - **Should opening a file need the artist's approval?** A file comes with its own outlines, even if it's an old copy of the drawing that's open. Deleting a shape and tracing it afresh isn't asked about either.
-- **Should a pattern with weak spots be held back?** It can be printed or downloaded. They're marked on the screen and on printed pages, but not in the SVG files, and "All patterns" only warns about the stencil that's in view.
 - **Is a longer search worth a wait?** The search runs at every change, so it's brief. On random drawings of up to 120 shapes, a search 100 times as long found nothing better. With one ink on each stencil, or 250 shapes, it often saved 1 to 3 stencils.
 - **Is the rule for a fragile strip right for your sheet?** It's under "Where the brief was silent", and hasn't been tried with a knife.
 - **Should a freehand line that crosses itself be refused?** It keeps just its larger loop, since a hand seldom stops where it began, so a fish that's drawn as a figure 8 loses its tail.
@@ -24,7 +23,7 @@ A first visit opens a sample, which has three weak spots to try mending. It was 
 
 1. **Layout.** Add a photo of the drawing, and trace each shape freehand, by points, as an oval, or with one click of the wand. Give it an ink, drag it into place, and drag the list to say which lie on top. The stencils follow as you go, and a selected shape says why it can't share one with each of its neighbors.
 2. **Weak spots.** A loose center can be bridged or filled in, and a fragile strip widened. Each change is shown before and after, for the artist to approve.
-3. **Cutting patterns.** Print them tiled over office paper, or download them as SVG files. The base sheet has the same four diamonds as every stencil, and stays under the paper.
+3. **Cutting patterns.** Print them tiled over office paper, or download them as SVG files. None is held back, but the screen names each stencil that still has weak spots, and its file counts and marks them among its notes. The base sheet has the same four diamonds as every stencil, and stays under the paper.
 4. **Printing order.** This lists which ink goes through which opening, and acts the printing out.
 
 Without a pointer, Tab to the paper. The arrows then move a crosshair, and Enter clicks, or begins and ends a drag.
@@ -61,6 +60,7 @@ These are only tested:
 
 - **That the stencils are few.** The search is compared with trying every way, on seven rectangles, and on ten shapes with any relations between them. It has a budget, and if that runs out the page says "the fewest that were found", which may be several more than are needed. The tests cut it short at many points, to see that it only says "the fewest that the rules allow" when that's so.
 - **Finding weak spots.** On random slanted and curved outlines, fragile strips are compared with a plain ruler that's tried between points all along the outline, and raising the limit never hides one.
+- **Warning of them.** On random drawings, each weak spot on the Layout screen is counted on the cutting screen, whichever pattern is in view, and is marked and lettered in just its own stencil's file. The lines to cut are the same with a warning as without.
 - **The proposed repairs.** On those outlines, each mends its own weak spot, and only filling in adds ink. Often there's no room to widen a strip, and the page says so.
 - **Tracing,** and all that the page shows. The wand is compared with a plain flood of the pixels, on random pictures at many sizes and crops.
 

@@ -3,6 +3,7 @@ import ../geometry/figure { Figure }
 import ../geometry/point { Vector }
 import ./bridges { filled, ways_to_bridge }
 import ./drawing { Drawing }
+import ./pattern { Pattern }
 import ./shape { Alteration, Proposal }
 import ./weak_spots { Weakness, narrowest, weaknesses }
 import ./widening { widened }
@@ -23,6 +24,11 @@ pub fn findings_in(drawing: Drawing) -> List<Finding> {
   }
 
   findings
+}
+
+// The weak spots of one stencil, which keep the letters that they have in the whole drawing.
+pub fn findings_on(sheet: Pattern, findings: [Finding]) -> List<Finding> {
+  findings.filter(finding => sheet.has(finding.shape_id))
 }
 
 // Weak spots are lettered A to Z, and then A2 and so on, since stencils and openings have numbers.

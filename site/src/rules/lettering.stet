@@ -2,6 +2,7 @@
 import ../geometry/figure { Figure }
 import ../geometry/path { in_mm }
 import ../geometry/point { Vector, mm }
+import ./findings { Finding }
 import ./pattern { Pattern, border }
 
 // Text that's centered on a place. All three numbers are millimeters.
@@ -32,6 +33,22 @@ fn caption(sheet: Pattern, title: Str, stencil_count: Int) -> Label {
   // A letter is about 0.6 of its height wide.
   size = min(7.0, width / 0.6 / F64(text.char_count()))
   Label { text, x: width / 2.0, y: in_mm(F64(-border / 2)), size }
+}
+
+// A weak spot's letter goes above it and to the right.
+pub fn letter_for(finding: Finding, size: F64) -> Label {
+  place = finding.place()
+  Label { text: finding.letter(), x: in_mm(place.x) + size * 0.6, y: in_mm(place.y) - size, size }
+}
+
+// This goes above the caption.
+pub fn warning_for(sheet: Pattern, weak_spots: Int) -> Label {
+  Label {
+    text: "This stencil still has {weak_spots.with_noun("weak spot", "weak spots")}.",
+    x: in_mm(F64(sheet.paper.width)) / 2.0,
+    y: in_mm(F64(-border * 4 / 5)),
+    size: 5.0,
+  }
 }
 
 // The ruler shows that a printout is at full size. It's in the bottom border, short of the mark.

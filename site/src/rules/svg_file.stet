@@ -3,16 +3,19 @@
 import markup
 import ../geometry/path
 import ../geometry/point { mm }
-import ./lettering { labels_for, ruler_path }
+import ./findings { Finding }
+import ./lettering { Label, labels_for, letter_for, ruler_path, warning_for }
 import ./pattern {
   Pattern, marks_path, paper_path, sheet_box, sheet_height, sheet_path, sheet_width,
 }
+
+const caution = "#d81b7a"
 
 pub fn file_name(sheet: Pattern, title: Str) -> Text {
   if title.is_empty() { "{sheet.name()}.svg" } else { "{title} - {sheet.name()}.svg" }
 }
 
-pub fn contents(sheet: Pattern, title: Str, stencil_count: Int) -> Text {
+pub fn contents(sheet: Pattern, title: Str, stencil_count: Int, weak_spots: [Finding]) -> Text {
   var openings = List<Html>(), notes = List<Html>()
   for shape in sheet.shapes {
     openings.push("""
@@ -25,6 +28,9 @@ pub fn contents(sheet: Pattern, title: Str, stencil_count: Int) -> Text {
       <text x="{label.x}" y="{label.y}" font-size="{label.size}">{label.text}</text>
       """)
   }
+
+  if not weak_spots.is_empty() { notes.push(in_bold(warning_for(sheet, weak_spots.size))) }
+  for finding in weak_spots { notes.extend([mark(finding), in_bold(letter_for(finding, 5.0))]) }
 
   paper = sheet.paper
   file: Html = """
@@ -43,4 +49,22 @@ pub fn contents(sheet: Pattern, title: Str, stencil_count: Int) -> Text {
     """
 
   file.xml()
+}
+
+// The notes lie over the lines to cut, which have to show through this.
+fn mark(finding: Finding) -> Html {
+  course = match finding.weakness {
+    :loose_center(center) => path.of_rings([center])
+    :fragile_strip(narrows) => path.of_gaps(narrows.map(narrow => narrow.gap))
+  }
+
+  """
+    <path d="{course}" fill="{caution}" stroke="{caution}" stroke-width="1" stroke-linecap="round" stroke-linejoin="round" opacity="0.35"/>
+    """
+}
+
+fn in_bold(label: Label) -> Html {
+  """
+    <text x="{label.x}" y="{label.y}" font-size="{label.size}" font-weight="bold" fill="{caution}">{label.text}</text>
+    """
 }

@@ -5,6 +5,7 @@
 .pattern { width: 100%; height: 100%; padding: 1rem; }
 .pattern :global(.cuts path) { stroke-width: 1px; vector-effect: non-scaling-stroke; }
 section > p { margin: 0; }
+.alert ul { margin: 0; padding: 0; list-style: none; }
 .openings { font-size: 0.82rem; }
 .openings :global(:is(td, th)) { height: auto; padding: 0.3rem 0.4rem; }
 

@@ -4,6 +4,7 @@ import icons { Icon }
 import extra/data_table
 import extra/zoomable { Zoomable }
 import ../geometry/point { mm }
+import ../rules/findings { findings_on }
 import ../rules/pattern { Pattern, sheet_box, sheet_height, sheet_path, sheet_width }
 import ../rules/svg_file
 import ../state/screens
@@ -40,6 +41,7 @@ pub view CuttingScreen() {
     </div>
     <aside class="panel sections">
       <About sheet={sheet}/>
+      if not studio.findings.is_empty() { <WeakStencils/> }
       <PrintOptions/>
       <Downloads sheet={sheet}/>
       if not sheet.is_base() { <Openings sheet={sheet}/> }
@@ -48,8 +50,6 @@ pub view CuttingScreen() {
 }
 
 view About(sheet: Pattern) {
-  live weak_spots = studio.findings.count(finding => sheet.has(finding.shape_id))
-
   <section aria-label="This pattern">
     <hgroup>
       <h2>{sheet.name()}</h2>
@@ -57,19 +57,31 @@ view About(sheet: Pattern) {
         "It takes a sheet of {mm(sheet_width(sheet.paper))} × {mm(sheet_height(sheet.paper))} mm."
       </p>
     </hgroup>
-    if @weak_spots > 0 {
-      <p class="alert warning">
-        <span>
-          "This stencil still has {@weak_spots.with_noun("weak spot", "weak spots")}. "
-          <button class="link" on.click={screens.show(:layout)}>"Go and mend"</button>
-        </span>
-      </p>
-    }
     if sheet.is_base() {
       <p>
         "Tape this to the table, and lay the paper inside the dashed line. Each stencil's four diamonds then go over the ones here."
       </p>
     }
+  </section>
+}
+
+// All the patterns can be printed or downloaded from here, so this isn't just about the one in
+// view.
+view WeakStencils() {
+  <section aria-label="Weak stencils">
+    <div class="alert warning">
+      <div>
+        <ul>
+          for sheet in studio.patterns {
+            count = findings_on(sheet, studio.findings).size
+            if count > 0 {
+              <li>"{sheet.name()} still has {count.with_noun("weak spot", "weak spots")}."</li>
+            }
+          }
+        </ul>
+        <button class="link" on.click={screens.show(:layout)}>"Go and mend"</button>
+      </div>
+    </div>
   </section>
 }
 
@@ -118,6 +130,7 @@ view Downloads(sheet: Pattern) {
 
 fn download(sheet: Pattern) {
   title = studio.drawing.title
-  contents = svg_file.contents(sheet, title, studio.patterns.size)
+  weak_spots = findings_on(sheet, studio.findings)
+  contents = svg_file.contents(sheet, title, studio.patterns.size, weak_spots)
   Files.download(Files.from_bytes(svg_file.file_name(sheet, title), "image/svg+xml", contents))
 }

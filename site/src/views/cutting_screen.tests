@@ -38,7 +38,7 @@ test "each pattern has its own openings, and the same marks" {
     tab.click(name)
     expect tab.attribute(css(".pattern .alignment"), "d") == marks
     expect tab.count(css(".pattern .opening")) == openings
-    expect tab.count(css(".pattern .loose")) == warnings and tab.count(css(".alert")) == warnings
+    expect tab.count(css(".pattern .loose")) == warnings and tab.count(css(".alert")) == 1
   }
 }
 

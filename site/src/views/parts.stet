@@ -5,6 +5,7 @@ import ../geometry/path
 import ../geometry/point { mm }
 import ../rules/findings { Finding }
 import ../rules/ink { Ink }
+import ../rules/lettering { Label, letter_for }
 import ../rules/pattern { Pattern, marks_path, sheet_box, sheet_path }
 import ../rules/shape { Shape }
 
@@ -60,7 +61,7 @@ pub view StencilCard(sheet: Pattern, ...button) {
 
 // Marks a weak spot on a drawing or a pattern. `size` is the height of its letter, in millimeters.
 pub view Warning(finding: Finding, size: F64) {
-  (x, y) = (path.in_mm(finding.place().x) + size * 0.6, path.in_mm(finding.place().y) - size)
+  Label { text, x, y, .. } = letter_for(finding, size)
 
   <g class="warning-mark">
     match finding.weakness {
@@ -72,7 +73,7 @@ pub view Warning(finding: Finding, size: F64) {
     }
     <g class="tag">
       <circle cx={x} cy={y} r={size * 0.8}/>
-      <text x={x} y={y} font-size={size}>{finding.letter()}</text>
+      <text x={x} y={y} font-size={size}>{text}</text>
     </g>
   </g>
 }

@@ -1,4 +1,5 @@
 import ../geometry/path
+import ../rules/findings { findings_on }
 import ../rules/lettering { labels_for, ruler_path }
 import ../rules/pattern { Pattern, marks_path, paper_path, sheet_path }
 import ../state/studio
@@ -14,9 +15,7 @@ pub view PatternArt(sheet: Pattern) {
   </g>
 
   // These go underneath, so that they hide no line that has to be cut.
-  for finding in studio.findings {
-    if sheet.has(finding.shape_id) { <Warning finding={finding} size={5.0}/> }
-  }
+  for finding in findings_on(sheet, studio.findings) { <Warning finding={finding} size={5.0}/> }
   <g
     class="cuts"
     fill="none"
