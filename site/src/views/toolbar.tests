@@ -1,5 +1,5 @@
 import test_tabs { BrowserTab, css, role }
-import ../helpers { block }
+import ../helpers { at, block }
 import ../rules/ink { blue, red }
 import ../steps { click_at, drag_along, hold_along, lies_at, open_with, saved, stack }
 
@@ -81,4 +81,50 @@ test "a line of points can be had back after its center is refused" {
   }
 
   expect saved(tab).shapes[0].figure.centers().map(center => center.size) == [3]
+}
+
+const crosses_itself = "That line crosses itself. Trace each loop on its own."
+
+test "a fish that's drawn as a figure 8 is refused, as a shape or as a center" {
+  is_center = each(false, true)
+  tab = open_with(if is_center { [("Sea", blue, block(50, 50, 300, 200))] } else { [] })
+  before = saved(tab)
+  for button in if is_center { ["Sea", "Trace a center"] } else { ["Move", "Freehand"] } {
+    tab.click(button)
+  }
+
+  drag_along(tab, [(100, 150), (150, 110), (250, 190), (250, 110), (150, 190), (100, 150)])
+  expect tab.texts(css(".toast")) == [crosses_itself] and tab.count(role(:dialog)) == 0
+  expect saved(tab) == before and tab.is_disabled("Undo")
+}
+
+// Goes round a square of 100 mm, and round a smaller one at its corner.
+fn trace_with_loop(side: Int) -> BrowserTab {
+  tab = open_with([])
+  tab.click("Freehand")
+  (left, bottom) = (100 - side, 200 + side)
+  drag_along(tab, [
+    (100, 100),
+    (200, 100),
+    (200, 200),
+    (left, 200),
+    (left, bottom),
+    (100, bottom),
+    (100, 100),
+  ])
+  tab
+}
+
+test "a loop of 4% is dropped without a word, and the rest is kept whole" {
+  tab = trace_with_loop(20)
+  [shape] = saved(tab).shapes else panic("there's one shape")
+  expect lies_at(shape.figure, 100, 100, 200, 200) and tab.count(css(".toast")) == 0
+  expect [at(102, 102), at(198, 102), at(198, 198), at(102, 198)].all(
+    corner => shape.figure.covers(corner)
+  )
+}
+
+test "a loop of 9% has the line refused" {
+  tab = trace_with_loop(30)
+  expect tab.texts(css(".toast")) == [crosses_itself] and stack(tab).is_empty()
 }
