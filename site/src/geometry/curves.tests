@@ -1,7 +1,9 @@
+import random
 import ../helpers { at, line, square }
 import ./bounds { Bounds }
 import ./figure { Figure }
 import ./point { Point }
+import ./ring { encloses }
 
 test "corners are joined by straight lines" {
   knots = square(10, 10, 30, 20).map(point => Knot { place: point.vector(), is_corner: true })
@@ -29,4 +31,56 @@ type Small = Int where 0 <= it <= 20
 test "any scribble is untangled into a figure, or into nothing" (scribble: [(Small, Small)]) {
   drawn = untangled(scribble.map(((x, y)) => Point { x, y }))
   expect Figure.of([drawn]) is not none or twice_area(drawn) == 0
+}
+
+// A row of diamonds that meet tip to tip, drawn as one line that crosses itself between each two.
+// Each has an area of twice its reach squared.
+fn diamonds(reaches: [Int]) -> Ring {
+  var out: Ring = [Point { x: 0, y: 1000 }], back: Ring = [], x = 0
+  for i, reach in reaches {
+    rise = if i % 2 == 0 { reach } else { -reach }
+    out.push(Point { x: x + reach, y: 1000 + rise })
+    back.push(Point { x: x + reach, y: 1000 - rise })
+    x += 2 * reach
+  }
+
+  out + [Point { x, y: 1000 }] + back.reversed()
+}
+
+test "the loops that are dropped may come to just a twentieth of the one that's kept" {
+  (at_limit, over): (Ring?, Ring?) =
+    (untangled(diamonds([200, 1000, 100])), untangled(diamonds([200, 1000, 101])))
+  expect at_limit is not none and over is none
+}
+
+test "a row of loops gives its largest or is refused, wherever the line starts" (seed: u64) {
+  var rng = random.new(seed)
+  var reaches =
+    List.filled_by(rng.below(6), _ => 1 + rng.below(if rng.chance(0.9) { 180 } else { 800 }))
+  others = reaches.sum(reach => reach * reach)
+  reaches.insert(rng.below(reaches.size + 1), 800)
+  row = if rng.chance(0.5) { diamonds(reaches) } else { diamonds(reaches).reversed() }
+  start = rng.below(row.size)
+
+  kept: Ring? = untangled(row[start..].list() + row[..start].list())
+  expect (kept is none) == (20 * others > 800 * 800)
+  if kept is some(ring) { expect twice_area(ring).abs() == 4 * 800 * 800 }
+}
+
+test "a line that's kept has nearly all that it went round, and little else" (seed: u64) {
+  var rng = random.new(seed)
+  var stroke = square(20, 20, 60, 60)
+  for _ in 0..1 + rng.below(8) {
+    i = rng.below(stroke.size)
+    stray = Vector { x: 300.0 * rng.float() }.turned(360.0 * rng.float())
+    stroke.insert(i + rng.below(2), (stroke[i].vector() + stray).nearest_point())
+  }
+
+  kept: Ring? = untangled(stroke)
+  if kept is some(ring) {
+    // These are about 1 mm apart, so counting them may be out by a hundredth of the area.
+    points = List.filled_by(120 * 120, i => Point { x: i % 120 * 11, y: i / 120 * 11 })
+    wrong = points.count(point => encloses(ring, point) != encloses(stroke, point))
+    expect 100 * wrong <= (5 + 1) * points.count(point => encloses(ring, point))
+  }
 }
