@@ -14,7 +14,6 @@ It's written in Stet, whose pages are experimental. It has only been tried in Ch
 - **Should opening a file need the artist's approval?** A file comes with its own outlines, even if it's an old copy of the drawing that's open. Deleting a shape and tracing it afresh isn't asked about either.
 - **Is a longer search worth a wait?** The search runs at every change, so it's brief. On random drawings of up to 120 shapes, a search 100 times as long found nothing better. With one ink on each stencil, or 250 shapes, it often saved 1 to 3 stencils.
 - **Is the rule for a fragile strip right for your sheet?** It's under "Where the brief was silent", and hasn't been tried with a knife.
-- **Should a freehand line that crosses itself be refused?** It keeps just its larger loop, since a hand seldom stops where it began, so a fish that's drawn as a figure 8 loses its tail.
 - **Is the browser's storage enough?** A browser that's killed can lose its last minute of changes. If the saved drawing can't be read, the sample opens without a word, and the old text is only kept in storage, as "drawing.unread". Files are the safe copy.
 
 ## Using it
@@ -62,7 +61,7 @@ These are only tested:
 - **Finding weak spots.** On random slanted and curved outlines, fragile strips are compared with a plain ruler that's tried between points all along the outline, and raising the limit never hides one.
 - **Warning of them.** On random drawings, each weak spot on the Layout screen is counted on the cutting screen, whichever pattern is in view, and is marked and lettered in just its own stencil's file. The lines to cut are the same with a warning as without.
 - **The proposed repairs.** On those outlines, each mends its own weak spot, and only filling in adds ink. Often there's no room to widen a strip, and the page says so.
-- **Tracing,** and all that the page shows. The wand is compared with a plain flood of the pixels, on random pictures at many sizes and crops.
+- **Tracing,** and all that the page shows. Freehand lines are tried on rows of loops whose areas are known. The wand is compared with a plain flood of the pixels, on random pictures at many sizes and crops.
 
 That an outline never crosses itself is checked each time that one is made or read. That check is tested against trying every pair of edges.
 
@@ -73,6 +72,7 @@ That an outline never crosses itself is checked each time that one is made or re
 - The stack only orders shapes that overlap. Others are printed in whatever order saves stencils.
 - Two inks are one color only if their names and mixes both agree.
 - Every notch narrows to nothing at its tip, so a narrow place is only fragile if the way round the outline from one side to the other is over four times its width, and over 4 mm. Strips are measured straight across, every 0.5 mm, so one whose way round is less than five and a quarter times its width, or 5.25 mm, may be missed.
+- A freehand line is closed by joining its ends. If it then crosses itself, it keeps its largest loop, since a hand overshoots. But if the other loops come to more than a twentieth of that one's area, the line is refused, whether it's for a shape or a center.
 - The wand traces the part of a patch that's on the paper, and ignores flecks under 2 mm square. If the picture is too fine for the paper's grid, the patch is drawn a little bolder.
 - Turning, resizing, flipping and tracing a center all count as altering an outline. Moving doesn't. Undoing or redoing an alteration is one too.
 - The page can't tell who presses "The artist approves".

@@ -2,8 +2,9 @@
 import math { pi }
 import ./bounds { nearby_pairs }
 import ./edge { Edge }
-import ./point { Vector }
-import ./ring { Ring, edges_of, twice_area, without_repeats }
+import ./figure { gap_between }
+import ./point { Point, Vector }
+import ./ring { Ring, edge_at, edges_of, twice_area, without_repeats }
 
 // A curve is drawn as straight pieces that stray no farther than this from it.
 const smoothness = 1.0
@@ -74,22 +75,43 @@ pub fn simplified(places: [Vector], tolerance: F64) -> Ring {
   without_repeats(line)
 }
 
-// A hand seldom stops just where it began. Wherever the line crosses itself, this keeps the larger
-// of the two loops.
-pub fn untangled(tangled: Ring) -> Ring {
-  var line = without_repeats(tangled)
-  while first_crossing(line) is some((i, j)) {
-    inner = line[i + 1..=j].list()
-    outer = line[..=i].list() + line[j + 1..].list()
-    line =
-      without_repeats(if twice_area(inner).abs() > twice_area(outer).abs() { inner } else { outer })
+// A hand seldom stops just where it began, so a line that crosses itself keeps its largest loop.
+// Returns none if the others come to more than a twentieth of that, since they were then meant.
+pub fn untangled(tangled: Ring) -> Ring? {
+  var loops = loops_of(tangled)
+  loops.sort_by(line => twice_area(line).abs())
+  kept = loops.pop() else panic("a line is at least one loop")
+  dropped = loops.sum(line => twice_area(line).abs())
+  if 20 * dropped > twice_area(kept).abs() { none } else { kept }
+}
+
+// Splits a line where it meets itself, until no part does. A part always has fewer points.
+fn loops_of(tangled: Ring) -> List<Ring> {
+  var loops = List<Ring>(), waiting: List<Ring> = [tangled]
+  while waiting.pop() is some(part) {
+    line = without_repeats(part)
+    if first_crossing(line) is some((i, j)) {
+      meeting = meeting_of(edge_at(line, i), edge_at(line, j))
+      waiting.push(line[i + 1..=j].list() + [meeting])
+      waiting.push(line[..=i].list() + [meeting] + line[j + 1..].list())
+    } else {
+      loops.push(line)
+    }
   }
 
-  line
+  loops
 }
 
 fn first_crossing(line: Ring) -> (Int, Int)? {
   edges = edges_of(line)
   nearby_pairs(edges, 0)
     .first_where(((i, j)) => 1 < j - i < edges.size - 1 and edges[i].touches(edges[j]))
+}
+
+// The edges have to touch. If they lie along one line, this is an end of one of them.
+fn meeting_of(a: Edge, b: Edge) -> Point {
+  course = b.to.vector() - b.from.vector()
+  turn = (a.to.vector() - a.from.vector()).cross(course)
+  if turn == 0.0 { return gap_between(a, b).from.nearest_point() }
+  a.at((b.from.vector() - a.from.vector()).cross(course) / turn).nearest_point()
 }

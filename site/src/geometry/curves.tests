@@ -23,14 +23,15 @@ test "an oval fills its box, whichever corner it starts from" {
 
 test "a stroke that overshoots its start loses just its tails" {
   stroke = line([(0, 10), (12, 10), (50, 10), (50, 50), (10, 50), (10, 12), (10, 0)])
-  expect untangled(stroke) == line([(12, 10), (50, 10), (50, 50), (10, 50), (10, 12)])
+  expect untangled(stroke) == line([(12, 10), (50, 10), (50, 50), (10, 50), (10, 12), (10, 10)])
 }
 
 type Small = Int where 0 <= it <= 20
 
-test "any scribble is untangled into a figure, or into nothing" (scribble: [(Small, Small)]) {
-  drawn = untangled(scribble.map(((x, y)) => Point { x, y }))
-  expect Figure.of([drawn]) is not none or twice_area(drawn) == 0
+test "each loop of any scribble is a figure, or goes round nothing" (scribble: [(Small, Small)]) {
+  for drawn in loops_of(scribble.map(((x, y)) => Point { x, y })) {
+    expect Figure.of([drawn]) is not none or twice_area(drawn) == 0
+  }
 }
 
 // A row of diamonds that meet tip to tip, drawn as one line that crosses itself between each two.
@@ -48,9 +49,8 @@ fn diamonds(reaches: [Int]) -> Ring {
 }
 
 test "the loops that are dropped may come to just a twentieth of the one that's kept" {
-  (at_limit, over): (Ring?, Ring?) =
-    (untangled(diamonds([200, 1000, 100])), untangled(diamonds([200, 1000, 101])))
-  expect at_limit is not none and over is none
+  expect untangled(diamonds([200, 1000, 100])) is not none
+  expect untangled(diamonds([200, 1000, 101])) is none
 }
 
 test "a row of loops gives its largest or is refused, wherever the line starts" (seed: u64) {
@@ -62,7 +62,7 @@ test "a row of loops gives its largest or is refused, wherever the line starts" 
   row = if rng.chance(0.5) { diamonds(reaches) } else { diamonds(reaches).reversed() }
   start = rng.below(row.size)
 
-  kept: Ring? = untangled(row[start..].list() + row[..start].list())
+  kept = untangled(row[start..].list() + row[..start].list())
   expect (kept is none) == (20 * others > 800 * 800)
   if kept is some(ring) { expect twice_area(ring).abs() == 4 * 800 * 800 }
 }
@@ -76,8 +76,7 @@ test "a line that's kept has nearly all that it went round, and little else" (se
     stroke.insert(i + rng.below(2), (stroke[i].vector() + stray).nearest_point())
   }
 
-  kept: Ring? = untangled(stroke)
-  if kept is some(ring) {
+  if untangled(stroke) is some(ring) {
     // These are about 1 mm apart, so counting them may be out by a hundredth of the area.
     points = List.filled_by(120 * 120, i => Point { x: i % 120 * 11, y: i / 120 * 11 })
     wrong = points.count(point => encloses(ring, point) != encloses(stroke, point))

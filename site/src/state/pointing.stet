@@ -2,7 +2,7 @@
 import browser
 import extra/gestures
 import ../geometry/camera { Frame, Viewport }
-import ../geometry/curves { oval, simplified, untangled }
+import ../geometry/curves { oval, simplified }
 import ../geometry/point { Vector }
 import ../geometry/reshape { Grip, grip_at }
 import ../geometry/ring { Ring }
@@ -158,7 +158,7 @@ fn release(spot: Spot, is_click: Bool) {
     :sliding(..) => if dropped is some(Slide { id, across, down }) {
       studio.change(:move(id, across, down))
     }
-    :stroking(places) => tracing.finish(untangled(simplified(places, spot.reach / slack * tremor)))
+    :stroking(places) => tracing.finish_stroke(simplified(places, spot.reach / slack * tremor))
     :stretching(from, to) => tracing.finish(oval(from, to))
     :pulling(grip, from, to, softness) => if to != from {
       reshaping.redraw(grip.pulled(to - from, softness))

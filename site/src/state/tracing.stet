@@ -1,7 +1,7 @@
 // The tool that's in hand, and the line that's being traced with it.
 import widgets/shortcuts { Keys }
 import widgets/toasts
-import ../geometry/curves { Knot, curve_through }
+import ../geometry/curves { Knot, curve_through, untangled }
 import ../geometry/figure { Figure }
 import ../geometry/point { Vector }
 import ../geometry/ring { Ring }
@@ -83,6 +83,15 @@ pub fn close_knots() {
 
   put_line_away()
   keep(figure)
+}
+
+pub fn finish_stroke(stroke: Ring) {
+  line = untangled(stroke) else return toasts.show(
+    "That line crosses itself. Trace each loop on its own.",
+    kind: :warning,
+  )
+
+  finish(line)
 }
 
 pub fn finish(line: Ring) {

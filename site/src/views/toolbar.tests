@@ -14,7 +14,7 @@ test "a freehand line becomes a shape in the chosen ink, though it overshoots" {
   expect tab.is_visible("0 stencils")
   tab.click("Freehand")
   tab.click("Blue")
-  drag_along(tab, [(20, 50), (52, 50), (150, 50), (150, 120), (50, 120), (50, 52), (51, 10)])
+  drag_along(tab, [(30, 50), (52, 50), (150, 50), (150, 120), (50, 120), (50, 52), (51, 25)])
   expect stack(tab) == ["Blue 1 1"] and saved(tab).shapes[0].ink == blue
   expect lies_at(saved(tab).shapes[0].figure, 50, 50, 150, 120)
 }
@@ -83,7 +83,7 @@ test "a line of points can be had back after its center is refused" {
   expect saved(tab).shapes[0].figure.centers().map(center => center.size) == [3]
 }
 
-const crosses_itself = "That line crosses itself. Trace each loop on its own."
+const crosses_itself = "That line crosses itself. Trace each loop on its own. ×"
 
 test "a fish that's drawn as a figure 8 is refused, as a shape or as a center" {
   is_center = each(false, true)
@@ -126,5 +126,12 @@ test "a loop of 4% is dropped without a word, and the rest is kept whole" {
 
 test "a loop of 9% has the line refused" {
   tab = trace_with_loop(30)
+  expect tab.texts(css(".toast")) == [crosses_itself] and stack(tab).is_empty()
+}
+
+test "a tail counts as a loop, though it's only closed by letting go" {
+  tab = open_with([])
+  tab.click("Freehand")
+  drag_along(tab, [(20, 50), (52, 50), (150, 50), (150, 120), (50, 120), (50, 52), (51, 10)])
   expect tab.texts(css(".toast")) == [crosses_itself] and stack(tab).is_empty()
 }
