@@ -1,5 +1,6 @@
 import json
-import test_tabs { BrowserTab, css, open_blank_tab, open_tab }
+import random
+import test_tabs { BrowserTab, css, open_blank_tab, open_tab, wait }
 import ../sample
 import ../steps { enter, saved }
 
@@ -39,4 +40,53 @@ test "a first visit has no notice, and nor has the next" {
   enter(tab, "Title of the print", "Seal")
   tab.reload()
   expect not tab.is_visible(notice) and saved(tab).title == "Seal"
+}
+
+// The last is good JSON, but its paper is too small.
+const damaged: List<Text> = ["", " not\r\nJSON ", `{"title":"ᑐᓪᓕᒃ`, `{"paper":{"width":1}}`]
+
+// Downloads the text of each notice, from the top down.
+fn offered(tab: BrowserTab) -> List<Text> {
+  earlier = tab.downloads().size
+  for i in 0..tab.count(css(".unreadable")) {
+    tab.click(css(".unreadable:nth-child({i + 1}) button", text: "Download its text"))
+  }
+
+  wait(2s)
+  tab.downloads()[earlier..].map(file => file.text())
+}
+
+test "whatever happens in two tabs, each text that couldn't be read is offered until it's dismissed" {
+  set_time_limit(3m)
+  var rng = random.new(each(0..12))
+  first = damaged[rng.below(damaged.size)]
+  tabs = [open_stored(first), open_tab("/")]
+  var met: List<Text> = [first], dismissed = List<Text>()
+
+  for step in 0..12 {
+    for tab in tabs {
+      expect offered(tab).sorted() == met.filter(text => not dismissed.has(text)).sorted()
+    }
+
+    tab = tabs[rng.below(2)]
+    match rng.below(5) {
+      0 => tab.reload()
+      1 => enter(tab, "Title of the print", "Edit {step}")
+      2 => if offered(tab).first() is some(text) {
+        tab.click(css(".unreadable:first-child button", text: "Dismiss"))
+        dismissed.push(text)
+      }
+      3 => {
+        tab.set_storage_full(true)
+        enter(tab, "Title of the print", "Unsaved {step}")
+        tab.set_storage_full(false)
+      }
+      else => {
+        enter(tab, "Title of the print", "Damaged {step}")
+        text = damaged[rng.below(damaged.size)]
+        tab.store(:local, "drawing", text)
+        if not met.has(text) { met.push(text) }
+      }
+    }
+  }
 }
