@@ -14,7 +14,6 @@ It's written in Stet, whose pages are experimental. It has only been tried in Ch
 - **Should opening a file need the artist's approval?** A file comes with its own outlines, even if it's an old copy of the drawing that's open. Deleting a shape and tracing it afresh isn't asked about either.
 - **Is a longer search worth a wait?** The search runs at every change, so it's brief. On random drawings of up to 120 shapes, a search 100 times as long found nothing better. With one ink on each stencil, or 250 shapes, it often saved 1 to 3 stencils.
 - **Is the rule for a fragile strip right for your sheet?** It's under "Where the brief was silent", and hasn't been tried with a knife.
-- **Is the browser's storage enough?** A browser that's killed can lose its last minute of changes. If the saved drawing can't be read, the sample opens without a word, and the old text is only kept in storage, as "drawing.unread". Files are the safe copy.
 
 ## Using it
 
@@ -27,7 +26,9 @@ A first visit opens a sample, which has three weak spots to try mending. It was 
 
 Without a pointer, Tab to the paper. The arrows then move a crosshair, and Enter clicks, or begins and ends a drag.
 
-The page keeps one drawing, so use "Save to a file" for the others. The photo isn't in that file. A draft outline or an open line of points isn't saved at all, so the browser asks before the page is left with one. The Points tool can bring back its last line.
+The page keeps one drawing, so use "Save to a file" for the others. Files are also the safe copy, since a browser that's killed can lose its last minute of changes. The photo isn't in that file. A draft outline or an open line of points isn't saved at all, so the browser asks before the page is left with one. The Points tool can bring back its last line.
+
+If the saved drawing can't be read, the sample opens with a notice, which offers the text just as it was stored. The notice stays, in every tab, until it's dismissed, and then never comes back for that text. Dismissing doesn't erase the text.
 
 ## The rules, and how each is checked
 

@@ -12,12 +12,14 @@ import ./state/backdrop
 import ./state/commands
 import ./state/screens
 import ./state/studio
+import ./state/unreadable
 import ./views/approval_dialog { ApprovalDialog }
 import ./views/cutting_screen { CuttingScreen }
 import ./views/header { Header }
 import ./views/layout_screen { LayoutScreen }
 import ./views/printing_screen { PrintingScreen }
 import ./views/printout { Printout }
+import ./views/unreadable_notice { UnreadableNotices }
 
 // Only `Drawing.approve` makes a new outline, and it's only given the very proposal that was
 // approved. Only the artist's dialog can say that one was.
@@ -38,7 +40,7 @@ claim before studio.open(next) {
 // different, and that too has to come from the artist.
 claim before studio.save(_, approved) { approved is none or approval.ask_artist returned approved }
 claim never uses studio.save except [studio.replace, studio.retrace]
-claim never uses Storage.set except [studio.save, backdrop.place, Storage.set_file]
+claim never uses Storage.set except [studio.save, backdrop.place, unreadable.dismiss, Storage.set_file]
 
 view Page() {
   var listener = shortcuts.Listener()
@@ -50,6 +52,7 @@ view Page() {
     }
   >
     <Header/>
+    <UnreadableNotices/>
     <main>
       <tabs.Panel id="screens" class="screen">
         match screens.screen {

@@ -12,6 +12,8 @@ import ../rules/separation { separate }
 import ../rules/shape { Proposal, Shape }
 import ../sample
 
+pub const storage_key = "drawing"
+
 const copy_offset = 100
 
 // `opening` goes up when another drawing is opened, whose shapes have nothing to do with these.
@@ -21,7 +23,7 @@ var opening = 0
 var history = undo.History<Version>.new(max_steps: 200)
 
 // Undoing past another tab's change would erase its work.
-live saved = storage.slot("drawing", sample.loon_at_sunrise(), on.outside_change: @history.clear())
+live saved = storage.slot(storage_key, sample.loon_at_sunrise(), on.outside_change: @history.clear())
 
 pub live drawing = @saved.value
 pub live separation = separate(@drawing)
