@@ -1,7 +1,7 @@
-import test_tabs { BrowserTab, css }
+import test_tabs { BrowserTab, css, open_tab }
 import ../helpers { block }
 import ../rules/ink { red }
-import ../steps { drag_along, lies_at, open_with, saved }
+import ../steps { drag_along, enter, lies_at, open_with, saved }
 
 with test_tabs
 
@@ -58,4 +58,88 @@ test "the artist is shown the whole of an edge that has been pulled" {
       else panic("a viewBox has four numbers")
     expect left < 100.0 and left + width > 180.0 and top < 60.0 and top + height > 100.0
   }
+}
+
+const off_the_paper = "The draft doesn't fit on the paper, so the artist can't be asked yet."
+const too_late = "The shape has changed in the meantime, so nothing was done."
+
+// The left, top, right and bottom of the draft as it's drawn, in millimeters on the paper.
+fn draft_box(tab: BrowserTab) -> List<Int> {
+  (sheet, draft) = (tab.bounding_box(css(".worktable .paper")), tab.bounding_box(css(".draft")))
+  (left, top) = (draft.x - sheet.x, draft.y - sheet.y)
+  [left, top, left + draft.width, top + draft.height].map(
+    pixels => (pixels * 420.0 / sheet.width).round().to_int_clamped()
+  )
+}
+
+fn press_on_cutting_screen(tab: BrowserTab, button: Str) {
+  for each in ["Cutting patterns", button, "Layout"] { tab.click(each) }
+}
+
+// Moves Seal 50 mm right, makes its draft half as large again, and undoes the move.
+fn open_slid_draft(left: Int) -> BrowserTab {
+  tab = open_with([("Seal", red, block(left, 100, 80, 40))])
+  tab.click("Seal")
+  enter(tab, "From the left", "{left + 50}")
+  tab.click("Reshape or turn")
+  tab.type("Resize by", "50")
+  tab.click("Larger")
+  press_on_cutting_screen(tab, "Undo")
+  tab
+}
+
+fn open_other_tab() -> BrowserTab {
+  other = open_tab("/")
+  other.click("Seal")
+  other
+}
+
+fn approve(tab: BrowserTab) {
+  for button in ["Ask the artist…", "The artist approves"] { tab.click(button) }
+}
+
+test "a draft slides with its shape, and is shown to the artist and approved there" {
+  tab = open_slid_draft(100)
+  expect draft_box(tab) == [80, 90, 200, 150]
+  tab.click("Ask the artist…")
+  expect tab.attribute(css("[aria-label='As proposed'] .outline"), "d")
+    == "M80 90L200 90L200 150L80 150Z"
+  tab.click("The artist approves")
+  expect saved(tab).shapes[0].figure == block(80, 90, 120, 60)
+}
+
+test "a draft that slides off the paper is kept whole, and waits until it fits" {
+  tab = open_slid_draft(0)
+  expect draft_box(tab) == [-20, 90, 100, 150]
+  expect tab.is_visible(off_the_paper) and tab.is_disabled("Ask the artist…")
+  expect saved(tab).shapes[0].figure == block(0, 100, 80, 40)
+  press_on_cutting_screen(tab, "Redo")
+  expect draft_box(tab) == [30, 90, 150, 150] and not tab.is_visible(off_the_paper)
+  approve(tab)
+  expect saved(tab).shapes[0].figure == block(30, 90, 120, 60)
+}
+
+test "a yes does nothing if the shape moves while the artist is asked, who can be asked again" {
+  tab = open_slid_draft(100)
+  tab.click("Ask the artist…")
+  enter(open_other_tab(), "From the top", "200")
+  tab.click("The artist approves")
+  expect tab.is_visible(too_late) and saved(tab).shapes[0].figure == block(100, 200, 80, 40)
+  approve(tab)
+  expect saved(tab).shapes[0].figure == block(80, 190, 120, 60)
+}
+
+test "a yes does nothing if the shape has gone, or has another outline" {
+  tab = open_slid_draft(100)
+  other = open_other_tab()
+  if each(false, true) {
+    other.click("Delete")
+  } else {
+    for button in ["Reshape or turn", "Smaller"] { other.click(button) }
+    approve(other)
+  }
+
+  before = saved(tab)
+  approve(tab)
+  expect tab.is_visible(too_late) and saved(tab) == before
 }
