@@ -1,3 +1,4 @@
+import random
 import test_tabs { BrowserTab, css, open_tab }
 import ../helpers { block }
 import ../rules/ink { red }
@@ -68,7 +69,7 @@ fn draft_box(tab: BrowserTab) -> List<Int> {
   (sheet, draft) = (tab.bounding_box(css(".worktable .paper")), tab.bounding_box(css(".draft")))
   (left, top) = (draft.x - sheet.x, draft.y - sheet.y)
   [left, top, left + draft.width, top + draft.height].map(
-    pixels => (pixels * 420.0 / sheet.width).round().to_int_clamped()
+    pixels => (pixels * 300.0 / sheet.height).round().to_int_clamped()
   )
 }
 
@@ -142,4 +143,62 @@ test "a yes does nothing if the shape has gone, or has another outline" {
   before = saved(tab)
   approve(tab)
   expect tab.is_visible(too_late) and saved(tab) == before
+}
+
+test "whatever moves, a draft keeps its place round its shape, and can be approved if it fits" {
+  set_time_limit(3m)
+  var rng = random.new(each(0..5))
+  (tab, other) = (open_slid_draft(100), open_other_tab())
+  var left = 100, top = 100, paper_width = 420, is_larger = true
+
+  for _ in 0..10 {
+    // Each edge of the draft comes to lie over the paper's, just on it, or well within it.
+    match rng.below(4) {
+      0 => {
+        left = [0, 19, 20, 100, paper_width - 100, paper_width - 99][rng.below(6)]
+        enter(other, "From the left", "{left}")
+      }
+      1 => {
+        top = [0, 9, 10, 130, 250, 251][rng.below(6)]
+        enter(other, "From the top", "{top}")
+      }
+      2 => {
+        paper_width = max(200, left + [80, 99, 100, 200][rng.below(4)])
+        enter(other, "Paper width", "{paper_width}")
+      }
+      else => {
+        tab.click(if is_larger { "Undo" } else { "Redo" })
+        is_larger = not is_larger
+      }
+    }
+
+    (across, down) = if is_larger { (20, 10) } else { (0, 0) }
+    box = [left - across, top - down, left + 80 + across, top + 40 + down]
+    fits = box[0] >= 0 and box[1] >= 0 and box[2] <= paper_width and box[3] <= 300
+    expect draft_box(tab) == box and tab.is_visible(off_the_paper) != fits
+    expect tab.is_enabled("Ask the artist…") == (fits and is_larger)
+    expect saved(tab).shapes[0].figure == block(left, top, 80, 40)
+  }
+
+  if not is_larger { tab.click("Redo") }
+  for field in ["From the left", "From the top"] { enter(other, field, "70") }
+  approve(tab)
+  expect saved(tab).shapes[0].figure == block(50, 60, 120, 60)
+}
+
+test "bending a draft that's off the paper trims none of it, and can bring it back on" {
+  tab = open_slid_draft(15)
+  drag_along(tab, [(115, 90), (135, 80)])
+  expect draft_box(tab) == [-5, 80, 135, 150] and tab.is_visible(off_the_paper)
+  for y in [90, 150] { drag_along(tab, [(-5, y), (10, y)]) }
+  approve(tab)
+  expect lies_at(saved(tab).shapes[0].figure, 10, 80, 135, 150)
+}
+
+test "a draft that's off the paper is resized about its own middle" {
+  tab = open_slid_draft(15)
+  tab.type("Resize by", "100")
+  tab.click("Smaller")
+  approve(tab)
+  expect saved(tab).shapes[0].figure == block(25, 105, 60, 30)
 }
