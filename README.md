@@ -52,6 +52,8 @@ In those two, the paper's points are 0.1 mm apart, and a shape covers one if a l
 
 It's only tested that the dialog shows the proposal, with all of the change in sight, that only its Approve button says yes, that each ordinary change does what was asked, and that Undo, Redo and another tab bring back the right drawing.
 
+**A draft follows its shape.** It's proved that if the shape has only slid, every point of its draft is slid just as far, and that a draft never passes to another shape or outline. That the page shows it there, and only asks the artist once it fits, is only tested.
+
 **The marks match.** It's proved that all stencils and the base sheet have the same four marks, that those are more than 10 mm from the paper and from the sheet's edge, and that every shape stays on the paper. It's tested that a sheet that's turned or face down doesn't match.
 
 **The pages make up the whole pattern.** It's proved that every point of a sheet is on some page, and that a page's row and column say where it goes. That each printed page shows its own part of its own pattern, at full size, is only tested. That's measured in Chromium, and not on a printer, so check the 50 mm scale on each.
@@ -77,14 +79,15 @@ That an outline never crosses itself is checked each time that one is made or re
 - The wand traces the part of a patch that's on the paper, and ignores flecks under 2 mm square. If the picture is too fine for the paper's grid, the patch is drawn a little bolder.
 - Turning, resizing, flipping and tracing a center all count as altering an outline. Moving doesn't. Undoing or redoing an alteration is one too.
 - The page can't tell who presses "The artist approves".
-- If a shape is moved while it has a draft, by another tab or by Undo on another screen, the draft can't be approved until the shape is put back.
+- If a shape is moved while it has a draft, by another tab or by Undo on another screen, the draft slides with it. If it then doesn't fit on the paper, it's kept whole, and the artist can't be asked until it does. It can still be bent, and turning, resizing or flipping it nudges it back on.
+- An approval does nothing if the shape has gone or has another outline, or if it has moved since the artist was asked.
 
 ## The code
 
 | In site/src | |
 |-|-|
 | geometry/ | Points, edges, rings and figures, with exact tests of distance and overlap. The longer proofs are in its proofs/ |
-| rules/ | The drawing, the sorting, weak spots and their repairs, patterns, the wand, and the artist's answer |
+| rules/ | The drawing, the sorting, weak spots and their repairs, patterns, the wand, drafts, and the artist's answer |
 | state/ | What's open, the tool in hand, the pointer and the crosshair, and the question to the artist |
 | views/ | The three screens, each part with its styles and page tests |
 

@@ -45,16 +45,17 @@ pub fn Grip.pulled(self, offset: Vector, softness: F64) -> List<Ring> {
 
 pub type Transform = turn(degrees: F64) | resize(factor: F64) | flip
 
-// Transforms rings about their middle, and then nudges them back onto paper of this size. Returns
-// none if they no longer fit on it.
+// Transforms rings about their middle, shifts them, and then nudges them back onto paper of this
+// size. Returns none if they no longer fit on it.
 pub fn transformed(
   rings: [Ring],
   transform: Transform,
   width: Length,
   height: Length,
+  shift: Vector = Vector {},
 ) -> List<Ring>? {
   middle = Bounds.around(rings.flatten()).middle()
-  lines = rings.map(line => line.map(point => middle + transform.apply(point.vector() - middle)))
+  lines = rings.map(line => line.map(point => shift + middle + transform.apply(point.vector() - middle)))
   nudge = Vector {
     x: try nudge_within(lines.flatten().map(place => place.x), width),
     y: try nudge_within(lines.flatten().map(place => place.y), height),

@@ -6,6 +6,7 @@ import ../geometry/curves { oval, simplified }
 import ../geometry/point { Vector }
 import ../geometry/reshape { Grip, grip_at }
 import ../geometry/ring { Ring }
+import ../rules/draft { Draft }
 import ./reshaping
 import ./studio
 import ./tracing
@@ -25,7 +26,7 @@ type Gesture =
   | sliding(id: Int, from: Vector, to: Vector)
   | stroking(places: List<Vector>)
   | stretching(from: Vector, to: Vector)
-  | pulling(grip: Grip, from: Vector, to: Vector, softness: F64)
+  | pulling(held: Draft, grip: Grip, from: Vector, to: Vector, softness: F64)
 
 // Where a press is on the paper, and how far it may miss by.
 pub data Spot { place: Vector, reach: F64 }
@@ -47,10 +48,10 @@ pub live sketch: Ring = match @gesture {
   else => []
 }
 
-// The rings of the draft outline, with any pull that's under way.
-pub live draft_rings: List<Ring> = match @gesture {
-  :pulling(grip, from, to, softness) => grip.pulled(to - from, softness)
-  else => reshaping.draft?.rings else []
+// The draft outline, with any pull that's under way.
+pub live pulled_draft: Draft? = match @gesture {
+  :pulling(held, grip, from, to, softness) => Draft { ..held, rings: grip.pulled(to - from, softness) }
+  else => reshaping.draft
 }
 
 pub data Slide { id: Int, across: Int, down: Int }
@@ -90,7 +91,7 @@ pub fn press_key(spot: Spot) {
 }
 
 fn begin(spot: Spot) -> Gesture {
-  if reshaping.draft is some(draft) { return take_hold(draft.rings, spot) }
+  if reshaping.draft is some(draft) { return take_hold(draft, spot) }
   match tracing.tool {
     :move => pick_up(spot)
     :freehand => :stroking([spot.on_paper()])
@@ -114,9 +115,9 @@ action select_after_typing(id: Int?) {
   studio.select(id)
 }
 
-fn take_hold(rings: [Ring], spot: Spot) -> Gesture {
-  grip = grip_at(rings, spot.place, spot.reach * 1.5) else return :panning
-  :pulling(grip, spot.place, spot.place, spot.reach / slack * pull_softness)
+fn take_hold(held: Draft, spot: Spot) -> Gesture {
+  grip = grip_at(held.rings, spot.place - held.shift(), spot.reach * 1.5) else return :panning
+  :pulling(held, grip, spot.place, spot.place, spot.reach / slack * pull_softness)
 }
 
 pub fn move(event: PointerEvent) {
@@ -133,7 +134,7 @@ pub fn drag_to(spot: Spot, is_square: Bool) {
   match edit @gesture {
     :idle | :panning => {}
     :sliding(_, _, to) => to = spot.place
-    :pulling(_, _, to, _) => to = spot.place
+    :pulling(_, _, _, to, _) => to = spot.place
     :stroking(places) => places.push(confined)
     :stretching(from, to) => to = if is_square { squared(from, confined) } else { confined }
   }
@@ -160,8 +161,8 @@ fn release(spot: Spot, is_click: Bool) {
     }
     :stroking(places) => tracing.finish_stroke(simplified(places, spot.reach / slack * tremor))
     :stretching(from, to) => tracing.finish(oval(from, to))
-    :pulling(grip, from, to, softness) => if to != from {
-      reshaping.redraw(grip.pulled(to - from, softness))
+    :pulling(held, grip, from, to, softness) => if to != from {
+      reshaping.redraw(held.bent(grip.pulled(to - from, softness), studio.drawing.paper))
     }
   }
 }

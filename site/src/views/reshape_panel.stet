@@ -59,6 +59,11 @@ pub view ReshapePanel(name: Str) {
     } else {
       <p class="danger" role="status">"The draft crosses itself, so it can't be cut."</p>
     }
+    if not reshaping.fits {
+      <p class="danger" role="alert">
+        "The draft doesn't fit on the paper, so the artist can't be asked yet."
+      </p>
+    }
     <div class="pair">
       <button on.click={reshaping.discard()}>"Discard"</button>
       <button class="primary" disabled={not reshaping.is_ready} on.click={reshaping.submit()}>

@@ -5,6 +5,7 @@ import ../geometry/camera { most_zoom }
 import ../geometry/figure { Gap }
 import ../geometry/path { in_mm }
 import ../geometry/point { mm }
+import ../rules/draft { Draft }
 import ../rules/neighbors { neighbors_of }
 import ../rules/shape { Shape }
 import ../state/backdrop
@@ -56,8 +57,8 @@ pub view Worktable() {
             <Warning finding={finding} size={@letter_size}/>
           </g>
         }
-        if reshaping.draft is some(draft) {
-          <DraftOutline shape={draft.shape}/>
+        if pointing.pulled_draft is some(draft) {
+          <DraftOutline draft={draft}/>
         } else if studio.selected is some(shape) {
           <Selection shape={as_dragged(shape)}/>
         }
@@ -111,13 +112,15 @@ view Selection(shape: Shape) {
   }
 }
 
-view DraftOutline(shape: Shape) {
-  live outline = path.of_rings(pointing.draft_rings)
+view DraftOutline(draft: Draft) {
+  live outline = path.of_rings(draft.rings)
 
-  <path class="draft inked" d={@outline} fill="{shape.ink.color()}"/>
-  <path class="halo" d={@outline}/>
-  <path class="selection" class.is-crossed={reshaping.figure is none} d={@outline}/>
-  <path class="dots small" d={path.of_dots(pointing.draft_rings.flatten())}/>
+  <g transform="translate({mm(draft.across)} {mm(draft.down)})">
+    <path class="draft inked" d={@outline} fill="{draft.shape.ink.color()}"/>
+    <path class="halo" d={@outline}/>
+    <path class="selection" class.is-crossed={reshaping.figure is none} d={@outline}/>
+    <path class="dots small" d={path.of_dots(draft.rings.flatten())}/>
+  </g>
 }
 
 // The line that's being traced.
