@@ -1,6 +1,6 @@
 // Saved drawings that couldn't be read. Each is offered to the printer until she dismisses it.
 import codec
-import json
+import json { Json }
 import sha256 { sha256 }
 import storage
 import ../rules/drawing { Drawing }
@@ -12,13 +12,16 @@ const copies_key = "{studio.storage_key}.unread"
 
 pub data Unreadable { key digest: Text, text: Text }
 
+// Only digests are kept, since a second copy of a large text could fill the storage.
+data Dismissed { digests: List<Text> = [] }
+Dismissed is Json
+
 var found = List<Unreadable>()
 
-// Only digests are kept here, since a second copy of a large text could fill the storage.
-live dismissed = storage.slot("dismissed", List<Text>())
+live dismissed = storage.slot("dismissed", Dismissed {})
 live other_tabs = storage.watch(studio.storage_key, on.outside_change: look())
 
-pub live offered = @found.filter(each => not @dismissed.value.has(each.digest))
+pub live offered = @found.filter(each => not @dismissed.value.digests.has(each.digest))
 
 task look_at_start { look() }
 
@@ -42,4 +45,4 @@ pub fn download(unreadable: Unreadable) {
 }
 
 // The text itself stays in storage.
-pub fn dismiss(unreadable: Unreadable) { @dismissed.change(it => it.push(unreadable.digest)) }
+pub fn dismiss(unreadable: Unreadable) { @dismissed.change(it => it.digests.push(unreadable.digest)) }
