@@ -114,3 +114,14 @@ test "the untouched sample is put away without a question, and can be had back" 
   tab.click("Open the sample")
   expect stack(tab).size == 25
 }
+
+test "a title that's being typed outlasts a reload, and is one step for Undo" {
+  tab = open_with([])
+  enter(tab, "Title of the print", "Seal")
+  enter(tab, "Title of the print", "Seal at noon")
+  tab.click("Undo")
+  expect tab.value("Title of the print") == "Seal"
+  tab.type("Title of the print", "Seal at noon")
+  tab.reload()
+  expect tab.value("Title of the print") == "Seal at noon" and tab.browser_messages().is_empty()
+}
