@@ -125,3 +125,28 @@ test "a title that's being typed outlasts a reload, and is one step for Undo" {
   tab.reload()
   expect tab.value("Title of the print") == "Seal at noon" and tab.browser_messages().is_empty()
 }
+
+test "whatever is being typed is kept just as if it were entered, however the page is left" {
+  field =
+    each("Title of the print", "Name of the shape", "From the left", "Brush margin", "Paper width")
+  is_closed = each(false, true)
+  tab = open_with([("Seal", red, block(10, 10, 40, 40))])
+  before = saved(tab)
+  tab.click("Seal")
+  enter(tab, field, "55")
+  entered = saved(tab)
+  tab.click("Undo")
+  expect entered != before and saved(tab) == before
+
+  tab.type(field, "55")
+  if is_closed { tab.close() } else { tab.reload() }
+  expect saved(open_tab("/")) == entered
+}
+
+test "the browser asks before the page is left with typing that can't be saved" {
+  tab = open_with([])
+  tab.set_storage_full(true)
+  tab.type("Title of the print", "Seal at noon")
+  tab.reload()
+  expect tab.browser_messages() == ["Leave site?"]
+}
