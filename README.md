@@ -26,7 +26,7 @@ A first visit opens a sample, which has three weak spots to try mending. It was 
 
 Without a pointer, Tab to the paper. The arrows then move a crosshair, and Enter clicks, or begins and ends a drag.
 
-The page keeps one drawing, so use "Save to a file" for the others. Files are also the safe copy, since a browser that's killed can lose its last minute of changes. The photo isn't in that file. A draft outline or an open line of points isn't saved at all, so the browser asks before the page is left with one. The Points tool can bring back its last line.
+The page keeps one drawing, so use "Save to a file" for the others. Files are also the safe copy, since a browser that's killed can lose its last minute of changes. The photo isn't in that file. What's being typed in a field is entered when the page is reloaded or closed. A draft outline or an open line of points isn't saved at all, so the browser asks before the page is left with one. The Points tool can bring back its last line.
 
 If the saved drawing can't be read, the sample opens with a notice, which offers the text just as it was stored. The notice stays, in every tab, until it's dismissed, and then never comes back for that text. Dismissing doesn't erase the text.
 

@@ -11,11 +11,16 @@ import ./studio
 import ./tracing
 
 // None of these is in the browser's storage.
-task ask_before_losing_work {
-  run while reshaping.has_work or tracing.can_close or studio.is_unsaved
+live has_unsaved_work = reshaping.has_work or tracing.can_close or studio.is_unsaved
 
-  // Importing `router` for its `ask_before_leaving` would cancel the question about opening a file.
-  window.on_beforeunload(event => event.prevent_default())
+task keep_work_on_leaving {
+  // A field reports what was typed once it has lost the focus. A phone may only send `pagehide`.
+  window.on_pagehide(_ => document.active_element?.blur())
+  window.on_beforeunload(_ => document.active_element?.blur())
+
+  // This comes after that, so it knows whether the typing could be saved. Importing `router` for
+  // its `ask_before_leaving` would cancel the question about opening a file.
+  window.on_beforeunload(event => if @has_unsaved_work { event.prevent_default() })
 }
 
 pub fn save() {

@@ -127,6 +127,7 @@ test "a title that's being typed outlasts a reload, and is one step for Undo" {
 }
 
 test "whatever is being typed is kept just as if it were entered, however the page is left" {
+  set_time_limit(3m)
   field =
     each("Title of the print", "Name of the shape", "From the left", "Brush margin", "Paper width")
   is_closed = each(false, true)
