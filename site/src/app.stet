@@ -40,7 +40,13 @@ claim before studio.open(next) {
 // different, and that too has to come from the artist.
 claim before studio.save(_, approved) { approved is none or approval.ask_artist returned approved }
 claim never uses studio.save except [studio.replace, studio.retrace]
-claim never uses Storage.set except [studio.save, backdrop.place, unreadable.dismiss, Storage.set_file]
+
+claim never uses Storage.set except [
+  studio.save,
+  backdrop.place,
+  unreadable.dismiss,
+  Storage.set_file,
+]
 
 view Page() {
   var listener = shortcuts.Listener()

@@ -55,7 +55,8 @@ pub fn transformed(
   shift: Vector = Vector {},
 ) -> List<Ring>? {
   middle = Bounds.around(rings.flatten()).middle()
-  lines = rings.map(line => line.map(point => shift + middle + transform.apply(point.vector() - middle)))
+  lines =
+    rings.map(line => line.map(point => shift + middle + transform.apply(point.vector() - middle)))
   nudge = Vector {
     x: try nudge_within(lines.flatten().map(place => place.x), width),
     y: try nudge_within(lines.flatten().map(place => place.y), height),

@@ -56,5 +56,8 @@ pub fn Draft.fits(self, paper: Paper) -> Bool {
 
 // A pull stops at the paper's edge, unless the draft already hangs over, and would be trimmed.
 pub fn Draft.bent(self, rings: [Ring], paper: Paper) -> Draft {
-  Draft { ..self, rings: if @fits(paper) { rings.map(line => paper.confine(line)) } else { rings.list() } }
+  Draft {
+    ..self,
+    rings: if @fits(paper) { rings.map(line => paper.confine(line)) } else { rings.list() },
+  }
 }

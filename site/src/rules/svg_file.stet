@@ -30,7 +30,9 @@ pub fn contents(sheet: Pattern, title: Str, stencil_count: Int, weak_spots: [Fin
   }
 
   if not weak_spots.is_empty() { notes.push(in_bold(warning_for(sheet, weak_spots.size))) }
-  for finding in weak_spots { notes.extend([mark(finding), in_bold(letter_for(finding, 5.0))]) }
+  for finding in weak_spots {
+    notes.extend([mark(finding), in_bold(letter_for(finding, 5.0))])
+  }
 
   paper = sheet.paper
   file: Html = """

@@ -50,7 +50,10 @@ pub live sketch: Ring = match @gesture {
 
 // The draft outline, with any pull that's under way.
 pub live pulled_draft: Draft? = match @gesture {
-  :pulling(held, grip, from, to, softness) => Draft { ..held, rings: grip.pulled(to - from, softness) }
+  :pulling(held, grip, from, to, softness) => Draft {
+    ..held,
+    rings: grip.pulled(to - from, softness),
+  }
   else => reshaping.draft
 }
 

@@ -23,7 +23,8 @@ var opening = 0
 var history = undo.History<Version>.new(max_steps: 200)
 
 // Undoing past another tab's change would erase its work.
-live saved = storage.slot(storage_key, sample.loon_at_sunrise(), on.outside_change: @history.clear())
+live saved =
+  storage.slot(storage_key, sample.loon_at_sunrise(), on.outside_change: @history.clear())
 
 pub live drawing = @saved.value
 pub live separation = separate(@drawing)

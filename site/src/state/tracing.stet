@@ -86,10 +86,8 @@ pub fn close_knots() {
 }
 
 pub fn finish_stroke(stroke: Ring) {
-  line = untangled(stroke) else return toasts.show(
-    "That line crosses itself. Trace each loop on its own.",
-    kind: :warning,
-  )
+  line = untangled(stroke)
+    else return toasts.show("That line crosses itself. Trace each loop on its own.", kind: :warning)
 
   finish(line)
 }

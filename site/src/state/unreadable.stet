@@ -29,7 +29,11 @@ fn look() {
   @found = []
 
   // The slot's own `is_unreadable` is behind when another tab has just written.
-  if Storage.get(:local, studio.storage_key) is some(text) and json.try_decode<Drawing>(text) is none { add(text) }
+  if Storage.get(:local, studio.storage_key) is some(text)
+      and json.try_decode<Drawing>(text) is none {
+    add(text)
+  }
+
   for key in reverse Storage.keys(:local) {
     if key.starts_with(copies_key) and Storage.get(:local, key) is some(text) { add(text) }
   }
@@ -45,4 +49,6 @@ pub fn download(unreadable: Unreadable) {
 }
 
 // The text itself stays in storage.
-pub fn dismiss(unreadable: Unreadable) { @dismissed.change(it => it.digests.push(unreadable.digest)) }
+pub fn dismiss(unreadable: Unreadable) {
+  @dismissed.change(it => it.digests.push(unreadable.digest))
+}
