@@ -9,12 +9,6 @@ It's written in Stet, whose pages are experimental. It has only been tried in Ch
     stet prove          # proves the claims
     stet release        # writes the site to site/dist
 
-## Questions for the owner
-
-- **Should opening a file need the artist's approval?** A file comes with its own outlines, even if it's an old copy of the drawing that's open. Deleting a shape and tracing it afresh isn't asked about either.
-- **Is a longer search worth a wait?** The search runs at every change, so it's brief. On random drawings of up to 120 shapes, a search 100 times as long found nothing better. With one ink on each stencil, or 250 shapes, it often saved 1 to 3 stencils.
-- **Is the rule for a fragile strip right for your sheet?** It's under "Where the brief was silent", and hasn't been tried with a knife.
-
 ## Using it
 
 A first visit opens a sample, which has three weak spots to try mending. It was drawn for this page, and isn't any artist's work.
@@ -60,10 +54,11 @@ It's only tested that the dialog shows the proposal, with all of the change in s
 
 These are only tested:
 
-- **That the stencils are few.** The search is compared with trying every way, on seven rectangles, and on ten shapes with any relations between them. It has a budget, and if that runs out the page says "the fewest that were found", which may be several more than are needed. The tests cut it short at many points, to see that it only says "the fewest that the rules allow" when that's so.
+- **That the stencils are few.** The search is compared with trying every way, on seven rectangles, and on ten shapes with any relations between them. It runs at every change, so it's brief, and if its budget runs out the page says "the fewest that were found". That may be several more than are needed, most often with one ink on each stencil, or with hundreds of shapes. The tests cut it short at many points, to see that it only says "the fewest that the rules allow" when that's so.
 - **Finding weak spots.** On random slanted and curved outlines, fragile strips are compared with a plain ruler that's tried between points all along the outline, and raising the limit never hides one.
 - **Warning of them.** On random drawings, each weak spot on the Layout screen is counted on the cutting screen, whichever pattern is in view, and is marked and lettered in just its own stencil's file. The lines to cut are the same with a warning as without.
 - **The proposed repairs.** On those outlines, each mends its own weak spot, and only filling in adds ink. Often there's no room to widen a strip, and the page says so.
+- **Keeping work.** Two tabs edit, reload and meet damaged drawings at random, and have to offer each text until it's dismissed. Each kind of field is typed in, and the page then reloaded or closed.
 - **Tracing,** and all that the page shows. Freehand lines are tried on rows of loops whose areas are known. The wand is compared with a plain flood of the pixels, on random pictures at many sizes and crops.
 
 That an outline never crosses itself is checked each time that one is made or read. That check is tested against trying every pair of edges.
@@ -74,10 +69,10 @@ That an outline never crosses itself is checked each time that one is made or re
 - A gap of exactly the limit is too small. Shapes that touch count as overlapping, and overlapping shapes never share a stencil, even in one ink.
 - The stack only orders shapes that overlap. Others are printed in whatever order saves stencils.
 - Two inks are one color only if their names and mixes both agree.
-- Every notch narrows to nothing at its tip, so a narrow place is only fragile if the way round the outline from one side to the other is over four times its width, and over 4 mm. Strips are measured straight across, every 0.5 mm, so one whose way round is less than five and a quarter times its width, or 5.25 mm, may be missed.
+- Every notch narrows to nothing at its tip, so a narrow place is only fragile if the way round the outline from one side to the other is over four times its width, and over 4 mm. Strips are measured straight across, every 0.5 mm, so one whose way round is less than five and a quarter times its width, or 5.25 mm, may be missed. This rule hasn't been tried with a knife.
 - A freehand line is closed by joining its ends. If it then crosses itself, it keeps its largest loop, since a hand overshoots. But if the other loops come to more than a twentieth of that one's area, the line is refused, whether it's for a shape or a center.
 - The wand traces the part of a patch that's on the paper, and ignores flecks under 2 mm square. If the picture is too fine for the paper's grid, the patch is drawn a little bolder.
-- Turning, resizing, flipping and tracing a center all count as altering an outline. Moving doesn't. Undoing or redoing an alteration is one too.
+- Turning, resizing, flipping and tracing a center all count as altering an outline. Moving doesn't. Undoing or redoing an alteration is one too. Opening a file needs no approval, even if it's an old copy of this drawing, and nor does deleting a shape and tracing another.
 - The page can't tell who presses "The artist approves".
 - If a shape is moved while it has a draft, by another tab or by Undo on another screen, the draft slides with it. If it then doesn't fit on the paper, it's kept whole, and the artist can't be asked until it does. It can still be bent, and turning, resizing or flipping it nudges it back on.
 - An approval does nothing if the shape has gone or has another outline, or if it has moved since the artist was asked.
@@ -88,7 +83,7 @@ That an outline never crosses itself is checked each time that one is made or re
 |-|-|
 | geometry/ | Points, edges, rings and figures, with exact tests of distance and overlap. The longer proofs are in its proofs/ |
 | rules/ | The drawing, the sorting, weak spots and their repairs, patterns, the wand, drafts, and the artist's answer |
-| state/ | What's open, the tool in hand, the pointer and the crosshair, and the question to the artist |
+| state/ | What's open or couldn't be read, the tool in hand, the pointer and the crosshair, and the question to the artist |
 | views/ | The three screens, each part with its styles and page tests |
 
 The first two have no vars or views. The page uses Stet's look, sortable, data_table, zoomable, gestures, undo, uploads, icons, dialog, toasts, tabs, menus, tooltips and shortcuts. Two parts that might have fitted are left out. extra/panes would resize the side panels, but those have to stack into one scrolling column on a phone. extra/zoomable's frame shows the patterns but not the worktable, where a drag has to trace or move a shape, so that's built on extra/gestures.
