@@ -75,7 +75,7 @@ That an outline never crosses itself is checked each time that one is made or re
 - Turning, resizing, flipping and tracing a center all count as altering an outline. Moving doesn't. Undoing or redoing an alteration is one too. Opening a file needs no approval, even if it's an old copy of this drawing, and nor does deleting a shape and tracing another.
 - The page can't tell who presses "The artist approves".
 - If a shape is moved while it has a draft, by another tab or by Undo on another screen, the draft slides with it. If it then doesn't fit on the paper, it's kept whole, and the artist can't be asked until it does. It can still be bent, and turning, resizing or flipping it nudges it back on.
-- An approval does nothing if the shape has gone or has another outline, or if it has moved since the artist was asked.
+- An approval does nothing if the shape has gone or has another outline, or is no longer where the artist was shown it.
 
 ## The code
 

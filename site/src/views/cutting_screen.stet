@@ -65,8 +65,7 @@ view About(sheet: Pattern) {
   </section>
 }
 
-// All the patterns can be printed or downloaded from here, so this isn't just about the one in
-// view.
+// Every pattern can be printed or downloaded from here, whichever is in view.
 view WeakStencils() {
   <section aria-label="Weak stencils">
     <div class="alert warning">

@@ -159,7 +159,7 @@ test "each weak spot on Layout is counted on the cutting screen, and marked in j
     count = "still has {own.size.with_noun("weak spot", "weak spots")}."
     notes = group_in(file.text(), "notes")
 
-    // The paper's edge and the ruler come first, and the sheet's edge and its diamonds.
+    // The notes begin with the paper's edge and the ruler, and the cuts with the edge and diamonds.
     expect paths_in(notes)[2..] == own.map(spot => spot.mark)
     openings.extend(lines_to_cut(file.text())[2..])
     expect spots.filter(spot => notes.contains(">{spot.letter}</text>")) == own
