@@ -24,6 +24,17 @@ The page keeps one drawing, so use "Save to a file" for the others. Files are al
 
 If the saved drawing can't be read, the sample opens with a notice, which offers the text just as it was stored. The notice stays, in every tab, until it's dismissed, and then never comes back for that text. Dismissing doesn't erase the text.
 
+## Using fewer stencils
+
+Shapes that were traced one after another lie on top of each other where they touch, and each then needs a later stencil. "Use fewer stencils…", beside the count on Layout, looks for a better stack.
+
+- Two shapes that touch or overlap are **side by side** if they have the same ink. With different inks, every point that both cover has to be within the **seam** of both outlines, and what both cover has to be less than half of the smaller shape. The seam is from 0 to 5 mm, and 1 mm at first. A selected shape says which of its neighbors are side by side with it.
+- A shape's switch **"Keep its place"** is off at first. The list marks such a shape with a pin, and it can still be dragged. A copy has its original's switch.
+- Two shapes that touch or overlap may only swap if they're side by side and neither keeps its place, even where a third hides them. Shapes that don't touch may go in any order.
+- The offer gives the count now and the count it would be, names each pair of different inks that would swap, and shows the print with the places where they meet marked. Accepting changes only the stack, is one step for Undo, and doesn't ask the artist. If the drawing has changed since the button was pressed, accepting does nothing, and the page says so.
+
+The seam and the switches are saved with the drawing, can be undone, and affect no stencil by themselves. An older drawing opens with a seam of 1 mm and every switch off.
+
 ## The rules, and how each is checked
 
 A proof here is about calls that finish without a panic. No proof says what a view draws, and those about the page's handlers trust Stet's experimental model of a page.
