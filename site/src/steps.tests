@@ -9,7 +9,7 @@ pub const paper = role(:img, "The paper")
 
 pub fn open_with(shapes: [(Str, Ink, Figure)]) -> BrowserTab {
   var drawing = Drawing()
-  for (name, color, figure) in shapes { drawing.apply(:add(name, color, figure)) }
+  for (name, color, figure) in shapes { drawing.apply(:add(name, color, figure, keeps_place: false)) }
   tab = open_blank_tab()
   tab.store(:local, "drawing", json.encode(drawing))
   tab.visit("/")

@@ -9,12 +9,21 @@ import ./shape { Paper, Proposal, Revision, Shape, is_same_outline, shortest_sid
 pub const thinnest_strip = 10
 pub const widest_strip = 100
 pub const widest_brush = 600
+pub const widest_seam = 50
 
 pub type Strip = Length where thinnest_strip <= it <= widest_strip
 pub type BrushMargin = Length where it <= widest_brush
+pub type Seam = Length where it <= widest_seam
 
-// A strip of sheet has to be wider than `strip`, and two colors farther apart than `brush`.
-pub data Limits { strip: Strip = 30, brush: BrushMargin = 150, has_one_ink_each: Bool = false }
+// A strip of sheet has to be wider than `strip`, and two colors farther apart than `brush`. Shapes
+// that overlap by no more than `seam` may be side by side.
+pub data Limits {
+  strip: Strip = 30,
+  brush: BrushMargin = 150,
+  has_one_ink_each: Bool = false,
+  seam: Seam = 10,
+}
+
 pub Limits is Json
 
 pub type Drawing {
@@ -40,12 +49,13 @@ pub fn Drawing.new() -> Drawing { Drawing {} }
 
 // All that can be done to a drawing without asking the artist.
 pub type Change =
-  | add(name: Text, ink: Ink, figure: Figure)
+  | add(name: Text, ink: Ink, figure: Figure, keeps_place: Bool)
   | remove(id: Int)
   | move(id: Int, across: Int, down: Int)
   | restack(id: Int, layer: Int)
   | rename(id: Int, name: Text)
   | set_ink(id: Int, ink: Ink)
+  | set_keeps_place(id: Int, is_on: Bool)
   | set_paper(Paper)
   | set_limits(Limits)
   | set_title(Text)
@@ -67,7 +77,8 @@ pub spec fn keeps_outline(was: Shape, after: [Shape]) -> Bool {
 pub spec fn spares_outlines(before: [Shape], after: [Shape], change: Change) -> Bool {
   (every was in before { change == :remove(was.id) or keeps_outline(was, after) })
     and every now in after {
-      (any was in before { was.id == now.id }) or change == :add(now.name, now.ink, now.figure)
+      (any was in before { was.id == now.id })
+        or change == :add(now.name, now.ink, now.figure, now.keeps_place)
     }
 }
 
@@ -76,12 +87,16 @@ pub fn Drawing.apply(edit self, take change: Change) {
   claim spares_outlines(old @shapes, @shapes, change)
 
   match change {
-    :add(name, ink, figure) => @add(Shape { id: @next_id, name, ink, figure })
+    :add(name, ink, figure, keeps_place) =>
+      @add(Shape { id: @next_id, name, ink, figure, keeps_place })
     :remove(id) => if @layer_of(id) is some(layer) { _ = @shapes.remove(layer) }
     :move(id, across, down) => @move(id, across, down)
     :restack(id, layer) => @restack(id, layer)
     :rename(id, name) => if @layer_of(id) is some(layer) { @shapes[layer].name = name }
     :set_ink(id, ink) => if @layer_of(id) is some(layer) { @shapes[layer].ink = ink }
+    :set_keeps_place(id, is_on) => if @layer_of(id) is some(layer) {
+      @shapes[layer].keeps_place = is_on
+    }
     :set_paper(paper) => if @shapes.all(shape => paper.holds(shape.figure)) { @paper = paper }
     :set_limits(limits) => @limits = limits
     :set_title(title) => @title = title

@@ -3,8 +3,8 @@ import ../helpers { block, frame }
 
 fn two_blocks() -> Drawing {
   var drawing = Drawing()
-  drawing.apply(:add("Low", ink.red, block(10, 10, 60, 60)))
-  drawing.apply(:add("High", ink.blue, block(100, 10, 20, 20)))
+  drawing.apply(:add("Low", ink.red, block(10, 10, 60, 60), keeps_place: false))
+  drawing.apply(:add("High", ink.blue, block(100, 10, 20, 20), keeps_place: false))
   drawing
 }
 
@@ -24,7 +24,7 @@ test "paper that would leave a shape off it is refused, and so is a shape that's
   expect drawing.paper == Paper {}
   drawing.apply(:set_paper(Paper { width: 1200, height: 700 }))
   expect drawing.paper == Paper { width: 1200, height: 700 }
-  drawing.apply(:add("Off", ink.red, block(110, 0, 11, 10)))
+  drawing.apply(:add("Off", ink.red, block(110, 0, 11, 10), keeps_place: false))
   expect names(drawing) == ["Low", "High"]
 }
 
@@ -83,7 +83,7 @@ test "each change does what was asked to its own shape, and nothing to the other
     match rng.below(7) {
       0 => {
         card = Card { id: next_id, name: "New", ink: color, x: step, y: 2 * step, width: 40 }
-        drawing.apply(:add(card.name, card.ink, card.figure()))
+        drawing.apply(:add(card.name, card.ink, card.figure(), keeps_place: false))
         cards.push(card)
         next_id += 1
       }
@@ -132,4 +132,17 @@ test "each change does what was asked to its own shape, and nothing to the other
     expect drawing.shapes.map(shape => (shape.id, shape.name, shape.ink, shape.figure))
       == cards.map(card => (card.id, card.name, card.ink, card.figure()))
   }
+}
+
+test "a drawing from before there were seams has one of 1 mm, and no shape keeps its place" {
+  older = `{"title":"Old","limits":{"strip":30,"brush":150,"has_one_ink_each":false},`
+    + `"paper":{"width":4200,"height":3000},"shapes":[{"id":1,"name":"Fin",`
+    + `"ink":{"name":"Red","red":196,"green":58,"blue":42},`
+    + `"figure":{"rings":[[{"x":0,"y":0},{"x":90,"y":0},{"x":0,"y":90}]]},"revisions":[]}],`
+    + `"next_id":2}`
+
+  drawing = json.decode_strict<Drawing>(older)
+  expect drawing.limits.seam == 10 and drawing.shapes.map(shape => shape.keeps_place) == [false]
+  expect json.try_decode<Drawing>(older.replace(`"strip"`, `"seam":50,"strip"`)) is not none
+  expect json.try_decode<Drawing>(older.replace(`"strip"`, `"seam":51,"strip"`)) is none
 }

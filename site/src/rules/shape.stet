@@ -55,7 +55,16 @@ pub Alteration is Json
 pub data Revision { alteration: Alteration, before: Figure, corner: Point }
 pub Revision is Json
 
-pub data Shape { key id: Int, name: Text, ink: Ink, figure: Figure, revisions: List<Revision> = [] }
+pub data Shape {
+  key id: Int,
+  name: Text,
+  ink: Ink,
+  figure: Figure,
+  revisions: List<Revision> = [],
+  // No offer of fewer stencils may take it past a shape that it touches.
+  keeps_place: Bool = false,
+}
+
 pub Shape is Json
 
 pub spec fn is_same_outline(before: Figure, after: Figure) -> Bool {

@@ -77,14 +77,15 @@ pub fn open(next: Drawing) {
 }
 
 // Puts a new shape on top of the stack, and selects it.
-pub fn add(name: Str, color: Ink, figure: Figure) {
-  change(:add(name, color, figure))
+pub fn add(name: Str, color: Ink, figure: Figure, keeps_place: Bool = false) {
+  change(:add(name, color, figure, keeps_place))
   select(@drawing.shapes.last()?.id)
 }
 
 pub fn duplicate(shape: Shape) {
   (across, down) = @drawing.paper.allowed_move(shape.figure, copy_offset, copy_offset)
-  add(@drawing.unused_name("{shape.name} copy"), shape.ink, shape.figure.slid(across, down))
+  name = @drawing.unused_name("{shape.name} copy")
+  add(name, shape.ink, shape.figure.slid(across, down), keeps_place: shape.keeps_place)
 }
 
 fn current() -> Version { Version { drawing: @drawing, opening: @opening } }

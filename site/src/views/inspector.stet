@@ -49,6 +49,15 @@ pub view Inspector(shape: Shape) {
       />
     </div>
     <Commands shape={shape}/>
+    <label>
+      <input
+        type="checkbox"
+        role="switch"
+        checked={shape.keeps_place}
+        on.change={studio.change(:set_keeps_place(shape.id, checked))}
+      />
+      "Keep its place"
+    </label>
     <Neighbors shape={shape}/>
     <Revisions shape={shape}/>
   </section>

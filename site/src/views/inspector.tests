@@ -113,3 +113,40 @@ test "a length that's out of range is turned down, with the reason" {
   enter(tab, "Paper height", "210")
   expect saved(tab).paper.height == 2100
 }
+
+test "the seam is from 0 to 5 mm, is kept and undone, and changes no stencil" {
+  tab = open_crowd()
+  before = stack(tab)
+  expect tab.value("Seam") == "1.0"
+  enter(tab, "Seam", "5.1")
+  expect tab.is_visible("Seam has to be from 0 to 5 mm.") and tab.is_disabled("Undo")
+  for seam in ["5", "0"] { enter(tab, "Seam", seam) }
+  expect saved(tab).limits.seam == 0
+  tab.click("Undo")
+  tab.reload()
+  expect tab.value("Seam") == "5.0" and stack(tab) == before
+}
+
+const pinned = css(".shape-row:has(.pin) .name")
+
+test "a shape that keeps its place is marked, can still be restacked, and passes that to a copy" {
+  tab = open_crowd()
+  before = stack(tab)
+  tab.click("Seal")
+  expect not tab.is_checked("Keep its place") and tab.count(pinned) == 0
+  tab.click("Keep its place")
+  expect tab.texts(pinned) == ["Seal"] and stack(tab) == before
+  tab.click("Duplicate")
+  expect tab.texts(pinned) == ["Seal copy 1", "Seal"] and tab.is_checked("Keep its place")
+  tab.click("Undo")
+  expect stack(tab) == before
+  tab.click("Undo")
+  expect tab.count(pinned) == 0
+  tab.click("Redo")
+  tab.reload()
+  expect tab.texts(pinned) == ["Seal"]
+
+  tab.click("Move Seal")
+  for key in ["down", "enter"] { tab.press(key) }
+  expect saved(tab).shapes[0].name == "Seal" and tab.texts(pinned) == ["Seal"]
+}

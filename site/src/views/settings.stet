@@ -1,6 +1,6 @@
 // The limits that the stencils have to keep, and the size of the paper.
 import ../geometry/point
-import ../rules/drawing { Limits, thinnest_strip, widest_brush, widest_strip }
+import ../rules/drawing { Limits, thinnest_strip, widest_brush, widest_seam, widest_strip }
 import ../rules/shape { Paper }
 import ../state/studio
 import ./mm_field { MmField }
@@ -30,6 +30,14 @@ pub view Settings() {
         on.set={studio.change(:set_limits(Limits { ..@limits, brush: value }))}
       />
     </div>
+    <MmField
+      label="Seam"
+      hint="How far two inks may overlap and still be side by side."
+      tenths={@limits.seam}
+      least={0}
+      most={widest_seam}
+      on.set={studio.change(:set_limits(Limits { ..@limits, seam: value }))}
+    />
     <label>
       <input
         type="checkbox"

@@ -24,3 +24,4 @@
 }
 
 .name { flex: 1; overflow: hidden; text-align: start; text-overflow: ellipsis; white-space: nowrap; }
+.pin { display: flex; flex: none; color: var(--primary); }

@@ -1,4 +1,5 @@
 // The list of shapes, which shows and sets which lie on top.
+import icons { Icon }
 import extra/sortable { Sortable }
 import ../state/studio
 import ./parts { ShapeIcon }
@@ -25,11 +26,15 @@ pub view Stack() {
           <button
             class="plain shape-row"
             aria-label={shape.name}
+            aria-description={if shape.keeps_place { "Keeps its place" } else { none }}
             aria-pressed={studio.selected?.id == shape.id}
             on.click={studio.select(shape.id)}
           >
             <ShapeIcon shape={shape}/>
             <span class="name">{shape.name}</span>
+            if shape.keeps_place {
+              <span class="pin" data-tip="Keeps its place"><Icon name={icons.pin}/></span>
+            }
             <span class="stencil-number">{studio.stencil_of(shape.id)}</span>
           </button>
         }
