@@ -3,6 +3,7 @@ import ../geometry/figure { Gap }
 import ./drawing { Drawing }
 import ./relation { Relation }
 import ./shape { Shape }
+import ./side_by_side { are_side_by_side }
 
 pub data Neighbor { key id: Int, name: Text, relation: Relation, lies_on_top: Bool, gap: Gap? }
 
@@ -25,4 +26,11 @@ pub fn neighbors_of(shape: Shape, drawing: Drawing) -> List<Neighbor> {
   }
 
   neighbors
+}
+
+// This is asked separately, since it's too slow to work out all through a drag.
+pub fn Neighbor.is_side_by_side_with(self, shape: Shape, drawing: Drawing) -> Bool {
+  @relation == :overlapping
+    and drawing.shape(@id) is some(other)
+    and are_side_by_side(shape, other, drawing.limits.seam)
 }

@@ -106,7 +106,10 @@ view Neighbors(shape: Shape) {
           >
             {neighbor.name}
           </button>
-          <span class="muted">{reason(neighbor)}</span>
+          <span class="muted">
+            {reason(neighbor)}
+            if neighbor.is_side_by_side_with(shape, studio.drawing) { ", side by side" }
+          </span>
         </li>
       }
     </ul>

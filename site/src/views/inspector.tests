@@ -150,3 +150,22 @@ test "a shape that keeps its place is marked, can still be restacked, and passes
   for key in ["down", "enter"] { tab.press(key) }
   expect saved(tab).shapes[0].name == "Seal" and tab.texts(pinned) == ["Seal"]
 }
+
+test "the inspector says which neighbors are side by side, by the seam that's set" {
+  tab = open_with([
+    ("Touching", blue, block(80, 100, 20, 30)),
+    ("Patch", red, block(110, 110, 10, 10)),
+    ("Seal", red, block(100, 100, 40, 30)),
+    ("Over", blue, block(139, 100, 20, 30).slid(-1, 0)),
+    ("Near", red, block(100, 132, 10, 10)),
+  ])
+
+  tab.click("Seal")
+  below: List<Text> = ["Patch lies under, side by side", "Touching lies under, side by side"]
+  expect tab.texts(css(".neighbors li"))
+    == ["Near 2.0 mm, a fragile strip", "Over lies on top"] + below
+  enter(tab, "Seam", "1.1")
+  tab.click("Keep its place")
+  expect tab.texts(css(".neighbors li"))
+    == ["Near 2.0 mm, a fragile strip", "Over lies on top, side by side"] + below
+}
