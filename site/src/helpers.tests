@@ -4,6 +4,8 @@ import ./geometry/curves { Knot, curve_through }
 import ./geometry/figure { Figure }
 import ./geometry/point { Point, Vector, per_mm }
 import ./geometry/ring { Ring }
+import ./rules/drawing { Drawing }
+import ./rules/ink { Ink, blue, red }
 
 pub fn at(x: Int, y: Int) -> Point { Point { x: x * per_mm, y: y * per_mm } }
 
@@ -28,6 +30,37 @@ pub fn frame(x: Int, y: Int) -> Figure {
 pub fn slotted(width: Int, depth: Int) -> Figure {
   tongue = line([(30, 10), (30, 10 + depth), (30 + width, 10 + depth), (30 + width, 10)])
   figure_of([line([(10, 10)]) + tongue + line([(70, 10), (70, 70), (10, 70)])])
+}
+
+// An upright rectangle, from its top left corner to its bottom right, in tenths of a millimeter.
+pub fn box(left: Int, top: Int, right: Int, bottom: Int) -> Figure {
+  corners = [(left, top), (right, top), (right, bottom), (left, bottom)]
+  figure_of([corners.map(((x, y)) => Point { x, y })])
+}
+
+pub fn drawing_with(shapes: [(Str, Ink, Figure)]) -> Drawing {
+  var drawing = Drawing()
+  for (name, color, figure) in shapes { drawing.apply(:add(name, color, figure, keeps_place: false)) }
+  drawing
+}
+
+// Ten stripes, red and blue by turns, which begin 20 mm apart. `width` is in tenths.
+pub fn stripes(width: Int) -> Drawing {
+  var drawing = Drawing()
+  for i in 0..10 {
+    figure = box(1000 + 200 * i, 1000, 1000 + 200 * i + width, 2000)
+    drawing.apply(:add("Stripe {i + 1}", if i % 2 == 0 { red } else { blue }, figure, keeps_place: false))
+  }
+
+  drawing
+}
+
+// 15 rows of 20 squares, stacked row by row.
+pub fn checkerboard() -> Drawing {
+  drawing_with(List.filled_by(300, i => {
+    (x, y) = (i % 20, i / 20)
+    ("Square", if (x + y) % 2 == 0 { red } else { blue }, block(20 * x, 20 * y, 20, 20))
+  }))
 }
 
 // Any closed line, on a grid so small that its corners often line up, meet or fall on an edge.

@@ -2,14 +2,15 @@
 import json
 import test_tabs { BrowserTab, css, open_blank_tab, role }
 import ./geometry/figure { Figure }
+import ./helpers { drawing_with }
 import ./rules/drawing { Drawing }
 import ./rules/ink { Ink }
 
 pub const paper = role(:img, "The paper")
 
-pub fn open_with(shapes: [(Str, Ink, Figure)]) -> BrowserTab {
-  var drawing = Drawing()
-  for (name, color, figure) in shapes { drawing.apply(:add(name, color, figure, keeps_place: false)) }
+pub fn open_with(shapes: [(Str, Ink, Figure)]) -> BrowserTab { open_drawing(drawing_with(shapes)) }
+
+pub fn open_drawing(drawing: Drawing) -> BrowserTab {
   tab = open_blank_tab()
   tab.store(:local, "drawing", json.encode(drawing))
   tab.visit("/")

@@ -123,6 +123,23 @@ fn Drawing.restack(edit self, id: Int, layer: Int) {
   @shapes.insert(layer.clamp(0, @shapes.size), shape)
 }
 
+// The same shapes, each just as it was, are in some order, and nothing else is different.
+pub spec fn is_only_restacked(before: Drawing, after: Drawing) -> Bool {
+  is_permutation(after.shapes, before.shapes)
+    and (after.title, after.limits, after.paper, after.next_id)
+      == (before.title, before.limits, before.paper, before.next_id)
+}
+
+// Restacks the shapes from the lowest rank to the highest. `ranks` has one for each layer.
+pub fn Drawing.sort_stack(edit self, ranks: [Int]) {
+  require ranks.size == @shapes.size
+  claim is_only_restacked(old self, self)
+
+  var rank_of = Map<Int, Int>()
+  for layer, shape in @shapes { rank_of[shape.id] = ranks[layer] }
+  @shapes.sort_by(shape => rank_of.get(shape.id) else panic("every shape has a rank"))
+}
+
 // The proposed outline has replaced the one that was shown, and the stack is otherwise as it was.
 pub spec fn alters_only(before: [Shape], after: [Shape], proposal: Proposal) -> Bool {
   after.size == before.size and every layer, was in before {

@@ -70,7 +70,7 @@ pub spec fn lists_stencil(layers: [Int], stencil_of: [Int], number: Int) -> Bool
 }
 
 // Row `upper` has the relation of each lower layer to that one.
-fn relate(shapes: [Shape], limits: Limits) -> List<List<Relation>> {
+pub fn relate(shapes: [Shape], limits: Limits) -> List<List<Relation>> {
   claim result.size == shapes.size
   claim every upper, row in result {
     row.size == upper and every lower, relation in row {
@@ -84,7 +84,7 @@ fn relate(shapes: [Shape], limits: Limits) -> List<List<Relation>> {
   })
 }
 
-fn is_safe(relations: [List<Relation>], stencil_of: [Int], count: Size) -> Bool {
+pub fn is_safe(relations: [List<Relation>], stencil_of: [Int], count: Size) -> Bool {
   proved require every upper, row in relations { row.size == upper }
   claim result
     == (stencil_of.size == relations.size and every upper, row in relations {

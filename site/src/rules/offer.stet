@@ -1,0 +1,108 @@
+// Looks for a stack that takes fewer stencils, and prints the same but for its seams.
+import ../geometry/overlap { meeting_of }
+import ../geometry/segment { Segment }
+import ./drawing { Drawing, is_only_restacked }
+import ./relation { Relation }
+import ./search
+import ./separation { is_safe, relate, separate }
+import ./shape { Shape }
+import ./side_by_side { may_swap }
+
+// Two shapes of different inks that would change places, by their layers in the old stack.
+pub data Swap { lower: Int, upper: Int, meeting: List<Segment> }
+
+pub type Offer {
+  pub readonly before: Drawing,
+  pub readonly after: Drawing,
+  pub readonly count_before: Size,
+  pub readonly count_after: Size,
+  // Whether the search has ruled out every stack that might take fewer still.
+  pub readonly is_fewest: Bool,
+  pub readonly swaps: List<Swap>,
+}
+  claim is_only_restacked(@before, @after)
+  claim swaps_only_what_may(@before, @after)
+  // The counts are those that the page gives for each drawing.
+  claim @count_before == separate(@before).stencils.size
+  claim @count_after == separate(@after).stencils.size
+  claim @count_after < @count_before
+
+// `is_fewest` says that there's no saving to find.
+pub type Outcome = saving(Offer) | no_saving(is_fewest: Bool)
+
+pub spec fn lies_under(stack: [Shape], lower: Shape, upper: Shape) -> Bool {
+  every i, one in stack {
+    every j, other in stack {
+      if one.id == lower.id and other.id == upper.id { i < j }
+    }
+  }
+}
+
+pub spec fn swaps_only_what_may(before: Drawing, after: Drawing) -> Bool {
+  every j, upper in before.shapes {
+    every i, lower in before.shapes {
+      if i < j and lower.figure.overlaps(upper.figure) {
+        may_swap(lower, upper, before.limits.seam) or lies_under(after.shapes, lower, upper)
+      }
+    }
+  }
+}
+
+pub fn look_for_saving(drawing: Drawing) -> Outcome {
+  claim if result is :saving(offer) { offer.before == drawing }
+
+  relations = relate(drawing.shapes, drawing.limits)
+  loosened = loosen(relations, drawing)
+  found = search.arrange(loosened, drawing.shapes.map(shape => shape.ink))
+
+  // The search isn't proved, so its answer is checked.
+  if not is_safe(loosened, found.stencil_of, found.count) { return :no_saving(false) }
+  count_before = separate(drawing).stencils.size
+  if found.count >= count_before { return :no_saving(found.is_fewest) }
+
+  // With the shapes stacked in the order that they'd be printed, the page's own brief search does
+  // at least as well at its first try.
+  var after = copy drawing
+  after.sort_stack(found.stencil_of)
+  count_after = separate(after).stencils.size
+  if count_after >= count_before { return :no_saving(false) }
+
+  swaps = swaps_in(drawing.shapes, relations, found.stencil_of)
+  :saving(Offer {
+    before: drawing,
+    after,
+    count_before,
+    count_after,
+    is_fewest: found.is_fewest,
+    swaps,
+  })
+}
+
+// Two shapes that may swap still can't share a stencil, but either may be printed first.
+fn loosen(relations: [List<Relation>], drawing: Drawing) -> List<List<Relation>> {
+  List.filled_by(relations.size, upper => {
+    List.filled_by(upper, lower => {
+      relation = relations[upper][lower]
+      is_loose = relation == :overlapping
+        and may_swap(drawing.shapes[lower], drawing.shapes[upper], drawing.limits.seam)
+      if is_loose { Relation.thin_strip } else { relation }
+    })
+  })
+}
+
+fn swaps_in(shapes: [Shape], relations: [List<Relation>], stencil_of: [Int]) -> List<Swap> {
+  var swaps = List<Swap>()
+  for upper, row in relations {
+    for lower, relation in row {
+      if relation != :overlapping or shapes[lower].ink == shapes[upper].ink { continue }
+      if stencil_of[lower] <= stencil_of[upper] { continue }
+      swaps.push(Swap {
+        lower,
+        upper,
+        meeting: meeting_of(shapes[lower].figure, shapes[upper].figure),
+      })
+    }
+  }
+
+  swaps
+}

@@ -1,0 +1,207 @@
+import random
+import ../geometry/figure { Figure }
+import ../helpers { block, box, checkerboard, drawing_with, stripes }
+import ./drawing { Limits }
+import ./ink { Ink, black, blue, ice, red }
+
+fn offer_for(drawing: Drawing) -> Offer {
+  :saving(offer) = look_for_saving(drawing) else panic("no saving was found")
+  offer
+}
+
+fn counts(drawing: Drawing) -> (Int, Int) {
+  offer = offer_for(drawing)
+  expect offer.is_fewest
+  (offer.count_before, offer.count_after)
+}
+
+fn has_no_saving(drawing: Drawing) -> Bool { look_for_saving(drawing) is :no_saving(true) }
+fn swapped(offer: Offer) -> List<(Int, Int)> { offer.swaps.map(swap => (swap.lower, swap.upper)) }
+
+expect has_no_saving(Drawing())
+
+test "stripes that overlap by no more than the seam take two stencils" {
+  expect counts(stripes(200)) == (10, 2) and counts(stripes(210)) == (10, 2)
+  expect has_no_saving(offer_for(stripes(200)).after)
+
+  var wider = stripes(211)
+  expect has_no_saving(wider)
+  wider.limits.seam = 11
+  expect counts(wider) == (10, 2)
+}
+
+test "a stripe that keeps its place stays between its neighbors" {
+  var drawing = stripes(200)
+  drawing.apply(:set_keeps_place(2, true))
+  expect counts(drawing) == (10, 3)
+  expect offer_for(drawing).after.shapes.map(shape => shape.id).filter(id => id <= 3) == [1, 2, 3]
+  for id in [4, 6, 8, 10] { drawing.apply(:set_keeps_place(id, true)) }
+  expect has_no_saving(drawing)
+}
+
+test "shapes of one ink swap however far they overlap, and aren't listed" {
+  var drawing =
+    drawing_with(List.filled_by(12, i => ("Square", red, block(50 + 20 * i, 100, 30, 30))))
+  drawing.limits.seam = 0
+  expect counts(drawing) == (12, 2) and offer_for(drawing).swaps.is_empty()
+  drawing.limits.strip = 100
+  expect counts(drawing) == (12, 3)
+}
+
+fn shore(line: Figure) -> Drawing {
+  drawing_with([
+    ("Ice", ice, block(50, 100, 70, 50)),
+    ("Sea", blue, block(100, 100, 150, 100)),
+    ("Line", black, line),
+  ])
+}
+
+test "a thin line may go under its neighbor's edge, unless that buries half of it or its end" {
+  beside = shore(box(2498, 1000, 2506, 2000))
+  expect counts(beside) == (3, 2) and swapped(offer_for(beside)) == [(1, 2)]
+  expect has_no_saving(shore(box(2496, 1000, 2504, 2000)))
+  expect has_no_saving(shore(box(2400, 1500, 3000, 1508)))
+}
+
+test "a checkerboard takes four stencils" { expect counts(checkerboard()) == (48, 4) }
+
+// The rest compares the offer with trying every way, on rectangles, whose rules are plain
+// arithmetic. Their measurements are in tenths.
+data Card { left: Int, top: Int, right: Int, bottom: Int, ink: Ink, keeps_place: Bool }
+
+fn any_card(edit rng: random.Rng) -> Card {
+  (left, top) = (100 * rng.below(5) + 10 * rng.below(2), 100 * rng.below(2) + 10 * rng.below(2))
+  sizes = [10, 20, 90, 100, 100, 100, 110, 110]
+  (width, height) = (sizes[rng.below(8)], sizes[rng.below(8)])
+  Card {
+    left,
+    top,
+    right: left + width,
+    bottom: top + height,
+    ink: [red, blue, black][rng.below(3)],
+    keeps_place: rng.chance(0.1),
+  }
+}
+
+// What both cover. It's inside out if they don't touch.
+fn Card.shared(self, other: Card) -> Card {
+  Card {
+    ..self,
+    left: max(@left, other.left),
+    top: max(@top, other.top),
+    right: min(@right, other.right),
+    bottom: min(@bottom, other.bottom),
+  }
+}
+
+fn Card.area(self) -> Int { (@right - @left) * (@bottom - @top) }
+
+// How far a place is inside the outline, which is negative if it's outside.
+fn Card.depth_at(self, x: Int, y: Int) -> Int {
+  min(min(x - @left, @right - x), min(y - @top, @bottom - y))
+}
+
+fn Card.gap_squared(self, other: Card) -> Int {
+  both = @shared(other)
+  max(0, both.left - both.right).pow(2) + max(0, both.top - both.bottom).pow(2)
+}
+
+fn must_stay(a: Card, b: Card, seam: Int) -> Bool {
+  if a.gap_squared(b) > 0 { return false }
+  if a.keeps_place or b.keeps_place { return true }
+  if a.ink == b.ink { return false }
+  both = a.shared(b)
+  for x in both.left..=both.right by 5 {
+    for y in both.top..=both.bottom by 5 {
+      if max(a.depth_at(x, y), b.depth_at(x, y)) > seam { return true }
+    }
+  }
+
+  2 * both.area() >= min(a.area(), b.area())
+}
+
+fn may_share(a: Card, b: Card, limits: Limits) -> Bool {
+  if a.ink == b.ink { return a.gap_squared(b) > limits.strip.pow(2) }
+  not limits.has_one_ink_each and a.gap_squared(b) > max(limits.strip, limits.brush).pow(2)
+}
+
+fn can_print(cards: [Card], limits: Limits, chosen: [Int], count: Int) -> Bool {
+  next = cards.get(chosen.size) else return true
+  var is_allowed = List.filled(count, true)
+  for lower, own in chosen {
+    if not may_share(cards[lower], next, limits) { is_allowed[own] = false }
+    if must_stay(cards[lower], next, limits.seam) { is_allowed[..own].fill(false) }
+  }
+
+  for number in 0..count {
+    if is_allowed[number] and can_print(cards, limits, chosen.list() + [number], count) {
+      return true
+    }
+  }
+
+  false
+}
+
+fn drawing_of(cards: [Card], limits: Limits) -> Drawing {
+  var drawing = Drawing()
+  drawing.limits = limits
+  for card in cards {
+    drawing.apply(
+      :add("Card", card.ink, box(card.left, card.top, card.right, card.bottom), card.keeps_place)
+    )
+  }
+
+  drawing
+}
+
+fn expect_same_print(before: [Card], after: [Card], seam: Int) {
+  for x in 0..=520 by 5 {
+    for y in 0..=220 by 5 {
+      was = before.last_where(card => card.depth_at(x, y) >= 0) else continue
+      now = after.last_where(card => card.depth_at(x, y) >= 0) else panic("a card has gone")
+      expect now.ink == was.ink or max(was.depth_at(x, y), now.depth_at(x, y)) <= seam
+    }
+  }
+}
+
+test "a small drawing is offered the fewest that any allowed stack takes, and told what swaps" {
+  var offers = 0, listed = 0
+  for seed in 0..400 {
+    var rng = random.new(seed)
+    cards = List.filled_by(7, _ => any_card(edit rng))
+    limits = Limits {
+      brush: 50 * rng.below(4),
+      has_one_ink_each: rng.chance(0.3),
+      seam: 5 * rng.below(5),
+    }
+
+    drawing = drawing_of(cards, limits)
+    var fewest = 0
+    while not can_print(cards, limits, [], fewest) { fewest += 1 }
+    if fewest == separate(drawing).stencils.size {
+      expect has_no_saving(drawing)
+      continue
+    }
+
+    offer = offer_for(drawing)
+    expect offer.is_fewest and offer.count_after == fewest
+    expect_same_print(cards, offer.after.shapes.map(shape => cards[shape.id - 1]), limits.seam)
+
+    var swaps = List<(Int, Int)>()
+    for upper, over in cards {
+      for lower, under in cards[..upper] {
+        layers =
+          [lower, upper].map(layer => offer.after.layer_of(layer + 1) else panic("it has gone"))
+        if under.gap_squared(over) > 0 or layers[0] < layers[1] { continue }
+        expect not must_stay(under, over, limits.seam)
+        if under.ink != over.ink { swaps.push((lower, upper)) }
+      }
+    }
+
+    expect swapped(offer) == swaps
+    (offers, listed) = (offers + 1, listed + swaps.size)
+  }
+
+  // Otherwise nothing above would have been at stake.
+  expect offers >= 50 and listed >= 50
+}
