@@ -10,6 +10,7 @@ import ./sample
 import ./state/approval
 import ./state/backdrop
 import ./state/commands
+import ./state/offering
 import ./state/screens
 import ./state/studio
 import ./state/unreadable
@@ -17,6 +18,7 @@ import ./views/approval_dialog { ApprovalDialog }
 import ./views/cutting_screen { CuttingScreen }
 import ./views/header { Header }
 import ./views/layout_screen { LayoutScreen }
+import ./views/offer_dialog { OfferDialog }
 import ./views/printing_screen { PrintingScreen }
 import ./views/printout { Printout }
 import ./views/unreadable_notice { UnreadableNotices }
@@ -26,9 +28,9 @@ import ./views/unreadable_notice { UnreadableNotices }
 claim before Drawing.approve(_, proposal) { approval.ask_artist returned some(proposal) }
 claim never uses Question.approve except [ApprovalDialog]
 
-// There's no way round that. `change` and `alter` have claims of their own, and a drawing that's
-// opened in place of this one is blank, or the sample, or just as it was read from a file.
-claim never uses studio.replace except [studio.change, studio.alter, studio.open]
+// There's no way round that. `change`, `alter` and `restack` have claims of their own, and a drawing
+// that's opened in place of this one is blank, or the sample, or just as it was read from a file.
+claim never uses studio.replace except [studio.change, studio.alter, studio.restack, studio.open]
 
 claim before studio.open(next) {
   next.shapes.is_empty()
@@ -40,6 +42,10 @@ claim before studio.open(next) {
 // different, and that too has to come from the artist.
 claim before studio.save(_, approved) { approved is none or approval.ask_artist returned approved }
 claim never uses studio.save except [studio.replace, studio.retrace]
+
+// An offer is only carried out when it's accepted, and only its own dialog can accept it.
+claim never uses studio.restack except [offering.accept]
+claim never uses offering.accept except [OfferDialog]
 
 claim never uses Storage.set except [
   studio.save,
@@ -69,6 +75,7 @@ view Page() {
       </tabs.Panel>
     </main>
     <ApprovalDialog/>
+    <OfferDialog/>
     <dialog.ConfirmDialog/>
     <toasts.ToastList/>
     <tooltips.Tooltips/>

@@ -5,7 +5,7 @@ import ./geometry/figure { Figure }
 import ./geometry/point { Point, Vector, per_mm }
 import ./geometry/ring { Ring }
 import ./rules/drawing { Drawing }
-import ./rules/ink { Ink, blue, red }
+import ./rules/ink { Ink, black, blue, ice, red }
 
 pub fn at(x: Int, y: Int) -> Point { Point { x: x * per_mm, y: y * per_mm } }
 
@@ -53,6 +53,15 @@ pub fn stripes(width: Int) -> Drawing {
   }
 
   drawing
+}
+
+// A thin black line near the right edge of a sea, which overlaps some ice.
+pub fn shore(stroke: Figure) -> Drawing {
+  drawing_with([
+    ("Ice", ice, block(50, 100, 70, 50)),
+    ("Sea", blue, block(100, 100, 150, 100)),
+    ("Line", black, stroke),
+  ])
 }
 
 // 15 rows of 20 squares, stacked row by row.

@@ -2,6 +2,7 @@
 import ./figure { Figure, Gap }
 import ./point { Point, Vector, mm, per_mm }
 import ./ring { Ring }
+import ./segment { Segment }
 
 pub fn of_line(points: [Point]) -> Text {
   if points.is_empty() { return "" }
@@ -13,6 +14,10 @@ pub fn of_figure(figure: Figure) -> Text { of_rings(figure.rings) }
 
 pub fn of_gaps(gaps: [Gap]) -> Text {
   gaps.map(gap => of_line([gap.from.nearest_point(), gap.to.nearest_point()])).join("")
+}
+
+pub fn of_segments(segments: [Segment]) -> Text {
+  of_gaps(segments.map(segment => Gap { from: segment.from, to: segment.to }))
 }
 
 // Each point becomes a stroke of no length, which a round cap shows as a dot.

@@ -1,8 +1,7 @@
 import random
-import ../geometry/figure { Figure }
-import ../helpers { block, box, checkerboard, drawing_with, stripes }
+import ../helpers { block, box, checkerboard, drawing_with, shore, stripes }
 import ./drawing { Limits }
-import ./ink { Ink, black, blue, ice, red }
+import ./ink { Ink, black, blue, red }
 
 fn offer_for(drawing: Drawing) -> Offer {
   :saving(offer) = look_for_saving(drawing) else panic("no saving was found")
@@ -46,14 +45,6 @@ test "shapes of one ink swap however far they overlap, and aren't listed" {
   expect counts(drawing) == (12, 2) and offer_for(drawing).swaps.is_empty()
   drawing.limits.strip = 100
   expect counts(drawing) == (12, 3)
-}
-
-fn shore(line: Figure) -> Drawing {
-  drawing_with([
-    ("Ice", ice, block(50, 100, 70, 50)),
-    ("Sea", blue, block(100, 100, 150, 100)),
-    ("Line", black, line),
-  ])
 }
 
 test "a thin line may go under its neighbor's edge, unless that buries half of it or its end" {

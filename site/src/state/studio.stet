@@ -7,6 +7,7 @@ import ../rules/drawing {
 }
 import ../rules/findings { findings_in }
 import ../rules/ink { Ink }
+import ../rules/offer { Offer }
 import ../rules/pattern { patterns_for }
 import ../rules/separation { separate }
 import ../rules/shape { Proposal, Shape }
@@ -22,9 +23,16 @@ data Version { drawing: Drawing, opening: Int }
 var opening = 0
 var history = undo.History<Version>.new(max_steps: 200)
 
+// This goes up whenever the drawing changes, in any tab, even if it's only put back as it was.
+pub var changes = 0
+
+live saved = storage.slot(storage_key, sample.loon_at_sunrise(), on.outside_change: hear_other_tab())
+
 // Undoing past another tab's change would erase its work.
-live saved =
-  storage.slot(storage_key, sample.loon_at_sunrise(), on.outside_change: @history.clear())
+fn hear_other_tab() {
+  @history.clear()
+  @changes += 1
+}
 
 pub live drawing = @saved.value
 pub live separation = separate(@drawing)
@@ -66,6 +74,17 @@ pub fn alter(approved: Proposal) -> Bool {
   var changed = copy @drawing
   if not changed.approve(approved) { return false }
   replace(Version { drawing: changed, opening: @opening }, copy approved)
+  true
+}
+
+// Returns false, and changes nothing, unless the drawing is the one that the offer was made for.
+pub fn restack(offer: Offer) -> Bool {
+  claim before replace(next, _) {
+    next.opening == old @opening and offer.before == old @drawing and next.drawing == offer.after
+  }
+
+  if offer.before != @drawing { return false }
+  replace(Version { drawing: offer.after, opening: @opening }, none)
   true
 }
 
@@ -132,5 +151,6 @@ fn save(take next: Version, approved: Proposal?) {
   proved require may_save(current(), next, approved)
 
   @opening = next.opening
+  @changes += 1
   @saved.set(next.drawing)
 }

@@ -20,7 +20,7 @@
   border-inline: 1px solid var(--border);
 }
 
-.stencil-row hgroup { flex: 0 0 7.5rem; }
+.count { display: grid; flex: 0 0 9.5rem; justify-items: start; gap: 0.5rem; }
 .stencil-row :global(.stencil-card) { flex: 0 0 7.6rem; min-width: 0; }
 
 @media (max-width: 60rem) {

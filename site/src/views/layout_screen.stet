@@ -1,4 +1,5 @@
 // The screen on which shapes are traced and arranged.
+import ../state/offering
 import ../state/reshaping
 import ../state/screens
 import ../state/studio
@@ -40,18 +41,24 @@ pub view LayoutScreen() {
 
 view StencilRow() {
   <section class="stencil-row" aria-label="Stencils">
-    <hgroup>
-      <h2>{studio.patterns.size.with_noun("stencil", "stencils")}</h2>
-      <p>
-        if studio.patterns.is_empty() {
-          "They'll appear as you trace."
-        } else if studio.separation.is_fewest {
-          "The fewest that the rules allow."
-        } else {
-          "The fewest that were found."
-        }
-      </p>
-    </hgroup>
+    <div class="count">
+      <hgroup>
+        <h2>{studio.patterns.size.with_noun("stencil", "stencils")}</h2>
+        <p>
+          if studio.patterns.is_empty() {
+            "They'll appear as you trace."
+          } else if studio.separation.is_fewest {
+            "The fewest that the rules allow."
+          } else {
+            "The fewest that were found."
+          }
+        </p>
+      </hgroup>
+      // Like the list of shapes, this waits while there's a draft, which has the Undo button.
+      <button class="small" disabled={reshaping.draft is not none} aria-busy={offering.look.running} on.click={offering.look()}>
+        "Use fewer stencils…"
+      </button>
+    </div>
     for sheet in studio.patterns {
       <StencilCard
         sheet={sheet}

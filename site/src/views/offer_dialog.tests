@@ -1,0 +1,166 @@
+import test_tabs { BrowserTab, becomes_true, css, open_tab, role }
+import ../geometry/path
+import ../helpers { block, box, shore, stripes }
+import ../rules/ink { blue, red }
+import ../steps { enter, open_drawing, open_with, saved, stack }
+
+with test_tabs
+
+const button = "Use fewer stencils…"
+const no_saving = "No saving was found. No allowed stack takes fewer stencils."
+const too_late = "The drawing has changed since that offer, so nothing was restacked."
+const pairs = css(".swaps li")
+
+fn expect_offer(tab: BrowserTab, now: Int, then: Int) {
+  tab.click(button)
+  expect becomes_true(5s, () => tab.count(role(:dialog)) == 1)
+  expect tab.texts(css(".counts")) == [
+    "It takes {now} stencils now, and would take {then}. That's the fewest that any allowed stack takes.",
+  ]
+}
+
+fn expect_no_saving(tab: BrowserTab) {
+  before = saved(tab)
+  expect not tab.is_visible(no_saving)
+  tab.click(button)
+  expect becomes_true(5s, () => tab.is_visible(no_saving))
+  expect tab.count(role(:dialog)) == 0 and saved(tab) == before
+}
+
+fn names(tab: BrowserTab) -> List<Text> { saved(tab).shapes.map(shape => shape.name) }
+
+test "ten stripes go onto two stencils, in one step for Undo" {
+  tab = open_drawing(stripes(200))
+  expect_offer(tab, 10, 2)
+  expect tab.texts(pairs)
+    == [2, 4, 6, 8].map(n => "Stripe {n} comes on top of Stripe {n + 1}").list()
+  expect saved(tab) == stripes(200)
+  tab.click("Accept")
+  expect tab.count(role(:dialog)) == 0 and tab.is_visible("2 stencils")
+  after = stack(tab)
+  expect after == [10, 8, 6, 4, 2, 9, 7, 5, 3, 1].map(n => "Stripe {n} {2 - n % 2}").list()
+
+  tab.click("Undo")
+  expect saved(tab) == stripes(200) and tab.is_visible("10 stencils") and tab.is_disabled("Undo")
+  tab.click("Redo")
+  tab.reload()
+  expect tab.is_visible("2 stencils") and stack(tab) == after
+  expect_no_saving(tab)
+}
+
+test "the patterns and the printing order follow an offer that's accepted" {
+  tab = open_drawing(shore(box(2498, 1000, 2506, 2000)))
+  expect_offer(tab, 3, 2)
+  tab.click("Accept")
+  tab.click("Printing order")
+  expect tab.texts(css("ol .step")).map(step => step.replace("\u{a0}", " "))
+    == ["1 Ice through 1 (Ice) Black through 2 (Line)", "2 Blue through 1 (Sea)"]
+  tab.click("Cutting patterns")
+  expect tab.is_visible("2 openings") and tab.count(css(".stencil-card")) == 3
+}
+
+test "the offer shows the print as it would be, and marks where a pair that swaps meets" {
+  drawing = shore(box(2498, 1000, 2506, 2000))
+  tab = open_drawing(drawing)
+  expect_offer(tab, 3, 2)
+  expect tab.texts(pairs) == ["Sea comes on top of Line"]
+  for place, layer in [0, 2, 1] {
+    expect tab.attribute(css(".preview .inked:nth-of-type({place + 1})"), "d")
+      == path.of_figure(drawing.shapes[layer].figure)
+  }
+
+  marks = tab.attribute(css(".seams"), "d") else ""
+  expect Set.of(marks.split('M').list()[1..].map(mark => Text(mark))).size == 4
+  for mark in ["250 100L250 200", "250 200L249.8 200", "249.8 200L249.8 100", "249.8 100L250 100"] {
+    expect marks.contains("M{mark}")
+  }
+}
+
+test "stripes that overlap by 1.1 mm are only offered once the seam is as wide" {
+  tab = open_drawing(stripes(211))
+  expect_no_saving(tab)
+  expect tab.is_disabled("Undo")
+  tab.click("Stripe 2")
+  expect tab.texts(css(".neighbors li")) == ["Stripe 3 lies on top", "Stripe 1 lies under"]
+  enter(tab, "Seam", "1.1")
+  expect tab.is_visible("10 stencils")
+  expect_offer(tab, 10, 2)
+}
+
+test "a shape keeps its place in the offer, after a trip through a file too" {
+  tab = open_drawing(stripes(200))
+  for control in ["Stripe 2", "Keep its place", "Save to a file"] { tab.click(control) }
+  other = open_tab("/", browser: "phone")
+  other.add_file("stripes.json", "application/json", tab.downloads()[0].body)
+  other.type(css(".top-bar input[type=file]"), "stripes.json")
+  for each_tab in [tab, other] {
+    expect_offer(each_tab, 10, 3)
+    each_tab.click("Accept")
+    expect saved(each_tab).shapes.map(shape => shape.id).filter(id => id <= 3) == [1, 2, 3]
+  }
+
+  expect saved(other) == saved(tab)
+}
+
+fn open_row() -> BrowserTab {
+  open_with([
+    ("A", red, block(100, 100, 60, 60)),
+    ("B", blue, block(140, 100, 60, 60)),
+    ("C", red, block(150, 100, 110, 60)),
+    ("D", red, block(240, 100, 60, 60)),
+  ])
+}
+
+test "an offer that's cancelled, or overtaken by another tab, changes nothing" {
+  (tab, other) = (open_row(), open_tab("/"))
+  before = saved(tab)
+  expect_offer(tab, 4, 3)
+  expect tab.count(pairs) == 0 and tab.attribute(css(".seams"), "d") == ""
+  tab.click("Cancel")
+  expect_offer(tab, 4, 3)
+  tab.press("escape")
+  expect saved(tab) == before and tab.is_disabled("Undo") and tab.count(role(:dialog)) == 0
+
+  expect_offer(tab, 4, 3)
+  other.click("D")
+  enter(other, "From the left", "250")
+  moved = saved(other)
+  tab.click("Accept")
+  expect tab.is_visible(too_late) and saved(tab) == moved and names(tab) == ["A", "B", "C", "D"]
+
+  other.click("Undo")
+  expect_offer(tab, 4, 3)
+  tab.click("Accept")
+  expect tab.is_visible("3 stencils") and names(tab).filter(name => name != "D") == ["A", "B", "C"]
+}
+
+test "an offer lapses even if the change is taken back, or is the same offer in another tab" {
+  (tab, other) = (open_row(), open_tab("/"))
+  expect_offer(tab, 4, 3)
+  expect_offer(other, 4, 3)
+  other.click("Accept")
+  if each(false, true) { other.click("Undo") }
+  before = saved(other)
+  tab.click("Accept")
+  expect tab.is_visible(too_late) and saved(tab) == before and tab.is_disabled("Undo")
+}
+
+test "keys don't reach the drawing behind an offer" {
+  tab = open_row()
+  tab.click("D")
+  tab.press("right")
+  before = saved(tab)
+  expect_offer(tab, 4, 3)
+  for key in ["right", "d", "delete", "ctrl+z"] {
+    tab.press(key)
+    expect saved(tab) == before
+  }
+}
+
+test "the button waits while there's a draft" {
+  tab = open_row()
+  for control in ["D", "Reshape or turn"] { tab.click(control) }
+  expect tab.is_disabled(button)
+  tab.click("Discard")
+  expect tab.is_enabled(button)
+}
