@@ -2,7 +2,7 @@
 // grid's points, so nothing is too thin to count.
 import ./bounds { Bounds }
 import ./figure { Figure }
-import ./point { Length }
+import ./point { Length, Vector }
 import ./ring { Ring, edge_at, twice_area }
 import ./segment { Segment, Side }
 
@@ -12,97 +12,112 @@ const hair = 0.000001
 // The same, for areas.
 const speck = 0.0001
 
-// The parts of each outline that the other figure covers. They go round all that both cover, and
-// are just a line or a point where the figures only touch.
-pub fn meeting_of(a: Figure, b: Figure) -> List<Segment> { parts_on(a, b) + parts_on(b, a) }
+// The parts of each outline that the other figure covers, once for each side of them that it
+// covers. They go round all that both cover, and are just a line or a point where the figures only
+// touch.
+pub data Meeting { parts: List<Segment> }
 
-// Each part is listed once for each side of it that `ground` covers.
-fn parts_on(figure: Figure, ground: Figure) -> List<Segment> {
-  outline = outline_of(ground)
-  var parts = List<Segment>()
-  for edge in edges_near(figure, ground.bounds(), 0) {
-    for side in Side.all {
-      for span in edge.spans_inside(outline, side) { parts.push(edge.part(span)) }
+// Returns none unless every point that both cover is within `seam` of both outlines.
+pub fn Meeting.within(a: Figure, b: Figure, seam: Length) -> Meeting? {
+  (one, other) = outlines_of(a, b, seam)
+  reach = F64(seam) + hair
+  if one.cuts_core(other, reach) or other.cuts_core(one, reach) { return none }
+  if one.hides_core(other, reach) or other.hides_core(one, reach) { return none }
+  Meeting { parts: one.parts_on(other) + other.parts_on(one) }
+}
+
+// Whether what both cover is less than half of the smaller.
+pub fn Meeting.is_under_half_of(self, a: Figure, b: Figure) -> Bool {
+  @area() + speck < min(area_of(a), area_of(b)) / 2.0
+}
+
+// The parts go twice round what's shared. Where figures only touch, they go there and back.
+fn Meeting.area(self) -> F64 { @parts.sum(part => part.from.cross(part.course())) / 4.0 }
+
+fn area_of(figure: Figure) -> F64 { F64(figure.rings.sum(line => twice_area(line))) / 2.0 }
+
+// `near` has each edge that may be within the seam of the other outline, and `corners` has their
+// ends that point into the figure. Any other edge is far outside the other figure or deep inside
+// it, as are the ends of its neighbors. So the first edge of each ring is in `near` too, to speak
+// for a ring that's nowhere near.
+data Outline { edges: List<Segment> = [], near: List<Segment> = [], corners: List<Vector> = [] }
+
+fn outlines_of(a: Figure, b: Figure, seam: Length) -> (Outline, Outline) {
+  (boxes_a, boxes_b) = (boxes_of(a), boxes_of(b))
+  var is_near_a = List.filled(boxes_a.size, false), is_near_b = List.filled(boxes_b.size, false)
+  around_b = b.bounds()
+  for i, one in boxes_a {
+    if one.is_beyond(around_b, seam) { continue }
+    for j, other in boxes_b {
+      if not one.is_beyond(other, seam) { (is_near_a[i], is_near_b[j]) = (true, true) }
     }
+  }
+
+  (Outline.of(a.rings, is_near_a), Outline.of(b.rings, is_near_b))
+}
+
+fn boxes_of(figure: Figure) -> List<Bounds> { figure.edges().map(edge => Bounds.of_edge(edge)) }
+
+fn Outline.of(rings: [Ring], is_near: [Bool]) -> Outline {
+  var outline = Outline {}
+  for line in rings {
+    for i in 0..line.size {
+      edge = Segment.of(edge_at(line, i))
+      if i == 0 or is_near[outline.edges.size] {
+        outline.near.push(edge)
+        next = Segment.of(edge_at(line, (i + 1) % line.size))
+        if edge.course().cross(next.course()) < 0.0 { outline.corners.push(edge.to) }
+      }
+
+      outline.edges.push(edge)
+    }
+  }
+
+  outline
+}
+
+fn Outline.parts_on(self, ground: Outline) -> List<Segment> {
+  var parts = List<Segment>()
+  for edge in @near {
+    for side in Side.all { parts.append(edge.parts_inside(ground.edges, side)) }
   }
 
   parts
 }
 
-// Whether what both cover is less than half of the smaller.
-pub fn share_under_half(a: Figure, b: Figure) -> Bool {
-  shared_area(a, b) + speck < min(area_of(a), area_of(b)) / 2.0
-}
-
-fn area_of(figure: Figure) -> F64 { F64(figure.rings.sum(line => twice_area(line))) / 2.0 }
-
-// The meeting goes twice round what's shared. Where figures only touch, it goes there and back.
-fn shared_area(a: Figure, b: Figure) -> F64 {
-  meeting_of(a, b).sum(part => part.from.cross(part.course())) / 4.0
-}
-
-// Whether every point that both cover is within `seam` of both outlines.
-pub fn share_only_seam(a: Figure, b: Figure, seam: Length) -> Bool {
-  not (cuts_core(a, b, seam)
-    or cuts_core(b, a, seam)
-    or hides_core(a, b, seam)
-    or hides_core(b, a, seam))
-}
-
-// A figure's core is all of it that's farther than `seam` from its outline. If another figure
+// A figure's core is all of it that's farther than `reach` from its outline. If another figure
 // covers any of that, either its outline goes through the core, or it hides a whole piece of the
 // core.
-fn cuts_core(cover: Figure, figure: Figure, seam: Length) -> Bool {
-  outline = outline_of(figure)
-  edges_near(cover, figure.bounds(), 0)
-    .any(edge => edge.goes_deeper_than(F64(seam) + hair, outline))
+fn Outline.has_core_along(self, line: Segment, reach: F64) -> Bool {
+  line.parts_inside(@edges, :right).any(part => not part.stays_within(reach, @near))
+}
+
+fn Outline.cuts_core(self, other: Outline, reach: F64) -> Bool {
+  @near.any(edge => other.has_core_along(edge, reach))
+}
+
+fn Outline.hides_core(self, other: Outline, reach: F64) -> Bool {
+  other.probes(reach + hair).any(probe => {
+    probe.parts_inside(@edges, :right).any(part => other.has_core_along(part, reach))
+  })
 }
 
 // Each piece of the core has a straight side, or else lies between corners that point into the
-// figure. So it's met by a line just beyond the seam of an edge, or by one between two such
+// figure. So it's met by a line that's just beyond the seam of an edge, or by one between two
 // corners.
-fn hides_core(cover: Figure, figure: Figure, seam: Length) -> Bool {
-  (outline, cover_outline, around) = (outline_of(figure), outline_of(cover), cover.bounds())
-  beyond = F64(seam) + 2.0 * hair
-  var probes = edges_near(figure, around, seam + 1).map(edge => {
+fn Outline.probes(self, beyond: F64) -> List<Segment> {
+  var probes = @near.map(edge => {
     step = edge.course().unit().quarter_turned() * beyond
     Segment { from: edge.from + step, to: edge.to + step }
   })
 
-  corners = figure.rings
-    .flat_map(line => inward_corners(line))
-    .filter(corner => not Bounds.around([corner]).is_beyond(around, seam + 1))
-    .map(corner => corner.vector())
-  for i, one in corners {
-    for other in corners[..i] {
+  for i, one in @corners {
+    for other in @corners[..i] {
       if one.distance_to(other) > 2.0 * beyond { continue }
       (middle, step) = ((one + other) / 2.0, (other - one).unit().quarter_turned() * beyond)
       probes.push(Segment { from: middle - step, to: middle + step })
     }
   }
 
-  probes.any(probe => {
-    probe.spans_inside(cover_outline, :right)
-      .any(span => probe.part(span).goes_deeper_than(F64(seam) + hair, outline))
-  })
-}
-
-fn inward_corners(line: Ring) -> Ring {
-  var corners: Ring = []
-  for i in 0..line.size {
-    (arriving, leaving) = (edge_at(line, i), edge_at(line, (i + 1) % line.size))
-    if Segment.of(arriving).course().cross(Segment.of(leaving).course()) < 0.0 {
-      corners.push(arriving.to)
-    }
-  }
-
-  corners
-}
-
-fn outline_of(figure: Figure) -> List<Segment> { figure.edges().map(edge => Segment.of(edge)) }
-
-fn edges_near(figure: Figure, around: Bounds, gap: Length) -> List<Segment> {
-  figure.edges()
-    .filter(edge => not Bounds.of_edge(edge).is_beyond(around, gap))
-    .map(edge => Segment.of(edge))
+  probes
 }

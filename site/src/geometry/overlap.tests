@@ -9,10 +9,18 @@ fn fine(corners: [(Int, Int)]) -> Figure { figure_of([corners.map(((x, y)) => Po
 // The least seam that holds all that two figures share.
 fn seam_needed(a: Figure, b: Figure) -> Int {
   var seam = 0
-  while not share_only_seam(a, b, seam) { seam += 1 }
-  expect share_only_seam(b, a, seam)
+  while Meeting.within(a, b, seam) is none { seam += 1 }
+  expect Meeting.within(b, a, seam) is not none
   seam
 }
+
+// The narrowest seam leaves the most edges out of account.
+fn meeting_of(a: Figure, b: Figure) -> Meeting {
+  Meeting.within(a, b, seam_needed(a, b)) else panic("that seam is enough")
+}
+
+fn shared_area(a: Figure, b: Figure) -> F64 { meeting_of(a, b).area() }
+fn share_under_half(a: Figure, b: Figure) -> Bool { meeting_of(a, b).is_under_half_of(a, b) }
 
 test "exactly the seam counts as within it, even on a slant" {
   for overlap in [0, 1, 10, 11, 50] {
@@ -30,6 +38,11 @@ test "a line is within the seam of its own outline, but has to be within the oth
   expect seam_needed(block(0, 0, 50, 50), block(47, 20, 30, 1)) == 30
   expect seam_needed(block(0, 20, 50, 2), block(20, 0, 2, 50)) == 10
   expect seam_needed(frame(0, 0), block(19, 19, 22, 22)) == 15
+}
+
+test "a piece that's wholly inside the other figure counts, however far from its outline" {
+  pieces = figure_of([square(100, 0, 50, 50), square(40, 40, 1, 1)])
+  expect seam_needed(block(0, 0, 100, 100), pieces) == 410
 }
 
 test "a sliver counts, though no point of the grid is in it" {
@@ -110,7 +123,7 @@ test "the seam that's needed is as deep as a ruler finds the overlap to be" (see
   a = any_figure(edit rng)
   b = if rng.chance(0.2) { a } else { any_figure(edit rng) }
   (large_a, large_b) = (enlarged(a), enlarged(b))
-  ends = meeting_of(large_a, large_b)
+  ends = meeting_of(large_a, large_b).parts
     .flat_map(part => List.filled_by(65, i => part.from + part.course() * (F64(i) / 64.0)))
   places = shared_places(large_a, large_b) + ends
   deepest =
@@ -163,7 +176,7 @@ test "figures meet just where one's outline is on the other, if only at a point"
   var rng = random.new(seed)
   for _ in 0..10 {
     (a, b) = (any_figure(edit rng), any_figure(edit rng))
-    meeting = meeting_of(a, b)
+    meeting = meeting_of(a, b).parts
     expect meeting.is_empty() != a.overlaps(b)
     for each in a.edges() + b.edges() {
       for step in 0..12 {

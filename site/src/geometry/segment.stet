@@ -5,7 +5,7 @@ import ./point { Vector }
 pub data Segment { from: Vector, to: Vector }
 
 // A part of the line through a segment, which is itself from 0 to 1. It's empty if `start > end`.
-pub data Span { start: F64, end: F64 }
+data Span { start: F64, end: F64 }
 
 const whole = Span { start: 0.0, end: 1.0 }
 const nothing = Span { start: 1.0, end: 0.0 }
@@ -18,19 +18,15 @@ pub table Side | sign: F64 {
 pub fn Segment.of(edge: Edge) -> Segment { Segment { from: edge.from.vector(), to: edge.to.vector() } }
 pub fn Segment.course(self) -> Vector { @to - @from }
 
-pub fn Segment.part(self, span: Span) -> Segment {
-  Segment { from: @from + @course() * span.start, to: @from + @course() * span.end }
-}
+fn Segment.at(self, fraction: F64) -> Vector { @from + @course() * fraction }
 
 fn Span.within(self, other: Span) -> Span {
   Span { start: max(@start, other.start), end: min(@end, other.end) }
 }
 
-fn Span.is_empty(self) -> Bool { @start > @end }
-
 // The parts that have the inside of the outline just to one side of them, in order. One that's a
 // single point is where a corner touches. For ends on the grid, no rounding decides what crosses.
-pub fn Segment.spans_inside(self, outline: [Segment], side: Side) -> List<Span> {
+pub fn Segment.parts_inside(self, outline: [Segment], side: Side) -> List<Segment> {
   course = @course()
   across = course.quarter_turned() * side.sign
   var crossings = List<F64>()
@@ -43,41 +39,44 @@ pub fn Segment.spans_inside(self, outline: [Segment], side: Side) -> List<Span> 
   }
 
   crossings.sort()
-  List.filled_by(crossings.size / 2, i => Span { start: crossings[2 * i], end: crossings[2 * i + 1] })
-    .map(span => span.within(whole))
-    .filter(span => not span.is_empty())
+  var parts = List<Segment>()
+  for i in 1..crossings.size by 2 {
+    (start, end) = (max(crossings[i - 1], 0.0), min(crossings[i], 1.0))
+    if start <= end { parts.push(Segment { from: @at(start), to: @at(end) }) }
+  }
+
+  parts
 }
 
-// Whether some point is inside the outline, and farther than `reach` from all of it.
-pub fn Segment.goes_deeper_than(self, reach: F64, outline: [Segment]) -> Bool {
-  inside = @spans_inside(outline, :right)
-  if inside.is_empty() { return false }
-
+// Whether every point is within `reach` of one of the edges.
+pub fn Segment.stays_within(self, reach: F64, edges: [Segment]) -> Bool {
   var near = List<Span>()
-  for edge in outline {
-    for span in [@span_near(edge.from, reach), @span_beside(edge, reach)] {
-      if not span.is_empty() { near.push(span) }
-    }
+  for edge in edges {
+    if @is_beyond(edge, reach) { continue }
+    near.extend([@span_near(edge.from, reach), @span_near(edge.to, reach), @span_beside(edge, reach)])
   }
 
   near.sort_by(span => span.start)
-  inside.any(span => not is_covered(span, near))
-}
-
-fn is_covered(span: Span, in_order: [Span]) -> Bool {
-  var reached = span.start
-  for next in in_order {
-    if next.start > reached { break }
-    if next.end >= span.end { return true }
-    reached = max(reached, next.end)
+  var reached = 0.0
+  for span in near {
+    if span.start <= reached { reached = max(reached, span.end) }
   }
 
-  false
+  reached >= 1.0
+}
+
+// Whether one is to the side of the other, or above it, by more than `gap`.
+fn Segment.is_beyond(self, other: Segment, gap: F64) -> Bool {
+  min(other.from.y, other.to.y) - max(@from.y, @to.y) > gap
+    or min(@from.y, @to.y) - max(other.from.y, other.to.y) > gap
+    or min(other.from.x, other.to.x) - max(@from.x, @to.x) > gap
+    or min(@from.x, @to.x) - max(other.from.x, other.to.x) > gap
 }
 
 fn Segment.span_near(self, corner: Vector, reach: F64) -> Span {
   (course, way) = (@course(), corner - @from)
   size = course.dot(course)
+  if size == 0.0 { return if way.length() <= reach { whole } else { nothing } }
   room = reach * reach * size - course.cross(way) * course.cross(way)
   if room < 0.0 { return nothing }
   Span { start: (course.dot(way) - room.sqrt()) / size, end: (course.dot(way) + room.sqrt()) / size }

@@ -1,6 +1,5 @@
 // Looks for a stack that takes fewer stencils, and prints the same but for its seams.
-import ../geometry/overlap { meeting_of }
-import ../geometry/segment { Segment }
+import ../geometry/overlap { Meeting }
 import ./drawing { Drawing, is_only_restacked }
 import ./relation { Relation }
 import ./search
@@ -9,7 +8,7 @@ import ./shape { Shape }
 import ./side_by_side { may_swap }
 
 // Two shapes of different inks that would change places, by their layers in the old stack.
-pub data Swap { lower: Int, upper: Int, meeting: List<Segment> }
+pub data Swap { lower: Int, upper: Int, meeting: Meeting }
 
 pub type Offer {
   pub readonly before: Drawing,
@@ -48,7 +47,8 @@ pub spec fn swaps_only_what_may(before: Drawing, after: Drawing) -> Bool {
   }
 }
 
-pub fn look_for_saving(drawing: Drawing) -> Outcome {
+pub fn look_for_saving(drawing: Drawing, count_before: Size) -> Outcome {
+  proved require count_before == separate(drawing).stencils.size
   claim if result is :saving(offer) { offer.before == drawing }
 
   relations = relate(drawing.shapes, drawing.limits)
@@ -57,7 +57,6 @@ pub fn look_for_saving(drawing: Drawing) -> Outcome {
 
   // The search isn't proved, so its answer is checked.
   if not is_safe(loosened, found.stencil_of, found.count) { return :no_saving(false) }
-  count_before = separate(drawing).stencils.size
   if found.count >= count_before { return :no_saving(found.is_fewest) }
 
   // With the shapes stacked in the order that they'd be printed, the page's own brief search does
@@ -67,7 +66,7 @@ pub fn look_for_saving(drawing: Drawing) -> Outcome {
   count_after = separate(after).stencils.size
   if count_after >= count_before { return :no_saving(false) }
 
-  swaps = swaps_in(drawing.shapes, relations, found.stencil_of)
+  swaps = swaps_in(drawing, relations, found.stencil_of)
   :saving(Offer {
     before: drawing,
     after,
@@ -90,17 +89,16 @@ fn loosen(relations: [List<Relation>], drawing: Drawing) -> List<List<Relation>>
   })
 }
 
-fn swaps_in(shapes: [Shape], relations: [List<Relation>], stencil_of: [Int]) -> List<Swap> {
+fn swaps_in(drawing: Drawing, relations: [List<Relation>], stencil_of: [Int]) -> List<Swap> {
   var swaps = List<Swap>()
   for upper, row in relations {
     for lower, relation in row {
-      if relation != :overlapping or shapes[lower].ink == shapes[upper].ink { continue }
+      (under, over) = (drawing.shapes[lower], drawing.shapes[upper])
+      if relation != :overlapping or under.ink == over.ink { continue }
       if stencil_of[lower] <= stencil_of[upper] { continue }
-      swaps.push(Swap {
-        lower,
-        upper,
-        meeting: meeting_of(shapes[lower].figure, shapes[upper].figure),
-      })
+      meeting = Meeting.within(under.figure, over.figure, drawing.limits.seam)
+        else panic("only shapes that are side by side swap")
+      swaps.push(Swap { lower, upper, meeting })
     }
   }
 

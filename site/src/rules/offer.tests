@@ -3,8 +3,12 @@ import ../helpers { block, box, checkerboard, drawing_with, shore, stripes }
 import ./drawing { Limits }
 import ./ink { Ink, black, blue, red }
 
+fn outcome_for(drawing: Drawing) -> Outcome {
+  look_for_saving(drawing, separate(drawing).stencils.size)
+}
+
 fn offer_for(drawing: Drawing) -> Offer {
-  :saving(offer) = look_for_saving(drawing) else panic("no saving was found")
+  :saving(offer) = outcome_for(drawing) else panic("no saving was found")
   offer
 }
 
@@ -14,7 +18,7 @@ fn counts(drawing: Drawing) -> (Int, Int) {
   (offer.count_before, offer.count_after)
 }
 
-fn has_no_saving(drawing: Drawing) -> Bool { look_for_saving(drawing) is :no_saving(true) }
+fn has_no_saving(drawing: Drawing) -> Bool { outcome_for(drawing) is :no_saving(true) }
 fn swapped(offer: Offer) -> List<(Int, Int)> { offer.swaps.map(swap => (swap.lower, swap.upper)) }
 
 expect has_no_saving(Drawing())

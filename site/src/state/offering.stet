@@ -14,8 +14,8 @@ pub action look() {
 
   loop {
     @changes_then = studio.changes
-    drawing = studio.drawing
-    outcome = await worker.run(() => look_for_saving(drawing)) else look_for_saving(drawing)
+    (drawing, count) = (studio.drawing, studio.separation.stencils.size)
+    outcome = await worker.run(() => look_for_saving(drawing, count)) else look_for_saving(drawing, count)
 
     // An answer about an earlier drawing is no use, so the search starts again.
     if studio.changes != @changes_then { continue }

@@ -39,7 +39,7 @@ pub view OfferDialog() {
 
 view Preview(offer: Offer) {
   (width, height) = (offer.after.paper.width, offer.after.paper.height)
-  seams = path.of_segments(offer.swaps.flat_map(swap => swap.meeting))
+  seams = path.of_segments(offer.swaps.flat_map(swap => swap.meeting.parts))
 
   // A margin leaves room for a mark at the edge of the paper.
   margin = max(width, height) / 40
