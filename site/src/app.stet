@@ -28,8 +28,9 @@ import ./views/unreadable_notice { UnreadableNotices }
 claim before Drawing.approve(_, proposal) { approval.ask_artist returned some(proposal) }
 claim never uses Question.approve except [ApprovalDialog]
 
-// There's no way round that. `change`, `alter` and `restack` have claims of their own, and a drawing
-// that's opened in place of this one is blank, or the sample, or just as it was read from a file.
+// There's no way round that. `change`, `alter` and `restack` have claims of their own, and a
+// drawing that's opened in place of this one is blank, or the sample, or just as it was read from a
+// file.
 claim never uses studio.replace except [studio.change, studio.alter, studio.restack, studio.open]
 
 claim before studio.open(next) {

@@ -1,4 +1,5 @@
-// A straight line whose ends needn't be on the grid, and which parts of it lie in or near an outline.
+// A straight line whose ends needn't be on the grid, and which parts of it lie in or near an
+// outline.
 import ./edge { Edge }
 import ./point { Vector }
 
@@ -15,7 +16,10 @@ pub table Side | sign: F64 {
   right        | 1.0
 }
 
-pub fn Segment.of(edge: Edge) -> Segment { Segment { from: edge.from.vector(), to: edge.to.vector() } }
+pub fn Segment.of(edge: Edge) -> Segment {
+  Segment { from: edge.from.vector(), to: edge.to.vector() }
+}
+
 pub fn Segment.course(self) -> Vector { @to - @from }
 
 fn Segment.at(self, fraction: F64) -> Vector { @from + @course() * fraction }
@@ -53,7 +57,11 @@ pub fn Segment.stays_within(self, reach: F64, edges: [Segment]) -> Bool {
   var near = List<Span>()
   for edge in edges {
     if @is_beyond(edge, reach) { continue }
-    near.extend([@span_near(edge.from, reach), @span_near(edge.to, reach), @span_beside(edge, reach)])
+    near.extend([
+      @span_near(edge.from, reach),
+      @span_near(edge.to, reach),
+      @span_beside(edge, reach),
+    ])
   }
 
   near.sort_by(span => span.start)
@@ -76,10 +84,16 @@ fn Segment.is_beyond(self, other: Segment, gap: F64) -> Bool {
 fn Segment.span_near(self, corner: Vector, reach: F64) -> Span {
   (course, way) = (@course(), corner - @from)
   size = course.dot(course)
-  if size == 0.0 { return if way.length() <= reach { whole } else { nothing } }
+  if size == 0.0 {
+    return if way.length() <= reach { whole } else { nothing }
+  }
+
   room = reach * reach * size - course.cross(way) * course.cross(way)
   if room < 0.0 { return nothing }
-  Span { start: (course.dot(way) - room.sqrt()) / size, end: (course.dot(way) + room.sqrt()) / size }
+  Span {
+    start: (course.dot(way) - room.sqrt()) / size,
+    end: (course.dot(way) + room.sqrt()) / size,
+  }
 }
 
 // The part that's within `reach` of an edge, measured square to it.

@@ -53,7 +53,7 @@ pub fn look_for_saving(drawing: Drawing, count_before: Size) -> Outcome {
 
   relations = relate(drawing.shapes, drawing.limits)
   loosened = loosen(relations, drawing)
-  found = search.arrange(loosened, drawing.shapes.map(shape => shape.ink))
+  found = search.arrange_at_length(loosened, drawing.shapes.map(shape => shape.ink))
 
   // The search isn't proved, so its answer is checked.
   if not is_safe(loosened, found.stencil_of, found.count) { return :no_saving(false) }

@@ -60,6 +60,30 @@ test "a thin line may go under its neighbor's edge, unless that buries half of i
 
 test "a checkerboard takes four stencils" { expect counts(checkerboard()) == (48, 4) }
 
+fn wall_in_no_order(seed: Int) -> Drawing {
+  var rng = random.new(seed)
+  var bricks = List.filled_by(300, i => {
+    (x, y) = (i % 20, i / 20)
+    ("Brick", [red, blue, black][rng.below(3)], block(20 * x + 10 * (y % 2), 20 * y, 20, 20))
+  })
+
+  rng.shuffle(edit bricks)
+  drawing_with(bricks)
+}
+
+test "a wall of 300 bricks takes four stencils, which the brief search can miss" {
+  set_time_limit(2m)
+  var missed = 0
+  for seed in 0..6 {
+    wall = wall_in_no_order(seed)
+    expect counts(wall).1 == 4
+    loosened = loosen(relate(wall.shapes, wall.limits), wall)
+    if search.arrange(loosened, wall.shapes.map(shape => shape.ink)).count > 4 { missed += 1 }
+  }
+
+  expect missed > 0
+}
+
 // The rest compares the offer with trying every way, on rectangles, whose rules are plain
 // arithmetic. Their measurements are in tenths.
 data Card { left: Int, top: Int, right: Int, bottom: Int, ink: Ink, keeps_place: Bool }

@@ -1,6 +1,7 @@
 // Looks for a way to use few stencils. This is graph coloring in which some pairs also have an
 // order, so the best answer can take too long to find, and the search has a budget.
 import ./ink { Ink }
+import ./jostling { Jostle }
 import ./relation { Relation }
 
 // This many comparisons take a few hundredths of a second.
@@ -9,7 +10,12 @@ const usual_budget = 3_000_000
 pub data Found { stencil_of: List<Int>, count: Size, is_fewest: Bool }
 
 // Another shape that can't share a stencil with this one.
-data Rival { layer: Int, relation: Relation }
+pub data Rival { layer: Int, relation: Relation }
+
+// Whether `layer` may be on stencil `number`, while its rival is on stencil `other`.
+pub fn Rival.allows(self, layer: Int, number: Int, other: Int) -> Bool {
+  if @layer < layer { @relation.allows(other, number) } else { @relation.allows(number, other) }
+}
 
 type Search {
   rivals: List<List<Rival>>,
@@ -22,17 +28,42 @@ type Search {
 
 pub fn arrange(relations: [List<Relation>], inks: [Ink], budget: Int = usual_budget) -> Found {
   var search = Search(relations)
-  var best = search.first_fit()
+  first = search.first_fit()
+  best = search.improve(first, search.lower_bound(), budget)
+  stencil_of = without_gaps(search.gather_inks(best.stencil_of, inks))
+  Found { count: count_of(stencil_of), stencil_of, is_fewest: best.is_fewest }
+}
+
+// Goes on from `arrange` for about twenty times as long, for when the printer has asked and will
+// wait.
+pub fn arrange_at_length(
+  relations: [List<Relation>],
+  inks: [Ink],
+  budget: Int = usual_budget,
+) -> Found {
+  brief = arrange(relations, inks, budget: budget)
+  if brief.is_fewest { return brief }
+
+  var search = Search(relations), best = brief.stencil_of
+  var jostle = Jostle(search.rivals, search.before, search.after, 12 * budget)
   floor = search.lower_bound()
   while count_of(best) > floor {
-    search.placed.fill(none)
-    if not search.complete(count_of(best) - 1, budget) { break }
-    best = without_gaps(search.placed.filter_map(number => number))
+    best = without_gaps(jostle.drop_stencil(best, count_of(best)) else break)
   }
 
-  is_fewest = count_of(best) == floor or search.work <= budget
-  stencil_of = without_gaps(search.gather_inks(best, inks))
-  Found { count: count_of(stencil_of), stencil_of, is_fewest }
+  search.improve(best, floor, 8 * budget)
+}
+
+// Tries every way to do with one stencil fewer, and then another, down to `floor`.
+fn Search.improve(edit self, take best: List<Int>, floor: Int, budget: Int) -> Found {
+  while count_of(best) > floor {
+    @placed.fill(none)
+    if not @complete(count_of(best) - 1, budget) { break }
+    best = without_gaps(@placed.filter_map(number => number))
+  }
+
+  is_fewest = count_of(best) == floor or @work <= budget
+  Found { count: count_of(best), stencil_of: best, is_fewest }
 }
 
 fn Search.new(relations: [List<Relation>]) -> Search {
@@ -69,11 +100,7 @@ fn without_gaps(stencil_of: [Int]) -> List<Int> {
 fn Search.fits(self, layer: Int, number: Int) -> Bool {
   @rivals[layer].all(rival => {
     other = @placed[rival.layer] else return true
-    if rival.layer < layer {
-      rival.relation.allows(other, number)
-    } else {
-      rival.relation.allows(number, other)
-    }
+    rival.allows(layer, number, other)
   })
 }
 

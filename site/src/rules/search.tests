@@ -69,3 +69,25 @@ test "with its usual budget, the search finds the fewest for ten shapes, and say
   found = arrange(relations, inks)
   expect found.is_fewest and found.count == fewest_for(relations)
 }
+
+test "the long search keeps the rules too, and is only called the fewest if it is" {
+  var improved = 0, unsure = 0
+  for seed in 0..150 {
+    relations = any_relations(seed)
+    fewest = fewest_for(relations)
+    for budget in [0, 3, 10, 30, 100, 1000] {
+      Found { stencil_of, count, is_fewest } = arrange_at_length(relations, inks, budget: budget)
+      for layer in 0..size { expect may_end(relations, stencil_of[..=layer]) }
+      expect Set.of(stencil_of).size == count and stencil_of.all(number => 0 <= number < count)
+      expect count == fewest or not is_fewest
+
+      brief = arrange(relations, inks, budget: budget)
+      expect count <= brief.count
+      if count < brief.count { improved += 1 }
+      if count > fewest { unsure += 1 }
+    }
+  }
+
+  // Otherwise nothing above would have been at stake.
+  expect improved >= 50 and unsure >= 50
+}

@@ -5,7 +5,10 @@ import ./ink { Ink, blue, red }
 fn drawing_of(shapes: [(Ink, Figure)], limits: Limits = Limits {}) -> Drawing {
   var drawing = Drawing()
   drawing.limits = limits
-  for (color, figure) in shapes { drawing.apply(:add("Shape", color, figure, keeps_place: false)) }
+  for (color, figure) in shapes {
+    drawing.apply(:add("Shape", color, figure, keeps_place: false))
+  }
+
   drawing
 }
 

@@ -6,7 +6,8 @@ import ./shape { Shape }
 // This is for shapes that touch or overlap.
 pub fn are_side_by_side(a: Shape, b: Shape, seam: Seam) -> Bool {
   a.ink == b.ink
-    or (Meeting.within(a.figure, b.figure, seam) is some(meeting) and meeting.is_under_half_of(a.figure, b.figure))
+    or (Meeting.within(a.figure, b.figure, seam) is some(meeting)
+      and meeting.is_under_half_of(a.figure, b.figure))
 }
 
 pub fn may_swap(a: Shape, b: Shape, seam: Seam) -> Bool {

@@ -1,6 +1,6 @@
 // The offer of a stack that takes fewer stencils, from the search to the printer's answer.
-import widgets/toasts
 import worker
+import widgets/toasts
 import ../rules/offer { Offer, look_for_saving }
 import ./studio
 
@@ -15,14 +15,16 @@ pub action look() {
   loop {
     @changes_then = studio.changes
     (drawing, count) = (studio.drawing, studio.separation.stencils.size)
-    outcome = await worker.run(() => look_for_saving(drawing, count)) else look_for_saving(drawing, count)
+    outcome =
+      await worker.run(() => look_for_saving(drawing, count)) else look_for_saving(drawing, count)
 
     // An answer about an earlier drawing is no use, so the search starts again.
     if studio.changes != @changes_then { continue }
     match outcome {
       :saving(found) => @offer = found
       :no_saving(true) => toasts.show("No saving was found. No allowed stack takes fewer stencils.")
-      :no_saving(false) => toasts.show("No saving was found, though not every stack could be tried.")
+      :no_saving(false) =>
+        toasts.show("No saving was found, though not every stack could be tried.")
     }
 
     return

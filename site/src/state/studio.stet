@@ -26,7 +26,8 @@ var history = undo.History<Version>.new(max_steps: 200)
 // This goes up whenever the drawing changes, in any tab, even if it's only put back as it was.
 pub var changes = 0
 
-live saved = storage.slot(storage_key, sample.loon_at_sunrise(), on.outside_change: hear_other_tab())
+live saved =
+  storage.slot(storage_key, sample.loon_at_sunrise(), on.outside_change: hear_other_tab())
 
 // Undoing past another tab's change would erase its work.
 fn hear_other_tab() {

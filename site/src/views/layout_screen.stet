@@ -55,7 +55,12 @@ view StencilRow() {
         </p>
       </hgroup>
       // Like the list of shapes, this waits while there's a draft, which has the Undo button.
-      <button class="small" disabled={reshaping.draft is not none} aria-busy={offering.look.running} on.click={offering.look()}>
+      <button
+        class="small"
+        disabled={reshaping.draft is not none}
+        aria-busy={offering.look.running}
+        on.click={offering.look()}
+      >
         "Use fewer stencils…"
       </button>
     </div>
