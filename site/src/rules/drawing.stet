@@ -130,10 +130,23 @@ pub spec fn is_only_restacked(before: Drawing, after: Drawing) -> Bool {
       == (before.title, before.limits, before.paper, before.next_id)
 }
 
+pub spec fn lies_under(stack: [Shape], lower: Shape, upper: Shape) -> Bool {
+  every i, one in stack {
+    every j, other in stack {
+      if one.id == lower.id and other.id == upper.id { i < j }
+    }
+  }
+}
+
 // Restacks the shapes from the lowest rank to the highest. `ranks` has one for each layer.
 pub fn Drawing.sort_stack(edit self, ranks: [Int]) {
   require ranks.size == @shapes.size
   claim is_only_restacked(old self, self)
+  claim every i, lower in old @shapes {
+    every j, upper in old @shapes {
+      if ranks[i] < ranks[j] { lies_under(@shapes, lower, upper) }
+    }
+  }
 
   var rank_of = Map<Int, Int>()
   for layer, shape in @shapes { rank_of[shape.id] = ranks[layer] }

@@ -1,11 +1,12 @@
 // Looks for a stack that takes fewer stencils, and prints the same but for its seams.
 import ../geometry/overlap { Meeting }
-import ./drawing { Drawing, is_only_restacked }
+import ../geometry/point { Point }
+import ./drawing { Drawing, is_only_restacked, lies_under }
 import ./relation { Relation }
 import ./search
 import ./separation { is_safe, relate, separate }
 import ./shape { Shape }
-import ./side_by_side { may_swap }
+import ./side_by_side { are_side_by_side, may_swap }
 
 // Two shapes of different inks that would change places, by their layers in the old stack.
 pub data Swap { lower: Int, upper: Int, meeting: Meeting }
@@ -29,14 +30,6 @@ pub type Offer {
 // `is_fewest` says that there's no saving to find.
 pub type Outcome = saving(Offer) | no_saving(is_fewest: Bool)
 
-pub spec fn lies_under(stack: [Shape], lower: Shape, upper: Shape) -> Bool {
-  every i, one in stack {
-    every j, other in stack {
-      if one.id == lower.id and other.id == upper.id { i < j }
-    }
-  }
-}
-
 pub spec fn swaps_only_what_may(before: Drawing, after: Drawing) -> Bool {
   every j, upper in before.shapes {
     every i, lower in before.shapes {
@@ -45,6 +38,36 @@ pub spec fn swaps_only_what_may(before: Drawing, after: Drawing) -> Bool {
       }
     }
   }
+}
+
+// A shape that keeps its place stays over and under the same shapes, of those that it touches.
+pub proof fn keeps_places(offer: Offer) {
+  claim every j, upper in offer.before.shapes {
+    every i, lower in offer.before.shapes {
+      if i < j
+          and lower.figure.overlaps(upper.figure)
+          and (lower.keeps_place or upper.keeps_place) {
+        lies_under(offer.after.shapes, lower, upper)
+      }
+    }
+  }
+}
+
+spec fn shows_at(stack: [Shape], layer: Int, point: Point) -> Bool {
+  0 <= layer < stack.size
+    and stack[layer].figure.covers(point)
+    and every above in layer + 1..stack.size { not stack[above].figure.covers(point) }
+}
+
+// Wherever another shape comes to show, it's side by side with the one that showed there.
+pub proof fn keeps_the_print(offer: Offer, point: Point, was: Int, now: Int) {
+  spec before = offer.before.shapes
+  spec after = offer.after.shapes
+
+  require shows_at(before, was, point) and shows_at(after, now, point)
+
+  claim after[now] == before[was]
+    or are_side_by_side(after[now], before[was], offer.before.limits.seam)
 }
 
 pub fn look_for_saving(drawing: Drawing, count_before: Size) -> Outcome {
@@ -79,6 +102,17 @@ pub fn look_for_saving(drawing: Drawing, count_before: Size) -> Outcome {
 
 // Two shapes that may swap still can't share a stencil, but either may be printed first.
 fn loosen(relations: [List<Relation>], drawing: Drawing) -> List<List<Relation>> {
+  proved require relations.size == drawing.shapes.size
+  proved require every upper, row in relations { row.size == upper }
+  claim result.size == relations.size
+  claim every upper, row in result {
+    row.size == upper and every lower, relation in row {
+      if relations[upper][lower] == :overlapping and relation != :overlapping {
+        may_swap(drawing.shapes[lower], drawing.shapes[upper], drawing.limits.seam)
+      }
+    }
+  }
+
   List.filled_by(relations.size, upper => {
     List.filled_by(upper, lower => {
       relation = relations[upper][lower]
