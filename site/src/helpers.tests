@@ -107,10 +107,9 @@ pub fn tangle(seed: u64, strip: Int) -> Figure {
   figure else panic("the loop waits for one")
 }
 
-// A BMP file of 84 by 60 pixels, which fits the usual paper at 5 mm to a pixel. It has a red square
-// from 50 to 200 mm each way, with a white center from 100 to 150, and a blue bar beside it.
-pub fn scan() -> List<u8> {
-  (width, height, header) = (84, 60, 54)
+// `color_at` gives each pixel's blue, green and red. The width has to be a multiple of 4.
+pub fn bmp(width: Int, height: Int, color_at: fn(Int, Int) -> [u8; 3]) -> List<u8> {
+  header = 54
   var file = List<u8>()
   file.extend("BM")
   (file_size, info_size, one_plane_of_24_bits) = (header + width * height * 3, 40, 24 << 16 | 1)
@@ -120,14 +119,18 @@ pub fn scan() -> List<u8> {
 
   file.grow_by(header - file.size, 0)
   for y in reverse 0..height {
-    for x in 0..width {
-      is_red = 10 <= x < 40 and 10 <= y < 40 and not (20 <= x < 30 and 20 <= y < 30)
-      is_blue = 50 <= x < 80 and 10 <= y < 20
-      file.extend(
-        if is_red { [40, 50, 200] } else if is_blue { [160, 90, 40] } else { [250, 250, 250] }
-      )
-    }
+    for x in 0..width { file.extend(color_at(x, y)) }
   }
 
   file
+}
+
+// A BMP file of 84 by 60 pixels, which fits the usual paper at 5 mm to a pixel. It has a red square
+// from 50 to 200 mm each way, with a white center from 100 to 150, and a blue bar beside it.
+pub fn scan() -> List<u8> {
+  bmp(84, 60, (x, y) => {
+    is_red = 10 <= x < 40 and 10 <= y < 40 and not (20 <= x < 30 and 20 <= y < 30)
+    is_blue = 50 <= x < 80 and 10 <= y < 20
+    if is_red { [40, 50, 200] } else if is_blue { [160, 90, 40] } else { [250, 250, 250] }
+  })
 }

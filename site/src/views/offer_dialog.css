@@ -8,8 +8,9 @@
 .seam-halo { stroke: white; stroke-width: 7px; }
 .seams { stroke: var(--caution); stroke-width: 4px; }
 
-.swaps { display: flex; flex-direction: column; gap: 0.3rem; max-height: var(--height); }
-.counts, .swaps p { margin: 0; }
+.swaps { display: flex; flex-direction: column; gap: 0.5rem; max-height: var(--height); }
+.counts { margin-block: 0.8rem; }
+.swaps p { margin: 0; }
 .swaps ul { margin: 0; padding: 0; overflow-y: auto; list-style: none; overflow-wrap: anywhere; }
 .swaps li { margin: 0; padding: 0.2rem 1px; content-visibility: auto; contain-intrinsic-size: auto 1.3rem; }
 .swaps strong { margin-inline-start: 0.3em; }

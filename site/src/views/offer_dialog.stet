@@ -9,7 +9,11 @@ import ../state/offering
 import ./parts { InkDot, Inked }
 
 pub view OfferDialog() {
-  offer = offering.offer else return
+  if offering.offer is some(offer) { <Question offer={offer}/> }
+}
+
+view Question(offer: Offer) {
+  var shows_marks = true
 
   <dialog.Dialog class="offer" aria-label="Use fewer stencils?" on.close={offering.cancel()}>
     <hgroup>
@@ -27,8 +31,8 @@ pub view OfferDialog() {
       }
     </p>
     <div class="comparison">
-      <Preview offer={offer}/>
-      <Swaps offer={offer}/>
+      <Preview offer={offer} shows_marks={@shows_marks}/>
+      <Swaps offer={offer} shows_marks={edit @shows_marks}/>
     </div>
     <footer>
       <button autofocus on.click={offering.cancel()}>"Cancel"</button>
@@ -37,7 +41,7 @@ pub view OfferDialog() {
   </dialog.Dialog>
 }
 
-view Preview(offer: Offer) {
+view Preview(offer: Offer, shows_marks: Bool) {
   (width, height) = (offer.after.paper.width, offer.after.paper.height)
   seams = path.of_segments(offer.swaps.flat_map(swap => swap.meeting.parts))
 
@@ -53,20 +57,26 @@ view Preview(offer: Offer) {
       >
         <rect class="paper" width={mm(width)} height={mm(height)}/>
         for shape in offer.after.shapes { <Inked shape={shape}/> }
-        <path class="seam-halo" d={seams}/>
-        <path class="seams" d={seams}/>
+        if shows_marks {
+          <path class="seam-halo" d={seams}/>
+          <path class="seams" d={seams}/>
+        }
       </svg>
     </Zoomable>
   </div>
 }
 
-view Swaps(offer: Offer) {
+view Swaps(offer: Offer, edit shows_marks: Bool) {
   <div class="swaps">
     if offer.swaps.is_empty() {
       <p>"No shapes of different inks would swap, so the print would look just the same."</p>
     } else {
       <h3>"{offer.swaps.size.with_noun("pair", "pairs")} of different inks would swap"</h3>
-      <p class="muted">"The places where they meet are marked in pink."</p>
+      // A mark can hide a thin line, which the printer may want to see.
+      <label>
+        <input type="checkbox" role="switch" checked={edit @shows_marks}/>
+        "Mark where they meet"
+      </label>
       <ul tabindex="0" aria-label="Pairs that would swap">
         for i, swap in offer.swaps key i {
           <li>

@@ -1,8 +1,10 @@
+import math { pi }
 import test_tabs { BrowserTab, becomes_true, css, open_tab, role }
 import ../geometry/path
-import ../helpers { block, box, shore, stripes }
+import ../geometry/point { Vector }
+import ../helpers { block, bmp, box, checkerboard, shore, stripes }
 import ../rules/ink { blue, red }
-import ../steps { enter, open_drawing, open_with, saved, stack }
+import ../steps { click_at, enter, open_drawing, open_with, saved, stack }
 
 with test_tabs
 
@@ -74,6 +76,9 @@ test "the offer shows the print as it would be, and marks where a pair that swap
   for mark in ["250 100L250 200", "250 200L249.8 200", "249.8 200L249.8 100", "249.8 100L250 100"] {
     expect marks.contains("M{mark}")
   }
+
+  tab.click("Mark where they meet")
+  expect tab.count(css(".seams")) == 0 and tab.count(css(".preview .inked")) == 3
 }
 
 test "stripes that overlap by 1.1 mm are only offered once the seam is as wide" {
@@ -163,4 +168,45 @@ test "the button waits while there's a draft" {
   expect tab.is_disabled(button)
   tab.click("Discard")
   expect tab.is_enabled(button)
+}
+
+test "a checkerboard's offer is for four stencils, and fits a phone" {
+  set_time_limit(2m)
+  tab = open_drawing(checkerboard())
+  tab.resize(360, 740)
+  expect_offer(tab, 48, 4)
+  expect not tab.overflows_horizontally(css("dialog"))
+  tab.click("Accept")
+  expect tab.is_visible("4 stencils")
+}
+
+// The feathers go from 186° to 354°, clockwise from the right, round the middle of the body.
+const middle = Vector { x: 210.0, y: 190.0 }
+
+fn owl() -> List<u8> {
+  bmp(840, 600, (x, y) => {
+    way = Vector { x: F64(x) + 0.5, y: F64(y) + 0.5 } / 2.0 - middle
+    if Vector { x: way.x / 45.0, y: way.y / 60.0 }.length() <= 1.0 { return [42, 35, 33] }
+    feather = ((way.y.atan2(way.x) * 180.0 / pi + 174.0) / 12.0).floor()
+    if way.length() > 150.0 or not (0.0 <= feather < 14.0) { return [250, 250, 250] }
+    if feather.to_int_clamped(0, 13) % 2 == 0 { [42, 58, 196] } else { [98, 128, 62] }
+  })
+}
+
+test "a fan of feathers that the wand traced takes three stencils with its body" {
+  set_time_limit(3m)
+  tab = open_with([])
+  tab.add_file("owl.bmp", "image/bmp", owl())
+  tab.drop_files(css(".worktable"), ["owl.bmp"])
+  expect becomes_true(5s, () => tab.is_visible(css(".picture")))
+  tab.click("Wand")
+  for feather in 0..14 {
+    place = (middle + Vector { x: 110.0 }.turned(192.0 + 12.0 * F64(feather))).nearest_point()
+    click_at(tab, place.x, place.y)
+  }
+
+  click_at(tab, 210, 190)
+  expect_offer(tab, 15, 3)
+  tab.click("Accept")
+  expect tab.is_visible("3 stencils")
 }
