@@ -31,9 +31,11 @@ Shapes that were traced one after another lie on top of each other where they to
 - Two shapes that touch or overlap are **side by side** if they have the same ink. With different inks, every point that both cover has to be within the **seam** of both outlines, and what both cover has to be less than half of the smaller shape. The seam is from 0 to 5 mm, and 1 mm at first. A selected shape says which of its neighbors are side by side with it.
 - A shape's switch **"Keep its place"** is off at first. The list marks such a shape with a pin, and it can still be dragged. A copy has its original's switch.
 - Two shapes that touch or overlap may only swap if they're side by side and neither keeps its place, even where a third hides them. Shapes that don't touch may go in any order.
-- The offer gives the count now and the count it would be, names each pair of different inks that would swap, and shows the print with the places where they meet marked. Accepting changes only the stack, is one step for Undo, and doesn't ask the artist. If the drawing has changed since the button was pressed, accepting does nothing, and the page says so.
+- The offer gives the count now and the count it would be, names each pair of different inks that would swap, and shows the print with the places where they meet marked. Accepting changes only the stack, is one step for Undo, and doesn't ask the artist. If the drawing changes while the offer is open, accepting does nothing, and the page says so.
 
 The seam and the switches are saved with the drawing, can be undone, and affect no stencil by themselves. An older drawing opens with a seam of 1 mm and every switch off.
+
+In Chromium, on drawings of 300 shapes, the answer took 0.2 to 2.2 seconds, and 3.3 for 300 wavy lines that cross in 22,500 places. That was timed by hand. The search stops after a set amount of work, so a slower computer takes longer and gives the same answer.
 
 ## The rules, and how each is checked
 
@@ -57,6 +59,14 @@ In those two, the paper's points are 0.1 mm apart, and a shape covers one if a l
 
 It's only tested that the dialog shows the proposal, with all of the change in sight, that only its Approve button says yes, that each ordinary change does what was asked, and that Undo, Redo and another tab bring back the right drawing.
 
+**An offer saves stencils, and changes only the stack.** These are proved:
+
+- The offered drawing has the same shapes, each just as it was, and the same title, paper and limits. It sorts onto just the number of stencils that's offered, which is fewer than before.
+- Two shapes that touch or overlap keep their order, unless they were found to be side by side and neither keeps its place. So wherever another shape comes to show, at any point of the paper, it was found to be side by side with the one that showed there. Finding that, which includes measuring the seam, is only tested.
+- An offer is only carried out from its own dialog, and only on the very drawing that it was made for.
+
+The search isn't proved. Its answer is checked on every call, and if the check failed, or the new stack took no fewer, there would be no offer. It's only tested that the dialog shows the counts, pairs and marks, that only its Accept button accepts, and that an offer lapses after a change that's taken back.
+
 **A draft follows its shape.** It's proved that if the shape has only slid, every point of its draft is slid just as far, and that a draft never passes to another shape or outline. That the page shows it there, and only asks the artist once it fits, is only tested.
 
 **The marks match.** It's proved that all stencils and the base sheet have the same four marks, that those are more than 10 mm from the paper and from the sheet's edge, and that every shape stays on the paper. It's tested that a sheet that's turned or face down doesn't match.
@@ -66,6 +76,8 @@ It's only tested that the dialog shows the proposal, with all of the change in s
 These are only tested:
 
 - **That the stencils are few.** The search is compared with trying every way, on seven rectangles, and on ten shapes with any relations between them. It runs at every change, so it's brief, and if its budget runs out the page says "the fewest that were found". That may be several more than are needed, most often with one ink on each stencil, or with hundreds of shapes. The tests cut it short at many points, to see that it only says "the fewest that the rules allow" when that's so.
+- **Which shapes are side by side.** On random slanted outlines, the depth of an overlap is compared with a ruler that's tried all over it, its area with thin slices, and its marks with points along both outlines.
+- **That an offer is the best.** On seven rectangles it's compared with trying every way, and the prints before and after are compared every half millimeter. The search is cut short at many points, to see that it only says "the fewest" when that's so. Otherwise it says "the best that was found", and once that's accepted, asking again may find a better one.
 - **Finding weak spots.** On random slanted and curved outlines, fragile strips are compared with a plain ruler that's tried between points all along the outline, and raising the limit never hides one.
 - **Warning of them.** On random drawings, each weak spot on the Layout screen is counted on the cutting screen, whichever pattern is in view, and is marked and lettered in just its own stencil's file. The lines to cut are the same with a warning as without.
 - **The proposed repairs.** On those outlines, each mends its own weak spot, and only filling in adds ink. Often there's no room to widen a strip, and the page says so.
@@ -79,6 +91,10 @@ That an outline never crosses itself is checked each time that one is made or re
 - Lengths are kept to 0.1 mm, and the paper can be from 50 to 1200 mm each way. A sheet is 30 mm larger all round.
 - A gap of exactly the limit is too small. Shapes that touch count as overlapping, and overlapping shapes never share a stencil, even in one ink.
 - The stack only orders shapes that overlap. Others are printed in whatever order saves stencils.
+- What two shapes both cover includes their outlines, and the places between the 0.1 mm points. A ten-millionth of a millimeter past the seam still counts as within it, so that rounding can't decide a tie. The smaller shape is the one with less area, not counting its centers.
+- An offer stacks the shapes in the order that they'd be printed. It looks for the fewest stencils, and not for the fewest swaps.
+- If the drawing changes while the page is still looking, it starts again. An open offer lapses at any change, even one that's then taken back. The button is off while there's a draft, as the list of shapes is.
+- The seam carries over to a new drawing, as the other limits do.
 - Two inks are one color only if their names and mixes both agree.
 - Every notch narrows to nothing at its tip, so a narrow place is only fragile if the way round the outline from one side to the other is over four times its width, and over 4 mm. Strips are measured straight across, every 0.5 mm, so one whose way round is less than five and a quarter times its width, or 5.25 mm, may be missed. This rule hasn't been tried with a knife.
 - A freehand line is closed by joining its ends. If it then crosses itself, it keeps its largest loop, since a hand overshoots. But if the other loops come to more than a twentieth of that one's area, the line is refused, whether it's for a shape or a center.
@@ -92,9 +108,9 @@ That an outline never crosses itself is checked each time that one is made or re
 
 | In site/src | |
 |-|-|
-| geometry/ | Points, edges, rings and figures, with exact tests of distance and overlap. The longer proofs are in its proofs/ |
-| rules/ | The drawing, the sorting, weak spots and their repairs, patterns, the wand, drafts, and the artist's answer |
-| state/ | What's open or couldn't be read, the tool in hand, the pointer and the crosshair, and the question to the artist |
+| geometry/ | Points, edges, rings and figures, with exact tests of distance and overlap, and the measuring of seams. The longer proofs are in its proofs/ |
+| rules/ | The drawing, the sorting, offers of a better stack, weak spots and their repairs, patterns, the wand, drafts, and the artist's answer |
+| state/ | What's open or couldn't be read, the tool in hand, the pointer and the crosshair, the question to the artist, and the open offer |
 | views/ | The three screens, each part with its styles and page tests |
 
-The first two have no vars or views. The page uses Stet's look, sortable, data_table, zoomable, gestures, undo, uploads, icons, dialog, toasts, tabs, menus, tooltips and shortcuts. Two parts that might have fitted are left out. extra/panes would resize the side panels, but those have to stack into one scrolling column on a phone. extra/zoomable's frame shows the patterns but not the worktable, where a drag has to trace or move a shape, so that's built on extra/gestures.
+The first two have no vars or views. The page uses Stet's look, sortable, data_table, zoomable, gestures, undo, uploads, icons, dialog, toasts, tabs, menus, tooltips and shortcuts. Three parts that might have fitted are left out. extra/panes would resize the side panels, but those have to stack into one scrolling column on a phone. extra/zoomable's frame shows the patterns but not the worktable, where a drag has to trace or move a shape, so that's built on extra/gestures. extra/data_table lists the openings but not an offer's pairs, which read as sentences and have no columns.

@@ -22,6 +22,24 @@ pub view Help(on.close) {
       <li><strong>"Print"</strong>" in the order given, and the right shapes end up on top."</li>
     </ol>
     <details>
+      <summary>"Using fewer stencils"</summary>
+      <p>
+        "A shape that lies on another needs a later stencil, even if they only touch. “Use fewer stencils…”, beside the count on Layout, looks for a better stack. It shows what you'd save, which inks would swap and where they meet. Nothing changes unless you accept, and one Undo takes that back. No outline changes, so the artist isn't asked."
+      </p>
+      <p>
+        "Shapes that touch or overlap only swap if they're "
+        <strong>"side by side"</strong>
+        ". Those of one ink always are. Those of two inks are if all that both cover is within the "
+        <strong>"Seam"</strong>
+        " of both outlines, and is less than half of the smaller shape. Select a shape to see which neighbors are side by side with it."
+      </p>
+      <p>
+        "Where the order matters even at a seam, turn on a shape's "
+        <strong>"Keep its place"</strong>
+        ". It gets a pin in the list, and no offer takes it past a shape that it touches. You can still drag it yourself. The seam and the switches are saved with the drawing, and change no stencil by themselves."
+      </p>
+    </details>
+    <details>
       <summary>"Keys"</summary>
       <p>"To work on the paper without a pointer, press Tab until a crosshair appears on it."</p>
       <shortcuts.Sheet commands={commands.all()}/>

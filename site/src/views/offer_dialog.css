@@ -5,8 +5,8 @@
 
 /* A mark is as wide on the screen however thin its seam is, and shows against any ink. */
 .seam-halo, .seams { fill: none; stroke-linecap: round; vector-effect: non-scaling-stroke; }
-.seam-halo { stroke: white; stroke-width: 7px; }
-.seams { stroke: var(--caution); stroke-width: 4px; }
+.seam-halo { stroke: white; stroke-width: 10px; }
+.seams { stroke: var(--caution); stroke-width: 6px; }
 
 .swaps { display: flex; flex-direction: column; gap: 0.5rem; max-height: var(--height); }
 .counts { margin-block: 0.8rem; }

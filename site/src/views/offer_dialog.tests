@@ -2,8 +2,8 @@ import math { pi }
 import test_tabs { BrowserTab, becomes_true, css, open_tab, role }
 import ../geometry/path
 import ../geometry/point { Vector }
-import ../helpers { block, bmp, box, checkerboard, shore, stripes }
-import ../rules/ink { blue, red }
+import ../helpers { block, bmp, box, checkerboard, drawing_with, shore, stripes }
+import ../rules/ink { Ink, blue, red }
 import ../steps { click_at, enter, open_drawing, open_with, saved, stack }
 
 with test_tabs
@@ -209,4 +209,39 @@ test "a fan of feathers that the wand traced takes three stencils with its body"
   expect_offer(tab, 15, 3)
   tab.click("Accept")
   expect tab.is_visible("3 stencils")
+}
+
+test "the help explains the offer, the seam and the switch" {
+  tab = open_row()
+  for control in ["How it works", "Using fewer stencils"] { tab.click(control) }
+  expect tab.texts(css("details[open] strong")) == ["side by side", "Seam", "Keep its place"]
+}
+
+test "when the search can't try everything, the page doesn't say that there's no better stack" {
+  set_time_limit(2m)
+
+  // Each of 29 dots round a circle is within the brush's reach of nine on each side. They need 15
+  // stencils, but no more than ten are all within reach of each other, so that's slow to show.
+  var drawing = drawing_with(List.filled_by(29, i => {
+    place = (
+      Vector { x: 1000.0, y: 1000.0 } + Vector { x: 350.0 }.turned(360.0 * F64(i) / 29.0)
+    ).nearest_point()
+    ("Dot", Ink { ..red, name: "Red {i}" }, block(0, 0, 1, 1).slid(place.x, place.y))
+  }))
+
+  drawing.limits.brush = 600
+  tab = open_drawing(drawing)
+  tab.click(button)
+  expect becomes_true(5s, () => tab.count(role(:dialog)) == 1)
+  expect tab.texts(css(".counts")) == [
+    "It takes 19 stencils now, and would take 15. That's the best that was found, and there may be a better stack.",
+  ]
+  tab.click("Accept")
+  tab.reload()
+  expect tab.is_visible("15 stencils")
+  tab.click(button)
+  expect becomes_true(
+    5s,
+    () => tab.is_visible("No saving was found, though not every stack could be tried."),
+  )
 }
