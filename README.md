@@ -35,7 +35,7 @@ Shapes that were traced one after another lie on top of each other where they to
 
 The seam and the switches are saved with the drawing, can be undone, and affect no stencil by themselves. An older drawing opens with a seam of 1 mm and every switch off.
 
-In Chromium, on drawings of 300 shapes, the answer took 0.2 to 2.2 seconds, and 3.3 for 300 wavy lines that cross in 22,500 places. That was timed by hand. The search stops after a set amount of work, so a slower computer takes longer and gives the same answer.
+In Chromium, on drawings of 300 shapes, the answer took from 0.2 seconds for a checkerboard to 3.4 for rough outlines of 400 corners each with the widest seam. That was timed by hand. The search stops after a set amount of work, so a slower computer takes longer and gives the same answer. Measuring the seams has no such limit, so still finer outlines take longer.
 
 ## The rules, and how each is checked
 

@@ -97,25 +97,31 @@ fn Outline.cuts_core(self, other: Outline, reach: F64) -> Bool {
 }
 
 fn Outline.hides_core(self, other: Outline, reach: F64) -> Bool {
-  other.probes(reach + hair).any(probe => {
+  other.probes(reach).any(probe => {
     probe.parts_inside(@edges, :right).any(part => other.has_core_along(part, reach))
   })
 }
 
-// Each piece of the core has a straight side, or else lies between corners that point into the
-// figure. So it's met by a line that's just beyond the seam of an edge, or by one between two
-// corners.
-fn Outline.probes(self, beyond: F64) -> List<Segment> {
+// Each piece of the core has a straight side, or else a tip where the seams of two corners cross.
+// So it's met by a line that's just beyond the seam of an edge, or by one that starts at such a
+// tip.
+fn Outline.probes(self, reach: F64) -> List<Segment> {
+  beyond = reach + hair
   var probes = @near.map(edge => {
     step = edge.course().unit().quarter_turned() * beyond
     Segment { from: edge.from + step, to: edge.to + step }
   })
 
   for i, one in @corners {
-    for other in @corners[..i] {
-      if one.distance_to(other) > 2.0 * beyond { continue }
-      (middle, step) = ((one + other) / 2.0, (other - one).unit().quarter_turned() * beyond)
-      probes.push(Segment { from: middle - step, to: middle + step })
+    for j, other in @corners {
+      half = one.distance_to(other) / 2.0
+      if i == j or half > beyond { continue }
+      step = (other - one).unit().quarter_turned()
+      tip = (one + other) / 2.0 + step * (beyond * beyond - half * half).sqrt()
+
+      // A rough outline has very many, and nearly all are within the seam of a third corner.
+      if @corners.any(corner => corner.distance_to(tip) <= reach) { continue }
+      probes.push(Segment { from: tip, to: tip + step })
     }
   }
 

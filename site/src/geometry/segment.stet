@@ -54,6 +54,13 @@ pub fn Segment.parts_inside(self, outline: [Segment], side: Side) -> List<Segmen
 
 // Whether every point is within `reach` of one of the edges.
 pub fn Segment.stays_within(self, reach: F64, edges: [Segment]) -> Bool {
+  // On a rough outline, this cheaply settles most.
+  if edges.any(
+    edge => edge.from.distance_to(@from) <= reach and edge.from.distance_to(@to) <= reach
+  ) {
+    return true
+  }
+
   var near = List<Span>()
   for edge in edges {
     if @is_beyond(edge, reach) { continue }
