@@ -67,7 +67,7 @@ test "a saved drawing reads back, unless it breaks a rule" {
 }
 
 // The rest follows a run of changes with a plain list of rectangles, in millimeters.
-data Card { id: Int, name: Text, ink: Ink, x: Int, y: Int, width: Int }
+data Card { id: Int, name: Text, ink: Ink, x: Int, y: Int, width: Int, keeps_place: Bool = false }
 
 const card_height = 30
 
@@ -80,7 +80,7 @@ test "each change does what was asked to its own shape, and nothing to the other
     id = 1 + rng.below(next_id)
     layer = cards.find_where(card => card.id == id)
     color = ink.house_inks[rng.below(3)]
-    match rng.below(7) {
+    match rng.below(8) {
       0 => {
         card = Card { id: next_id, name: "New", ink: color, x: step, y: 2 * step, width: 40 }
         drawing.apply(:add(card.name, card.ink, card.figure(), keeps_place: false))
@@ -116,6 +116,11 @@ test "each change does what was asked to its own shape, and nothing to the other
         drawing.apply(:set_ink(id, color))
         if layer is some(at) { cards[at].ink = color }
       }
+      6 => {
+        is_on = rng.chance(0.7)
+        drawing.apply(:set_keeps_place(id, is_on))
+        if layer is some(at) { cards[at].keeps_place = is_on }
+      }
       else => {
         edit card = cards[layer else continue]
         before = card.figure()
@@ -129,8 +134,9 @@ test "each change does what was asked to its own shape, and nothing to the other
       }
     }
 
-    expect drawing.shapes.map(shape => (shape.id, shape.name, shape.ink, shape.figure))
-      == cards.map(card => (card.id, card.name, card.ink, card.figure()))
+    expect drawing.shapes.map(
+      shape => (shape.id, shape.name, shape.ink, shape.figure, shape.keeps_place)
+    ) == cards.map(card => (card.id, card.name, card.ink, card.figure(), card.keeps_place))
   }
 }
 
