@@ -37,6 +37,17 @@ The seam and the switches are saved with the drawing, can be undone, and affect 
 
 In Chromium, on drawings of 300 shapes, the answer took from 0.2 seconds for a checkerboard to 3.4 for rough outlines of 400 corners each with the widest seam. That was timed by hand. The search stops after a set amount of work, so a slower computer takes longer and gives the same answer. Measuring the seams has no such limit, so still finer outlines take longer.
 
+## Second coats
+
+A pale ink can be brushed again through the same opening. A shape's switch **"Second coat"** is off at first, and the list marks a shape that has it on. A copy has its original's switch.
+
+- Such a shape is inked exactly twice, and every other shape exactly once. Its first coat goes on with the rest of its stencil, and its second in an extra step of the printing order.
+- A second coat comes as late as it can, so that the first can dry. That's just before the first stencil with a shape that lies on top of this one, or after the last stencil if there's none.
+- Second coats from one stencil that come at the same point share a step. Extra steps at the same point go in the order of their stencils.
+- An extra step gives its stencil's number, says that it's a second coat, and lists only the inks and openings that get one, numbered as on the pattern. It's printed with the list, acted out by "Watch it print", and can be clicked like any other.
+
+The switch never changes what's cut, or the counts that "Use fewer stencils…" offers, and the artist isn't asked. It's saved with the drawing, and can be undone. An older drawing opens with it off.
+
 ## The rules, and how each is checked
 
 A proof here is about calls that finish without a panic. No proof says what a view draws, and those about the page's handlers trust Stet's experimental model of a page.
@@ -94,6 +105,7 @@ That an outline never crosses itself is checked each time that one is made or re
 - What two shapes both cover includes their outlines, and the places between the 0.1 mm points. A ten-millionth of a millimeter past the seam still counts as within it, so that rounding can't decide a tie. The smaller shape is the one with less area, not counting its centers.
 - An offer stacks the shapes in the order that they'd be printed. It looks for the fewest stencils, and not for the fewest swaps.
 - If the drawing changes while the page is still looking, it starts again. An open offer lapses at any change, even one that's then taken back. The button is off while there's a draft, as the list of shapes is.
+- A second coat never goes over a shape that lies on top of it, even if the two only touch, or that shape has a second coat still to come. Both coats of the lower shape come before either coat of the upper one.
 - The seam carries over to a new drawing, as the other limits do.
 - Two inks are one color only if their names and mixes both agree.
 - Every notch narrows to nothing at its tip, so a narrow place is only fragile if the way round the outline from one side to the other is over four times its width, and over 4 mm. Strips are measured straight across, every 0.5 mm, so one whose way round is less than five and a quarter times its width, or 5.25 mm, may be missed. This rule hasn't been tried with a knife.
