@@ -86,7 +86,7 @@ The search isn't proved. Its answer is checked on every call, and if the check f
 
 These are only tested:
 
-- **That the stencils are few.** The search is compared with trying every way, on seven rectangles, and on ten shapes with any relations between them. It runs at every change, so it's brief, and if its budget runs out the page says "the fewest that were found". That may be several more than are needed, most often with one ink on each stencil, or with hundreds of shapes. The tests cut it short at many points, to see that it only says "the fewest that the rules allow" when that's so.
+- **That the stencils are few.** The search is compared with trying every way, on seven rectangles, and on ten shapes with any relations between them. It runs at every change, so it's brief, and if its budget runs out the page says "the fewest that were found". That may be several more than are needed, most often with one ink on each stencil, or with hundreds of shapes. The tests cut it short at many points, to see that it only says "the fewest for this stack" when that's so.
 - **Which shapes are side by side.** On random slanted outlines, the depth of an overlap is compared with a ruler that's tried all over it, its area with thin slices, and its marks with points along both outlines.
 - **That an offer is the best.** On seven rectangles it's compared with trying every way, and the prints before and after are compared every half millimeter. The search is cut short at many points, to see that it only says "the fewest" when that's so. Otherwise it says "the best that was found", and once that's accepted, asking again may find a better one.
 - **Finding weak spots.** On random slanted and curved outlines, fragile strips are compared with a plain ruler that's tried between points all along the outline, and raising the limit never hides one.

@@ -11,7 +11,7 @@ test "a first visit opens the sample, sorted onto four stencils" {
   expect tab.value("Title of the print") == "Loon at Sunrise"
   expect tab.count(css(".worktable .inked")) == 25
   expect tab.count(css(".stencil-card .inked")) == 25
-  expect tab.is_visible("4 stencils") and tab.is_visible("The fewest that the rules allow.")
+  expect tab.is_visible("4 stencils") and tab.is_visible("The fewest for this stack.")
 }
 
 test "when the search runs out of its budget, the page doesn't promise that there's no better way" {
@@ -24,7 +24,7 @@ test "when the search runs out of its budget, the page doesn't promise that ther
     ("Dot", Ink { ..ink.red, name: "Red {i}" }, block(0, 0, 1, 1).slid(place.x, place.y))
   }))
 
-  expect tab.texts(css(".stencil-row hgroup")) == ["4 stencils The fewest that the rules allow."]
+  expect tab.texts(css(".stencil-row hgroup")) == ["4 stencils The fewest for this stack."]
   enter(tab, "Brush margin", "60")
   expect tab.texts(css(".stencil-row hgroup")) == ["19 stencils The fewest that were found."]
 }

@@ -48,7 +48,7 @@ view StencilRow() {
           if studio.patterns.is_empty() {
             "They'll appear as you trace."
           } else if studio.separation.is_fewest {
-            "The fewest that the rules allow."
+            "The fewest for this stack."
           } else {
             "The fewest that were found."
           }
