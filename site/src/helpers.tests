@@ -41,7 +41,7 @@ pub fn box(left: Int, top: Int, right: Int, bottom: Int) -> Figure {
 pub fn drawing_with(shapes: [(Str, Ink, Figure)]) -> Drawing {
   var drawing = Drawing()
   for (name, color, figure) in shapes {
-    drawing.apply(:add(name, color, figure, keeps_place: false))
+    drawing.apply(:add(name, color, figure, keeps_place: false, has_second_coat: false))
   }
 
   drawing
@@ -53,7 +53,13 @@ pub fn stripes(width: Int) -> Drawing {
   for i in 0..10 {
     figure = box(1000 + 200 * i, 1000, 1000 + 200 * i + width, 2000)
     drawing.apply(
-      :add("Stripe {i + 1}", if i % 2 == 0 { red } else { blue }, figure, keeps_place: false)
+      :add(
+        "Stripe {i + 1}",
+        if i % 2 == 0 { red } else { blue },
+        figure,
+        keeps_place: false,
+        has_second_coat: false,
+      )
     )
   }
 

@@ -39,7 +39,7 @@ pub fn loon_at_sunrise() -> Drawing {
 
 fn add(edit drawing: Drawing, name: Str, color: Ink, rings: [Ring]) {
   figure = Figure.of(rings) else panic("the sample's lines don't cross")
-  drawing.apply(:add(name, color, figure, keeps_place: false))
+  drawing.apply(:add(name, color, figure, keeps_place: false, has_second_coat: false))
 }
 
 fn place(x: Int, y: Int) -> Vector { Vector { x: F64(x * per_mm), y: F64(y * per_mm) } }

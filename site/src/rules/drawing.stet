@@ -49,13 +49,14 @@ pub fn Drawing.new() -> Drawing { Drawing {} }
 
 // All that can be done to a drawing without asking the artist.
 pub type Change =
-  | add(name: Text, ink: Ink, figure: Figure, keeps_place: Bool)
+  | add(name: Text, ink: Ink, figure: Figure, keeps_place: Bool, has_second_coat: Bool)
   | remove(id: Int)
   | move(id: Int, across: Int, down: Int)
   | restack(id: Int, layer: Int)
   | rename(id: Int, name: Text)
   | set_ink(id: Int, ink: Ink)
   | set_keeps_place(id: Int, is_on: Bool)
+  | set_second_coat(id: Int, is_on: Bool)
   | set_paper(Paper)
   | set_limits(Limits)
   | set_title(Text)
@@ -78,7 +79,7 @@ pub spec fn spares_outlines(before: [Shape], after: [Shape], change: Change) -> 
   (every was in before { change == :remove(was.id) or keeps_outline(was, after) })
     and every now in after {
       (any was in before { was.id == now.id })
-        or change == :add(now.name, now.ink, now.figure, now.keeps_place)
+        or change == :add(now.name, now.ink, now.figure, now.keeps_place, now.has_second_coat)
     }
 }
 
@@ -87,8 +88,8 @@ pub fn Drawing.apply(edit self, take change: Change) {
   claim spares_outlines(old @shapes, @shapes, change)
 
   match change {
-    :add(name, ink, figure, keeps_place) =>
-      @add(Shape { id: @next_id, name, ink, figure, keeps_place })
+    :add(name, ink, figure, keeps_place, has_second_coat) =>
+      @add(Shape { id: @next_id, name, ink, figure, keeps_place, has_second_coat })
     :remove(id) => if @layer_of(id) is some(layer) { _ = @shapes.remove(layer) }
     :move(id, across, down) => @move(id, across, down)
     :restack(id, layer) => @restack(id, layer)
@@ -96,6 +97,9 @@ pub fn Drawing.apply(edit self, take change: Change) {
     :set_ink(id, ink) => if @layer_of(id) is some(layer) { @shapes[layer].ink = ink }
     :set_keeps_place(id, is_on) => if @layer_of(id) is some(layer) {
       @shapes[layer].keeps_place = is_on
+    }
+    :set_second_coat(id, is_on) => if @layer_of(id) is some(layer) {
+      @shapes[layer].has_second_coat = is_on
     }
     :set_paper(paper) => if @shapes.all(shape => paper.holds(shape.figure)) { @paper = paper }
     :set_limits(limits) => @limits = limits

@@ -3,8 +3,12 @@ import ../helpers { block, frame }
 
 fn two_blocks() -> Drawing {
   var drawing = Drawing()
-  drawing.apply(:add("Low", ink.red, block(10, 10, 60, 60), keeps_place: false))
-  drawing.apply(:add("High", ink.blue, block(100, 10, 20, 20), keeps_place: false))
+  drawing.apply(
+    :add("Low", ink.red, block(10, 10, 60, 60), keeps_place: false, has_second_coat: false)
+  )
+  drawing.apply(
+    :add("High", ink.blue, block(100, 10, 20, 20), keeps_place: false, has_second_coat: false)
+  )
   drawing
 }
 
@@ -24,7 +28,9 @@ test "paper that would leave a shape off it is refused, and so is a shape that's
   expect drawing.paper == Paper {}
   drawing.apply(:set_paper(Paper { width: 1200, height: 700 }))
   expect drawing.paper == Paper { width: 1200, height: 700 }
-  drawing.apply(:add("Off", ink.red, block(110, 0, 11, 10), keeps_place: false))
+  drawing.apply(
+    :add("Off", ink.red, block(110, 0, 11, 10), keeps_place: false, has_second_coat: false)
+  )
   expect names(drawing) == ["Low", "High"]
 }
 
@@ -67,7 +73,16 @@ test "a saved drawing reads back, unless it breaks a rule" {
 }
 
 // The rest follows a run of changes with a plain list of rectangles, in millimeters.
-data Card { id: Int, name: Text, ink: Ink, x: Int, y: Int, width: Int, keeps_place: Bool = false }
+data Card {
+  id: Int,
+  name: Text,
+  ink: Ink,
+  x: Int,
+  y: Int,
+  width: Int,
+  keeps_place: Bool = false,
+  has_second_coat: Bool = false,
+}
 
 const card_height = 30
 
@@ -80,10 +95,12 @@ test "each change does what was asked to its own shape, and nothing to the other
     id = 1 + rng.below(next_id)
     layer = cards.find_where(card => card.id == id)
     color = ink.house_inks[rng.below(3)]
-    match rng.below(8) {
+    match rng.below(9) {
       0 => {
         card = Card { id: next_id, name: "New", ink: color, x: step, y: 2 * step, width: 40 }
-        drawing.apply(:add(card.name, card.ink, card.figure(), keeps_place: false))
+        drawing.apply(
+          :add(card.name, card.ink, card.figure(), keeps_place: false, has_second_coat: false)
+        )
         cards.push(card)
         next_id += 1
       }
@@ -121,6 +138,11 @@ test "each change does what was asked to its own shape, and nothing to the other
         drawing.apply(:set_keeps_place(id, is_on))
         if layer is some(at) { cards[at].keeps_place = is_on }
       }
+      7 => {
+        is_on = rng.chance(0.7)
+        drawing.apply(:set_second_coat(id, is_on))
+        if layer is some(at) { cards[at].has_second_coat = is_on }
+      }
       else => {
         edit card = cards[layer else continue]
         before = card.figure()
@@ -137,6 +159,8 @@ test "each change does what was asked to its own shape, and nothing to the other
     expect drawing.shapes.map(
       shape => (shape.id, shape.name, shape.ink, shape.figure, shape.keeps_place)
     ) == cards.map(card => (card.id, card.name, card.ink, card.figure(), card.keeps_place))
+    expect drawing.shapes.map(shape => shape.has_second_coat)
+      == cards.map(card => card.has_second_coat)
   }
 }
 

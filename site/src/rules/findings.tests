@@ -33,7 +33,7 @@ test "a repair mends its own weak spot, and only filling in adds ink" (
 
   var drawing = Drawing()
   drawing.limits = Limits { strip }
-  drawing.apply(:add("Shape", red, figure, keeps_place: false))
+  drawing.apply(:add("Shape", red, figure, keeps_place: false, has_second_coat: false))
   for finding in findings_in(drawing) {
     for alteration in [Alteration.bridged, :filled, :widened] {
       for Proposal { before, after, .. } in finding.remedies(alteration, drawing) {

@@ -165,9 +165,8 @@ fn drawing_of(cards: [Card], limits: Limits) -> Drawing {
   var drawing = Drawing()
   drawing.limits = limits
   for card in cards {
-    drawing.apply(
-      :add("Card", card.ink, box(card.left, card.top, card.right, card.bottom), card.keeps_place)
-    )
+    figure = box(card.left, card.top, card.right, card.bottom)
+    drawing.apply(:add("Card", card.ink, figure, card.keeps_place, has_second_coat: false))
   }
 
   drawing

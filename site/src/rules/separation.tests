@@ -6,7 +6,7 @@ fn drawing_of(shapes: [(Ink, Figure)], limits: Limits = Limits {}) -> Drawing {
   var drawing = Drawing()
   drawing.limits = limits
   for (color, figure) in shapes {
-    drawing.apply(:add("Shape", color, figure, keeps_place: false))
+    drawing.apply(:add("Shape", color, figure, keeps_place: false, has_second_coat: false))
   }
 
   drawing

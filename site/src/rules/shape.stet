@@ -63,6 +63,8 @@ pub data Shape {
   revisions: List<Revision> = [],
   // No offer of fewer stencils may take it past a shape that it touches.
   keeps_place: Bool = false,
+  // It's brushed again, through the same opening.
+  has_second_coat: Bool = false,
 }
 
 pub Shape is Json

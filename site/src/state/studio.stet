@@ -97,15 +97,27 @@ pub fn open(next: Drawing) {
 }
 
 // Puts a new shape on top of the stack, and selects it.
-pub fn add(name: Str, color: Ink, figure: Figure, keeps_place: Bool = false) {
-  change(:add(name, color, figure, keeps_place))
+pub fn add(
+  name: Str,
+  color: Ink,
+  figure: Figure,
+  keeps_place: Bool = false,
+  has_second_coat: Bool = false,
+) {
+  change(:add(name, color, figure, keeps_place, has_second_coat))
   select(@drawing.shapes.last()?.id)
 }
 
 pub fn duplicate(shape: Shape) {
   (across, down) = @drawing.paper.allowed_move(shape.figure, copy_offset, copy_offset)
   name = @drawing.unused_name("{shape.name} copy")
-  add(name, shape.ink, shape.figure.slid(across, down), keeps_place: shape.keeps_place)
+  add(
+    name,
+    shape.ink,
+    shape.figure.slid(across, down),
+    keeps_place: shape.keeps_place,
+    has_second_coat: shape.has_second_coat,
+  )
 }
 
 fn current() -> Version { Version { drawing: @drawing, opening: @opening } }

@@ -58,6 +58,15 @@ pub view Inspector(shape: Shape) {
       />
       "Keep its place"
     </label>
+    <label>
+      <input
+        type="checkbox"
+        role="switch"
+        checked={shape.has_second_coat}
+        on.change={studio.change(:set_second_coat(shape.id, checked))}
+      />
+      "Second coat"
+    </label>
     <Neighbors shape={shape}/>
     <Revisions shape={shape}/>
   </section>

@@ -1,4 +1,4 @@
-import test_tabs { BrowserTab, css, wait }
+import test_tabs { BrowserTab, css, role, wait }
 import ../helpers { block }
 import ../rules/ink { blue, red }
 import ../steps { enter, open_with, paper, saved, stack }
@@ -149,6 +149,42 @@ test "a shape that keeps its place is marked, can still be restacked, and passes
   tab.click("Move Seal")
   for key in ["down", "enter"] { tab.press(key) }
   expect saved(tab).shapes[0].name == "Seal" and tab.texts(pinned) == ["Seal"]
+}
+
+const coated = css(".shape-row:has(.coat) .name")
+
+test "a shape with a second coat is marked, passes that to a copy, and doesn't need the artist" {
+  tab = open_crowd()
+  before = stack(tab)
+  tab.click("Seal")
+  expect not tab.is_checked("Second coat") and tab.count(coated) == 0
+  tab.click("Second coat")
+  expect tab.texts(coated) == ["Seal"] and stack(tab) == before and tab.count(role(:dialog)) == 0
+  tab.click("Duplicate")
+  expect tab.texts(coated) == ["Seal copy 1", "Seal"] and tab.is_checked("Second coat")
+  tab.click("Second coat")
+  expect tab.texts(coated) == ["Seal"]
+  for _ in 0..2 { tab.click("Undo") }
+  expect stack(tab) == before and tab.texts(coated) == ["Seal"]
+  tab.click("Undo")
+  expect tab.count(coated) == 0
+  tab.click("Redo")
+  tab.reload()
+  expect tab.texts(coated) == ["Seal"]
+}
+
+test "each of a shape's switches has its own mark, and its own words for a screen reader" {
+  tab = open_crowd()
+  tab.click("Seal")
+  for (control, marks, words) in [
+    ("Second coat", (0, 1), "Gets a second coat"),
+    ("Keep its place", (1, 1), "Keeps its place, and gets a second coat"),
+    ("Second coat", (1, 0), "Keeps its place"),
+  ] {
+    tab.click(control)
+    expect (tab.count(pinned), tab.count(coated)) == marks
+    expect tab.attribute("Seal", "aria-description") == words
+  }
 }
 
 test "the inspector says which neighbors are side by side, by the seam that's set" {

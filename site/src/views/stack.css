@@ -24,4 +24,4 @@
 }
 
 .name { flex: 1; overflow: hidden; text-align: start; text-overflow: ellipsis; white-space: nowrap; }
-.pin { display: flex; flex: none; color: var(--primary); }
+.pin, .coat { display: flex; flex: none; color: var(--primary); }

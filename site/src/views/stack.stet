@@ -26,7 +26,7 @@ pub view Stack() {
           <button
             class="plain shape-row"
             aria-label={shape.name}
-            aria-description={if shape.keeps_place { "Keeps its place" } else { none }}
+            aria-description={switches_of(shape.keeps_place, shape.has_second_coat)}
             aria-pressed={studio.selected?.id == shape.id}
             on.click={studio.select(shape.id)}
           >
@@ -35,10 +35,23 @@ pub view Stack() {
             if shape.keeps_place {
               <span class="pin" data-tip="Keeps its place"><Icon name={icons.pin}/></span>
             }
+            if shape.has_second_coat {
+              <span class="coat" data-tip="Gets a second coat">
+                <Icon name={icons.paintbrush}/>
+              </span>
+            }
             <span class="stencil-number">{studio.stencil_of(shape.id)}</span>
           </button>
         }
       </Sortable>
     }
   </section>
+}
+
+// What a row's marks say, for someone who can't see them.
+table switches_of(keeps_place: Bool, has_second_coat: Bool) -> Str? {
+  true  | true  => "Keeps its place, and gets a second coat"
+  true  | false => "Keeps its place"
+  false | true  => "Gets a second coat"
+  false | false => none
 }
