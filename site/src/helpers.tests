@@ -5,7 +5,7 @@ import ./geometry/figure { Figure }
 import ./geometry/point { Point, Vector, per_mm }
 import ./geometry/ring { Ring }
 import ./rules/drawing { Drawing }
-import ./rules/ink { Ink, black, blue, ice, red }
+import ./rules/ink { Ink, black, blue, ice, ochre, red }
 
 pub fn at(x: Int, y: Int) -> Point { Point { x: x * per_mm, y: y * per_mm } }
 
@@ -73,6 +73,26 @@ pub fn shore(stroke: Figure) -> Drawing {
     ("Sea", blue, block(100, 100, 150, 100)),
     ("Line", black, stroke),
   ])
+}
+
+// Sun and Moon lie on Sea, and need a second stencil. Nothing lies on Cloud or Mist.
+pub fn bay() -> Drawing {
+  drawing_with([
+    ("Sea", blue, block(50, 150, 200, 100)),
+    ("Cloud", ice, block(100, 90, 40, 20)),
+    ("Mist", ice, block(180, 90, 40, 20)),
+    ("Sun", ochre, block(100, 120, 40, 50)),
+    ("Moon", ochre, block(180, 120, 40, 50)),
+  ])
+}
+
+pub fn with_second_coats(drawing: Drawing, names: [Str]) -> Drawing {
+  var coated = copy drawing
+  for shape in drawing.shapes {
+    if names.has(shape.name) { coated.apply(:set_second_coat(shape.id, true)) }
+  }
+
+  coated
 }
 
 // 15 rows of 20 squares, stacked row by row.

@@ -1,0 +1,111 @@
+import random
+import ../helpers { bay, block, drawing_with, frame, stripes, with_second_coats }
+import ./drawing { Drawing }
+import ./ink { blue, ice, red }
+import ./separation { separate }
+
+// Each step is written as its stencil's number, "again" for a second coat, and its shapes.
+fn order_of(drawing: Drawing, coated: [Str]) -> List<Text> {
+  wanted = with_second_coats(drawing, coated)
+  steps_for(wanted.shapes, separate(wanted)).map(step => {
+    names = step.layers.map(layer => wanted.shapes[layer].name).join(" ")
+    "{step.turn.stencil + 1}{if step.turn.is_second_coat { " again" } else { "" }}: {names}"
+  })
+}
+
+expect order_of(Drawing(), []).is_empty()
+expect order_of(bay(), []) == ["1: Sea Cloud Mist", "2: Sun Moon"]
+
+test "second coats that nothing lies on come last, in the order of their stencils" {
+  expect order_of(bay(), ["Moon", "Mist", "Cloud"])
+    == ["1: Sea Cloud Mist", "2: Sun Moon", "1 again: Cloud Mist", "2 again: Moon"]
+}
+
+test "a second coat comes before what lies on top of it, and holds back no other" {
+  expect order_of(bay(), ["Sea", "Mist"])
+    == ["1: Sea Cloud Mist", "1 again: Sea", "2: Sun Moon", "1 again: Mist"]
+}
+
+test "a second coat doesn't go between the two coats of a shape that lies on top" {
+  expect order_of(bay(), ["Sea", "Sun", "Moon"])
+    == ["1: Sea Cloud Mist", "1 again: Sea", "2: Sun Moon", "2 again: Sun Moon"]
+}
+
+test "a second coat waits for every stencil but the one that covers it" {
+  drawing = drawing_with([
+    ("Floe", ice, block(10, 10, 100, 40)),
+    ("Sea", blue, block(200, 10, 100, 100)),
+    ("Seal", red, block(210, 20, 40, 40)),
+    ("Spear", blue, block(100, 30, 120, 5)),
+  ])
+
+  expect order_of(drawing, ["Floe"]) == ["1: Floe Sea", "2: Seal", "1 again: Floe", "3: Spear"]
+}
+
+test "a shape that only touches is on top, but one that's close by or in a center isn't" {
+  expect order_of(stripes(200), ["Stripe 2"])[1..4]
+    == ["2: Stripe 2", "2 again: Stripe 2", "3: Stripe 3"]
+
+  ring = drawing_with([("Ring", ice, frame(10, 10)), ("Dot", red, block(31, 31, 18, 18))])
+  expect order_of(ring, ["Ring"]) == ["1: Ring", "2: Dot", "1 again: Ring"]
+}
+
+// The rest compares the steps with printing by hand, on rectangles, whose overlaps are plain
+// arithmetic. Their measurements are in millimeters.
+data Card { x: Int, y: Int, width: Int, height: Int, has_second_coat: Bool }
+
+fn Card.touches(self, other: Card) -> Bool {
+  max(@x, other.x) <= min(@x + @width, other.x + other.width)
+    and max(@y, other.y) <= min(@y + @height, other.y + other.height)
+}
+
+// Puts off each second coat until the next stencil would cover it, or there's no next stencil.
+fn print_by_hand(cards: [Card], stencils: [List<Int>]) -> List<(Int, Bool, List<Int>)> {
+  var steps = List<(Int, Bool, List<Int>)>(), drying = List<Int>()
+  for number, own in stencils {
+    steps.push((number, false, own))
+    drying.extend(own.filter(layer => cards[layer].has_second_coat))
+    urgent = drying.filter(layer => {
+      next = stencils.get(number + 1) else return true
+      next.any(upper => upper > layer and cards[upper].touches(cards[layer]))
+    })
+
+    drying.retain(layer => not urgent.has(layer))
+    for stencil, layers in stencils {
+      again = layers.filter(layer => urgent.has(layer))
+      if not again.is_empty() { steps.push((stencil, true, again)) }
+    }
+  }
+
+  steps
+}
+
+test "the steps are those of a printer who puts off each second coat as long as she can" {
+  var put_off = 0
+  for seed in 0..300 {
+    var rng = random.new(seed), drawing = Drawing()
+    cards = List.filled_by(1 + rng.below(12), _ => Card {
+      x: 10 * rng.below(10),
+      y: 10 * rng.below(6),
+      width: 10 + 10 * rng.below(3),
+      height: 10 + 10 * rng.below(3),
+      has_second_coat: rng.chance(0.5),
+    })
+
+    for Card { x, y, width, height, has_second_coat } in cards {
+      (color, figure) = ([red, blue][rng.below(2)], block(x, y, width, height))
+      drawing.apply(:add("Card", color, figure, keeps_place: false, has_second_coat))
+    }
+
+    separation = separate(drawing)
+    steps = steps_for(drawing.shapes, separation)
+    expect steps.map(step => (step.turn.stencil, step.turn.is_second_coat, step.layers))
+      == print_by_hand(cards, separation.stencils)
+    put_off += steps.count(
+      step => step.turn.stencil < step.turn.latest < separation.stencils.size - 1
+    )
+  }
+
+  // Otherwise every second coat could have come at once, or at the very end.
+  expect put_off >= 50
+}
