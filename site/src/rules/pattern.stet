@@ -112,9 +112,11 @@ pub fn Pattern.name(self) -> Text {
 
 pub fn Pattern.has(self, shape_id: Int) -> Bool { @shapes.any(shape => shape.id == shape_id) }
 
-pub fn Pattern.inks(self) -> List<Ink> {
+pub fn Pattern.inks(self) -> List<Ink> { inks_of(@shapes) }
+
+pub fn inks_of(shapes: [Shape]) -> List<Ink> {
   var inks = List<Ink>()
-  for shape in @shapes {
+  for shape in shapes {
     if not inks.has(shape.ink) { inks.push(shape.ink) }
   }
 
@@ -123,11 +125,13 @@ pub fn Pattern.inks(self) -> List<Ink> {
 
 pub fn Pattern.ink_names(self) -> Text { @inks().map(each => each.name).join(", ") }
 
-// Lists the openings that take one ink, as in "1 (Sun), 4 (Eye)".
-pub fn Pattern.openings_for(self, color: Ink) -> Text {
+// Lists the openings of those `brushed` shapes that take one ink, as in "1 (Sun), 4 (Eye)".
+pub fn Pattern.openings_for(self, color: Ink, brushed: [Shape]) -> Text {
   var openings = List<Text>()
   for i, shape in @shapes {
-    if shape.ink == color { openings.push("{i + 1}\u{a0}({shape.name})") }
+    if shape.ink == color and brushed.any(each => each.id == shape.id) {
+      openings.push("{i + 1}\u{a0}({shape.name})")
+    }
   }
 
   openings.join(", ")

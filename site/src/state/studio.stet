@@ -9,6 +9,7 @@ import ../rules/findings { findings_in }
 import ../rules/ink { Ink }
 import ../rules/offer { Offer }
 import ../rules/pattern { patterns_for }
+import ../rules/printing_order { steps_for }
 import ../rules/separation { separate }
 import ../rules/shape { Proposal, Shape }
 import ../sample
@@ -38,6 +39,7 @@ fn hear_other_tab() {
 pub live drawing = @saved.value
 pub live separation = separate(@drawing)
 pub live patterns = patterns_for(@drawing, @separation)
+pub live steps = steps_for(@drawing.shapes, @separation)
 pub live findings = findings_in(@drawing)
 pub live can_undo = @history.can_undo()
 pub live can_redo = @history.can_redo()

@@ -4,6 +4,8 @@
 .base { fill: #d9d4c7; }
 .marks { fill: var(--sheet-line); }
 .printed { filter: url(#brushed); }
+/* A second coat fills in the specks, and is darker, so that it shows on a thin shape too. */
+.recoated { filter: brightness(0.94); }
 .stencil { fill: var(--sheet); fill-opacity: 0.8; fill-rule: evenodd; stroke: var(--sheet-line); stroke-width: 0.3; }
 
 ol { display: grid; gap: 0.2rem; margin: 0 0 -0.5rem; padding: 0; list-style: none; }
@@ -12,6 +14,7 @@ li { margin: 0; break-inside: avoid; }
 .step:hover { background: var(--muted); }
 .step[aria-current="true"] { box-shadow: inset 0 0 0 2px var(--primary); }
 .passes { display: grid; gap: 0.25rem; min-width: 0; text-align: start; white-space: normal; }
+.coat { display: flex; align-items: center; gap: 0.45rem; color: var(--primary); }
 .pass { display: flex; align-items: baseline; gap: 0.45rem; overflow-wrap: anywhere; }
 
 @media (prefers-reduced-motion: no-preference) {

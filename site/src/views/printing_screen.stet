@@ -2,7 +2,9 @@
 import icons { Icon }
 import ../geometry/path
 import ../geometry/point { mm }
-import ../rules/pattern { Pattern, marks_for, marks_path, sheet_box, sheet_path }
+import ../rules/pattern { Pattern, inks_of, marks_for, marks_path, sheet_box, sheet_path }
+import ../rules/printing_order { Turn }
+import ../rules/shape { Shape }
 import ../state/screens
 import ../state/studio
 import ./parts { InkDot, Inked }
@@ -10,25 +12,25 @@ import ./parts { InkDot, Inked }
 const time_for_each = 2200ms
 
 pub view PrintingScreen() {
-  // The number of the stencil that's on the paper. With none, the print is finished.
-  var step: Int? = none
+  // The step whose stencil is on the paper. With none, the print is finished.
+  var chosen: Turn? = none
 
-  live current = studio.patterns.first_where(sheet => sheet.number == @step)
+  live current = studio.steps.first_where(step => step.turn == @chosen)?.turn
 
   action play() {
     restart if running
 
-    for number in 1..=studio.patterns.size {
-      @step = number
+    for turn in studio.steps.map(step => step.turn) {
+      @chosen = turn
       await sleep(time_for_each)
     }
 
-    @step = none
+    @chosen = none
   }
 
-  fn go_to(number: Int?) {
+  fn go_to(turn: Turn?) {
     play.stop()
-    @step = number
+    @chosen = turn
   }
 
   <div class="printing">
@@ -58,12 +60,14 @@ pub view PrintingScreen() {
             <button on.click={Window.print()}><Icon name={icons.printer}/>"Print this list"</button>
           </div>
           <ol>
-            for sheet in studio.patterns {
+            for step in studio.steps {
               <li>
                 <Step
-                  sheet={sheet}
-                  aria-current={@step == sheet.number}
-                  on.click={go_to(sheet.number)}
+                  sheet={studio.patterns[step.turn.stencil]}
+                  brushed={step.layers.map(layer => studio.drawing.shapes[layer])}
+                  is_second_coat={step.turn.is_second_coat}
+                  aria-current={@current == step.turn}
+                  on.click={go_to(step.turn)}
                 />
               </li>
             }
@@ -82,22 +86,27 @@ pub view PrintingScreen() {
   </div>
 }
 
-view Step(sheet: Pattern, ...button) {
-  <button class="plain step" aria-label={sheet.name()} ...>
+view Step(sheet: Pattern, brushed: List<Shape>, is_second_coat: Bool, ...button) {
+  name = if is_second_coat { "{sheet.name()}, second coat" } else { sheet.name() }
+
+  <button class="plain step" aria-label={name} ...>
     <span class="stencil-number">{sheet.number}</span>
     <span class="passes">
-      for i, color in sheet.inks() key i {
+      if is_second_coat {
+        <strong class="coat"><Icon name={icons.paintbrush}/>"Second coat"</strong>
+      }
+      for i, color in inks_of(brushed) key i {
         <span class="pass">
           <InkDot color={color}/>
-          <span><strong>{color.name}</strong>" through {sheet.openings_for(color)}"</span>
+          <span><strong>{color.name}</strong>" through {sheet.openings_for(color, brushed)}"</span>
         </span>
       }
     </span>
   </button>
 }
 
-// The print as it looks once the current stencil has been brushed, with that stencil lying on it.
-view Proof(current: Pattern?) {
+// The print as it looks once the current step has been brushed, with its stencil lying on it.
+view Proof(current: Turn?) {
   paper = studio.drawing.paper
 
   <svg class="proof" viewBox={sheet_box(paper)} role="img" aria-label="The print so far">
@@ -105,14 +114,17 @@ view Proof(current: Pattern?) {
     <path class="base" d={sheet_path(paper)}/>
     <path class="marks" d={marks_path(marks_for(paper))}/>
     <rect class="paper" width={mm(paper.width)} height={mm(paper.height)}/>
-    for sheet in studio.patterns {
-      if sheet.number > (current?.number else sheet.number) { continue }
-      <g class="printed" class.is-wet={sheet.number == current?.number}>
-        for shape in sheet.shapes { <Inked shape={shape}/> }
+    for step in studio.steps {
+      if step.turn > (current else step.turn) { continue }
+      <g
+        class={if step.turn.is_second_coat { "recoated" } else { "printed" }}
+        class.is-wet={step.turn == current}
+      >
+        for layer in step.layers { <Inked shape={studio.drawing.shapes[layer]}/> }
       </g>
     }
-    if current is some(sheet) {
-      <path key={sheet.number} class="stencil" d={with_holes(sheet)}/>
+    if current is some(turn) {
+      <path key={turn} class="stencil" d={with_holes(studio.patterns[turn.stencil])}/>
     }
   </svg>
 }
