@@ -1,8 +1,8 @@
-import test_tabs { BrowserTab, css, open_tab, wait }
+import test_tabs { BrowserTab, becomes_true, css, open_blank_tab, open_tab, role, wait }
 import ../geometry/path
-import ../helpers { bay, block, with_second_coats }
-import ../rules/ink { blue, ochre, red }
-import ../steps { open_drawing, open_with }
+import ../helpers { bay, block, stripes, with_second_coats }
+import ../rules/ink { Ink, blue, ochre, red }
+import ../steps { enter, open_drawing, open_with, saved }
 
 with test_tabs
 
@@ -75,8 +75,8 @@ test "with no shapes, the later screens say what to do" {
 const first_step = "1 Blue through 1 (Sea) Ice through 2 (Cloud), 3 (Mist)"
 const second_step = "2 Ochre through 1 (Sun), 2 (Moon)"
 
-fn open_bay(coated: [Str]) -> BrowserTab {
-  tab = open_drawing(with_second_coats(bay(), coated))
+fn open_bay(names: [Str]) -> BrowserTab {
+  tab = open_drawing(with_second_coats(bay(), names))
   tab.click("Printing order")
   tab
 }
@@ -190,4 +190,96 @@ test "the current step stays while another tab changes the others, and ends if i
   for control in ["Moon", "Delete", "Sun", "Delete"] { other.click(control) }
   expect steps(tab) == [first_step, "1 Second coat Blue through 1 (Sea)"]
   expect is_only_current(tab, ".step.controls") and inked(tab) == 4
+}
+
+const coated = css(".shape-row:has(.coat) .name")
+const chooser = css(".top-bar input[type=file]")
+const with_mist: List<Text> = [first_step, second_step, "1 Second coat Ice through 3 (Mist)"]
+
+// The bay, as the page saved it before there were second coats.
+fn older_bay() -> Text {
+  shapes = bay().shapes.map(shape => {
+    corners = shape.figure.rings[0].map(point => "\{\"x\":{point.x},\"y\":{point.y}}").join(",")
+    Ink { name, red: r, green: g, blue: b } = shape.ink
+    "\{\"id\":{shape.id},\"name\":\"{shape.name}\","
+      + "\"ink\":\{\"name\":\"{name}\",\"red\":{r},\"green\":{g},\"blue\":{b}},"
+      + "\"figure\":\{\"rings\":[[{corners}]]},\"revisions\":[],\"keeps_place\":false}"
+  })
+
+  `{"title":"","limits":{"strip":30,"brush":150,"has_one_ink_each":false,"seam":10},`
+    + `"paper":{"width":4200,"height":3000},"shapes":[`
+    + shapes.join(",")
+    + `],"next_id":6}`
+}
+
+fn open_file(text: Str) -> BrowserTab {
+  tab = open_tab("/", browser: "phone")
+  tab.add_file("bay.json", "application/json", text.bytes)
+  tab.type(chooser, "bay.json")
+  tab
+}
+
+fn order_in(tab: BrowserTab) -> List<Text> {
+  tab.click("Printing order")
+  listed = steps(tab)
+  tab.click("Layout")
+  listed
+}
+
+test "an older drawing has no second coats, and giving it one changes nothing that's cut" {
+  tab = open_blank_tab()
+  tab.store(:local, "drawing", older_bay())
+  tab.visit("/")
+  expect saved(open_file(older_bay())) == bay()
+  expect tab.count(coated) == 0 and order_in(tab) == [first_step, second_step]
+  for control in ["Cutting patterns", "All patterns", "Layout", "Mist", "Second coat"] {
+    tab.click(control)
+  }
+
+  expect tab.texts(coated) == ["Mist"] and order_in(tab) == with_mist
+  expect tab.texts(css(".stencil-row hgroup")) == ["2 stencils The fewest for this stack."]
+  for control in ["Cutting patterns", "All patterns"] { tab.click(control) }
+  files = tab.downloads().map(file => (file.name, file.text()))
+  expect files.size == 6 and files[..3] == files[3..]
+}
+
+test "a second coat is undone, redone, kept in the browser and a file, and goes with its shape" {
+  tab = open_drawing(bay())
+  for control in ["Mist", "Second coat", "Undo"] { tab.click(control) }
+  expect not tab.is_checked("Second coat") and order_in(tab) == [first_step, second_step]
+  tab.click("Redo")
+  expect order_in(tab) == with_mist
+  tab.reload()
+  expect order_in(tab) == with_mist
+  tab.click("Save to a file")
+  expect order_in(open_file(tab.downloads()[0].text())) == with_mist
+
+  for control in ["Mist", "Delete"] { tab.click(control) }
+  expect order_in(tab) == ["1 Blue through 1 (Sea) Ice through 2 (Cloud)", second_step]
+}
+
+test "a copy gets its second coat in the same step as its original" {
+  tab = open_with([("Star", ochre, block(350, 30, 30, 30))])
+  for control in ["Star", "Second coat", "Duplicate"] { tab.click(control) }
+  enter(tab, "From the left", "50")
+  enter(tab, "From the top", "200")
+  expect tab.texts(coated) == ["Star copy 1", "Star"] and tab.is_visible("1 stencil")
+  expect order_in(tab) == [
+    "1 Ochre through 1 (Star), 2 (Star copy 1)",
+    "1 Second coat Ochre through 1 (Star), 2 (Star copy 1)",
+  ]
+}
+
+test "an offer counts stencils and not steps, and leaves a second coat on" {
+  var drawing = stripes(200)
+  star = block(350, 30, 30, 30)
+  drawing.apply(:add("Star", ochre, star, keeps_place: false, has_second_coat: true))
+  tab = open_drawing(drawing)
+  expect tab.is_visible("10 stencils") and order_in(tab).size == 11
+  tab.click("Use fewer stencils…")
+  expect becomes_true(5s, () => tab.count(role(:dialog)) == 1)
+  expect tab.has_text(css(".counts"), "It takes 10 stencils now, and would take 2.")
+  tab.click("Accept")
+  expect tab.texts(coated) == ["Star"] and tab.is_visible("2 stencils")
+  expect order_in(tab).size == 3 and order_in(tab)[2] == "1 Second coat Ochre through 6 (Star)"
 }
