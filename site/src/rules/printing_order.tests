@@ -1,13 +1,11 @@
 import random
 import ../helpers { bay, block, drawing_with, frame, stripes, with_second_coats }
-import ./drawing { Drawing }
 import ./ink { blue, ice, red }
-import ./separation { separate }
 
 // Each step is written as its stencil's number, "again" for a second coat, and its shapes.
 fn order_of(drawing: Drawing, coated: [Str]) -> List<Text> {
   wanted = with_second_coats(drawing, coated)
-  steps_for(wanted.shapes, separate(wanted)).map(step => {
+  steps_for(wanted, separate(wanted)).map(step => {
     names = step.layers.map(layer => wanted.shapes[layer].name).join(" ")
     "{step.turn.stencil + 1}{if step.turn.is_second_coat { " again" } else { "" }}: {names}"
   })
@@ -98,7 +96,7 @@ test "the steps are those of a printer who puts off each second coat as long as 
     }
 
     separation = separate(drawing)
-    steps = steps_for(drawing.shapes, separation)
+    steps = steps_for(drawing, separation)
     expect steps.map(step => (step.turn.stencil, step.turn.is_second_coat, step.layers))
       == print_by_hand(cards, separation.stencils)
     put_off += steps.count(

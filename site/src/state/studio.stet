@@ -39,7 +39,7 @@ fn hear_other_tab() {
 pub live drawing = @saved.value
 pub live separation = separate(@drawing)
 pub live patterns = patterns_for(@drawing, @separation)
-pub live steps = steps_for(@drawing.shapes, @separation)
+pub live steps = steps_for(@drawing, @separation)
 pub live findings = findings_in(@drawing)
 pub live can_undo = @history.can_undo()
 pub live can_redo = @history.can_redo()
