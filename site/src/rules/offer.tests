@@ -85,8 +85,16 @@ test "a wall of 300 bricks takes four stencils, which the brief search can miss"
 }
 
 // The rest compares the offer with trying every way, on rectangles, whose rules are plain
-// arithmetic. Their measurements are in tenths.
-data Card { left: Int, top: Int, right: Int, bottom: Int, ink: Ink, keeps_place: Bool }
+// arithmetic. Their measurements are in tenths. Some have a second coat, which no rule here reads.
+data Card {
+  left: Int,
+  top: Int,
+  right: Int,
+  bottom: Int,
+  ink: Ink,
+  keeps_place: Bool,
+  has_second_coat: Bool,
+}
 
 fn any_card(edit rng: random.Rng) -> Card {
   (left, top) = (100 * rng.below(5) + 10 * rng.below(2), 100 * rng.below(2) + 10 * rng.below(2))
@@ -99,6 +107,7 @@ fn any_card(edit rng: random.Rng) -> Card {
     bottom: top + height,
     ink: [red, blue, black][rng.below(3)],
     keeps_place: rng.chance(0.1),
+    has_second_coat: rng.chance(0.3),
   }
 }
 
@@ -166,7 +175,7 @@ fn drawing_of(cards: [Card], limits: Limits) -> Drawing {
   drawing.limits = limits
   for card in cards {
     figure = box(card.left, card.top, card.right, card.bottom)
-    drawing.apply(:add("Card", card.ink, figure, card.keeps_place, has_second_coat: false))
+    drawing.apply(:add("Card", card.ink, figure, card.keeps_place, card.has_second_coat))
   }
 
   drawing

@@ -3,7 +3,7 @@
 import ../geometry/point { mm }
 import ./drawing { Drawing, widest_strip }
 import ./ink { Ink }
-import ./separation { Separation, separate }
+import ./separation { Separation, relate, separate }
 import ./shape { Paper, Shape }
 
 pub const border = 300
@@ -95,6 +95,32 @@ pub proof fn each_shape_is_cut_once(drawing: Drawing) {
 proof fn rises_throughout(layers: [Int], low: Int, high: Int) {
   require 0 <= low <= high < layers.size and every i in 1..layers.size { layers[i - 1] < layers[i] }
   claim low == high or layers[low] < layers[high]
+}
+
+// Two drawings that differ only in their second coats have the same patterns, but for the switches.
+pub proof fn second_coats_change_no_pattern(one: Drawing, other: Drawing) {
+  spec first = patterns_for(one, separate(one))
+  spec second = patterns_for(other, separate(other))
+
+  require separate(one) returns _ and patterns_for(one, separate(one)) returns _
+  require separate(other) returns _ and patterns_for(other, separate(other)) returns _
+  require (one.paper, one.limits) == (other.paper, other.limits)
+  require differ_only_in_coats(one.shapes, other.shapes)
+
+  claim separate(one) == separate(other)
+  claim first.size == second.size and every i, sheet in first {
+    (sheet.number, sheet.paper, sheet.marks) == (second[i].number, second[i].paper, second[i].marks)
+      and differ_only_in_coats(sheet.shapes, second[i].shapes)
+  }
+
+  prove relate(one.shapes, one.limits) == relate(other.shapes, other.limits)
+  prove one.shapes.map(shape => shape.ink) == other.shapes.map(shape => shape.ink)
+}
+
+spec fn differ_only_in_coats(one: [Shape], other: [Shape]) -> Bool {
+  one.size == other.size and every i, shape in one {
+    other[i] == Shape { ..shape, has_second_coat: other[i].has_second_coat }
+  }
 }
 
 // The base sheet has only the marks. It stays under the paper, and each stencil is lined up on it.
