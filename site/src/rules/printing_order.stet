@@ -151,8 +151,9 @@ fn in_turn(separation: Separation, due: [Int?]) -> List<Step> {
     steps.push(Step { turn: Turn { latest, is_second_coat: false, stencil: latest }, layers: own })
     proof each_is_listed_once(own)
     for stencil in 0..=latest {
+      // The steps stay in turn, since all so far come before the one that may be added here.
       invariant are_in_turn(steps)
-      invariant every step in steps { step.turn < Turn { latest, is_second_coat: true, stencil } }
+        and every step in steps { step.turn < Turn { latest, is_second_coat: true, stencil } }
       invariant every step in steps { is_due(step, stencil_of, due) }
       invariant every layer, last in due {
         coats_of(layer, steps)
