@@ -16,7 +16,7 @@ A first visit opens a sample, which has three weak spots to try mending. It was 
 1. **Layout.** Add a photo of the drawing, and trace each shape freehand, by points, as an oval, or with one click of the wand. Give it an ink, drag it into place, and drag the list to say which lie on top. The stencils follow as you go, and a selected shape says why it can't share one with each of its neighbors.
 2. **Weak spots.** A loose center can be bridged or filled in, and a fragile strip widened. Each change is shown before and after, for the artist to approve.
 3. **Cutting patterns.** Print them tiled over office paper, or download them as SVG files. None is held back, but the screen names each stencil that still has weak spots, and its file counts and marks them among its notes. The base sheet has the same four diamonds as every stencil, and stays under the paper.
-4. **Printing order.** This lists which ink goes through which opening, and acts the printing out.
+4. **Printing order.** This lists which ink goes through which opening, with any second coats, and acts the printing out.
 
 Without a pointer, Tab to the paper. The arrows then move a crosshair, and Enter clicks, or begins and ends a drag.
 
@@ -56,9 +56,18 @@ A proof here is about calls that finish without a panic. No proof says what a vi
 
 **Openings are far enough apart.** It's proved that, on one stencil, no point of the paper is in two shapes, and that every point of a shape's outline is farther than the fragile-strip width from every point of another's, and farther than the brush margin if their inks differ.
 
-**The order respects which lies on top.** It's proved that if two shapes cover any one point of the paper, or their outlines cross or touch, the lower one's stencil comes first. That includes a shape, or any piece of one, that lies wholly inside another. The printing screen's list is only tested.
+**The order respects which lies on top.** It's proved that if two shapes cover any one point of the paper, or their outlines cross or touch, the lower one's stencil comes first. That includes a shape, or any piece of one, that lies wholly inside another. It's also proved that every coat of the lower shape comes before every coat of the upper one. How the printing screen lists and draws those steps is only tested.
 
 In those two, the paper's points are 0.1 mm apart, and a shape covers one if a line from there crosses its outline an odd number of times. Both rules hold because each arrangement that the search proposes is checked as the page runs. That check is proved, and if it failed, each shape would get its own stencil.
+
+**A second coat is one more brushing, and no more cutting.** These are proved:
+
+- The steps ink a shape exactly twice if its switch is on, and otherwise exactly once, always through its own stencil.
+- Each stencil is brushed whole, in its order, and its second coats come later. Those at one point share a step, and extra steps at one point go in the order of their stencils.
+- A second coat can't come later: either no stencil is left, or the next one has a shape that was found to touch or overlap it from above. Finding no more of those than there are is only tested, on random rectangles.
+- Two drawings that differ only in these switches have the same stencils, with the same numbers, marks and openings.
+
+It's only tested that the screen and the printed list show the steps and number their openings, and that the SVG files and an offer's counts don't change.
 
 **No outline changes without approval.** These are proved:
 
@@ -106,6 +115,8 @@ That an outline never crosses itself is checked each time that one is made or re
 - An offer stacks the shapes in the order that they'd be printed. It looks for the fewest stencils, and not for the fewest swaps.
 - If the drawing changes while the page is still looking, it starts again. An open offer lapses at any change, even one that's then taken back. The button is off while there's a draft, as the list of shapes is.
 - A second coat never goes over a shape that lies on top of it, even if the two only touch, or that shape has a second coat still to come. Both coats of the lower shape come before either coat of the upper one.
+- Openings of one ink may be closer than the brush margin, and the switch can't move them apart, since it changes nothing that's cut. If only one of them gets a second coat, the printer has to cover the other. The help says so, but the step doesn't point them out.
+- In the picture on the printing screen, a second coat is solid and a little darker, so that it can be seen going on.
 - The seam carries over to a new drawing, as the other limits do.
 - Two inks are one color only if their names and mixes both agree.
 - Every notch narrows to nothing at its tip, so a narrow place is only fragile if the way round the outline from one side to the other is over four times its width, and over 4 mm. Strips are measured straight across, every 0.5 mm, so one whose way round is less than five and a quarter times its width, or 5.25 mm, may be missed. This rule hasn't been tried with a knife.
@@ -121,7 +132,7 @@ That an outline never crosses itself is checked each time that one is made or re
 | In site/src | |
 |-|-|
 | geometry/ | Points, edges, rings and figures, with exact tests of distance and overlap, and the measuring of seams. The longer proofs are in its proofs/ |
-| rules/ | The drawing, the sorting, offers of a better stack, weak spots and their repairs, patterns, the wand, drafts, and the artist's answer |
+| rules/ | The drawing, the sorting, offers of a better stack, weak spots and their repairs, patterns, the printing's steps, the wand, drafts, and the artist's answer |
 | state/ | What's open or couldn't be read, the tool in hand, the pointer and the crosshair, the question to the artist, and the open offer |
 | views/ | The three screens, each part with its styles and page tests |
 

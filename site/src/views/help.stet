@@ -40,6 +40,22 @@ pub view Help(on.close) {
       </p>
     </details>
     <details>
+      <summary>"Second coats"</summary>
+      <p>
+        "To brush a pale shape twice, select it and turn on "
+        <strong>"Second coat"</strong>
+        ". It gets a brush in the list, and so does any copy that you then make. Nothing more is cut, and the artist isn't asked. The switch is saved with the drawing, and can be undone."
+      </p>
+      <p>
+        "The first coat goes on with the rest of its stencil, and the second in an "
+        <strong>"extra step"</strong>
+        " of the printing order. That comes as late as it can, so that the first coat dries: just before any shape that lies on top, or else at the end. Second coats from one stencil share a step if they come at the same point."
+      </p>
+      <p>
+        "An extra step gives the stencil's number, and lists only the openings to brush again. Cover any others that are within the brush's reach. You can click it, watch it and print it like any other step."
+      </p>
+    </details>
+    <details>
       <summary>"Keys"</summary>
       <p>"To work on the paper without a pointer, press Tab until a crosshair appears on it."</p>
       <shortcuts.Sheet commands={commands.all()}/>

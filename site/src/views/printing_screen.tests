@@ -283,3 +283,9 @@ test "an offer counts stencils and not steps, and leaves a second coat on" {
   expect tab.texts(coated) == ["Star"] and tab.is_visible("2 stencils")
   expect order_in(tab).size == 3 and order_in(tab)[2] == "1 Second coat Ochre through 6 (Star)"
 }
+
+test "the help explains second coats" {
+  tab = open_bay([])
+  for control in ["How it works", "Second coats"] { tab.click(control) }
+  expect tab.texts(css("details[open] strong")) == ["Second coat", "extra step"]
+}
