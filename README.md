@@ -115,7 +115,7 @@ That an outline never crosses itself is checked each time that one is made or re
 - An offer stacks the shapes in the order that they'd be printed. It looks for the fewest stencils, and not for the fewest swaps.
 - If the drawing changes while the page is still looking, it starts again. An open offer lapses at any change, even one that's then taken back. The button is off while there's a draft, as the list of shapes is.
 - A second coat never goes over a shape that lies on top of it, even if the two only touch, or that shape has a second coat still to come. Both coats of the lower shape come before either coat of the upper one.
-- Openings of one ink may be closer than the brush margin, and the switch can't move them apart, since it changes nothing that's cut. If only one of them gets a second coat, the printer has to cover the other. The help says so, but the step doesn't point them out.
+- Openings of one ink may be closer than the brush margin, and the switch can't move them apart, since it changes nothing that's cut. If an extra step brushes only one of them, the printer has to cover the other. The help says so, but the step doesn't point them out.
 - In the picture on the printing screen, a second coat is solid and a little darker, so that it can be seen going on.
 - The seam carries over to a new drawing, as the other limits do.
 - Two inks are one color only if their names and mixes both agree.
