@@ -50,48 +50,50 @@ The switch never changes what's cut, or the counts that "Use fewer stencils…" 
 
 ## The rules, and how each is checked
 
-A proof here is about calls that finish without a panic. No proof says what a view draws, and those about the page's handlers trust Stet's experimental model of a page.
+The proofs are about what the page works out. What it then shows on the screen, prints or writes in an SVG file is only tested. A proof says nothing about work that stops with an internal error, and those about buttons and dialogs trust Stet's experimental model of a page.
 
-**Every shape is on exactly one stencil.** It's proved, from the drawing through to the patterns, that each shape is on one pattern, once and unchanged, and that the patterns have no other shapes. Drawing the patterns is only tested: each of the sample's outlines is read back from the screen, the printed pages and the SVG files.
+**Every shape is on exactly one stencil.** It's proved that each shape is on one pattern, once and unchanged, and that the patterns have no other shapes. A test reads each of the sample's outlines back from the screen, the printed pages and the SVG files.
 
-**Openings are far enough apart.** It's proved that, on one stencil, no point of the paper is in two shapes, and that every point of a shape's outline is farther than the fragile-strip width from every point of another's, and farther than the brush margin if their inks differ.
+**Openings are far enough apart.** It's proved that two shapes on one stencil never overlap, that they're farther apart than the fragile-strip width, and that they're farther apart than the brush margin if their inks differ. Finding narrow strips within a single shape is only tested.
 
-**The order respects which lies on top.** It's proved that if two shapes cover any one point of the paper, or their outlines cross or touch, the lower one's stencil comes first. That includes a shape, or any piece of one, that lies wholly inside another. It's also proved that every coat of the lower shape comes before every coat of the upper one. How the printing screen lists and draws those steps is only tested.
+**The order respects which lies on top.** It's proved that if two shapes touch or overlap, even with one wholly inside the other, the lower one's stencil comes first. Every coat of the lower shape also comes before every coat of the upper one.
 
-In those two, the paper's points are 0.1 mm apart, and a shape covers one if a line from there crosses its outline an odd number of times. Both rules hold because each arrangement that the search proposes is checked as the page runs. That check is proved, and if it failed, each shape would get its own stencil.
+Those two rules are checked each time that the shapes are sorted. The check is proved, and if the search's answer failed it, each shape would get its own stencil.
 
 **A second coat is one more brushing, and no more cutting.** These are proved:
 
-- The steps ink a shape exactly twice if its switch is on, and otherwise exactly once, always through its own stencil.
-- Each stencil is brushed whole, in its order, and its second coats come later. Those at one point share a step, and extra steps at one point go in the order of their stencils.
-- A second coat can't come later: either no stencil is left, or the next one has a shape that was found to touch or overlap it from above. Finding no more of those than there are is only tested, on random rectangles.
+- A shape is in exactly two steps if its switch is on, and otherwise in exactly one, always with its own stencil.
+- The stencils get their first coats in order, each in one step. A stencil's second coats come later, and share a step if they come at the same point. Extra steps at one point go in the order of their stencils.
+- A second coat waits until the end, or until the next stencil has a shape that was found to lie on top of it. That a shape which is only close by never hurries it is only tested, on random rectangles.
 - Two drawings that differ only in these switches have the same stencils, with the same numbers, marks and openings.
 
-It's only tested that the screen and the printed list show the steps and number their openings, and that the SVG files and an offer's counts don't change.
+It's only tested that turning a switch changes nothing else in the drawing, that a step numbers its openings as the pattern does, and that the SVG files and an offer's counts stay the same.
+
+No proof keeps the brush out of an opening that an extra step doesn't list. One of the same ink may be within the brush margin. Unless the printer covers it, it can get a second coat too, even over a shape that's since been printed on top.
 
 **No outline changes without approval.** These are proved:
 
-- Moving, restacking, renaming and the other ordinary changes leave every outline as it was, apart from sliding it. None loses a shape, but for the one that's being deleted, or brings one in, but for the one that's being added.
+- Moving, restacking, renaming and the other ordinary changes leave every outline as it was, apart from sliding it. A shape only goes when it's deleted, and only comes when it's added.
 - An approval puts the proposed outline on that one shape, only if the shape still has the outline that the proposal began from, and leaves the other shapes alone.
-- The page only applies a proposal that came back from a question to the artist. Only the artist's dialog can say yes, and a yes doesn't carry over to the next question. That the yes is for one of the alternatives that were offered is checked on every call.
+- A proposal is only carried out once the artist's dialog has said yes to it, and a yes doesn't carry over to the next question. The page checks each time that the yes is for an outline that it asked about.
 - Whenever a drawing is saved, even by Undo or Redo, each shape that it still has keeps its outline, apart from sliding, unless the artist has just approved that very change.
-- The exception is opening another drawing, and undoing or redoing that. It has to be blank, the sample or just as it was read from a file, and it comes with its own outlines, about which the artist isn't asked.
+- The exception is opening another drawing, and undoing or redoing that, when the artist isn't asked. The drawing that's opened can only be a blank one, the sample, or one just as it was read from a file.
 
 It's only tested that the dialog shows the proposal, with all of the change in sight, that only its Approve button says yes, that each ordinary change does what was asked, and that Undo, Redo and another tab bring back the right drawing.
 
 **An offer saves stencils, and changes only the stack.** These are proved:
 
 - The offered drawing has the same shapes, each just as it was, and the same title, paper and limits. It sorts onto just the number of stencils that's offered, which is fewer than before.
-- Two shapes that touch or overlap keep their order, unless they were found to be side by side and neither keeps its place. So wherever another shape comes to show, at any point of the paper, it was found to be side by side with the one that showed there. Finding that, which includes measuring the seam, is only tested.
+- Two shapes that touch or overlap keep their order, unless they were found to be side by side and neither keeps its place. So the print only changes where two such shapes overlap. Deciding which shapes are side by side, which includes measuring the seam, is only tested.
 - An offer is only carried out from its own dialog, and only on the very drawing that it was made for.
 
-The search isn't proved. Its answer is checked on every call, and if the check failed, or the new stack took no fewer, there would be no offer. It's only tested that the dialog shows the counts, pairs and marks, that only its Accept button accepts, and that an offer lapses after a change that's taken back.
+The search isn't proved. Its answer is checked on every call, and if the check failed, or the new stack took no fewer, there would be no offer. It's only tested that the offer lists and marks the right pairs, that only its Accept button accepts, and that it lapses after a change that's taken back.
 
-**A draft follows its shape.** It's proved that if the shape has only slid, every point of its draft is slid just as far, and that a draft never passes to another shape or outline. That the page shows it there, and only asks the artist once it fits, is only tested.
+**A draft follows its shape.** It's proved that if the shape has only slid, its whole draft slides just as far, and that a draft never passes to another shape or outline. That the artist isn't asked until it fits on the paper is only tested.
 
 **The marks match.** It's proved that all stencils and the base sheet have the same four marks, that those are more than 10 mm from the paper and from the sheet's edge, and that every shape stays on the paper. It's tested that a sheet that's turned or face down doesn't match.
 
-**The pages make up the whole pattern.** It's proved that every point of a sheet is on some page, and that a page's row and column say where it goes. That each printed page shows its own part of its own pattern, at full size, is only tested. That's measured in Chromium, and not on a printer, so check the 50 mm scale on each.
+**The pages make up the whole pattern.** It's proved that every point of a sheet is on some page, and that a page's row and column say where it goes. That each page prints its own part at full size is tested in Chromium, and not on a printer, so check the 50 mm scale on each.
 
 These are only tested:
 
