@@ -1,7 +1,7 @@
 import test_tabs { BrowserTab, becomes_true, css, open_blank_tab, open_tab, role, wait }
 import ../geometry/path
-import ../helpers { bay, block, stripes, with_second_coats }
-import ../rules/ink { Ink, blue, ochre, red }
+import ../helpers { bay, block, drawing_with, stripes, with_second_coats }
+import ../rules/ink { Ink, black, blue, ice, ochre, red }
 import ../steps { enter, open_drawing, open_with, saved }
 
 with test_tabs
@@ -133,6 +133,66 @@ test "second coats in two inks share their stencil's extra step" {
     "1 Blue through 1 (Drop) Ochre through 2 (Spark), 3 (Star)",
     "1 Second coat Blue through 1 (Drop) Ochre through 3 (Star)",
   ]
+}
+
+// Raven lies in Cloud's opening, 5 mm from Mist, which has a second coat.
+fn open_raven() -> BrowserTab {
+  drawing = drawing_with([
+    ("Cloud", ice, block(100, 100, 40, 20)),
+    ("Mist", ice, block(144, 100, 40, 20)),
+    ("Raven", black, block(125, 102, 14, 16)),
+  ])
+
+  open_drawing(with_second_coats(drawing, ["Mist"]))
+}
+
+test "an extra step names what to cover before its inks, on the screen and the printed list" {
+  tab = open_raven()
+  tab.click("Printing order")
+  wanted: List<Text> = [
+    "1 Ice through 1 (Cloud), 2 (Mist)",
+    "2 Black through 1 (Raven)",
+    "1 Second coat Cover 1 (Cloud) Ice through 2 (Mist)",
+  ]
+
+  expect steps(tab) == wanted
+  tab.set_printing(true)
+  expect steps(tab) == wanted
+}
+
+test "an opening is covered if its own second coat is in another step, and not if it's in this" {
+  tab = open_raven()
+  for control in ["Cloud", "Second coat"] { tab.click(control) }
+  expect order_in(tab)[1..] == [
+    "1 Second coat Cover 2 (Mist) Ice through 1 (Cloud)",
+    "2 Black through 1 (Raven)",
+    "1 Second coat Cover 1 (Cloud) Ice through 2 (Mist)",
+  ]
+
+  for control in ["Raven", "Delete"] { tab.click(control) }
+  expect order_in(tab)[1..] == ["1 Second coat Ice through 1 (Cloud), 2 (Mist)"]
+}
+
+test "an opening is covered at exactly the brush margin, and not beyond it" {
+  tab = open_raven()
+  for control in ["Raven", "Delete", "Mist"] { tab.click(control) }
+  enter(tab, "From the left", "155")
+  expect order_in(tab)[1..] == ["1 Second coat Cover 1 (Cloud) Ice through 2 (Mist)"]
+  enter(tab, "From the left", "155.1")
+  expect order_in(tab)[1..] == ["1 Second coat Ice through 2 (Mist)"]
+}
+
+test "several openings to cover are named once each, in the order of their numbers" {
+  drawing = drawing_with([
+    ("East", ice, block(175, 100, 20, 60)),
+    ("Far", ice, block(300, 100, 20, 20)),
+    ("Mist", ice, block(150, 100, 20, 20)),
+    ("Haze", ice, block(150, 140, 20, 20)),
+    ("Brink", ice, block(125, 100, 20, 60)),
+  ])
+
+  expect order_in(open_drawing(with_second_coats(drawing, ["Mist", "Haze"])))[1..]
+    == ["1 Second coat Cover 1 (East), 5 (Brink) Ice through 3 (Mist), 4 (Haze)"]
 }
 
 test "an extra step shows the print so far, with its stencil lying on it" {
