@@ -10,8 +10,9 @@ import ./shape { Shape }
 pub data Turn { latest: Int, is_second_coat: Bool, stencil: Int }
 pub Turn is Ordered
 
-// One stencil is laid on the paper, and these layers are brushed through it.
-pub data Step { key turn: Turn, layers: List<Int> }
+// One stencil is laid on the paper, and `layers` are brushed through it, once the openings of those
+// in `covered` have been covered.
+pub data Step { key turn: Turn, layers: List<Int>, covered: List<Int> = [] }
 
 pub fn steps_for(drawing: Drawing, separation: Separation) -> List<Step> {
   spec shapes = drawing.shapes
@@ -59,6 +60,20 @@ pub fn steps_for(drawing: Drawing, separation: Separation) -> List<Step> {
     }
   }
 
+  // Ink can't stray through another opening: each that's within the brush margin of one that's
+  // brushed either gets the same ink in that step, or is covered.
+  claim every step in result {
+    every brushed in step.layers {
+      every other, stencil in separation.stencil_of {
+        if stencil == step.turn.stencil {
+          (step.layers.has(other) and shapes[other].ink == shapes[brushed].ink)
+            or step.covered.has(other)
+            or is_out_of_reach(shapes[other], shapes[brushed], drawing.limits.brush)
+        }
+      }
+    }
+  }
+
   // A second coat can wait no longer: either no stencil is left, or the next one covers it.
   claim every step in result {
     every layer in step.layers {
@@ -81,6 +96,10 @@ spec fn are_in_turn(steps: [Step]) -> Bool {
   every j in 0..steps.size {
     every i in 0..j { steps[i].turn < steps[j].turn }
   }
+}
+
+spec fn is_out_of_reach(a: Shape, b: Shape, brush: Int) -> Bool {
+  share_no_ink(a.figure, b.figure) and are_outlines_clear(a.figure, b.figure, brush)
 }
 
 spec fn cannot_wait(layer: Int, latest: Int, shapes: [Shape], separation: Separation) -> Bool {

@@ -57,6 +57,30 @@ fn Card.touches(self, other: Card) -> Bool {
     and max(@y, other.y) <= min(@y + @height, other.y + other.height)
 }
 
+fn Card.is_within(self, margin: Int, other: Card) -> Bool {
+  across = max(0, max(@x, other.x) - min(@x + @width, other.x + other.width))
+  down = max(0, max(@y, other.y) - min(@y + @height, other.y + other.height))
+  across * across + down * down <= margin * margin
+}
+
+fn deal(seed: Int) -> (List<Card>, Drawing) {
+  var rng = random.new(seed), drawing = Drawing()
+  cards = List.filled_by(1 + rng.below(12), _ => Card {
+    x: 10 * rng.below(10),
+    y: 10 * rng.below(6),
+    width: 10 + 10 * rng.below(3),
+    height: 10 + 10 * rng.below(3),
+    has_second_coat: rng.chance(0.5),
+  })
+
+  for Card { x, y, width, height, has_second_coat } in cards {
+    (color, figure) = ([red, blue][rng.below(2)], block(x, y, width, height))
+    drawing.apply(:add("Card", color, figure, keeps_place: false, has_second_coat))
+  }
+
+  (cards, drawing)
+}
+
 // Puts off each second coat until the next stencil would cover it, or there's no next stencil.
 fn print_by_hand(cards: [Card], stencils: [List<Int>]) -> List<(Int, Bool, List<Int>)> {
   var steps = List<(Int, Bool, List<Int>)>(), drying = List<Int>()
@@ -81,20 +105,7 @@ fn print_by_hand(cards: [Card], stencils: [List<Int>]) -> List<(Int, Bool, List<
 test "the steps are those of a printer who puts off each second coat as long as she can" {
   var put_off = 0
   for seed in 0..300 {
-    var rng = random.new(seed), drawing = Drawing()
-    cards = List.filled_by(1 + rng.below(12), _ => Card {
-      x: 10 * rng.below(10),
-      y: 10 * rng.below(6),
-      width: 10 + 10 * rng.below(3),
-      height: 10 + 10 * rng.below(3),
-      has_second_coat: rng.chance(0.5),
-    })
-
-    for Card { x, y, width, height, has_second_coat } in cards {
-      (color, figure) = ([red, blue][rng.below(2)], block(x, y, width, height))
-      drawing.apply(:add("Card", color, figure, keeps_place: false, has_second_coat))
-    }
-
+    (cards, drawing) = deal(seed)
     separation = separate(drawing)
     steps = steps_for(drawing, separation)
     expect steps.map(step => (step.turn.stencil, step.turn.is_second_coat, step.layers))
@@ -106,4 +117,30 @@ test "the steps are those of a printer who puts off each second coat as long as 
 
   // Otherwise every second coat could have come at once, or at the very end.
   expect put_off >= 50
+}
+
+test "a step covers just the openings that it doesn't brush and that the brush could reach" {
+  var covered = 0, left_open = 0
+  for seed in 0..300 {
+    (cards, dealt) = deal(seed)
+
+    // Gaps are often exactly one of these, and can be 50 mm from corner to corner.
+    for margin in [0, 10, 15, 20, 50] {
+      var drawing = copy dealt
+      drawing.limits.brush = 10 * margin
+      separation = separate(drawing)
+      for step in steps_for(drawing, separation) {
+        idle = separation.stencils[step.turn.stencil].filter(layer => not step.layers.has(layer))
+        expect step.covered == idle.filter(layer => {
+          step.layers.any(brushed => cards[layer].is_within(margin, cards[brushed]))
+        })
+
+        covered += step.covered.size
+        left_open += idle.size - step.covered.size
+      }
+    }
+  }
+
+  // Otherwise it would do to cover all of them, or none.
+  expect covered >= 200 and left_open >= 200
 }
