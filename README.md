@@ -45,6 +45,7 @@ A pale ink can be brushed again through the same opening. A shape's switch **"Se
 - A second coat comes as late as it can, so that the first can dry. That's just before the first stencil with a shape that lies on top of this one, or after the last stencil if there's none.
 - Second coats from one stencil that come at the same point share a step. Extra steps at the same point go in the order of their stencils.
 - An extra step gives its stencil's number, says that it's a second coat, and lists only the inks and openings that get one, numbered as on the pattern. It's printed with the list, acted out by "Watch it print", and can be clicked like any other.
+- Before its inks, an extra step names what to **cover**, as in "Cover 1 (Cloud)". That's each opening of its stencil that it doesn't brush, and that's within the brush margin of one that it does, in the order of their numbers. A gap of exactly the margin counts.
 
 The switch never changes what's cut, or the counts that "Use fewer stencils…" offers, and the artist isn't asked. It's saved with the drawing, and can be undone. An older drawing opens with it off.
 
@@ -69,7 +70,7 @@ Those two rules are checked each time that the shapes are sorted. The check is p
 
 It's only tested that turning a switch changes nothing else in the drawing, that a step numbers its openings as the pattern does, and that the SVG files and an offer's counts stay the same.
 
-No proof keeps the brush out of an opening that an extra step doesn't list. One of the same ink may be within the brush margin. Unless the printer covers it, it can get a second coat too, even over a shape that's since been printed on top.
+**The brush doesn't stray through another opening.** It's proved that in every step, each opening within the brush margin of one that's being brushed either gets the same ink in that step, or is among those to cover. That the step covers no others, and names them in order, is only tested, on random rectangles.
 
 **No outline changes without approval.** These are proved:
 
@@ -117,7 +118,7 @@ That an outline never crosses itself is checked each time that one is made or re
 - An offer stacks the shapes in the order that they'd be printed. It looks for the fewest stencils, and not for the fewest swaps.
 - If the drawing changes while the page is still looking, it starts again. An open offer lapses at any change, even one that's then taken back. The button is off while there's a draft, as the list of shapes is.
 - A second coat never goes over a shape that lies on top of it, even if the two only touch, or that shape has a second coat still to come. Both coats of the lower shape come before either coat of the upper one.
-- Openings of one ink may be closer than the brush margin, and the switch can't move them apart, since it changes nothing that's cut. If an extra step brushes only one of them, the printer has to cover the other. The help says so, but the step doesn't point them out.
+- Openings of one ink may be closer than the brush margin, and the switch can't move them apart, since it changes nothing that's cut. So if an extra step brushes only one of them, it names the other to be covered, whether or not anything has been printed there since. The picture on the printing screen doesn't show the cover.
 - In the picture on the printing screen, a second coat is solid and a little darker, so that it can be seen going on.
 - The seam carries over to a new drawing, as the other limits do.
 - Two inks are one color only if their names and mixes both agree.

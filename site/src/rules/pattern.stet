@@ -151,13 +151,11 @@ pub fn inks_of(shapes: [Shape]) -> List<Ink> {
 
 pub fn Pattern.ink_names(self) -> Text { @inks().map(each => each.name).join(", ") }
 
-// Lists the openings of those `brushed` shapes that take one ink, as in "1 (Sun), 4 (Eye)".
-pub fn Pattern.openings_for(self, color: Ink, brushed: [Shape]) -> Text {
+// Lists the openings of some of its shapes, as in "1 (Sun), 4 (Eye)".
+pub fn Pattern.openings_for(self, wanted: [Shape]) -> Text {
   var openings = List<Text>()
   for i, shape in @shapes {
-    if shape.ink == color and brushed.any(each => each.id == shape.id) {
-      openings.push("{i + 1}\u{a0}({shape.name})")
-    }
+    if wanted.any(each => each.id == shape.id) { openings.push("{i + 1}\u{a0}({shape.name})") }
   }
 
   openings.join(", ")

@@ -1,7 +1,8 @@
 // The steps of the printing. Each stencil has one, and second coats go in extra steps among those.
 // As in a separation, shapes are known by their layers, and stencils are counted from 0.
-import ../geometry/figure { are_outlines_clear, share_no_ink }
+import ../geometry/figure { are_outlines_clear, outlines_are_clear_both_ways, share_no_ink }
 import ./drawing { Drawing }
+import ./relation { are_safe_together }
 import ./separation { Separation, lists_stencil, separate }
 import ./shape { Shape }
 
@@ -65,12 +66,12 @@ pub fn steps_for(drawing: Drawing, separation: Separation) -> List<Step> {
   claim every step in result {
     every brushed in step.layers {
       every other, stencil in separation.stencil_of {
-        if stencil == step.turn.stencil {
-          (step.layers.has(other) and shapes[other].ink == shapes[brushed].ink)
-            or step.covered.has(other)
-            or is_out_of_reach(shapes[other], shapes[brushed], drawing.limits.brush)
-        }
+        if stencil == step.turn.stencil { is_spared(other, brushed, step, drawing) }
       }
+    }
+  } by {
+    if stencil == step.turn.stencil {
+      covering_is_enough(other, brushed, step, drawing, separation)
     }
   }
 
@@ -85,7 +86,7 @@ pub fn steps_for(drawing: Drawing, separation: Separation) -> List<Step> {
     second_coat_after(layer, drawing.shapes, separation)
   })
 
-  in_turn(separation, due)
+  in_turn(drawing, separation, due)
 }
 
 spec fn coats_of(layer: Int, steps: [Step]) -> Int {
@@ -98,8 +99,13 @@ spec fn are_in_turn(steps: [Step]) -> Bool {
   }
 }
 
-spec fn is_out_of_reach(a: Shape, b: Shape, brush: Int) -> Bool {
-  share_no_ink(a.figure, b.figure) and are_outlines_clear(a.figure, b.figure, brush)
+spec fn is_spared(other: Int, brushed: Int, step: Step, drawing: Drawing) -> Bool {
+  spec (a, b) = (drawing.shapes[other], drawing.shapes[brushed])
+
+  (step.layers.has(other) and a.ink == b.ink)
+    or step.covered.has(other)
+    or (share_no_ink(a.figure, b.figure)
+      and are_outlines_clear(a.figure, b.figure, drawing.limits.brush))
 }
 
 spec fn cannot_wait(layer: Int, latest: Int, shapes: [Shape], separation: Separation) -> Bool {
@@ -136,8 +142,32 @@ fn second_coat_after(layer: Int, shapes: [Shape], separation: Separation) -> Int
   latest
 }
 
+// Those of a stencil's layers that aren't brushed, but are within the brush margin of one that is.
+fn to_cover(own: [Int], brushed: [Int], drawing: Drawing) -> List<Int> {
+  claim leaves_none_bare(own, brushed, result, drawing)
+
+  own.filter(layer => {
+    figure = drawing.shapes[layer].figure
+    not brushed.has(layer) and brushed.any(other => {
+      not figure.is_outline_farther_than(drawing.shapes[other].figure, drawing.limits.brush)
+    })
+  })
+}
+
+spec fn leaves_none_bare(own: [Int], brushed: [Int], covered: [Int], drawing: Drawing) -> Bool {
+  spec (shapes, brush) = (drawing.shapes, drawing.limits.brush)
+
+  every layer in own {
+    brushed.has(layer) or covered.has(layer) or every other in brushed {
+      shapes.get(layer) is some(a)
+        and shapes.get(other) is some(b)
+        and are_outlines_clear(a.figure, b.figure, brush)
+    }
+  }
+}
+
 // `due` has the stencil that each layer's second coat comes after.
-fn in_turn(separation: Separation, due: [Int?]) -> List<Step> {
+fn in_turn(drawing: Drawing, separation: Separation, due: [Int?]) -> List<Step> {
   spec stencil_of = separation.stencil_of
 
   proved require due.size == stencil_of.size
@@ -152,6 +182,7 @@ fn in_turn(separation: Separation, due: [Int?]) -> List<Step> {
 
   claim every layer, last in due { coats_of(layer, result) == 1 + Int(last is not none) }
   claim every step in result { is_due(step, stencil_of, due) }
+  claim every step in result { covers_the_rest(step, drawing, separation) }
   claim every stencil, layers in separation.stencils {
     result.has(Step { turn: Turn { latest: stencil, is_second_coat: false, stencil }, layers })
   }
@@ -162,6 +193,7 @@ fn in_turn(separation: Separation, due: [Int?]) -> List<Step> {
   for latest, own in separation.stencils {
     invariant are_in_turn(steps) and every step in steps { step.turn.latest < latest }
     invariant every step in steps { is_due(step, stencil_of, due) }
+    invariant every step in steps { covers_the_rest(step, drawing, separation) }
     invariant every layer, last in due {
       coats_of(layer, steps)
         == Int(stencil_of[layer] < latest) + Int(last is some(after) and after < latest)
@@ -174,6 +206,7 @@ fn in_turn(separation: Separation, due: [Int?]) -> List<Step> {
       invariant are_in_turn(steps)
         and every step in steps { step.turn < Turn { latest, is_second_coat: true, stencil } }
       invariant every step in steps { is_due(step, stencil_of, due) }
+      invariant every step in steps { covers_the_rest(step, drawing, separation) }
       invariant every layer, last in due {
         coats_of(layer, steps)
           == Int(stencil_of[layer] <= latest) + Int(
@@ -190,7 +223,8 @@ fn in_turn(separation: Separation, due: [Int?]) -> List<Step> {
       }
 
       if layers.is_empty() { continue }
-      steps.push(Step { turn: Turn { latest, is_second_coat: true, stencil }, layers })
+      covered = to_cover(separation.stencils[stencil], layers, drawing)
+      steps.push(Step { turn: Turn { latest, is_second_coat: true, stencil }, layers, covered })
     }
   }
 
@@ -207,6 +241,31 @@ spec fn is_due(step: Step, stencil_of: [Int], due: [Int?]) -> Bool {
         step.turn.latest == step.turn.stencil
       }
   }
+}
+
+spec fn covers_the_rest(step: Step, drawing: Drawing, separation: Separation) -> Bool {
+  separation.stencils.get(step.turn.stencil) is some(own)
+    and leaves_none_bare(own, step.layers, step.covered, drawing)
+}
+
+// Two inks that are both brushed were sorted far enough apart, and `to_cover` sees to the rest.
+proof fn covering_is_enough(
+  other: Int,
+  brushed: Int,
+  step: Step,
+  drawing: Drawing,
+  separation: Separation,
+) {
+  spec (shapes, own) = (drawing.shapes, separation.stencils[step.turn.stencil])
+
+  require covers_the_rest(step, drawing, separation) and own.has(other) and step.layers.has(brushed)
+  require 0 <= other < shapes.size and 0 <= brushed < shapes.size
+  require other == brushed
+    or are_safe_together(shapes[min(other, brushed)], shapes[max(other, brushed)], drawing.limits)
+
+  claim is_spared(other, brushed, step, drawing)
+
+  outlines_are_clear_both_ways(shapes[brushed].figure, shapes[other].figure, drawing.limits.brush)
 }
 
 proof fn each_is_listed_once(layers: [Int]) {

@@ -52,7 +52,7 @@ pub view Help(on.close) {
         " of the printing order. That comes as late as it can, so that the first coat dries: just before any shape that lies on top, or else at the end. Second coats from one stencil share a step if they come at the same point."
       </p>
       <p>
-        "An extra step gives the stencil's number, and lists only the openings to brush again. Cover any others that are within the brush's reach. You can click it, watch it and print it like any other step."
+        "An extra step gives the stencil's number, and lists only the openings to brush again. It first names any others that are within the brush margin of those, for you to cover. You can click it, watch it and print it like any other step."
       </p>
     </details>
     <details>

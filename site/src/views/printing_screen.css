@@ -16,6 +16,7 @@ li { margin: 0; break-inside: avoid; }
 .passes { display: grid; gap: 0.25rem; min-width: 0; text-align: start; white-space: normal; }
 .coat { display: flex; align-items: center; gap: 0.45rem; color: var(--primary); }
 .pass { display: flex; align-items: baseline; gap: 0.45rem; overflow-wrap: anywhere; }
+.pass > svg { flex: none; width: 0.85em; height: 0.85em; }
 
 @media (prefers-reduced-motion: no-preference) {
   .stencil { animation: lay-down 0.5s ease-out; }

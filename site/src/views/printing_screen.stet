@@ -65,6 +65,7 @@ pub view PrintingScreen() {
                 <Step
                   sheet={studio.patterns[step.turn.stencil]}
                   brushed={step.layers.map(layer => studio.drawing.shapes[layer])}
+                  covered={step.covered.map(layer => studio.drawing.shapes[layer])}
                   is_second_coat={step.turn.is_second_coat}
                   aria-current={@current == step.turn}
                   on.click={go_to(step.turn)}
@@ -86,7 +87,13 @@ pub view PrintingScreen() {
   </div>
 }
 
-view Step(sheet: Pattern, brushed: List<Shape>, is_second_coat: Bool, ...button) {
+view Step(
+  sheet: Pattern,
+  brushed: List<Shape>,
+  covered: List<Shape>,
+  is_second_coat: Bool,
+  ...button,
+) {
   name = if is_second_coat { "{sheet.name()}, second coat" } else { sheet.name() }
 
   <button class="plain step" aria-label={name} ...>
@@ -95,10 +102,17 @@ view Step(sheet: Pattern, brushed: List<Shape>, is_second_coat: Bool, ...button)
       if is_second_coat {
         <strong class="coat"><Icon name={icons.paintbrush}/>"Second coat"</strong>
       }
+      if not covered.is_empty() {
+        <span class="pass">
+          <Icon name={icons.ban}/>
+          <span><strong>"Cover"</strong>" {sheet.openings_for(covered)}"</span>
+        </span>
+      }
       for i, color in inks_of(brushed) key i {
+        openings = sheet.openings_for(brushed.filter(shape => shape.ink == color))
         <span class="pass">
           <InkDot color={color}/>
-          <span><strong>{color.name}</strong>" through {sheet.openings_for(color, brushed)}"</span>
+          <span><strong>{color.name}</strong>" through {openings}"</span>
         </span>
       }
     </span>

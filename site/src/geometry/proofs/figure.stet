@@ -1,5 +1,5 @@
 // Shows that where two outlines don't meet, the first corner of each ring is enough to tell whether
-// the figures share any ink.
+// the figures share any ink, and that a gap is the same from either side.
 part of figure
 
 proof fn crossings_add_up(rings: [Ring], point: Point) {
@@ -81,5 +81,23 @@ proof fn first_corners_decide(a: Figure, b: Figure) {
   corners_are_outside(b.rings, one)
   prove every point: Point { not (a.covers(point) and b.covers(point)) } by {
     nothing_is_inside_both(one, other, point)
+  }
+}
+
+pub proof fn outlines_are_clear_both_ways(a: Figure, b: Figure, gap: Int) {
+  claim if are_outlines_clear(a, b, gap) { are_outlines_clear(b, a, gap) }
+
+  prove every one: Edge, other: Edge {
+    if are_edges_clear(one, other, gap) { are_edges_clear(other, one, gap) }
+  } by {
+    edges_are_clear_both_ways(one, other, gap)
+  }
+}
+
+proof fn edges_are_clear_both_ways(a: Edge, b: Edge, gap: Int) {
+  claim if are_edges_clear(a, b, gap) { are_edges_clear(b, a, gap) }
+
+  prove every whole: Int, i: Int, j: Int {
+    are_points_clear(b, a, i, j, whole, gap) == are_points_clear(a, b, j, i, whole, gap)
   }
 }
