@@ -1,6 +1,6 @@
 // Steps and questions that the page tests share. Places are in millimeters on the paper.
 import json
-import test_tabs { BrowserTab, css, open_blank_tab, role }
+import test_tabs { BrowserTab, becomes_true, css, open_blank_tab, role }
 import ./geometry/figure { Figure }
 import ./helpers { drawing_with }
 import ./rules/drawing { Drawing }
@@ -19,6 +19,12 @@ pub fn open_drawing(drawing: Drawing) -> BrowserTab {
 
 pub fn saved(tab: BrowserTab) -> Drawing {
   json.decode<Drawing>(tab.stored(:local, "drawing") else panic("nothing is saved"))
+}
+
+pub fn add_picture(tab: BrowserTab, bmp: [u8]) {
+  tab.add_file("scan.bmp", "image/bmp", bmp)
+  tab.drop_files(css(".worktable"), ["scan.bmp"])
+  expect becomes_true(5s, () => tab.is_visible(css(".picture")))
 }
 
 pub fn hold_along(tab: BrowserTab, places: [(Int, Int)]) {

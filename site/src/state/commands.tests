@@ -1,8 +1,8 @@
 import random
 import test_tabs { BrowserTab, css, open_tab, role }
-import ../helpers { block, frame }
+import ../helpers { block, bmp, frame }
 import ../rules/ink { blue, red }
-import ../steps { click_at, enter, hold_along, open_with, saved, stack }
+import ../steps { add_picture, click_at, enter, hold_along, lies_at, open_with, saved, stack }
 
 with test_tabs
 
@@ -33,6 +33,44 @@ test "keys that are meant for a field or for the stack leave the shape where it 
   for key in ["up", "enter"] { tab.press(key) }
   expect saved(tab).shapes.map(shape => shape.figure)
     == [block(200, 50, 40, 40), block(50, 50, 40, 40)]
+}
+
+// The wand has traced a red square from 50 to 150 mm each way, and so selected it.
+fn open_traced() -> BrowserTab {
+  tab = open_with([])
+  add_picture(tab, bmp(84, 60, (x, y) => {
+    if 10 <= x < 30 and 10 <= y < 30 { [42, 58, 196] } else { [255, 255, 255] }
+  }))
+
+  tab.click("Wand")
+  click_at(tab, 100, 100)
+  tab
+}
+
+const toolbar_mixer = css(".toolbar [aria-label='Mix an ink']")
+
+test "a slider or a color well gets the arrows and Delete, and the shape stays where it was traced" {
+  tab = open_traced()
+  traced = saved(tab)
+  expect lies_at(traced.shapes[0].figure, 50, 50, 150, 150) and tab.is_visible("Name of the shape")
+  for _ in 0..5 { tab.press_in("Wand's tolerance", "right") }
+  expect tab.value("Wand's tolerance") == "53"
+  tab.press_in("Showing", "left")
+  expect tab.value("Showing") == "59"
+  tab.click(toolbar_mixer)
+  for key in ["right", "delete"] { tab.press_in("Color", key) }
+  expect saved(tab) == traced
+}
+
+test "a click on the paper takes the keys back from a slider" {
+  tab = open_with([("Seal", red, block(100, 100, 80, 40))])
+  add_picture(tab, bmp(84, 60, (_, _) => [255, 255, 255]))
+  tab.focus("Showing")
+  click_at(tab, 140, 120)
+  tab.press("right")
+  expect saved(tab).shapes[0].figure == block(101, 100, 80, 40) and tab.value("Showing") == "60"
+  tab.press("delete")
+  expect saved(tab).shapes.is_empty()
 }
 
 test "Escape gives up a drag, and then the selection" {

@@ -1,6 +1,6 @@
 import test_tabs { BrowserTab, becomes_true, css, open_tab }
 import ../helpers { scan }
-import ../steps { click_at, enter, lies_at, open_with, saved, stack }
+import ../steps { add_picture, click_at, enter, lies_at, open_with, saved, stack }
 
 with test_tabs
 
@@ -8,9 +8,7 @@ const picture = css(".picture")
 
 fn open_scan() -> BrowserTab {
   tab = open_with([])
-  tab.add_file("scan.bmp", "image/bmp", scan())
-  tab.drop_files(css(".worktable"), ["scan.bmp"])
-  expect becomes_true(5s, () => tab.is_visible(picture))
+  add_picture(tab, scan())
   tab
 }
 
