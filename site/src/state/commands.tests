@@ -62,6 +62,36 @@ test "a slider or a color well gets the arrows and Delete, and the shape stays w
   expect saved(tab) == traced
 }
 
+// Tab finds the controls, and the list of commands gives the keys, so new ones are tried too.
+test "no key that's pressed in any slider or color well moves or deletes a shape" {
+  set_time_limit(3m)
+  controls = "input:is([type=range], [type=color])"
+  keys = all()
+      .filter(command => command.id is not :undo | :redo | :escape | :use(_) | :duplicate)
+      .map(command => Text(command.keys))
+    + ["home", "end", "pageup", "pagedown", "shift+left", "shift+delete"]
+
+  tab = open_traced()
+  traced = saved(tab)
+  (tool, mixer) = each(("Wand", ".toolbar"), ("Wand", ".right"), ("Move", ".right"))
+  tab.click(tool)
+  tab.click(css("{mixer} [aria-label='Mix an ink']"))
+  var untried = tab.count(css(controls))
+  expect untried >= 2
+  for _ in 0..100 {
+    if untried == 0 { break }
+    tab.press("tab")
+    if tab.count(css("{controls}:focus")) == 0 { continue }
+    untried -= 1
+    for key in keys {
+      tab.press(key)
+      expect saved(tab) == traced
+    }
+  }
+
+  expect untried == 0
+}
+
 test "a click on the paper takes the keys back from a slider" {
   tab = open_with([("Seal", red, block(100, 100, 80, 40))])
   add_picture(tab, bmp(84, 60, (_, _) => [255, 255, 255]))
