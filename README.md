@@ -18,7 +18,7 @@ A first visit opens a sample, which has three weak spots to try mending. It was 
 3. **Cutting patterns.** Print them tiled over office paper, or download them as SVG files. None is held back, but the screen names each stencil that still has weak spots, and its file counts and marks them among its notes. The base sheet has the same four diamonds as every stencil, and stays under the paper.
 4. **Printing order.** This lists which ink goes through which opening, with any second coats, and acts the printing out.
 
-Without a pointer, Tab to the paper. The arrows then move a crosshair, and Enter clicks, or begins and ends a drag.
+Without a pointer, Tab to the paper. The arrows then move a crosshair, and Enter clicks, or begins and ends a drag. The arrows and Delete otherwise move and delete the selected shape, but never while a text field, a slider or a color well has the focus.
 
 The page keeps one drawing, so use "Save to a file" for the others. Files are also the safe copy, since a browser that's killed can lose its last minute of changes. The photo isn't in that file. What's being typed in a field is entered when the page is reloaded or closed. A draft outline or an open line of points isn't saved at all, so the browser asks before the page is left with one. The Points tool can bring back its last line.
 
@@ -105,6 +105,7 @@ These are only tested:
 - **Warning of them.** On random drawings, each weak spot on the Layout screen is counted on the cutting screen, whichever pattern is in view, and is marked and lettered in just its own stencil's file. The lines to cut are the same with a warning as without.
 - **The proposed repairs.** On those outlines, each mends its own weak spot, and only filling in adds ink. Often there's no room to widen a strip, and the page says so.
 - **Keeping work.** Two tabs edit, reload and meet damaged drawings at random, and have to offer each text until it's dismissed. Each kind of field is typed in, and the page then reloaded or closed.
+- **Leaving a slider its keys.** Each slider and color well on Layout is given every key that would move or delete the selected shape.
 - **Tracing,** and all that the page shows. Freehand lines are tried on rows of loops whose areas are known. The wand is compared with a plain flood of the pixels, on random pictures at many sizes and crops.
 
 That an outline never crosses itself is checked each time that one is made or read. That check is tested against trying every pair of edges.

@@ -1,4 +1,5 @@
 // What the keys do. Undo and Escape act on whatever is unfinished, before the drawing itself.
+import browser
 import widgets/shortcuts { Command }
 import ./approval
 import ./pointing
@@ -64,11 +65,13 @@ pub fn all() -> List<Command<Action>> { general() + for_tools() + for_line() + f
 pub fn available() -> List<Command<Action>> {
   if screens.screen != :layout or @has_draft { return general() }
   if @has_line { return general() + for_line() }
-  if studio.selected is none {
-    general() + for_tools()
-  } else {
-    general() + for_tools() + for_shape()
-  }
+  if studio.selected is none { return general() + for_tools() }
+
+  // The shortcuts leave a text field its keys, but would take these from a slider or a color well.
+  is_adjusting = document.active_element?.matches("input:is([type=range], [type=color])") == true
+  general()
+    + for_tools()
+    + for_shape().filter(command => not (is_adjusting and command.id is :nudge(..) | :delete))
 }
 
 pub fn run(action: Action) {

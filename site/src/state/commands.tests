@@ -92,6 +92,17 @@ test "no key that's pressed in any slider or color well moves or deletes a shape
   expect untried == 0
 }
 
+test "the keys that a slider has no use for still work while it has the focus" {
+  tab = open_traced()
+  for (key, count) in [("d", 2), ("ctrl+z", 1)] {
+    tab.press_in("Showing", key)
+    expect stack(tab).size == count
+  }
+
+  tab.press_in("Showing", "o")
+  expect tab.attribute("Oval", "aria-pressed") == "true"
+}
+
 test "a click on the paper takes the keys back from a slider" {
   tab = open_with([("Seal", red, block(100, 100, 80, 40))])
   add_picture(tab, bmp(84, 60, (_, _) => [255, 255, 255]))
