@@ -1,5 +1,6 @@
 #!/usr/bin/env node
 // Times the page on a drawing's linework, which is one shape with very many corners and neighbors.
+// It tries the first kind of linework, and slow/linework.sh has it try them all.
 import assert from "node:assert/strict"
 import { withPage } from "./lib/page.mjs"
 
@@ -10,9 +11,9 @@ const black = { name: "Black", red: 33, green: 35, blue: 42 }
 const box = (left, top, right, bottom) =>
   [[left, top], [right, top], [right, bottom], [left, bottom]].map(([x, y]) => ({ x, y }))
 
-function spot(number) {
+function spot(number, growth = 0) {
   return Array.from({ length: 80 }, (_, i) => {
-    const [radius, angle] = [85 + 3 * (i % 2), (Math.PI * i) / 40]
+    const [radius, angle] = [85 + 3 * (i % 2) + growth, (Math.PI * i) / 40]
     return {
       x: Math.round(295 + 190 * (number % 20) + radius * Math.cos(angle)),
       y: Math.round(165 + 190 * Math.floor(number / 20) + radius * Math.sin(angle)),
@@ -23,13 +24,34 @@ function spot(number) {
 const numbers = [...Array(299).keys()]
 const netted = [box(180, 50, 4020, 2940), ...numbers.map(number => spot(number).reverse())]
 
-function drawing(lines) {
+// One ring, which runs over the top of each row of spots in turn.
+const combed = [[
+  ...numbers.filter(number => number % 20 === 0).flatMap(first => {
+    const row = numbers.slice(first, first + 20).map(number => spot(number))
+    const [top, right] = [73 + 9.5 * first, row.at(-1)[0].x + 5]
+    const over = row.flatMap(corners => corners.slice(41)).reverse()
+    return [{ x: 190, y: top }, { x: right, y: top }, ...over, { x: 190, y: top + 90 }]
+  }),
+  { x: 180, y: 2940 },
+  { x: 180, y: 50 },
+]]
+
+function drawing({ lines = netted, growth = 0, seam = 10 }) {
   const shapes = numbers
-    .map(number => ({ name: `Spot ${number + 1}`, ink: red, figure: { rings: [spot(number)] } }))
-    .concat({ name: "Lines", ink: black, figure: { rings: lines } })
-    .map((shape, i) => ({ id: i + 1, ...shape }))
-  return { shapes, next_id: 301 }
+    .map(number => [`Spot ${number + 1}`, red, [spot(number, growth)]])
+    .concat([["Lines", black, lines]])
+    .map(([name, ink, rings], i) => ({ id: i + 1, name, ink, figure: { rings } }))
+  return { limits: { seam }, shapes, next_id: 301 }
 }
+
+// Each has its number of stencils, and what's said of every spot while Lines is selected.
+const kinds = [
+  ["spots that fill the centers", {}, 3, "lies under, side by side"],
+  ["spots that run under the lines", { growth: 5 }, 3, "lies under, side by side"],
+  ["spots that stop short of the lines", { growth: -10 }, 2, "0.9 mm, a fragile strip"],
+  ["the widest seam", { seam: 50 }, 3, "lies under, side by side"],
+  ["lines that are one long ring", { lines: combed }, 3, "lies under, side by side"],
+]
 
 async function seconds(steps) {
   const start = performance.now()
@@ -46,24 +68,46 @@ async function expectWithin(limit, what, measure) {
 }
 
 await withPage(async page => {
-  await page.open(drawing(netted))
-  await expectWithin(2, "selecting Lines", async () => {
-    await page.click("Spot 1")
-    return seconds(() => page.click("Lines"))
-  })
+  // How much longer the last of some clicks takes with Lines selected than with a spot.
+  async function addedTo(...names) {
+    const times = []
+    for (const selected of ["Spot 1", "Lines"]) {
+      for (const name of [selected, ...names.slice(0, -1)]) await page.click(name)
+      times.push(await seconds(() => page.click(names.at(-1))))
+    }
 
-  assert.deepEqual(
-    await page.texts(".neighbors li"),
-    numbers.map(number => `Spot ${299 - number}lies under, side by side`),
-  )
+    return times[1] - times[0]
+  }
 
-  await expectWithin(5, "the offer", async () => {
-    await page.open(drawing(netted))
-    return seconds(async () => {
-      await page.click("Use fewer stencils…")
-      await page.waitFor("body", "No saving was found")
+  // The limits are for a computer on which a spot's switch takes under a second.
+  await page.open(drawing({}))
+  await page.click("Spot 1")
+  const slowness = Math.max(1, await seconds(() => page.click("Second coat")))
+  const [forAnEdit, forAnOffer] = [2 * slowness, 5 * slowness]
+
+  const tried = process.argv.includes("all") ? kinds : kinds.slice(0, 1)
+  for (const [kind, options, count, reason] of tried) {
+    console.log(`With ${kind}:`)
+    await expectWithin(forAnOffer, "the offer", async () => {
+      await page.open(drawing(options))
+      return seconds(async () => {
+        await page.click("Use fewer stencils…")
+        await page.waitFor("body", "No saving was found")
+      })
     })
-  })
 
-  assert.deepEqual(await page.texts(".stencil-row h2"), ["3 stencils"])
+    assert.deepEqual(await page.texts(".stencil-row h2"), [`${count} stencils`])
+    await expectWithin(forAnEdit, "selecting Lines", async () => {
+      await page.click("Spot 1")
+      return seconds(() => page.click("Lines"))
+    })
+
+    assert.deepEqual(
+      await page.texts(".neighbors li"),
+      numbers.map(number => `Spot ${299 - number}${reason}`),
+    )
+
+    await expectWithin(forAnEdit, "added to a change", () => addedTo("Second coat"))
+    await expectWithin(forAnEdit, "added to coming back", () => addedTo("Printing order", "Layout"))
+  }
 })
