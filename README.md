@@ -6,6 +6,7 @@ It's written in Stet, whose pages are experimental. It has only been tried in Ch
 
     stet run --watch    # serves it at http://127.0.0.1:8080, and needs Node 22.15 or later
     stet test           # runs the tests, some of them in Chromium
+    stet test --scripts # also times the built page, and slow/linework.sh does more of that
     stet prove          # proves the claims
     stet release        # writes the site to site/dist
 
@@ -36,6 +37,8 @@ Shapes that were traced one after another lie on top of each other where they to
 The seam and the switches are saved with the drawing, can be undone, and affect no stencil by themselves. An older drawing opens with a seam of 1 mm and every switch off.
 
 In Chromium, on drawings of 300 shapes, the answer took from 0.2 seconds for a checkerboard to 3.4 for rough outlines of 400 corners each with the widest seam. That was timed by hand. The search stops after a set amount of work, so a slower computer takes longer and gives the same answer. Measuring the seams has no such limit, so still finer outlines take longer.
+
+A drawing's linework may be one shape with thousands of corners, next to all the others. With 24,000 corners and 299 neighbors, selecting it or having it selected adds two seconds at most to a change, and the offer answers within five. A script times that in Chromium, where each took about a second.
 
 ## Second coats
 

@@ -36,9 +36,10 @@ const combed = [[
   { x: 180, y: 50 },
 ]]
 
-function drawing({ lines = netted, growth = 0, seam = 10 }) {
-  const shapes = numbers
-    .map(number => [`Spot ${number + 1}`, red, [spot(number, growth)]])
+function drawing({ lines = netted, growth = 0, seam = 10, areOneShape = false }) {
+  const spots = numbers.map(number => spot(number, growth))
+  const shapes = (areOneShape ? [spots] : spots.map(ring => [ring]))
+    .map((rings, i) => [`Spot ${i + 1}`, red, rings])
     .concat([["Lines", black, lines]])
     .map(([name, ink, rings], i) => ({ id: i + 1, name, ink, figure: { rings } }))
   return { limits: { seam }, shapes, next_id: 301 }
@@ -51,6 +52,7 @@ const kinds = [
   ["spots that stop short of the lines", { growth: -10 }, 2, "0.9 mm, a fragile strip"],
   ["the widest seam", { seam: 50 }, 3, "lies under, side by side"],
   ["lines that are one long ring", { lines: combed }, 3, "lies under, side by side"],
+  ["spots that are all one shape", { areOneShape: true }, 2, "lies under, side by side"],
 ]
 
 async function seconds(steps) {
@@ -104,7 +106,7 @@ await withPage(async page => {
 
     assert.deepEqual(
       await page.texts(".neighbors li"),
-      numbers.map(number => `Spot ${299 - number}${reason}`),
+      drawing(options).shapes.slice(0, -1).reverse().map(shape => shape.name + reason),
     )
 
     await expectWithin(forAnEdit, "added to a change", () => addedTo("Second coat"))

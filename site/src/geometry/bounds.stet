@@ -16,6 +16,22 @@ pub fn Bounds.around(points: [Point]) -> Bounds {
   Bounds { left, top, right, bottom }
 }
 
+// This saves joining the lines into one list, which takes far longer than reading them.
+pub fn Bounds.around_all(lines: [List<Point>]) -> Bounds {
+  claim every line in lines {
+    every point in line { result.holds(point) }
+  }
+
+  var all = Bounds.around([])
+  for line in lines {
+    Bounds { left, top, right, bottom } = Bounds.around(line)
+    (all.left, all.right) = (min(all.left, left), max(all.right, right))
+    (all.top, all.bottom) = (min(all.top, top), max(all.bottom, bottom))
+  }
+
+  all
+}
+
 pub fn Bounds.of_edge(edge: Edge) -> Bounds {
   Bounds {
     left: min(edge.from.x, edge.to.x),

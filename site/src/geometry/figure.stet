@@ -5,7 +5,8 @@ import ./crossings { are_apart, ends_are_on_one_side, is_closed, is_inside, noth
 import ./edge { Edge, are_edges_clear, are_points_clear }
 import ./point { Length, Point, Vector }
 import ./ring {
-  Ring, are_rings_clear, are_rings_farther_than, edge_at, edges_of, encloses, sides, twice_area,
+  Ring, are_rings_clear, are_rings_farther_than, edge_at, edges_of, encloses, rings_near, sides,
+  twice_area,
 }
 
 part proofs/figure
@@ -54,7 +55,7 @@ fn has_crossing(rings: [Ring]) -> Bool {
 }
 
 pub fn Figure.edges(self) -> List<Edge> { @rings.flat_map(line => edges_of(line)) }
-pub fn Figure.bounds(self) -> Bounds { Bounds.around(@rings.flatten()) }
+pub fn Figure.bounds(self) -> Bounds { Bounds.around_all(@rings) }
 pub fn Figure.centers(self) -> List<Ring> { @rings.filter(line => twice_area(line) < 0) }
 
 spec fn outline(rings: [Ring]) -> [Edge] { rings.flat_map(line => sides(line)) }
@@ -130,16 +131,20 @@ pub fn gap_between(a: Edge, b: Edge) -> Gap {
 
 // Measures the gap to a figure that this one doesn't overlap, unless it's wider than `reach`.
 pub fn Figure.gap_to(self, other: Figure, reach: Length) -> Gap? {
-  (around_self, around_other) = (@bounds(), other.bounds())
-  own = @edges().filter(edge => not Bounds.of_edge(edge).is_beyond(around_other, reach))
-  others = other.edges().filter(edge => not Bounds.of_edge(edge).is_beyond(around_self, reach))
+  own = rings_near(@rings, other.bounds(), reach).flat_map(line => edges_of(line))
+  others = rings_near(other.rings, @bounds(), reach).flat_map(line => edges_of(line))
+  boxes = others.map(edge => Bounds.of_edge(edge))
 
-  var narrowest: Gap? = none
+  // Once a gap has been found, only edges that are as close as that can give a narrower one.
+  var narrowest: Gap? = none, limit = reach
   for a in own {
-    for b in others {
-      if a.is_farther_than(b, reach) { continue }
+    box = Bounds.of_edge(a)
+    for j, b in others {
+      if box.is_beyond(boxes[j], limit) or a.is_farther_than(b, limit) { continue }
       gap = gap_between(a, b)
-      if narrowest is none or gap.width() < (narrowest?.width() else 0.0) { narrowest = gap }
+      if narrowest is none or gap.width() < (narrowest?.width() else 0.0) {
+        (narrowest, limit) = (gap, gap.width().ceil().to_int_clamped(0, reach))
+      }
     }
   }
 

@@ -1,5 +1,5 @@
 import random
-import ../helpers { at, block, figure_of, frame, line, scrawl, square }
+import ../helpers { at, block, figure_of, frame, line, scrawl, square, tangle }
 
 test "lines that cross, touch, fold back or go round nothing aren't a figure" {
   expect Figure.of([]) is none
@@ -130,6 +130,20 @@ test "rectangles overlap and keep their distance as arithmetic says" (
 
   expect a.is_outline_farther_than(b, 50) == (across * across + down * down > 25)
   expect (a.gap_to(b, 200)?.width() else 0.0).is_near(F64(across).hypot(F64(down)) * 10.0, 0.001)
+}
+
+test "the gap that's measured is the first of the narrowest between any two edges" (seed: u64) {
+  var rng = random.new(seed)
+  a = tangle(seed, 30)
+  b = tangle(seed +% 1, 30).slid(rng.below(600), rng.below(600))
+  if a.overlaps(b) { return }
+  narrowest = a.edges()
+      .flat_map(one => b.edges().map(other => gap_between(one, other)))
+      .min_by(gap => gap.width())
+    else panic("figures have edges")
+
+  reach = rng.below(600)
+  expect a.gap_to(b, reach) == if a.is_outline_farther_than(b, reach) { none } else { narrowest }
 }
 
 test "a saved figure that crosses itself isn't read" {

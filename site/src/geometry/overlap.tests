@@ -134,6 +134,28 @@ test "the seam that's needed is as deep as a ruler finds the overlap to be" (see
   expect deepest - 0.000001 <= needed < deepest + 2.5
 }
 
+// The figure at 50 times its size, with each edge in equal pieces.
+fn in_pieces(figure: Figure, pieces: Int) -> Figure {
+  figure_of(figure.rings.map(each => edges_of(each).flat_map(edge => {
+    List.filled_by(pieces, i => (edge.at(F64(i) / F64(pieces)) * 50.0).nearest_point())
+  })))
+}
+
+test "an outline that's measured in several stretches gets the answers that it would in one" (
+  seed: u64,
+) {
+  var rng = random.new(seed)
+  a = any_figure(edit rng)
+  b = if rng.chance(0.2) { a } else { any_figure(edit rng) }
+  (plain_a, plain_b) = (in_pieces(a, 1), in_pieces(b, 1))
+  (long_a, long_b) = (in_pieces(a, 50), in_pieces(b, 50))
+  expect long_a.rings[0].size > stretch_size
+  needed = seam_needed(plain_a, plain_b)
+  expect needed == 0 or Meeting.within(long_a, long_b, needed - 1) is none
+  meeting = Meeting.within(long_a, long_b, needed) else panic("that seam is enough")
+  expect meeting.area().is_near(shared_area(plain_a, plain_b), 0.001)
+}
+
 // Adds up upright slices, each of which is measured down its middle.
 fn sliced_area(a: Figure, b: Figure) -> F64 {
   var area = 0.0

@@ -47,6 +47,28 @@ pub fn without_repeats(ring: [Point]) -> Ring {
   edges_of(ring).filter(edge => edge.from != edge.to).map(edge => edge.from)
 }
 
+// Within `gap` of a box, these rings have the same edges as those given, and go round the same
+// points. Elsewhere they have few corners, so a small part of some linework is quick to measure.
+pub fn rings_near(rings: [Ring], box: Bounds, gap: Length) -> List<Ring> {
+  rings.filter_map(ring => {
+    if Bounds.around(ring).is_beyond(box, gap) { return none }
+    short = shortened(ring, box, gap)
+    if short.size < 3 { none } else { short }
+  })
+}
+
+// Cuts straight across wherever the ring stays more than `gap` beyond one side of the box.
+fn shortened(ring: [Point], box: Bounds, gap: Length) -> Ring {
+  var kept: Ring = []
+  for i, corner in ring {
+    next = ring[if i + 1 == ring.size { 0 } else { i + 1 }]
+    is_far = kept.last() is some(last) and Bounds.around([last, corner, next]).is_beyond(box, gap)
+    if not is_far { kept.push(corner) }
+  }
+
+  kept
+}
+
 pub spec fn are_rings_clear(a: [Point], b: [Point], gap: Int) -> Bool {
   every i in 0..a.size {
     every j in 0..b.size { are_edges_clear(edge_at(a, i), edge_at(b, j), gap) }
