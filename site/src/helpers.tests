@@ -160,3 +160,34 @@ pub fn scan() -> List<u8> {
     if is_red { [40, 50, 200] } else if is_blue { [160, 90, 40] } else { [250, 250, 250] }
   })
 }
+
+// A BMP file that fills the usual paper, and is white but for a black line of 0.2 mm with smooth
+// edges. `distance` is about how far a place is from the middle of the line, all in millimeters.
+// The pixels are written as runs, since there may be 70 million.
+pub fn pen_scan(width: Int, distance: fn(Vector) -> F64) -> List<u8> {
+  (height, size) = ((width * 300 + 210) / 420, 420.0 / F64(width))
+  var runs = List<u8>()
+  for y in reverse 0..height {
+    var x = 0
+    while x < width {
+      away = distance(Vector { x: F64(x) + 0.5, y: F64(y) + 0.5 } * size)
+      inked = min(away + 0.1, size / 2.0) - max(away - 0.1, -size / 2.0)
+      count = ((away - 0.5) / size / 2.0).to_int_clamped(1, min(255, width - x))
+      runs.extend([u8(count), u8((255.0 - 255.0 * inked / size).round().to_int_clamped(0, 255))])
+      x += count
+    }
+
+    runs.extend([0, if y == 0 { 1 } else { 0 }])
+  }
+
+  var file = List<u8>()
+  file.extend("BM")
+  (header, info_size, one_plane_of_8_bits, in_runs) = (54 + 4 * 256, 40, 8 << 16 | 1, 1)
+  for word in [header + runs.size, 0, header, info_size, width, height, one_plane_of_8_bits, in_runs] {
+    file.put_le32(u32(word))
+  }
+
+  file.grow_by(54 - file.size, 0)
+  for gray in 0..256 { file.extend([u8(gray), u8(gray), u8(gray), 0]) }
+  file + runs
+}

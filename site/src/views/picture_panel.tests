@@ -1,5 +1,7 @@
 import test_tabs { BrowserTab, becomes_true, css, open_tab }
-import ../helpers { scan }
+import ../geometry/figure { Figure }
+import ../geometry/point { Vector }
+import ../helpers { pen_scan, scan }
 import ../steps { add_picture, click_at, enter, lies_at, open_with, saved, stack }
 
 with test_tabs
@@ -61,4 +63,47 @@ test "the wand asks for a picture" {
   tab.click("Wand")
   click_at(tab, 70, 70)
   expect tab.is_visible("The wand needs a picture of the artist's drawing.")
+}
+
+// The rest is about fine lines in large scans. Places are in millimeters.
+const middle = Vector { x: 200.0, y: 150.0 }
+
+// About how far a place is from an oval of 160 by 100 mm, both measured from the oval's middle.
+fn from_oval(arm: Vector) -> F64 {
+  (x, y) = (arm.x / 80.0, arm.y / 50.0)
+  if x.hypot(y) < 0.5 { return 25.0 }
+  (x.hypot(y) - 1.0).abs() * x.hypot(y) / (x / 80.0).hypot(y / 50.0)
+}
+
+// What one click of the wand traces, in the middle of a scan.
+fn traced_in(file: [u8]) -> Figure {
+  tab = open_with([])
+  add_picture(tab, file)
+  tab.click("Wand")
+  click_at(tab, 200, 150)
+  [shape] = saved(tab).shapes[..] else panic("one click traces one shape")
+  shape.figure
+}
+
+// How far the worst side of a figure's box is from that of another box.
+fn error_of(figure: Figure, box_middle: Vector, width: F64, height: F64) -> F64 {
+  (box, half) = (figure.bounds(), Vector { x: width, y: height } / 2.0)
+  first = Vector { x: F64(box.left), y: F64(box.top) } / 10.0 - (box_middle - half)
+  last = Vector { x: F64(box.right), y: F64(box.bottom) } / 10.0 - (box_middle + half)
+  max(max(first.x.abs(), first.y.abs()), max(last.x.abs(), last.y.abs()))
+}
+
+test "the wand stops at a fine pen line in a large scan, but goes through a gap in it" {
+  set_time_limit(2m)
+  width = each(1400, 2480, 4961, 9921)
+  oval = traced_in(pen_scan(width, place => from_oval(place - middle)))
+  expect oval.rings.size == 1
+  expect error_of(oval, middle, 160.0, 100.0) <= 0.5
+
+  leak = traced_in(pen_scan(width, place => {
+    arm = place - middle
+    max(from_oval(arm), if arm.y < 0.0 { 1.1 - arm.x.abs() } else { 0.0 })
+  }))
+
+  expect lies_at(leak, 0, 0, 420, 300)
 }
