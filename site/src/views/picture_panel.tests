@@ -1,3 +1,4 @@
+import random
 import test_tabs { BrowserTab, becomes_true, css, open_tab }
 import ../geometry/figure { Figure }
 import ../geometry/point { Vector }
@@ -76,10 +77,11 @@ fn from_oval(arm: Vector) -> F64 {
 }
 
 // What one click of the wand traces, in the middle of a scan.
-fn traced_in(file: [u8]) -> Figure {
+fn traced_in(file: [u8], tolerance: Int? = none) -> Figure {
   tab = open_with([])
   add_picture(tab, file)
   tab.click("Wand")
+  if tolerance is some(level) { tab.type("Wand's tolerance", "{level}") }
   click_at(tab, 200, 150)
   [shape] = saved(tab).shapes[..] else panic("one click traces one shape")
   shape.figure
@@ -106,4 +108,29 @@ test "the wand stops at a fine pen line in a large scan, but goes through a gap 
   }))
 
   expect lies_at(leak, 0, 0, 420, 300)
+}
+
+// How far a place is from the line round a shape whose sides face these ways, 60 mm from its
+// middle.
+fn from_sides(arm: Vector, outward: [Vector]) -> F64 {
+  var most = 0.0
+  for way in outward { most = max(most, arm.dot(way)) }
+  (most - 60.0).abs()
+}
+
+// How much of a line is left depends on where it falls among the pixels, and on the picture's
+// width, most of all just under twice or four times the width that it's read at.
+test "at any width, the wand stops at a fine line wherever it lies and whichever way it runs" {
+  set_time_limit(2m)
+  width = each(1401, 1750, 2350, 2500, 2799, 3508, 5599, 7016, 10_000)
+  var rng = random.new(width)
+  center = middle + Vector { x: rng.float(), y: rng.float() }
+
+  // Each side of this octagon is a little off straight or diagonal, so it drifts across the pixels.
+  outward = List.filled_by(8, i => Vector { x: 1.0 }.turned(45.0 * F64(i) + rng.float()))
+
+  // A real line is less even than this one, so it has to hold at well over the first tolerance.
+  traced = traced_in(pen_scan(width, place => from_sides(place - center, outward)), tolerance: 64)
+  expect traced.rings.size == 1
+  expect traced.rings[0].all(corner => from_sides(corner.vector() / 10.0 - center, outward) < 1.0)
 }
