@@ -109,7 +109,7 @@ These are only tested:
 - **The proposed repairs.** On those outlines, each mends its own weak spot, and only filling in adds ink. Often there's no room to widen a strip, and the page says so.
 - **Keeping work.** Two tabs edit, reload and meet damaged drawings at random, and have to offer each text until it's dismissed. Each kind of field is typed in, and the page then reloaded or closed.
 - **Leaving a slider its keys.** Each slider and color well on Layout is given every key that would move or delete the selected shape.
-- **Tracing,** and all that the page shows. Freehand lines are tried on rows of loops whose areas are known. The wand is compared with a plain flood of the pixels, on random pictures at many sizes and crops.
+- **Tracing,** and all that the page shows. Freehand lines are tried on rows of loops whose areas are known. The wand is compared with a plain flood of the pixels, on random pictures at many sizes and crops. In Chromium, it's tried on lines of 0.2 mm that run in every direction, in scans of 13 widths.
 
 That an outline never crosses itself is checked each time that one is made or read. That check is tested against trying every pair of edges.
 
@@ -129,6 +129,7 @@ That an outline never crosses itself is checked each time that one is made or re
 - Every notch narrows to nothing at its tip, so a narrow place is only fragile if the way round the outline from one side to the other is over four times its width, and over 4 mm. Strips are measured straight across, every 0.5 mm, so one whose way round is less than five and a quarter times its width, or 5.25 mm, may be missed. This rule hasn't been tried with a knife.
 - A freehand line is closed by joining its ends. If it then crosses itself, it keeps its largest loop, since a hand overshoots. But if the other loops come to more than a twentieth of that one's area, the line is refused, whether it's for a shape or a center.
 - The wand traces the part of a patch that's on the paper, and ignores flecks under 2 mm square. If the picture is too fine for the paper's grid, the patch is drawn a little bolder.
+- The wand reads a picture at no more than 1400 pixels along its longer side. At its first tolerance it stops at an unbroken black line of **0.2 mm** on white, in a picture of 1400 to 10,000 pixels across that fills the usual paper, and goes through a gap of 2 mm. Where the picture's longer side is laid out at more than 420 mm, the line has to be wider in proportion. A finer or paler line may need a lower tolerance.
 - Turning, resizing, flipping and tracing a center all count as altering an outline. Moving doesn't. Undoing or redoing an alteration is one too. Opening a file needs no approval, even if it's an old copy of this drawing, and nor does deleting a shape and tracing another.
 - The page can't tell who presses "The artist approves".
 - If a shape is moved while it has a draft, by another tab or by Undo on another screen, the draft slides with it. If it then doesn't fit on the paper, it's kept whole, and the artist can't be asked until it does. It can still be bent, and turning, resizing or flipping it nudges it back on.

@@ -61,14 +61,24 @@ pub fn set_showing(percent: Int) { @percent_showing = percent }
 fn decode(file: File) -> Picture? {
   image = await window.create_image_bitmap(file) catch _ { return none }
   longer = max(max(image.width, image.height), most_pixels)
-  width = (image.width * most_pixels).ceil_div(longer)
-  height = (image.height * most_pixels).ceil_div(longer)
+  width = max(1, (image.width * most_pixels + longer / 2) / longer)
+  height = max(1, (image.height * most_pixels + longer / 2) / longer)
 
-  // Where the picture is transparent, it counts as white paper.
+  // A canvas shrinks by sampling, which can step right over a fine line. At twice the size its
+  // samples are close enough not to, and halving that takes the mean of every four.
+  scale = if longer > most_pixels { 2 } else { 1 }
+  large = try white_canvas(width * scale, height * scale)
+  large.draw_image(image, 0, 0, width * scale, height * scale)
+  pen = try white_canvas(width, height)
+  pen.draw_image(large.canvas, 0, 0, width, height)
+  bytes = pen.get_image_data(0, 0, width, height).data.list()
+  Picture { file, bitmap: Frozen.of(Bitmap { width, height, bytes }) }
+}
+
+// Where a picture is transparent, it counts as white paper.
+fn white_canvas(width: Int, height: Int) -> OffscreenCanvasRenderingContext2D? {
   pen = try OffscreenCanvas(width, height).get_context("2d")
   pen.fill_style = "white"
   pen.fill_rect(0, 0, width, height)
-  pen.draw_image(image, 0, 0, width, height)
-  bytes = pen.get_image_data(0, 0, width, height).data.list()
-  Picture { file, bitmap: Frozen.of(Bitmap { width, height, bytes }) }
+  pen
 }
