@@ -2,7 +2,7 @@ import random
 import test_tabs { BrowserTab, becomes_true, css, open_tab }
 import ../geometry/figure { Figure }
 import ../geometry/point { Vector }
-import ../helpers { pen_scan, scan }
+import ../helpers { bmp, pen_scan, scan }
 import ../steps { add_picture, click_at, enter, lies_at, open_with, saved, stack }
 
 with test_tabs
@@ -57,6 +57,46 @@ test "the wand can leave out centers and keep the chosen ink" {
   for control in ["Trace the centers too", "Pick the nearest ink", "Green"] { tab.click(control) }
   click_at(tab, 70, 70)
   expect stack(tab) == ["Green 1 1"] and tab.is_visible("No loose centers or fragile strips.")
+}
+
+// The picture has a square of the Red ink's own color at the left, and one of #8030a0 at the right.
+fn open_and_mix(name: Str, hex: Str) -> BrowserTab {
+  tab = open_with([])
+  add_picture(tab, bmp(84, 60, (x, y) => {
+    if not (10 <= y < 30 and 10 <= x % 40 < 30) { return [255, 255, 255] }
+    if x < 40 { [42, 58, 196] } else { [160, 48, 128] }
+  }))
+
+  for control in ["Wand", "Mix an ink"] { tab.click(control) }
+  tab.type("Name of the ink", name)
+  tab.type("Color", hex)
+  tab.click("Use this ink")
+  tab
+}
+
+fn in_toolbar(name: Str) -> Text { css(".toolbar .swatch[aria-label={name}]") }
+
+test "the wand picks an ink that has just been mixed" {
+  tab = open_and_mix("Purple", "#8030a0")
+  click_at(tab, 300, 100)
+  expect stack(tab) == ["Purple 1 1"] and saved(tab).shapes[0].ink.hex() == "#8030a0"
+}
+
+test "a mixed ink stays in the toolbar while the wand picks another, and can then be picked" {
+  tab = open_and_mix("Purple", "#8030a0")
+  click_at(tab, 100, 100)
+  expect stack(tab) == ["Red 1 1"] and tab.is_visible(in_toolbar("Purple"))
+  expect tab.attribute(in_toolbar("Red"), "aria-pressed") == "true"
+  click_at(tab, 300, 100)
+  expect saved(tab).shapes.map(shape => (shape.name, shape.ink.name))
+    == [("Red 1", "Red"), ("Purple 1", "Purple")]
+  expect tab.count(in_toolbar("Purple")) == 1
+}
+
+test "of two inks that are as near, the wand keeps the one that's chosen" {
+  tab = open_and_mix("Madder", "#c43a2a")
+  click_at(tab, 100, 100)
+  expect stack(tab) == ["Madder 1 1"]
 }
 
 test "the wand asks for a picture" {
