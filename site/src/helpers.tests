@@ -183,7 +183,16 @@ pub fn pen_scan(width: Int, distance: fn(Vector) -> F64) -> List<u8> {
   var file = List<u8>()
   file.extend("BM")
   (header, info_size, one_plane_of_8_bits, in_runs) = (54 + 4 * 256, 40, 8 << 16 | 1, 1)
-  for word in [header + runs.size, 0, header, info_size, width, height, one_plane_of_8_bits, in_runs] {
+  for word in [
+    header + runs.size,
+    0,
+    header,
+    info_size,
+    width,
+    height,
+    one_plane_of_8_bits,
+    in_runs,
+  ] {
     file.put_le32(u32(word))
   }
 

@@ -4,7 +4,6 @@ import ../geometry/figure { Figure }
 import ../geometry/point { Vector }
 import ../geometry/ring { Ring, twice_area }
 import ./bitmap { Bitmap, Placing }
-import ./ink { Ink }
 import ./shape { Paper }
 
 // A patch or a center under 2 mm square is taken for a speck in the photo.
@@ -134,11 +133,4 @@ fn smoothed(border: [Vector]) -> List<Vector> {
   List.filled_by(border.size, i => {
     (border[(i + border.size - 1) % border.size] + border[i] + border[(i + 1) % border.size]) / 3.0
   })
-}
-
-pub fn nearest_ink(inks: [Ink], color: (Int, Int, Int)) -> Ink? {
-  (red, green, blue) = color
-  inks.min_by(
-    each => (red - each.red).pow(2) + (green - each.green).pow(2) + (blue - each.blue).pow(2)
-  )
 }

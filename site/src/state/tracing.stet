@@ -6,6 +6,7 @@ import ../geometry/figure { Figure }
 import ../geometry/point { Vector }
 import ../geometry/ring { Ring }
 import ../rules/ink { Ink }
+import ../rules/palette { Palette }
 import ../rules/wand
 import ./approval
 import ./backdrop
@@ -23,10 +24,13 @@ pub table Tool | label: Str | shortcut: Keys | hint: Str {
 const smallest_size = 10
 
 pub var tool = Tool.move
-pub var color = ink.black
 pub var knots = List<Knot>()
 pub var makes_corners = false
 pub var wand_settings = wand.Settings {}
+
+var palette = Palette()
+pub live color = @palette.chosen
+pub live inks = @palette.inks(studio.drawing.inks())
 
 // A line of points is slow to trace, so the last one can be had back, however it went.
 var last_line = List<Knot>()
@@ -44,7 +48,7 @@ pub fn choose(next: Tool) {
   if next == :move { @host_id = none }
 }
 
-pub fn set_color(next: Ink) { @color = next }
+pub fn set_color(next: Ink) { @palette.chosen = next }
 pub fn set_makes_corners(is_on: Bool) { @makes_corners = is_on }
 pub fn set_wand(settings: wand.Settings) { @wand_settings = settings }
 
@@ -113,10 +117,7 @@ pub fn trace_patch(place: Vector) {
     return studio.select(twin.id)
   }
 
-  if @wand_settings.matches_ink {
-    @color = wand.nearest_ink(drawing.inks(), traced.color) else @color
-  }
-
+  if @wand_settings.matches_ink { @palette.choose_nearest(drawing.inks(), traced.color) }
   keep(traced.figure)
 }
 

@@ -1,13 +1,10 @@
 import icons { Icon }
 import widgets/menus
 import ../rules/ink { Ink }
-import ../state/studio
 
-pub view InkPicker(label: Str, chosen: Ink, on.pick: Ink) {
-  live inks = studio.drawing.inks()
-
+pub view InkPicker(label: Str, inks: List<Ink>, chosen: Ink, on.pick: Ink) {
   <div class="inks" role="group" aria-label={label}>
-    for i, color in if @inks.has(chosen) { @inks } else { @inks + [chosen] } key i {
+    for i, color in inks key i {
       <button
         type="button"
         class="plain swatch"

@@ -29,6 +29,7 @@ pub view Inspector(shape: Shape) {
     </p>
     <InkPicker
       label="Ink of the shape"
+      inks={studio.drawing.inks()}
       chosen={shape.ink}
       on.pick={studio.change(:set_ink(shape.id, value))}
     />

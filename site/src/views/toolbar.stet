@@ -29,6 +29,7 @@ pub view Toolbar() {
     if tracing.tool != :move and tracing.host is none {
       <InkPicker
         label="Ink for new shapes"
+        inks={tracing.inks}
         chosen={tracing.color}
         on.pick={tracing.set_color(value)}
       />
