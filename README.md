@@ -95,6 +95,8 @@ The search isn't proved. Its answer is checked on every call, and if the check f
 
 **A draft follows its shape.** It's proved that if the shape has only slid, its whole draft slides just as far, and that a draft never passes to another shape or outline. That the artist isn't asked until it fits on the paper is only tested.
 
+**The wand picks the nearest ink.** It's proved that it picks from the toolbar's inks, that none of those is nearer in red, green and blue, that the chosen one wins a tie, and that the toolbar then has just the inks that it had.
+
 **The marks match.** It's proved that all stencils and the base sheet have the same four marks, that those are more than 10 mm from the paper and from the sheet's edge, and that every shape stays on the paper. It's tested that a sheet that's turned or face down doesn't match.
 
 **The pages make up the whole pattern.** It's proved that every point of a sheet is on some page, and that a page's row and column say where it goes. That each page prints its own part at full size is tested in Chromium, and not on a printer, so check the 50 mm scale on each.
@@ -130,6 +132,7 @@ That an outline never crosses itself is checked each time that one is made or re
 - A freehand line is closed by joining its ends. If it then crosses itself, it keeps its largest loop, since a hand overshoots. But if the other loops come to more than a twentieth of that one's area, the line is refused, whether it's for a shape or a center.
 - The wand traces the part of a patch that's on the paper, and ignores flecks under 2 mm square. If the picture is too fine for the paper's grid, the patch is drawn a little bolder.
 - The wand reads a picture at no more than 1400 pixels along its longer side. At its first tolerance it stops at an unbroken black line of **0.2 mm** on white, in a picture of 1400 to 10,000 pixels across that fills the usual paper, and goes through a gap of 2 mm. Where the picture's longer side is laid out at more than 420 mm, the line has to be wider in proportion. A finer or paler line may need a lower tolerance.
+- The ink that the wand picks becomes the chosen one. If the one before was a mix that no shape has, it stays in the toolbar until the page is reloaded.
 - Turning, resizing, flipping and tracing a center all count as altering an outline. Moving doesn't. Undoing or redoing an alteration is one too. Opening a file needs no approval, even if it's an old copy of this drawing, and nor does deleting a shape and tracing another.
 - The page can't tell who presses "The artist approves".
 - If a shape is moved while it has a draft, by another tab or by Undo on another screen, the draft slides with it. If it then doesn't fit on the paper, it's kept whole, and the artist can't be asked until it does. It can still be bent, and turning, resizing or flipping it nudges it back on.
@@ -140,7 +143,7 @@ That an outline never crosses itself is checked each time that one is made or re
 | In site/src | |
 |-|-|
 | geometry/ | Points, edges, rings and figures, with exact tests of distance and overlap, and the measuring of seams. The longer proofs are in its proofs/ |
-| rules/ | The drawing, the sorting, offers of a better stack, weak spots and their repairs, patterns, the printing's steps, the wand, drafts, and the artist's answer |
+| rules/ | The drawing, the sorting, offers of a better stack, weak spots and their repairs, patterns, the printing's steps, the wand, the toolbar's inks, drafts, and the artist's answer |
 | state/ | What's open or couldn't be read, the tool in hand, the pointer and the crosshair, the question to the artist, and the open offer |
 | views/ | The three screens, each part with its styles and page tests |
 
