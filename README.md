@@ -138,6 +138,21 @@ That an outline never crosses itself is checked each time that one is made or re
 - If a shape is moved while it has a draft, by another tab or by Undo on another screen, the draft slides with it. If it then doesn't fit on the paper, it's kept whole, and the artist can't be asked until it does. It can still be bent, and turning, resizing or flipping it nudges it back on.
 - An approval does nothing if the shape has gone or has another outline, or is no longer where the artist was shown it.
 
+## Known limits
+
+The reviews found these, and REVIEWS.md has the inputs for each.
+
+- If a finger is on the paper while a pen or mouse changes the screen, the paper ignores every tool until a reload.
+- One touch of a resting hand throws away a pen's freehand line.
+- The picture goes blank if its file is renamed or deleted and Layout is opened again. A reload brings it back.
+- Removing the picture can't be undone, and loses its width and offsets, which aren't in the drawing's file either.
+- After "Trace a center" and an Undo of that shape, the next new shape takes its place, and the one after is taken for a center in it.
+- A bridged shape that has become two holes gets only one number on its pattern.
+- A second coat comes before any shape on top that touches it, even one of the same ink, though it could wait.
+- Each approval saves the earlier outline, so mending one detailed shape many times can fill the browser's storage. The page then says so.
+- A repair to detailed linework can take ten seconds to work out.
+- A length can't be typed as "4.50" or "4,5".
+
 ## The code
 
 | In site/src | |
@@ -147,4 +162,4 @@ That an outline never crosses itself is checked each time that one is made or re
 | state/ | What's open or couldn't be read, the tool in hand, the pointer and the crosshair, the question to the artist, and the open offer |
 | views/ | The three screens, each part with its styles and page tests |
 
-The first two have no vars or views. The page uses Stet's look, sortable, data_table, zoomable, gestures, undo, uploads, icons, dialog, toasts, tabs, menus, tooltips and shortcuts. Three parts that might have fitted are left out. extra/panes would resize the side panels, but those have to stack into one scrolling column on a phone. extra/zoomable's frame shows the patterns but not the worktable, where a drag has to trace or move a shape, so that's built on extra/gestures. extra/data_table lists the openings but not an offer's pairs, which read as sentences and have no columns.
+test/ and slow/ have the scripts that time the built page. The first two folders above have no vars or views. The page uses Stet's look, sortable, data_table, zoomable, gestures, undo, uploads, icons, dialog, toasts, tabs, menus, tooltips and shortcuts. Three parts that might have fitted are left out. extra/panes would resize the side panels, but those have to stack into one scrolling column on a phone. extra/zoomable's frame shows the patterns but not the worktable, where a drag has to trace or move a shape, so that's built on extra/gestures. extra/data_table lists the openings but not an offer's pairs, which read as sentences and have no columns.
