@@ -2,7 +2,7 @@
 import json { Json }
 import ./bounds { Bounds, nearby_pairs }
 import ./crossings { are_apart, ends_are_on_one_side, is_closed, is_inside, nothing_is_inside_both }
-import ./edge { Edge, are_edges_clear, are_points_clear }
+import ./edge { Edge, are_edges_clear }
 import ./point { Length, Point, Vector }
 import ./ring {
   Ring, are_rings_clear, are_rings_farther_than, edge_at, edges_of, encloses, rings_near, sides,

@@ -191,9 +191,9 @@ fn in_turn(drawing: Drawing, separation: Separation, due: [Int?]) -> List<Step> 
 
   var steps = List<Step>()
   for latest, own in separation.stencils {
+    // The steps stay in turn, since all so far come before this stencil's first coat.
     invariant are_in_turn(steps) and every step in steps { step.turn.latest < latest }
     invariant every step in steps { is_due(step, stencil_of, due) }
-    invariant every step in steps { covers_the_rest(step, drawing, separation) }
     invariant every layer, last in due {
       coats_of(layer, steps)
         == Int(stencil_of[layer] < latest) + Int(last is some(after) and after < latest)
@@ -206,7 +206,6 @@ fn in_turn(drawing: Drawing, separation: Separation, due: [Int?]) -> List<Step> 
       invariant are_in_turn(steps)
         and every step in steps { step.turn < Turn { latest, is_second_coat: true, stencil } }
       invariant every step in steps { is_due(step, stencil_of, due) }
-      invariant every step in steps { covers_the_rest(step, drawing, separation) }
       invariant every layer, last in due {
         coats_of(layer, steps)
           == Int(stencil_of[layer] <= latest) + Int(

@@ -89,15 +89,5 @@ pub proof fn outlines_are_clear_both_ways(a: Figure, b: Figure, gap: Int) {
 
   prove every one: Edge, other: Edge {
     if are_edges_clear(one, other, gap) { are_edges_clear(other, one, gap) }
-  } by {
-    edges_are_clear_both_ways(one, other, gap)
-  }
-}
-
-proof fn edges_are_clear_both_ways(a: Edge, b: Edge, gap: Int) {
-  claim if are_edges_clear(a, b, gap) { are_edges_clear(b, a, gap) }
-
-  prove every whole: Int, i: Int, j: Int {
-    are_points_clear(b, a, i, j, whole, gap) == are_points_clear(a, b, j, i, whole, gap)
   }
 }
