@@ -95,7 +95,7 @@ The search isn't proved. Its answer is checked on every call, and if the check f
 
 **A draft follows its shape.** It's proved that if the shape has only slid, its whole draft slides just as far, and that a draft never passes to another shape or outline. That the artist isn't asked until it fits on the paper is only tested.
 
-**The wand picks the nearest ink.** It's proved that it picks from the toolbar's inks, that none of those is nearer in red, green and blue, that the chosen one wins a tie, and that the toolbar then has just the inks that it had.
+**The wand picks the nearest ink.** It's proved that it picks from the toolbar's inks, that none of those is nearer, that the chosen one wins a tie, and that the toolbar then has just the inks that it had. Reading the patch's color, and measuring how near an ink is to it, are only tested.
 
 **The marks match.** It's proved that all stencils and the base sheet have the same four marks, that those are more than 10 mm from the paper and from the sheet's edge, and that every shape stays on the paper. It's tested that a sheet that's turned or face down doesn't match.
 
@@ -162,4 +162,6 @@ The reviews found these, and REVIEWS.md has the inputs for each.
 | state/ | What's open or couldn't be read, the tool in hand, the pointer and the crosshair, the question to the artist, and the open offer |
 | views/ | The three screens, each part with its styles and page tests |
 
-test/ and slow/ have the scripts that time the built page. The first two folders above have no vars or views. The page uses Stet's look, sortable, data_table, zoomable, gestures, undo, uploads, icons, dialog, toasts, tabs, menus, tooltips and shortcuts. Three parts that might have fitted are left out. extra/panes would resize the side panels, but those have to stack into one scrolling column on a phone. extra/zoomable's frame shows the patterns but not the worktable, where a drag has to trace or move a shape, so that's built on extra/gestures. extra/data_table lists the openings but not an offer's pairs, which read as sentences and have no columns.
+The first two have no vars or views. The page uses Stet's look, sortable, data_table, zoomable, gestures, undo, uploads, icons, dialog, toasts, tabs, menus, tooltips and shortcuts. Three parts that might have fitted are left out. extra/panes would resize the side panels, but those have to stack into one scrolling column on a phone. extra/zoomable's frame shows the patterns but not the worktable, where a drag has to trace or move a shape, so that's built on extra/gestures. extra/data_table lists the openings but not an offer's pairs, which read as sentences and have no columns.
+
+test/ and slow/ have the scripts that time the built page.
