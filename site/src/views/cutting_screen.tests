@@ -62,6 +62,17 @@ test "the files are at full size, and each shape is in just one" {
   expect files.map(file => file.text().contains(seal)) == [false, true, false]
 }
 
+test "the smallest paper has a sheet, pages, a ruler and a file of its own size" {
+  tab = open_with([("Dot", red, block(10, 10, 20, 20))])
+  for field in ["Paper width", "Paper height"] { enter(tab, field, "50") }
+  tab.click("Cutting patterns")
+  expect tab.is_visible("It takes a sheet of 110 × 110 mm.") and tab.is_visible("Print 2 pages")
+  expect tab.texts(css(".pattern .lettering text")) == ["Stencil 1 of 1 · Red", "20 mm", "1"]
+  tab.click("This pattern")
+  [file] = tab.downloads() else panic("there's one file")
+  expect file.text().contains(`width="110mm" height="110mm"`)
+}
+
 test "the arrow keys go between the screens without moving the selected shape" {
   tab = open_three()
   tab.click("Sun")
@@ -106,6 +117,16 @@ test "once the weak spot is mended, nothing speaks of it" {
 
   expect tab.count(css(".alert")) == 0 and not tab.screen().contains("weak spot")
   expect tab.downloads().map(file => file.text().contains("weak spot")) == [false, false, false]
+}
+
+test "the weak spot after Z is A2, on Layout and in its stencil's file" {
+  centers = List.filled_by(27, i => square(15 + 10 * i, 20, 5, 5))
+  tab = open_with([("Sieve", black, figure_of([square(10, 10, 280, 30)] + centers))])
+  expect tab.texts(css(".weak-spot .letter")).join("") == "ABCDEFGHIJKLMNOPQRSTUVWXYZA2"
+  tab.click("Cutting patterns")
+  expect tab.texts(css(".alert li")) == ["Stencil 1 still has 27 weak spots."]
+  tab.click("This pattern")
+  expect group_in(tab.downloads()[0].text(), "notes").contains(">A2</text>")
 }
 
 // Shapes with no weak spot, a center, a strip, or nine centers, which overlap at random.

@@ -1,7 +1,7 @@
 import test_tabs { BrowserTab, css, role, wait }
-import ../helpers { block }
-import ../rules/ink { blue, red }
-import ../steps { enter, open_with, paper, saved, stack }
+import ../helpers { block, figure_of, frame, square }
+import ../rules/ink { black, blue, red }
+import ../steps { drag_along, enter, open_with, paper, saved, stack }
 
 with test_tabs
 
@@ -187,6 +187,25 @@ test "each of a shape's switches has its own mark, and its own words for a scree
   }
 }
 
+test "a copy has both switches but no approvals, and the next shape that's traced has neither" {
+  tab = open_with([("Ring", red, frame(355, 200))])
+  for control in ["Fill in A", "The artist approves", "Ring", "Keep its place", "Second coat"] {
+    tab.click(control)
+  }
+
+  expect tab.is_visible("Approved by the artist")
+  tab.click("Duplicate")
+  expect tab.value("Name of the shape") == "Ring copy 1"
+  expect saved(tab).shapes[1].figure == block(360, 210, 60, 60)
+  expect tab.is_checked("Keep its place") and tab.is_checked("Second coat")
+  expect not tab.is_visible("Approved by the artist")
+
+  tab.click("Oval")
+  drag_along(tab, [(50, 50), (150, 100)])
+  expect tab.value("Name of the shape") == "Black 1"
+  expect not tab.is_checked("Keep its place") and not tab.is_checked("Second coat")
+}
+
 test "the inspector says which neighbors are side by side, by the seam that's set" {
   tab = open_with([
     ("Touching", blue, block(80, 100, 20, 30)),
@@ -204,4 +223,17 @@ test "the inspector says which neighbors are side by side, by the seam that's se
   tab.click("Keep its place")
   expect tab.texts(css(".neighbors li"))
     == ["Near 2.0 mm, a fragile strip", "Over lies on top, side by side"] + below
+}
+
+test "a shape that fills a center is side by side only once the seam reaches its corners" {
+  tab = open_with([
+    ("Rim", black, figure_of([square(100, 100, 100, 100), square(120, 120, 60, 60)])),
+    ("Pool", blue, block(119, 119, 62, 62)),
+  ])
+
+  tab.click("Pool")
+  for (seam, ending) in [("1", ""), ("1.4", ""), ("1.5", ", side by side")] {
+    enter(tab, "Seam", seam)
+    expect tab.texts(css(".neighbors li")) == ["Rim lies under{ending}"]
+  }
 }

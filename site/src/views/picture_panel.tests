@@ -67,11 +67,16 @@ fn open_and_mix(name: Str, hex: Str) -> BrowserTab {
     if x < 40 { [42, 58, 196] } else { [160, 48, 128] }
   }))
 
-  for control in ["Wand", "Mix an ink"] { tab.click(control) }
+  tab.click("Wand")
+  mix_ink(tab, name, hex)
+  tab
+}
+
+fn mix_ink(tab: BrowserTab, name: Str, hex: Str) {
+  tab.click("Mix an ink")
   tab.type("Name of the ink", name)
   tab.type("Color", hex)
   tab.click("Use this ink")
-  tab
 }
 
 fn in_toolbar(name: Str) -> Text { css(".toolbar .swatch[aria-label={name}]") }
@@ -91,6 +96,21 @@ test "a mixed ink stays in the toolbar while the wand picks another, and can the
   expect saved(tab).shapes.map(shape => (shape.name, shape.ink.name))
     == [("Red 1", "Red"), ("Purple 1", "Purple")]
   expect tab.count(in_toolbar("Purple")) == 1
+}
+
+test "an unused mix goes when another ink is clicked, or at a reload if the wand passed it over" {
+  tab = open_and_mix("Purple", "#8030a0")
+  tab.click(in_toolbar("Green"))
+  expect not tab.is_visible(in_toolbar("Purple"))
+
+  mix_ink(tab, "Purple", "#8030a0")
+  click_at(tab, 100, 100)
+  tab.click(in_toolbar("Green"))
+  expect stack(tab) == ["Red 1 1"] and tab.is_visible(in_toolbar("Purple"))
+
+  tab.reload()
+  tab.click("Wand")
+  expect tab.is_visible(in_toolbar("Green")) and not tab.is_visible(in_toolbar("Purple"))
 }
 
 test "of two inks that are as near, the wand keeps the one that's chosen" {

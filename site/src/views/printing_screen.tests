@@ -1,6 +1,7 @@
 import test_tabs { BrowserTab, becomes_true, css, open_blank_tab, open_tab, role, wait }
 import ../geometry/path
-import ../helpers { bay, block, drawing_with, stripes, with_second_coats }
+import ../geometry/point { Vector }
+import ../helpers { bay, block, drawing_with, figure_of, square, stripes, with_second_coats }
 import ../rules/ink { Ink, black, blue, ice, ochre, red }
 import ../steps { enter, open_drawing, open_with, saved }
 
@@ -193,6 +194,29 @@ test "several openings to cover are named once each, in the order of their numbe
 
   expect order_in(open_drawing(with_second_coats(drawing, ["Mist", "Haze"])))[1..]
     == ["1 Second coat Cover 1 (East), 5 (Brink) Ice through 3 (Mist), 4 (Haze)"]
+}
+
+test "an opening has one number in the steps, the table and the pattern, after restacking too" {
+  drawing = drawing_with([
+    ("Halo", ice, figure_of([square(100, 100, 60, 60), square(110, 110, 40, 40)])),
+    ("Moon", ice, block(120, 120, 20, 20)),
+    ("Star", ochre, block(250, 100, 20, 20)),
+  ])
+
+  tab = open_drawing(with_second_coats(drawing, ["Moon"]))
+  expect order_in(tab)[1..] == ["1 Second coat Cover 1 (Halo) Ice through 2 (Moon)"]
+  for control in ["Halo", "Put on top"] { tab.click(control) }
+  expect order_in(tab)[1..] == ["1 Second coat Cover 3 (Halo) Ice through 1 (Moon)"]
+
+  tab.click("Cutting patterns")
+  expect tab.texts(css(".openings tbody tr:has(td)"))
+    == ["1 Moon Ice 20 × 20", "2 Star Ochre 20 × 20", "3 Halo Ice 60 × 60"]
+  for (number, layer) in [("1", 1), ("2", 2), ("3", 0)] {
+    label = css(".pattern .lettering text", text: number)
+    x = tab.attribute(label, "x")?.to_float() else panic("a label has a place")
+    y = tab.attribute(label, "y")?.to_float() else panic("a label has a place")
+    expect drawing.shapes[layer].figure.covers((Vector { x, y } * 10.0).nearest_point())
+  }
 }
 
 test "an extra step shows the print so far, with its stencil lying on it" {

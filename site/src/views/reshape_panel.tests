@@ -1,7 +1,7 @@
 import random
 import test_tabs { BrowserTab, css, open_tab }
-import ../helpers { block }
-import ../rules/ink { red }
+import ../helpers { block, figure_of, line }
+import ../rules/ink { blue, red }
 import ../steps { drag_along, enter, lies_at, open_with, saved }
 
 with test_tabs
@@ -36,6 +36,19 @@ test "a draft that's discarded leaves nothing behind" {
   tab.click("Discard")
   tab.click("Reshape or turn")
   expect tab.is_visible("The draft is 80 × 40 mm.") and tab.is_disabled("Undo")
+}
+
+test "a draft that wouldn't fit isn't made larger, and can still be flipped" {
+  tab = open_with([("Fin", blue, figure_of([line([(100, 100), (400, 100), (100, 200)])]))])
+  for control in ["Fin", "Reshape or turn"] { tab.click(control) }
+  tab.type("Resize by", "50")
+  tab.click("Larger")
+  expect tab.is_visible("The shape wouldn't fit on the paper.")
+  expect tab.is_visible("The draft is 300 × 100 mm.") and tab.is_disabled("Ask the artist…")
+  tab.click("Flip left to right")
+  approve(tab)
+  expect saved(tab).shapes[0].figure.rings.flatten().sorted_by(point => (point.x, point.y))
+    == line([(100, 100), (400, 100), (400, 200)])
 }
 
 test "an edge can be pulled out, but not through the other side" {

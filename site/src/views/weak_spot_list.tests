@@ -1,8 +1,8 @@
 import test_tabs { css, open_tab, role }
 import ../geometry/path
-import ../helpers { block, figure_of, frame, slotted, square }
-import ../rules/ink { red }
-import ../steps { enter, open_with, saved }
+import ../helpers { block, drawing_with, figure_of, frame, slotted, square }
+import ../rules/ink { green, red }
+import ../steps { enter, open_drawing, open_with, saved }
 
 with test_tabs
 
@@ -107,6 +107,17 @@ test "a center that's too small to bridge says so, and can be filled in" {
   tab.click("Fill in A")
   tab.click("The artist approves")
   expect saved(tab).shapes[0].figure == block(0, 0, 60, 60)
+}
+
+test "a strip that there's no room to widen says so, and selects its shape" {
+  reeds = figure_of([square(100, 100, 1, 50), square(102, 100, 1, 50)])
+  var drawing = drawing_with([("Reeds", green, reeds)])
+  drawing.limits.strip = 60
+  tab = open_drawing(drawing)
+  tab.click("Widen A")
+  expect tab.is_visible("There's no room to do that. You can reshape the outline by hand.")
+  expect tab.value("Name of the shape") == "Reeds"
+  expect tab.count(role(:dialog)) == 0 and tab.is_disabled("Undo")
 }
 
 test "every weak spot in the sample can be mended" {
