@@ -2,9 +2,9 @@
 import math { pi }
 import ./bounds { nearby_pairs }
 import ./edge { Edge }
-import ./figure { gap_between }
 import ./point { Point, Vector }
 import ./ring { Ring, edge_at, edges_of, twice_area, without_repeats }
+import ./segment { gap_between }
 
 // A curve is drawn as straight pieces that stray no farther than this from it.
 const smoothness = 1.0

@@ -8,6 +8,7 @@ import ./ring {
   Ring, are_rings_clear, are_rings_farther_than, edge_at, edges_of, encloses, rings_near, sides,
   twice_area,
 }
+import ./segment { Segment, gap_between }
 
 part proofs/figure
 
@@ -111,39 +112,21 @@ pub fn Figure.with_center(self, center: Figure) -> Figure? {
   Figure.of(copy @rings + center.rings)
 }
 
-// The shortest way from one outline to another, or across part of one.
-pub data Gap { from: Vector, to: Vector }
-
-pub fn Gap.width(self) -> F64 { @from.distance_to(@to) }
-pub fn Gap.middle(self) -> Vector { (@from + @to) / 2.0 }
-
-// The edges mustn't cross.
-pub fn gap_between(a: Edge, b: Edge) -> Gap {
-  ways = [
-    Gap { from: a.from.vector(), to: b.nearest(a.from.vector()) },
-    Gap { from: a.to.vector(), to: b.nearest(a.to.vector()) },
-    Gap { from: a.nearest(b.from.vector()), to: b.from.vector() },
-    Gap { from: a.nearest(b.to.vector()), to: b.to.vector() },
-  ]
-
-  ways.min_by(way => way.width()) else panic("there are four ways")
-}
-
-// Measures the gap to a figure that this one doesn't overlap, unless it's wider than `reach`.
-pub fn Figure.gap_to(self, other: Figure, reach: Length) -> Gap? {
+// The shortest way to a figure that this one doesn't overlap, unless it's longer than `reach`.
+pub fn Figure.gap_to(self, other: Figure, reach: Length) -> Segment? {
   own = rings_near(@rings, other.bounds(), reach).flat_map(line => edges_of(line))
   others = rings_near(other.rings, @bounds(), reach).flat_map(line => edges_of(line))
   boxes = others.map(edge => Bounds.of_edge(edge))
 
   // Once a gap has been found, only edges that are as close as that can give a narrower one.
-  var narrowest: Gap? = none, limit = reach
+  var narrowest: Segment? = none, limit = reach
   for a in own {
     box = Bounds.of_edge(a)
     for j, b in others {
       if box.is_beyond(boxes[j], limit) or a.is_farther_than(b, limit) { continue }
       gap = gap_between(a, b)
-      if narrowest is none or gap.width() < (narrowest?.width() else 0.0) {
-        (narrowest, limit) = (gap, gap.width().ceil().to_int_clamped(0, reach))
+      if narrowest is none or gap.length() < (narrowest?.length() else 0.0) {
+        (narrowest, limit) = (gap, gap.length().ceil().to_int_clamped(0, reach))
       }
     }
   }

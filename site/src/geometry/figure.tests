@@ -57,7 +57,7 @@ test "a figure overlaps one that it hides, but not one in its center" {
   expect block(0, 0, 60, 60).overlaps(block(25, 25, 10, 10))
   expect block(25, 25, 10, 10).overlaps(block(0, 0, 60, 60))
   expect not frame(0, 0).overlaps(block(25, 25, 10, 10))
-  expect frame(0, 0).gap_to(block(23, 25, 10, 10), 100)?.width() == 30.0
+  expect frame(0, 0).gap_to(block(23, 25, 10, 10), 100)?.length() == 30.0
 }
 
 test "a figure overlaps one that hides any of its pieces" {
@@ -129,7 +129,7 @@ test "rectangles overlap and keep their distance as arithmetic says" (
   if a.overlaps(b) { return }
 
   expect a.is_outline_farther_than(b, 50) == (across * across + down * down > 25)
-  expect (a.gap_to(b, 200)?.width() else 0.0).is_near(F64(across).hypot(F64(down)) * 10.0, 0.001)
+  expect (a.gap_to(b, 200)?.length() else 0.0).is_near(F64(across).hypot(F64(down)) * 10.0, 0.001)
 }
 
 test "the gap that's measured is the first of the narrowest between any two edges" (seed: u64) {
@@ -139,7 +139,7 @@ test "the gap that's measured is the first of the narrowest between any two edge
   if a.overlaps(b) { return }
   narrowest = a.edges()
       .flat_map(one => b.edges().map(other => gap_between(one, other)))
-      .min_by(gap => gap.width())
+      .min_by(gap => gap.length())
     else panic("figures have edges")
 
   reach = rng.below(600)

@@ -191,7 +191,7 @@ fn is_on(figure: Figure, place: Vector) -> Bool {
 }
 
 fn lies_along(part: Segment, place: Vector) -> Bool {
-  part.from.distance_to(place) + place.distance_to(part.to) < part.course().length() + 0.000000001
+  part.from.distance_to(place) + place.distance_to(part.to) < part.length() + 0.000000001
 }
 
 test "figures meet just where one's outline is on the other, if only at a point" (seed: u64) {

@@ -1,5 +1,5 @@
 // Writes geometry as SVG path data, in millimeters.
-import ./figure { Figure, Gap }
+import ./figure { Figure }
 import ./point { Point, Vector, mm, per_mm }
 import ./ring { Ring }
 import ./segment { Segment }
@@ -12,12 +12,8 @@ pub fn of_line(points: [Point]) -> Text {
 pub fn of_rings(rings: [Ring]) -> Text { rings.map(line => of_line(line) + "Z").join("") }
 pub fn of_figure(figure: Figure) -> Text { of_rings(figure.rings) }
 
-pub fn of_gaps(gaps: [Gap]) -> Text {
-  gaps.map(gap => of_line([gap.from.nearest_point(), gap.to.nearest_point()])).join("")
-}
-
 pub fn of_segments(segments: [Segment]) -> Text {
-  of_gaps(segments.map(segment => Gap { from: segment.from, to: segment.to }))
+  segments.map(each => of_line([each.from.nearest_point(), each.to.nearest_point()])).join("")
 }
 
 // Each point becomes a stroke of no length, which a round cap shows as a dot.

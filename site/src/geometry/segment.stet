@@ -1,5 +1,5 @@
-// A straight line whose ends needn't be on the grid, and which parts of it lie in or near an
-// outline.
+// A straight line whose ends needn't be on the grid, such as the way across a gap, and which parts
+// of it lie in or near an outline.
 import ./edge { Edge }
 import ./point { Vector }
 
@@ -20,7 +20,21 @@ pub fn Segment.of(edge: Edge) -> Segment {
   Segment { from: edge.from.vector(), to: edge.to.vector() }
 }
 
+// The shortest way from one edge to another. The edges mustn't cross.
+pub fn gap_between(a: Edge, b: Edge) -> Segment {
+  ways = [
+    Segment { from: a.from.vector(), to: b.nearest(a.from.vector()) },
+    Segment { from: a.to.vector(), to: b.nearest(a.to.vector()) },
+    Segment { from: a.nearest(b.from.vector()), to: b.from.vector() },
+    Segment { from: a.nearest(b.to.vector()), to: b.to.vector() },
+  ]
+
+  ways.min_by(way => way.length()) else panic("there are four ways")
+}
+
 pub fn Segment.course(self) -> Vector { @to - @from }
+pub fn Segment.length(self) -> F64 { @from.distance_to(@to) }
+pub fn Segment.middle(self) -> Vector { (@from + @to) / 2.0 }
 
 fn Segment.at(self, fraction: F64) -> Vector { @from + @course() * fraction }
 

@@ -1,11 +1,11 @@
 // Explains which shapes keep one from sharing their stencil.
-import ../geometry/figure { Gap }
+import ../geometry/segment { Segment }
 import ./drawing { Drawing }
 import ./relation { Relation }
 import ./shape { Shape }
 import ./side_by_side { are_side_by_side }
 
-pub data Neighbor { key id: Int, name: Text, relation: Relation, lies_on_top: Bool, gap: Gap? }
+pub data Neighbor { key id: Int, name: Text, relation: Relation, lies_on_top: Bool, gap: Segment? }
 
 // `shape` may be somewhere other than where the drawing has it, as it is while it's dragged.
 pub fn neighbors_of(shape: Shape, drawing: Drawing) -> List<Neighbor> {

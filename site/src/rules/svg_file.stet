@@ -57,7 +57,7 @@ pub fn contents(sheet: Pattern, title: Str, stencil_count: Int, weak_spots: [Fin
 fn mark(finding: Finding) -> Html {
   course = match finding.weakness {
     :loose_center(center) => path.of_rings([center])
-    :fragile_strip(narrows) => path.of_gaps(narrows.map(narrow => narrow.gap))
+    :fragile_strip(narrows) => path.of_segments(narrows.map(narrow => narrow.gap))
   }
 
   """

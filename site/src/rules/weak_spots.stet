@@ -2,9 +2,10 @@
 // are kept strong by the way that they're sorted.
 import ../geometry/bounds { nearby_pairs }
 import ../geometry/edge { Edge }
-import ../geometry/figure { Figure, Gap }
+import ../geometry/figure { Figure }
 import ../geometry/point { Vector }
 import ../geometry/ring { Ring, edges_of, perimeter }
+import ../geometry/segment { Segment }
 import ./drawing { Strip, thinnest_strip }
 
 // Every notch narrows to nothing at its tip. So a narrow place only counts if the way round from
@@ -20,7 +21,7 @@ pub type Weakness = loose_center(Ring) | fragile_strip(List<Narrow>)
 pub data Place { ring: Int, along: F64 }
 
 // One measurement across a strip of sheet that's too narrow.
-pub data Narrow { gap: Gap, from: Place, to: Place }
+pub data Narrow { gap: Segment, from: Place, to: Place }
 
 // An edge, with the two that it joins.
 data Side { edge: Edge, before: Edge, after: Edge, start: Place, ring_length: F64 }
@@ -34,8 +35,8 @@ pub fn fragile_strips(figure: Figure, strip: Strip) -> List<List<Narrow>> {
   group_neighbors(narrows_of(figure, strip), F64(strip))
 }
 
-pub fn narrowest(narrows: [Narrow]) -> Gap {
-  narrows.min_by(narrow => narrow.gap.width())?.gap else panic("a strip has a measurement")
+pub fn narrowest(narrows: [Narrow]) -> Segment {
+  narrows.min_by(narrow => narrow.gap.length())?.gap else panic("a strip has a measurement")
 }
 
 pub fn narrows_of(figure: Figure, strip: Strip) -> List<Narrow> {
@@ -81,13 +82,13 @@ fn measure_across(side: Side, other: Side, close: [Edge], strip: F64, edit narro
     fraction = F64(step) / F64(steps)
     start = side.edge.at(fraction)
     other_fraction = other.edge.fraction_nearest(start)
-    gap = Gap { from: start, to: other.edge.at(other_fraction) }
-    if gap.width() > strip + rounding { continue }
+    gap = Segment { from: start, to: other.edge.at(other_fraction) }
+    if gap.length() > strip + rounding { continue }
     if not side.leads_to_sheet(fraction, gap.to - gap.from) { continue }
     if not other.leads_to_sheet(other_fraction, gap.from - gap.to) { continue }
 
     (from, to) = (side.place(fraction), other.place(other_fraction))
-    least_rim = shortest_fragile_rim * max(gap.width(), F64(thinnest_strip))
+    least_rim = shortest_fragile_rim * max(gap.length(), F64(thinnest_strip))
     is_long = from.ring != to.ring or way_round(from.along, to.along, side.ring_length) > least_rim
     if is_long and not close.any(edge => cuts_across(edge, gap)) {
       narrows.push(Narrow { gap, from, to })
@@ -110,7 +111,7 @@ fn faces(edge: Edge, direction: Vector) -> Bool { direction.dot(edge.inward()) <
 fn is_notch(edge: Edge, next: Edge) -> Bool { faces(edge, next.to.vector() - next.from.vector()) }
 
 // A measurement that an edge cuts across is partly over the opening, so it isn't a strip's width.
-fn cuts_across(edge: Edge, gap: Gap) -> Bool {
+fn cuts_across(edge: Edge, gap: Segment) -> Bool {
   (from, to, course) = (edge.from.vector(), edge.to.vector(), gap.to - gap.from)
   depths = ((gap.from - from).dot(edge.inward()), (gap.to - from).dot(edge.inward()))
   min(depths.0, depths.1) < -rounding

@@ -2,7 +2,7 @@ import ../geometry/point { Point }
 import ../helpers { block, figure_of, frame, line, slotted, square, tangle }
 
 fn widths(figure: Figure, strip: Strip = 30) -> List<Text> {
-  fragile_strips(figure, strip).map(narrows => (narrowest(narrows).width() / 10.0).to_fixed(1))
+  fragile_strips(figure, strip).map(narrows => (narrowest(narrows).length() / 10.0).to_fixed(1))
 }
 
 test "a thin opening leaves the sheet strong" {
@@ -68,7 +68,7 @@ test "a spur of the opening doesn't hide how narrow the strip round it is" {
   // A ruler that's slanted past the spur's tip measures 5.3 mm.
   corners = [(845, 784), (657, 733), (720, 781), (632, 763), (848, 863), (584, 784), (622, 596)]
   narrows = narrows_of(figure_of([corners.map(((x, y)) => Point { x, y })]), 65)
-  expect narrowest(narrows).width() <= 53.0
+  expect narrowest(narrows).length() <= 53.0
 }
 
 test "strips in different places are told apart" {
@@ -141,7 +141,7 @@ fn is_in_opening(figure: Figure, place: Vector) -> Bool {
 
 // Whether each piece of a ruler lies on the sheet. Wherever it passes from sheet to opening, it
 // meets the line of some edge, so it's cut into pieces at all of those.
-fn sheet_under(figure: Figure, gap: Gap) -> List<Bool> {
+fn sheet_under(figure: Figure, gap: Segment) -> List<Bool> {
   course = gap.to - gap.from
   var cuts: List<F64> = [0.0, 1.0]
   for edge in figure.edges() {
@@ -162,7 +162,7 @@ fn sheet_under(figure: Figure, gap: Gap) -> List<Bool> {
 const surely_fragile_rim = 5.25
 
 // A strip that's under 1 mm wide has to be as long as if it were 1 mm.
-fn counted_width(gap: Gap) -> F64 { max(gap.width(), 10.0) }
+fn counted_width(gap: Segment) -> F64 { max(gap.length(), 10.0) }
 
 test "each strip that a ruler finds is reported, and as no wider than it is" (
   seed: u64,
@@ -173,13 +173,13 @@ test "each strip that a ruler finds is reported, and as no wider than it is" (
   pins = pins_on(figure, F64(strip) / 6.0)
   for i, a in pins {
     for b in pins[..i] {
-      ruler = Gap { from: a.place, to: b.place }
-      if ruler.width() > F64(strip) { continue }
+      ruler = Segment { from: a.place, to: b.place }
+      if ruler.length() > F64(strip) { continue }
       if rim_between(a, b) <= surely_fragile_rim * counted_width(ruler) { continue }
 
       is_reported = gaps.any(
         gap => gap.middle().distance_to(ruler.middle()) <= F64(strip)
-          and gap.width() <= ruler.width() + 0.001
+          and gap.length() <= ruler.length() + 0.001
       )
       expect is_reported or sheet_under(figure, ruler).has(false)
     }
@@ -190,7 +190,7 @@ test "each strip that's reported is a narrow, long piece of sheet" (seed: u64, s
   figure = tangle(seed, strip)
   pins = pins_on(figure, F64(strip))
   for Narrow { gap, from, to } in fragile_strips(figure, strip).flatten() {
-    expect gap.width() <= F64(strip) + 0.001 and not sheet_under(figure, gap).has(false)
+    expect gap.length() <= F64(strip) + 0.001 and not sheet_under(figure, gap).has(false)
     ends = [(gap.from, from), (gap.to, to)].map(((end, place)) => {
       pin = pins.last_where(pin => pin.ring == place.ring and pin.along <= place.along + 0.0001)
         else panic("a ring starts with a pin")

@@ -45,7 +45,7 @@ fn stays_within(eased: Figure, figure: Figure) -> Bool {
 fn pushes_on(ring_number: Int, narrows: [Narrow], strip: Strip) -> List<Push> {
   var pushes = List<Push>()
   for narrow in narrows {
-    depth = (F64(strip) + spare_width - narrow.gap.width()) / 2.0
+    depth = (F64(strip) + spare_width - narrow.gap.length()) / 2.0
     for end in [narrow.from, narrow.to] {
       if end.ring == ring_number { pushes.push(Push { along: end.along, depth }) }
     }

@@ -1,8 +1,8 @@
 // Small pieces that several screens draw.
 import icons { Icon }
-import ../geometry/figure { Gap }
 import ../geometry/path
 import ../geometry/point { mm }
+import ../geometry/segment { Segment }
 import ../rules/findings { Finding }
 import ../rules/ink { Ink }
 import ../rules/lettering { Label, letter_for }
@@ -68,7 +68,7 @@ pub view Warning(finding: Finding, size: F64) {
       :loose_center(center) => <path class="loose" d={path.of_rings([center])}/>
       :fragile_strip(narrows) => <path
         class="fragile"
-        d={path.of_gaps(narrows.map(narrow => narrow.gap))}
+        d={path.of_segments(narrows.map(narrow => narrow.gap))}
       />
     }
     <g class="tag">
@@ -78,4 +78,4 @@ pub view Warning(finding: Finding, size: F64) {
   </g>
 }
 
-pub fn width_of(gap: Gap) -> Text { "{path.in_mm(gap.width()).to_fixed(1)} mm" }
+pub fn width_of(gap: Segment) -> Text { "{path.in_mm(gap.length()).to_fixed(1)} mm" }

@@ -2,9 +2,9 @@
 import uploads
 import extra/zoomable/buttons { Buttons }
 import ../geometry/camera { most_zoom }
-import ../geometry/figure { Gap }
 import ../geometry/path { in_mm }
 import ../geometry/point { mm }
+import ../geometry/segment { Segment }
 import ../rules/draft { Draft }
 import ../rules/neighbors { neighbors_of }
 import ../rules/shape { Shape }
@@ -150,10 +150,10 @@ view Crosshair(arm: F64) {
   <path class="measure crosshair" d={lines}/>
 }
 
-view Measure(gap: Gap) {
-  <path class="halo" d={path.of_gaps([gap])}/>
-  <path class="measure" d={path.of_gaps([gap])}/>
+view Measure(gap: Segment) {
+  <path class="halo" d={path.of_segments([gap])}/>
+  <path class="measure" d={path.of_segments([gap])}/>
   <text class="measure-text" x={in_mm(gap.middle().x)} y={in_mm(gap.middle().y)} dy="-0.6em">
-    {in_mm(gap.width()).to_fixed(1)}
+    {in_mm(gap.length()).to_fixed(1)}
   </text>
 }
