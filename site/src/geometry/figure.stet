@@ -59,6 +59,9 @@ pub fn Figure.edges(self) -> List<Edge> { @rings.flat_map(line => edges_of(line)
 pub fn Figure.bounds(self) -> Bounds { Bounds.around_all(@rings) }
 pub fn Figure.centers(self) -> List<Ring> { @rings.filter(line => twice_area(line) < 0) }
 
+// A center runs the other way, so its area is taken off.
+pub fn Figure.area(self) -> F64 { F64(@rings.sum(line => twice_area(line))) / 2.0 }
+
 spec fn outline(rings: [Ring]) -> [Edge] { rings.flat_map(line => sides(line)) }
 
 pub fn Figure.covers(self, point: Point) -> Bool {

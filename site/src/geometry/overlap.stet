@@ -1,7 +1,6 @@
 // Measures what two figures both cover. That includes their outlines, and the places between the
 // grid's points, so nothing is too thin to count.
 import ./bounds { Bounds }
-import ./edge { Edge }
 import ./figure { Figure }
 import ./point { Length, Vector }
 import ./ring { Ring, edge_at, edges_of, rings_near }
@@ -33,24 +32,11 @@ pub fn Meeting.within(a: Figure, b: Figure, seam: Length) -> Meeting? {
 
 // Whether what both cover is less than half of the smaller.
 pub fn Meeting.is_under_half_of(self, a: Figure, b: Figure) -> Bool {
-  @area() + speck < min(area_of(a), area_of(b)) / 2.0
+  @area() + speck < min(a.area(), b.area()) / 2.0
 }
 
 // The parts go twice round what's shared. Where figures only touch, they go there and back.
 fn Meeting.area(self) -> F64 { @parts.sum(part => part.from.cross(part.course())) / 4.0 }
-
-// Linework is measured again for each of its neighbors, so this makes no list of its edges.
-fn area_of(figure: Figure) -> F64 {
-  var twice = 0
-  for line in figure.rings {
-    for i in 0..line.size {
-      Edge { from, to } = edge_at(line, i)
-      twice += from.x * to.y - to.x * from.y
-    }
-  }
-
-  F64(twice) / 2.0
-}
 
 // A figure's core is all of it that's farther than the seam from its outline. If another figure
 // covers any of that, either its outline goes through the core, or it hides a whole piece of the

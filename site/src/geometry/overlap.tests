@@ -182,7 +182,7 @@ test "the shared area is what its slices add up to" (seed: u64) {
   var rng = random.new(seed)
   (a, b) = (any_figure(edit rng), any_figure(edit rng))
   expect (shared_area(a, b) - sliced_area(a, b)).abs() < 0.001
-  expect shared_area(a, a) == area_of(a)
+  expect shared_area(a, a) == a.area()
 }
 
 fn is_on(figure: Figure, place: Vector) -> Bool {

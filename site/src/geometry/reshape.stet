@@ -54,7 +54,7 @@ pub fn transformed(
   height: Length,
   shift: Vector = Vector {},
 ) -> List<Ring>? {
-  middle = Bounds.around(rings.flatten()).middle()
+  middle = Bounds.around_all(rings).middle()
   lines =
     rings.map(line => line.map(point => shift + middle + transform.apply(point.vector() - middle)))
   nudge = Vector {

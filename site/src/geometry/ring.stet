@@ -18,10 +18,23 @@ pub spec fn sides(ring: [Point]) -> [Edge] { range_list(0, ring.size).map(i => e
 
 pub fn edges_of(ring: [Point]) -> List<Edge> { List.filled_by(ring.size, i => edge_at(ring, i)) }
 
-// This is positive for a ring that runs clockwise on the screen.
+// This is positive for a ring that runs clockwise on the screen. Linework is measured again for
+// each of its neighbors, so this makes no list of its edges.
 pub fn twice_area(ring: [Point]) -> Int {
-  edges_of(ring).sum(edge => edge.from.x * edge.to.y - edge.to.x * edge.from.y)
+  claim result == sides(ring).sum(twice_triangle)
+
+  var twice = 0
+  for i in 0..ring.size {
+    invariant twice == sides(ring)[..i].sum(twice_triangle)
+
+    twice += twice_triangle(edge_at(ring, i))
+  }
+
+  twice
 }
+
+// This is for the triangle between an edge and the paper's corner.
+fn twice_triangle(edge: Edge) -> Int { edge.from.x * edge.to.y - edge.to.x * edge.from.y }
 
 pub fn perimeter(ring: [Point]) -> F64 { edges_of(ring).sum(edge => edge.length()) }
 

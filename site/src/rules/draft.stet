@@ -40,7 +40,7 @@ pub fn Draft.following(self, drawing: Drawing) -> Draft {
   (from, to) = (@shape.figure.rings[0][0], now.figure.rings[0][0])
   (across, down) = (@across + to.x - from.x, @down + to.y - from.y)
 
-  bounds = Bounds.around(@rings.flatten())
+  bounds = Bounds.around_all(@rings)
   x = across.clamp(-bounds.left, longest - bounds.right)
   y = down.clamp(-bounds.top, longest - bounds.bottom)
   rings = @rings.map(line => line.map(point => Point { x: point.x + x, y: point.y + y }))
@@ -50,7 +50,7 @@ pub fn Draft.following(self, drawing: Drawing) -> Draft {
 pub fn Draft.shift(self) -> Vector { Vector { x: F64(@across), y: F64(@down) } }
 
 pub fn Draft.fits(self, paper: Paper) -> Bool {
-  bounds = Bounds.around(@rings.flatten())
+  bounds = Bounds.around_all(@rings)
   @across == 0 and @down == 0 and bounds.right <= paper.width and bounds.bottom <= paper.height
 }
 

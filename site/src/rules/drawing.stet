@@ -1,6 +1,5 @@
 // The drawing is all that the printer has decided. The stencils are worked out from it.
 import json { Json }
-import ../geometry/bounds { Bounds }
 import ../geometry/figure { Figure }
 import ../geometry/point { Length, Point, Vector }
 import ./ink { Ink }
@@ -232,8 +231,16 @@ pub fn Drawing.layer_of(self, id: Int) -> Int? { @shapes.find_where(shape => sha
 pub fn Drawing.shape(self, id: Int) -> read Shape? { @shapes.first_where(shape => shape.id == id) }
 
 pub fn Drawing.smallest_paper(self) -> Paper {
-  bounds = Bounds.around(@shapes.flat_map(shape => shape.figure.rings.flatten()))
-  Paper { width: max(bounds.right, shortest_side), height: max(bounds.bottom, shortest_side) }
+  var paper = Paper { width: shortest_side, height: shortest_side }
+  for shape in @shapes {
+    bounds = shape.figure.bounds()
+    paper = Paper {
+      width: max(paper.width, bounds.right),
+      height: max(paper.height, bounds.bottom),
+    }
+  }
+
+  paper
 }
 
 // The inks of the house, and then any others that the drawing uses.

@@ -13,7 +13,7 @@ test "ink only comes or goes within the part that the artist is shown" (seed: u6
 
   offset = Vector { x: 300.0 * rng.float() }.turned(360.0 * rng.float())
   after = Figure.of(grip.pulled(offset, 1.0 + 200.0 * rng.float())) else before
-  whole = Bounds.around(before.rings.flatten() + after.rings.flatten())
+  whole = Bounds.around_all(before.rings + after.rings)
   for (from, to) in [(before, after), (after, before)] {
     shown = Proposal { shape_id: 1, alteration: :reshaped, before: from, after: to }.changed_part()
     for i in 0..grid * grid {
