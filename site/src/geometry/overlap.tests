@@ -2,6 +2,7 @@ import random
 import ../helpers { block, figure_of, frame, line, scrawl, square }
 import ./edge { Edge }
 import ./point { Point, Vector }
+import ./ring { edges_of }
 
 // The corners are in tenths of a millimeter.
 fn fine(corners: [(Int, Int)]) -> Figure { figure_of([corners.map(((x, y)) => Point { x, y })]) }
@@ -9,14 +10,15 @@ fn fine(corners: [(Int, Int)]) -> Figure { figure_of([corners.map(((x, y)) => Po
 // The least seam that holds all that two figures share.
 fn seam_needed(a: Figure, b: Figure) -> Int {
   var seam = 0
-  while Meeting.within(a, b, seam) is none { seam += 1 }
-  expect Meeting.within(b, a, seam) is not none
+  while Overlap.of(a, b, seam) is :too_deep { seam += 1 }
+  expect Overlap.of(b, a, seam) is :within_seam(_)
   seam
 }
 
 // The narrowest seam leaves the most edges out of account.
 fn meeting_of(a: Figure, b: Figure) -> Meeting {
-  Meeting.within(a, b, seam_needed(a, b)) else panic("that seam is enough")
+  :within_seam(meeting) = Overlap.of(a, b, seam_needed(a, b)) else panic("that seam is enough")
+  meeting
 }
 
 fn shared_area(a: Figure, b: Figure) -> F64 { meeting_of(a, b).area() }
@@ -151,8 +153,8 @@ test "an outline that's measured in several stretches gets the answers that it w
   (long_a, long_b) = (in_pieces(a, 50), in_pieces(b, 50))
   expect long_a.rings[0].size > stretch_size
   needed = seam_needed(plain_a, plain_b)
-  expect needed == 0 or Meeting.within(long_a, long_b, needed - 1) is none
-  meeting = Meeting.within(long_a, long_b, needed) else panic("that seam is enough")
+  expect needed == 0 or Overlap.of(long_a, long_b, needed - 1) is :too_deep
+  :within_seam(meeting) = Overlap.of(long_a, long_b, needed) else panic("that seam is enough")
   expect meeting.area().is_near(shared_area(plain_a, plain_b), 0.001)
 }
 

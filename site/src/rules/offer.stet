@@ -1,5 +1,5 @@
 // Looks for a stack that takes fewer stencils, and prints the same but for its seams.
-import ../geometry/overlap { Meeting }
+import ../geometry/overlap { Meeting, Overlap }
 import ../geometry/point { Point }
 import ./drawing { Drawing, is_only_restacked, lies_under }
 import ./relation { Relation }
@@ -130,7 +130,7 @@ fn swaps_in(drawing: Drawing, relations: [List<Relation>], stencil_of: [Int]) ->
       (under, over) = (drawing.shapes[lower], drawing.shapes[upper])
       if relation != :overlapping or under.ink == over.ink { continue }
       if stencil_of[lower] <= stencil_of[upper] { continue }
-      meeting = Meeting.within(under.figure, over.figure, drawing.limits.seam)
+      :within_seam(meeting) = Overlap.of(under.figure, over.figure, drawing.limits.seam)
         else panic("only shapes that are side by side swap")
       swaps.push(Swap { lower, upper, meeting })
     }

@@ -1,12 +1,12 @@
 // Which shapes may swap places in the stack, since the print would look the same.
-import ../geometry/overlap { Meeting }
+import ../geometry/overlap { Overlap }
 import ./drawing { Seam }
 import ./shape { Shape }
 
 // This is for shapes that touch or overlap.
 pub fn are_side_by_side(a: Shape, b: Shape, seam: Seam) -> Bool {
   a.ink == b.ink
-    or (Meeting.within(a.figure, b.figure, seam) is some(meeting)
+    or (Overlap.of(a.figure, b.figure, seam) is :within_seam(meeting)
       and meeting.is_under_half_of(a.figure, b.figure))
 }
 
