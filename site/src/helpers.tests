@@ -6,6 +6,7 @@ import ./geometry/point { Point, Vector, per_mm }
 import ./geometry/ring { Ring }
 import ./rules/drawing { Drawing }
 import ./rules/ink { Ink, black, blue, ice, ochre, red }
+import ./rules/shape { Shape }
 
 pub fn at(x: Int, y: Int) -> Point { Point { x: x * per_mm, y: y * per_mm } }
 
@@ -40,9 +41,7 @@ pub fn box(left: Int, top: Int, right: Int, bottom: Int) -> Figure {
 
 pub fn drawing_with(shapes: [(Str, Ink, Figure)]) -> Drawing {
   var drawing = Drawing()
-  for (name, color, figure) in shapes {
-    drawing.apply(:add(name, color, figure, keeps_place: false, has_second_coat: false))
-  }
+  for (name, color, figure) in shapes { drawing.apply(:add(Shape(name, color, figure))) }
 
   drawing
 }
@@ -52,15 +51,7 @@ pub fn stripes(width: Int) -> Drawing {
   var drawing = Drawing()
   for i in 0..10 {
     figure = box(1000 + 200 * i, 1000, 1000 + 200 * i + width, 2000)
-    drawing.apply(
-      :add(
-        "Stripe {i + 1}",
-        if i % 2 == 0 { red } else { blue },
-        figure,
-        keeps_place: false,
-        has_second_coat: false,
-      )
-    )
+    drawing.apply(:add(Shape("Stripe {i + 1}", if i % 2 == 0 { red } else { blue }, figure)))
   }
 
   drawing

@@ -6,6 +6,7 @@ import ./geometry/point { Vector, per_mm }
 import ./geometry/ring { Ring }
 import ./rules/drawing { Drawing }
 import ./rules/ink { Ink }
+import ./rules/shape { Shape }
 
 pub fn loon_at_sunrise() -> Drawing {
   var drawing = Drawing()
@@ -39,7 +40,7 @@ pub fn loon_at_sunrise() -> Drawing {
 
 fn add(edit drawing: Drawing, name: Str, color: Ink, rings: [Ring]) {
   figure = Figure.of(rings) else panic("the sample's lines don't cross")
-  drawing.apply(:add(name, color, figure, keeps_place: false, has_second_coat: false))
+  drawing.apply(:add(Shape(name, color, figure)))
 }
 
 fn place(x: Int, y: Int) -> Vector { Vector { x: F64(x * per_mm), y: F64(y * per_mm) } }

@@ -48,7 +48,7 @@ pub fn Drawing.new() -> Drawing { Drawing {} }
 
 // All that can be done to a drawing without asking the artist.
 pub type Change =
-  | add(name: Text, ink: Ink, figure: Figure, keeps_place: Bool, has_second_coat: Bool)
+  | add(Shape)
   | remove(id: Int)
   | move(id: Int, across: Int, down: Int)
   | restack(id: Int, layer: Int)
@@ -73,12 +73,12 @@ pub spec fn keeps_outline(was: Shape, after: [Shape]) -> Bool {
   }
 }
 
-// A shape only goes if it's the one that was to be removed, and only comes as it was traced.
+// A shape only goes if it's the one that was to be removed, and only comes as it was given.
 pub spec fn spares_outlines(before: [Shape], after: [Shape], change: Change) -> Bool {
   (every was in before { change == :remove(was.id) or keeps_outline(was, after) })
     and every now in after {
       (any was in before { was.id == now.id })
-        or change == :add(now.name, now.ink, now.figure, now.keeps_place, now.has_second_coat)
+        or (change is :add(given) and now == Shape { ..given, id: now.id, revisions: [] })
     }
 }
 
@@ -87,8 +87,7 @@ pub fn Drawing.apply(edit self, take change: Change) {
   claim spares_outlines(old @shapes, @shapes, change)
 
   match change {
-    :add(name, ink, figure, keeps_place, has_second_coat) =>
-      @add(Shape { id: @next_id, name, ink, figure, keeps_place, has_second_coat })
+    :add(shape) => @add(shape)
     :remove(id) => if @layer_of(id) is some(layer) { _ = @shapes.remove(layer) }
     :move(id, across, down) => @move(id, across, down)
     :restack(id, layer) => @restack(id, layer)
@@ -106,12 +105,11 @@ pub fn Drawing.apply(edit self, take change: Change) {
   }
 }
 
+// A new shape has an id of its own and no approved changes, even if it's a copy.
 fn Drawing.add(edit self, take shape: Shape) {
-  proved require shape.id == @next_id
-
   if not @paper.holds(shape.figure) { return }
+  @shapes.push(Shape { ..shape, id: @next_id, revisions: [] })
   @next_id += 1
-  @shapes.push(shape)
 }
 
 fn Drawing.move(edit self, id: Int, across: Int, down: Int) {

@@ -3,12 +3,8 @@ import ../helpers { block, frame }
 
 fn two_blocks() -> Drawing {
   var drawing = Drawing()
-  drawing.apply(
-    :add("Low", ink.red, block(10, 10, 60, 60), keeps_place: false, has_second_coat: false)
-  )
-  drawing.apply(
-    :add("High", ink.blue, block(100, 10, 20, 20), keeps_place: false, has_second_coat: false)
-  )
+  drawing.apply(:add(Shape("Low", ink.red, block(10, 10, 60, 60))))
+  drawing.apply(:add(Shape("High", ink.blue, block(100, 10, 20, 20))))
   drawing
 }
 
@@ -28,9 +24,7 @@ test "paper that would leave a shape off it is refused, and so is a shape that's
   expect drawing.paper == Paper {}
   drawing.apply(:set_paper(Paper { width: 1200, height: 700 }))
   expect drawing.paper == Paper { width: 1200, height: 700 }
-  drawing.apply(
-    :add("Off", ink.red, block(110, 0, 11, 10), keeps_place: false, has_second_coat: false)
-  )
+  drawing.apply(:add(Shape("Off", ink.red, block(110, 0, 11, 10))))
   expect names(drawing) == ["Low", "High"]
 }
 
@@ -98,9 +92,7 @@ test "each change does what was asked to its own shape, and nothing to the other
     match rng.below(9) {
       0 => {
         card = Card { id: next_id, name: "New", ink: color, x: step, y: 2 * step, width: 40 }
-        drawing.apply(
-          :add(card.name, card.ink, card.figure(), keeps_place: false, has_second_coat: false)
-        )
+        drawing.apply(:add(Shape(card.name, card.ink, card.figure())))
         cards.push(card)
         next_id += 1
       }

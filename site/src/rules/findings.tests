@@ -2,6 +2,7 @@ import ../geometry/point { Point }
 import ../helpers { square, tangle }
 import ./drawing { Limits, Strip }
 import ./ink { red }
+import ./shape { Shape }
 import ./weak_spots { narrows_of }
 
 const grid = 30
@@ -33,7 +34,7 @@ test "a repair mends its own weak spot, and only filling in adds ink" (
 
   var drawing = Drawing()
   drawing.limits = Limits { strip }
-  drawing.apply(:add("Shape", red, figure, keeps_place: false, has_second_coat: false))
+  drawing.apply(:add(Shape("Shape", red, figure)))
   for finding in findings_in(drawing) {
     for alteration in [Alteration.bridged, :filled, :widened] {
       for Proposal { before, after, .. } in finding.remedies(alteration, drawing) {

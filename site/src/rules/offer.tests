@@ -175,7 +175,9 @@ fn drawing_of(cards: [Card], limits: Limits) -> Drawing {
   drawing.limits = limits
   for card in cards {
     figure = box(card.left, card.top, card.right, card.bottom)
-    drawing.apply(:add("Card", card.ink, figure, card.keeps_place, card.has_second_coat))
+    var shape = Shape("Card", card.ink, figure)
+    (shape.keeps_place, shape.has_second_coat) = (card.keeps_place, card.has_second_coat)
+    drawing.apply(:add(shape))
   }
 
   drawing

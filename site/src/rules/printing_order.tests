@@ -75,7 +75,7 @@ fn deal(seed: Int) -> (List<Card>, Drawing) {
 
   for Card { x, y, width, height, has_second_coat } in cards {
     (color, figure) = ([red, blue][rng.below(2)], block(x, y, width, height))
-    drawing.apply(:add("Card", color, figure, keeps_place: false, has_second_coat))
+    drawing.apply(:add(Shape { ..Shape("Card", color, figure), has_second_coat }))
   }
 
   (cards, drawing)

@@ -5,9 +5,7 @@ import ./ink { Ink, blue, red }
 fn drawing_of(shapes: [(Ink, Figure)], limits: Limits = Limits {}) -> Drawing {
   var drawing = Drawing()
   drawing.limits = limits
-  for (color, figure) in shapes {
-    drawing.apply(:add("Shape", color, figure, keeps_place: false, has_second_coat: false))
-  }
+  for (color, figure) in shapes { drawing.apply(:add(Shape("Shape", color, figure))) }
 
   drawing
 }

@@ -69,6 +69,11 @@ pub data Shape {
 
 pub Shape is Json
 
+// Its switches are off, and it gets its id when it's added to a drawing.
+pub fn Shape.new(name: Str, color: Ink, take figure: Figure) -> Shape {
+  Shape { id: 0, name, ink: color, figure }
+}
+
 pub spec fn is_same_outline(before: Figure, after: Figure) -> Bool {
   any across: Int, down: Int { is_slid(before, after, across, down) }
 }

@@ -1,12 +1,10 @@
 // The drawing that's open, and what's worked out from it.
 import storage
 import extra/undo
-import ../geometry/figure { Figure }
 import ../rules/drawing {
   Change, Drawing, alters_at_most, alters_only, spares_outlines, unapproved_change,
 }
 import ../rules/findings { findings_in }
-import ../rules/ink { Ink }
 import ../rules/offer { Offer }
 import ../rules/pattern { patterns_for }
 import ../rules/printing_order { steps_for }
@@ -99,27 +97,15 @@ pub fn open(next: Drawing) {
 }
 
 // Puts a new shape on top of the stack, and selects it.
-pub fn add(
-  name: Str,
-  color: Ink,
-  figure: Figure,
-  keeps_place: Bool = false,
-  has_second_coat: Bool = false,
-) {
-  change(:add(name, color, figure, keeps_place, has_second_coat))
+pub fn add(take shape: Shape) {
+  change(:add(shape))
   select(@drawing.shapes.last()?.id)
 }
 
 pub fn duplicate(shape: Shape) {
   (across, down) = @drawing.paper.allowed_move(shape.figure, copy_offset, copy_offset)
   name = @drawing.unused_name("{shape.name} copy")
-  add(
-    name,
-    shape.ink,
-    shape.figure.slid(across, down),
-    keeps_place: shape.keeps_place,
-    has_second_coat: shape.has_second_coat,
-  )
+  add(Shape { ..shape, name, figure: shape.figure.slid(across, down) })
 }
 
 fn current() -> Version { Version { drawing: @drawing, opening: @opening } }

@@ -7,6 +7,7 @@ import ../geometry/point { Vector }
 import ../geometry/ring { Ring }
 import ../rules/ink { Ink }
 import ../rules/palette { Palette }
+import ../rules/shape { Shape }
 import ../rules/wand
 import ./approval
 import ./backdrop
@@ -127,7 +128,7 @@ fn is_tiny(figure: Figure) -> Bool {
 
 fn keep(figure: Figure) {
   if @host is none {
-    studio.add(studio.drawing.unused_name(@color.name), @color, figure)
+    studio.add(Shape(studio.drawing.unused_name(@color.name), @color, figure))
   } else {
     propose_center(figure)
   }

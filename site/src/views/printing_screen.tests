@@ -356,9 +356,8 @@ test "a copy gets its second coat in the same step as its original" {
 
 test "an offer counts stencils and not steps, and leaves a second coat on" {
   var drawing = stripes(200)
-  star = block(350, 30, 30, 30)
-  drawing.apply(:add("Star", ochre, star, keeps_place: false, has_second_coat: true))
-  tab = open_drawing(drawing)
+  drawing.apply(:add(Shape("Star", ochre, block(350, 30, 30, 30))))
+  tab = open_drawing(with_second_coats(drawing, ["Star"]))
   expect tab.is_visible("10 stencils") and order_in(tab).size == 11
   tab.click("Use fewer stencils…")
   expect becomes_true(5s, () => tab.count(role(:dialog)) == 1)
