@@ -2,29 +2,17 @@
 // the others. This often finds what trying every way would take too long to, but never rules it
 // out.
 import random
-import ./search { Rival }
+import ./rivalry { Rivalry }
 
 // How many shapes may be pushed off, for each in the drawing, before starting again from another
 // stencil. It grows with each try.
 const patience = 4
 
-pub type Jostle {
-  rivals: List<List<Rival>>,
-  // How many stencils have to come before each layer's, and after it.
-  before: List<Int>,
-  after: List<Int>,
-  work_left: Int,
-  rng: random.Rng,
-}
+pub type Jostle { rivalry: read Rivalry, work_left: Int, rng: random.Rng }
 
 // The seed is fixed, so that a drawing always gets the same answer.
-pub fn Jostle.new(
-  rivals: List<List<Rival>>,
-  before: List<Int>,
-  after: List<Int>,
-  budget: Int,
-) -> Jostle {
-  Jostle { rivals, before, after, work_left: budget, rng: random.new(1) }
+pub fn Jostle.new(rivalry: Rivalry, budget: Int) -> Jostle {
+  Jostle { rivalry, work_left: budget, rng: random.new(1) }
 }
 
 // Moves the layers from `count` stencils onto one fewer, or returns none once the budget has run
@@ -63,7 +51,7 @@ fn Jostle.settle(edit self, edit placed: List<Int?>, count: Int, turns: Int) -> 
     if @work_left <= 0 { return false }
     number = @lightest(layer, placed, weights, count)
     placed[layer] = number
-    for rival in @rivals[layer] {
+    for rival in @rivalry.rivals[layer] {
       other = placed[rival.layer] else continue
       if rival.allows(layer, number, other) { continue }
       placed[rival.layer] = none
@@ -79,20 +67,20 @@ fn Jostle.lightest(edit self, layer: Int, placed: [Int?], weights: [Int], count:
   // Each rival is in the way on a run of stencils, so this has just the changes from one to the
   // next.
   var steps = List.filled(count + 1, 0)
-  for rival in @rivals[layer] {
+  for rival in @rivalry.rivals[layer] {
     other = placed[rival.layer] else continue
-    is_ordered = rival.relation == :overlapping
+    is_ordered = rival.constraint == :in_order
     steps[if is_ordered and rival.layer < layer { 0 } else { other }] += weights[rival.layer]
     steps[
       if is_ordered and rival.layer > layer { count } else { other + 1 }
     ] -= weights[rival.layer]
   }
 
-  @work_left -= @rivals[layer].size + count + 20
-  var best = @before[layer], least = Int.max_value(), weight = 0
-  for number in 0..count - @after[layer] {
+  @work_left -= @rivalry.rivals[layer].size + count + 20
+  var best = @rivalry.before[layer], least = Int.max_value(), weight = 0
+  for number in 0..count - @rivalry.after[layer] {
     weight += steps[number]
-    if number >= @before[layer] and weight < least { (best, least) = (number, weight) }
+    if number >= @rivalry.before[layer] and weight < least { (best, least) = (number, weight) }
   }
 
   best

@@ -1,10 +1,10 @@
 // Looks for a stack that takes fewer stencils, and prints the same but for its seams.
 import ../geometry/overlap { Meeting, Overlap }
 import ../geometry/point { Point }
+import ./constraint { Constraint }
 import ./drawing { Drawing, is_only_restacked, lies_under }
-import ./relation { Relation }
 import ./search
-import ./separation { is_safe, relate, separate }
+import ./separation { constraints_of, is_safe, separate }
 import ./shape { Shape }
 import ./side_by_side { are_side_by_side, may_swap }
 
@@ -74,8 +74,8 @@ pub fn look_for_saving(drawing: Drawing, count_before: Size) -> Outcome {
   proved require count_before == separate(drawing).stencils.size
   claim if result is :saving(offer) { offer.before == drawing }
 
-  relations = relate(drawing.shapes, drawing.limits)
-  loosened = loosen(relations, drawing)
+  constraints = constraints_of(drawing.shapes, drawing.limits)
+  loosened = loosen(constraints, drawing)
   found = search.arrange_at_length(loosened, drawing.shapes.map(shape => shape.ink))
 
   // The search isn't proved, so its answer is checked.
@@ -89,7 +89,7 @@ pub fn look_for_saving(drawing: Drawing, count_before: Size) -> Outcome {
   count_after = separate(after).stencils.size
   if count_after >= count_before { return :no_saving(false) }
 
-  swaps = swaps_in(drawing, relations, found.stencil_of)
+  swaps = swaps_in(drawing, constraints, found.stencil_of)
   :saving(Offer {
     before: drawing,
     after,
@@ -101,34 +101,34 @@ pub fn look_for_saving(drawing: Drawing, count_before: Size) -> Outcome {
 }
 
 // Two shapes that may swap still can't share a stencil, but either may be printed first.
-fn loosen(relations: [List<Relation>], drawing: Drawing) -> List<List<Relation>> {
-  proved require relations.size == drawing.shapes.size
-  proved require every upper, row in relations { row.size == upper }
-  claim result.size == relations.size
+fn loosen(constraints: [List<Constraint>], drawing: Drawing) -> List<List<Constraint>> {
+  proved require constraints.size == drawing.shapes.size
+  proved require every upper, row in constraints { row.size == upper }
+  claim result.size == constraints.size
   claim every upper, row in result {
-    row.size == upper and every lower, relation in row {
-      if relations[upper][lower] == :overlapping and relation != :overlapping {
+    row.size == upper and every lower, constraint in row {
+      if constraints[upper][lower] == :in_order and constraint != :in_order {
         may_swap(drawing.shapes[lower], drawing.shapes[upper], drawing.limits.seam)
       }
     }
   }
 
-  List.filled_by(relations.size, upper => {
+  List.filled_by(constraints.size, upper => {
     List.filled_by(upper, lower => {
-      relation = relations[upper][lower]
-      is_loose = relation == :overlapping
+      constraint = constraints[upper][lower]
+      is_loose = constraint == :in_order
         and may_swap(drawing.shapes[lower], drawing.shapes[upper], drawing.limits.seam)
-      if is_loose { Relation.thin_strip } else { relation }
+      if is_loose { Constraint.apart } else { constraint }
     })
   })
 }
 
-fn swaps_in(drawing: Drawing, relations: [List<Relation>], stencil_of: [Int]) -> List<Swap> {
+fn swaps_in(drawing: Drawing, constraints: [List<Constraint>], stencil_of: [Int]) -> List<Swap> {
   var swaps = List<Swap>()
-  for upper, row in relations {
-    for lower, relation in row {
+  for upper, row in constraints {
+    for lower, constraint in row {
       (under, over) = (drawing.shapes[lower], drawing.shapes[upper])
-      if relation != :overlapping or under.ink == over.ink { continue }
+      if constraint != :in_order or under.ink == over.ink { continue }
       if stencil_of[lower] <= stencil_of[upper] { continue }
       :within_seam(meeting) = Overlap.of(under.figure, over.figure, drawing.limits.seam)
         else panic("only shapes that are side by side swap")

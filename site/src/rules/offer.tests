@@ -77,7 +77,7 @@ test "a wall of 300 bricks takes four stencils, which the brief search can miss"
   for seed in 0..6 {
     wall = wall_in_no_order(seed)
     expect counts(wall).1 == 4
-    loosened = loosen(relate(wall.shapes, wall.limits), wall)
+    loosened = loosen(constraints_of(wall.shapes, wall.limits), wall)
     if search.arrange(loosened, wall.shapes.map(shape => shape.ink)).count > 4 { missed += 1 }
   }
 

@@ -3,7 +3,7 @@
 import ../geometry/point { mm }
 import ./drawing { Drawing, widest_strip }
 import ./ink { Ink }
-import ./separation { Separation, relate, separate }
+import ./separation { Separation, constraints_of, separate }
 import ./shape { Paper, Shape }
 
 pub const border = 300
@@ -113,7 +113,7 @@ pub proof fn second_coats_change_no_pattern(one: Drawing, other: Drawing) {
       and differ_only_in_coats(sheet.shapes, second[i].shapes)
   }
 
-  prove relate(one.shapes, one.limits) == relate(other.shapes, other.limits)
+  prove constraints_of(one.shapes, one.limits) == constraints_of(other.shapes, other.limits)
   prove one.shapes.map(shape => shape.ink) == other.shapes.map(shape => shape.ink)
 }
 

@@ -1,4 +1,5 @@
 import ../geometry/figure { are_outlines_clear, share_no_ink }
+import ./constraint { Constraint }
 import ./drawing { Limits }
 import ./shape { Shape }
 
@@ -25,10 +26,8 @@ pub fn Relation.between(a: Shape, b: Shape, limits: Limits) -> Relation {
   if limits.has_one_ink_each { :other_ink } else { :free }
 }
 
-// Whether the lower of two shapes may be on the first of these stencils, and the upper on the
-// second. Stencils are numbered in the order that they're printed.
-pub table Relation.allows(self, lower: Int, upper: Int) -> Bool {
-  :overlapping | _ | _ => lower < upper
-  :free        | _ | _ => true
-  _            | _ | _ => lower != upper
+pub table Relation.constraint(self) -> Constraint {
+  :overlapping                               => :in_order
+  :thin_strip or :within_brush or :other_ink => :apart
+  :free                                      => :free
 }

@@ -1,57 +1,60 @@
 // Looks for a way to use few stencils. This is graph coloring in which some pairs also have an
 // order, so the best answer can take too long to find, and the search has a budget.
+import ./constraint { Constraint }
 import ./ink { Ink }
 import ./jostling { Jostle }
-import ./relation { Relation }
+import ./rivalry { Rivalry }
 
 // This many comparisons take a few hundredths of a second.
 const usual_budget = 3_000_000
 
+// The long search gets twenty of those budgets, which keeps the wait to a second or so. Jostling
+// has the larger share, since on a large drawing that's what saves stencils. The rest goes to
+// trying every way, which can show that an answer is the fewest, as jostling never can.
+const budgets_for_jostling = 12
+const budgets_for_trying_every_way = 8
+
 pub data Found { stencil_of: List<Int>, count: Size, is_fewest: Bool }
 
-// Another shape that can't share a stencil with this one.
-pub data Rival { layer: Int, relation: Relation }
-
-// Whether `layer` may be on stencil `number`, while its rival is on stencil `other`.
-pub fn Rival.allows(self, layer: Int, number: Int, other: Int) -> Bool {
-  if @layer < layer { @relation.allows(other, number) } else { @relation.allows(number, other) }
+// This is brief enough to run at every change. Row `upper` of `constraints` has the one between
+// each lower layer and that layer.
+pub fn arrange(constraints: [List<Constraint>], inks: [Ink], budget: Int = usual_budget) -> Found {
+  arrange_briefly(Rivalry(constraints), inks, budget)
 }
 
-type Search {
-  rivals: List<List<Rival>>,
-  // How many stencils have to come before each layer's, and after it, for the overlaps alone.
-  before: List<Int>,
-  after: List<Int>,
-  placed: List<Int?>,
-  work: Int = 0,
-}
-
-pub fn arrange(relations: [List<Relation>], inks: [Ink], budget: Int = usual_budget) -> Found {
-  var search = Search(relations)
-  first = search.first_fit()
-  best = search.improve(first, search.lower_bound(), budget)
-  stencil_of = without_gaps(search.gather_inks(best.stencil_of, inks))
-  Found { count: count_of(stencil_of), stencil_of, is_fewest: best.is_fewest }
-}
-
-// Goes on from `arrange` for about twenty times as long, for when the printer has asked and will
-// wait.
+// Goes on from where `arrange` would stop, for when the printer has asked and will wait.
 pub fn arrange_at_length(
-  relations: [List<Relation>],
+  constraints: [List<Constraint>],
   inks: [Ink],
   budget: Int = usual_budget,
 ) -> Found {
-  brief = arrange(relations, inks, budget: budget)
+  rivalry = Rivalry(constraints)
+  brief = arrange_briefly(rivalry, inks, budget)
   if brief.is_fewest { return brief }
 
-  var search = Search(relations), best = brief.stencil_of
-  var jostle = Jostle(search.rivals, search.before, search.after, 12 * budget)
-  floor = search.lower_bound()
+  floor = rivalry.lower_bound()
+  var jostle = Jostle(rivalry, budgets_for_jostling * budget), best = brief.stencil_of
   while count_of(best) > floor {
     best = without_gaps(jostle.drop_stencil(best, count_of(best)) else break)
   }
 
-  search.improve(best, floor, 8 * budget)
+  var search = Search(rivalry)
+  search.improve(best, floor, budgets_for_trying_every_way * budget)
+}
+
+fn arrange_briefly(rivalry: Rivalry, inks: [Ink], budget: Int) -> Found {
+  var search = Search(rivalry)
+  first = search.first_fit()
+  best = search.improve(first, rivalry.lower_bound(), budget)
+  stencil_of = without_gaps(search.gather_inks(best.stencil_of, inks))
+  Found { count: count_of(stencil_of), stencil_of, is_fewest: best.is_fewest }
+}
+
+// `placed` has each layer's stencil so far, and `work` counts the comparisons.
+type Search { rivalry: read Rivalry, placed: List<Int?>, work: Int = 0 }
+
+fn Search.new(rivalry: Rivalry) -> Search {
+  Search { rivalry, placed: List.filled_by(rivalry.rivals.size, _ => none) }
 }
 
 // Tries every way to do with one stencil fewer, and then another, down to `floor`.
@@ -66,28 +69,6 @@ fn Search.improve(edit self, take best: List<Int>, floor: Int, budget: Int) -> F
   Found { count: count_of(best), stencil_of: best, is_fewest }
 }
 
-fn Search.new(relations: [List<Relation>]) -> Search {
-  size = relations.size
-  var rivals = List.filled(size, List<Rival>())
-  var before = List.filled(size, 0), after = List.filled(size, 0)
-  for upper, row in relations {
-    for lower, relation in row {
-      if relation == :free { continue }
-      rivals[upper].push(Rival { layer: lower, relation })
-      rivals[lower].push(Rival { layer: upper, relation })
-      if relation == :overlapping { before[upper] = max(before[upper], before[lower] + 1) }
-    }
-  }
-
-  for upper, row in reverse relations {
-    for lower, relation in row {
-      if relation == :overlapping { after[lower] = max(after[lower], after[upper] + 1) }
-    }
-  }
-
-  Search { rivals, before, after, placed: List.filled_by(size, _ => none) }
-}
-
 fn count_of(stencil_of: [Int]) -> Int { (stencil_of.max() else -1) + 1 }
 
 // Renumbers the stencils so that none is empty.
@@ -98,7 +79,7 @@ fn without_gaps(stencil_of: [Int]) -> List<Int> {
 
 // Whether a layer can go on a stencil, given the layers that have been placed.
 fn Search.fits(self, layer: Int, number: Int) -> Bool {
-  @rivals[layer].all(rival => {
+  @rivalry.rivals[layer].all(rival => {
     other = @placed[rival.layer] else return true
     rival.allows(layer, number, other)
   })
@@ -112,24 +93,6 @@ fn Search.first_fit(edit self) -> List<Int> {
   }
 
   @placed.filter_map(number => number)
-}
-
-// No answer can have fewer stencils than a pile of overlapping shapes, or a group of mutual rivals.
-fn Search.lower_bound(self) -> Int {
-  var bound = count_of(@before)
-  for rivals in @rivals {
-    if rivals.size < bound { continue }
-    var group = Set<Int>()
-    for rival in rivals {
-      if @rivals[rival.layer].count(other => group.has(other.layer)) == group.size {
-        group.add(rival.layer)
-      }
-    }
-
-    bound = max(bound, group.size + 1)
-  }
-
-  bound
 }
 
 // Places the remaining layers on `count` stencils, or returns false if it can't within the budget.
@@ -148,17 +111,18 @@ fn Search.complete(edit self, count: Int, budget: Int) -> Bool {
 // The layer that's left with the fewest stencils to choose from, and those stencils. Trying it
 // first finds a dead end soonest.
 fn Search.tightest(edit self, count: Int) -> (Int, List<Int>)? {
+  rivals = @rivalry.rivals
   var best: (Int, List<Int>)? = none
   for layer in 0..@placed.size {
     if @placed[layer] is not none { continue }
     var choices = List<Int>()
-    for number in @before[layer]..count - @after[layer] {
+    for number in @rivalry.before[layer]..count - @rivalry.after[layer] {
       if @fits(layer, number) { choices.push(number) }
     }
 
-    @work += count * (@rivals[layer].size + 1)
+    @work += count * (rivals[layer].size + 1)
     if best is some((other, fewest)) {
-      if (fewest.size, -@rivals[other].size) <= (choices.size, -@rivals[layer].size) { continue }
+      if (fewest.size, -rivals[other].size) <= (choices.size, -rivals[layer].size) { continue }
     }
 
     best = (layer, choices)

@@ -1,6 +1,7 @@
 // Compares the search with trying every way, on any relations at all. Those are harder than a few
 // rectangles, whose first arrangement is usually the best.
 import random
+import ./relation { Relation }
 
 const size = 10
 
@@ -44,15 +45,19 @@ fn fewest_for(relations: [List<Relation>]) -> Int {
   count
 }
 
+fn constraints_for(relations: [List<Relation>]) -> List<List<Constraint>> {
+  relations.map(row => row.map(relation => relation.constraint()))
+}
+
 const inks = List.filled_by(size, i => ink.house_inks[i % 3])
 
 test "whatever the budget, the answer keeps the rules, and is only called the fewest if it is" {
   var cut_short = 0
   for seed in 0..150 {
     relations = any_relations(seed)
-    fewest = fewest_for(relations)
+    (constraints, fewest) = (constraints_for(relations), fewest_for(relations))
     for budget in [0, 100, 300, 1000, 3000, 10_000] {
-      Found { stencil_of, count, is_fewest } = arrange(relations, inks, budget: budget)
+      Found { stencil_of, count, is_fewest } = arrange(constraints, inks, budget: budget)
       for layer in 0..size { expect may_end(relations, stencil_of[..=layer]) }
       expect Set.of(stencil_of).size == count and stencil_of.all(number => 0 <= number < count)
       expect count == fewest or not is_fewest
@@ -66,7 +71,7 @@ test "whatever the budget, the answer keeps the rules, and is only called the fe
 
 test "with its usual budget, the search finds the fewest for ten shapes, and says so" (seed: Int) {
   relations = any_relations(seed)
-  found = arrange(relations, inks)
+  found = arrange(constraints_for(relations), inks)
   expect found.is_fewest and found.count == fewest_for(relations)
 }
 
@@ -74,14 +79,14 @@ test "the long search keeps the rules too, and is only called the fewest if it i
   var improved = 0, unsure = 0
   for seed in 0..150 {
     relations = any_relations(seed)
-    fewest = fewest_for(relations)
+    (constraints, fewest) = (constraints_for(relations), fewest_for(relations))
     for budget in [0, 3, 10, 30, 100, 1000] {
-      Found { stencil_of, count, is_fewest } = arrange_at_length(relations, inks, budget: budget)
+      Found { stencil_of, count, is_fewest } = arrange_at_length(constraints, inks, budget: budget)
       for layer in 0..size { expect may_end(relations, stencil_of[..=layer]) }
       expect Set.of(stencil_of).size == count and stencil_of.all(number => 0 <= number < count)
       expect count == fewest or not is_fewest
 
-      brief = arrange(relations, inks, budget: budget)
+      brief = arrange(constraints, inks, budget: budget)
       expect count <= brief.count
       if count < brief.count { improved += 1 }
       if count > fewest { unsure += 1 }

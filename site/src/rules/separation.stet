@@ -1,6 +1,7 @@
 // Sorts a drawing's shapes onto stencils. A shape is known here by its layer, which is its position
 // in the stack, counted from the bottom.
 import ../geometry/figure { are_outlines_clear, share_no_ink }
+import ./constraint { Constraint }
 import ./drawing { Drawing, Limits }
 import ./relation { Relation, are_safe_together }
 import ./search
@@ -51,14 +52,14 @@ pub fn separate(drawing: Drawing) -> Separation {
     }
   }
 
-  relations = relate(drawing.shapes, drawing.limits)
-  found = search.arrange(relations, drawing.shapes.map(shape => shape.ink))
+  constraints = constraints_of(drawing.shapes, drawing.limits)
+  found = search.arrange(constraints, drawing.shapes.map(shape => shape.ink))
 
   // The search isn't proved, so its answer is checked. A stencil for each shape is always safe.
-  if is_safe(relations, found.stencil_of, found.count) {
+  if is_safe(constraints, found.stencil_of, found.count) {
     gather(found.stencil_of, found.count, found.is_fewest)
   } else {
-    gather(List.filled_by(relations.size, layer => Int(layer)), relations.size, false)
+    gather(List.filled_by(constraints.size, layer => Int(layer)), constraints.size, false)
   }
 }
 
@@ -69,34 +70,38 @@ pub spec fn lists_stencil(layers: [Int], stencil_of: [Int], number: Int) -> Bool
     and (every i in 1..layers.size { layers[i - 1] < layers[i] })
 }
 
-// Row `upper` has the relation of each lower layer to that one.
-pub fn relate(shapes: [Shape], limits: Limits) -> List<List<Relation>> {
+// Row `upper` has the constraint between each lower layer and that one.
+pub fn constraints_of(shapes: [Shape], limits: Limits) -> List<List<Constraint>> {
   claim result.size == shapes.size
   claim every upper, row in result {
-    row.size == upper and every lower, relation in row {
-      (relation == :overlapping) == shapes[lower].figure.overlaps(shapes[upper].figure)
-        and (relation != :free or are_safe_together(shapes[lower], shapes[upper], limits))
+    row.size == upper and every lower, constraint in row {
+      (constraint == :in_order) == shapes[lower].figure.overlaps(shapes[upper].figure)
+        and (constraint != :free or are_safe_together(shapes[lower], shapes[upper], limits))
     }
   }
 
   List.filled_by(shapes.size, upper => {
-    List.filled_by(upper, lower => Relation.between(shapes[lower], shapes[upper], limits))
+    List.filled_by(
+      upper,
+      lower => Relation.between(shapes[lower], shapes[upper], limits).constraint(),
+    )
   })
 }
 
-pub fn is_safe(relations: [List<Relation>], stencil_of: [Int], count: Size) -> Bool {
-  proved require every upper, row in relations { row.size == upper }
+pub fn is_safe(constraints: [List<Constraint>], stencil_of: [Int], count: Size) -> Bool {
+  proved require every upper, row in constraints { row.size == upper }
   claim result
-    == (stencil_of.size == relations.size and every upper, row in relations {
-      0 <= stencil_of[upper] < count
-        and every lower, relation in row { relation.allows(stencil_of[lower], stencil_of[upper]) }
+    == (stencil_of.size == constraints.size and every upper, row in constraints {
+      0 <= stencil_of[upper] < count and every lower, constraint in row {
+        constraint.allows(stencil_of[lower], stencil_of[upper])
+      }
     })
 
-  if stencil_of.size != relations.size { return false }
-  for upper, row in relations {
+  if stencil_of.size != constraints.size { return false }
+  for upper, row in constraints {
     if not (0 <= stencil_of[upper] < count) { return false }
-    for lower, relation in row {
-      if not relation.allows(stencil_of[lower], stencil_of[upper]) { return false }
+    for lower, constraint in row {
+      if not constraint.allows(stencil_of[lower], stencil_of[upper]) { return false }
     }
   }
 
