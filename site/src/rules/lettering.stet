@@ -3,18 +3,18 @@ import ../geometry/figure { Figure }
 import ../geometry/path { in_mm }
 import ../geometry/point { Vector, mm }
 import ./findings { Finding }
-import ./pattern { Pattern, border }
+import ./pattern { Opening, Pattern, border }
 
 // Text that's centered on a place. All three numbers are millimeters.
 pub data Label { text: Text, x: F64, y: F64, size: F64 }
 
-// The openings of a stencil are numbered from 1, in the order of its shapes.
+// The caption, the ruler's length, and the number of each opening.
 pub fn labels_for(sheet: Pattern, title: Str, stencil_count: Int) -> List<Label> {
   var labels: List<Label> = [caption(sheet, title, stencil_count), ruler_label(sheet)]
-  for i, shape in sheet.shapes {
+  for Opening { number, shape } in sheet.openings() {
     (place, room) = roomiest_place(shape.figure)
     size = in_mm(room).clamp(3.5, 10.0)
-    labels.push(Label { text: "{i + 1}", x: in_mm(place.x), y: in_mm(place.y), size })
+    labels.push(Label { text: "{number}", x: in_mm(place.x), y: in_mm(place.y), size })
   }
 
   labels

@@ -8,6 +8,8 @@ import ./separation { constraints_of, is_safe, separate }
 import ./shape { Shape }
 import ./side_by_side { are_side_by_side, may_swap }
 
+part proofs/offer
+
 // Two shapes of different inks that would change places, by their layers in the old stack.
 pub data Swap { lower: Int, upper: Int, meeting: Meeting }
 
@@ -38,36 +40,6 @@ pub spec fn swaps_only_what_may(before: Drawing, after: Drawing) -> Bool {
       }
     }
   }
-}
-
-// A shape that keeps its place stays over and under the same shapes, of those that it touches.
-pub proof fn keeps_places(offer: Offer) {
-  claim every j, upper in offer.before.shapes {
-    every i, lower in offer.before.shapes {
-      if i < j
-          and lower.figure.overlaps(upper.figure)
-          and (lower.keeps_place or upper.keeps_place) {
-        lies_under(offer.after.shapes, lower, upper)
-      }
-    }
-  }
-}
-
-spec fn shows_at(stack: [Shape], layer: Int, point: Point) -> Bool {
-  0 <= layer < stack.size
-    and stack[layer].figure.covers(point)
-    and every above in layer + 1..stack.size { not stack[above].figure.covers(point) }
-}
-
-// Wherever another shape comes to show, it's side by side with the one that showed there.
-pub proof fn keeps_the_print(offer: Offer, point: Point, was: Int, now: Int) {
-  spec before = offer.before.shapes
-  spec after = offer.after.shapes
-
-  require shows_at(before, was, point) and shows_at(after, now, point)
-
-  claim after[now] == before[was]
-    or are_side_by_side(after[now], before[was], offer.before.limits.seam)
 }
 
 pub fn look_for_saving(drawing: Drawing, count_before: Size) -> Outcome {

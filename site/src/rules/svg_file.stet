@@ -5,9 +5,8 @@ import ../geometry/path
 import ../geometry/point { mm }
 import ./findings { Finding }
 import ./lettering { Label, labels_for, letter_for, ruler_path, warning_for }
-import ./pattern {
-  Pattern, marks_path, paper_path, sheet_box, sheet_height, sheet_path, sheet_width,
-}
+import ./pattern { Pattern, sheet_height, sheet_width }
+import ./pattern_paths { marks_path, paper_path, sheet_box, sheet_path }
 
 const caution = "#d81b7a"
 

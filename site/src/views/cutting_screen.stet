@@ -5,7 +5,8 @@ import extra/data_table
 import extra/zoomable { Zoomable }
 import ../geometry/point { mm }
 import ../rules/findings { findings_on }
-import ../rules/pattern { Pattern, sheet_box, sheet_height, sheet_path, sheet_width }
+import ../rules/pattern { Opening, Pattern, sheet_height, sheet_width }
+import ../rules/pattern_paths { sheet_box, sheet_path }
 import ../rules/svg_file
 import ../state/screens
 import ../state/studio
@@ -84,8 +85,8 @@ view WeakStencils() {
   </section>
 }
 
-data Opening { number: Int, shape: Text, ink: Text, size: Text }
-Opening is fields.Fields
+data Row { number: Int, shape: Text, ink: Text, size: Text }
+Row is fields.Fields
 
 const columns: List<data_table.Column> = [
   data_table.column("number", "No.", width: 64),
@@ -94,17 +95,15 @@ const columns: List<data_table.Column> = [
   data_table.column("size", "Size, mm", sortable: false, width: 96),
 ]
 
-fn openings_of(sheet: Pattern) -> List<Opening> {
-  List.filled_by(sheet.shapes.size, i => {
-    (shape, bounds) = (sheet.shapes[i], sheet.shapes[i].figure.bounds())
-    size = "{mm(bounds.width())} × {mm(bounds.height())}"
-    Opening { number: i + 1, shape: shape.name, ink: shape.ink.name, size }
-  })
+fn row_for(opening: Opening) -> Row {
+  (shape, bounds) = (opening.shape, opening.shape.figure.bounds())
+  size = "{mm(bounds.width())} × {mm(bounds.height())}"
+  Row { number: opening.number, shape: shape.name, ink: shape.ink.name, size }
 }
 
 view Openings(sheet: Pattern) {
-  live openings = openings_of(sheet)
-  live table = data_table.table(@openings, opening => "{opening.number}", columns, is_paged: false)
+  live rows = sheet.openings().map(opening => row_for(opening))
+  live table = data_table.table(@rows, row => "{row.number}", columns, is_paged: false)
 
   <section>
     <h2>{sheet.shapes.size.with_noun("opening", "openings")}</h2>

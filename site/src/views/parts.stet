@@ -6,7 +6,8 @@ import ../geometry/segment { Segment }
 import ../rules/findings { Finding }
 import ../rules/ink { Ink }
 import ../rules/lettering { Label, letter_for }
-import ../rules/pattern { Pattern, marks_path, sheet_box, sheet_path }
+import ../rules/pattern { Pattern }
+import ../rules/pattern_paths { marks_path, sheet_box, sheet_path }
 import ../rules/shape { Shape }
 
 pub view IconButton(label: Str, icon: icons.Drawing, ...button) {

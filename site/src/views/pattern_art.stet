@@ -1,7 +1,8 @@
 import ../geometry/path
 import ../rules/findings { findings_on }
 import ../rules/lettering { labels_for, ruler_path }
-import ../rules/pattern { Pattern, marks_path, paper_path, sheet_path }
+import ../rules/pattern { Pattern }
+import ../rules/pattern_paths { marks_path, paper_path, sheet_path }
 import ../state/studio
 import ./parts { Warning }
 

@@ -2,7 +2,8 @@
 import icons { Icon }
 import ../geometry/path
 import ../geometry/point { mm }
-import ../rules/pattern { Pattern, inks_of, marks_for, marks_path, sheet_box, sheet_path }
+import ../rules/pattern { Pattern, inks_of, marks_for }
+import ../rules/pattern_paths { marks_path, sheet_box, sheet_path }
 import ../rules/printing_order { Turn }
 import ../rules/shape { Shape }
 import ../state/screens
@@ -105,11 +106,11 @@ view Step(
       if not covered.is_empty() {
         <span class="pass">
           <Icon name={icons.ban}/>
-          <span><strong>"Cover"</strong>" {sheet.openings_for(covered)}"</span>
+          <span><strong>"Cover"</strong>" {list_openings(sheet, covered)}"</span>
         </span>
       }
       for i, color in inks_of(brushed) key i {
-        openings = sheet.openings_for(brushed.filter(shape => shape.ink == color))
+        openings = list_openings(sheet, brushed.filter(shape => shape.ink == color))
         <span class="pass">
           <InkDot color={color}/>
           <span><strong>{color.name}</strong>" through {openings}"</span>
@@ -117,6 +118,14 @@ view Step(
       }
     </span>
   </button>
+}
+
+// Lists the openings of some of a stencil's shapes, as in "1 (Sun), 4 (Eye)".
+fn list_openings(sheet: Pattern, wanted: [Shape]) -> Text {
+  sheet.openings()
+    .filter(opening => wanted.any(shape => shape.id == opening.shape.id))
+    .map(opening => "{opening.number}\u{a0}({opening.shape.name})")
+    .join(", ")
 }
 
 // The print as it looks once the current step has been brushed, with its stencil lying on it.
