@@ -28,10 +28,10 @@ import ./views/unreadable_notice { UnreadableNotices }
 claim before Drawing.approve(_, proposal) { approval.ask_artist returned some(proposal) }
 claim never uses Question.approve except [ApprovalDialog]
 
-// There's no way round that. `change`, `alter` and `restack` have claims of their own, and a
+// There's no way round that. `change`, `alter` and `carry_out` have claims of their own, and a
 // drawing that's opened in place of this one is blank, or the sample, or just as it was read from a
 // file.
-claim never uses studio.replace except [studio.change, studio.alter, studio.restack, studio.open]
+claim never uses studio.replace except [studio.change, studio.alter, studio.carry_out, studio.open]
 
 claim before studio.open(next) {
   next.shapes.is_empty()
@@ -42,10 +42,10 @@ claim before studio.open(next) {
 // Whatever saves a drawing, even Undo, has to show `studio.save` an approval for any outline that's
 // different, and that too has to come from the artist.
 claim before studio.save(_, approved) { approved is none or approval.ask_artist returned approved }
-claim never uses studio.save except [studio.replace, studio.retrace]
+claim never uses studio.save except [studio.replace, studio.undo_or_redo]
 
 // An offer is only carried out when it's accepted, and only its own dialog can accept it.
-claim never uses studio.restack except [offering.accept]
+claim never uses studio.carry_out except [offering.accept]
 claim never uses offering.accept except [OfferDialog]
 
 claim never uses Storage.set except [

@@ -17,12 +17,12 @@ pub fn seek(alternatives: List<Proposal>) -> Bool {
 }
 
 // Undoes or redoes a step, and asks first if that would alter an outline.
-pub action retrace(direction: Direction) {
+pub action undo_or_redo(direction: Direction) {
   skip if running
 
-  :needs(proposal) = studio.retrace(direction, none) else return
+  :needs(proposal) = studio.undo_or_redo(direction, none) else return
   approved = await ask_artist([proposal]) else return
-  if studio.retrace(direction, approved) is not :done { say_too_late() }
+  if studio.undo_or_redo(direction, approved) is not :done { say_too_late() }
 }
 
 fn say_too_late() {

@@ -63,15 +63,20 @@ fn for_shape() -> List<Command<Action>> {
 pub fn all() -> List<Command<Action>> { general() + for_tools() + for_line() + for_shape() }
 
 pub fn available() -> List<Command<Action>> {
+  for_work_in_hand().filter(command => not is_left_to_control(command.id))
+}
+
+fn for_work_in_hand() -> List<Command<Action>> {
   if screens.screen != :layout or @has_draft { return general() }
   if @has_line { return general() + for_line() }
   if studio.selected is none { return general() + for_tools() }
+  general() + for_tools() + for_shape()
+}
 
-  // The shortcuts leave a text field its keys, but would take these from a slider or a color well.
-  is_adjusting = document.active_element?.matches("input:is([type=range], [type=color])") == true
-  general()
-    + for_tools()
-    + for_shape().filter(command => not (is_adjusting and command.id is :nudge(..) | :delete))
+// The shortcuts leave a text field its keys, but would take these from a slider or a color well.
+fn is_left_to_control(action: Action) -> Bool {
+  action is :nudge(..) | :delete
+    and document.active_element?.matches("input:is([type=range], [type=color])") == true
 }
 
 pub fn run(action: Action) {
@@ -91,12 +96,12 @@ pub fn run(action: Action) {
 fn undo() {
   if pointing.abandon() { return }
   if @has_draft { return reshaping.undo_step() }
-  if @has_line { tracing.remove_knot() } else { approval.retrace(:back) }
+  if @has_line { tracing.remove_knot() } else { approval.undo_or_redo(:back) }
 }
 
 fn redo() {
   if pointing.abandon() or not @can_redo { return }
-  if @has_draft { reshaping.redo_step() } else { approval.retrace(:forward) }
+  if @has_draft { reshaping.redo_step() } else { approval.undo_or_redo(:forward) }
 }
 
 fn back_out() {

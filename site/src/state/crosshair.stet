@@ -3,9 +3,10 @@ import ../geometry/point { Vector }
 import ./pointing { Spot }
 import ./studio
 
-// An arrow goes 5 mm, and a press may miss by 4. Zooming in makes both finer.
+// An arrow goes 5 mm, and a press is as exact as a pointer's would be if a pixel were 0.5 mm.
+// Zooming in makes both finer.
 const stride = 50.0
-const reach = 40.0
+const pixel_size = 5.0
 
 var moved_to: Vector? = none
 pub var is_in_use = false
@@ -13,7 +14,7 @@ pub var is_in_use = false
 live paper = studio.drawing.paper
 live middle = Vector { x: F64(@paper.width), y: F64(@paper.height) } / 2.0
 pub live place = @paper.nearest(@moved_to else @middle)
-live spot = Spot { place: @place, reach: reach / pointing.placement.scale }
+live spot = Spot { place: @place, pixel_size: pixel_size / pointing.placement.scale }
 
 pub fn take_up() {
   @is_in_use = true

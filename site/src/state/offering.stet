@@ -33,7 +33,7 @@ pub action look() {
 
 pub fn accept() {
   accepted = @offer.take() else return
-  if studio.changes == @changes_then and studio.restack(accepted) { return }
+  if studio.changes == @changes_then and studio.carry_out(accepted) { return }
   toasts.show("The drawing has changed since that offer, so nothing was restacked.", kind: :warning)
 }
 

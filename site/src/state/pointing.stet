@@ -28,8 +28,11 @@ type Gesture =
   | stretching(from: Vector, to: Vector)
   | pulling(held: Draft, grip: Grip, from: Vector, to: Vector, softness: F64)
 
-// Where a press is on the paper, and how far it may miss by.
-pub data Spot { place: Vector, reach: F64 }
+// Where a press is on the paper, and how much of the paper one pixel of the screen spans there.
+pub data Spot { place: Vector, pixel_size: F64 }
+
+// How far the press may miss by, on the paper.
+fn Spot.reach(self) -> F64 { slack * @pixel_size }
 
 var pointers = gestures.Pointers.new()
 var gesture = Gesture.idle
@@ -105,7 +108,7 @@ fn begin(spot: Spot) -> Gesture {
 }
 
 fn pick_up(spot: Spot) -> Gesture {
-  id = studio.drawing.shape_at(spot.place, spot.reach)?.id
+  id = studio.drawing.shape_at(spot.place, spot.reach())?.id
   select_after_typing(id)
   if id is some(held) { :sliding(held, spot.place, spot.place) } else { :panning }
 }
@@ -119,8 +122,8 @@ action select_after_typing(id: Int?) {
 }
 
 fn take_hold(held: Draft, spot: Spot) -> Gesture {
-  grip = grip_at(held.rings, spot.place - held.shift(), spot.reach * 1.5) else return :panning
-  :pulling(held, grip, spot.place, spot.place, spot.reach / slack * pull_softness)
+  grip = grip_at(held.rings, spot.place - held.shift(), spot.reach() * 1.5) else return :panning
+  :pulling(held, grip, spot.place, spot.place, pull_softness * spot.pixel_size)
 }
 
 pub fn move(event: PointerEvent) {
@@ -162,7 +165,7 @@ fn release(spot: Spot, is_click: Bool) {
     :sliding(..) => if dropped is some(Slide { id, across, down }) {
       studio.change(:move(id, across, down))
     }
-    :stroking(places) => tracing.finish_stroke(simplified(places, spot.reach / slack * tremor))
+    :stroking(places) => tracing.finish_stroke(simplified(places, tremor * spot.pixel_size))
     :stretching(from, to) => tracing.finish(oval(from, to))
     :pulling(held, grip, from, to, softness) => if to != from {
       reshaping.redraw(held.bent(grip.pulled(to - from, softness), studio.drawing.paper))
@@ -171,7 +174,7 @@ fn release(spot: Spot, is_click: Bool) {
 }
 
 fn click(spot: Spot) {
-  if tracing.tool == :points { tracing.add_knot(spot.on_paper(), spot.reach) }
+  if tracing.tool == :points { tracing.add_knot(spot.on_paper(), spot.reach()) }
   if tracing.tool == :wand { tracing.trace_patch(spot.on_paper()) }
 }
 
@@ -202,10 +205,10 @@ fn viewport_of(event: PointerEvent) -> Viewport {
 fn spot_of(event: PointerEvent) -> Spot {
   viewport = viewport_of(event)
   place = viewport.place_under(@placement, event.x, event.y)
-  Spot {
-    place,
-    reach: place.distance_to(viewport.place_under(@placement, event.x + slack, event.y)),
-  }
+
+  // This is measured over the whole slack, so that the reach ends just where that pixel is.
+  farthest = viewport.place_under(@placement, event.x + slack, event.y)
+  Spot { place, pixel_size: place.distance_to(farthest) / slack }
 }
 
 fn Spot.on_paper(self) -> Vector { studio.drawing.paper.nearest(@place) }

@@ -16,10 +16,10 @@ pub const storage_key = "drawing"
 
 const copy_offset = 100
 
-// `opening` goes up when another drawing is opened, whose shapes have nothing to do with these.
-data Version { drawing: Drawing, opening: Int }
+// The number goes up when another drawing is opened, whose shapes have nothing to do with these.
+data Version { drawing: Drawing, drawing_number: Int }
 
-var opening = 0
+var drawing_number = 0
 var history = undo.History<Version>.new(max_steps: 200)
 
 // This goes up whenever the drawing changes, in any tab, even if it's only put back as it was.
@@ -56,36 +56,38 @@ pub fn stencil_of(id: Int) -> Int {
 
 pub fn change(take wanted: Change) {
   claim before replace(next, _) {
-    next.opening == old @opening
+    next.drawing_number == old @drawing_number
       and spares_outlines((old @drawing).shapes, next.drawing.shapes, wanted)
   }
 
   var changed = copy @drawing
   changed.apply(wanted)
-  replace(Version { drawing: changed, opening: @opening }, none)
+  replace(Version { drawing: changed, drawing_number: @drawing_number }, none)
 }
 
 // Returns false, and changes nothing, unless the shape is still just as the artist was shown it.
 pub fn alter(approved: Proposal) -> Bool {
   claim before replace(next, _) {
-    next.opening == old @opening
+    next.drawing_number == old @drawing_number
       and alters_only((old @drawing).shapes, next.drawing.shapes, approved)
   }
 
   var changed = copy @drawing
   if not changed.approve(approved) { return false }
-  replace(Version { drawing: changed, opening: @opening }, copy approved)
+  replace(Version { drawing: changed, drawing_number: @drawing_number }, copy approved)
   true
 }
 
 // Returns false, and changes nothing, unless the drawing is the one that the offer was made for.
-pub fn restack(offer: Offer) -> Bool {
+pub fn carry_out(offer: Offer) -> Bool {
   claim before replace(next, _) {
-    next.opening == old @opening and offer.before == old @drawing and next.drawing == offer.after
+    next.drawing_number == old @drawing_number
+      and offer.before == old @drawing
+      and next.drawing == offer.after
   }
 
   if offer.before != @drawing { return false }
-  replace(Version { drawing: offer.after, opening: @opening }, none)
+  replace(Version { drawing: offer.after, drawing_number: @drawing_number }, none)
   true
 }
 
@@ -93,7 +95,7 @@ pub fn restack(offer: Offer) -> Bool {
 pub fn open(next: Drawing) {
   claim before replace(version, _) { version.drawing == next }
 
-  replace(Version { drawing: next, opening: current().opening + 1 }, none)
+  replace(Version { drawing: next, drawing_number: current().drawing_number + 1 }, none)
 }
 
 // Puts a new shape on top of the stack, and selects it.
@@ -108,7 +110,9 @@ pub fn duplicate(shape: Shape) {
   add(Shape { ..shape, name, figure: shape.figure.slid(across, down) })
 }
 
-fn current() -> Version { Version { drawing: @drawing, opening: @opening } }
+fn current() -> Version {
+  Version { drawing: @drawing, drawing_number: @drawing_number }
+}
 
 // Makes a step that Undo can take back, unless nothing is different.
 fn replace(take next: Version, approved: Proposal?) {
@@ -121,15 +125,15 @@ fn replace(take next: Version, approved: Proposal?) {
 }
 
 pub type Direction = back | forward
-pub type Retraced = done | no_step | needs(Proposal)
+pub type UndoOutcome = done | no_step | needs(Proposal)
 
 // Undoes or redoes a step, unless it would alter an outline in a way that isn't `approved`.
-pub fn retrace(direction: Direction, approved: Proposal?) -> Retraced {
+pub fn undo_or_redo(direction: Direction, approved: Proposal?) -> UndoOutcome {
   var next = current()
   if not step(direction, edit next) { return :no_step }
 
   now = current()
-  if next.opening == now.opening
+  if next.drawing_number == now.drawing_number
       and unapproved_change(now.drawing.shapes, next.drawing.shapes, approved) is some(needed) {
     _ = step(if direction == :back { :forward } else { :back }, edit next)
     return :needs(needed)
@@ -144,14 +148,15 @@ fn step(direction: Direction, edit version: Version) -> Bool {
 }
 
 spec fn may_save(now: Version, next: Version, approved: Proposal?) -> Bool {
-  next.opening != now.opening or alters_at_most(now.drawing.shapes, next.drawing.shapes, approved)
+  next.drawing_number != now.drawing_number
+    or alters_at_most(now.drawing.shapes, next.drawing.shapes, approved)
 }
 
 // This is the only way to save a drawing.
 fn save(take next: Version, approved: Proposal?) {
   proved require may_save(current(), next, approved)
 
-  @opening = next.opening
+  @drawing_number = next.drawing_number
   @changes += 1
   @saved.set(next.drawing)
 }
