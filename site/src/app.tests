@@ -1,6 +1,6 @@
 import test_tabs { css, open_tab }
 import ./geometry/point { Vector }
-import ./helpers { block }
+import ./helpers { block_mm }
 import ./rules/ink { Ink }
 import ./steps { enter, open_with }
 
@@ -21,7 +21,7 @@ test "when the search runs out of its budget, the page doesn't promise that ther
     place = (
       Vector { x: 1000.0, y: 1000.0 } + Vector { x: 350.0 }.turned(360.0 * F64(i) / 29.0)
     ).nearest_point()
-    ("Dot", Ink { ..ink.red, name: "Red {i}" }, block(0, 0, 1, 1).slid(place.x, place.y))
+    ("Dot", Ink { ..ink.red, name: "Red {i}" }, block_mm(0, 0, 1, 1).slid(place.x, place.y))
   }))
 
   expect tab.texts(css(".stencil-row hgroup")) == ["4 stencils The fewest for this stack."]

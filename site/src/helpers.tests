@@ -1,4 +1,5 @@
-// Builds figures for tests, from measurements in millimeters.
+// Builds figures, drawings and pictures for tests. Measurements are in millimeters, unless a name
+// says tenths.
 import random
 import ./geometry/curves { Knot, curve_through }
 import ./geometry/figure { Figure }
@@ -12,31 +13,31 @@ pub fn at(x: Int, y: Int) -> Point { Point { x: x * per_mm, y: y * per_mm } }
 
 pub fn line(corners: [(Int, Int)]) -> Ring { corners.map(((x, y)) => at(x, y)) }
 
-pub fn square(x: Int, y: Int, width: Int, height: Int) -> Ring {
+// A rectangle is given by its top left corner and its size.
+pub fn rectangle_mm(x: Int, y: Int, width: Int, height: Int) -> Ring {
   line([(x, y), (x + width, y), (x + width, y + height), (x, y + height)])
 }
 
 pub fn figure_of(rings: [Ring]) -> Figure { Figure.of(rings) else panic("the lines cross") }
 
-pub fn block(x: Int, y: Int, width: Int, height: Int) -> Figure {
-  figure_of([square(x, y, width, height)])
+pub fn block_mm(x: Int, y: Int, width: Int, height: Int) -> Figure {
+  figure_of([rectangle_mm(x, y, width, height)])
+}
+
+pub fn block_tenths(x: Int, y: Int, width: Int, height: Int) -> Figure {
+  corners = [(x, y), (x + width, y), (x + width, y + height), (x, y + height)]
+  figure_of([corners.map(corner => Point { x: corner.0, y: corner.1 })])
 }
 
 // A square of 60 mm, with a center of 20 mm in the middle of it.
 pub fn frame(x: Int, y: Int) -> Figure {
-  figure_of([square(x, y, 60, 60), square(x + 20, y + 20, 20, 20)])
+  figure_of([rectangle_mm(x, y, 60, 60), rectangle_mm(x + 20, y + 20, 20, 20)])
 }
 
 // A square of 60 mm, into whose top a tongue of sheet reaches.
 pub fn slotted(width: Int, depth: Int) -> Figure {
   tongue = line([(30, 10), (30, 10 + depth), (30 + width, 10 + depth), (30 + width, 10)])
   figure_of([line([(10, 10)]) + tongue + line([(70, 10), (70, 70), (10, 70)])])
-}
-
-// An upright rectangle, from its top left corner to its bottom right, in tenths of a millimeter.
-pub fn box(left: Int, top: Int, right: Int, bottom: Int) -> Figure {
-  corners = [(left, top), (right, top), (right, bottom), (left, bottom)]
-  figure_of([corners.map(((x, y)) => Point { x, y })])
 }
 
 pub fn drawing_with(shapes: [(Str, Ink, Figure)]) -> Drawing {
@@ -46,11 +47,11 @@ pub fn drawing_with(shapes: [(Str, Ink, Figure)]) -> Drawing {
   drawing
 }
 
-// Ten stripes, red and blue by turns, which begin 20 mm apart. `width` is in tenths.
-pub fn stripes(width: Int) -> Drawing {
+// Ten stripes, red and blue by turns, which begin 20 mm apart.
+pub fn stripes(width_tenths: Int) -> Drawing {
   var drawing = Drawing()
   for i in 0..10 {
-    figure = box(1000 + 200 * i, 1000, 1000 + 200 * i + width, 2000)
+    figure = block_tenths(1000 + 200 * i, 1000, width_tenths, 1000)
     drawing.apply(:add(Shape("Stripe {i + 1}", if i % 2 == 0 { red } else { blue }, figure)))
   }
 
@@ -60,8 +61,8 @@ pub fn stripes(width: Int) -> Drawing {
 // A thin black line near the right edge of a sea, which overlaps some ice.
 pub fn shore(stroke: Figure) -> Drawing {
   drawing_with([
-    ("Ice", ice, block(50, 100, 70, 50)),
-    ("Sea", blue, block(100, 100, 150, 100)),
+    ("Ice", ice, block_mm(50, 100, 70, 50)),
+    ("Sea", blue, block_mm(100, 100, 150, 100)),
     ("Line", black, stroke),
   ])
 }
@@ -69,11 +70,11 @@ pub fn shore(stroke: Figure) -> Drawing {
 // Sun and Moon lie on Sea, and need a second stencil. Nothing lies on Cloud or Mist.
 pub fn bay() -> Drawing {
   drawing_with([
-    ("Sea", blue, block(50, 150, 200, 100)),
-    ("Cloud", ice, block(100, 90, 40, 20)),
-    ("Mist", ice, block(180, 90, 40, 20)),
-    ("Sun", ochre, block(100, 120, 40, 50)),
-    ("Moon", ochre, block(180, 120, 40, 50)),
+    ("Sea", blue, block_mm(50, 150, 200, 100)),
+    ("Cloud", ice, block_mm(100, 90, 40, 20)),
+    ("Mist", ice, block_mm(180, 90, 40, 20)),
+    ("Sun", ochre, block_mm(100, 120, 40, 50)),
+    ("Moon", ochre, block_mm(180, 120, 40, 50)),
   ])
 }
 
@@ -90,7 +91,7 @@ pub fn with_second_coats(drawing: Drawing, names: [Str]) -> Drawing {
 pub fn checkerboard() -> Drawing {
   drawing_with(List.filled_by(300, i => {
     (x, y) = (i % 20, i / 20)
-    ("Square", if (x + y) % 2 == 0 { red } else { blue }, block(20 * x, 20 * y, 20, 20))
+    ("Square", if (x + y) % 2 == 0 { red } else { blue }, block_mm(20 * x, 20 * y, 20, 20))
   }))
 }
 

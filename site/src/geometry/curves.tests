@@ -1,23 +1,23 @@
 import random
-import ../helpers { at, line, square }
+import ../helpers { at, line, rectangle_mm }
 import ./bounds { Bounds }
 import ./figure { Figure }
 import ./point { Point }
 import ./ring { encloses }
 
 test "corners are joined by straight lines" {
-  knots = square(10, 10, 30, 20).map(point => Knot { place: point.vector(), is_corner: true })
-  expect curve_through(knots) == square(10, 10, 30, 20)
+  knots = rectangle_mm(10, 10, 30, 20).map(point => Knot { place: point.vector(), is_corner: true })
+  expect curve_through(knots) == rectangle_mm(10, 10, 30, 20)
 }
 
 test "a curve through a square's corners is nearly its circle" {
-  curve = curve_through(square(20, 20, 60, 60).map(point => Knot { place: point.vector() }))
+  curve = curve_through(rectangle_mm(20, 20, 60, 60).map(point => Knot { place: point.vector() }))
   expect curve.all(point => point.vector().distance_to(at(50, 50).vector()).is_near(424.0, 15.0))
 }
 
 test "an oval fills its box, whichever corner it starts from" {
   drawn = oval(at(90, 50).vector(), at(10, 10).vector())
-  expect Bounds.around(drawn) == Bounds.around(square(10, 10, 80, 40))
+  expect Bounds.around(drawn) == Bounds.around(rectangle_mm(10, 10, 80, 40))
   expect (F64(twice_area(drawn).abs()) / 200.0).is_near(pi * 40.0 * 20.0, 15.0)
 }
 
@@ -69,7 +69,7 @@ test "a row of loops gives its largest or is refused, wherever the line starts" 
 
 test "a line that's kept has nearly all that it went round, and little else" (seed: u64) {
   var rng = random.new(seed)
-  var stroke = square(20, 20, 60, 60)
+  var stroke = rectangle_mm(20, 20, 60, 60)
   for _ in 0..1 + rng.below(8) {
     i = rng.below(stroke.size)
     stray = Vector { x: 300.0 * rng.float() }.turned(360.0 * rng.float())

@@ -1,5 +1,5 @@
 import random
-import ../helpers { at, block, figure_of, frame, line, scrawl, square, tangle }
+import ../helpers { at, block_mm, figure_of, frame, line, rectangle_mm, scrawl, tangle }
 
 test "lines that cross, touch, fold back or go round nothing aren't a figure" {
   expect Figure.of([]) is none
@@ -7,9 +7,9 @@ test "lines that cross, touch, fold back or go round nothing aren't a figure" {
   expect Figure.of([line([(0, 0), (5, 5), (10, 10)])]) is none
   expect Figure.of([line([(0, 0), (20, 10), (20, 0), (0, 30)])]) is none
   expect Figure.of([line([(0, 0), (20, 0), (10, 0), (10, 10)])]) is none
-  expect Figure.of([square(0, 0, 10, 10), square(10, 10, 10, 10)]) is none
-  expect Figure.of([square(0, 0, 10, 10), square(0, 0, 10, 10)]) is none
-  expect Figure.of([square(0, 0, 10, 10), square(5, 5, 10, 10)]) is none
+  expect Figure.of([rectangle_mm(0, 0, 10, 10), rectangle_mm(10, 10, 10, 10)]) is none
+  expect Figure.of([rectangle_mm(0, 0, 10, 10), rectangle_mm(0, 0, 10, 10)]) is none
+  expect Figure.of([rectangle_mm(0, 0, 10, 10), rectangle_mm(5, 5, 10, 10)]) is none
 }
 
 fn turn(a: Point, b: Point, c: Point) -> Int {
@@ -46,23 +46,26 @@ test "lines make a figure just when trying every pair of edges finds none that m
 }
 
 test "a ring inside another is a center, whichever way they were drawn" {
-  figure = figure_of([square(20, 20, 20, 20), square(0, 0, 60, 60).reversed()])
-  expect figure.centers().map(center => Bounds.around(center)) == [block(20, 20, 20, 20).bounds()]
+  figure = figure_of([rectangle_mm(20, 20, 20, 20), rectangle_mm(0, 0, 60, 60).reversed()])
+  expect figure.centers().map(center => Bounds.around(center))
+    == [block_mm(20, 20, 20, 20).bounds()]
   expect figure.covers(at(10, 30))
     and not figure.covers(at(30, 30))
     and not figure.covers(at(70, 20))
 }
 
 test "a figure overlaps one that it hides, but not one in its center" {
-  expect block(0, 0, 60, 60).overlaps(block(25, 25, 10, 10))
-  expect block(25, 25, 10, 10).overlaps(block(0, 0, 60, 60))
-  expect not frame(0, 0).overlaps(block(25, 25, 10, 10))
-  expect frame(0, 0).gap_to(block(23, 25, 10, 10), 100)?.length() == 30.0
+  expect block_mm(0, 0, 60, 60).overlaps(block_mm(25, 25, 10, 10))
+  expect block_mm(25, 25, 10, 10).overlaps(block_mm(0, 0, 60, 60))
+  expect not frame(0, 0).overlaps(block_mm(25, 25, 10, 10))
+  expect frame(0, 0).gap_to(block_mm(23, 25, 10, 10), 100)?.length() == 30.0
 }
 
 test "a figure overlaps one that hides any of its pieces" {
-  pieces = figure_of([square(0, 0, 10, 10), square(30, 10, 10, 10), square(60, 20, 10, 10)])
-  for cover in [block(25, 5, 20, 20), block(55, 15, 20, 20)] {
+  pieces = figure_of([
+    rectangle_mm(0, 0, 10, 10), rectangle_mm(30, 10, 10, 10), rectangle_mm(60, 20, 10, 10),
+  ])
+  for cover in [block_mm(25, 5, 20, 20), block_mm(55, 15, 20, 20)] {
     expect cover.overlaps(pieces) and pieces.overlaps(cover)
   }
 }
@@ -105,12 +108,13 @@ test "each bare band that has ink all round it is a center" {
 }
 
 test "a center can only be traced within the ink" {
-  expect block(0, 0, 60, 60).with_center(block(20, 20, 20, 20)) == frame(0, 0)
+  expect block_mm(0, 0, 60, 60).with_center(block_mm(20, 20, 20, 20)) == frame(0, 0)
   for (x, y, size) in [(25, 25, 5), (70, 10, 5), (10, 10, 40), (55, 10, 10)] {
-    expect frame(0, 0).with_center(block(x, y, size, size)) is none
+    expect frame(0, 0).with_center(block_mm(x, y, size, size)) is none
   }
 
-  expect block(0, 0, 60, 60).with_center(figure_of([square(5, 5, 9, 9), square(70, 5, 9, 9)]))
+  expect block_mm(0, 0, 60, 60)
+      .with_center(figure_of([rectangle_mm(5, 5, 9, 9), rectangle_mm(70, 5, 9, 9)]))
     is none
 }
 
@@ -121,8 +125,8 @@ test "rectangles overlap and keep their distance as arithmetic says" (
   places: [Place; 4],
   sides: [Side; 4],
 ) {
-  a = block(places[0], places[1], sides[0], sides[1])
-  b = block(places[2], places[3], sides[2], sides[3])
+  a = block_mm(places[0], places[1], sides[0], sides[1])
+  b = block_mm(places[2], places[3], sides[2], sides[3])
   across = max(0, max(places[2] - places[0] - sides[0], places[0] - places[2] - sides[2]))
   down = max(0, max(places[3] - places[1] - sides[1], places[1] - places[3] - sides[3]))
   expect a.overlaps(b) == (across == 0 and down == 0)

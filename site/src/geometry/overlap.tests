@@ -1,11 +1,12 @@
 import random
-import ../helpers { block, figure_of, frame, line, scrawl, square }
+import ../helpers { block_mm, figure_of, frame, line, rectangle_mm, scrawl }
 import ./edge { Edge }
 import ./point { Point, Vector }
 import ./ring { edges_of }
 
-// The corners are in tenths of a millimeter.
-fn fine(corners: [(Int, Int)]) -> Figure { figure_of([corners.map(((x, y)) => Point { x, y })]) }
+fn polygon_tenths(corners: [(Int, Int)]) -> Figure {
+  figure_of([corners.map(((x, y)) => Point { x, y })])
+}
 
 // The least seam that holds all that two figures share.
 fn seam_needed(a: Figure, b: Figure) -> Int {
@@ -26,36 +27,37 @@ fn share_under_half(a: Figure, b: Figure) -> Bool { meeting_of(a, b).is_under_ha
 
 test "exactly the seam counts as within it, even on a slant" {
   for overlap in [0, 1, 10, 11, 50] {
-    expect seam_needed(block(0, 0, 20, 90), block(20, 0, 20, 90).slid(-overlap, 0)) == overlap
+    expect seam_needed(block_mm(0, 0, 20, 90), block_mm(20, 0, 20, 90).slid(-overlap, 0)) == overlap
   }
 
   // A step of (4, 3) is half a millimeter, and square to the edge that these two share.
-  slab = fine([(9000, 1000), (9400, 1300), (3400, 9300), (3000, 9000)])
+  slab = polygon_tenths([(9000, 1000), (9400, 1300), (3400, 9300), (3000, 9000)])
   for steps in 0..=10 {
     expect seam_needed(slab, slab.slid(400 - 4 * steps, 300 - 3 * steps)) == 5 * steps
   }
 }
 
 test "a line is within the seam of its own outline, but has to be within the other's too" {
-  expect seam_needed(block(0, 0, 50, 50), block(47, 20, 30, 1)) == 30
-  expect seam_needed(block(0, 20, 50, 2), block(20, 0, 2, 50)) == 10
-  expect seam_needed(frame(0, 0), block(19, 19, 22, 22)) == 15
+  expect seam_needed(block_mm(0, 0, 50, 50), block_mm(47, 20, 30, 1)) == 30
+  expect seam_needed(block_mm(0, 20, 50, 2), block_mm(20, 0, 2, 50)) == 10
+  expect seam_needed(frame(0, 0), block_mm(19, 19, 22, 22)) == 15
 }
 
 test "a piece that's wholly inside the other figure counts, however far from its outline" {
-  pieces = figure_of([square(100, 0, 50, 50), square(40, 40, 1, 1)])
-  expect seam_needed(block(0, 0, 100, 100), pieces) == 410
+  pieces = figure_of([rectangle_mm(100, 0, 50, 50), rectangle_mm(40, 40, 1, 1)])
+  expect seam_needed(block_mm(0, 0, 100, 100), pieces) == 410
 }
 
 test "a sliver counts, though no point of the grid is in it" {
-  expect seam_needed(block(10, 0, 50, 50), fine([(0, 100), (700, 100), (700, 101)])) == 101
+  expect seam_needed(block_mm(10, 0, 50, 50), polygon_tenths([(0, 100), (700, 100), (700, 101)]))
+    == 101
 }
 
 test "the middle of an overlap counts, though all of its edge is within the seam" {
-  both = square(0, 0, 4, 4)
+  both = rectangle_mm(0, 0, 4, 4)
   expect seam_needed(
-    figure_of([both, square(10, 0, 50, 50)]),
-    figure_of([both, square(0, 60, 50, 50)]),
+    figure_of([both, rectangle_mm(10, 0, 50, 50)]),
+    figure_of([both, rectangle_mm(0, 60, 50, 50)]),
   ) == 20
 
   // The middle of this cross is 14.1 tenths from four corners, and farther from all else.
@@ -69,14 +71,16 @@ test "the middle of an overlap counts, though all of its edge is within the seam
 }
 
 test "exactly half isn't under half, and a center isn't part of a figure" {
-  sea = block(0, 0, 50, 50)
-  expect not share_under_half(sea, block(40, 0, 20, 20))
-  expect share_under_half(sea, block(40, 0, 20, 20).slid(1, 0))
-  expect not share_under_half(frame(0, 0), block(30, 0, 90, 90))
-  expect shared_area(frame(0, 0), block(30, 0, 90, 90)) == 160_000.0
+  sea = block_mm(0, 0, 50, 50)
+  expect not share_under_half(sea, block_mm(40, 0, 20, 20))
+  expect share_under_half(sea, block_mm(40, 0, 20, 20).slid(1, 0))
+  expect not share_under_half(frame(0, 0), block_mm(30, 0, 90, 90))
+  expect shared_area(frame(0, 0), block_mm(30, 0, 90, 90)) == 160_000.0
 
-  diamond = fine([(11_000, 10_993), (11_701, 11_400), (11_000, 11_807), (10_299, 11_400)])
-  expect not share_under_half(diamond, fine([(9000, 10_200), (12_000, 12_000), (9000, 12_000)]))
+  diamond = polygon_tenths([(11_000, 10_993), (11_701, 11_400), (11_000, 11_807), (10_299, 11_400)])
+  expect not share_under_half(diamond, polygon_tenths([
+    (9000, 10_200), (12_000, 12_000), (9000, 12_000),
+  ]))
 }
 
 // The rest tries places all over two small figures, and along their outlines, with a plain ruler.

@@ -1,7 +1,7 @@
-import ../helpers { at, line, square }
+import ../helpers { at, line, rectangle_mm }
 
 test "pulling an edge makes a corner there, and leaves distant corners alone" {
-  rings = [square(10, 10, 40, 40)]
+  rings = [rectangle_mm(10, 10, 40, 40)]
   expect grip_at(rings, at(30, 20).vector(), 50.0) is none
   grip = grip_at(rings, at(30, 11).vector(), 50.0) else panic("it's within reach")
   expect grip.pulled(Vector { y: -50.0 }, 100.0)

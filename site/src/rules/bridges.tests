@@ -1,5 +1,5 @@
 import ../geometry/point { Point }
-import ../helpers { at, block, figure_of, frame, line, square }
+import ../helpers { at, block_mm, figure_of, frame, line, rectangle_mm }
 import ./weak_spots { weaknesses }
 
 fn first_bridged(figure: Figure, strip: Strip = 30) -> Figure? {
@@ -25,25 +25,27 @@ test "a square center can be bridged from side to side, or from top to bottom" {
 }
 
 test "a center near one edge gets one short bridge, and no long one" {
-  figure = figure_of([square(0, 0, 200, 200), square(5, 90, 20, 20)])
+  figure = figure_of([rectangle_mm(0, 0, 200, 200), rectangle_mm(5, 90, 20, 20)])
   expect square_mm(first_bridged(figure) else panic("there's room")) == square_mm(figure) - 17
 }
 
 test "a center that's narrower than a bridge can only be filled in" {
-  figure = figure_of([square(0, 0, 60, 60), square(20, 20, 2, 2)])
+  figure = figure_of([rectangle_mm(0, 0, 60, 60), rectangle_mm(20, 20, 2, 2)])
   expect first_bridged(figure) is none
-  expect filled(figure, figure.centers()[0]) == block(0, 0, 60, 60)
+  expect filled(figure, figure.centers()[0]) == block_mm(0, 0, 60, 60)
 }
 
 test "a bridge that would cover a whole center doesn't turn it into an opening" {
-  figure = figure_of([square(40, 40, 158, 158), line([(72, 104), (112, 83), (71, 98)])])
+  figure = figure_of([rectangle_mm(40, 40, 158, 158), line([(72, 104), (112, 83), (71, 98)])])
   ways = ways_to_bridge(figure, figure.centers()[0], 69)
   expect not ways.is_empty() and ways.all(way => not way.covers(at(80, 97)))
 }
 
 test "filling in a center takes the openings inside it too" {
-  figure = figure_of([square(0, 0, 60, 60), square(10, 10, 40, 40), square(20, 20, 9, 9)])
-  expect filled(figure, figure.centers()[0]) == block(0, 0, 60, 60)
+  figure = figure_of([
+    rectangle_mm(0, 0, 60, 60), rectangle_mm(10, 10, 40, 40), rectangle_mm(20, 20, 9, 9),
+  ])
+  expect filled(figure, figure.centers()[0]) == block_mm(0, 0, 60, 60)
 }
 
 type Reach = Int where 0 <= it <= 100

@@ -1,10 +1,10 @@
 import random
-import ../helpers { block, frame }
+import ../helpers { block_mm, frame }
 
 fn two_blocks() -> Drawing {
   var drawing = Drawing()
-  drawing.apply(:add(Shape("Low", ink.red, block(10, 10, 60, 60))))
-  drawing.apply(:add(Shape("High", ink.blue, block(100, 10, 20, 20))))
+  drawing.apply(:add(Shape("Low", ink.red, block_mm(10, 10, 60, 60))))
+  drawing.apply(:add(Shape("High", ink.blue, block_mm(100, 10, 20, 20))))
   drawing
 }
 
@@ -13,9 +13,9 @@ fn names(drawing: Drawing) -> List<Text> { drawing.shapes.map(shape => shape.nam
 test "a move stops at the edge of the paper" {
   var drawing = two_blocks()
   drawing.apply(:move(1, 50, -5000))
-  expect drawing.shapes[0].figure == block(15, 0, 60, 60)
+  expect drawing.shapes[0].figure == block_mm(15, 0, 60, 60)
   drawing.apply(:move(1, Int.max_value(), Int.max_value()))
-  expect drawing.shapes[0].figure == block(360, 240, 60, 60)
+  expect drawing.shapes[0].figure == block_mm(360, 240, 60, 60)
 }
 
 test "paper that would leave a shape off it is refused, and so is a shape that's off the paper" {
@@ -24,7 +24,7 @@ test "paper that would leave a shape off it is refused, and so is a shape that's
   expect drawing.paper == Paper {}
   drawing.apply(:set_paper(Paper { width: 1200, height: 700 }))
   expect drawing.paper == Paper { width: 1200, height: 700 }
-  drawing.apply(:add(Shape("Off", ink.red, block(110, 0, 11, 10))))
+  drawing.apply(:add(Shape("Off", ink.red, block_mm(110, 0, 11, 10))))
   expect names(drawing) == ["Low", "High"]
 }
 
@@ -51,10 +51,10 @@ test "a proposal counts once, and not after its shape has moved" {
 
 test "an outline that's taken back follows the shape to where it has been moved" {
   var drawing = two_blocks()
-  expect drawing.approve(drawing.shapes[0].propose(:reshaped, block(20, 20, 30, 30)))
+  expect drawing.approve(drawing.shapes[0].propose(:reshaped, block_mm(20, 20, 30, 30)))
   drawing.apply(:move(1, 1000, 500))
   earlier = drawing.shapes[0].earlier_figure(drawing.paper) else panic("it was reshaped")
-  expect earlier == block(110, 60, 60, 60)
+  expect earlier == block_mm(110, 60, 60, 60)
   expect drawing.approve(drawing.shapes[0].propose(:taken_back, earlier))
   expect drawing.shapes[0].earlier_figure(drawing.paper) is none
 }
@@ -80,7 +80,7 @@ data Card {
 
 const card_height = 30
 
-fn Card.figure(self) -> Figure { block(@x, @y, @width, card_height) }
+fn Card.figure(self) -> Figure { block_mm(@x, @y, @width, card_height) }
 
 test "each change does what was asked to its own shape, and nothing to the others" (seed: u64) {
   var rng = random.new(seed), drawing = Drawing(), cards = List<Card>(), next_id = 1

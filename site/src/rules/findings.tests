@@ -1,5 +1,5 @@
 import ../geometry/point { Point }
-import ../helpers { square, tangle }
+import ../helpers { rectangle_mm, tangle }
 import ./drawing { Limits, Strip }
 import ./ink { red }
 import ./shape { Shape }
@@ -29,7 +29,7 @@ test "a repair mends its own weak spot, and only filling in adds ink" (
 ) {
   // A frame round the lines turns them into centers.
   lines = tangle(seed, strip)
-  frame = square(40, 40, 2 * strip + 20, 2 * strip + 20)
+  frame = rectangle_mm(40, 40, 2 * strip + 20, 2 * strip + 20)
   figure = if is_framed { Figure.of(lines.rings + [frame]) else lines } else { lines }
 
   var drawing = Drawing()

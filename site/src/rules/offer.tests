@@ -1,5 +1,5 @@
 import random
-import ../helpers { block, box, checkerboard, drawing_with, shore, stripes }
+import ../helpers { block_mm, block_tenths, checkerboard, drawing_with, shore, stripes }
 import ./drawing { Limits }
 import ./ink { Ink, black, blue, red }
 
@@ -44,7 +44,7 @@ test "a stripe that keeps its place stays between its neighbors" {
 
 test "shapes of one ink swap however far they overlap, and aren't listed" {
   var drawing =
-    drawing_with(List.filled_by(12, i => ("Square", red, block(50 + 20 * i, 100, 30, 30))))
+    drawing_with(List.filled_by(12, i => ("Square", red, block_mm(50 + 20 * i, 100, 30, 30))))
   drawing.limits.seam = 0
   expect counts(drawing) == (12, 2) and offer_for(drawing).swaps.is_empty()
   drawing.limits.strip = 100
@@ -52,10 +52,10 @@ test "shapes of one ink swap however far they overlap, and aren't listed" {
 }
 
 test "a thin line may go under its neighbor's edge, unless that buries half of it or its end" {
-  beside = shore(box(2498, 1000, 2506, 2000))
+  beside = shore(block_tenths(2498, 1000, 8, 1000))
   expect counts(beside) == (3, 2) and swapped(offer_for(beside)) == [(1, 2)]
-  expect has_no_saving(shore(box(2496, 1000, 2504, 2000)))
-  expect has_no_saving(shore(box(2400, 1500, 3000, 1508)))
+  expect has_no_saving(shore(block_tenths(2496, 1000, 8, 1000)))
+  expect has_no_saving(shore(block_tenths(2400, 1500, 600, 8)))
 }
 
 test "a checkerboard takes four stencils" { expect counts(checkerboard()) == (48, 4) }
@@ -64,7 +64,7 @@ fn wall_in_no_order(seed: Int) -> Drawing {
   var rng = random.new(seed)
   var bricks = List.filled_by(300, i => {
     (x, y) = (i % 20, i / 20)
-    ("Brick", [red, blue, black][rng.below(3)], block(20 * x + 10 * (y % 2), 20 * y, 20, 20))
+    ("Brick", [red, blue, black][rng.below(3)], block_mm(20 * x + 10 * (y % 2), 20 * y, 20, 20))
   })
 
   rng.shuffle(edit bricks)
@@ -174,7 +174,7 @@ fn drawing_of(cards: [Card], limits: Limits) -> Drawing {
   var drawing = Drawing()
   drawing.limits = limits
   for card in cards {
-    figure = box(card.left, card.top, card.right, card.bottom)
+    figure = block_tenths(card.left, card.top, card.right - card.left, card.bottom - card.top)
     var shape = Shape("Card", card.ink, figure)
     (shape.keeps_place, shape.has_second_coat) = (card.keeps_place, card.has_second_coat)
     drawing.apply(:add(shape))

@@ -1,5 +1,5 @@
 import random
-import ../helpers { bay, block, drawing_with, frame, stripes, with_second_coats }
+import ../helpers { bay, block_mm, drawing_with, frame, stripes, with_second_coats }
 import ./ink { blue, ice, red }
 
 // Each step is written as its stencil's number, "again" for a second coat, and its shapes.
@@ -31,10 +31,10 @@ test "a second coat doesn't go between the two coats of a shape that lies on top
 
 test "a second coat waits for every stencil but the one that covers it" {
   drawing = drawing_with([
-    ("Floe", ice, block(10, 10, 100, 40)),
-    ("Sea", blue, block(200, 10, 100, 100)),
-    ("Seal", red, block(210, 20, 40, 40)),
-    ("Spear", blue, block(100, 30, 120, 5)),
+    ("Floe", ice, block_mm(10, 10, 100, 40)),
+    ("Sea", blue, block_mm(200, 10, 100, 100)),
+    ("Seal", red, block_mm(210, 20, 40, 40)),
+    ("Spear", blue, block_mm(100, 30, 120, 5)),
   ])
 
   expect order_of(drawing, ["Floe"]) == ["1: Floe Sea", "2: Seal", "1 again: Floe", "3: Spear"]
@@ -44,7 +44,7 @@ test "a shape that only touches is on top, but one that's close by or in a cente
   expect order_of(stripes(200), ["Stripe 2"])[1..4]
     == ["2: Stripe 2", "2 again: Stripe 2", "3: Stripe 3"]
 
-  ring = drawing_with([("Ring", ice, frame(10, 10)), ("Dot", red, block(31, 31, 18, 18))])
+  ring = drawing_with([("Ring", ice, frame(10, 10)), ("Dot", red, block_mm(31, 31, 18, 18))])
   expect order_of(ring, ["Ring"]) == ["1: Ring", "2: Dot", "1 again: Ring"]
 }
 
@@ -74,7 +74,7 @@ fn deal(seed: Int) -> (List<Card>, Drawing) {
   })
 
   for Card { x, y, width, height, has_second_coat } in cards {
-    (color, figure) = ([red, blue][rng.below(2)], block(x, y, width, height))
+    (color, figure) = ([red, blue][rng.below(2)], block_mm(x, y, width, height))
     drawing.apply(:add(Shape { ..Shape("Card", color, figure), has_second_coat }))
   }
 

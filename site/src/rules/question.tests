@@ -1,11 +1,11 @@
-import ../helpers { block, frame }
+import ../helpers { block_mm, frame }
 
 fn to_width(width: Int) -> Proposal {
   Proposal {
     shape_id: 1,
     alteration: :reshaped,
     before: frame(0, 0),
-    after: block(0, 0, width, 60),
+    after: block_mm(0, 0, width, 60),
   }
 }
 

@@ -1,5 +1,5 @@
 import ../geometry/figure { Figure }
-import ../helpers { block, figure_of, square }
+import ../helpers { block_mm, figure_of, rectangle_mm }
 import ./ink { Ink, blue, red }
 
 fn drawing_of(shapes: [(Ink, Figure)], limits: Limits = Limits {}) -> Drawing {
@@ -11,7 +11,7 @@ fn drawing_of(shapes: [(Ink, Figure)], limits: Limits = Limits {}) -> Drawing {
 }
 
 fn count_for_pair(second: Ink, tenths_apart: Int, limits: Limits = Limits {}) -> Int {
-  shapes = [(red, block(0, 0, 20, 20)), (second, block(20, 0, 20, 20).slid(tenths_apart, 0))]
+  shapes = [(red, block_mm(0, 0, 20, 20)), (second, block_mm(20, 0, 20, 20).slid(tenths_apart, 0))]
   separate(drawing_of(shapes, limits: limits)).stencils.size
 }
 
@@ -29,24 +29,32 @@ test "two inks share a stencil only beyond the brush margin, and beyond the stri
 }
 
 test "an ink is printed twice if another lies between its shapes" {
-  pile = [(red, block(0, 0, 90, 90)), (blue, block(10, 10, 50, 50)), (red, block(20, 20, 10, 10))]
+  pile = [
+    (red, block_mm(0, 0, 90, 90)),
+    (blue, block_mm(10, 10, 50, 50)),
+    (red, block_mm(20, 20, 10, 10)),
+  ]
   expect separate(drawing_of(pile)).stencil_of == [0, 1, 2]
 }
 
 test "a shape in pieces is printed in order, whichever piece is hidden" {
-  pieces = figure_of([square(0, 0, 10, 10), square(100, 40, 10, 10)])
-  cover = block(70, 10, 70, 70)
+  pieces = figure_of([rectangle_mm(0, 0, 10, 10), rectangle_mm(100, 40, 10, 10)])
+  cover = block_mm(70, 10, 70, 70)
   expect separate(drawing_of([(red, pieces), (blue, cover)])).stencil_of == [0, 1]
   expect separate(drawing_of([(blue, cover), (red, pieces)])).stencil_of == [0, 1]
 }
 
 test "a row needs two stencils, though taking its shapes in order would use three" {
-  row = [0, 66, 22, 44].map(x => (red, block(x, 0, 20, 20)))
+  row = [0, 66, 22, 44].map(x => (red, block_mm(x, 0, 20, 20)))
   expect separate(drawing_of(row)).stencils.size == 2
 }
 
 test "a shape that could go anywhere joins its own ink" {
-  shapes = [(red, block(0, 0, 50, 50)), (blue, block(10, 10, 9, 9)), (blue, block(200, 0, 9, 9))]
+  shapes = [
+    (red, block_mm(0, 0, 50, 50)),
+    (blue, block_mm(10, 10, 9, 9)),
+    (blue, block_mm(200, 0, 9, 9)),
+  ]
   expect separate(drawing_of(shapes)).stencils == [[0], [1, 2]]
 }
 
@@ -85,7 +93,7 @@ test "a small drawing gets the fewest stencils that keep the rules" (tiles: [Til
   shapes = tiles.map(
     tile => (
       if tile.is_red { red } else { blue },
-      block(tile.x * tile_mm, tile.y * tile_mm, tile.width * tile_mm, tile.height * tile_mm),
+      block_mm(tile.x * tile_mm, tile.y * tile_mm, tile.width * tile_mm, tile.height * tile_mm),
     )
   )
 
@@ -103,6 +111,6 @@ test "a small drawing gets the fewest stencils that keep the rules" (tiles: [Til
 test "a crowded drawing is still sorted onto a few stencils" {
   // Each square is too close to its eight neighbors, so four stencils are needed and enough.
   places = List.filled_by(120, i => i * 49 % 120)
-  shapes = places.map(place => (red, block(place % 12 * 22, place / 12 * 22, 20, 20)))
+  shapes = places.map(place => (red, block_mm(place % 12 * 22, place / 12 * 22, 20, 20)))
   expect separate(drawing_of(shapes)).stencils.size == 4
 }

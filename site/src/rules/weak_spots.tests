@@ -1,18 +1,20 @@
 import ../geometry/point { Point }
-import ../helpers { block, figure_of, frame, line, slotted, square, tangle }
+import ../helpers { block_mm, figure_of, frame, line, rectangle_mm, slotted, tangle }
 
 fn widths(figure: Figure, strip: Strip = 30) -> List<Text> {
   fragile_strips(figure, strip).map(narrows => (narrowest(narrows).length() / 10.0).to_fixed(1))
 }
 
 test "a thin opening leaves the sheet strong" {
-  expect weaknesses(block(10, 10, 100, 1), 30).is_empty()
+  expect weaknesses(block_mm(10, 10, 100, 1), 30).is_empty()
   expect weaknesses(figure_of([line([(0, 0), (100, 1), (0, 2)])]), 30).is_empty()
 }
 
 test "each center is loose" {
   expect weaknesses(frame(0, 0), 30) is [:loose_center(_)]
-  face = figure_of([square(0, 0, 60, 30), square(10, 10, 10, 10), square(21, 10, 10, 10)])
+  face = figure_of([
+    rectangle_mm(0, 0, 60, 30), rectangle_mm(10, 10, 10, 10), rectangle_mm(21, 10, 10, 10),
+  ])
   expect weaknesses(face, 30) is [:loose_center(_), :loose_center(_)]
 }
 
@@ -49,7 +51,7 @@ test "a center that hangs by a narrow neck is found" {
 }
 
 test "a point that nearly meets a straight edge is found, whichever was traced first" {
-  (bar, arrow) = (square(0, 0, 20, 50), line([(23, 24), (60, 14), (60, 34)]))
+  (bar, arrow) = (rectangle_mm(0, 0, 20, 50), line([(23, 24), (60, 14), (60, 34)]))
   expect widths(figure_of([bar, arrow])) == ["3.0"] and widths(figure_of([arrow, bar])) == ["3.0"]
 }
 
@@ -72,7 +74,9 @@ test "a spur of the opening doesn't hide how narrow the strip round it is" {
 }
 
 test "strips in different places are told apart" {
-  pieces = figure_of([square(0, 0, 20, 50), square(22, 0, 20, 50), square(43, 0, 20, 50)])
+  pieces = figure_of([
+    rectangle_mm(0, 0, 20, 50), rectangle_mm(22, 0, 20, 50), rectangle_mm(43, 0, 20, 50),
+  ])
   expect widths(pieces).sorted() == ["1.0", "2.0"]
 }
 

@@ -1,4 +1,4 @@
-import ../helpers { at, figure_of, line, slotted, square }
+import ../helpers { at, figure_of, line, rectangle_mm, slotted }
 import ./weak_spots { fragile_strips }
 
 fn first_widened(figure: Figure, strip: Strip = 30) -> Figure? {
@@ -18,12 +18,14 @@ test "a sharp wedge is made blunter" {
 }
 
 test "only the strip that was asked about is widened" {
-  pieces = figure_of([square(0, 0, 20, 50), square(22, 0, 30, 50), square(54, 0, 20, 50)])
+  pieces = figure_of([
+    rectangle_mm(0, 0, 20, 50), rectangle_mm(22, 0, 30, 50), rectangle_mm(54, 0, 20, 50),
+  ])
   eased = first_widened(pieces) else panic("there's room")
   expect fragile_strips(eased, 30).size == 1
 }
 
 test "a strip between two hairlines can't be widened" {
-  hairlines = figure_of([square(10, 10, 1, 50), square(12, 10, 1, 50)])
+  hairlines = figure_of([rectangle_mm(10, 10, 1, 50), rectangle_mm(12, 10, 1, 50)])
   expect first_widened(hairlines, strip: 60) is none
 }

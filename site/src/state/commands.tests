@@ -1,13 +1,16 @@
 import random
 import test_tabs { BrowserTab, css, open_tab, role }
-import ../helpers { block, bmp, frame }
+import ../helpers { block_mm, bmp, frame }
 import ../rules/ink { blue, red }
 import ../steps { add_picture, click_at, enter, hold_along, lies_at, open_with, saved, stack }
 
 with test_tabs
 
 fn open_seal() -> BrowserTab {
-  tab = open_with([("Seal", red, block(50, 50, 40, 40)), ("Floe", blue, block(200, 50, 40, 40))])
+  tab = open_with([
+    ("Seal", red, block_mm(50, 50, 40, 40)),
+    ("Floe", blue, block_mm(200, 50, 40, 40)),
+  ])
   tab.click("Seal")
   tab
 }
@@ -15,9 +18,9 @@ fn open_seal() -> BrowserTab {
 test "keys nudge, copy and delete the selected shape, and undo each" {
   tab = open_seal()
   for key in ["right", "right", "up"] { tab.press(key) }
-  expect saved(tab).shapes[0].figure == block(52, 49, 40, 40)
+  expect saved(tab).shapes[0].figure == block_mm(52, 49, 40, 40)
   tab.press("d")
-  expect saved(tab).shapes[2].figure == block(62, 59, 40, 40)
+  expect saved(tab).shapes[2].figure == block_mm(62, 59, 40, 40)
   tab.press("delete")
   expect stack(tab) == ["Floe 1", "Seal 1"]
   tab.press("ctrl+z")
@@ -32,7 +35,7 @@ test "keys that are meant for a field or for the stack leave the shape where it 
   tab.click("Move Seal")
   for key in ["up", "enter"] { tab.press(key) }
   expect saved(tab).shapes.map(shape => shape.figure)
-    == [block(200, 50, 40, 40), block(50, 50, 40, 40)]
+    == [block_mm(200, 50, 40, 40), block_mm(50, 50, 40, 40)]
 }
 
 // The wand has traced a red square from 50 to 150 mm each way, and so selected it.
@@ -104,12 +107,12 @@ test "the keys that a slider has no use for still work while it has the focus" {
 }
 
 test "a click on the paper takes the keys back from a slider" {
-  tab = open_with([("Seal", red, block(100, 100, 80, 40))])
+  tab = open_with([("Seal", red, block_mm(100, 100, 80, 40))])
   add_picture(tab, bmp(84, 60, (_, _) => [255, 255, 255]))
   tab.focus("Showing")
   click_at(tab, 140, 120)
   tab.press("right")
-  expect saved(tab).shapes[0].figure == block(101, 100, 80, 40) and tab.value("Showing") == "60"
+  expect saved(tab).shapes[0].figure == block_mm(101, 100, 80, 40) and tab.value("Showing") == "60"
   tab.press("delete")
   expect saved(tab).shapes.is_empty()
 }
@@ -158,8 +161,8 @@ fn open_filled_ring() -> BrowserTab {
 test "Undo and Redo ask the artist before they change an outline" {
   tab = open_filled_ring()
   for (button, question, before, after) in [
-    ("Undo", "Go back to the last outline of Ring?", block(10, 10, 60, 60), frame(10, 10)),
-    ("Redo", "Fill in a center of Ring?", frame(10, 10), block(10, 10, 60, 60)),
+    ("Undo", "Go back to the last outline of Ring?", block_mm(10, 10, 60, 60), frame(10, 10)),
+    ("Redo", "Fill in a center of Ring?", frame(10, 10), block_mm(10, 10, 60, 60)),
   ] {
     tab.click(button)
     expect saved(tab).shapes[0].figure == before and tab.is_visible(question)
@@ -188,7 +191,7 @@ test "Undo doesn't ask about a move, or about going back to another drawing" {
   tab.click("How it works")
   tab.click("Open the sample")
   tab.click("Replace it")
-  for figure in [block(50, 10, 60, 60), block(10, 10, 60, 60)] {
+  for figure in [block_mm(50, 10, 60, 60), block_mm(10, 10, 60, 60)] {
     tab.click("Undo")
     expect saved(tab).shapes.map(shape => shape.figure) == [figure]
   }
@@ -203,7 +206,7 @@ test "an Undo that's approved lapses if another tab changes the drawing first" {
   enter(open_tab("/"), "Title of the print", "Ring")
   tab.click("The artist approves")
   expect tab.is_visible("The shape has changed in the meantime, so nothing was done.")
-  expect saved(tab).title == "Ring" and saved(tab).shapes[0].figure == block(10, 10, 60, 60)
+  expect saved(tab).title == "Ring" and saved(tab).shapes[0].figure == block_mm(10, 10, 60, 60)
 }
 
 test "the help lists the keys" {
@@ -249,7 +252,7 @@ test "whatever is pressed, a draft stays until it's discarded, and isn't left un
 
 test "whatever is pressed, a line of points is still there, or can be had back" {
   set_time_limit(3m)
-  tab = open_with([("Sun", red, block(50, 50, 40, 40))])
+  tab = open_with([("Sun", red, block_mm(50, 50, 40, 40))])
   tab.click("Points")
   for (x, y) in [(150, 50), (250, 50), (250, 120), (150, 120)] { click_at(tab, x, y) }
   dots = css(".dots:not(.first, .small)")

@@ -1,5 +1,5 @@
 import test_tabs { css, open_tab, role }
-import ../helpers { block, frame }
+import ../helpers { block_mm, frame }
 import ../rules/ink { red }
 import ../steps { enter, open_with, saved, stack }
 
@@ -22,7 +22,7 @@ test "a drawing that's saved to a file opens elsewhere, with what was approved" 
 }
 
 test "a file that isn't a drawing changes nothing" {
-  tab = open_with([("Seal", red, block(10, 10, 40, 40))])
+  tab = open_with([("Seal", red, block_mm(10, 10, 40, 40))])
   for (name, text) in [
     ("a.json", `{"name": "something else"}`),
     ("b.json", "not JSON"),
@@ -38,7 +38,7 @@ test "a file that isn't a drawing changes nothing" {
 
 test "a file is opened if it has a list of shapes, whatever else it has or lacks" {
   has = [each(false, true), each(false, true), each(false, true), each(false, true)]
-  tab = open_with([("Seal", red, block(10, 10, 40, 40))])
+  tab = open_with([("Seal", red, block_mm(10, 10, 40, 40))])
   parts: List<Text> = [`"shapes":[]`, `"title":"Notes"`, `"paper":{}`, `"limits":{}`]
   text = "\{{List.filled_by(4, i => i).filter(i => has[i]).map(i => parts[i]).join(",")}}"
   tab.add_file("a.json", "application/json", text.bytes)
@@ -48,7 +48,7 @@ test "a file is opened if it has a list of shapes, whatever else it has or lacks
 }
 
 test "a new drawing asks first, keeps the limits, drops any draft, and can be undone" {
-  tab = open_with([("Seal", red, block(10, 10, 40, 40))])
+  tab = open_with([("Seal", red, block_mm(10, 10, 40, 40))])
   enter(tab, "Brush margin", "22")
   tab.click("Seal")
   tab.click("Reshape or turn")
@@ -92,7 +92,7 @@ test "the browser doesn't ask once a draft has been approved and saved" {
 }
 
 test "each way of opening another drawing asks first, and then opens it" {
-  tab = open_with([("Seal", red, block(10, 10, 40, 40))])
+  tab = open_with([("Seal", red, block_mm(10, 10, 40, 40))])
   tab.add_file("loon.json", "application/json", json.encode(sample.loon_at_sunrise()).bytes)
   way = each("new", "sample", "file")
   match way {
@@ -131,7 +131,7 @@ test "whatever is being typed is kept just as if it were entered, however the pa
   field =
     each("Title of the print", "Name of the shape", "From the left", "Brush margin", "Paper width")
   is_closed = each(false, true)
-  tab = open_with([("Seal", red, block(10, 10, 40, 40))])
+  tab = open_with([("Seal", red, block_mm(10, 10, 40, 40))])
   before = saved(tab)
   tab.click("Seal")
   enter(tab, field, "55")

@@ -1,7 +1,7 @@
 import random
 import test_tabs { BrowserTab, css, open_tab, wait }
 import ../geometry/path
-import ../helpers { block, figure_of, frame, slotted, square }
+import ../helpers { block_mm, figure_of, frame, rectangle_mm, slotted }
 import ../rules/ink { black, blue, red }
 import ../steps { enter, group_in, lines_to_cut, open_with, paths_in, saved, stack }
 
@@ -16,8 +16,8 @@ const marks = "M-15 -19L-11 -15L-15 -11L-19 -15Z"
 fn open_three() -> BrowserTab {
   open_with([
     ("Floe", blue, frame(10, 10)),
-    ("Seal <pup>", red, block(15, 15, 10, 8)),
-    ("Sun", red, block(200, 100, 40, 40)),
+    ("Seal <pup>", red, block_mm(15, 15, 10, 8)),
+    ("Sun", red, block_mm(200, 100, 40, 40)),
   ])
 }
 
@@ -63,7 +63,7 @@ test "the files are at full size, and each shape is in just one" {
 }
 
 test "the smallest paper has a sheet, pages, a ruler and a file of its own size" {
-  tab = open_with([("Dot", red, block(10, 10, 20, 20))])
+  tab = open_with([("Dot", red, block_mm(10, 10, 20, 20))])
   for field in ["Paper width", "Paper height"] { enter(tab, field, "50") }
   tab.click("Cutting patterns")
   expect tab.is_visible("It takes a sheet of 110 × 110 mm.") and tab.is_visible("Print 2 pages")
@@ -89,8 +89,8 @@ const plain_base: [u8] = embed "golden/base.svg"
 
 fn open_sea() -> BrowserTab {
   open_with([
-    ("Sea", blue, block(50, 50, 200, 150)),
-    ("Eye", black, figure_of([square(100, 100, 40, 40), square(110, 110, 20, 20)])),
+    ("Sea", blue, block_mm(50, 50, 200, 150)),
+    ("Eye", black, figure_of([rectangle_mm(100, 100, 40, 40), rectangle_mm(110, 110, 20, 20)])),
   ])
 }
 
@@ -120,8 +120,8 @@ test "once the weak spot is mended, nothing speaks of it" {
 }
 
 test "the weak spot after Z is A2, on Layout and in its stencil's file" {
-  centers = List.filled_by(27, i => square(15 + 10 * i, 20, 5, 5))
-  tab = open_with([("Sieve", black, figure_of([square(10, 10, 280, 30)] + centers))])
+  centers = List.filled_by(27, i => rectangle_mm(15 + 10 * i, 20, 5, 5))
+  tab = open_with([("Sieve", black, figure_of([rectangle_mm(10, 10, 280, 30)] + centers))])
   expect tab.texts(css(".weak-spot .letter")).join("") == "ABCDEFGHIJKLMNOPQRSTUVWXYZA2"
   tab.click("Cutting patterns")
   expect tab.texts(css(".alert li")) == ["Stencil 1 still has 27 weak spots."]
@@ -132,12 +132,12 @@ test "the weak spot after Z is A2, on Layout and in its stencil's file" {
 // Shapes with no weak spot, a center, a strip, or nine centers, which overlap at random.
 fn open_crowd(seed: Int) -> BrowserTab {
   var rng = random.new(seed)
-  centers = List.filled_by(9, i => square(10 + i % 3 * 15, 10 + i / 3 * 15, 5, 5))
+  centers = List.filled_by(9, i => rectangle_mm(10 + i % 3 * 15, 10 + i / 3 * 15, 5, 5))
   kinds = [
-    block(0, 0, 60, 60),
+    block_mm(0, 0, 60, 60),
     frame(0, 0),
     slotted(2, 40),
-    figure_of([square(0, 0, 60, 60)] + centers),
+    figure_of([rectangle_mm(0, 0, 60, 60)] + centers),
   ]
 
   names = List.filled_by(2 * seed, i => "S{i}")

@@ -1,5 +1,5 @@
 import test_tabs { BrowserTab, css, role, wait }
-import ../helpers { block, figure_of, frame, square }
+import ../helpers { block_mm, figure_of, frame, rectangle_mm }
 import ../rules/ink { black, blue, red }
 import ../steps { drag_along, enter, open_with, paper, saved, stack }
 
@@ -7,11 +7,11 @@ with test_tabs
 
 fn open_crowd() -> BrowserTab {
   open_with([
-    ("Under", blue, block(110, 110, 10, 10)),
-    ("Seal", red, block(100, 100, 40, 30)),
-    ("Pup", red, block(142, 100, 10, 10)),
-    ("Floe", blue, block(80, 80, 14, 12)),
-    ("Far", blue, block(300, 200, 10, 10)),
+    ("Under", blue, block_mm(110, 110, 10, 10)),
+    ("Seal", red, block_mm(100, 100, 40, 30)),
+    ("Pup", red, block_mm(142, 100, 10, 10)),
+    ("Floe", blue, block_mm(80, 80, 14, 12)),
+    ("Far", blue, block_mm(300, 200, 10, 10)),
   ])
 }
 
@@ -27,13 +27,16 @@ test "the inspector says why a shape is kept from each neighbor" {
 }
 
 test "a shape can be renamed, placed, restacked, copied and deleted" {
-  tab = open_with([("Seal", red, block(10, 10, 40, 30)), ("Floe", blue, block(100, 10, 40, 30))])
+  tab = open_with([
+    ("Seal", red, block_mm(10, 10, 40, 30)),
+    ("Floe", blue, block_mm(100, 10, 40, 30)),
+  ])
   tab.click("Seal")
   enter(tab, "Name of the shape", "Walrus")
   enter(tab, "Name of the shape", "  ")
   enter(tab, "From the left", "90")
   enter(tab, "From the top", "20.5")
-  expect saved(tab).shapes[0].figure == block(90, 20, 40, 30).slid(0, 5)
+  expect saved(tab).shapes[0].figure == block_mm(90, 20, 40, 30).slid(0, 5)
   tab.click("Put on top")
   tab.click("Duplicate")
   expect stack(tab) == ["Walrus copy 1 3", "Walrus 2", "Floe 1"]
@@ -44,7 +47,10 @@ test "a shape can be renamed, placed, restacked, copied and deleted" {
 }
 
 test "what's typed about a shape is kept when a finger picks another, or the bare paper" {
-  tab = open_with([("Seal", red, block(10, 10, 40, 30)), ("Floe", blue, block(100, 10, 40, 30))])
+  tab = open_with([
+    ("Seal", red, block_mm(10, 10, 40, 30)),
+    ("Floe", blue, block_mm(100, 10, 40, 30)),
+  ])
   tab.click("Seal")
   for (field, text, x) in [("Name of the shape", "Walrus", 120.0), ("From the top", "90", 300.0)] {
     tab.type(field, text)
@@ -54,13 +60,13 @@ test "what's typed about a shape is kept when a finger picks another, or the bar
   }
 
   expect saved(tab).shapes.map(shape => (shape.name, shape.figure))
-    == [("Walrus", block(10, 10, 40, 30)), ("Floe", block(100, 90, 40, 30))]
+    == [("Walrus", block_mm(10, 10, 40, 30)), ("Floe", block_mm(100, 90, 40, 30))]
   expect not tab.is_visible("Name of the shape")
 }
 
 test "whatever is typed is kept, whichever tool a finger then uses on the paper" {
   set_time_limit(3m)
-  tab = open_with([("Seal", red, block(10, 10, 40, 30))])
+  tab = open_with([("Seal", red, block_mm(10, 10, 40, 30))])
   tool = each("Move", "Freehand", "Oval")
   for field in ["From the left", "From the top", "Brush margin", "Name of the shape"] {
     tab.click("Seal")
@@ -73,11 +79,14 @@ test "whatever is typed is kept, whichever tool a finger then uses on the paper"
   }
 
   (seal, limits) = (saved(tab).shapes[0], saved(tab).limits)
-  expect (seal.name, seal.figure, limits.brush) == ("20", block(20, 20, 40, 30), 200)
+  expect (seal.name, seal.figure, limits.brush) == ("20", block_mm(20, 20, 40, 30), 200)
 }
 
 test "shapes share a stencil once they have the same ink, even a mixed one" {
-  tab = open_with([("Seal", red, block(10, 10, 40, 30)), ("Floe", blue, block(60, 10, 40, 30))])
+  tab = open_with([
+    ("Seal", red, block_mm(10, 10, 40, 30)),
+    ("Floe", blue, block_mm(60, 10, 40, 30)),
+  ])
   tab.click("Seal")
   tab.click("Mix an ink")
   expect tab.is_disabled("Use this ink")
@@ -91,7 +100,10 @@ test "shapes share a stencil once they have the same ink, even a mixed one" {
 }
 
 test "the limits decide what shares a stencil" {
-  tab = open_with([("Seal", red, block(10, 10, 40, 30)), ("Floe", blue, block(58, 10, 40, 30))])
+  tab = open_with([
+    ("Seal", red, block_mm(10, 10, 40, 30)),
+    ("Floe", blue, block_mm(58, 10, 40, 30)),
+  ])
   enter(tab, "Brush margin", "8")
   expect tab.is_visible("2 stencils")
   enter(tab, "Brush margin", "7.9")
@@ -196,7 +208,7 @@ test "a copy has both switches but no approvals, and the next shape that's trace
   expect tab.is_visible("Approved by the artist")
   tab.click("Duplicate")
   expect tab.value("Name of the shape") == "Ring copy 1"
-  expect saved(tab).shapes[1].figure == block(360, 210, 60, 60)
+  expect saved(tab).shapes[1].figure == block_mm(360, 210, 60, 60)
   expect tab.is_checked("Keep its place") and tab.is_checked("Second coat")
   expect not tab.is_visible("Approved by the artist")
 
@@ -208,11 +220,11 @@ test "a copy has both switches but no approvals, and the next shape that's trace
 
 test "the inspector says which neighbors are side by side, by the seam that's set" {
   tab = open_with([
-    ("Touching", blue, block(80, 100, 20, 30)),
-    ("Patch", red, block(110, 110, 10, 10)),
-    ("Seal", red, block(100, 100, 40, 30)),
-    ("Over", blue, block(139, 100, 20, 30).slid(-1, 0)),
-    ("Near", red, block(100, 132, 10, 10)),
+    ("Touching", blue, block_mm(80, 100, 20, 30)),
+    ("Patch", red, block_mm(110, 110, 10, 10)),
+    ("Seal", red, block_mm(100, 100, 40, 30)),
+    ("Over", blue, block_mm(139, 100, 20, 30).slid(-1, 0)),
+    ("Near", red, block_mm(100, 132, 10, 10)),
   ])
 
   tab.click("Seal")
@@ -227,8 +239,8 @@ test "the inspector says which neighbors are side by side, by the seam that's se
 
 test "a shape that fills a center is side by side only once the seam reaches its corners" {
   tab = open_with([
-    ("Rim", black, figure_of([square(100, 100, 100, 100), square(120, 120, 60, 60)])),
-    ("Pool", blue, block(119, 119, 62, 62)),
+    ("Rim", black, figure_of([rectangle_mm(100, 100, 100, 100), rectangle_mm(120, 120, 60, 60)])),
+    ("Pool", blue, block_mm(119, 119, 62, 62)),
   ])
 
   tab.click("Pool")

@@ -2,7 +2,7 @@ import math { pi }
 import test_tabs { BrowserTab, becomes_true, css, open_tab, role }
 import ../geometry/path
 import ../geometry/point { Vector }
-import ../helpers { block, bmp, box, checkerboard, drawing_with, shore, stripes }
+import ../helpers { block_mm, block_tenths, bmp, checkerboard, drawing_with, shore, stripes }
 import ../rules/ink { Ink, blue, red }
 import ../steps { click_at, enter, open_drawing, open_with, saved, stack }
 
@@ -51,7 +51,7 @@ test "ten stripes go onto two stencils, in one step for Undo" {
 }
 
 test "the patterns and the printing order follow an offer that's accepted" {
-  tab = open_drawing(shore(box(2498, 1000, 2506, 2000)))
+  tab = open_drawing(shore(block_tenths(2498, 1000, 8, 1000)))
   expect_offer(tab, 3, 2)
   tab.click("Accept")
   tab.click("Printing order")
@@ -62,7 +62,7 @@ test "the patterns and the printing order follow an offer that's accepted" {
 }
 
 test "the offer shows the print as it would be, and marks where a pair that swaps meets" {
-  drawing = shore(box(2498, 1000, 2506, 2000))
+  drawing = shore(block_tenths(2498, 1000, 8, 1000))
   tab = open_drawing(drawing)
   expect_offer(tab, 3, 2)
   expect tab.texts(pairs) == ["Sea comes on top of Line"]
@@ -109,10 +109,10 @@ test "a shape keeps its place in the offer, after a trip through a file too" {
 
 fn open_row() -> BrowserTab {
   open_with([
-    ("A", red, block(100, 100, 60, 60)),
-    ("B", blue, block(140, 100, 60, 60)),
-    ("C", red, block(150, 100, 110, 60)),
-    ("D", red, block(240, 100, 60, 60)),
+    ("A", red, block_mm(100, 100, 60, 60)),
+    ("B", blue, block_mm(140, 100, 60, 60)),
+    ("C", red, block_mm(150, 100, 110, 60)),
+    ("D", red, block_mm(240, 100, 60, 60)),
   ])
 }
 
@@ -226,7 +226,7 @@ test "when the search can't try everything, the page doesn't say that there's no
     place = (
       Vector { x: 1000.0, y: 1000.0 } + Vector { x: 350.0 }.turned(360.0 * F64(i) / 29.0)
     ).nearest_point()
-    ("Dot", Ink { ..red, name: "Red {i}" }, block(0, 0, 1, 1).slid(place.x, place.y))
+    ("Dot", Ink { ..red, name: "Red {i}" }, block_mm(0, 0, 1, 1).slid(place.x, place.y))
   }))
 
   drawing.limits.brush = 600

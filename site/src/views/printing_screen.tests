@@ -1,7 +1,9 @@
 import test_tabs { BrowserTab, becomes_true, css, open_blank_tab, open_tab, role, wait }
 import ../geometry/path
 import ../geometry/point { Vector }
-import ../helpers { bay, block, drawing_with, figure_of, square, stripes, with_second_coats }
+import ../helpers {
+  bay, block_mm, drawing_with, figure_of, rectangle_mm, stripes, with_second_coats,
+}
 import ../rules/ink { Ink, black, blue, ice, ochre, red }
 import ../steps { enter, open_drawing, open_with, saved }
 
@@ -9,13 +11,13 @@ with test_tabs
 
 fn open_order() -> BrowserTab {
   tab = open_with([
-    ("Sea", blue, block(10, 10, 100, 100)),
-    ("Sun", red, block(200, 10, 40, 40)),
-    ("Seal", red, block(20, 20, 60, 60)),
-    ("Cloud", blue, block(210, 20, 20, 20)),
-    ("Eye", blue, block(30, 30, 10, 10)),
-    ("Pup", red, block(90, 90, 10, 10)),
-    ("Ring", blue, block(205, 15, 30, 30)),
+    ("Sea", blue, block_mm(10, 10, 100, 100)),
+    ("Sun", red, block_mm(200, 10, 40, 40)),
+    ("Seal", red, block_mm(20, 20, 60, 60)),
+    ("Cloud", blue, block_mm(210, 20, 20, 20)),
+    ("Eye", blue, block_mm(30, 30, 10, 10)),
+    ("Pup", red, block_mm(90, 90, 10, 10)),
+    ("Ring", blue, block_mm(205, 15, 30, 30)),
   ])
 
   tab.click("Printing order")
@@ -121,9 +123,9 @@ test "extra steps list only what gets a second coat, numbered as on the pattern,
 
 test "second coats in two inks share their stencil's extra step" {
   tab = open_with([
-    ("Drop", blue, block(50, 30, 30, 30)),
-    ("Spark", ochre, block(200, 30, 30, 30)),
-    ("Star", ochre, block(350, 30, 30, 30)),
+    ("Drop", blue, block_mm(50, 30, 30, 30)),
+    ("Spark", ochre, block_mm(200, 30, 30, 30)),
+    ("Star", ochre, block_mm(350, 30, 30, 30)),
   ])
 
   for control in ["Drop", "Second coat", "Star", "Second coat", "Printing order"] {
@@ -139,9 +141,9 @@ test "second coats in two inks share their stencil's extra step" {
 // Raven lies in Cloud's opening, 5 mm from Mist, which has a second coat.
 fn open_raven() -> BrowserTab {
   drawing = drawing_with([
-    ("Cloud", ice, block(100, 100, 40, 20)),
-    ("Mist", ice, block(144, 100, 40, 20)),
-    ("Raven", black, block(125, 102, 14, 16)),
+    ("Cloud", ice, block_mm(100, 100, 40, 20)),
+    ("Mist", ice, block_mm(144, 100, 40, 20)),
+    ("Raven", black, block_mm(125, 102, 14, 16)),
   ])
 
   open_drawing(with_second_coats(drawing, ["Mist"]))
@@ -185,11 +187,11 @@ test "an opening is covered at exactly the brush margin, and not beyond it" {
 
 test "several openings to cover are named once each, in the order of their numbers" {
   drawing = drawing_with([
-    ("East", ice, block(175, 100, 20, 60)),
-    ("Far", ice, block(300, 100, 20, 20)),
-    ("Mist", ice, block(150, 100, 20, 20)),
-    ("Haze", ice, block(150, 140, 20, 20)),
-    ("Brink", ice, block(125, 100, 20, 60)),
+    ("East", ice, block_mm(175, 100, 20, 60)),
+    ("Far", ice, block_mm(300, 100, 20, 20)),
+    ("Mist", ice, block_mm(150, 100, 20, 20)),
+    ("Haze", ice, block_mm(150, 140, 20, 20)),
+    ("Brink", ice, block_mm(125, 100, 20, 60)),
   ])
 
   expect order_in(open_drawing(with_second_coats(drawing, ["Mist", "Haze"])))[1..]
@@ -198,9 +200,9 @@ test "several openings to cover are named once each, in the order of their numbe
 
 test "an opening has one number in the steps, the table and the pattern, after restacking too" {
   drawing = drawing_with([
-    ("Halo", ice, figure_of([square(100, 100, 60, 60), square(110, 110, 40, 40)])),
-    ("Moon", ice, block(120, 120, 20, 20)),
-    ("Star", ochre, block(250, 100, 20, 20)),
+    ("Halo", ice, figure_of([rectangle_mm(100, 100, 60, 60), rectangle_mm(110, 110, 40, 40)])),
+    ("Moon", ice, block_mm(120, 120, 20, 20)),
+    ("Star", ochre, block_mm(250, 100, 20, 20)),
   ])
 
   tab = open_drawing(with_second_coats(drawing, ["Moon"]))
@@ -343,7 +345,7 @@ test "a second coat is undone, redone, kept in the browser and a file, and goes 
 }
 
 test "a copy gets its second coat in the same step as its original" {
-  tab = open_with([("Star", ochre, block(350, 30, 30, 30))])
+  tab = open_with([("Star", ochre, block_mm(350, 30, 30, 30))])
   for control in ["Star", "Second coat", "Duplicate"] { tab.click(control) }
   enter(tab, "From the left", "50")
   enter(tab, "From the top", "200")
@@ -356,7 +358,7 @@ test "a copy gets its second coat in the same step as its original" {
 
 test "an offer counts stencils and not steps, and leaves a second coat on" {
   var drawing = stripes(200)
-  drawing.apply(:add(Shape("Star", ochre, block(350, 30, 30, 30))))
+  drawing.apply(:add(Shape("Star", ochre, block_mm(350, 30, 30, 30))))
   tab = open_drawing(with_second_coats(drawing, ["Star"]))
   expect tab.is_visible("10 stencils") and order_in(tab).size == 11
   tab.click("Use fewer stencils…")

@@ -1,6 +1,6 @@
 import test_tabs { BrowserTab, css, open_tab }
 import ../geometry/path
-import ../helpers { block, frame }
+import ../helpers { block_mm, frame }
 import ../rules/ink { blue, red }
 import ../steps { enter, lines_to_cut, open_with, saved }
 
@@ -66,7 +66,7 @@ const tilings: List<Tiling> = [
 
 test "every page shows its own part of its own pattern" {
   Tiling { printer, width, height, lefts, tops } = tilings[each(0..tilings.size)]
-  tab = open_with([("Floe", blue, frame(10, 10)), ("Seal", red, block(15, 15, 10, 8))])
+  tab = open_with([("Floe", blue, frame(10, 10)), ("Seal", red, block_mm(15, 15, 10, 8))])
   enter(tab, "Paper width", "474")
   enter(tab, "Paper height", "450")
   tab.click("Cutting patterns")

@@ -1,13 +1,13 @@
 import random
 import test_tabs { BrowserTab, css, open_tab }
-import ../helpers { block, figure_of, line }
+import ../helpers { block_mm, figure_of, line }
 import ../rules/ink { blue, red }
 import ../steps { drag_along, enter, lies_at, open_with, saved }
 
 with test_tabs
 
 fn open_draft() -> BrowserTab {
-  tab = open_with([("Seal", red, block(100, 100, 80, 40))])
+  tab = open_with([("Seal", red, block_mm(100, 100, 80, 40))])
   tab.click("Seal")
   tab.click("Reshape or turn")
   tab
@@ -23,10 +23,10 @@ test "a draft changes the shape only when it's approved" {
   expect tab.is_visible("The draft is 60 × 120 mm.")
   tab.click("Ask the artist…")
   tab.click("Leave it as it is")
-  expect saved(tab).shapes[0].figure == block(100, 100, 80, 40)
+  expect saved(tab).shapes[0].figure == block_mm(100, 100, 80, 40)
   tab.click("Ask the artist…")
   tab.click("The artist approves")
-  expect saved(tab).shapes[0].figure.bounds() == block(110, 60, 60, 120).bounds()
+  expect saved(tab).shapes[0].figure.bounds() == block_mm(110, 60, 60, 120).bounds()
   expect tab.texts(css(".revisions")) == ["Reshaped by hand. Take back the last"]
 }
 
@@ -92,7 +92,7 @@ fn press_on_cutting_screen(tab: BrowserTab, button: Str) {
 
 // Moves Seal 50 mm right, makes its draft half as large again, and undoes the move.
 fn open_slid_draft(left: Int) -> BrowserTab {
-  tab = open_with([("Seal", red, block(left, 100, 80, 40))])
+  tab = open_with([("Seal", red, block_mm(left, 100, 80, 40))])
   tab.click("Seal")
   enter(tab, "From the left", "{left + 50}")
   tab.click("Reshape or turn")
@@ -119,18 +119,18 @@ test "a draft slides with its shape, and is shown to the artist and approved the
   expect tab.attribute(css("[aria-label='As proposed'] .outline"), "d")
     == "M80 90L200 90L200 150L80 150Z"
   tab.click("The artist approves")
-  expect saved(tab).shapes[0].figure == block(80, 90, 120, 60)
+  expect saved(tab).shapes[0].figure == block_mm(80, 90, 120, 60)
 }
 
 test "a draft that slides off the paper is kept whole, and waits until it fits" {
   tab = open_slid_draft(0)
   expect draft_box(tab) == [-20, 90, 100, 150]
   expect tab.is_visible(off_the_paper) and tab.is_disabled("Ask the artist…")
-  expect saved(tab).shapes[0].figure == block(0, 100, 80, 40)
+  expect saved(tab).shapes[0].figure == block_mm(0, 100, 80, 40)
   press_on_cutting_screen(tab, "Redo")
   expect draft_box(tab) == [30, 90, 150, 150] and not tab.is_visible(off_the_paper)
   approve(tab)
-  expect saved(tab).shapes[0].figure == block(30, 90, 120, 60)
+  expect saved(tab).shapes[0].figure == block_mm(30, 90, 120, 60)
 }
 
 test "a yes does nothing if the shape moves while the artist is asked, who can be asked again" {
@@ -138,9 +138,9 @@ test "a yes does nothing if the shape moves while the artist is asked, who can b
   tab.click("Ask the artist…")
   enter(open_other_tab(), "From the top", "200")
   tab.click("The artist approves")
-  expect tab.is_visible(too_late) and saved(tab).shapes[0].figure == block(100, 200, 80, 40)
+  expect tab.is_visible(too_late) and saved(tab).shapes[0].figure == block_mm(100, 200, 80, 40)
   approve(tab)
-  expect saved(tab).shapes[0].figure == block(80, 190, 120, 60)
+  expect saved(tab).shapes[0].figure == block_mm(80, 190, 120, 60)
 }
 
 test "a yes does nothing if the shape has gone, or has another outline" {
@@ -190,13 +190,13 @@ test "whatever moves, a draft keeps its place round its shape, and can be approv
     fits = box[0] >= 0 and box[1] >= 0 and box[2] <= paper_width and box[3] <= 300
     expect draft_box(tab) == box and tab.is_visible(off_the_paper) != fits
     expect tab.is_enabled("Ask the artist…") == (fits and is_larger)
-    expect saved(tab).shapes[0].figure == block(left, top, 80, 40)
+    expect saved(tab).shapes[0].figure == block_mm(left, top, 80, 40)
   }
 
   if not is_larger { tab.click("Redo") }
   for field in ["From the left", "From the top"] { enter(other, field, "70") }
   approve(tab)
-  expect saved(tab).shapes[0].figure == block(50, 60, 120, 60)
+  expect saved(tab).shapes[0].figure == block_mm(50, 60, 120, 60)
 }
 
 test "bending a draft that's off the paper trims none of it, and can bring it back on" {
@@ -213,5 +213,5 @@ test "a draft that's off the paper is resized about its own middle" {
   tab.type("Resize by", "100")
   tab.click("Smaller")
   approve(tab)
-  expect saved(tab).shapes[0].figure == block(25, 105, 60, 30)
+  expect saved(tab).shapes[0].figure == block_mm(25, 105, 60, 30)
 }

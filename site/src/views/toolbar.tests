@@ -1,5 +1,5 @@
 import test_tabs { BrowserTab, css, role }
-import ../helpers { at, block }
+import ../helpers { at, block_mm }
 import ../rules/ink { blue, red }
 import ../steps { click_at, drag_along, hold_along, lies_at, open_with, saved, stack }
 
@@ -53,7 +53,7 @@ test "a line that crosses itself, or goes round nothing, makes no shape" {
 }
 
 test "a center is traced inside its shape, and needs approval" {
-  tab = open_with([("Seal", red, block(50, 50, 100, 100))])
+  tab = open_with([("Seal", red, block_mm(50, 50, 100, 100))])
   tab.click("Seal")
   tab.click("Trace a center")
   tab.click("Oval")
@@ -64,14 +64,14 @@ test "a center is traced inside its shape, and needs approval" {
 
   expect tab.is_visible("A center has to lie wholly within the ink of Seal.")
   drag_along(tab, [(80, 80), (120, 120)])
-  expect saved(tab).shapes[0].figure == block(50, 50, 100, 100)
+  expect saved(tab).shapes[0].figure == block_mm(50, 50, 100, 100)
   tab.click("The artist approves")
   expect tab.is_visible("Loose center in Seal") and stack(tab) == ["Seal 1"]
   expect tab.attribute("Move", "aria-pressed") == "true"
 }
 
 test "a line of points can be had back after its center is refused" {
-  tab = open_with([("Seal", red, block(50, 50, 100, 100))])
+  tab = open_with([("Seal", red, block_mm(50, 50, 100, 100))])
   for button in ["Seal", "Trace a center", "Points", "Sharp corners"] { tab.click(button) }
   click_each(tab, [(70, 70), (120, 70), (120, 120), (40, 120)])
   tab.click("Close the line")
@@ -87,7 +87,7 @@ const crosses_itself = "That line crosses itself. Trace each loop on its own. ×
 
 test "a fish that's drawn as a figure 8 is refused, as a shape or as a center" {
   is_center = each(false, true)
-  tab = open_with(if is_center { [("Sea", blue, block(50, 50, 300, 200))] } else { [] })
+  tab = open_with(if is_center { [("Sea", blue, block_mm(50, 50, 300, 200))] } else { [] })
   before = saved(tab)
   for button in if is_center { ["Sea", "Trace a center"] } else { ["Move", "Freehand"] } {
     tab.click(button)

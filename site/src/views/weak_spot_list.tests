@@ -1,6 +1,6 @@
 import test_tabs { css, open_tab, role }
 import ../geometry/path
-import ../helpers { block, drawing_with, figure_of, frame, slotted, square }
+import ../helpers { block_mm, drawing_with, figure_of, frame, rectangle_mm, slotted }
 import ../rules/ink { green, red }
 import ../steps { enter, open_drawing, open_with, saved }
 
@@ -73,19 +73,19 @@ test "when two tabs ask about one outline, only the first yes counts" {
   first.click("The artist approves")
   second.click("The artist approves")
   expect second.is_visible("The shape has changed in the meantime, so nothing was done.")
-  expect saved(second).shapes[0].figure == block(10, 10, 60, 60)
+  expect saved(second).shapes[0].figure == block_mm(10, 10, 60, 60)
   expect saved(second).shapes[0].revisions.size == 1
 }
 
 test "an approval keeps what another tab has done to the other shapes" {
-  tab = open_with([("Ring", red, frame(10, 10)), ("Sun", red, block(200, 10, 40, 40))])
+  tab = open_with([("Ring", red, frame(10, 10)), ("Sun", red, block_mm(200, 10, 40, 40))])
   tab.click("Fill in A")
   other = open_tab("/")
   other.click("Sun")
   enter(other, "From the left", "250")
   tab.click("The artist approves")
   expect saved(tab).shapes.map(shape => shape.figure)
-    == [block(10, 10, 60, 60), block(250, 10, 40, 40)]
+    == [block_mm(10, 10, 60, 60), block_mm(250, 10, 40, 40)]
 }
 
 test "keys don't reach the drawing while the artist is being asked" {
@@ -101,16 +101,18 @@ test "keys don't reach the drawing while the artist is being asked" {
 }
 
 test "a center that's too small to bridge says so, and can be filled in" {
-  tab = open_with([("Dot", red, figure_of([square(0, 0, 60, 60), square(20, 20, 2, 2)]))])
+  tab = open_with([
+    ("Dot", red, figure_of([rectangle_mm(0, 0, 60, 60), rectangle_mm(20, 20, 2, 2)])),
+  ])
   tab.click("Bridge A")
   expect tab.has_text(css(".toast"), "No bridge fits there.") and tab.count(role(:dialog)) == 0
   tab.click("Fill in A")
   tab.click("The artist approves")
-  expect saved(tab).shapes[0].figure == block(0, 0, 60, 60)
+  expect saved(tab).shapes[0].figure == block_mm(0, 0, 60, 60)
 }
 
 test "a strip that there's no room to widen says so, and selects its shape" {
-  reeds = figure_of([square(100, 100, 1, 50), square(102, 100, 1, 50)])
+  reeds = figure_of([rectangle_mm(100, 100, 1, 50), rectangle_mm(102, 100, 1, 50)])
   var drawing = drawing_with([("Reeds", green, reeds)])
   drawing.limits.strip = 60
   tab = open_drawing(drawing)

@@ -1,13 +1,13 @@
 import test_tabs { BrowserTab, becomes_true, css }
 import ../geometry/bounds { Bounds }
-import ../helpers { block, scan }
+import ../helpers { block_mm, scan }
 import ../rules/ink { blue, red }
 import ../steps { click_at, drag_along, hold_along, lies_at, open_with, paper, saved, stack }
 
 with test_tabs
 
 fn open_pair() -> BrowserTab {
-  open_with([("Seal", red, block(50, 50, 40, 40)), ("Floe", blue, block(200, 50, 40, 40))])
+  open_with([("Seal", red, block_mm(50, 50, 40, 40)), ("Floe", blue, block_mm(200, 50, 40, 40))])
 }
 
 test "a shape that's dragged near another ink is measured, and gets its own stencil" {
@@ -24,7 +24,10 @@ test "a shape that's dragged near another ink is measured, and gets its own sten
 }
 
 test "a click picks the top shape and moves nothing, and the bare paper picks none" {
-  tab = open_with([("Low", red, block(50, 50, 90, 90)), ("High", blue, block(60, 60, 20, 20))])
+  tab = open_with([
+    ("Low", red, block_mm(50, 50, 90, 90)),
+    ("High", blue, block_mm(60, 60, 20, 20)),
+  ])
   click_at(tab, 70, 70)
   expect tab.texts(css(".shape-row[aria-pressed=true]")) == ["High 2"] and tab.is_disabled("Undo")
   click_at(tab, 300, 200)
@@ -53,7 +56,7 @@ test "a touch that's interrupted, or that becomes a pinch, moves nothing" {
 }
 
 test "a drag is measured on the paper when the table is zoomed in" {
-  tab = open_with([("Seal", red, block(190, 130, 40, 40))])
+  tab = open_with([("Seal", red, block_mm(190, 130, 40, 40))])
   tab.click("Zoom in")
   drag_along(tab, [(210, 150), (310, 150)])
   expect lies_at(saved(tab).shapes[0].figure, 240, 130, 280, 170)
@@ -64,7 +67,10 @@ fn inks_from_the_bottom(tab: BrowserTab) -> List<Text> {
 }
 
 test "putting a shape on top puts its stencil last" {
-  tab = open_with([("Low", red, block(50, 50, 90, 90)), ("High", blue, block(60, 60, 20, 20))])
+  tab = open_with([
+    ("Low", red, block_mm(50, 50, 90, 90)),
+    ("High", blue, block_mm(60, 60, 20, 20)),
+  ])
   expect inks_from_the_bottom(tab) == ["#c43a2aff", "#2a5c96ff"]
   tab.click("Move Low")
   tab.press("up")
@@ -95,7 +101,7 @@ test "each tool does the same with the crosshair as with a mouse" {
   set_time_limit(3m)
   tool = each("Move", "Freehand", "Points", "Oval", "Wand", "Reshape or turn")
   drawings = [false, true].map(uses_keys => {
-    tab = open_with([("Seal", red, block(210, 120, 60, 60))])
+    tab = open_with([("Seal", red, block_mm(210, 120, 60, 60))])
     if tool == "Wand" {
       tab.add_file("scan.bmp", "image/bmp", scan())
       tab.drop_files(css(".worktable"), ["scan.bmp"])
@@ -128,7 +134,8 @@ test "each tool does the same with the crosshair as with a mouse" {
     drawing.shapes.map(shape => shape.figure.bounds())
   })
 
-  expect drawings[0] != [block(210, 120, 60, 60).bounds()] and drawings[0].size == drawings[1].size
+  expect drawings[0] != [block_mm(210, 120, 60, 60).bounds()]
+    and drawings[0].size == drawings[1].size
   for i, a in drawings[0] {
     b = drawings[1][i]
     errors = [a.left - b.left, a.top - b.top, a.right - b.right, a.bottom - b.bottom]
