@@ -1,11 +1,12 @@
 import random
-import ../helpers { block_mm, frame }
+import ../helpers { block_mm, drawing_with, frame }
+import ./cards { Card }
 
 fn two_blocks() -> Drawing {
-  var drawing = Drawing()
-  drawing.apply(:add(Shape("Low", ink.red, block_mm(10, 10, 60, 60))))
-  drawing.apply(:add(Shape("High", ink.blue, block_mm(100, 10, 20, 20))))
-  drawing
+  drawing_with([
+    ("Low", ink.red, block_mm(10, 10, 60, 60)),
+    ("High", ink.blue, block_mm(100, 10, 20, 20)),
+  ])
 }
 
 fn names(drawing: Drawing) -> List<Text> { drawing.shapes.map(shape => shape.name) }
@@ -66,22 +67,7 @@ test "a saved drawing reads back, unless it breaks a rule" {
   expect json.try_decode<Drawing>(saved.replace(`"width":4200`, `"width":600`)) is none
 }
 
-// The rest follows a run of changes with a plain list of rectangles, in millimeters.
-data Card {
-  id: Int,
-  name: Text,
-  ink: Ink,
-  x: Int,
-  y: Int,
-  width: Int,
-  keeps_place: Bool = false,
-  has_second_coat: Bool = false,
-}
-
-const card_height = 30
-
-fn Card.figure(self) -> Figure { block_mm(@x, @y, @width, card_height) }
-
+// This follows a run of changes with a plain list of cards.
 test "each change does what was asked to its own shape, and nothing to the others" (seed: u64) {
   var rng = random.new(seed), drawing = Drawing(), cards = List<Card>(), next_id = 1
   for step in 0..60 {
@@ -91,9 +77,9 @@ test "each change does what was asked to its own shape, and nothing to the other
     color = ink.house_inks[rng.below(3)]
     match rng.below(9) {
       0 => {
-        card = Card { id: next_id, name: "New", ink: color, x: step, y: 2 * step, width: 40 }
-        drawing.apply(:add(Shape(card.name, card.ink, card.figure())))
-        cards.push(card)
+        card = Card { x: 10 * step, y: 20 * step, width: 400, height: 300, ink: color }
+        drawing.apply(:add(card.shape()))
+        cards.push(Card { ..card, id: next_id })
         next_id += 1
       }
       1 => {
@@ -101,12 +87,12 @@ test "each change does what was asked to its own shape, and nothing to the other
         cards.retain(card => card.id != id)
       }
       2 => {
-        (across, down) = (rng.below(601) - 300, rng.below(401) - 200)
-        drawing.apply(:move(id, across * 10, down * 10))
+        (across, down) = (10 * rng.below(601) - 3000, 10 * rng.below(401) - 2000)
+        drawing.apply(:move(id, across, down))
         for edit card in cards {
           if card.id != id { continue }
-          card.x = (card.x + across).clamp(0, 420 - card.width)
-          card.y = (card.y + down).clamp(0, 300 - card_height)
+          card.x = (card.x + across).clamp(0, 4200 - card.width)
+          card.y = (card.y + down).clamp(0, 3000 - card.height)
         }
       }
       3 => {
@@ -148,11 +134,8 @@ test "each change does what was asked to its own shape, and nothing to the other
       }
     }
 
-    expect drawing.shapes.map(
-      shape => (shape.id, shape.name, shape.ink, shape.figure, shape.keeps_place)
-    ) == cards.map(card => (card.id, card.name, card.ink, card.figure(), card.keeps_place))
-    expect drawing.shapes.map(shape => shape.has_second_coat)
-      == cards.map(card => card.has_second_coat)
+    expect drawing.shapes.map(shape => Shape { ..shape, revisions: [] })
+      == cards.map(card => card.shape())
   }
 }
 

@@ -1,8 +1,7 @@
 import ../geometry/point { Point }
-import ../helpers { rectangle_mm, tangle }
+import ../helpers { drawing_with, rectangle_mm, tangle }
 import ./drawing { Limits, Strip }
 import ./ink { red }
-import ./shape { Shape }
 import ./weak_spots { narrows_of }
 
 const grid = 30
@@ -32,9 +31,8 @@ test "a repair mends its own weak spot, and only filling in adds ink" (
   frame = rectangle_mm(40, 40, 2 * strip + 20, 2 * strip + 20)
   figure = if is_framed { Figure.of(lines.rings + [frame]) else lines } else { lines }
 
-  var drawing = Drawing()
+  var drawing = drawing_with([("Shape", red, figure)])
   drawing.limits = Limits { strip }
-  drawing.apply(:add(Shape("Shape", red, figure)))
   for finding in findings_in(drawing) {
     for alteration in [Alteration.bridged, :filled, :widened] {
       for Proposal { before, after, .. } in finding.remedies(alteration, drawing) {

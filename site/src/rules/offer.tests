@@ -1,7 +1,8 @@
 import random
 import ../helpers { block_mm, block_tenths, checkerboard, drawing_with, shore, stripes }
+import ./cards { Card, drawing_of, fewest_stencils }
 import ./drawing { Limits }
-import ./ink { Ink, black, blue, red }
+import ./ink { black, blue, red }
 
 fn outcome_for(drawing: Drawing) -> Outcome {
   look_for_saving(drawing, separate(drawing).stencils.size)
@@ -84,103 +85,35 @@ test "a wall of 300 bricks takes four stencils, which the brief search can miss"
   expect missed > 0
 }
 
-// The rest compares the offer with trying every way, on rectangles, whose rules are plain
-// arithmetic. Their measurements are in tenths. Some have a second coat, which no rule here reads.
-data Card {
-  left: Int,
-  top: Int,
-  right: Int,
-  bottom: Int,
-  ink: Ink,
-  keeps_place: Bool,
-  has_second_coat: Bool,
-}
-
+// The rest compares the offer with trying every way. Some cards have a second coat, which no rule
+// here reads.
 fn any_card(edit rng: random.Rng) -> Card {
-  (left, top) = (100 * rng.below(5) + 10 * rng.below(2), 100 * rng.below(2) + 10 * rng.below(2))
+  (x, y) = (100 * rng.below(5) + 10 * rng.below(2), 100 * rng.below(2) + 10 * rng.below(2))
   sizes = [10, 20, 90, 100, 100, 100, 110, 110]
   (width, height) = (sizes[rng.below(8)], sizes[rng.below(8)])
   Card {
-    left,
-    top,
-    right: left + width,
-    bottom: top + height,
+    x,
+    y,
+    width,
+    height,
     ink: [red, blue, black][rng.below(3)],
     keeps_place: rng.chance(0.1),
     has_second_coat: rng.chance(0.3),
   }
 }
 
-// What both cover. It's inside out if they don't touch.
-fn Card.shared(self, other: Card) -> Card {
-  Card {
-    ..self,
-    left: max(@left, other.left),
-    top: max(@top, other.top),
-    right: min(@right, other.right),
-    bottom: min(@bottom, other.bottom),
-  }
-}
-
-fn Card.area(self) -> Int { (@right - @left) * (@bottom - @top) }
-
-// How far a place is inside the outline, which is negative if it's outside.
-fn Card.depth_at(self, x: Int, y: Int) -> Int {
-  min(min(x - @left, @right - x), min(y - @top, @bottom - y))
-}
-
-fn Card.gap_squared(self, other: Card) -> Int {
-  both = @shared(other)
-  max(0, both.left - both.right).pow(2) + max(0, both.top - both.bottom).pow(2)
-}
-
 fn must_stay(a: Card, b: Card, seam: Int) -> Bool {
-  if a.gap_squared(b) > 0 { return false }
+  if not a.touches(b) { return false }
   if a.keeps_place or b.keeps_place { return true }
   if a.ink == b.ink { return false }
   both = a.shared(b)
-  for x in both.left..=both.right by 5 {
-    for y in both.top..=both.bottom by 5 {
+  for x in both.x..=both.x + both.width by 5 {
+    for y in both.y..=both.y + both.height by 5 {
       if max(a.depth_at(x, y), b.depth_at(x, y)) > seam { return true }
     }
   }
 
   2 * both.area() >= min(a.area(), b.area())
-}
-
-fn may_share(a: Card, b: Card, limits: Limits) -> Bool {
-  if a.ink == b.ink { return a.gap_squared(b) > limits.strip.pow(2) }
-  not limits.has_one_ink_each and a.gap_squared(b) > max(limits.strip, limits.brush).pow(2)
-}
-
-fn can_print(cards: [Card], limits: Limits, chosen: [Int], count: Int) -> Bool {
-  next = cards.get(chosen.size) else return true
-  var is_allowed = List.filled(count, true)
-  for lower, own in chosen {
-    if not may_share(cards[lower], next, limits) { is_allowed[own] = false }
-    if must_stay(cards[lower], next, limits.seam) { is_allowed[..own].fill(false) }
-  }
-
-  for number in 0..count {
-    if is_allowed[number] and can_print(cards, limits, chosen.list() + [number], count) {
-      return true
-    }
-  }
-
-  false
-}
-
-fn drawing_of(cards: [Card], limits: Limits) -> Drawing {
-  var drawing = Drawing()
-  drawing.limits = limits
-  for card in cards {
-    figure = block_tenths(card.left, card.top, card.right - card.left, card.bottom - card.top)
-    var shape = Shape("Card", card.ink, figure)
-    (shape.keeps_place, shape.has_second_coat) = (card.keeps_place, card.has_second_coat)
-    drawing.apply(:add(shape))
-  }
-
-  drawing
 }
 
 fn expect_same_print(before: [Card], after: [Card], seam: Int) {
@@ -204,9 +137,8 @@ test "a small drawing is offered the fewest that any allowed stack takes, and to
       seam: 5 * rng.below(5),
     }
 
-    drawing = drawing_of(cards, limits)
-    var fewest = 0
-    while not can_print(cards, limits, [], fewest) { fewest += 1 }
+    drawing = drawing_of(cards, limits: limits)
+    fewest = fewest_stencils(cards, limits, (lower, upper) => must_stay(lower, upper, limits.seam))
     if fewest == separate(drawing).stencils.size {
       expect has_no_saving(drawing)
       continue
@@ -221,7 +153,7 @@ test "a small drawing is offered the fewest that any allowed stack takes, and to
       for lower, under in cards[..upper] {
         layers =
           [lower, upper].map(layer => offer.after.layer_of(layer + 1) else panic("it has gone"))
-        if under.gap_squared(over) > 0 or layers[0] < layers[1] { continue }
+        if not under.touches(over) or layers[0] < layers[1] { continue }
         expect not must_stay(under, over, limits.seam)
         if under.ink != over.ink { swaps.push((lower, upper)) }
       }

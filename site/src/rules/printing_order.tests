@@ -1,5 +1,7 @@
 import random
 import ../helpers { bay, block_mm, drawing_with, frame, stripes, with_second_coats }
+import ./cards { Card, drawing_of }
+import ./drawing { Limits }
 import ./ink { blue, ice, red }
 
 // Each step is written as its stencil's number, "again" for a second coat, and its shapes.
@@ -48,37 +50,18 @@ test "a shape that only touches is on top, but one that's close by or in a cente
   expect order_of(ring, ["Ring"]) == ["1: Ring", "2: Dot", "1 again: Ring"]
 }
 
-// The rest compares the steps with printing by hand, on rectangles, whose overlaps are plain
-// arithmetic. Their measurements are in millimeters.
-data Card { x: Int, y: Int, width: Int, height: Int, has_second_coat: Bool }
-
-fn Card.touches(self, other: Card) -> Bool {
-  max(@x, other.x) <= min(@x + @width, other.x + other.width)
-    and max(@y, other.y) <= min(@y + @height, other.y + other.height)
-}
-
-fn Card.is_within(self, margin: Int, other: Card) -> Bool {
-  across = max(0, max(@x, other.x) - min(@x + @width, other.x + other.width))
-  down = max(0, max(@y, other.y) - min(@y + @height, other.y + other.height))
-  across * across + down * down <= margin * margin
-}
-
-fn deal(seed: Int) -> (List<Card>, Drawing) {
-  var rng = random.new(seed), drawing = Drawing()
+// The rest compares the steps with printing by hand.
+fn deal(seed: Int) -> List<Card> {
+  var rng = random.new(seed)
   cards = List.filled_by(1 + rng.below(12), _ => Card {
-    x: 10 * rng.below(10),
-    y: 10 * rng.below(6),
-    width: 10 + 10 * rng.below(3),
-    height: 10 + 10 * rng.below(3),
+    x: 100 * rng.below(10),
+    y: 100 * rng.below(6),
+    width: 100 + 100 * rng.below(3),
+    height: 100 + 100 * rng.below(3),
     has_second_coat: rng.chance(0.5),
   })
 
-  for Card { x, y, width, height, has_second_coat } in cards {
-    (color, figure) = ([red, blue][rng.below(2)], block_mm(x, y, width, height))
-    drawing.apply(:add(Shape { ..Shape("Card", color, figure), has_second_coat }))
-  }
-
-  (cards, drawing)
+  cards.map(card => Card { ..card, ink: [red, blue][rng.below(2)] })
 }
 
 // Puts off each second coat until the next stencil would cover it, or there's no next stencil.
@@ -105,7 +88,8 @@ fn print_by_hand(cards: [Card], stencils: [List<Int>]) -> List<(Int, Bool, List<
 test "the steps are those of a printer who puts off each second coat as long as she can" {
   var put_off = 0
   for seed in 0..300 {
-    (cards, drawing) = deal(seed)
+    cards = deal(seed)
+    drawing = drawing_of(cards)
     separation = separate(drawing)
     steps = steps_for(drawing, separation)
     expect steps.map(step => (step.turn.stencil, step.turn.is_second_coat, step.layers))
@@ -122,12 +106,11 @@ test "the steps are those of a printer who puts off each second coat as long as 
 test "a step covers just the openings that it doesn't brush and that the brush could reach" {
   var covered = 0, left_open = 0
   for seed in 0..300 {
-    (cards, dealt) = deal(seed)
+    cards = deal(seed)
 
     // Gaps are often exactly one of these, and can be 50 mm from corner to corner.
-    for margin in [0, 10, 15, 20, 50] {
-      var drawing = copy dealt
-      drawing.limits.brush = 10 * margin
+    for margin in [0, 100, 150, 200, 500] {
+      drawing = drawing_of(cards, limits: Limits { brush: margin })
       separation = separate(drawing)
       for step in steps_for(drawing, separation) {
         idle = separation.stencils[step.turn.stencil].filter(layer => not step.layers.has(layer))
