@@ -1,8 +1,6 @@
 import test_tabs { css, open_tab }
-import ./geometry/point { Vector }
-import ./helpers { block_mm }
-import ./rules/ink { Ink }
-import ./steps { enter, open_with }
+import ./helpers { circle_of_dots }
+import ./steps { enter, open_drawing }
 
 with test_tabs
 
@@ -15,15 +13,7 @@ test "a first visit opens the sample, sorted onto four stencils" {
 }
 
 test "when the search runs out of its budget, the page doesn't promise that there's no better way" {
-  // Each of 29 dots round a circle is within the brush's reach of nine on each side. Pairing them
-  // across the circle would take 15 stencils, but the search runs out before it gets there.
-  tab = open_with(List.filled_by(29, i => {
-    place = (
-      Vector { x: 1000.0, y: 1000.0 } + Vector { x: 350.0 }.turned(360.0 * F64(i) / 29.0)
-    ).nearest_point()
-    ("Dot", Ink { ..ink.red, name: "Red {i}" }, block_mm(0, 0, 1, 1).slid(place.x, place.y))
-  }))
-
+  tab = open_drawing(circle_of_dots())
   expect tab.texts(css(".stencil-row hgroup")) == ["4 stencils The fewest for this stack."]
   enter(tab, "Brush margin", "60")
   expect tab.texts(css(".stencil-row hgroup")) == ["19 stencils The fewest that were found."]

@@ -78,6 +78,10 @@ pub fn bay() -> Drawing {
   ])
 }
 
+// The bay's two steps, as the printing screen lists them.
+pub const bay_first_step = "1 Blue through 1 (Sea) Ice through 2 (Cloud), 3 (Mist)"
+pub const bay_second_step = "2 Ochre through 1 (Sun), 2 (Moon)"
+
 pub fn with_second_coats(drawing: Drawing, names: [Str]) -> Drawing {
   var coated = copy drawing
   for shape in drawing.shapes {
@@ -92,6 +96,18 @@ pub fn checkerboard() -> Drawing {
   drawing_with(List.filled_by(300, i => {
     (x, y) = (i % 20, i / 20)
     ("Square", if (x + y) % 2 == 0 { red } else { blue }, block_mm(20 * x, 20 * y, 20, 20))
+  }))
+}
+
+// 29 dots round a circle, each in an ink of its own. With a brush margin of 60 mm, each is within
+// reach of nine on each side. Pairing them across the circle takes 15 stencils, but no more than
+// ten are all within reach of each other, so a search is slow to find that, and slower to rule
+// out 14.
+pub fn circle_of_dots() -> Drawing {
+  drawing_with(List.filled_by(29, i => {
+    arm = Vector { x: 350.0 }.turned(360.0 * F64(i) / 29.0)
+    place = (Vector { x: 1000.0, y: 1000.0 } + arm).nearest_point()
+    ("Dot", Ink { ..red, name: "Red {i}" }, block_tenths(place.x, place.y, 10, 10))
   }))
 }
 

@@ -1,6 +1,6 @@
 // Steps and questions that the page tests share. Places are in millimeters on the paper.
 import json
-import test_tabs { BrowserTab, becomes_true, css, open_blank_tab, role }
+import test_tabs { BrowserTab, becomes_true, css, open_blank_tab, open_tab, role }
 import ./geometry/figure { Figure }
 import ./helpers { drawing_with }
 import ./rules/drawing { Drawing }
@@ -8,12 +8,30 @@ import ./rules/ink { Ink }
 
 pub const paper = role(:img, "The paper")
 
+// The names in the list of shapes that are marked as having a second coat.
+pub const coated = css(".shape-row:has(.coat) .name")
+
 pub fn open_with(shapes: [(Str, Ink, Figure)]) -> BrowserTab { open_drawing(drawing_with(shapes)) }
 
-pub fn open_drawing(drawing: Drawing) -> BrowserTab {
+pub fn open_drawing(drawing: Drawing) -> BrowserTab { open_stored(json.encode(drawing)) }
+
+pub fn open_stored(text: Str) -> BrowserTab {
   tab = open_blank_tab()
-  tab.store(:local, "drawing", json.encode(drawing))
+  tab.store(:local, "drawing", text)
   tab.visit("/")
+  tab
+}
+
+// Gives a file to "Open a saved drawing".
+pub fn choose_file(tab: BrowserTab, name: Str, contents: [u8]) {
+  tab.add_file(name, "application/json", contents)
+  tab.type(css(".top-bar input[type=file]"), name)
+}
+
+// Opens a drawing's file in another browser, which has nothing stored.
+pub fn open_elsewhere(contents: [u8]) -> BrowserTab {
+  tab = open_tab("/", browser: "phone")
+  choose_file(tab, "drawing.json", contents)
   tab
 }
 
@@ -48,6 +66,19 @@ pub fn enter(tab: BrowserTab, field: Str, text: Str) {
 
 // Each shape's name and the number of its stencil, from the top of the stack down.
 pub fn stack(tab: BrowserTab) -> List<Text> { tab.texts(css(".shape-row")) }
+
+// The steps on the printing screen, which has to be showing.
+pub fn listed_steps(tab: BrowserTab) -> List<Text> {
+  tab.texts(css("ol .step")).map(step => step.replace("\u{a0}", " "))
+}
+
+// Goes to the printing screen to read its steps, and then back to Layout.
+pub fn order_in(tab: BrowserTab) -> List<Text> {
+  tab.click("Printing order")
+  listed = listed_steps(tab)
+  tab.click("Layout")
+  listed
+}
 
 // Whether a shape's box is where it should be, to within a pixel of the screen.
 pub fn lies_at(figure: Figure, left: Int, top: Int, right: Int, bottom: Int) -> Bool {

@@ -1,11 +1,12 @@
 import test_tabs { css, open_tab, role }
-import ../helpers { block_mm, frame }
-import ../rules/ink { red }
-import ../steps { enter, open_with, saved, stack }
+import ../helpers { bay, bay_first_step, bay_second_step, block_mm, frame }
+import ../rules/ink { Ink, red }
+import ../steps {
+  choose_file, coated, enter, open_drawing, open_elsewhere, open_stored, open_with, order_in, saved,
+  stack,
+}
 
 with test_tabs
-
-const chooser = css(".top-bar input[type=file]")
 
 test "a drawing that's saved to a file opens elsewhere, with what was approved" {
   tab = open_with([("Ring", red, frame(10, 10))])
@@ -14,11 +15,7 @@ test "a drawing that's saved to a file opens elsewhere, with what was approved" 
   tab.click("Save to a file")
   file = tab.downloads()[0]
   expect file.name == "Untitled print.json"
-
-  other = open_tab("/", browser: "phone")
-  other.add_file(file.name, "application/json", file.body)
-  other.type(chooser, file.name)
-  expect saved(other) == saved(tab)
+  expect saved(open_elsewhere(file.body)) == saved(tab)
 }
 
 test "a file that isn't a drawing changes nothing" {
@@ -28,8 +25,7 @@ test "a file that isn't a drawing changes nothing" {
     ("b.json", "not JSON"),
     ("c.json", `{}`),
   ] {
-    tab.add_file(name, "application/json", text.bytes)
-    tab.type(chooser, name)
+    choose_file(tab, name, text)
     expect tab.is_visible("{name} isn't a drawing that this page saved.")
   }
 
@@ -41,8 +37,7 @@ test "a file is opened if it has a list of shapes, whatever else it has or lacks
   tab = open_with([("Seal", red, block_mm(10, 10, 40, 40))])
   parts: List<Text> = [`"shapes":[]`, `"title":"Notes"`, `"paper":{}`, `"limits":{}`]
   text = "\{{List.filled_by(4, i => i).filter(i => has[i]).map(i => parts[i]).join(",")}}"
-  tab.add_file("a.json", "application/json", text.bytes)
-  tab.type(chooser, "a.json")
+  choose_file(tab, "a.json", text)
   expect tab.is_visible("Replace the drawing that's open?") == has[0]
   expect tab.is_visible("a.json isn't a drawing that this page saved.") != has[0]
 }
@@ -93,12 +88,11 @@ test "the browser doesn't ask once a draft has been approved and saved" {
 
 test "each way of opening another drawing asks first, and then opens it" {
   tab = open_with([("Seal", red, block_mm(10, 10, 40, 40))])
-  tab.add_file("loon.json", "application/json", json.encode(sample.loon_at_sunrise()).bytes)
   way = each("new", "sample", "file")
   match way {
     "new" => tab.click("New drawing")
     "sample" => for button in ["How it works", "Open the sample"] { tab.click(button) }
-    else => tab.type(chooser, "loon.json")
+    else => choose_file(tab, "loon.json", json.encode(sample.loon_at_sunrise()))
   }
 
   expect saved(tab).shapes.size == 1
@@ -150,4 +144,57 @@ test "the browser asks before the page is left with typing that can't be saved" 
   tab.type("Title of the print", "Seal at noon")
   tab.reload()
   expect tab.browser_messages() == ["Leave site?"]
+}
+
+// The rest is about keeping second coats, and drawings from before there were any.
+const with_mist: List<Text> = [
+  bay_first_step,
+  bay_second_step,
+  "1 Second coat Ice through 3 (Mist)",
+]
+
+// The bay, as the page saved it before there were second coats.
+fn older_bay() -> Text {
+  shapes = bay().shapes.map(shape => {
+    corners = shape.figure.rings[0].map(point => "\{\"x\":{point.x},\"y\":{point.y}}").join(",")
+    Ink { name, red: r, green: g, blue: b } = shape.ink
+    "\{\"id\":{shape.id},\"name\":\"{shape.name}\","
+      + "\"ink\":\{\"name\":\"{name}\",\"red\":{r},\"green\":{g},\"blue\":{b}},"
+      + "\"figure\":\{\"rings\":[[{corners}]]},\"revisions\":[],\"keeps_place\":false}"
+  })
+
+  `{"title":"","limits":{"strip":30,"brush":150,"has_one_ink_each":false,"seam":10},`
+    + `"paper":{"width":4200,"height":3000},"shapes":[`
+    + shapes.join(",")
+    + `],"next_id":6}`
+}
+
+test "an older drawing has no second coats, and giving it one changes nothing that's cut" {
+  tab = open_stored(older_bay())
+  expect saved(open_elsewhere(older_bay())) == bay()
+  expect tab.count(coated) == 0 and order_in(tab) == [bay_first_step, bay_second_step]
+  for control in ["Cutting patterns", "All patterns", "Layout", "Mist", "Second coat"] {
+    tab.click(control)
+  }
+
+  expect tab.texts(coated) == ["Mist"] and order_in(tab) == with_mist
+  expect tab.texts(css(".stencil-row hgroup")) == ["2 stencils The fewest for this stack."]
+  for control in ["Cutting patterns", "All patterns"] { tab.click(control) }
+  files = tab.downloads().map(file => (file.name, file.text()))
+  expect files.size == 6 and files[..3] == files[3..]
+}
+
+test "a second coat is undone, redone, kept in the browser and a file, and goes with its shape" {
+  tab = open_drawing(bay())
+  for control in ["Mist", "Second coat", "Undo"] { tab.click(control) }
+  expect not tab.is_checked("Second coat") and order_in(tab) == [bay_first_step, bay_second_step]
+  tab.click("Redo")
+  expect order_in(tab) == with_mist
+  tab.reload()
+  expect order_in(tab) == with_mist
+  tab.click("Save to a file")
+  expect order_in(open_elsewhere(tab.downloads()[0].body)) == with_mist
+
+  for control in ["Mist", "Delete"] { tab.click(control) }
+  expect order_in(tab) == ["1 Blue through 1 (Sea) Ice through 2 (Cloud)", bay_second_step]
 }

@@ -1,7 +1,7 @@
 import test_tabs { BrowserTab, css, role, wait }
 import ../helpers { block_mm, figure_of, frame, rectangle_mm }
 import ../rules/ink { black, blue, red }
-import ../steps { drag_along, enter, open_with, paper, saved, stack }
+import ../steps { coated, drag_along, enter, open_with, paper, saved, stack }
 
 with test_tabs
 
@@ -162,8 +162,6 @@ test "a shape that keeps its place is marked, can still be restacked, and passes
   for key in ["down", "enter"] { tab.press(key) }
   expect saved(tab).shapes[0].name == "Seal" and tab.texts(pinned) == ["Seal"]
 }
-
-const coated = css(".shape-row:has(.coat) .name")
 
 test "a shape with a second coat is marked, passes that to a copy, and doesn't need the artist" {
   tab = open_crowd()

@@ -2,9 +2,14 @@ import math { pi }
 import test_tabs { BrowserTab, becomes_true, css, open_tab, role }
 import ../geometry/path
 import ../geometry/point { Vector }
-import ../helpers { block_mm, block_tenths, bmp, checkerboard, drawing_with, shore, stripes }
-import ../rules/ink { Ink, blue, red }
-import ../steps { click_at, enter, open_drawing, open_with, saved, stack }
+import ../helpers {
+  block_mm, block_tenths, bmp, checkerboard, circle_of_dots, shore, stripes, with_second_coats,
+}
+import ../rules/ink { blue, ochre, red }
+import ../steps {
+  add_picture, click_at, coated, enter, listed_steps, open_drawing, open_elsewhere, open_with,
+  order_in, saved, stack,
+}
 
 with test_tabs
 
@@ -55,7 +60,7 @@ test "the patterns and the printing order follow an offer that's accepted" {
   expect_offer(tab, 3, 2)
   tab.click("Accept")
   tab.click("Printing order")
-  expect tab.texts(css("ol .step")).map(step => step.replace("\u{a0}", " "))
+  expect listed_steps(tab)
     == ["1 Ice through 1 (Ice) Black through 2 (Line)", "2 Blue through 1 (Sea)"]
   tab.click("Cutting patterns")
   expect tab.is_visible("2 openings") and tab.count(css(".stencil-card")) == 3
@@ -95,9 +100,7 @@ test "stripes that overlap by 1.1 mm are only offered once the seam is as wide" 
 test "a shape keeps its place in the offer, after a trip through a file too" {
   tab = open_drawing(stripes(200))
   for control in ["Stripe 2", "Keep its place", "Save to a file"] { tab.click(control) }
-  other = open_tab("/", browser: "phone")
-  other.add_file("stripes.json", "application/json", tab.downloads()[0].body)
-  other.type(css(".top-bar input[type=file]"), "stripes.json")
+  other = open_elsewhere(tab.downloads()[0].body)
   for each_tab in [tab, other] {
     expect_offer(each_tab, 10, 3)
     each_tab.click("Accept")
@@ -105,6 +108,17 @@ test "a shape keeps its place in the offer, after a trip through a file too" {
   }
 
   expect saved(other) == saved(tab)
+}
+
+test "an offer counts stencils and not steps, and leaves a second coat on" {
+  var drawing = stripes(200)
+  drawing.apply(:add(Shape("Star", ochre, block_mm(350, 30, 30, 30))))
+  tab = open_drawing(with_second_coats(drawing, ["Star"]))
+  expect tab.is_visible("10 stencils") and order_in(tab).size == 11
+  expect_offer(tab, 10, 2)
+  tab.click("Accept")
+  expect tab.texts(coated) == ["Star"] and tab.is_visible("2 stencils")
+  expect order_in(tab).size == 3 and order_in(tab)[2] == "1 Second coat Ochre through 6 (Star)"
 }
 
 fn open_row() -> BrowserTab {
@@ -196,9 +210,7 @@ fn owl() -> List<u8> {
 test "a fan of feathers that the wand traced takes three stencils with its body" {
   set_time_limit(3m)
   tab = open_with([])
-  tab.add_file("owl.bmp", "image/bmp", owl())
-  tab.drop_files(css(".worktable"), ["owl.bmp"])
-  expect becomes_true(5s, () => tab.is_visible(css(".picture")))
+  add_picture(tab, owl())
   tab.click("Wand")
   for feather in 0..14 {
     place = (middle + Vector { x: 110.0 }.turned(192.0 + 12.0 * F64(feather))).nearest_point()
@@ -219,16 +231,7 @@ test "the help explains the offer, the seam and the switch" {
 
 test "when the search can't try everything, the page doesn't say that there's no better stack" {
   set_time_limit(2m)
-
-  // Each of 29 dots round a circle is within the brush's reach of nine on each side. They need 15
-  // stencils, but no more than ten are all within reach of each other, so that's slow to show.
-  var drawing = drawing_with(List.filled_by(29, i => {
-    place = (
-      Vector { x: 1000.0, y: 1000.0 } + Vector { x: 350.0 }.turned(360.0 * F64(i) / 29.0)
-    ).nearest_point()
-    ("Dot", Ink { ..red, name: "Red {i}" }, block_mm(0, 0, 1, 1).slid(place.x, place.y))
-  }))
-
+  var drawing = circle_of_dots()
   drawing.limits.brush = 600
   tab = open_drawing(drawing)
   tab.click(button)

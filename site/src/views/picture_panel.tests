@@ -37,8 +37,7 @@ test "a file that isn't a picture leaves the old one in place" {
 
 test "another tab gets the picture too" {
   (tab, other) = (open_with([]), open_tab("/"))
-  tab.add_file("scan.bmp", "image/bmp", scan())
-  tab.drop_files(css(".worktable"), ["scan.bmp"])
+  add_picture(tab, scan())
   expect becomes_true(5s, () => other.is_visible(picture))
 }
 

@@ -1,11 +1,12 @@
-import test_tabs { BrowserTab, becomes_true, css, open_blank_tab, open_tab, role, wait }
+import test_tabs { BrowserTab, css, open_tab, wait }
 import ../geometry/path
 import ../geometry/point { Vector }
 import ../helpers {
-  bay, block_mm, drawing_with, figure_of, rectangle_mm, stripes, with_second_coats,
+  bay, bay_first_step, bay_second_step, block_mm, drawing_with, figure_of, rectangle_mm,
+  with_second_coats,
 }
-import ../rules/ink { Ink, black, blue, ice, ochre, red }
-import ../steps { enter, open_drawing, open_with, saved }
+import ../rules/ink { black, blue, ice, ochre, red }
+import ../steps { coated, enter, listed_steps, open_drawing, open_with, order_in }
 
 with test_tabs
 
@@ -26,13 +27,9 @@ fn open_order() -> BrowserTab {
 
 fn inked(tab: BrowserTab) -> Int { tab.count(css(".proof .inked")) }
 
-fn steps(tab: BrowserTab) -> List<Text> {
-  tab.texts(css("ol .step")).map(step => step.replace("\u{a0}", " "))
-}
-
 test "the order says which ink goes through which numbered opening" {
   tab = open_order()
-  expect steps(tab) == [
+  expect listed_steps(tab) == [
     "1 Blue through 1 (Sea) Red through 2 (Sun)",
     "2 Red through 1 (Seal), 3 (Pup) Blue through 2 (Cloud)",
     "3 Blue through 1 (Eye), 2 (Ring)",
@@ -75,9 +72,6 @@ test "with no shapes, the later screens say what to do" {
 }
 
 // The rest is about second coats.
-const first_step = "1 Blue through 1 (Sea) Ice through 2 (Cloud), 3 (Mist)"
-const second_step = "2 Ochre through 1 (Sun), 2 (Moon)"
-
 fn open_bay(names: [Str]) -> BrowserTab {
   tab = open_drawing(with_second_coats(bay(), names))
   tab.click("Printing order")
@@ -109,15 +103,15 @@ fn openings(tab: BrowserTab) -> List<Text> {
 test "extra steps list only what gets a second coat, numbered as on the pattern, and are printed" {
   tab = open_bay(["Cloud", "Mist", "Moon"])
   wanted: List<Text> = [
-    first_step,
-    second_step,
+    bay_first_step,
+    bay_second_step,
     "1 Second coat Ice through 2 (Cloud), 3 (Mist)",
     "2 Second coat Ochre through 2 (Moon)",
   ]
 
-  expect steps(tab) == wanted
+  expect listed_steps(tab) == wanted
   tab.set_printing(true)
-  expect steps(tab) == wanted and not tab.is_visible("Watch it print")
+  expect listed_steps(tab) == wanted and not tab.is_visible("Watch it print")
   for number in 1..=4 { expect tab.is_visible(css(nth_step(number))) }
 }
 
@@ -132,7 +126,7 @@ test "second coats in two inks share their stencil's extra step" {
     tab.click(control)
   }
 
-  expect steps(tab) == [
+  expect listed_steps(tab) == [
     "1 Blue through 1 (Drop) Ochre through 2 (Spark), 3 (Star)",
     "1 Second coat Blue through 1 (Drop) Ochre through 3 (Star)",
   ]
@@ -158,9 +152,9 @@ test "an extra step names what to cover before its inks, on the screen and the p
     "1 Second coat Cover 1 (Cloud) Ice through 2 (Mist)",
   ]
 
-  expect steps(tab) == wanted
+  expect listed_steps(tab) == wanted
   tab.set_printing(true)
-  expect steps(tab) == wanted
+  expect listed_steps(tab) == wanted
 }
 
 test "an opening is covered if its own second coat is in another step, and not if it's in this" {
@@ -250,10 +244,10 @@ test "watching acts out each extra step, and ends on the finished print" {
 
 test "one stencil can have two extra steps, if something lies on one of its shapes" {
   tab = open_bay(["Sea", "Mist"])
-  expect steps(tab) == [
-    first_step,
+  expect listed_steps(tab) == [
+    bay_first_step,
     "1 Second coat Blue through 1 (Sea)",
-    second_step,
+    bay_second_step,
     "1 Second coat Ice through 3 (Mist)",
   ]
 
@@ -274,74 +268,8 @@ test "the current step stays while another tab changes the others, and ends if i
   expect is_only_current(tab, nth_step(4)) and pictured(tab, ".is-wet .inked") == ["Moon"]
 
   for control in ["Moon", "Delete", "Sun", "Delete"] { other.click(control) }
-  expect steps(tab) == [first_step, "1 Second coat Blue through 1 (Sea)"]
+  expect listed_steps(tab) == [bay_first_step, "1 Second coat Blue through 1 (Sea)"]
   expect is_only_current(tab, ".step.controls") and inked(tab) == 4
-}
-
-const coated = css(".shape-row:has(.coat) .name")
-const chooser = css(".top-bar input[type=file]")
-const with_mist: List<Text> = [first_step, second_step, "1 Second coat Ice through 3 (Mist)"]
-
-// The bay, as the page saved it before there were second coats.
-fn older_bay() -> Text {
-  shapes = bay().shapes.map(shape => {
-    corners = shape.figure.rings[0].map(point => "\{\"x\":{point.x},\"y\":{point.y}}").join(",")
-    Ink { name, red: r, green: g, blue: b } = shape.ink
-    "\{\"id\":{shape.id},\"name\":\"{shape.name}\","
-      + "\"ink\":\{\"name\":\"{name}\",\"red\":{r},\"green\":{g},\"blue\":{b}},"
-      + "\"figure\":\{\"rings\":[[{corners}]]},\"revisions\":[],\"keeps_place\":false}"
-  })
-
-  `{"title":"","limits":{"strip":30,"brush":150,"has_one_ink_each":false,"seam":10},`
-    + `"paper":{"width":4200,"height":3000},"shapes":[`
-    + shapes.join(",")
-    + `],"next_id":6}`
-}
-
-fn open_file(text: Str) -> BrowserTab {
-  tab = open_tab("/", browser: "phone")
-  tab.add_file("bay.json", "application/json", text.bytes)
-  tab.type(chooser, "bay.json")
-  tab
-}
-
-fn order_in(tab: BrowserTab) -> List<Text> {
-  tab.click("Printing order")
-  listed = steps(tab)
-  tab.click("Layout")
-  listed
-}
-
-test "an older drawing has no second coats, and giving it one changes nothing that's cut" {
-  tab = open_blank_tab()
-  tab.store(:local, "drawing", older_bay())
-  tab.visit("/")
-  expect saved(open_file(older_bay())) == bay()
-  expect tab.count(coated) == 0 and order_in(tab) == [first_step, second_step]
-  for control in ["Cutting patterns", "All patterns", "Layout", "Mist", "Second coat"] {
-    tab.click(control)
-  }
-
-  expect tab.texts(coated) == ["Mist"] and order_in(tab) == with_mist
-  expect tab.texts(css(".stencil-row hgroup")) == ["2 stencils The fewest for this stack."]
-  for control in ["Cutting patterns", "All patterns"] { tab.click(control) }
-  files = tab.downloads().map(file => (file.name, file.text()))
-  expect files.size == 6 and files[..3] == files[3..]
-}
-
-test "a second coat is undone, redone, kept in the browser and a file, and goes with its shape" {
-  tab = open_drawing(bay())
-  for control in ["Mist", "Second coat", "Undo"] { tab.click(control) }
-  expect not tab.is_checked("Second coat") and order_in(tab) == [first_step, second_step]
-  tab.click("Redo")
-  expect order_in(tab) == with_mist
-  tab.reload()
-  expect order_in(tab) == with_mist
-  tab.click("Save to a file")
-  expect order_in(open_file(tab.downloads()[0].text())) == with_mist
-
-  for control in ["Mist", "Delete"] { tab.click(control) }
-  expect order_in(tab) == ["1 Blue through 1 (Sea) Ice through 2 (Cloud)", second_step]
 }
 
 test "a copy gets its second coat in the same step as its original" {
@@ -354,19 +282,6 @@ test "a copy gets its second coat in the same step as its original" {
     "1 Ochre through 1 (Star), 2 (Star copy 1)",
     "1 Second coat Ochre through 1 (Star), 2 (Star copy 1)",
   ]
-}
-
-test "an offer counts stencils and not steps, and leaves a second coat on" {
-  var drawing = stripes(200)
-  drawing.apply(:add(Shape("Star", ochre, block_mm(350, 30, 30, 30))))
-  tab = open_drawing(with_second_coats(drawing, ["Star"]))
-  expect tab.is_visible("10 stencils") and order_in(tab).size == 11
-  tab.click("Use fewer stencils…")
-  expect becomes_true(5s, () => tab.count(role(:dialog)) == 1)
-  expect tab.has_text(css(".counts"), "It takes 10 stencils now, and would take 2.")
-  tab.click("Accept")
-  expect tab.texts(coated) == ["Star"] and tab.is_visible("2 stencils")
-  expect order_in(tab).size == 3 and order_in(tab)[2] == "1 Second coat Ochre through 6 (Star)"
 }
 
 test "the help explains second coats" {

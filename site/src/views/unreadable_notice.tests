@@ -1,19 +1,12 @@
 import json
 import random
-import test_tabs { BrowserTab, css, open_blank_tab, open_tab, wait }
+import test_tabs { BrowserTab, css, open_tab, wait }
 import ../sample
-import ../steps { enter, saved }
+import ../steps { enter, open_stored, saved }
 
 with test_tabs
 
 const notice = "The saved drawing couldn't be read, so the sample was opened in its place."
-
-fn open_stored(text: Str) -> BrowserTab {
-  tab = open_blank_tab()
-  tab.store(:local, "drawing", text)
-  tab.visit("/")
-  tab
-}
 
 test "a saved drawing that can't be read is offered until that's dismissed" {
   whole = json.encode(sample.loon_at_sunrise()).replace("Loon at Sunrise", "ᑐᓪᓕᒃ")

@@ -1,8 +1,10 @@
-import test_tabs { BrowserTab, becomes_true, css }
+import test_tabs { BrowserTab, css }
 import ../geometry/bounds { Bounds }
 import ../helpers { block_mm, scan }
 import ../rules/ink { blue, red }
-import ../steps { click_at, drag_along, hold_along, lies_at, open_with, paper, saved, stack }
+import ../steps {
+  add_picture, click_at, drag_along, hold_along, lies_at, open_with, paper, saved, stack,
+}
 
 with test_tabs
 
@@ -102,12 +104,7 @@ test "each tool does the same with the crosshair as with a mouse" {
   tool = each("Move", "Freehand", "Points", "Oval", "Wand", "Reshape or turn")
   drawings = [false, true].map(uses_keys => {
     tab = open_with([("Seal", red, block_mm(210, 120, 60, 60))])
-    if tool == "Wand" {
-      tab.add_file("scan.bmp", "image/bmp", scan())
-      tab.drop_files(css(".worktable"), ["scan.bmp"])
-      expect becomes_true(5s, () => tab.is_visible(css(".picture")))
-    }
-
+    if tool == "Wand" { add_picture(tab, scan()) }
     for button in ["Seal", tool] { tab.click(button) }
     if uses_keys {
       tab.focus("Crosshair")
