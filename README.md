@@ -1,167 +1,178 @@
 # Print Stencil Separator
 
-A web page for a printer who turns an artist's drawing into stencils. It sorts the colored shapes onto a few sheets, finds the places where a sheet would tear or fall apart, orders the printing, and makes full-size cutting patterns with matching alignment marks. It has no server, and keeps its work in the browser.
+This web page helps a printer turn an artist's drawing into a stencil print. She traces the drawing's colored shapes, and says which lie on top. The page sorts them onto a few stencils, finds where those would tear or fall apart, makes full-size cutting patterns, and gives the order to print in. It has no server, and keeps its work in the browser.
 
-It's written in Stet, whose pages are experimental. It has only been tried in Chromium.
+- A **stencil** is a sheet that's laid on the paper, and brushed with ink.
+- An **opening** is the hole that's cut in a stencil for one shape, which the ink goes through.
+- A **center** is a piece of sheet with an opening all round it, like the middle of an O. It would fall out.
+- A **bridge** is a strip of sheet that's left across an opening, to hold a center in.
+- A **fragile strip** is a strip of sheet so narrow that it may tear. It's a **weak spot**, and so is a loose center.
+- The **brush margin** is how far ink may stray past the opening that's being brushed.
+- The **stack** is the order in which the shapes lie on top of each other.
 
-    stet run --watch    # serves it at http://127.0.0.1:8080, and needs Node 22.15 or later
-    stet test           # runs the tests, some of them in Chromium
-    stet test --scripts # also times the built page, and slow/linework.sh does more of that
-    stet prove          # proves the claims
-    stet release        # writes the site to site/dist
+## Try it
 
-## Using it
+The page is written in Stet, and needs Node 22.15 or later. Run this in the project's folder, and open http://127.0.0.1:8080.
 
-A first visit opens a sample, which has three weak spots to try mending. It was drawn for this page, and isn't any artist's work.
+    stet run --watch
 
-1. **Layout.** Add a photo of the drawing, and trace each shape freehand, by points, as an oval, or with one click of the wand. Give it an ink, drag it into place, and drag the list to say which lie on top. The stencils follow as you go, and a selected shape says why it can't share one with each of its neighbors.
-2. **Weak spots.** A loose center can be bridged or filled in, and a fragile strip widened. Each change is shown before and after, for the artist to approve.
-3. **Cutting patterns.** Print them tiled over office paper, or download them as SVG files. None is held back, but the screen names each stencil that still has weak spots, and its file counts and marks them among its notes. The base sheet has the same four diamonds as every stencil, and stays under the paper.
-4. **Printing order.** This lists which ink goes through which opening, with any second coats, and acts the printing out.
+A first visit opens the sample, "Loon at Sunrise", which was drawn for this page and isn't any artist's work. To get it back later, press the question mark at the top right, and then **Open the sample**.
 
-Without a pointer, Tab to the paper. The arrows then move a crosshair, and Enter clicks, or begins and ends a drag. The arrows and Delete otherwise move and delete the selected shape, but never while a text field, a slider or a color well has the focus.
+1. The **Layout** screen says "4 stencils", and lists three weak spots in Loon. A and B are loose centers, and C is a strip 0.6 mm wide in its beak.
+2. Press **Bridge…** under A. The page asks "Add bridges to Loon?", and shows the loon before and after. Press **The artist approves**. The two weak spots that are left are now A and B.
+3. Press **Bridge…** under the new A, and **The artist approves**.
+4. Press **Widen…** under the last one, and **The artist approves**. The list now says "No loose centers or fragile strips."
+5. Press **Cutting patterns**. Stencil 1 "takes a sheet of 480 × 360 mm", and has "7 openings". **Print 30 pages** prints all the patterns on office paper, to be taped together. **All patterns** downloads five SVG files. Four are the stencils, and the fifth is the base sheet, which stays under the paper. Each stencil is lined up on it by four alignment marks, which are diamonds.
+6. Press **Printing order**. It lists four steps. The first begins "Ochre through 1 (Sun)", which means to brush ochre through opening 1, and the last begins "Ice through 1 (Feather 1)". **Watch it print** acts them out.
 
-The page keeps one drawing, so use "Save to a file" for the others. Files are also the safe copy, since a browser that's killed can lose its last minute of changes. The photo isn't in that file. What's being typed in a field is entered when the page is reloaded or closed. A draft outline or an open line of points isn't saved at all, so the browser asks before the page is left with one. The Points tool can bring back its last line.
+For a print of your own, press **New drawing**, and then **Add a photo or scan to trace**. Trace each shape with **Freehand**, **Points**, **Oval** or one click of the **Wand**. Give it an ink, drag it into place, and drag the list of shapes to set the stack. The stencils follow as you go, and a selected shape says why it can't share one with each of its neighbors.
 
-If the saved drawing can't be read, the sample opens with a notice, which offers the text just as it was stored. The notice stays, in every tab, until it's dismissed, and then never comes back for that text. Dismissing doesn't erase the text.
+## What's proved, and what's only tested
 
-## Using fewer stencils
+A proved rule holds for every drawing, and a tested one has been tried on examples. The proofs are about what the page works out, so all that it then shows, prints or writes in a file is only tested. They say nothing about work that stops with an internal error, and those about buttons and dialogs trust Stet's experimental model of a page.
 
-Shapes that were traced one after another lie on top of each other where they touch, and each then needs a later stencil. "Use fewer stencils…", beside the count on Layout, looks for a better stack.
+The first four rules are those of SPEC.md. The rest were settled later, and each is given once, with its feature. **A rule is only tested, unless it's called proved.**
 
-- Two shapes that touch or overlap are **side by side** if they have the same ink. With different inks, every point that both cover has to be within the **seam** of both outlines, and what both cover has to be less than half of the smaller shape. The seam is from 0 to 5 mm, and 1 mm at first. A selected shape says which of its neighbors are side by side with it.
-- A shape's switch **"Keep its place"** is off at first. The list marks such a shape with a pin, and it can still be dragged. A copy has its original's switch.
-- Two shapes that touch or overlap may only swap if they're side by side and neither keeps its place, even where a third hides them. Shapes that don't touch may go in any order.
-- The offer gives the count now and the count it would be, names each pair of different inks that would swap, and shows the print with the places where they meet marked. Accepting changes only the stack, is one step for Undo, and doesn't ask the artist. If the drawing changes while the offer is open, accepting does nothing, and the page says so.
+### Every shape is on exactly one stencil
 
-The seam and the switches are saved with the drawing, can be undone, and affect no stencil by themselves. An older drawing opens with a seam of 1 mm and every switch off.
+It's proved that each shape is on one pattern, once and unchanged, and that the patterns have no other shapes. A test reads the sample's outlines back from the screen, the printed pages and the SVG files.
 
-In Chromium, on drawings of 300 shapes, the answer took from 0.2 seconds for a checkerboard to 3.4 for rough outlines of 400 corners each with the widest seam. That was timed by hand. The search stops after a set amount of work, so a slower computer takes longer and gives the same answer. Measuring the seams has no such limit, so still finer outlines take longer.
+### Different colors share a stencil only beyond the brush margin
 
-A drawing's linework may be one shape with thousands of corners, next to all the others. With 24,000 corners and 299 neighbors, selecting it or having it selected adds two seconds at most to a change, and the offer answers within five. A script times that in Chromium, where each took about a second.
+It's proved that two shapes on one stencil never touch or overlap, that they're farther apart than the width of a fragile strip, and that they're farther apart than the brush margin if their inks differ. Those two limits are 3 mm and 15 mm at first, and a gap of exactly the limit always counts as within it. Two inks are one color only if their names and mixes both agree.
 
-## Second coats
+### The printing order respects which shape lies on top
 
-A pale ink can be brushed again through the same opening. A shape's switch **"Second coat"** is off at first, and the list marks a shape that has it on. A copy has its original's switch.
+It's proved that if two shapes touch or overlap, even with one wholly inside the other, every coat of the lower one comes before every coat of the upper one. Other shapes are printed in whatever order saves stencils.
 
-- Such a shape is inked exactly twice, and every other shape exactly once. Its first coat goes on with the rest of its stencil, and its second in an extra step of the printing order.
-- A second coat comes as late as it can, so that the first can dry. That's just before the first stencil with a shape that lies on top of this one, or after the last stencil if there's none.
-- Second coats from one stencil that come at the same point share a step. Extra steps at the same point go in the order of their stencils.
-- An extra step gives its stencil's number, says that it's a second coat, and lists only the inks and openings that get one, numbered as on the pattern. It's printed with the list, acted out by "Watch it print", and can be clicked like any other.
-- Before its inks, an extra step names what to **cover**, as in "Cover 1 (Cloud)". That's each opening of its stencil that it doesn't brush, and that's within the brush margin of one that it does, in the order of their numbers. A gap of exactly the margin counts.
+This rule and the one before are checked each time that the shapes are sorted. The check is what's proved, and if the search's answer failed it, each shape would get its own stencil.
 
-The switch never changes what's cut, or the counts that "Use fewer stencils…" offers, and the artist isn't asked. It's saved with the drawing, and can be undone. An older drawing opens with it off.
+That the stencils are few is only tested, against trying every way on up to ten shapes. The search is brief, and the page only says "The fewest for this stack" when that's so. Otherwise it says "The fewest that were found", which may be several too many, most often with hundreds of shapes or with only one ink on each stencil.
 
-## The rules, and how each is checked
+### No outline changes without the artist's approval
 
-The proofs are about what the page works out. What it then shows on the screen, prints or writes in an SVG file is only tested. A proof says nothing about work that stops with an internal error, and those about buttons and dialogs trust Stet's experimental model of a page.
+Bridging, filling in, widening, reshaping, turning, resizing, flipping and tracing a center all alter an outline, and so does undoing or redoing one of those. Moving a shape doesn't, and nor does deleting it and tracing another. These are proved:
 
-**Every shape is on exactly one stencil.** It's proved that each shape is on one pattern, once and unchanged, and that the patterns have no other shapes. A test reads each of the sample's outlines back from the screen, the printed pages and the SVG files.
+- The ordinary changes, such as moving, restacking and renaming, leave every outline as it was, apart from sliding it. A shape only goes when it's deleted, and only comes when it's added.
+- Whenever the drawing is saved, even by Undo or Redo, each shape that it still has keeps its outline, apart from sliding, unless the artist has just approved that very change.
+- An approval puts the proposed outline on that one shape, and leaves the others alone. It does nothing if the shape has gone, has another outline, or is no longer where the artist was shown it.
+- Only the artist's dialog can say yes, and a yes doesn't carry over to the next question. The page checks each time that the yes is for an outline that it asked about.
+- The exception is opening another drawing, even an old copy of this one, or undoing or redoing that. The artist isn't asked, and what's opened can only be blank, the sample, or just as it was read from a file.
 
-**Openings are far enough apart.** It's proved that two shapes on one stencil never overlap, that they're farther apart than the fragile-strip width, and that they're farther apart than the brush margin if their inks differ. Finding narrow strips within a single shape is only tested.
+It's only tested that the dialog shows all of the change, that only "The artist approves" says yes, that each ordinary change does what was asked, and that Undo, Redo and another tab bring back the right drawing. The page can't tell who presses the button.
 
-**The order respects which lies on top.** It's proved that if two shapes touch or overlap, even with one wholly inside the other, the lower one's stencil comes first. Every coat of the lower shape also comes before every coat of the upper one.
+### Patterns
 
-Those two rules are checked each time that the shapes are sorted. The check is proved, and if the search's answer failed it, each shape would get its own stencil.
+The paper can be from 50 to 1200 mm each way, a sheet is 30 mm larger all round, and lengths are kept to 0.1 mm.
 
-**A second coat is one more brushing, and no more cutting.** These are proved:
+- It's proved that every shape stays on the paper, and that all stencils and the base sheet have the same four diamonds, more than 10 mm from the paper and from the sheet's edge. That a sheet doesn't match when it's turned or face down is only tested.
+- It's proved that every point of a sheet is on some printed page, and that a page's row and column say where it goes. That the pages are full size is only tested, and not on a printer, so check the 50 mm scale on each.
+- An opening has the same number on its pattern, in the table of openings and in the printing order.
+- A stencil with weak spots can still be printed or downloaded. The cutting screen names every such stencil, and its file counts, marks and letters them among its notes, apart from the lines to cut.
 
-- A shape is in exactly two steps if its switch is on, and otherwise in exactly one, always with its own stencil.
-- The stencils get their first coats in order, each in one step. A stencil's second coats come later, and share a step if they come at the same point. Extra steps at one point go in the order of their stencils.
-- A second coat waits until the end, or until the next stencil has a shape that was found to lie on top of it. That a shape which is only close by never hurries it is only tested, on random rectangles.
-- Two drawings that differ only in these switches have the same stencils, with the same numbers, marks and openings.
+### Weak spots
 
-It's only tested that turning a switch changes nothing else in the drawing, that a step numbers its openings as the pattern does, and that the SVG files and an offer's counts stay the same.
+Finding and mending weak spots is only tested, on random slanted and curved outlines that are also measured with a plain ruler.
 
-**The brush doesn't stray through another opening.** It's proved that in every step, each opening within the brush margin of one that's being brushed either gets the same ink in that step, or is among those to cover. That the step covers no others, and names them in order, is only tested, on random rectangles.
+- Every notch narrows to nothing at its tip. So a narrow place within one shape is only fragile if the way round the outline from one side to the other is over four times its width, and over 4 mm. This rule hasn't been tried with a knife.
+- Strips are measured straight across, every 0.5 mm, so one whose way round is less than five and a quarter times its width, or 5.25 mm, may be missed. Raising the limit never hides a strip.
+- Each repair mends its own weak spot, and only filling in a center adds ink. Often there's no room to widen a strip, and the page then says so.
 
-**No outline changes without approval.** These are proved:
+### Using fewer stencils
 
-- Moving, restacking, renaming and the other ordinary changes leave every outline as it was, apart from sliding it. A shape only goes when it's deleted, and only comes when it's added.
-- An approval puts the proposed outline on that one shape, only if the shape still has the outline that the proposal began from, and leaves the other shapes alone.
-- A proposal is only carried out once the artist's dialog has said yes to it, and a yes doesn't carry over to the next question. The page checks each time that the yes is for an outline that it asked about.
-- Whenever a drawing is saved, even by Undo or Redo, each shape that it still has keeps its outline, apart from sliding, unless the artist has just approved that very change.
-- The exception is opening another drawing, and undoing or redoing that, when the artist isn't asked. The drawing that's opened can only be a blank one, the sample, or one just as it was read from a file.
+Shapes that were traced one after another lie on top of each other where they touch, so each needs a later stencil. **Use fewer stencils…**, on Layout, looks for a better stack and offers it.
 
-It's only tested that the dialog shows the proposal, with all of the change in sight, that only its Approve button says yes, that each ordinary change does what was asked, and that Undo, Redo and another tab bring back the right drawing.
+Two shapes that touch or overlap are **side by side** if they have the same ink. With different inks, every point that both cover has to be within the **seam** of both outlines, and what both cover has to be less than half the area of the smaller shape, not counting its centers. The seam is from 0 to 5 mm, and 1 mm at first. Points on the outlines count, as do those between the 0.1 mm steps, and a ten-millionth of a millimeter past the seam is still within it. A selected shape says which of its neighbors are side by side with it.
 
-**An offer saves stencils, and changes only the stack.** These are proved:
+These are proved, because the search's answer is checked every time, and there's no offer if the check fails:
 
-- The offered drawing has the same shapes, each just as it was, and the same title, paper and limits. It sorts onto just the number of stencils that's offered, which is fewer than before.
-- Two shapes that touch or overlap keep their order, unless they were found to be side by side and neither keeps its place. So the print only changes where two such shapes overlap. Deciding which shapes are side by side, which includes measuring the seam, is only tested.
-- An offer is only carried out from its own dialog, and only on the very drawing that it was made for.
+- An offer changes only the stack, and takes just the number of stencils that it says, which is fewer than before.
+- Two shapes that touch or overlap keep their order, even where a third hides them, unless they were found to be side by side and neither has **Keep its place** on. So the print only changes where two such shapes overlap.
 
-The search isn't proved. Its answer is checked on every call, and if the check failed, or the new stack took no fewer, there would be no offer. It's only tested that the offer lists and marks the right pairs, that only its Accept button accepts, and that it lapses after a change that's taken back.
+It's also proved that an offer is only carried out from its own dialog, and on the very drawing that it was made for. The rest is only tested:
 
-**A draft follows its shape.** It's proved that if the shape has only slid, its whole draft slides just as far, and that a draft never passes to another shape or outline. That the artist isn't asked until it fits on the paper is only tested.
+- Which shapes are side by side is compared with a plain ruler, on random outlines.
+- The offer gives both counts, names each pair of different inks that would swap, and marks where they meet on the print. It stacks the shapes in the order that they'd be printed.
+- It looks for the fewest stencils, and not the fewest swaps. On seven rectangles, it's compared with trying every way. It only says "the fewest" when that's so, and otherwise says "the best that was found", in which case accepting and asking again may find a better one.
+- The search stops after a set amount of work, so a slower computer takes longer and gives the same answer. It starts again if the drawing changes meanwhile.
+- Only **Accept** accepts, which is one step for Undo. An open offer lapses at any change to the drawing, even one that's taken back, and the page then says so.
 
-**The wand picks the nearest ink.** It's proved that it picks from the toolbar's inks, that none of those is nearer, that the chosen one wins a tie, and that the toolbar then has just the inks that it had. Reading the patch's color, and measuring how near an ink is to it, are only tested.
+### Second coats
 
-**The marks match.** It's proved that all stencils and the base sheet have the same four marks, that those are more than 10 mm from the paper and from the sheet's edge, and that every shape stays on the paper. It's tested that a sheet that's turned or face down doesn't match.
+A shape with **Second coat** on is brushed again through the same opening, in an extra step of the printing order. These are proved:
 
-**The pages make up the whole pattern.** It's proved that every point of a sheet is on some page, and that a page's row and column say where it goes. That each page prints its own part at full size is tested in Chromium, and not on a printer, so check the 50 mm scale on each.
+- Such a shape is inked exactly twice, and any other exactly once, always through its own stencil. The stencils get their first coats in order, each in one step.
+- A second coat comes as late as it can, so that the first can dry. That's just before the first stencil with a shape that was found to lie on top of it, or else at the end.
+- Second coats from one stencil share a step if they come at the same point. Extra steps at one point go in the order of their stencils.
+- In every step, each opening within the brush margin of one that's brushed either gets the same ink in that step, or is among those to **cover**. That's needed because openings of one ink may be closer than the margin.
+- Two drawings that differ only in these switches have the same stencils, with the same numbers, diamonds and openings.
 
-These are only tested:
+The rest is only tested, and the order and the covering on random rectangles:
 
-- **That the stencils are few.** The search is compared with trying every way, on seven rectangles, and on ten shapes with any relations between them. It runs at every change, so it's brief, and if its budget runs out the page says "the fewest that were found". That may be several more than are needed, most often with one ink on each stencil, or with hundreds of shapes. The tests cut it short at many points, to see that it only says "the fewest for this stack" when that's so.
-- **Which shapes are side by side.** On random slanted outlines, the depth of an overlap is compared with a ruler that's tried all over it, its area with thin slices, and its marks with points along both outlines.
-- **That an offer is the best.** On seven rectangles it's compared with trying every way, and the prints before and after are compared every half millimeter. The search is cut short at many points, to see that it only says "the fewest" when that's so. Otherwise it says "the best that was found", and once that's accepted, asking again may find a better one.
-- **Finding weak spots.** On random slanted and curved outlines, fragile strips are compared with a plain ruler that's tried between points all along the outline, and raising the limit never hides one.
-- **Warning of them.** On random drawings, each weak spot on the Layout screen is counted on the cutting screen, whichever pattern is in view, and is marked and lettered in just its own stencil's file. The lines to cut are the same with a warning as without.
-- **The proposed repairs.** On those outlines, each mends its own weak spot, and only filling in adds ink. Often there's no room to widen a strip, and the page says so.
-- **Keeping work.** Two tabs edit, reload and meet damaged drawings at random, and have to offer each text until it's dismissed. Each kind of field is typed in, and the page then reloaded or closed.
-- **Leaving a slider its keys.** Each slider and color well on Layout is given every key that would move or delete the selected shape.
-- **Tracing,** and all that the page shows. Freehand lines are tried on rows of loops whose areas are known. The wand is compared with a plain flood of the pixels, on random pictures at many sizes and crops. In Chromium, it's tried on lines of 0.2 mm that run in every direction, in scans of 13 widths.
+- A shape that's close by, but doesn't touch, never hurries a second coat.
+- An extra step gives its stencil's number, says that it's a second coat, and lists only the inks and openings that get one. Before those it names just the openings that have to be covered, in the order of their numbers, as in "Cover 1 (Cloud)". It names them whether or not anything has been printed there since.
+- An extra step is printed, clicked and acted out like any other. The picture shows a second coat solid and a little darker, and doesn't show the cover.
 
-That an outline never crosses itself is checked each time that one is made or read. That check is tested against trying every pair of edges.
+### Tracing
 
-## Where the brief was silent
+An outline never crosses itself, which is checked each time that one is made or read. That check is tested against trying every pair of edges.
 
-- Lengths are kept to 0.1 mm, and the paper can be from 50 to 1200 mm each way. A sheet is 30 mm larger all round.
-- A gap of exactly the limit is too small. Shapes that touch count as overlapping, and overlapping shapes never share a stencil, even in one ink.
-- The stack only orders shapes that overlap. Others are printed in whatever order saves stencils.
-- What two shapes both cover includes their outlines, and the places between the 0.1 mm points. A ten-millionth of a millimeter past the seam still counts as within it, so that rounding can't decide a tie. The smaller shape is the one with less area, not counting its centers.
-- An offer stacks the shapes in the order that they'd be printed. It looks for the fewest stencils, and not for the fewest swaps.
-- If the drawing changes while the page is still looking, it starts again. An open offer lapses at any change, even one that's then taken back. The button is off while there's a draft, as the list of shapes is.
-- A second coat never goes over a shape that lies on top of it, even if the two only touch, or that shape has a second coat still to come. Both coats of the lower shape come before either coat of the upper one.
-- Openings of one ink may be closer than the brush margin, and the switch can't move them apart, since it changes nothing that's cut. So if an extra step brushes only one of them, it names the other to be covered, whether or not anything has been printed there since. The picture on the printing screen doesn't show the cover.
-- In the picture on the printing screen, a second coat is solid and a little darker, so that it can be seen going on.
-- The seam carries over to a new drawing, as the other limits do.
-- Two inks are one color only if their names and mixes both agree.
-- Every notch narrows to nothing at its tip, so a narrow place is only fragile if the way round the outline from one side to the other is over four times its width, and over 4 mm. Strips are measured straight across, every 0.5 mm, so one whose way round is less than five and a quarter times its width, or 5.25 mm, may be missed. This rule hasn't been tried with a knife.
 - A freehand line is closed by joining its ends. If it then crosses itself, it keeps its largest loop, since a hand overshoots. But if the other loops come to more than a twentieth of that one's area, the line is refused, whether it's for a shape or a center.
-- The wand traces the part of a patch that's on the paper, and ignores flecks under 2 mm square. If the picture is too fine for the paper's grid, the patch is drawn a little bolder.
-- The wand reads a picture at no more than 1400 pixels along its longer side. At its first tolerance it stops at an unbroken black line of **0.2 mm** on white, in a picture of 1400 to 10,000 pixels across that fills the usual paper, and goes through a gap of 2 mm. Where the picture's longer side is laid out at more than 420 mm, the line has to be wider in proportion. A finer or paler line may need a lower tolerance.
-- The ink that the wand picks becomes the chosen one. If the one before was a mix that no shape has, it stays in the toolbar until the page is reloaded.
-- Turning, resizing, flipping and tracing a center all count as altering an outline. Moving doesn't. Undoing or redoing an alteration is one too. Opening a file needs no approval, even if it's an old copy of this drawing, and nor does deleting a shape and tracing another.
-- The page can't tell who presses "The artist approves".
-- If a shape is moved while it has a draft, by another tab or by Undo on another screen, the draft slides with it. If it then doesn't fit on the paper, it's kept whole, and the artist can't be asked until it does. It can still be bent, and turning, resizing or flipping it nudges it back on.
-- An approval does nothing if the shape has gone or has another outline, or is no longer where the artist was shown it.
+- The Points tool can bring back its last line.
+- The wand traces the part of a patch of color that's on the paper, and ignores flecks under 2 mm square. If the picture is too fine for steps of 0.1 mm, the patch is drawn a little bolder. It's compared with a plain flood of the pixels, on random pictures.
+- The wand reads a picture at no more than 1400 pixels along its longer side. At its first tolerance it stops at an unbroken black line of 0.2 mm on white, and goes through a gap of 2 mm. That's for a picture of 1400 to 10,000 pixels across that fills the usual paper of 420 × 300 mm. If it's laid out larger, the line has to be wider in proportion, and a finer or paler line may need a lower tolerance.
+- It's proved that the wand picks the nearest of the toolbar's inks, that the chosen one wins a tie, and that the toolbar keeps just the inks that it had. Reading the patch's color, and measuring how near an ink is to it, are only tested.
+- The wand's pick becomes the chosen ink. A mixed ink that no shape has leaves the toolbar when another is clicked, but if the wand passed it over, it stays until a reload.
+
+### Drafts
+
+**Reshape or turn** works on a draft of a shape's outline, until the artist approves it. The list of shapes and "Use fewer stencils…" are off meanwhile.
+
+It's proved that if the shape slides, as it can by Undo on another screen or in another tab, its whole draft slides just as far, and that a draft never passes to another shape or outline. It's only tested that the artist can't be asked while the draft is off the paper. It can still be bent there, and turning, resizing or flipping it nudges it back on.
+
+### Switches, keys and saved work
+
+- A shape's two switches, "Keep its place" and "Second coat", are off at first, and a copy has its original's. The list marks them with a pin and a brush, and a pinned shape can still be dragged.
+- The switches and the seam are saved with the drawing, and can be undone. By themselves, the seam and a pin change no stencil. A drawing from before them opens with the switches off and a seam of 1 mm. The paper and the limits, including the seam, carry over to a new drawing.
+- Without a pointer, Tab to the paper. The arrows then move a crosshair, and Enter clicks, or begins and ends a drag. Otherwise the arrows move the selected shape and Delete deletes it, but never while a text field, a slider or a color well has the focus.
+- The page keeps one drawing, so use **Save to a file** for the others. A file is also the safe copy, since a browser that's killed can lose its last minute of changes. The photo isn't in the file.
+- What's being typed in a field is entered when the page is reloaded or closed. A draft or an open line of points isn't saved, so the browser asks before the page is left with one.
+- If the saved drawing can't be read, the sample opens with a notice, which offers the text just as it was stored. The notice stays in every tab until it's dismissed, and then never comes back for that text. Dismissing doesn't erase the text.
+
+### Speed
+
+A drawing's black lines may be one shape with thousands of corners, next to all the others. With 24,000 corners and 299 neighbors, having that shape selected adds two seconds at most to a change, and an offer comes within five. A script times that. On other drawings of 300 shapes, timed by hand, an offer took from 0.2 seconds to 3.4, which was for rough outlines of 400 corners each and the widest seam. Finer outlines take longer.
 
 ## Known limits
 
-The reviews found these, and REVIEWS.md has the inputs for each.
-
-- If a finger is on the paper while a pen or mouse changes the screen, the paper ignores every tool until a reload.
-- One touch of a resting hand throws away a pen's freehand line.
-- The picture goes blank if its file is renamed or deleted and Layout is opened again. A reload brings it back.
-- Removing the picture can't be undone, and loses its width and offsets, which aren't in the drawing's file either.
-- After "Trace a center" and an Undo of that shape, the next new shape takes its place, and the one after is taken for a center in it.
-- A bridged shape that has become two holes gets only one number on its pattern.
-- A second coat comes before any shape on top that touches it, even one of the same ink, though it could wait.
-- Each approval saves the earlier outline, so mending one detailed shape many times can fill the browser's storage. The page then says so.
-- A repair to detailed linework can take ten seconds to work out.
-- A length can't be typed as "4.50" or "4,5".
+- The page has only been tried in Chromium, and touch and the pen only by emulation. Stet's pages are experimental.
+- If a finger is resting on the paper while a pen or mouse changes the screen, the paper then ignores every tool until a reload, which loses the steps for Undo.
+- One touch of a resting hand is taken for a pinch, and throws away the freehand line that a pen is drawing.
+- If the photo's file is renamed or deleted after it's added, the photo is blank the next time that Layout is opened. A reload brings it back.
+- "Remove the picture" doesn't ask and can't be undone. It loses the width and offsets that were typed, which aren't in the drawing's file either, so the photo has to be lined up again.
+- If you press "Trace a center" and then undo the tracing of that shape, the next new shape takes its place. The one after is then taken for a center in it, and is thrown away unless it lies inside.
+- Bridges can split a shape into several holes, as they do the sample's loon, and only one hole gets the number. The screen and the printed pages tint them all, but the SVG file doesn't, so one could be left unbrushed.
+- A second coat comes before any shape on top that touches it. If that shape has the same ink, the coat could have waited longer.
+- Each approval saves the earlier outline, so mending one detailed shape many times can fill the browser's storage. An oval with 371 centers did so at the 33rd. The page says so, and later changes are lost at a reload unless they're saved to a file.
+- A repair to a shape with thousands of corners can take ten seconds to work out.
+- A length with two decimals or a comma, such as "4.50" or "4,5", is refused. Type "4.5".
 
 ## The code
 
-| In site/src | |
+    stet test            # runs the tests, some of them in Chromium
+    stet test --scripts  # also times the built page, and slow/linework.sh does more of that
+    stet prove           # proves the claims
+    stet release         # writes the site to site/dist
+
+The timing needs `chromium` on the PATH, or its path in CHROME_PATH.
+
+| In site/src | What it has |
 |-|-|
-| geometry/ | Points, edges, rings and figures, with exact tests of distance and overlap, and the measuring of seams. The longer proofs are in its proofs/ |
-| rules/ | The drawing, the sorting, offers of a better stack, weak spots and their repairs, patterns, the printing's steps, the wand, the toolbar's inks, drafts, and the artist's answer |
+| geometry/ | Points, edges, rings and figures, exact tests of distance and overlap, and the measuring of seams |
+| rules/ | The drawing, the sorting and its two searches, offers, weak spots and their repairs, patterns, the printing's steps, the wand, drafts, and the artist's answer |
 | state/ | What's open or couldn't be read, the tool in hand, the pointer and the crosshair, the question to the artist, and the open offer |
 | views/ | The three screens, each part with its styles and page tests |
 
-The first two have no vars or views. The page uses Stet's look, sortable, data_table, zoomable, gestures, undo, uploads, icons, dialog, toasts, tabs, menus, tooltips and shortcuts. Three parts that might have fitted are left out. extra/panes would resize the side panels, but those have to stack into one scrolling column on a phone. extra/zoomable's frame shows the patterns but not the worktable, where a drag has to trace or move a shape, so that's built on extra/gestures. extra/data_table lists the openings but not an offer's pairs, which read as sentences and have no columns.
+The first two have no vars or views, and each keeps its longer proofs in its own proofs/ folder. The tests share figures and drawings from helpers.tests, actions on the page from steps.tests, and a plain model made of rectangles from rules/cards.tests.
 
-test/ and slow/ have the scripts that time the built page.
+The page uses Stet's look, sortable, data_table, zoomable, gestures, undo, uploads, icons, dialog, toasts, tabs, menus, tooltips and shortcuts. Three parts that might have fitted are left out. extra/panes would resize the side panels, but those have to stack into one scrolling column on a phone. extra/zoomable's frame shows the patterns but not the worktable, where a drag has to trace or move a shape, so that's built on extra/gestures. extra/data_table lists the openings but not an offer's pairs, which read as sentences and have no columns.

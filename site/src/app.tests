@@ -1,6 +1,6 @@
 import test_tabs { css, open_tab }
 import ./helpers { circle_of_dots }
-import ./steps { enter, open_drawing }
+import ./steps { enter, listed_steps, open_drawing }
 
 with test_tabs
 
@@ -10,6 +10,37 @@ test "a first visit opens the sample, sorted onto four stencils" {
   expect tab.count(css(".worktable .inked")) == 25
   expect tab.count(css(".stencil-card .inked")) == 25
   expect tab.is_visible("4 stencils") and tab.is_visible("The fewest for this stack.")
+}
+
+test "the example in README.md runs as it's shown" {
+  set_time_limit(2m)
+  tab = open_tab("/")
+  (center, strip) = ("Loose center in Loon", "Fragile strip in Loon")
+  expect tab.texts(css(".weak-spot strong")) == [center, center, strip]
+  expect tab.is_visible("4 stencils") and tab.is_visible("A strip 0.6 mm wide may tear.")
+  for (remedy, question, left) in [
+    ("Bridge A", "Add bridges to Loon?", "AB"),
+    ("Bridge A", "Add bridges to Loon?", "A"),
+    ("Widen A", "Widen a strip in Loon?", ""),
+  ] {
+    tab.click(remedy)
+    expect tab.is_visible(question)
+    tab.click("The artist approves")
+    expect tab.texts(css(".weak-spot .letter")).join("") == left
+  }
+
+  expect tab.is_visible("No loose centers or fragile strips.")
+  tab.click("Cutting patterns")
+  for text in ["It takes a sheet of 480 × 360 mm.", "7 openings", "Print 30 pages"] {
+    expect tab.is_visible(text)
+  }
+
+  tab.click("All patterns")
+  expect tab.downloads().size == 5
+  tab.click("Printing order")
+  [first, _, _, last] = listed_steps(tab) else panic("there are four steps")
+  expect first.starts_with("1 Ochre through 1 (Sun)")
+  expect last.starts_with("4 Ice through 1 (Feather 1)") and tab.is_enabled("Watch it print")
 }
 
 test "when the search runs out of its budget, the page doesn't promise that there's no better way" {
