@@ -20,6 +20,7 @@ fn second_turn(stencil: Int, latest: Int) -> Turn { Turn { latest, is_second_coa
 // in `covered` have been covered.
 pub data Step { key turn: Turn, layers: List<Int>, covered: List<Int> = [] }
 
+// proofs/printing_order.stet spells out each of these claims.
 pub fn steps_for(drawing: Drawing, separation: Separation) -> List<Step> {
   proved require separate(drawing) returns _ and separation == separate(drawing)
   claim each_shape_gets_its_coats(result, drawing.shapes)

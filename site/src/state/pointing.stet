@@ -206,7 +206,7 @@ fn spot_of(event: PointerEvent) -> Spot {
   viewport = viewport_of(event)
   place = viewport.place_under(@placement, event.x, event.y)
 
-  // This is measured over the whole slack, so that the reach ends just where that pixel is.
+  // This spans the whole slack, since one pixel's rounding would grow when it's multiplied up.
   farthest = viewport.place_under(@placement, event.x + slack, event.y)
   Spot { place, pixel_size: place.distance_to(farthest) / slack }
 }
